@@ -1,0 +1,157 @@
+// The company's table of character classes, permitted orders and lookalike sequences.
+import ./thai { Code, block_size }
+
+// A sequence that's typed in place of `meant`. A doubtful one has no `meant`.
+pub data Lookalike { typed: Sequence, meant: Sequence? }
+pub type Sequence = List<Code> where it.size > 0
+
+pub data TableError { line: Int?, message: Text }
+
+type Class { name: Text, members: List<Code>, is_mark: Bool }
+
+pub type Rules {
+  // A mark's rank is its class's position in the table. Other characters have none.
+  ranks: [Size?; block_size],
+  // By a character, and then the mark after it.
+  permitted: [[Bool; block_size]; block_size],
+  pub readonly lookalikes: List<Lookalike>,
+}
+
+pub fn Rules.is_mark(self, code: Code) -> Bool { @ranks[code] is not none }
+
+// Whether `code` may come straight after `previous`, which is none if no Thai character does.
+pub fn Rules.permits(self, previous: Code?, code: Code) -> Bool {
+  not @is_mark(code) or (previous is some(before) and @permitted[before][code])
+}
+
+// Drops the repeats from each run of marks, and puts the rest in the order of their classes.
+pub fn Rules.tidy(self, codes: [Code]) -> List<Code> {
+  var tidied = List<Code>(), run_start = 0
+  for code in codes {
+    if @ranks[code] is some(rank) {
+      run = tidied[run_start..]
+      if run.has(code) { continue }
+      place = run.find_where(mark => @ranks[mark] is some(other) and other > rank) else run.size
+      tidied.insert(run_start + place, code)
+    } else {
+      tidied.push(code)
+      run_start = tidied.size
+    }
+  }
+
+  tidied
+}
+
+pub fn parse(text: Str) -> Rules {
+  lines = text.trim_prefix("\u{feff}").lines().map(line => line.cut('#').0.words().list())
+
+  // The other lines depend on the classes, so those are read first.
+  var classes = List<Class>()
+  for index, words in lines {
+    if words is ["class" | "marks", ..] {
+      class = parse_class(words, classes) catch e { fail e.at_line(index + 1) }
+      classes.push(class)
+    }
+  }
+
+  var rules = rules_for(classes)
+  for index, words in lines {
+    rules.add_line(words, classes) catch e { fail e.at_line(index + 1) }
+  }
+
+  rules
+}
+
+fn mistake(message: Str) -> TableError { TableError { line: none, message } }
+
+fn TableError.at_line(self, line: Int) -> TableError { TableError { line, message: @message } }
+
+fn parse_class(words: [Str], earlier: [Class]) -> Class {
+  [keyword, name, _, ..] = words else fail mistake("expected a name and its characters")
+  if earlier.any(class => class.name == name) { fail mistake("there's already a class {name}") }
+
+  var members = List<Code>()
+  for word in words[2..] {
+    (from, to) = word.cut('-')
+    (first, last) = (parse_code(from), parse_code(to else from))
+    if first > last { fail mistake("the range {word} runs backward") }
+    for code in first..=last { members.push_unique(code) }
+  }
+
+  for class in earlier {
+    if members.first_where(code => class.members.has(code)) is some(code) {
+      fail mistake("{thai.code_points([code])} is already in the class {class.name}")
+    }
+  }
+
+  Class { name, members, is_mark: keyword == "marks" }
+}
+
+fn parse_code(word: Str) -> Code {
+  thai.parse_code_point(word)
+    else fail mistake("expected a character from U+0E00 to U+0E7F, and found \"{word}\"")
+}
+
+// No class may follow itself, so with the tone marks in one class, no table permits two of them.
+fn rules_for(classes: [Class]) -> Rules {
+  if not classes.any(class => class.is_mark and thai.tones.all(tone => class.members.has(tone))) {
+    fail mistake("the tone marks U+0E48-U+0E4B have to be in one class of marks")
+  }
+
+  var ranks: [Size?; block_size] = [none; block_size]
+  for rank, class in classes {
+    if class.is_mark {
+      for code in class.members { ranks[code] = rank }
+    }
+  }
+
+  Rules { ranks, permitted: [[false; block_size]; block_size], lookalikes: [] }
+}
+
+fn Rules.add_line(edit self, words: [Str], classes: [Class]) {
+  match words {
+    [] | ["class" | "marks", ..] => {}
+    ["order", mark, "after", _, ..] => for before in words[3..] { @permit(classes, before, mark) }
+    ["order", ..] => fail mistake("expected order MARKS after CLASS...")
+    ["lookalike", ..] => {
+      arrow = words.find("->") else fail mistake("expected lookalike TYPED... -> MEANT...")
+      @add_lookalike(parse_sequence(words[1..arrow]), parse_sequence(words[arrow + 1..]))
+    }
+    ["doubtful", ..] => @add_lookalike(parse_sequence(words[1..]), none)
+    else => fail mistake("expected class, marks, order, lookalike or doubtful")
+  }
+}
+
+fn Rules.permit(edit self, classes: [Class], before_name: Str, mark_name: Str) {
+  (before, mark) = (find_class(classes, before_name), find_class(classes, mark_name))
+  if not classes[mark].is_mark { fail mistake("{mark_name} isn't a class of marks") }
+
+  // This leaves a set of marks at most one permitted order, which is the one that `tidy` gives.
+  if classes[before].is_mark and before >= mark {
+    fail mistake("{mark_name} can only follow marks that are declared above it")
+  }
+
+  for previous in classes[before].members {
+    for code in classes[mark].members { @permitted[previous][code] = true }
+  }
+}
+
+fn find_class(classes: [Class], name: Str) -> Size {
+  classes.find_where(class => class.name == name) else fail mistake("there's no class {name}")
+}
+
+fn parse_sequence(words: [Str]) -> Sequence {
+  if words.is_empty() { fail mistake("expected at least one character") }
+  words.map(word => parse_code(word))
+}
+
+fn Rules.add_lookalike(edit self, typed: Sequence, meant: Sequence?) {
+  // Lookalikes are replaced in tidied text, where any other spelling would never be found.
+  tidied = @tidy(typed)
+  if tidied != typed {
+    fail mistake("write its marks once each and in order, as {thai.code_points(tidied)}")
+  }
+
+  if @lookalikes.any(other => other.typed == typed) { fail mistake("it's listed already") }
+  @lookalikes.push(Lookalike { typed, meant })
+}
