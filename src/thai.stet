@@ -8,6 +8,8 @@ const block_start = 0x0e00
 // A character's position in the block.
 pub type Code = u8 where it < block_size
 
+pub fn all_codes() -> List<Code> { List.filled_by(block_size, code => Code(code)) }
+
 // The Thai character whose first byte is at `at`. It's none for any other character, and outside
 // the text.
 pub fn code_at(text: [u8], at: Int) -> Code? {

@@ -1,0 +1,68 @@
+import ./samples { any_rules, any_text, key_names, keys, standard_rules }
+
+fn Checker.repair(self, text: Str) -> Text {
+  var repaired = List<u8>()
+  write_repaired(
+    text,
+    Span { start: 0, end: text.size },
+    @check(text),
+    piece => repaired.extend(piece),
+  )
+  repaired.into_text() else panic("a repair broke a character")
+}
+
+fn Checker.doubtful_clusters(self, text: Str) -> List<List<u8>> {
+  @check(text)
+    .filter(finding => finding.verdict is :review(_))
+    .map(finding => copy text.bytes[finding.span.start..finding.span.end])
+}
+
+fn repaired_keys(typed: Str) -> Text { key_names(Checker(standard_rules()).repair(keys(typed))) }
+
+test repaired_keys {
+  "เ เ ม ek ek ร i ม น nikhahit tho า" => "แ ม ek ร i ม น tho am"
+  "ม ek tho เ เ ก ek ek"               => "ม ek tho แ ก ek"
+  "A ek ek ก ek ii 1"                  => "A ek ek ก ii ek 1"
+  ""                                   => ""
+}
+
+test "correct names have no findings" {
+  names = """
+    โรงแรมแม่น้ำ ริเวอร์ไซด์ กรุงเทพฯ, บ้านพักผู้ใหญ่ลี เชียงใหม่, ศรีพันธุ์ รีสอร์ท & สปา ๒๕๖๐
+    เกสต์เฮ้าส์ป่าตอง ภูเก็ต, ศักดิ์สิทธิ์ อินน์, ฤๅษี โฮมสเตย์, กุ๊กกิ๊ก ก๋วยเตี๋ยว, ถ้ำค้ำคูณ ดีๆ
+    Hôtel 東京 ໂຮງແຮມນ້ຳຂອງ 🏨
+    """
+  expect Checker(standard_rules()).check(names) == []
+}
+
+test "a repair that would make a new lookalike with its neighbor goes to review" {
+  checker = Checker(rules.parse(samples.standard_table + "lookalike U+0E41 U+0E41 -> U+0E41"))
+  text = each("แเเ", "เเแ")
+  expect checker.check(text)
+    == [Finding { span: Span { start: 0, end: 9 }, verdict: :review(:lookalike) }]
+}
+
+test "with any table, a second run makes no repairs and asks for the same reviews" (_run: u16) {
+  checker = Checker(any_rules())
+  text = any_text(400)
+  repaired = checker.repair(text)
+  expect checker.check(repaired).all(finding => finding.verdict is :review(_))
+  expect checker.doubtful_clusters(repaired) == checker.doubtful_clusters(text)
+}
+
+test "with any table, two different tone marks are left alone for review" (_run: u16) {
+  checker = Checker(any_rules())
+  for _ in 0..20 {
+    between = samples.any_marks()
+    consonant =
+      keys("ก") + samples.any_marks() + keys("tho") + between + keys("ek") + samples.any_marks()
+    before = any_text(3)
+    text = before + consonant + any_text(3)
+    expect checker.repair(text).contains(consonant)
+    expect checker.check(text).any(
+      finding => finding.verdict == :review(:two_tones)
+        and finding.span.start <= before.size
+        and before.size + consonant.size <= finding.span.end
+    )
+  }
+}
