@@ -14,6 +14,7 @@ marks thanthakhat   U+0E4C
 marks nikhahit      U+0E4D
 marks sara_am       U+0E33                  # its circle sits on the consonant, under any tone mark
 
+# What may come before each mark: the character that carries it, and its other marks.
 order sara_u        after consonant
 order below         after consonant
 order sara_i        after consonant

@@ -1,4 +1,5 @@
-import ./samples { any_rules, any_text, key_names, keys, standard_rules }
+import ./model
+import ./samples { Key, any_rules, any_text, key_names, keys, standard_rules, type_keys }
 
 fn Checker.repair(self, text: Str) -> Text {
   var repaired = List<u8>()
@@ -65,4 +66,35 @@ test "with any table, two different tone marks are left alone for review" (_run:
         and before.size + consonant.size <= finding.span.end
     )
   }
+}
+
+fn Checker.slips_in(self, text: Str) -> List<model.Slip> {
+  @check(text).map(finding => model.Slip {
+    at: finding.span.start,
+    typed: text.bytes[finding.span.start..finding.span.end].utf8_lossy(),
+    repaired: if finding.verdict is :repair(_, codes) { thai.encode(codes) } else { none },
+  })
+}
+
+test "the findings are the model's, for every pair of Thai characters after a consonant" {
+  checker = Checker(standard_rules())
+  for first in thai.all_codes() {
+    text = thai.all_codes().map(second => thai.encode([0x01, first, second])).join(" ")
+    expect checker.slips_in(text) == model.slips_in(text)
+  }
+}
+
+test "the findings are the model's, for every three keys after a consonant" {
+  checker = Checker(standard_rules())
+  for first in Key.all {
+    for second in Key.all {
+      text = Key.all.map(third => type_keys([:ko, first, second, third])).join(" ")
+      expect checker.slips_in(text) == model.slips_in(text)
+    }
+  }
+}
+
+test "the findings are the model's, for generated text" (pressed: List<Key>) {
+  text = type_keys(pressed) + any_text(400)
+  expect Checker(standard_rules()).slips_in(text) == model.slips_in(text)
 }

@@ -12,17 +12,15 @@ type Class { name: Text, members: List<Code>, is_mark: Bool }
 pub type Rules {
   // A mark's rank is its class's position in the table. Other characters have none.
   ranks: [Size?; block_size],
-  // By a character, and then the mark after it.
+  // By a character, and then a mark that comes after it.
   permitted: [[Bool; block_size]; block_size],
   pub readonly lookalikes: List<Lookalike>,
 }
 
 pub fn Rules.is_mark(self, code: Code) -> Bool { @ranks[code] is not none }
 
-// Whether `code` may come straight after `previous`, which is none if no Thai character does.
-pub fn Rules.permits(self, previous: Code?, code: Code) -> Bool {
-  not @is_mark(code) or (previous is some(before) and @permitted[before][code])
-}
+// A mark has to be permitted after the character that carries it, and after each mark between them.
+pub fn Rules.permits(self, before: Code, mark: Code) -> Bool { @permitted[before][mark] }
 
 // Drops the repeats from each run of marks, and puts the rest in the order of their classes.
 pub fn Rules.tidy(self, codes: [Code]) -> List<Code> {

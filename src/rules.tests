@@ -6,8 +6,8 @@ test "the standard table permits a tone mark after a vowel, and not before it" {
   rules = standard_rules()
   expect rules.permits(0x01, 0x35) and rules.permits(0x35, 0x48) and rules.permits(0x01, 0x48)
   expect not rules.permits(0x48, 0x35) and not rules.permits(0x48, 0x48)
-  expect not rules.permits(none, 0x48) and not rules.permits(0x40, 0x48)
-  expect rules.permits(none, 0x01) and rules.permits(0x48, 0x01)
+  expect not rules.permits(0x40, 0x48)
+  expect rules.is_mark(0x48) and not rules.is_mark(0x01)
   expect rules.lookalikes[0] == Lookalike { typed: [0x40, 0x40], meant: [0x41] }
   expect rules.lookalikes[3] == Lookalike { typed: [0x24, 0x32], meant: none }
 }

@@ -37,11 +37,14 @@ pub fn judge(rules: Rules, cluster: [Code]) -> Verdict? {
 fn find_fault(rules: Rules, codes: [Code]) -> Doubt? {
   if has_two_tones(rules, codes) { return :two_tones }
 
+  var carrier_at = 0
   for at, code in codes {
-    previous = codes.get(at - 1)
-    if not rules.permits(previous, code) {
-      is_after_mark = previous is some(before) and rules.is_mark(before)
-      return if is_after_mark { :clashing_marks } else { :stray_mark }
+    if not rules.is_mark(code) {
+      carrier_at = at
+    } else if at == 0 or not rules.permits(codes[carrier_at], code) {
+      return :stray_mark
+    } else if codes[carrier_at + 1..at].any(mark => not rules.permits(mark, code)) {
+      return :clashing_marks
     }
   }
 

@@ -39,6 +39,8 @@ test outcome {
   "า ek"                => "review: stray_mark"
   "เ เ ek"              => "review: stray_mark"
   "ก i ii"              => "review: clashing_marks"
+  "ก i ek am"           => "review: clashing_marks"
+  "ก am i ek"           => "review: clashing_marks"
   "ก u i"               => "review: clashing_marks"
   "ก taikhu tho"        => "review: clashing_marks"
   "ก i nikhahit"        => "review: clashing_marks"
