@@ -1,26 +1,26 @@
 // Finds the slips in a text, and writes the text with its repairs.
 import ./clusters { Joins, Span }
 import ./rules { Rules }
+import ./screen { Screen }
 import ./thai
 import ./verdict { Verdict }
 
 pub data Finding { span: Span, verdict: Verdict }
 
-pub type Checker { rules: Rules, joins: Joins }
+pub type Checker { rules: Rules, joins: Joins, screen: Screen }
 
 pub fn Checker.new(take rules: Rules) -> Checker {
-  joins = Joins.new(rules)
-  Checker { rules, joins }
+  Checker { joins: Joins(rules), screen: Screen(rules), rules }
 }
 
 // The findings are in order, and don't overlap.
-pub fn Checker.check(self, text: [u8]) -> List<Finding> {
+pub fn Checker.check(self, text: Str) -> List<Finding> {
   var findings = List<Finding>(), judged_to = 0
-  for at in 0..text.size {
-    if at < judged_to or thai.code_at(text, at) is none { continue }
+  for at in @screen.find_suspects(text) {
+    if at < judged_to { continue }
     span = @joins.cluster_at(text, at)
     judged_to = span.end
-    if verdict.judge(@rules, thai.decode(text[span.start..span.end])) is some(found) {
+    if verdict.judge(@rules, thai.decode(text.bytes[span.start..span.end])) is some(found) {
       findings.push(Finding { span, verdict: found })
     }
   }
@@ -30,6 +30,8 @@ pub fn Checker.check(self, text: [u8]) -> List<Finding> {
 
 // Passes `add` that part of the text, with the repairs among its `findings` made.
 pub fn write_repaired<E>(text: [u8], part: Span, findings: [Finding], add: fn([u8]) fails E) {
+  require part.end <= text.size
+
   var written_to = part.start
   for finding in findings {
     if finding.verdict is :repair(_, codes) {

@@ -1,5 +1,6 @@
 import ./model
 import ./samples { Key, any_rules, any_text, key_names, keys, standard_rules, type_keys }
+import ./thai { Code }
 
 fn Checker.repair(self, text: Str) -> Text {
   var repaired = List<u8>()
@@ -97,4 +98,43 @@ test "the findings are the model's, for every three keys after a consonant" {
 test "the findings are the model's, for generated text" (pressed: List<Key>) {
   text = type_keys(pressed) + any_text(400)
   expect Checker(standard_rules()).slips_in(text) == model.slips_in(text)
+}
+
+// Judges every cluster, with no screen.
+fn Checker.plain_check(self, text: Str) -> List<Finding> {
+  var findings = List<Finding>(), at = 0
+  while at < text.size {
+    if thai.code_at(text, at) is none {
+      at += 1
+      continue
+    }
+
+    span = @joins.cluster_at(text, at)
+    if verdict.judge(@rules, thai.decode(text.bytes[span.start..span.end])) is some(found) {
+      findings.push(Finding { span, verdict: found })
+    }
+
+    at = span.end
+  }
+
+  findings
+}
+
+test "with any table, the screen misses nothing that a plain check finds" (_run: u16) {
+  checker = Checker(any_rules())
+  text = any_text(400)
+  expect checker.check(text) == checker.plain_check(text)
+}
+
+test "the screen misses nothing when a table has more kinds than bits" {
+  var table_text = copy samples.standard_table
+  for code in 1..20 {
+    table_text.add("doubtful {thai.code_points([Code(code), Code(code + 1)])}\n")
+  }
+
+  checker = Checker(rules.parse(table_text))
+  for first in thai.all_codes() {
+    text = thai.all_codes().map(second => thai.encode([first, second])).join(" ")
+    expect checker.check(text) == checker.plain_check(text)
+  }
 }

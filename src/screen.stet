@@ -1,0 +1,136 @@
+// Screens text for forbidden neighbors, 64 bytes at a time, so that only a few clusters are judged.
+//
+// Two lookups give each Thai character two masks of eight bits. One has the bit of its own kind,
+// and the other has the kinds that it shouldn't follow. Every character takes three bytes, so
+// shifting the kinds along by three lanes puts each beside the next character's forbidden kinds.
+//
+// Every cluster with a slip has a suspect. A correct cluster may have one too, as น้ำ does, since
+// its last two characters would be wrong after a vowel.
+import masks
+import ./rules { Rules }
+import ./thai { Code, block_size, char_bytes }
+
+const lanes = 64
+
+// A character that starts in the last lane ends two bytes later.
+const window_bytes = lanes + char_bytes - 1
+
+// The kind of whatever isn't Thai, and of the start of the text.
+const foreign_kind: u8 = 1
+const kind_count = 8
+
+// A lookup table, in the halves that a character's second byte chooses between. A table of 64
+// bytes is read by vector shuffles, and a larger one wouldn't be.
+type Lookup { low: [u8; 64] = [0; 64], high: [u8; 64] = [0; 64] }
+
+pub type Screen { kinds: Lookup, forbidden: Lookup }
+
+// Characters are of one kind if they have the same suspect followers. Any kinds beyond the eighth
+// share its bit, which makes more suspects and misses none.
+pub fn Screen.new(rules: Rules) -> Screen {
+  var screen = Screen { kinds: Lookup {}, forbidden: Lookup {} }
+  var kinds: List<[Bool; block_size]> = [suspects_anywhere(rules)]
+  for code in thai.all_codes() {
+    followers = suspects_after(rules, code)
+    kind = kinds.find(followers) else kinds.size
+    if kind == kinds.size { kinds.push(followers) }
+    screen.kinds.add(code, kind_bit(kind))
+  }
+
+  for kind, followers in kinds {
+    for code in thai.all_codes() {
+      if followers[code] { screen.forbidden.add(code, kind_bit(kind)) }
+    }
+  }
+
+  screen
+}
+
+fn kind_bit(kind: Size) -> u8 { foreign_kind << min(kind, kind_count - 1) }
+
+fn Lookup.add(edit self, code: Code, bit: u8) {
+  if code < 64 { @low[code] |= bit } else { @high[code - 64] |= bit }
+}
+
+// The suspects where no Thai character comes before: the marks, and lookalikes of one character.
+fn suspects_anywhere(rules: Rules) -> [Bool; block_size] {
+  var suspects = [false; block_size]
+  for code in thai.all_codes() { suspects[code] = rules.is_mark(code) }
+  for lookalike in rules.lookalikes {
+    if lookalike.typed is [only] { suspects[only] = true }
+  }
+
+  suspects
+}
+
+fn suspects_after(rules: Rules, previous: Code) -> [Bool; block_size] {
+  // A mark is only safe if it's also permitted after all that could come before `previous`.
+  codes = thai.all_codes()
+  could_come_before = codes.filter(code => code == previous or rules.permits(code, previous))
+  var suspects = [false; block_size]
+  for code in codes {
+    suspects[code] =
+      rules.is_mark(code) and could_come_before.any(before => not rules.permits(before, code))
+  }
+
+  for lookalike in rules.lookalikes {
+    match lookalike.typed {
+      [only] => suspects[only] = true
+      [first, second, ..] if first == previous => suspects[second] = true
+      else => {}
+    }
+  }
+
+  suspects
+}
+
+// The offsets at which the suspect characters start, in order.
+pub simd fn Screen.find_suspects(self, text: [u8]) -> List<Size> {
+  var suspects = List<Size>(), last_kinds = [foreign_kind; lanes], at: Size = 0
+  while at + window_bytes <= text.size {
+    push_offsets(edit suspects, at, @screen_window(text[at..at + window_bytes], edit last_kinds))
+    at += lanes
+  }
+
+  var padded = [u8(0); window_bytes]
+  padded[..text.size - at].copy_from(text[at..])
+  push_offsets(edit suspects, at, @screen_window(padded, edit last_kinds))
+  suspects
+}
+
+// Returns a bit for each lane where a suspect starts. `last_kinds` passes from window to window.
+inline fn Screen.screen_window(self, window: [u8], edit last_kinds: [u8; lanes]) -> u64 {
+  require window.size == window_bytes
+
+  var kinds = [u8(0); lanes], forbidden = [u8(0); lanes], shifted = [u8(0); lanes]
+  for k in 0..lanes {
+    is_thai = (window[k] == 0xe0) & ((window[k + 1] | 1) == 0xb9)
+    kinds[k] = if is_thai { @kinds.get(window[k + 1], window[k + 2]) } else { foreign_kind }
+    forbidden[k] = if is_thai { @forbidden.get(window[k + 1], window[k + 2]) } else { 0 }
+  }
+
+  for k in 0..lanes {
+    shifted[k] = if k < char_bytes {
+      last_kinds[k + lanes - char_bytes]
+    } else {
+      kinds[k - char_bytes]
+    }
+  }
+
+  last_kinds = kinds
+  masks.bitmask_x64(k => (shifted[k] & forbidden[k]) != 0)
+}
+
+inline fn Lookup.get(self, second_byte: u8, third_byte: u8) -> u8 {
+  (low, high) = (@low, @high)
+  index = Int(third_byte & 63)
+  if second_byte == 0xb8 { low[index] } else { high[index] }
+}
+
+inline fn push_offsets(edit offsets: List<Size>, start: Size, mask: u64) {
+  var left = mask
+  while left != 0 {
+    offsets.push(start + masks.first_set_bit(left))
+    left = masks.clear_first_set_bit(left)
+  }
+}

@@ -1,0 +1,38 @@
+import sim
+import ./samples { any_rules, any_text, keys, standard_rules }
+
+fn Lookup.at(self, code: Code) -> u8 {
+  if code < 64 { @low[code] } else { @high[code - 64] }
+}
+
+fn Screen.plain_suspects(self, text: [u8]) -> List<Size> {
+  var suspects = List<Size>()
+  for at in 0..text.size {
+    code = thai.code_at(text, at) else continue
+    kind = if thai.code_at(text, at - 3) is some(previous) { @kinds.at(previous) } else { 1 }
+    if (kind & @forbidden.at(code)) != 0 { suspects.push(at) }
+  }
+
+  suspects
+}
+
+test "a doubled mark is found in every lane, across windows and at the end of the text" {
+  screen = Screen(standard_rules())
+  for before in 0..140 {
+    for after in [0, 1, 2, 70] {
+      text = "x".repeat(before) + keys("ก ek ek") + "x".repeat(after)
+      expect screen.find_suspects(text) == [before + 6]
+    }
+  }
+}
+
+test "most correct text has no suspects" {
+  text = "โรงแรมที่พักผู้ใหญ่ บ้านเก่า ศักดิ์ ศรีพันธุ์ ภูเก็ต ทองคำ ໂຮງແຮມນ້ຳ Hôtel"
+  expect Screen(standard_rules()).find_suspects(text) == []
+}
+
+test "the vector code agrees with a plain loop, on any bytes" (start: List<u8>, end: List<u8>) {
+  screen = Screen(any_rules())
+  text = concat([start, any_text(Sim.below(200)), end])
+  expect screen.find_suspects(text) == screen.plain_suspects(text)
+}
