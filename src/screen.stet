@@ -92,9 +92,12 @@ pub simd fn Screen.find_suspects(self, text: [u8]) -> List<Size> {
     at += lanes
   }
 
+  // The padding mustn't complete a character that the end of the text cuts off.
+  rest = text[at..]
+  whole_lanes = (u64(1) << max(rest.size - (char_bytes - 1), 0)) - 1
   var padded = [u8(0); window_bytes]
-  padded[..text.size - at].copy_from(text[at..])
-  push_offsets(edit suspects, at, @screen_window(padded, edit last_kinds))
+  padded[..rest.size].copy_from(rest)
+  push_offsets(edit suspects, at, @screen_window(padded, edit last_kinds) & whole_lanes)
   suspects
 }
 

@@ -31,6 +31,11 @@ test "most correct text has no suspects" {
   expect Screen(standard_rules()).find_suspects(text) == []
 }
 
+test "a character that's cut off isn't a suspect" {
+  expect Screen(rules.parse(samples.standard_table + "doubtful U+0E40")).find_suspects([0xe0, 0xb9])
+    == []
+}
+
 test "the vector code agrees with a plain loop, on any bytes" (start: List<u8>, end: List<u8>) {
   screen = Screen(any_rules())
   text = concat([start, any_text(Sim.below(200)), end])
