@@ -78,8 +78,8 @@ fn repair(cluster: Str) -> Text? {
   }
 
   spelling = try spellings.first_where(each_one => Set.of(each_one.char_list()) == marks)
-  repaired = "{chars[0]}{spelling}{"า".repeat(sara_aa_count)}"
-  if is_correct(repaired) { repaired } else { none }
+  mended = "{chars[0]}{spelling}{"า".repeat(sara_aa_count)}"
+  if is_correct(mended) { mended } else { none }
 }
 
 pub fn slips_in(text: Str) -> List<Slip> {
@@ -100,4 +100,15 @@ pub fn slips_in(text: Str) -> List<Slip> {
   }
 
   slips
+}
+
+pub fn repaired(text: Str) -> Text {
+  var bytes = copy text.bytes
+  for slip in reverse slips_in(text) {
+    if slip.repaired is some(mended) {
+      bytes = concat([bytes[..slip.at], mended, bytes[slip.at + slip.typed.size..]])
+    }
+  }
+
+  bytes.utf8_lossy()
 }

@@ -1,0 +1,49 @@
+// Checks a file of listings, and keeps the findings that are in the chosen columns.
+import ./clusters { Span }
+import ./findings { Checker, Finding, write_repaired }
+import ./listings { Cell }
+
+pub data FlawedCell { cell: Cell, findings: List<Finding> }
+
+pub type Audit {
+  pub readonly text: Str,
+  // The first is the column of names.
+  pub readonly columns: [Text],
+  pub readonly flawed: List<FlawedCell>,
+}
+
+pub fn Audit.new(checker: Checker, text: Str, columns: [Text]) -> Audit {
+  cells = listings.find_cells(text, columns)
+
+  // The file is screened in one pass. A cluster is all Thai, so it never crosses a cell's edge.
+  Audit { text, columns, flawed: sort_into_cells(checker.check(text), cells) }
+}
+
+fn sort_into_cells(take findings: List<Finding>, cells: [Cell]) -> List<FlawedCell> {
+  var flawed = List<FlawedCell>(), next = 0
+  for finding in take findings {
+    while next < cells.size and cells[next].span.end <= finding.span.start { next += 1 }
+    cell = cells.get(next) else break
+    if finding.span.start < cell.span.start { continue }
+    if flawed.last()?.cell != cell { flawed.push(FlawedCell { cell, findings: [] }) }
+    flawed[flawed.size - 1].findings.push(finding)
+  }
+
+  flawed
+}
+
+pub fn Audit.needs_review(self) -> Bool {
+  @flawed.any(flawed => flawed.findings.any(finding => finding.verdict is :review(_)))
+}
+
+// Passes `add` the whole file, with its repairs made.
+pub fn Audit.write_listings<E>(self, add: fn([u8]) fails E) {
+  var written_to = 0
+  for flawed in @flawed {
+    end = flawed.cell.span.end
+    write_repaired(@text, Span { start: written_to, end }, flawed.findings, add)
+    written_to = end
+  }
+
+  add(@text.bytes[written_to..])
+}
