@@ -1,0 +1,83 @@
+import server/scenarios { CommandResult, check_all_or_nothing, read_file, run_command, write_file }
+import ./samples { keys, standard_table }
+
+const header = "\u{feff}action,line,column,reason,typed,repaired,text\n"
+const doubled: Text = keys("แ ม ek ek")
+const mended: Text = keys("แ ม ek")
+const two_tones: Text = keys("แ ม ek tho")
+
+fn with_listings(text: Str, scene: fn()) {
+  scenarios.run(main, autostart: false, files: [("in", text), ("table", standard_table)], scene)
+}
+
+test "clear cases are repaired, and doubtful ones are left for review" with scenarios {
+  with_listings("id,name\n1,{doubled}\n2,{two_tones}\n", () => {
+    repair = "repair,2,name,doubled mark,U+0E21 U+0E48 U+0E48,U+0E21 U+0E48,{doubled}\n"
+    review = "review,3,name,two different tone marks,U+0E21 U+0E48 U+0E49,,{two_tones}\n"
+    expect run_command("in --rules table --out out")
+      == CommandResult { exit_code: 1, stdout: header + repair + review }
+    expect read_file("out") == "id,name\n1,{mended}\n2,{two_tones}\n"
+
+    expect run_command("out --rules table --out again")
+      == CommandResult { exit_code: 1, stdout: header + review }
+    expect read_file("again") == read_file("out")
+  })
+}
+
+test "correct listings are copied as they are" with scenarios {
+  text = "\u{feff}name\r\n\"{mended}\"\r\n"
+  with_listings(text, () => {
+    expect run_command("in --rules table --out out") == CommandResult { stdout: header }
+    expect read_file("out") == text
+  })
+}
+
+test "the user chooses the columns" with scenarios {
+  with_listings("name,ชื่อ,city\nเเ,เเ,เเ\n", () => {
+    expect run_command("in --rules table --name ชื่อ --also city").stdout
+      == header
+        + "repair,2,ชื่อ,lookalike,U+0E40 U+0E40,U+0E41,เเ\n"
+        + "repair,2,city,lookalike,U+0E40 U+0E40,U+0E41,เเ\n"
+  })
+}
+
+test "the report shortens a long cell, and is safe in a terminal or a spreadsheet" with scenarios {
+  with_listings("name\n\"=\"\"เเ\u{1b}\n\"\n{"ก".repeat(31)}เเ{"ก".repeat(31)}\n", () => {
+    expect run_command("in --rules table").stdout
+      == header
+        + `"repair","2","name","lookalike","U+0E40 U+0E40","U+0E41",`
+        + "\"'=\"\"เเ\u{fffd}\u{fffd}\"\n"
+        + "repair,4,name,lookalike,U+0E40 U+0E40,U+0E41,…{"ก".repeat(30)}เเ{"ก".repeat(30)}…\n"
+  })
+}
+
+table Refusal   | arguments: Str                        | message: Str {
+  no_listings   | "gone --rules table --out out"        | "gone: no such file or folder"
+  no_table      | "in --rules gone --out out"           | "gone: no such file or folder"
+  bad_table     | "in --rules bad --out out"            | "bad:1: expected a name and its characters"
+  empty_table   | "in --rules in --out out"             | "in: the tone marks U+0E48-U+0E4B have to be in one class of marks"
+  no_column     | "in --rules table --also x --out out" | `in:1: expected one column "x", and found 0`
+  not_utf8      | "tis620 --rules table --out out"      | "tis620:2: the text isn't UTF-8"
+  no_folder     | "in --rules table --out gone/out"     | "gone/out: no such file or folder"
+  onto_listings | "in --rules table --out ./in"         | "--out is one of the inputs"
+  onto_table    | "in --rules table --out table"        | "--out is one of the inputs"
+}
+
+test "a run that can't finish says why, and changes nothing" with scenarios {
+  refusal = each(Refusal.all)
+  with_listings("name\n{doubled}\n", () => {
+    write_file("bad", "class")
+    write_file("tis620", concat(["name\n", [u8(0xa1)]]))
+    expect run_command(refusal.arguments)
+      == CommandResult { exit_code: 2, stderr: "thai-slips: {refusal.message}\n" }
+    expect read_file("in") == "name\n{doubled}\n" and read_file("table") == standard_table
+    expect read_file("out") is none
+  })
+}
+
+test "whatever fails, the output is the old file or the whole new one" with scenarios {
+  with_listings("name\n{doubled}\n", () => {
+    write_file("out", "an earlier run's output")
+    check_all_or_nothing("in --rules table --out out")
+  })
+}
