@@ -5,10 +5,17 @@ import ./listings { Cell }
 
 pub data FlawedCell { cell: Cell, findings: List<Finding> }
 
+pub fn FlawedCell.has_repair(self) -> Bool {
+  @findings.any(finding => finding.verdict is :repair(_, _))
+}
+
+// The names are in the first of the chosen columns.
+pub const name_column = 0
+
 pub type Audit {
   pub readonly text: Str,
-  // The first is the column of names.
   pub readonly columns: [Text],
+  pub readonly cells: List<Cell>,
   pub readonly flawed: List<FlawedCell>,
 }
 
@@ -16,7 +23,8 @@ pub fn Audit.new(checker: Checker, text: Str, columns: [Text]) -> Audit {
   cells = listings.find_cells(text, columns)
 
   // The file is screened in one pass. A cluster is all Thai, so it never crosses a cell's edge.
-  Audit { text, columns, flawed: sort_into_cells(checker.check(text), cells) }
+  flawed = sort_into_cells(checker.check(text), cells)
+  Audit { text, columns, cells, flawed }
 }
 
 fn sort_into_cells(take findings: List<Finding>, cells: [Cell]) -> List<FlawedCell> {

@@ -24,6 +24,17 @@ test "clear cases are repaired, and doubtful ones are left for review" with scen
   })
 }
 
+test "names that become identical are listed" with scenarios {
+  with_listings("name\nแก\n{mended}\n{doubled}\nเเก\n", () => {
+    expect run_command("in --rules table").stdout.lines()[3..] == [
+      "identical,2,name,group 1,,,แก",
+      "identical,5,name,group 1,,,แก",
+      "identical,3,name,group 2,,,{mended}",
+      "identical,4,name,group 2,,,{mended}",
+    ]
+  })
+}
+
 test "correct listings are copied as they are" with scenarios {
   text = "\u{feff}name\r\n\"{mended}\"\r\n"
   with_listings(text, () => {

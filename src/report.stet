@@ -1,9 +1,11 @@
-// The report, as CSV with a row for each finding.
+// The report, as CSV with a row for each finding, and then for each listing whose name
+// becomes identical to another.
 import csv
 import printf
-import ./audit { Audit }
+import ./audit { Audit, name_column }
 import ./clusters { Span }
 import ./findings { Finding }
+import ./identical
 import ./listings { Cell }
 import ./thai
 
@@ -22,6 +24,15 @@ pub fn write_report<E>(audit: Audit, add: fn([u8]) fails E) {
   for flawed in audit.flawed {
     for finding in flawed.findings {
       writer.write_row(finding_row(audit, flawed.cell, finding))
+      add(writer.take_text())
+    }
+  }
+
+  column = audit.columns[name_column]
+  for index, group in identical.find_groups(audit) {
+    (reason, name) = ("group {index + 1}", printable(group.name))
+    for cell in group.cells {
+      writer.write_row(["identical", "{cell.line}", column, reason, "", "", name])
       add(writer.take_text())
     }
   }
@@ -54,4 +65,4 @@ fn excerpt(text: Str, cell: Span, cluster: Span) -> Text {
   "{opening}{printable(text[start..end])}{closing}"
 }
 
-fn printable(contents: Str) -> Text { printf.replace_control_chars(listings.unescape(contents)) }
+fn printable(contents: [u8]) -> Text { printf.replace_control_chars(listings.unescape(contents)) }

@@ -1,0 +1,45 @@
+import ./findings { Checker }
+import ./model
+import ./samples { keys, standard_rules }
+
+fn lines_of_groups(text: Str) -> List<List<Int>> {
+  columns: List<Text> = ["name", "about"]
+  find_groups(Audit(Checker(standard_rules()), text, columns))
+    .map(group => group.cells.map(cell => cell.line))
+}
+
+table Name           | keys: Str {
+  correct            | "น tho am"
+  misordered         | "น am tho"
+  lookalike          | "น nikhahit tho า"
+  other_tone         | "น ek am"
+  other_doubled      | "น ek ek am"
+  doubtful           | "แ ม ek tho"
+  doubtful_and_clear | "เ เ ม ek tho"
+  empty              | ""
+}
+
+test "listings are grouped if a repair makes their names the same" {
+  (correct, slip) = (keys("น tho am"), keys("น am tho"))
+  expect lines_of_groups("name,about\n{correct},\nx,\n\"{slip}\",\n{correct},") == [[2, 4, 5]]
+  expect lines_of_groups("name,about\n{correct},\n{correct},") == []
+  expect lines_of_groups("name,about\n{slip},\n\"{slip}\",") == []
+  expect lines_of_groups("name,about\n{slip},{correct}") == []
+  expect lines_of_groups("name,about\n{correct},{slip}") == []
+}
+
+test "the groups are those of comparing every pair" (rows: List<(Name, Name)>) {
+  names = rows.map(row => keys(row.0.keys))
+  repaired = names.map(name => model.repaired(name))
+  var text = "name,about\n", expected = List<List<Int>>()
+  for index, (name, about) in rows {
+    text.add("{keys(name.keys)},{keys(about.keys)}\n")
+    same =
+      List.filled_by(rows.size, other => other).filter(other => repaired[other] == repaired[index])
+    if same[0] == index and same.any(other => names[other] != names[index]) {
+      expected.push(same.map(other => other + 2))
+    }
+  }
+
+  expect lines_of_groups(text) == expected
+}
