@@ -1,0 +1,97 @@
+#!/usr/bin/env python3
+"""Runs the built program, with its real vector code, on large files whose answers are known."""
+import collections
+import csv
+import io
+import os
+import pathlib
+import random
+import subprocess
+import time
+
+RULES = pathlib.Path(__file__).resolve().parent.parent / "rules" / "thai.rules"
+EK, THO, AM, NIKHAHIT = "\u0e48", "\u0e49", "\u0e33", "\u0e4d"
+
+WORDS = """โรงแรม บ้าน ริมน้ำ ที่พัก ผู้ใหญ่ เชียงใหม่ ภูเก็ต รีสอร์ท ศรีพันธุ์ ทองคำ แสงจันทร์ ป่าตอง
+    ศักดิ์สิทธิ์ สวน ทะเล วิว เกาะ สมุย พัทยา กระบี่ Hotel Café 東京""".split()
+
+# What's meant, and what's typed for it.
+CLEAR_SLIPS = [
+    ("แ", "เเ"),
+    (EK, EK + EK),
+    ("\u0e35" + EK, EK + "\u0e35"),
+    ("\u0e39" + THO, THO + "\u0e39"),
+    ("\u0e34", "\u0e34\u0e34\u0e34"),
+    (THO + AM, AM + THO),
+    (THO + AM, NIKHAHIT + THO + "า"),
+    (AM, NIKHAHIT + "า"),
+]
+
+
+def run(title, text):
+    """Returns the exit code, the report's rows and the repaired file."""
+    pathlib.Path("in.csv").write_bytes(text.encode())
+    start = time.monotonic()
+    command = [os.environ["PROGRAM"], "in.csv", "--rules", RULES, "--out", "out.csv"]
+    done = subprocess.run(command, capture_output=True, timeout=60)
+    print(f"{title}: {os.path.getsize('in.csv') / 1e6:.0f} MB in {time.monotonic() - start:.2f} s")
+    assert done.stderr == b"", done.stderr
+    rows = list(csv.reader(io.StringIO(done.stdout.decode())))[1:]
+    return done.returncode, rows, pathlib.Path("out.csv").read_bytes().decode()
+
+
+def lines_of(rows, action):
+    return [int(row[1]) for row in rows if row[0] == action]
+
+
+def as_file(names):
+    rows = (f'{at},{name},"{at % 997} ถนนสุขุมวิท, กรุงเทพฯ"\n' for at, name in enumerate(names))
+    return "id,name,address\n" + "".join(rows)
+
+
+def check_a_million_listings():
+    rng = random.Random(1)
+    typed, meant, repairs, reviews = [], [], [], []
+    for line in range(2, 1_000_002):
+        name = as_typed = " ".join(rng.choices(WORDS, k=4))
+        if rng.random() < 0.005 and THO in name:
+            name = as_typed = name.replace(THO, THO + EK, 1)
+            reviews.append(line)
+        elif rng.random() < 0.05:
+            as_typed = name.replace(*rng.choice(CLEAR_SLIPS), 1)
+            if as_typed != name:
+                repairs.append(line)
+        typed.append(as_typed)
+        meant.append(name)
+
+    code, rows, repaired = run("a million listings", as_file(typed))
+    assert code == 1
+    assert repaired == as_file(meant)
+    assert lines_of(rows, "repair") == repairs
+    assert lines_of(rows, "review") == reviews
+
+    by_name, groups = collections.defaultdict(list), collections.defaultdict(list)
+    for line, name in enumerate(meant, 2):
+        by_name[name].append(line)
+    for row in rows:
+        if row[0] == "identical":
+            groups[row[3]].append(int(row[1]))
+    merged = [lines for lines in by_name.values() if len({typed[line - 2] for line in lines}) > 1]
+    assert list(groups.values()) == merged
+
+    code, rows, again = run("a second run", repaired)
+    assert code == 1 and again == repaired
+    assert [(row[0], int(row[1])) for row in rows] == [("review", line) for line in reviews]
+
+
+def check_one_huge_cell():
+    csv.field_size_limit(1 << 30)
+    code, rows, repaired = run("a million marks on one consonant", "name\nก" + EK * 1_000_000)
+    assert (code, len(rows), repaired) == (0, 1, "name\nก" + EK)
+
+    code, rows, repaired = run("200,000 slips in one cell", "name\n" + "เเก" * 200_000)
+    assert (code, len(rows), repaired) == (0, 200_000, "name\n" + "แก" * 200_000)
+
+
+check_a_million_listings()
+check_one_huge_cell()
