@@ -30,6 +30,9 @@ type OutputIsInput {}
 
 // Returns whether anything needs review.
 fn run(options: Options) -> Bool {
+  claim before io.save_with(_, _, _) { would_overwrite_input returned false }
+  claim never uses files except [files.read, io.save_with]
+
   if would_overwrite_input(options) { fail OutputIsInput {} }
 
   checker = Checker(rules.parse(io.read_text(options.rules.path())))

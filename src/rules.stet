@@ -24,8 +24,12 @@ pub fn Rules.permits(self, before: Code, mark: Code) -> Bool { @permitted[before
 
 // Drops the repeats from each run of marks, and puts the rest in the order of their classes.
 pub fn Rules.tidy(self, codes: [Code]) -> List<Code> {
+  claim every code: Code { result.has(code) == codes.has(code) }
+
   var tidied = List<Code>(), run_start = 0
-  for code in codes {
+  for at, code in codes {
+    invariant every other: Code { tidied.has(other) == codes[..at].has(other) }
+
     if @ranks[code] is some(rank) {
       run = tidied[run_start..]
       if run.has(code) { continue }

@@ -18,8 +18,68 @@ pub table Doubt  | reason: Str {
   lookalike      | "doubtful lookalike"
 }
 
+spec fn is_correct(rules: Rules, codes: [Code]) -> Bool {
+  not carries_two_tones(rules, codes)
+    and has_permitted_orders(rules, codes)
+    and not has_lookalike(rules, codes)
+}
+
+spec fn carries_two_tones(rules: Rules, codes: [Code]) -> Bool {
+  any second in 0..codes.size {
+    any first in 0..second { are_rival_tones(rules, codes, first, second) }
+  }
+}
+
+// They're different tone marks, with only marks between them.
+spec fn are_rival_tones(rules: Rules, codes: [Code], first: Int, second: Int) -> Bool {
+  0 <= first < second < codes.size
+    and 0x48 <= codes[first] <= 0x4b
+    and 0x48 <= codes[second] <= 0x4b
+    and codes[first] != codes[second]
+    and has_only_marks(rules, codes, first + 1, second)
+}
+
+spec fn has_permitted_orders(rules: Rules, codes: [Code]) -> Bool {
+  every at in 0..codes.size { is_in_place(rules, codes, at) }
+}
+
+// A mark isn't first, and is permitted after everything back to the character that carries it.
+spec fn is_in_place(rules: Rules, codes: [Code], at: Int) -> Bool {
+  if 0 <= at < codes.size and rules.is_mark(codes[at]) {
+    at > 0 and every before in 0..at {
+      if has_only_marks(rules, codes, before + 1, at) { rules.permits(codes[before], codes[at]) }
+    }
+  } else {
+    true
+  }
+}
+
+spec fn has_only_marks(rules: Rules, codes: [Code], from: Int, to: Int) -> Bool {
+  every at in 0..codes.size {
+    if from <= at < to { rules.is_mark(codes[at]) }
+  }
+}
+
+spec fn has_lookalike(rules: Rules, codes: [Code]) -> Bool {
+  any at in 0..codes.size {
+    any lookalike in rules.lookalikes {
+      at + lookalike.typed.size <= codes.size
+        and codes[at..at + lookalike.typed.size] == lookalike.typed
+    }
+  }
+}
+
 // There's no verdict on a correct cluster.
 pub fn judge(rules: Rules, cluster: [Code]) -> Verdict? {
+  claim (result is none) == is_correct(rules, cluster)
+  claim if carries_two_tones(rules, cluster) { result == :review(:two_tones) }
+  claim if result is some(:repair(_, repaired)) { is_correct(rules, repaired) }
+
+  // Where there's no lookalike to replace, no character is lost or invented.
+  claim if result is some(:repair(slip, repaired)) and slip is not :lookalike {
+    every code: Code { repaired.has(code) == cluster.has(code) }
+  }
+
   fault = try find_fault(rules, cluster)
   if fault is :two_tones { return :review(fault) }
 
@@ -33,12 +93,29 @@ pub fn judge(rules: Rules, cluster: [Code]) -> Verdict? {
   :repair(if repaired.size < cluster.size { :doubled } else { :misordered }, repaired)
 }
 
+pub proof fn a_repair_needs_no_second_one(rules: Rules, cluster: [Code]) {
+  claim if judge(rules, cluster) is some(:repair(_, repaired)) { judge(rules, repaired) is none }
+}
+
 // What's wrong with the characters as they stand, if anything.
 fn find_fault(rules: Rules, codes: [Code]) -> Doubt? {
+  claim (result is none) == is_correct(rules, codes)
+  claim if carries_two_tones(rules, codes) { result == :two_tones }
+
   if has_two_tones(rules, codes) { return :two_tones }
+  if find_misplaced_mark(rules, codes) is some(doubt) { return doubt }
+  if finds_lookalike(rules, codes) { :lookalike } else { none }
+}
+
+fn find_misplaced_mark(rules: Rules, codes: [Code]) -> Doubt? {
+  claim (result is none) == has_permitted_orders(rules, codes)
 
   var carrier_at = 0
   for at, code in codes {
+    invariant at == 0 or (carrier_at < at and not rules.is_mark(codes[carrier_at]))
+    invariant has_only_marks(rules, codes, carrier_at + 1, at)
+    invariant every done in 0..at { is_in_place(rules, codes, done) }
+
     if not rules.is_mark(code) {
       carrier_at = at
     } else if at == 0 or not rules.permits(codes[carrier_at], code) {
@@ -48,24 +125,48 @@ fn find_fault(rules: Rules, codes: [Code]) -> Doubt? {
     }
   }
 
+  none
+}
+
+fn finds_lookalike(rules: Rules, codes: [Code]) -> Bool {
+  claim result == has_lookalike(rules, codes)
+
   for at in 0..codes.size {
-    if rules.lookalikes.any(lookalike => is_typed_at(lookalike.typed, codes, at)) {
-      return :lookalike
-    }
+    if rules.lookalikes.any(lookalike => is_typed_at(lookalike.typed, codes, at)) { return true }
   }
 
-  none
+  false
 }
 
 // Whether one run of marks has two different tone marks.
 fn has_two_tones(rules: Rules, codes: [Code]) -> Bool {
-  var carried: Code? = none
-  for code in codes {
+  claim result == carries_two_tones(rules, codes)
+
+  var tone_at: Size? = none
+  for at, code in codes {
+    invariant every second in 0..at {
+      every first in 0..second { not are_rival_tones(rules, codes, first, second) }
+    }
+
+    invariant if tone_at is some(last) {
+      last < at and thai.is_tone(codes[last]) and has_only_marks(rules, codes, last + 1, at)
+    }
+
+    invariant every first in 0..at {
+      if thai.is_tone(codes[first]) and has_only_marks(rules, codes, first + 1, at) {
+        tone_at is some(last) and codes[last] == codes[first]
+      }
+    }
+
     if thai.is_tone(code) {
-      if carried is some(tone) and tone != code { return true }
-      carried = code
+      if tone_at is some(last) and codes[last] != code {
+        prove are_rival_tones(rules, codes, last, at)
+        return true
+      }
+
+      tone_at = at
     } else if not rules.is_mark(code) {
-      carried = none
+      tone_at = none
     }
   }
 
