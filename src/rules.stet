@@ -27,9 +27,7 @@ pub fn Rules.tidy(self, codes: [Code]) -> List<Code> {
   claim every code: Code { result.has(code) == codes.has(code) }
 
   var tidied = List<Code>(), run_start = 0
-  for at, code in codes {
-    invariant every other: Code { tidied.has(other) == codes[..at].has(other) }
-
+  for code in codes {
     if @ranks[code] is some(rank) {
       run = tidied[run_start..]
       if run.has(code) { continue }

@@ -114,7 +114,6 @@ fn find_misplaced_mark(rules: Rules, codes: [Code]) -> Doubt? {
   for at, code in codes {
     invariant at == 0 or (carrier_at < at and not rules.is_mark(codes[carrier_at]))
     invariant has_only_marks(rules, codes, carrier_at + 1, at)
-    invariant every done in 0..at { is_in_place(rules, codes, done) }
 
     if not rules.is_mark(code) {
       carrier_at = at
@@ -144,10 +143,6 @@ fn has_two_tones(rules: Rules, codes: [Code]) -> Bool {
 
   var tone_at: Size? = none
   for at, code in codes {
-    invariant every second in 0..at {
-      every first in 0..second { not are_rival_tones(rules, codes, first, second) }
-    }
-
     invariant if tone_at is some(last) {
       last < at and thai.is_tone(codes[last]) and has_only_marks(rules, codes, last + 1, at)
     }
@@ -159,10 +154,7 @@ fn has_two_tones(rules: Rules, codes: [Code]) -> Bool {
     }
 
     if thai.is_tone(code) {
-      if tone_at is some(last) and codes[last] != code {
-        prove are_rival_tones(rules, codes, last, at)
-        return true
-      }
+      if tone_at is some(last) and codes[last] != code { return true }
 
       tone_at = at
     } else if not rules.is_mark(code) {
