@@ -20,3 +20,21 @@
 5. A repair never guesses: no character is lost or invented, except as my table's lookalikes say.
 6. Names are listed as identical exactly when the repairs made different spellings the same.
 7. My input is never overwritten, and I never get half of a repaired file.
+
+## Other rules that a user would notice
+- A doubtful cluster is left whole, even its doubled marks. The rest of that name is still repaired.
+- Lookalikes that overlap, as in three sara e, go to review, as does one whose replacement is another.
+- A cluster with several slips has one row. A lookalike is named first, and then a doubled mark.
+- A table is refused at its first mistake, such as a character in two classes, a repeated lookalike,
+  or an order that lets a mark follow its own class or a later one.
+- Listings that aren't UTF-8 or strict CSV, or have a row of the wrong length, are refused, and
+  nothing is saved. Blank lines, CR LF and a byte-order mark are accepted and kept.
+- A chosen heading has to match exactly one column. Headings are never repaired.
+- A row's `line` is the line of the file where its listing starts.
+- Names are compared exactly, with their spaces and case. Groups are numbered by their first lines.
+- The report's `text` is the cell as typed, cut to about 30 Thai characters on each side of the
+  slip. For an identical name, it's the whole repaired name.
+- The report is safe to open: it starts with a byte-order mark for Excel, shows control characters
+  as U+FFFD, and puts a ' before what a spreadsheet would run. The repaired file gets none of that.
+- `--out` can't be an input or a pipe. It's replaced if it exists, and is saved before the
+  report is printed, so it's complete even if the report is lost.
