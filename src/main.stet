@@ -28,11 +28,12 @@ Options is cli.Cli {
 
 type OutputIsInput {}
 
+// The only write is an all-or-nothing save, to a file that isn't an input.
+claim before io.save_with(_, _, _) { would_overwrite_input returned false }
+claim never uses files except [files.read, io.save_with]
+
 // Returns whether anything needs review.
 fn run(options: Options) -> Bool {
-  claim before io.save_with(_, _, _) { would_overwrite_input returned false }
-  claim never uses files except [files.read, io.save_with]
-
   if would_overwrite_input(options) { fail OutputIsInput {} }
 
   checker = Checker(rules.parse(io.read_text(options.rules.path())))
