@@ -92,3 +92,10 @@ test "whatever fails, the output is the old file or the whole new one" with scen
     check_all_or_nothing("in --rules table --out out")
   })
 }
+
+test "a wrong command line exits with 2, and isn't mistaken for a review" with scenarios {
+  with_listings("name\n", () => {
+    result = run_command("in")
+    expect result.exit_code == 2 and result.stderr.contains("--rules")
+  })
+}
