@@ -13,13 +13,13 @@ pub fn FlawedCell.has_repair(self) -> Bool {
 pub const name_column = 0
 
 pub type Audit {
-  pub readonly text: Str,
+  pub readonly text: [u8],
   pub readonly columns: [Text],
   pub readonly cells: List<Cell>,
   pub readonly flawed: List<FlawedCell>,
 }
 
-pub fn Audit.new(checker: Checker, text: Str, columns: [Text]) -> Audit {
+pub fn Audit.new(checker: Checker, text: [u8], columns: [Text]) -> Audit {
   cells = listings.find_cells(text, columns)
 
   // The file is screened in one pass. A cluster is all Thai, so it never crosses a cell's edge.
@@ -53,5 +53,5 @@ pub fn Audit.write_listings<E>(self, add: fn([u8]) fails E) {
     written_to = end
   }
 
-  add(@text.bytes[written_to..])
+  add(@text[written_to..])
 }

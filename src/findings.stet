@@ -14,13 +14,13 @@ pub fn Checker.new(take rules: Rules) -> Checker {
 }
 
 // The findings are in order, and don't overlap.
-pub fn Checker.check(self, text: Str) -> List<Finding> {
+pub fn Checker.check(self, text: [u8]) -> List<Finding> {
   var findings = List<Finding>(), judged_to = 0
   for at in @screen.find_suspects(text) {
     if at < judged_to { continue }
     span = @joins.cluster_at(text, at)
     judged_to = span.end
-    if verdict.judge(@rules, thai.decode(text.bytes[span.start..span.end])) is some(found) {
+    if verdict.judge(@rules, thai.decode(text[span.start..span.end])) is some(found) {
       findings.push(Finding { span, verdict: found })
     }
   }

@@ -1,6 +1,7 @@
 // Finds the cells of a CSV file (RFC 4180). It gives their places and doesn't copy them, so that
 // the repaired file can keep every other byte.
 import ./clusters { Span }
+import ./utf8
 
 // `span` leaves out the cell's own quotes, `line` is where its listing starts, and `column` is an
 // index into the columns that were asked for.
@@ -12,20 +13,19 @@ const byte_order_mark = "\u{feff}"
 const ends_plain_cell = ascii_set(",\"\r\n")
 const quote_or_newline = ascii_set("\"\n")
 
-pub fn as_text(bytes: [u8]) -> Str {
-  bytes.utf8() else {
-    invalid_at = bytes.find_invalid_utf8() else panic("the bytes aren't UTF-8")
-    line = 1 + bytes[..invalid_at].count(byte => byte == '\n')
-    fail ListingsError { line, message: "the text isn't UTF-8" }
-  }
+pub fn check_encoding(bytes: [u8]) {
+  if utf8.is_valid(bytes) { return }
+  invalid_at = bytes.find_invalid_utf8() else panic("the bytes aren't UTF-8")
+  line = 1 + bytes[..invalid_at].count(byte => byte == '\n')
+  fail ListingsError { line, message: "the text isn't UTF-8" }
 }
 
 // The cells below the headings that `columns` names, in the order of the file.
-pub fn find_cells(text: Str, columns: [Text]) -> List<Cell> {
+pub fn find_cells(text: [u8], columns: [Text]) -> List<Cell> {
   start = if text.starts_with(byte_order_mark) { byte_order_mark.size } else { 0 }
-  var reader = Reader { text: text.bytes, at: start }, row = List<Span>()
+  var reader = Reader { text, at: start }, row = List<Span>()
   header_line = reader.read_row(edit row) else fail reader.mistake("there's no header row")
-  headings = row.map(span => unescape(text.bytes[span.start..span.end]))
+  headings = row.map(span => unescape(text[span.start..span.end]))
   for column in columns {
     count = headings.count(heading => heading == column)
     if count != 1 {

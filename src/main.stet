@@ -38,8 +38,9 @@ fn run(options: Options) -> Bool {
 
   checker = Checker(rules.parse(io.read_text(options.rules.path())))
   bytes = io.read(options.listings.path())
+  listings.check_encoding(bytes)
   columns = [options.name] + options.also
-  checked = Audit(checker, listings.as_text(bytes), columns)
+  checked = Audit(checker, bytes, columns)
 
   // The file is saved first, so that a failure to save it leaves no report of its repairs.
   if options.out is some(out) { io.save_with(out.path(), add => checked.write_listings(add)) }

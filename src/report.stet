@@ -8,6 +8,7 @@ import ./findings { Finding }
 import ./identical
 import ./listings { Cell }
 import ./thai
+import ./utf8
 
 const headings: List<Text> = ["action", "line", "column", "reason", "typed", "repaired", "text"]
 
@@ -40,7 +41,7 @@ pub fn write_report<E>(audit: Audit, add: fn([u8]) fails E) {
 
 fn finding_row(audit: Audit, cell: Cell, finding: Finding) -> List<Text> {
   (line, column) = ("{cell.line}", audit.columns[cell.column])
-  typed = thai.code_points(thai.decode(audit.text.bytes[finding.span.start..finding.span.end]))
+  typed = thai.code_points(thai.decode(audit.text[finding.span.start..finding.span.end]))
   text = excerpt(audit.text, cell.span, finding.span)
   match finding.verdict {
     :repair(slip, codes) => [
@@ -57,9 +58,12 @@ fn finding_row(audit: Audit, cell: Cell, finding: Finding) -> List<Text> {
 }
 
 // The part of a cell that's around a cluster.
-fn excerpt(text: Str, cell: Span, cluster: Span) -> Text {
-  start = cluster.start - text[cell.start..cluster.start].last_bytes(context_bytes).size
-  end = cluster.end + text[cluster.end..cell.end].first_bytes(context_bytes).size
+fn excerpt(text: [u8], cell: Span, cluster: Span) -> Text {
+  var start = max(cluster.start - context_bytes, cell.start)
+  while utf8.is_continuation(text[start]) { start += 1 }
+  var end = min(cluster.end + context_bytes, cell.end)
+  while end < cell.end and utf8.is_continuation(text[end]) { end -= 1 }
+
   opening = if start > cell.start { "…" } else { "" }
   closing = if end < cell.end { "…" } else { "" }
   "{opening}{printable(text[start..end])}{closing}"
