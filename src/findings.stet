@@ -17,7 +17,7 @@ pub fn Checker.new(take rules: Rules) -> Checker {
 pub fn Checker.check(self, text: [u8]) -> List<Finding> {
   var findings = List<Finding>(), judged_to = 0
   for at in @screen.find_suspects(text) {
-    if at < judged_to { continue }
+    if at < judged_to or @screen.clears(@rules, text, at) { continue }
     span = @joins.cluster_at(text, at)
     judged_to = span.end
     if verdict.judge(@rules, thai.decode(text[span.start..span.end])) is some(found) {

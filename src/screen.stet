@@ -7,10 +7,9 @@
 // Every cluster with a slip has a suspect. A correct cluster may have one too, as น้ำ does, since
 // its last two characters would be wrong after a vowel.
 import masks
+import ./offsets { Offsets, lanes }
 import ./rules { Rules }
 import ./thai { Code, block_size, char_bytes }
-
-const lanes = 64
 
 // A character that starts in the last lane ends two bytes later.
 const window_bytes = lanes + char_bytes - 1
@@ -23,15 +22,21 @@ const kind_count = 8
 // bytes is read by vector shuffles, and a larger one wouldn't be.
 type Lookup { low: [u8; 64] = [0; 64], high: [u8; 64] = [0; 64] }
 
-pub type Screen { kinds: Lookup, forbidden: Lookup }
+pub type Screen {
+  kinds: Lookup,
+  forbidden: Lookup,
+  // By a character and the next: whether a lookalike starts with both, or is just the second.
+  begins_lookalike: [[Bool; block_size]; block_size],
+}
 
 // Characters are of one kind if they have the same suspect followers. Any kinds beyond the eighth
 // share its bit, which makes more suspects and misses none.
 pub fn Screen.new(rules: Rules) -> Screen {
-  var screen = Screen { kinds: Lookup {}, forbidden: Lookup {} }
+  begins_lookalike = lookalike_pairs(rules)
+  var screen = Screen { kinds: Lookup {}, forbidden: Lookup {}, begins_lookalike }
   var kinds: List<[Bool; block_size]> = [suspects_anywhere(rules)]
   for code in thai.all_codes() {
-    followers = suspects_after(rules, code)
+    followers = suspects_after(rules, code, begins_lookalike[code])
     kind = kinds.find(followers) else kinds.size
     if kind == kinds.size { kinds.push(followers) }
     screen.kinds.add(code, kind_bit(kind))
@@ -63,32 +68,60 @@ fn suspects_anywhere(rules: Rules) -> [Bool; block_size] {
   suspects
 }
 
-fn suspects_after(rules: Rules, previous: Code) -> [Bool; block_size] {
+fn lookalike_pairs(rules: Rules) -> [[Bool; block_size]; block_size] {
+  var pairs = [[false; block_size]; block_size]
+  for lookalike in rules.lookalikes {
+    match lookalike.typed {
+      [only] => for edit followers in pairs { followers[only] = true }
+      [first, second, ..] => pairs[first][second] = true
+      else => {}
+    }
+  }
+
+  pairs
+}
+
+fn suspects_after(
+  rules: Rules,
+  previous: Code,
+  in_lookalike: [Bool; block_size],
+) -> [Bool; block_size] {
   // A mark is only safe if it's also permitted after all that could come before `previous`.
   codes = thai.all_codes()
   could_come_before = codes.filter(code => code == previous or rules.permits(code, previous))
-  var suspects = [false; block_size]
+  var suspects = in_lookalike
   for code in codes {
-    suspects[code] =
-      rules.is_mark(code) and could_come_before.any(before => not rules.permits(before, code))
-  }
-
-  for lookalike in rules.lookalikes {
-    match lookalike.typed {
-      [only] => suspects[only] = true
-      [first, second, ..] if first == previous => suspects[second] = true
-      else => {}
+    if rules.is_mark(code) and could_come_before.any(before => not rules.permits(before, code)) {
+      suspects[code] = true
     }
   }
 
   suspects
 }
 
+// A second look, which clears a suspect such as the last character of น้ำ far sooner than judging
+// its cluster would. Every cluster with a slip has a suspect that this doesn't clear.
+pub inline fn Screen.clears(self, rules: Rules, text: [u8], suspect_at: Size) -> Bool {
+  suspect = thai.code_at(text, suspect_at) else panic("a suspect is a Thai character")
+  var at = suspect_at - char_bytes
+  var before = thai.code_at(text, at) else return false
+  if @begins_lookalike[before][suspect] { return false }
+  if not rules.is_mark(suspect) { return true }
+
+  while rules.permits(before, suspect) {
+    if not rules.is_mark(before) { return true }
+    at -= char_bytes
+    before = thai.code_at(text, at) else return false
+  }
+
+  false
+}
+
 // The offsets at which the suspect characters start, in order.
 pub simd fn Screen.find_suspects(self, text: [u8]) -> List<Size> {
-  var suspects = List<Size>(), last_kinds = [foreign_kind; lanes], at: Size = 0
+  var suspects = Offsets(), last_kinds = [foreign_kind; lanes], at: Size = 0
   while at + window_bytes <= text.size {
-    push_offsets(edit suspects, at, @screen_window(text[at..at + window_bytes], edit last_kinds))
+    suspects.add<2>(at, @screen_window(text[at..at + window_bytes], edit last_kinds))
     at += lanes
   }
 
@@ -97,8 +130,8 @@ pub simd fn Screen.find_suspects(self, text: [u8]) -> List<Size> {
   whole_lanes = (u64(1) << max(rest.size - (char_bytes - 1), 0)) - 1
   var padded = [u8(0); window_bytes]
   padded[..rest.size].copy_from(rest)
-  push_offsets(edit suspects, at, @screen_window(padded, edit last_kinds) & whole_lanes)
-  suspects
+  suspects.add<2>(at, @screen_window(padded, edit last_kinds) & whole_lanes)
+  suspects.into_list()
 }
 
 // Returns a bit for each lane where a suspect starts. `last_kinds` passes from window to window.
@@ -128,12 +161,4 @@ inline fn Lookup.get(self, second_byte: u8, third_byte: u8) -> u8 {
   (low, high) = (@low, @high)
   index = Int(third_byte & 63)
   if second_byte == 0xb8 { low[index] } else { high[index] }
-}
-
-inline fn push_offsets(edit offsets: List<Size>, start: Size, mask: u64) {
-  var left = mask
-  while left != 0 {
-    offsets.push(start + masks.first_set_bit(left))
-    left = masks.clear_first_set_bit(left)
-  }
 }

@@ -41,3 +41,12 @@ test "the vector code agrees with a plain loop, on any bytes" (start: List<u8>, 
   text = concat([start, any_text(Sim.below(200)), end])
   expect screen.find_suspects(text) == screen.plain_suspects(text)
 }
+
+test "a second look clears sara am after a tone mark, but only if a consonant carries them" {
+  rules = standard_rules()
+  screen = Screen(rules)
+  expect screen.find_suspects(keys("น tho am")) == [6]
+  expect screen.clears(rules, keys("น tho am"), 6)
+  expect not screen.clears(rules, keys("น i tho am"), 9)
+  expect not screen.clears(rules, keys("A tho am"), 4)
+}
