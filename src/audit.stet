@@ -1,7 +1,7 @@
 // Checks a file of listings, and keeps the findings that are in the chosen columns.
 import ./clusters { Span }
 import ./findings { Checker, Finding, write_repaired }
-import ./listings { Cell }
+import ./listings { Cell, Rows }
 
 pub data FlawedCell { cell: Cell, findings: List<Finding> }
 
@@ -20,7 +20,10 @@ pub type Audit {
 }
 
 pub fn Audit.new(checker: Checker, text: [u8], columns: [Text]) -> Audit {
-  cells = listings.find_cells(text, columns)
+  rows = Rows { text, line: 1 }
+  header = rows.read_header(columns)
+    else fail listings.missing_header(1 + text.count(byte => byte == '\n'))
+  cells = rows.find_cells(header)
 
   // The file is screened in one pass. A cluster is all Thai, so it never crosses a cell's edge.
   flawed = sort_into_cells(checker.check(text), cells)

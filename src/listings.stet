@@ -1,6 +1,7 @@
 // Finds the cells of a CSV file (RFC 4180). It gives their places and doesn't copy them, so that
 // the repaired file can keep every other byte.
 import ./clusters { Span }
+import ./separators
 import ./utf8
 
 // `span` leaves out the cell's own quotes, `line` is where its listing starts, and `column` is an
@@ -20,38 +21,108 @@ pub fn check_encoding(bytes: [u8]) {
   fail ListingsError { line, message: "the text isn't UTF-8" }
 }
 
-// The cells below the headings that `columns` names, in the order of the file.
-pub fn find_cells(text: [u8], columns: [Text]) -> List<Cell> {
-  start = if text.starts_with(byte_order_mark) { byte_order_mark.size } else { 0 }
-  var reader = Reader { text, at: start }, row = List<Span>()
-  header_line = reader.read_row(edit row) else fail reader.mistake("there's no header row")
-  headings = row.map(span => unescape(text[span.start..span.end]))
+// `asked_for` has an item for each heading: its index in the columns that were asked for, if any.
+pub data Header { line: Int, asked_for: List<Size?> }
+
+// Whole rows of a file, which begin on that line of it.
+pub data Rows { text: [u8], line: Int }
+
+fn Rows.start(self) -> Size {
+  if @line == 1 and @text.starts_with(byte_order_mark) { byte_order_mark.size } else { 0 }
+}
+
+fn Rows.reader(self) -> Reader { Reader { text: @text, at: @start(), line: @line } }
+
+// Reads the first row as the header. It's none if there are only blank lines.
+pub fn Rows.read_header(self, columns: [Text]) -> Header? {
+  var reader = @reader(), row = List<Span>()
+  line = try reader.read_row(edit row)
+  headings = row.map(span => unescape(@text[span.start..span.end]))
   for column in columns {
     count = headings.count(heading => heading == column)
     if count != 1 {
-      fail ListingsError {
-        line: header_line,
-        message: "expected one column \"{column}\", and found {count}",
-      }
+      fail ListingsError { line, message: "expected one column \"{column}\", and found {count}" }
     }
   }
 
-  asked_for = headings.map(heading => columns.find(heading))
-  var cells = List<Cell>()
+  Header { line, asked_for: headings.map(heading => columns.find(heading)) }
+}
+
+pub fn missing_header(line: Int) -> ListingsError {
+  ListingsError { line, message: "there's no header row" }
+}
+
+// The cells below the headings that were asked for, in the order of the file.
+pub fn Rows.find_cells(self, header: Header) -> List<Cell> {
+  // The vector scan only knows that there's a mistake, and the plain reader says what it is.
+  @scan_cells(header) else @read_cells(header)
+}
+
+fn Rows.read_cells(self, header: Header) -> List<Cell> {
+  var reader = @reader(), row = List<Span>(), cells = List<Cell>()
+  width = header.asked_for.size
   while reader.read_row(edit row) is some(line) {
-    if row.size != headings.size {
+    if row.size != width {
       fail ListingsError {
         line,
-        message: "expected {headings.size.with_noun("cell", "cells")}, and found {row.size}",
+        message: "expected {width.with_noun("cell", "cells")}, and found {row.size}",
       }
     }
 
+    if line == header.line { continue }
     for index, span in row {
-      if asked_for[index] is some(column) { cells.push(Cell { span, line, column }) }
+      if header.asked_for[index] is some(column) { cells.push(Cell { span, line, column }) }
     }
   }
 
   cells
+}
+
+// Gives the same cells as `read_cells`, and none wherever that fails.
+fn Rows.scan_cells(self, header: Header) -> List<Cell>? {
+  skipped = @start()
+  text = @text[skipped..]
+  found = separators.find(text)
+  if found.has_stray or found.has_open_quote { return none }
+
+  (ends, width) = (found.ends[..], header.asked_for.size)
+  var cells = List<Cell>(), start: Size = 0, next: Size = 0, line = @line, quoted_lines: Size = 0
+  while next < ends.size {
+    if text[start..ends[next]] is [] | ['\r'] and text.get(ends[next]) != ',' {
+      (start, next, line) = (ends[next] + 1, next + 1, line + 1)
+      continue
+    }
+
+    if next + width > ends.size { return none }
+    for index, end in ends[next..next + width] {
+      if (text.get(end) == ',') == (index == width - 1) { return none }
+      if header.asked_for[index] is some(column) and line != header.line {
+        span = contents_between(text, start, end)
+        cells.push(Cell {
+          span: Span { start: skipped + span.start, end: skipped + span.end },
+          line,
+          column,
+        })
+      }
+
+      start = end + 1
+    }
+
+    (next, line) = (next + width, line + 1)
+    while found.quoted_line_feeds.get(quoted_lines) is some(at) and at < start {
+      (quoted_lines, line) = (quoted_lines + 1, line + 1)
+    }
+  }
+
+  cells
+}
+
+// A well-formed cell, without its quotes or the CR of a line ending.
+inline fn contents_between(text: [u8], start: Size, separator: Size) -> Span {
+  if start == separator { return Span { start, end: start } }
+  end = separator - Int(text[separator - 1] == '\r')
+  quote_size = Int(text[start] == '"')
+  Span { start: start + quote_size, end: end - quote_size }
 }
 
 // What a cell's bytes stand for. A cell has quotes only as the pairs that stand for one.

@@ -1,4 +1,14 @@
 import csv
+import sim
+
+// Also checks that the vector scan and the plain reader agree.
+fn find_cells(text: Str, columns: [Text]) -> List<Cell> {
+  rows = Rows { text: text.bytes, line: 1 }
+  header = rows.read_header(columns) else fail missing_header(1)
+  plain: List<Cell>? = rows.read_cells(header) catch _ { none }
+  expect rows.scan_cells(header) == plain
+  rows.find_cells(header)
+}
 
 fn contents(text: Str, cell: Cell) -> Text { unescape(text.bytes[cell.span.start..cell.span.end]) }
 
@@ -64,4 +74,29 @@ test "it reads what the CSV library writes" (rows: List<(Text, Text)>, ending: c
   var text = "a,b\n"
   for (a, b) in rows { csv.add_exact_row(edit text, [a, b], ',', ending) }
   agrees_with_library(text)
+}
+
+test "the scan reads and refuses what the plain reader does, across a window's edge" {
+  var texts: List<Text> = [""]
+  for _ in 0..4 {
+    texts = texts.flat_map(text => Piece.all.map(piece => text + piece.text))
+  }
+
+  for before in 54..61 {
+    for text in texts {
+      agrees_with_library("a,b\n{"x".repeat(before)},{text}")
+      agrees_with_library("a,b\n\"{"x".repeat(before)}{text},\n")
+    }
+  }
+}
+
+test "the scan gives the plain reader's cells and lines in a long file" (row_count: u8) {
+  cells = ["", "ก", "x".repeat(70), `""`, `"a,""b"""`, "\"\n\r\n\"", "\"{",".repeat(70)}\r\""]
+  var text = sim.one_of(["", "\u{feff}", "\n"]) + "\"a\",x,b"
+  for _ in 0..row_count {
+    text.add(sim.one_of(["\n", "\r\n", "\n\r\n\n"]))
+    text.add(List.filled_by(3, _ => sim.one_of(cells)).join(","))
+  }
+
+  expect find_cells(text, ["b", "a"]).size == 2 * Int(row_count)
 }
