@@ -4,7 +4,9 @@ import io
 import system
 import ./audit { Audit }
 import ./findings { Checker }
+import ./identical
 import ./listings
+import ./packed
 import ./report
 import ./rules
 
@@ -44,8 +46,20 @@ fn run(options: Options) -> Bool {
 
   // The file is saved first, so that a failure to save it leaves no report of its repairs.
   if options.out is some(out) { io.save_with(out.path(), add => checked.write_listings(add)) }
-  io.with_stdout(add => report.write_report(checked, add))
+  io.with_stdout(add => write_report(checked, add))
   checked.needs_review()
+}
+
+fn write_report<E>(checked: Audit, add: fn([u8]) fails E) {
+  columns = checked.columns.map(heading => report.Column(heading))
+  add(report.heading_row)
+  add(report.finding_rows(report.take_notes(checked), columns))
+  for index, group in identical.find_groups(checked) {
+    var name = List<u8>(), rows = List<u8>()
+    packed.pack(edit name, group.name)
+    report.add_group(edit rows, index + 1, name, group.cells.map(cell => cell.line), columns)
+    add(rows)
+  }
 }
 
 fn would_overwrite_input(options: Options) -> Bool {

@@ -1,72 +1,183 @@
 // The report, as CSV with a row for each finding, and then for each listing whose name
 // becomes identical to another.
+//
+// It can't be printed until the repaired file is saved, so each finding is first kept as a packed
+// note, which is about a quarter of the size of its row.
 import csv
 import printf
 import ./audit { Audit, name_column }
 import ./clusters { Span }
-import ./findings { Finding }
-import ./identical
-import ./listings { Cell }
-import ./thai
+import ./listings
+import ./packed
+import ./thai { Code }
 import ./utf8
+import ./verdict { Doubt, Slip }
 
-const headings: List<Text> = ["action", "line", "column", "reason", "typed", "repaired", "text"]
+// Excel needs the byte-order mark to show Thai.
+pub const heading_row = "\u{feff}action,line,column,reason,typed,repaired,text\n"
 
 // This is enough for most names, and keeps a long cell from being repeated for each of its slips.
 const context_bytes = 30 * thai.char_bytes
 
-pub fn write_report<E>(audit: Audit, add: fn([u8]) fails E) {
-  // Reviewers open the report in a spreadsheet, where a name mustn't run as a formula. Excel needs
-  // the byte-order mark to show Thai.
-  add("\u{feff}")
-  var writer = csv.Writer.for_people(',', line_ending: :lf)
-  writer.write_row(headings)
-  add(writer.take_text())
+// A note has a finding's line, column, index in `reasons`, typed codes, repaired codes and excerpt.
+pub fn take_notes(audit: Audit) -> List<u8> {
+  var notes = List<u8>(), shown = List<u8>()
   for flawed in audit.flawed {
     for finding in flawed.findings {
-      writer.write_row(finding_row(audit, flawed.cell, finding))
-      add(writer.take_text())
+      packed.put_number(edit notes, flawed.cell.line)
+      packed.put_number(edit notes, flawed.cell.column)
+      (reason, repaired) = match finding.verdict {
+        :repair(slip, codes) => (Int(slip), codes[..])
+        :review(doubt) => (Slip.all.size + Int(doubt), no_codes)
+      }
+
+      packed.put_number(edit notes, reason)
+      put_codes(edit notes, thai.decode(audit.text[finding.span.start..finding.span.end]))
+      put_codes(edit notes, repaired)
+      shown.clear()
+      pack_excerpt(edit shown, audit.text, flawed.cell.span, finding.span)
+      packed.put_bytes(edit notes, shown)
     }
   }
 
-  column = audit.columns[name_column]
-  for index, group in identical.find_groups(audit) {
-    (reason, name) = ("group {index + 1}", printable(group.name))
-    for cell in group.cells {
-      writer.write_row(["identical", "{cell.line}", column, reason, "", "", name])
-      add(writer.take_text())
-    }
-  }
+  notes
 }
 
-fn finding_row(audit: Audit, cell: Cell, finding: Finding) -> List<Text> {
-  (line, column) = ("{cell.line}", audit.columns[cell.column])
-  typed = thai.code_points(thai.decode(audit.text[finding.span.start..finding.span.end]))
-  text = excerpt(audit.text, cell.span, finding.span)
-  match finding.verdict {
-    :repair(slip, codes) => [
-      "repair",
-      line,
-      column,
-      slip.reason,
-      typed,
-      thai.code_points(codes),
-      text,
-    ]
-    :review(doubt) => ["review", line, column, doubt.reason, typed, "", text]
-  }
+const no_codes: [Code] = []
+
+const reasons: List<Text> =
+  Slip.all.map(slip => "{slip.reason}") + Doubt.all.map(doubt => "{doubt.reason}")
+
+fn put_codes(edit notes: List<u8>, codes: [Code]) {
+  packed.put_number(edit notes, codes.size)
+  for code in codes { notes.push(code) }
 }
 
 // The part of a cell that's around a cluster.
-fn excerpt(text: [u8], cell: Span, cluster: Span) -> Text {
+fn pack_excerpt(edit out: List<u8>, text: [u8], cell: Span, cluster: Span) {
   var start = max(cluster.start - context_bytes, cell.start)
   while utf8.is_continuation(text[start]) { start += 1 }
   var end = min(cluster.end + context_bytes, cell.end)
   while end < cell.end and utf8.is_continuation(text[end]) { end -= 1 }
 
-  opening = if start > cell.start { "…" } else { "" }
-  closing = if end < cell.end { "…" } else { "" }
-  "{opening}{printable(text[start..end])}{closing}"
+  if start > cell.start { out.push(packed.ellipsis) }
+  packed.pack(edit out, text[start..end])
+  if end < cell.end { out.push(packed.ellipsis) }
 }
 
-fn printable(contents: [u8]) -> Text { printf.replace_control_chars(listings.unescape(contents)) }
+// The heading of a chosen column. It's simple if it needs no quotes or escapes in a row.
+pub type Column { heading: Text, is_simple: Bool }
+
+pub fn Column.new(heading: Str) -> Column {
+  Column { heading, is_simple: escaped_row(["a", heading, "b"]) == "a,{heading},b\n" }
+}
+
+pub fn finding_rows(notes: [u8], columns: [Column]) -> List<u8> {
+  var out = List<u8>(), at = 0
+  while at < notes.size {
+    line = packed.read_number(notes, edit at)
+    column = columns[packed.read_number(notes, edit at)]
+    reason = packed.read_number(notes, edit at)
+    typed = packed.read_bytes(notes, edit at)
+    repaired = packed.read_bytes(notes, edit at)
+    text = packed.read_bytes(notes, edit at)
+    action: Str = if reason < Slip.all.size { "repair" } else { "review" }
+    add_row(edit out, Row { action, line, column, reason: reasons[reason], typed, repaired, text })
+  }
+
+  out
+}
+
+// Adds the rows of a group of identical names, whose `name` is packed.
+pub fn add_group(edit out: List<u8>, number: Int, name: [u8], lines: [Int], columns: [Column]) {
+  (column, reason) = (columns[name_column], "group {number}")
+  for line in lines {
+    add_row(edit out, Row {
+      action: "identical",
+      line,
+      column,
+      reason,
+      typed: [],
+      repaired: [],
+      text: name,
+    })
+  }
+}
+
+// `typed` and `repaired` are codes, and `text` is packed and has some Thai.
+type Row {
+  action: Str,
+  line: Int,
+  column: read Column,
+  reason: Str,
+  typed: [u8],
+  repaired: [u8],
+  text: [u8],
+} where text.size > 0
+
+fn add_row(edit out: List<u8>, row: Row) {
+  if row.column.is_simple and is_simple(row.text) {
+    add_simple_row(edit out, row)
+  } else {
+    out.extend(escaped_row(row.cells()))
+  }
+}
+
+// Reviewers open the report in a spreadsheet, where a name mustn't run as a formula.
+fn escaped_row(cells: [Text]) -> Text {
+  var writer = csv.Writer.for_people(',', line_ending: :lf)
+  writer.write_row(cells)
+  writer.take_text()
+}
+
+fn Row.cells(self) -> List<Text> {
+  var text = List<u8>()
+  packed.unpack(edit text, @text)
+  [
+    @action,
+    "{@line}",
+    @column.heading,
+    @reason,
+    thai.code_points(@typed.map(code => Code(code))),
+    thai.code_points(@repaired.map(code => Code(code))),
+    printf.replace_control_chars(listings.unescape(text)),
+  ]
+}
+
+// Whether packed text is sure to be printable, and to need no quotes or escapes.
+fn is_simple(text: [u8]) -> Bool {
+  is_wordlike(text[0]) and is_wordlike(text[text.size - 1]) and text.all(byte => simple_bytes[byte])
+}
+
+fn is_wordlike(byte: u8) -> Bool {
+  packed.is_thai(byte) or byte == packed.ellipsis or byte.is_letter() or byte.is_digit()
+}
+
+const simple_bytes: List<Bool> =
+  List.filled_by(256, byte => is_wordlike(u8(byte)) or " .&/()".has(u8(byte)))
+
+fn add_simple_row(edit out: List<u8>, row: Row) {
+  out.extend(row.action)
+  out.push(',')
+  out.extend_number(row.line, 10)
+  out.push(',')
+  out.extend(row.column.heading)
+  out.push(',')
+  out.extend(row.reason)
+  out.push(',')
+  add_code_points(edit out, row.typed)
+  out.push(',')
+  add_code_points(edit out, row.repaired)
+  out.push(',')
+  packed.unpack(edit out, row.text)
+  out.push('\n')
+}
+
+const hex_digits = "0123456789ABCDEF"
+
+fn add_code_points(edit out: List<u8>, codes: [u8]) {
+  for index, code in codes {
+    if index > 0 { out.push(' ') }
+    out.extend(['U', '+', '0', 'E', hex_digits[code >> 4], hex_digits[code & 15]])
+  }
+}
