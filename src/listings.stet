@@ -14,10 +14,10 @@ const byte_order_mark = "\u{feff}"
 const ends_plain_cell = ascii_set(",\"\r\n")
 const quote_or_newline = ascii_set("\"\n")
 
-pub fn check_encoding(bytes: [u8]) {
+pub fn check_encoding(bytes: [u8], first_line: Int) {
   if utf8.is_valid(bytes) { return }
   invalid_at = bytes.find_invalid_utf8() else panic("the bytes aren't UTF-8")
-  line = 1 + bytes[..invalid_at].count(byte => byte == '\n')
+  line = first_line + bytes[..invalid_at].count(byte => byte == '\n')
   fail ListingsError { line, message: "the text isn't UTF-8" }
 }
 
@@ -32,6 +32,9 @@ fn Rows.start(self) -> Size {
 }
 
 fn Rows.reader(self) -> Reader { Reader { text: @text, at: @start(), line: @line } }
+
+// Whether the text has a mistake that nothing after it could mend.
+pub fn Rows.has_stray(self) -> Bool { separators.find(@text[@start()..]).has_stray }
 
 // Reads the first row as the header. It's none if there are only blank lines.
 pub fn Rows.read_header(self, columns: [Text]) -> Header? {

@@ -39,7 +39,7 @@ test "cells come in the file's order, whatever the order of the columns asked fo
   expect cells.map(cell => cell.column) == [1, 0, 1, 0]
 }
 
-expect check_encoding(concat(["name\nก\n", [u8(0xa1)]])) fails ListingsError { line: 3, .. }
+expect check_encoding(concat(["name\nก\n", [u8(0xa1)]]), 1) fails ListingsError { line: 3, .. }
 
 table Piece | text: Str {
   letter    | "ก"

@@ -40,7 +40,7 @@ fn run(options: Options) -> Bool {
 
   checker = Checker(rules.parse(io.read_text(options.rules.path())))
   bytes = io.read(options.listings.path())
-  listings.check_encoding(bytes)
+  listings.check_encoding(bytes, 1)
   columns = [options.name] + options.also
   checked = Audit(checker, bytes, columns)
 
