@@ -1,7 +1,7 @@
-// Checks a file of listings, and keeps the findings that are in the chosen columns.
+// Checks some rows of listings, and keeps the findings that are in the chosen columns.
 import ./clusters { Span }
 import ./findings { Checker, Finding, write_repaired }
-import ./listings { Cell, Rows }
+import ./listings { Cell }
 
 pub data FlawedCell { cell: Cell, findings: List<Finding> }
 
@@ -12,22 +12,13 @@ pub fn FlawedCell.has_repair(self) -> Bool {
 // The names are in the first of the chosen columns.
 pub const name_column = 0
 
-pub type Audit {
-  pub readonly text: [u8],
-  pub readonly columns: [Text],
-  pub readonly cells: List<Cell>,
-  pub readonly flawed: List<FlawedCell>,
-}
+pub type Audit { pub readonly text: [u8], pub readonly flawed: List<FlawedCell> }
 
-pub fn Audit.new(checker: Checker, text: [u8], columns: [Text]) -> Audit {
-  rows = Rows { text, line: 1 }
-  header = rows.read_header(columns)
-    else fail listings.missing_header(1 + text.count(byte => byte == '\n'))
-  cells = rows.find_cells(header)
+pub fn Audit.new(checker: Checker, text: [u8], cells: [Cell]) -> Audit {
+  from text
 
-  // The file is screened in one pass. A cluster is all Thai, so it never crosses a cell's edge.
-  flawed = sort_into_cells(checker.check(text), cells)
-  Audit { text, columns, cells, flawed }
+  // The text is screened in one pass. A cluster is all Thai, so it never crosses a cell's edge.
+  Audit { text, flawed: sort_into_cells(checker.check(text), cells) }
 }
 
 fn sort_into_cells(take findings: List<Finding>, cells: [Cell]) -> List<FlawedCell> {
@@ -47,7 +38,7 @@ pub fn Audit.needs_review(self) -> Bool {
   @flawed.any(flawed => flawed.findings.any(finding => finding.verdict is :review(_)))
 }
 
-// Passes `add` the whole file, with its repairs made.
+// Passes `add` the whole text, with its repairs made.
 pub fn Audit.write_listings<E>(self, add: fn([u8]) fails E) {
   var written_to = 0
   for flawed in @flawed {

@@ -2,9 +2,15 @@ import sim
 import ./model
 import ./samples { any_text, keys, standard_rules }
 
+fn audit_of(text: Str, columns: [Text]) -> Audit {
+  rows = listings.Rows { text: text.bytes, line: 1 }
+  header = rows.read_header(columns) else panic("there's no header")
+  Audit(Checker(standard_rules()), text, rows.find_cells(header))
+}
+
 fn repaired_file(text: Str, columns: [Text]) -> Text {
   var file = List<u8>()
-  Audit(Checker(standard_rules()), text, columns).write_listings(piece => file.extend(piece))
+  audit_of(text, columns).write_listings(piece => file.extend(piece))
   file.into_text() else panic("a repair broke a character")
 }
 
@@ -20,9 +26,8 @@ test "only the chosen columns are repaired, and every other byte is kept" {
 
 test "a doubtful case in another column needs no review" {
   text = "name,about\nก,{keys("ม ek tho")}\n"
-  checker = Checker(standard_rules())
-  expect not Audit(checker, text, ["name"]).needs_review()
-  expect Audit(checker, text, ["name", "about"]).needs_review()
+  expect not audit_of(text, ["name"]).needs_review()
+  expect audit_of(text, ["name", "about"]).needs_review()
 }
 
 test "each name is repaired as the model would repair it alone" (row_count: u8) {

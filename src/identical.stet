@@ -1,43 +1,236 @@
 // Finds the names that were spelled differently, and are the same once they're repaired.
-import ./audit { Audit, FlawedCell, name_column }
+//
+// Every group has a name that a repair changed, so only those names are kept. A second pass over
+// the file then looks up each listing's name among them.
+import ./audit { Audit, name_column }
 import ./findings { write_repaired }
 import ./listings { Cell }
+import ./packed
 
-// `name` is the repaired contents of each of the cells, which are in the order of the file.
-pub data Group { name: List<u8>, cells: List<Cell> }
-
-// The groups are in the order of their first listings.
-pub fn find_groups(audit: Audit) -> List<Group> {
-  // Every group has a name that a repair changed, so the map only needs those.
-  var by_name = Map<List<u8>, List<Cell>>()
+// A record for each repaired name: its packed text, how it was typed, and its line.
+pub fn record_repaired_names(audit: Audit) -> List<u8> {
+  var records = List<u8>(), typed = List<u8>(), name = List<u8>()
   for flawed in audit.flawed {
-    if flawed.cell.column == name_column and flawed.has_repair() {
-      by_name.get_or_insert(repaired_contents(audit.text, flawed), []).push(flawed.cell)
-    }
+    if flawed.cell.column != name_column or not flawed.has_repair() { continue }
+    typed.clear()
+    packed.pack(edit typed, flawed.cell.contents(audit.text))
+    name.clear()
+    write_repaired(
+      audit.text,
+      flawed.cell.span,
+      flawed.findings,
+      piece => packed.pack(edit name, piece),
+    )
+    packed.put_bytes(edit records, name)
+    packed.put_bytes(edit records, difference(name, typed))
+    packed.put_number(edit records, flawed.cell.line)
   }
 
-  // A repaired name needs no more repairs, so this doesn't add any of those cells again.
-  for cell in audit.cells {
-    if cell.column == name_column and edit by_name.get(contents(audit.text, cell)) is some(cells) {
-      cells.push(cell)
-    }
-  }
-
-  var groups = List<Group>()
-  for name, cells in by_name {
-    if cells.any(cell => contents(audit.text, cell) != contents(audit.text, cells[0])) {
-      groups.push(Group { name, cells: cells.sorted_by(cell => cell.line) })
-    }
-  }
-
-  groups.sort_by(group => group.cells[0].line)
-  groups
+  records
 }
 
-fn contents(text: [u8], cell: Cell) -> [u8] { text[cell.span.start..cell.span.end] }
+// A few bytes that tell one spelling of a name from any other.
+fn difference(name: [u8], typed: [u8]) -> List<u8> {
+  var start = name.common_prefix(typed).size, name_end = name.size, end = typed.size
+  while start < min(name_end, end) and name[name_end - 1] == typed[end - 1] {
+    (name_end, end) = (name_end - 1, end - 1)
+  }
 
-fn repaired_contents(text: [u8], flawed: FlawedCell) -> List<u8> {
-  var repaired = List<u8>()
-  write_repaired(text, flawed.cell.span, flawed.findings, piece => repaired.extend(piece))
-  repaired
+  var found = List<u8>()
+  packed.put_number(edit found, start)
+  packed.put_number(edit found, name_end)
+  found.extend(typed[start..end])
+  found
+}
+
+type Record { name: [u8], difference: [u8], line: Int }
+
+fn read_record(records: [u8], edit at: Int) -> Record {
+  name = packed.read_bytes(records, edit at)
+  spelling = packed.read_bytes(records, edit at)
+  Record { name, difference: spelling, line: packed.read_number(records, edit at) }
+}
+
+// A hash table of the repaired names. A full slot has the offset of the name's first record, plus
+// one, above a byte of its hash. A *member* is a listing that has one of the names, and is packed
+// as its line and the name's slot.
+pub type Names {
+  records: List<u8>,
+  seed: u64,
+  slots: List<u64>,
+  has_two_spellings: List<Bool>,
+  repaired_members: List<u8> = [],
+}
+
+// No answer depends on the seed. A random one keeps a supplier from choosing names that collide.
+pub fn Names.new(take records: List<u8>, seed: u64) -> Names {
+  var count = 0, at = 0
+  while at < records.size {
+    _ = read_record(records, edit at)
+    count += 1
+  }
+
+  slot_count = 2 * count + 1
+  var names = Names {
+    records,
+    seed,
+    slots: List.filled(slot_count, 0),
+    has_two_spellings: List.filled(slot_count, false),
+  }
+
+  names.fill_slots()
+  names
+}
+
+fn Names.fill_slots(edit self) {
+  var at = 0, text = List<u8>()
+  while at < @records.size {
+    start = at
+    record = read_record(@records, edit at)
+    text.clear()
+    packed.unpack(edit text, record.name)
+    hashed = hash(text, @seed)
+    slot = @probe(hashed, name => name == record.name)
+    if @slots[slot] == 0 {
+      @slots[slot] = (u64(start + 1) << 8) | (hashed & 0xff)
+    } else if @record_in(slot).difference != record.difference {
+      @has_two_spellings[slot] = true
+    }
+
+    put_member(edit @repaired_members, Member { line: record.line, slot })
+  }
+}
+
+// The slot of the name that `is_wanted` accepts, or else the empty one where that would go.
+inline fn Names.probe(self, hashed: u64, is_wanted: fn([u8]) -> Bool) -> Size {
+  var slot = Size(hashed.mul_high(u64(@slots.size)))
+  while @slots[slot] != 0 {
+    if u8.wrap(@slots[slot] ^ hashed) == 0 and is_wanted(@record_in(slot).name) { break }
+    slot = if slot + 1 == @slots.size { 0 } else { slot + 1 }
+  }
+
+  slot
+}
+
+fn Names.record_in(self, slot: Size) -> Record {
+  var at: Int = record_offset(@slots[slot])
+  read_record(@records, edit at)
+}
+
+fn record_offset(full_slot: u64) -> Size { Size((full_slot >> 8) - 1) }
+
+// This mixes as wyhash does, 16 bytes at a time.
+fn hash(bytes: [u8], seed: u64) -> u64 {
+  key = seed.rotate_left(29) ^ 0xe703_7ed1_a0b4_28db
+  var state = seed ^ 0xa076_1d64_78bd_642f, at: Size = 0
+  while at + 16 < bytes.size {
+    state = mix(bytes.load_le64(at) ^ key, bytes.load_le64(at + 8) ^ state)
+    at += 16
+  }
+
+  last = bytes.last_items(16)
+  (low, high) = (last.first_items(8).load_le64_padded(), last.last_items(8).load_le64_padded())
+  mix(mix(low ^ key, high ^ state), key ^ u64(bytes.size))
+}
+
+fn mix(a: u64, b: u64) -> u64 { (a *% b) ^ a.mul_high(b) }
+
+pub fn Names.is_empty(self) -> Bool { @records.is_empty() }
+
+// The members among these names' cells that needed no repair. A repaired name needs no more
+// repairs, so this never finds one of the repaired members again.
+pub fn Names.find_members(self, text: [u8], cells: [Cell]) -> List<u8> {
+  var members = List<u8>(), spelled = List<u8>()
+  for cell in cells {
+    contents = cell.contents(text)
+    slot = @probe(hash(contents, @seed), name => {
+      spelled.clear()
+      packed.unpack(edit spelled, name)
+      spelled == contents
+    })
+
+    if @slots[slot] != 0 { put_member(edit members, Member { line: cell.line, slot }) }
+  }
+
+  members
+}
+
+type Member { line: Int, slot: Size }
+
+fn put_member(edit members: List<u8>, member: Member) {
+  packed.put_number(edit members, member.line)
+  packed.put_number(edit members, member.slot)
+}
+
+fn read_member(members: [u8], edit at: Int) -> Member? {
+  if at == members.size { return none }
+  line = packed.read_number(members, edit at)
+  Member { line, slot: packed.read_number(members, edit at) }
+}
+
+// Visits the members of both lists in the order of their lines, which each list is in already.
+fn each_member(left: [u8], right: [u8], visit: fn(Member)) {
+  var left_at = 0, right_at = 0, waiting = read_member(left, edit left_at)
+  loop {
+    next = read_member(right, edit right_at)
+    while waiting is some(member) and (next is none or member.line < (next?.line else 0)) {
+      visit(member)
+      waiting = read_member(left, edit left_at)
+    }
+
+    visit(next else return)
+  }
+}
+
+// `lines` has the lines of each group in turn, and the groups are in the order of their first ones.
+pub type Groups { records: List<u8>, groups: List<Group>, lines: List<Int> }
+
+// A group's lines come just before the index `end`.
+type Group { record_at: Size, end: Size }
+
+// `unrepaired` is what `find_members` found, in the order of the file.
+pub fn Names.into_groups(take self, unrepaired: [u8]) -> Groups {
+  Names { records, slots: table_slots, has_two_spellings, repaired_members, .. } = take self
+  var slots = table_slots, is_listed = has_two_spellings, at = 0
+  while read_member(unrepaired, edit at) is some(member) { is_listed[member.slot] = true }
+
+  // Once a name has a group, its slot holds the index of that.
+  var groups = List<Group>(), has_group = List.filled(slots.size, false)
+  groups.reserve_exact(is_listed.count(listed => listed))
+  each_member(repaired_members, unrepaired, member => if is_listed[member.slot] {
+    if not replace(edit has_group[member.slot], true) {
+      groups.push(Group { record_at: record_offset(slots[member.slot]), end: 0 })
+      slots[member.slot] = u64(groups.size - 1)
+    }
+
+    groups[Size(slots[member.slot])].end += 1
+  })
+
+  // Each `end` goes from being the group's size to its start, and advances as its lines are placed.
+  var total: Size = 0
+  for edit group in groups { total += replace(edit group.end, total) }
+  var lines = List.filled(total, 0)
+  each_member(repaired_members, unrepaired, member => if is_listed[member.slot] {
+    edit group = groups[Size(slots[member.slot])]
+    lines[group.end] = member.line
+    group.end += 1
+  })
+
+  Groups { records, groups, lines }
+}
+
+pub fn Groups.listing_count(self) -> Size { @lines.size }
+
+// Passes `visit` the number, packed name and lines of each group, but only the listings from the
+// index `from` up to `to`, counted over all the groups.
+pub fn Groups.visit(self, from: Size, to: Size, visit: fn(Int, [u8], [Int])) {
+  require from <= to <= @listing_count()
+
+  var index = @groups.partition_point(group => group.end <= from), start = from
+  while start < to {
+    end = min(@groups[index].end, to)
+    var at: Int = @groups[index].record_at
+    visit(index + 1, packed.read_bytes(@records, edit at), @lines[start..end])
+    (index, start) = (index + 1, end)
+  }
 }

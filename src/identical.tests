@@ -3,9 +3,15 @@ import ./model
 import ./samples { keys, standard_rules }
 
 fn lines_of_groups(text: Str) -> List<List<Int>> {
-  columns: List<Text> = ["name", "about"]
-  find_groups(Audit(Checker(standard_rules()), text, columns))
-    .map(group => group.cells.map(cell => cell.line))
+  rows = listings.Rows { text: text.bytes, line: 1 }
+  header = rows.read_header(["name", "about"]) else panic("there's no header")
+  checked = Audit(Checker(standard_rules()), text, rows.find_cells(header))
+  names = Names(record_repaired_names(checked), 0)
+  members = names.find_members(text, rows.find_cells(header.only(name_column)))
+  groups = names.into_groups(members)
+  var found = List<List<Int>>()
+  groups.visit(0, groups.listing_count(), (_, _, lines) => found.push(copy lines))
+  found
 }
 
 table Name           | keys: Str {
@@ -42,4 +48,21 @@ test "the groups are those of comparing every pair" (rows: List<(Name, Name)>) {
   }
 
   expect lines_of_groups(text) == expected
+}
+
+test "names whose hashes share a slot and a byte are still told apart" {
+  names = List.filled_by(2000, number => "แ{number}")
+  text = "name,about\nเเ,\n" + names.map(name => "{name},\n").join("")
+  expect lines_of_groups(text) == []
+}
+
+test "two spellings of a name have the same difference only if they're the same" {
+  var spellings: List<Text> = [""]
+  for _ in 0..4 {
+    spellings = [""] + spellings.flat_map(text => [text + "a", text + "b"])
+  }
+
+  for name in spellings {
+    expect Set.of(spellings.map(typed => difference(name, typed))).size == spellings.size
+  }
 }

@@ -8,6 +8,8 @@ import ./utf8
 // index into the columns that were asked for.
 pub data Cell { span: Span, line: Int, column: Size }
 
+pub fn Cell.contents(self, text: [u8]) -> [u8] { text[@span.start..@span.end] }
+
 pub data ListingsError { line: Int, message: Text }
 
 const byte_order_mark = "\u{feff}"
@@ -23,6 +25,13 @@ pub fn check_encoding(bytes: [u8], first_line: Int) {
 
 // `asked_for` has an item for each heading: its index in the columns that were asked for, if any.
 pub data Header { line: Int, asked_for: List<Size?> }
+
+pub fn Header.only(self, column: Size) -> Header {
+  Header {
+    line: @line,
+    asked_for: @asked_for.map(asked => if asked == column { asked } else { none }),
+  }
+}
 
 // Whole rows of a file, which begin on that line of it.
 pub data Rows { text: [u8], line: Int }
@@ -61,7 +70,7 @@ pub fn Rows.find_cells(self, header: Header) -> List<Cell> {
   @scan_cells(header) else @read_cells(header)
 }
 
-fn Rows.read_cells(self, header: Header) -> List<Cell> {
+pub fn Rows.read_cells(self, header: Header) -> List<Cell> {
   var reader = @reader(), row = List<Span>(), cells = List<Cell>()
   width = header.asked_for.size
   while reader.read_row(edit row) is some(line) {

@@ -2,13 +2,11 @@
 import cli
 import io
 import system
-import ./audit { Audit }
 import ./findings { Checker }
-import ./identical
 import ./listings
-import ./packed
-import ./report
+import ./pieces { Source }
 import ./rules
+import ./survey { Job, Survey }
 
 // Finds doubled and misordered Thai marks in a CSV file of listings, and prints a report as CSV.
 // Exits with 0 if nothing needs review, 1 if something does, and 2 if it couldn't finish.
@@ -34,32 +32,55 @@ type OutputIsInput {}
 claim before io.save_with(_, _, _) { would_overwrite_input returned false }
 claim never uses files except [files.read, io.save_with]
 
+// A piece and its repaired copy fit in a core's own cache.
+const piece_bytes = 256 * 1024
+
 // Returns whether anything needs review.
 fn run(options: Options) -> Bool {
   if would_overwrite_input(options) { fail OutputIsInput {} }
 
-  checker = Checker(rules.parse(io.read_text(options.rules.path())))
-  bytes = io.read(options.listings.path())
-  listings.check_encoding(bytes, 1)
-  columns = [options.name] + options.also
-  checked = Audit(checker, bytes, columns)
+  job = Job {
+    checker: Checker(rules.parse(io.read_text(options.rules.path()))),
+    columns: [options.name] + options.also,
+    piece_bytes,
+    seed: Random.bytes(8).load_le64(0),
+  }
 
   // The file is saved first, so that a failure to save it leaves no report of its repairs.
-  if options.out is some(out) { io.save_with(out.path(), add => checked.write_listings(add)) }
-  io.with_stdout(add => write_report(checked, add))
-  checked.needs_review()
+  path = options.listings.path()
+  out = options.out?.path()
+  found = check_and_save(
+    job,
+    pieces.open(path, piece_bytes),
+    out,
+  ) catch io.Error { reason: :changed, .. } {
+    check_and_save(job, :held(io.read(path)), out)
+  }
+
+  var rows = List<u8>()
+  io.with_stdout(
+    add => for part in 0..found.part_count() {
+      found.write_part(part, edit rows)
+      add(rows)
+    }
+  )
+
+  found.needs_review
 }
 
-fn write_report<E>(checked: Audit, add: fn([u8]) fails E) {
-  columns = checked.columns.map(heading => report.Column(heading))
-  add(report.heading_row)
-  add(report.finding_rows(report.take_notes(checked), columns))
-  for index, group in identical.find_groups(checked) {
-    var name = List<u8>(), rows = List<u8>()
-    packed.pack(edit name, group.name)
-    report.add_group(edit rows, index + 1, name, group.cells.map(cell => cell.line), columns)
-    add(rows)
+fn check_and_save(job: Job, source: Source, out: Path?) -> Survey {
+  path = out else return job.run(source, _ => {})
+  var found: Survey? = none
+  io.save_with(path, add => { found = job.run(source, add) }) catch io.Error(e) {
+    // A mistake in the listings is reported before a failure to save them.
+    if e.reason is not :changed {
+      _ = job.run(source, _ => {})
+    }
+
+    fail e
   }
+
+  found else panic("a save that succeeds has called its function")
 }
 
 fn would_overwrite_input(options: Options) -> Bool {

@@ -72,8 +72,8 @@ pub fn Column.new(heading: Str) -> Column {
   Column { heading, is_simple: escaped_row(["a", heading, "b"]) == "a,{heading},b\n" }
 }
 
-pub fn finding_rows(notes: [u8], columns: [Column]) -> List<u8> {
-  var out = List<u8>(), at = 0
+pub fn add_findings(edit out: List<u8>, notes: [u8], columns: [Column]) {
+  var at = 0
   while at < notes.size {
     line = packed.read_number(notes, edit at)
     column = columns[packed.read_number(notes, edit at)]
@@ -84,8 +84,6 @@ pub fn finding_rows(notes: [u8], columns: [Column]) -> List<u8> {
     action: Str = if reason < Slip.all.size { "repair" } else { "review" }
     add_row(edit out, Row { action, line, column, reason: reasons[reason], typed, repaired, text })
   }
-
-  out
 }
 
 // Adds the rows of a group of identical names, whose `name` is packed.
