@@ -1,11 +1,13 @@
 // thai-slips LISTINGS --rules TABLE [--out FILE] [--name COLUMN] [--also COLUMN]...
 import cli
+import cores
 import io
 import system
 import ./findings { Checker }
 import ./listings
-import ./pieces { Source }
+import ./pieces { PieceBytes, Source }
 import ./rules
+import ./saving
 import ./survey { Job, Survey }
 
 // Finds doubled and misordered Thai marks in a CSV file of listings, and prints a report as CSV.
@@ -30,19 +32,21 @@ type OutputIsInput {}
 
 // The only write is an all-or-nothing save, to a file that isn't an input.
 claim before io.save_with(_, _, _) { would_overwrite_input returned false }
-claim never uses files except [files.read, io.save_with]
+claim before saving.save(_, _) { would_overwrite_input returned false }
+claim never uses files except [files.read, io.save_with, saving.save, saving.Draft.write_at]
 
 // A piece and its repaired copy fit in a core's own cache.
-const piece_bytes = 256 * 1024
+const usual_piece_bytes = 256 * 1024
 
 // Returns whether anything needs review.
-fn run(options: Options) -> Bool {
+fn run(options: Options, piece_bytes: PieceBytes) -> Bool {
   if would_overwrite_input(options) { fail OutputIsInput {} }
 
   job = Job {
     checker: Checker(rules.parse(io.read_text(options.rules.path()))),
     columns: [options.name] + options.also,
     piece_bytes,
+    core_count: cores.count(),
     seed: Random.bytes(8).load_le64(0),
   }
 
@@ -57,30 +61,45 @@ fn run(options: Options) -> Bool {
     check_and_save(job, :held(io.read(path)), out)
   }
 
-  var rows = List<u8>()
-  io.with_stdout(
-    add => for part in 0..found.part_count() {
-      found.write_part(part, edit rows)
-      add(rows)
-    }
-  )
-
+  print_report(found)
   found.needs_review
 }
 
 fn check_and_save(job: Job, source: Source, out: Path?) -> Survey {
-  path = out else return job.run(source, _ => {})
-  var found: Survey? = none
-  io.save_with(path, add => { found = job.run(source, add) }) catch io.Error(e) {
+  path = out else return job.run(source, (_, _) => {})
+  save(job, source, path) catch io.Error(e) {
     // A mistake in the listings is reported before a failure to save them.
     if e.reason is not :changed {
-      _ = job.run(source, _ => {})
+      _ = job.run(source, (_, _) => {})
     }
 
     fail e
   }
+}
 
+fn save(job: Job, source: Source, path: Path) -> Survey {
+  if saving.can_draft(path) {
+    return saving.save(path, draft => job.run(source, (at, bytes) => draft.write_at(at, bytes)))
+  }
+
+  var found: Survey? = none
+  io.save_with(path, add => { found = job.run_in_order(source, add) })
   found else panic("a save that succeeds has called its function")
+}
+
+fn print_report(found: Survey) {
+  parts = List.filled_by(found.part_count(), part => Size(part))
+
+  // Another core can't call `add`, but `with_stdout` still fails if any output was lost.
+  io.with_stdout(_ => {
+    _ = cores.fold(
+      parts,
+      :in_order,
+      0,
+      part => found.report_part(part),
+      (edit _, take rows) => { Stdout.write(rows) },
+    )
+  })
 }
 
 fn would_overwrite_input(options: Options) -> Bool {
@@ -97,9 +116,11 @@ fn describe(file: cli.File, line: Int?, message: Str) -> Text {
   }
 }
 
-fn main() -> u8 {
+fn main() -> u8 { run_and_report(usual_piece_bytes) }
+
+fn run_and_report(piece_bytes: PieceBytes) -> u8 {
   options = cli.read<Options>("thai-slips") catch e { return cli.report(e) }
-  needs_review = run(options) catch failure {
+  needs_review = run(options, piece_bytes) catch failure {
     message = match failure {
       OutputIsInput(_) => "--out is one of the inputs"
       rules.TableError(e) => describe(options.rules, e.line, e.message)

@@ -99,3 +99,39 @@ test "a wrong command line exits with 2, and isn't mistaken for a review" with s
     expect result.exit_code == 2 and result.stderr.contains("--rules")
   })
 }
+
+// A file of more than one piece is read as it's needed, and not held.
+fn with_small_pieces(text: Str, scene: fn()) {
+  files: List<(Str, [u8])> = [("in", text), ("table", standard_table)]
+  scenarios.run(() => run_and_report(16), autostart: false, files: files, scene)
+}
+
+test "a file that's read in pieces is repaired and reported as a whole" with scenarios {
+  with_small_pieces("name\nแก\n\"a\nb\"\n{two_tones}\nเเก", () => {
+    result = run_command("in --rules table --out out")
+    expect result.exit_code == 1
+      and result.stdout.lines()[1..] == [
+        "review,5,name,two different tone marks,U+0E21 U+0E48 U+0E49,,{two_tones}",
+        "repair,6,name,lookalike,U+0E40 U+0E40,U+0E41,เเก",
+        "identical,2,name,group 1,,,แก",
+        "identical,6,name,group 1,,,แก",
+      ]
+    expect read_file("out") == "name\nแก\n\"a\nb\"\n{two_tones}\nแก"
+  })
+}
+
+test "a mistake in a late piece leaves the old output, and no report" with scenarios {
+  with_small_pieces("name\n" + "{doubled}\n".repeat(5) + "a,b\n", () => {
+    write_file("out", "an earlier run's output")
+    expect run_command("in --rules table --out {each("out", "gone/out")}")
+      == CommandResult { exit_code: 2, stderr: "thai-slips: in:7: expected 1 cell, and found 2\n" }
+    expect read_file("out") == "an earlier run's output"
+  })
+}
+
+test "whatever fails while several cores write, the output is old or whole" with scenarios {
+  with_small_pieces("name\n" + "{doubled}\n".repeat(3), () => {
+    write_file("out", "an earlier run's output")
+    check_all_or_nothing("in --rules table --out out")
+  })
+}

@@ -3,28 +3,49 @@ import ./plain { Outcome }
 import ./rules { Rules }
 import ./samples { any_rules, any_text, keys, standard_rules }
 
-fn Job.outcome(self, bytes: [u8]) -> Outcome {
-  var repaired = List<u8>(), rows = List<u8>(), part = List<u8>()
-  found = @run(:held(copy bytes), piece => repaired.extend(piece))
-  for index in 0..found.part_count() {
-    found.write_part(index, edit part)
-    rows.extend(part)
-  }
+locked port Output = Written { write_at, contents }
 
-  Outcome { repaired, report: rows, needs_review: found.needs_review }
+type Written { bytes: List<u8> = [] }
+
+fn Written.write_at(edit self, at: Size, piece: [u8]) {
+  @bytes.grow_to(at + piece.size, 0)
+  @bytes[at..at + piece.size].copy_from(piece)
+}
+
+fn Written.contents(self) -> List<u8> { @bytes }
+
+fn Survey.outcome(self, take repaired: List<u8>) -> Outcome {
+  report = List.filled_by(@part_count(), part => @report_part(part)).flatten()
+  Outcome { repaired, report, needs_review: @needs_review }
+}
+
+fn Job.outcome_on_cores(self, bytes: [u8]) -> Outcome {
+  with Output = Written {} {
+    found = @run(:held(copy bytes), (at, piece) => Output.write_at(at, piece))
+    found.outcome(Output.contents())
+  }
+}
+
+fn Job.outcome_in_order(self, bytes: [u8]) -> Outcome {
+  var repaired = List<u8>()
+  found = @run_in_order(:held(copy bytes), piece => repaired.extend(piece))
+  found.outcome(repaired)
 }
 
 fn Job.agrees_with_plain_run(self, bytes: [u8]) {
   expected = plain.run(@checker, bytes, @columns) catch refusal {
-    expect @outcome(bytes) fails ListingsError { line: refusal.line, message: refusal.message }
+    ListingsError { line, message } = refusal
+    expect @outcome_on_cores(bytes) fails ListingsError { line, message }
+    expect @outcome_in_order(bytes) fails ListingsError { line, message }
     return
   }
 
-  expect @outcome(bytes) == expected
+  expect @outcome_on_cores(bytes) == expected
+  expect @outcome_in_order(bytes) == expected
 }
 
 fn job(take rules: Rules, piece_bytes: PieceBytes, seed: u64 = 0) -> Job {
-  Job { checker: Checker(rules), columns: ["name", "about"], piece_bytes, seed }
+  Job { checker: Checker(rules), columns: ["name", "about"], piece_bytes, core_count: 3, seed }
 }
 
 // Few enough names that they meet, and now and then a cell that's awkward to read or to report.
@@ -80,4 +101,10 @@ test "a report in several parts is the plain version's" {
   rows =
     List.filled_by(1100, at => "{"x".repeat(at % 7 * 20)}{if at % 3 == 0 { "แ" } else { "เเ" }},\n")
   job(standard_rules(), 4096).agrees_with_plain_run("name,about\n" + rows.join(""))
+}
+
+test "cores that finish in any order give the same file, and the same first mistake" {
+  checking = job(standard_rules(), 12)
+  text = "name,about\n" + "เเ,\nแ,เเเ\n".repeat(3) + each("", "a\n\"a\"b,\n" + "a,a,a\n".repeat(4))
+  simulate(only: [], () => checking.agrees_with_plain_run(text))
 }

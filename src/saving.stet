@@ -1,0 +1,54 @@
+// An all-or-nothing save that several cores can write to, and that goes to the disk as it's
+// written. `io.save_with` only syncs at the end, and that takes the disk as long as all the rest of
+// a run.
+import file_changes
+import file_details
+import io
+import system
+import tasks
+
+// The hidden file that takes the output's name once it's complete.
+pub type Draft { file: system.FileId, name: Text }
+
+// Anything else, such as a link or /dev/null, needs `io.save_with`.
+pub fn can_draft(path: Path) -> Bool {
+  stat = io.stat_no_follow(path) catch _ { return false }
+  (stat?.kind else :file) is :file and not path.display().ends_with("/")
+}
+
+// The file keeps its old contents unless `fill` succeeds, and is durable when this returns.
+pub fn save<T: Owned, E>(path: Path, fill: fn(Draft) -> T fails E | io.Error) -> T {
+  claim if succeeds { file_changes.PendingFile.commit returned _ }
+
+  options = file_changes.SaveOptions { mode: 0o666 }  // That's any new file's, before the umask.
+  file_details.with_parent(path, (folder, name) => {
+    file_changes.with_uncommitted_file_in(folder, name, options, pending => {
+      draft = Draft { file: pending.file, name: path.display() }
+      (result, _) = tasks.all(
+        () => {
+          filled = fill(draft)
+          tasks.cancel_siblings()
+          filled
+        },
+        () => draft.sync_until_canceled(),
+      )
+      pending.commit()
+      result
+    })
+  })
+}
+
+pub fn Draft.write_at(self, at: Size, bytes: [u8]) {
+  if Disk.write_at(@file, at, bytes) is :failed(reason) { fail io.Error { path: @name, reason } }
+}
+
+fn Draft.sync_until_canceled(self) {
+  while tasks.sleep(2ms) is :woke {
+    // A sync that was left running could hide its failure, or be mistaken for the last one.
+    match tasks.uncanceled(forever, () => Disk.sync_yielding(@file, false)) {
+      :done => {}
+      :failed(reason) => fail io.Error { path: @name, reason }
+      else => fail io.Error { path: @name, reason: :other }
+    }
+  }
+}
