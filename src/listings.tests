@@ -100,3 +100,17 @@ test "the scan gives the plain reader's cells and lines in a long file" (row_cou
 
   expect find_cells(text, ["b", "a"]).size == 2 * Int(row_count)
 }
+
+test "the scan reads and refuses what the plain reader does, across a block's edge" {
+  var texts: List<Text> = [""]
+  for _ in 0..3 {
+    texts = texts.flat_map(text => Piece.all.map(piece => text + piece.text))
+  }
+
+  for before in 4088..4093 {
+    for text in texts {
+      agrees_with_library("a,b\n{"x".repeat(before)},{text}")
+      agrees_with_library("a,b\n\"{"x".repeat(before)}{text},\n")
+    }
+  }
+}

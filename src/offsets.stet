@@ -1,7 +1,10 @@
 // Collects the places that a vector scan finds, from one mask after another.
 import masks
 
+// A mask has a bit for each lane of a window, and a block has a mask for each of its windows.
 pub const lanes = 64
+pub const windows = 64
+pub const block_bytes = windows * lanes
 
 pub type Offsets { slots: List<Size> = [], count: Size = 0 }
 
@@ -28,6 +31,18 @@ pub inline fn Offsets.add<usual>(edit self, start: Size, mask: u64) {
   }
 
   @count += found
+}
+
+// Most of a block's masks are empty, so a mask of the masks picks out the others.
+pub inline fn Offsets.add_block<usual>(edit self, start: Size, found: [u64]) {
+  require found.size == windows
+
+  var left = masks.bitmask_x64(w => found[w] != 0)
+  while left != 0 {
+    w = masks.first_set_bit(left)
+    @add<usual>(start + w * lanes, found[w])
+    left = masks.clear_first_set_bit(left)
+  }
 }
 
 pub fn Offsets.into_list(take self) -> List<Size> {

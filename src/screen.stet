@@ -7,12 +7,13 @@
 // Every cluster with a slip has a suspect. A correct cluster may have one too, as น้ำ does, since
 // its last two characters would be wrong after a vowel.
 import masks
-import ./offsets { Offsets, lanes }
+import ./offsets { Offsets, block_bytes, lanes, windows }
 import ./rules { Rules }
 import ./thai { Code, block_size, char_bytes }
 
 // A character that starts in the last lane ends two bytes later.
-const window_bytes = lanes + char_bytes - 1
+const overhang = char_bytes - 1
+const window_bytes = lanes + overhang
 
 // The kind of whatever isn't Thai, and of the start of the text.
 const foreign_kind: u8 = 1
@@ -120,17 +121,28 @@ pub inline fn Screen.clears(self, rules: Rules, text: [u8], suspect_at: Size) ->
 // The offsets at which the suspect characters start, in order.
 pub simd fn Screen.find_suspects(self, text: [u8]) -> List<Size> {
   var suspects = Offsets(), last_kinds = [foreign_kind; lanes], at: Size = 0
+  var found = [u64(0); windows]
+  while at + block_bytes + overhang <= text.size {
+    block = text[at..at + block_bytes + overhang]
+    for w in 0..windows {
+      found[w] = @screen_window(block[w * lanes..w * lanes + window_bytes], edit last_kinds)
+    }
+
+    suspects.add_block<1>(at, found)
+    at += block_bytes
+  }
+
   while at + window_bytes <= text.size {
-    suspects.add<2>(at, @screen_window(text[at..at + window_bytes], edit last_kinds))
+    suspects.add<1>(at, @screen_window(text[at..at + window_bytes], edit last_kinds))
     at += lanes
   }
 
   // The padding mustn't complete a character that the end of the text cuts off.
   rest = text[at..]
-  whole_lanes = (u64(1) << max(rest.size - (char_bytes - 1), 0)) - 1
+  whole_lanes = (u64(1) << max(rest.size - overhang, 0)) - 1
   var padded = [u8(0); window_bytes]
   padded[..rest.size].copy_from(rest)
-  suspects.add<2>(at, @screen_window(padded, edit last_kinds) & whole_lanes)
+  suspects.add<1>(at, @screen_window(padded, edit last_kinds) & whole_lanes)
   suspects.into_list()
 }
 

@@ -50,3 +50,9 @@ test "a second look clears sara am after a tone mark, but only if a consonant ca
   expect not screen.clears(rules, keys("น i tho am"), 9)
   expect not screen.clears(rules, keys("A tho am"), 4)
 }
+
+test "the vector code agrees with a plain loop, across the edge of a block" (shift: u8) {
+  screen = Screen(any_rules())
+  text = any_text(30) + "x".repeat(block_bytes - 300 + shift) + any_text(Sim.below(100))
+  expect screen.find_suspects(text) == screen.plain_suspects(text)
+}
