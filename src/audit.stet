@@ -1,6 +1,5 @@
 // Checks some rows of listings, and keeps the findings that are in the chosen columns.
-import ./clusters { Span }
-import ./findings { Checker, Finding, write_repaired }
+import ./findings { Checker, Finding }
 import ./listings { Cell }
 
 pub data FlawedCell { cell: Cell, findings: List<Finding> }
@@ -38,14 +37,8 @@ pub fn Audit.needs_review(self) -> Bool {
   @flawed.any(flawed => flawed.findings.any(finding => finding.verdict is :review(_)))
 }
 
-// Passes `add` the whole text, with its repairs made.
-pub fn Audit.write_listings<E>(self, add: fn([u8]) fails E) {
-  var written_to = 0
-  for flawed in @flawed {
-    end = flawed.cell.span.end
-    write_repaired(@text, Span { start: written_to, end }, flawed.findings, add)
-    written_to = end
-  }
-
-  add(@text[written_to..])
+pub fn Audit.into_findings(take self) -> List<Finding> {
+  var all = List<Finding>()
+  for flawed in take @flawed { all.append(take flawed.findings) }
+  all
 }

@@ -9,8 +9,8 @@ fn audit_of(text: Str, columns: [Text]) -> Audit {
 }
 
 fn repaired_file(text: Str, columns: [Text]) -> Text {
-  var file = List<u8>()
-  audit_of(text, columns).write_listings(piece => file.extend(piece))
+  var file = copy text.bytes
+  findings.repair_in_place(edit file, audit_of(text, columns).into_findings())
   file.into_text() else panic("a repair broke a character")
 }
 

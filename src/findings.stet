@@ -43,3 +43,29 @@ pub fn write_repaired<E>(text: [u8], part: Span, findings: [Finding], add: fn([u
 
   add(text[written_to..part.end])
 }
+
+// Gives the same text as `write_repaired`, with no second copy unless a repair is longer than its
+// slip.
+pub fn repair_in_place(edit text: List<u8>, findings: [Finding]) {
+  if findings.any(finding => finding.is_lengthened()) {
+    var repaired = List<u8>()
+    write_repaired(text, Span { start: 0, end: text.size }, findings, part => repaired.extend(part))
+    text = repaired
+    return
+  }
+
+  var from: Size = 0, to: Size = 0
+  for finding in findings {
+    :repair(_, codes) = finding.verdict else continue
+    (kept, mended) = (finding.span.start - from, thai.encode(codes))
+    text.copy_items(from, to, kept)
+    text[to + kept..to + kept + mended.size].copy_from(mended)
+    (from, to) = (finding.span.end, to + kept + mended.size)
+  }
+
+  text.remove_range(to, from)
+}
+
+fn Finding.is_lengthened(self) -> Bool {
+  @verdict is :repair(_, codes) and codes.size * thai.char_bytes > @span.end - @span.start
+}

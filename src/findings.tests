@@ -138,3 +138,18 @@ test "the screen misses nothing when a table has more kinds than bits" {
     expect checker.check(text) == checker.plain_check(text)
   }
 }
+
+test "with any table, repairing in place gives the same text as copying" (_run: u16) {
+  checker = Checker(any_rules())
+  text = any_text(60)
+  var bytes = copy text.bytes
+  repair_in_place(edit bytes, checker.check(text))
+  expect bytes == checker.repair(text).bytes
+}
+
+test "a repair may be longer than its slip" {
+  checker = Checker(rules.parse(samples.standard_table + "lookalike U+0E42 -> U+0E43 U+0E44"))
+  var bytes = copy "โxเเโ".bytes
+  repair_in_place(edit bytes, checker.check("โxเเโ"))
+  expect bytes == "ใไxแใไ".bytes
+}

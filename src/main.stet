@@ -46,7 +46,6 @@ fn run(options: Options, piece_bytes: PieceBytes) -> Bool {
     checker: Checker(rules.parse(io.read_text(options.rules.path()))),
     columns: [options.name] + options.also,
     piece_bytes,
-    core_count: cores.count(),
     seed: Random.bytes(8).load_le64(0),
   }
 

@@ -1,7 +1,6 @@
 // Cuts a file of listings into pieces of whole rows, which can be checked apart from each other.
 import io
 import masks
-import system
 import ./listings { Header, Rows }
 
 // A large file is read as it's needed. Anything else, such as a pipe, is held whole.
@@ -20,33 +19,12 @@ pub fn Source.read(self, at: Size, size: Size, edit bytes: List<u8>) {
   match self {
     :file(file) => {
       bytes.grow_to(size, 0)
-      bytes.truncate(read_blocking(file, at, edit bytes[..size]))
+      bytes.truncate(file.read_at(at, edit bytes[..size]))
     }
     :held(all) => {
       bytes.clear()
       bytes.extend(all[at..min(at + size, all.size)])
     }
-  }
-}
-
-// Like `File.read_at`, but it isn't a wait, so a core can call it while it holds a lock.
-fn read_blocking(file: io.File, at: Size, edit into: [u8]) -> Size {
-  var filled: Size = 0
-  while filled < into.size {
-    match Disk.read_at(file.handle, at + filled, edit into[filled..]) {
-      :ok(0) => break
-      :ok(count) => filled += count
-      :failed(reason) => fail file.error(reason)
-    }
-  }
-
-  filled
-}
-
-pub fn Source.size(self) -> Size {
-  match self {
-    :file(file) => file.size()
-    :held(all) => all.size
   }
 }
 

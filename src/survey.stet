@@ -1,22 +1,15 @@
 // Checks a whole file a piece at a time, and keeps only what its report needs.
 import cores
 import io
-import tasks
 import ./audit { Audit, name_column }
-import ./findings { Checker }
+import ./findings { Checker, repair_in_place }
 import ./identical { Groups, Names }
 import ./listings { Header, ListingsError, Rows }
 import ./pieces { Cutter, PieceBytes, Place, Source }
 import ./report { Column }
 
 // `columns` are the headings of the chosen columns, and `seed` is for hashing names.
-pub data Job {
-  checker: Checker,
-  columns: List<Text>,
-  piece_bytes: PieceBytes,
-  core_count: Int,
-  seed: u64,
-} where 1 <= core_count <= 256
+pub data Job { checker: Checker, columns: List<Text>, piece_bytes: PieceBytes, seed: u64 }
 
 // Passes `write_at` each piece of the repaired file and its offset there, from several cores.
 pub fn Job.run(self, source: Source, write_at: concurrent fn(Size, [u8]) fails io.Error) -> Survey {
@@ -26,10 +19,10 @@ pub fn Job.run(self, source: Source, write_at: concurrent fn(Size, [u8]) fails i
 // Like `run`, for an output that takes its pieces in order, from one core.
 pub fn Job.run_in_order(self, source: Source, add: fn([u8]) fails io.Error) -> Survey {
   @read_twice(source, header => {
-    var cutter = Cutter(@piece_bytes), bytes = List<u8>(), repaired = List<u8>(), tally = Tally {}
+    var cutter = Cutter(@piece_bytes), bytes = List<u8>(), tally = Tally {}
     while cutter.next(source, edit bytes) is some(place) {
-      tally.add(@check_piece(header, place, bytes, edit repaired))
-      add(repaired)
+      tally.add(@check_piece(header, place, edit bytes))
+      add(bytes)
     }
 
     tally
@@ -53,76 +46,54 @@ fn Job.read_twice(
   )
 }
 
-// Each core reads, checks and writes one piece after another, in buffers that stay in its cache. A
-// piece's offset in the repaired file depends on those before it, so they're tallied in order.
+// One core reads at a time, and one writes, while the others check. A piece's offset in the
+// repaired file depends on those before it, so they're written in order.
 fn Job.check_on_cores(
   self,
   source: Source,
   header: Header,
   write_at: concurrent fn(Size, [u8]) fails io.Error,
 ) -> Tally {
-  core_count = min(@core_count, source.size() / @piece_bytes + 1)
-  with Reading = SharedCutter { cutter: Cutter(@piece_bytes) }, Tallying = SharedTally {} {
-    cores.each(core_count, core => {
-      var bytes = List<u8>(), repaired = List<u8>()
-      while Reading.next(source, edit bytes) is some(place) {
-        piece = @check_piece(header, place, bytes, edit repaired) catch mistake {
-          // The mistake to report is the first in the file, and not the first to be found.
-          wait_for_turn(place)
-          fail mistake
-        }
+  with Spares = SpareBuffers {} {
+    (tally, _) = cores.fold_stream(
+      Cutter(@piece_bytes),
+      (edit cutter) => {
+        var bytes = Spares.take_one()
+        place = try cutter.next(source, edit bytes)
+        (place, bytes)
+      },
+      :in_order,
+      Tally {},
+      (take piece) => {
+        var bytes = take piece.1
+        checked = @check_piece(header, piece.0, edit bytes)
+        (checked, bytes)
+      },
+      (edit so_far, take piece) => {
+        (checked, bytes) = take piece
+        write_at(so_far.repaired_size, bytes)
+        so_far.add(checked)
+        Spares.give_back(bytes)
+      },
+    )
 
-        wait_for_turn(place)
-        write_at(Tallying.add(piece), repaired)
-
-        // The caller's other tasks share the first core.
-        if core == 0 { _ = tasks.sleep(0s) }
-      }
-    })
-
-    Tallying.take_tally()
+    tally
   }
 }
 
-locked port Reading = SharedCutter { next }
+// A buffer that's used again doesn't have to be filled with zeros first.
+locked port Spares = SpareBuffers { take_one, give_back }
 
-type SharedCutter { cutter: Cutter }
+type SpareBuffers { buffers: List<List<u8>> = [] }
 
-fn SharedCutter.next(edit self, source: Source, edit bytes: List<u8>) -> Place? fails io.Error {
-  @cutter.next(source, edit bytes)
-}
-
-locked port Tallying = SharedTally { is_next, add, take_tally }
-
-type SharedTally { tally: Tally = Tally {}, read_to: Size = 0, written_to: Size = 0 }
-
-const piece_tallied = tasks.Notify.new()
-
-fn SharedTally.is_next(self, place: Place) -> Bool { place.at == @read_to }
-
-// Returns the piece's offset in the repaired file.
-fn SharedTally.add(edit self, piece: CheckedPiece) -> Size {
-  @tally.add(piece)
-  @read_to += piece.place.size
-  @written_to += piece.repaired_size
-  piece_tallied.wake_all()
-  @written_to - piece.repaired_size
-}
-
-fn SharedTally.take_tally(edit self) -> Tally { replace(edit @tally, Tally {}) }
-
-// It's only canceled by another failure, which is the one that's reported.
-fn wait_for_turn(place: Place) {
-  if not piece_tallied.wait_until(() => Tallying.is_next(place)) or tasks.is_canceled() {
-    fail io.Error { path: "", reason: :canceled }
-  }
-}
+fn SpareBuffers.take_one(edit self) -> List<u8> { @buffers.pop() else [] }
+fn SpareBuffers.give_back(edit self, take buffer: List<u8>) { @buffers.push(buffer) }
 
 const pieces_per_batch = 16
 
 // Makes the second pass, which finds the listings that already had one of the repaired names.
 fn Job.finish(self, source: Source, header: Header, take tally: Tally) -> Survey {
-  Tally { places, notes, note_ends, repaired_names, needs_review } = take tally
+  Tally { places, notes, note_ends, repaired_names, needs_review, .. } = take tally
   names = Names(repaired_names, @seed)
   names_only = header.only(name_column)
   batches = if names.is_empty() { [] } else { places.chunks(pieces_per_batch).list() }
@@ -151,32 +122,22 @@ type CheckedPiece {
   needs_review: Bool,
 }
 
-// Puts the piece in `repaired`, with its repairs made.
-fn Job.check_piece(
-  self,
-  header: Header,
-  place: Place,
-  text: [u8],
-  edit repaired: List<u8>,
-) -> CheckedPiece {
+// Makes the piece's repairs in `text`.
+fn Job.check_piece(self, header: Header, place: Place, edit text: List<u8>) -> CheckedPiece {
   // A piece with a stray quote may end inside a character, so its cells come before its encoding.
   cells = Rows { text, line: place.line }.find_cells(header)
   listings.check_encoding(text, place.line)
 
   checked = Audit(@checker, text, cells)
-  repaired.clear()
-  checked.write_listings(part => repaired.extend(part))
-  CheckedPiece {
-    place,
-    repaired_size: repaired.size,
-    notes: report.take_notes(checked),
-    repaired_names: identical.record_repaired_names(checked),
-    needs_review: checked.needs_review(),
-  }
+  (notes, repaired_names) = (report.take_notes(checked), identical.record_repaired_names(checked))
+  needs_review = checked.needs_review()
+  repair_in_place(edit text, checked.into_findings())
+  CheckedPiece { place, repaired_size: text.size, notes, repaired_names, needs_review }
 }
 
 // The pieces so far. `note_ends` are the offsets at which `notes` can be divided.
 type Tally {
+  repaired_size: Size = 0,
   places: List<Place> = [],
   notes: List<u8> = [],
   note_ends: List<Size> = [],
@@ -193,6 +154,7 @@ fn Tally.add(edit self, piece: CheckedPiece) {
     @note_ends.push(@notes.size)
   }
 
+  @repaired_size += piece.repaired_size
   @places.push(piece.place)
   @notes.extend(piece.notes)
   @repaired_names.extend(piece.repaired_names)

@@ -45,7 +45,7 @@ fn Job.agrees_with_plain_run(self, bytes: [u8]) {
 }
 
 fn job(take rules: Rules, piece_bytes: PieceBytes, seed: u64 = 0) -> Job {
-  Job { checker: Checker(rules), columns: ["name", "about"], piece_bytes, core_count: 3, seed }
+  Job { checker: Checker(rules), columns: ["name", "about"], piece_bytes, seed }
 }
 
 // Few enough names that they meet, and now and then a cell that's awkward to read or to report.
