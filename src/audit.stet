@@ -1,6 +1,6 @@
 // Checks some rows of listings, and keeps the findings that are in the chosen columns.
 import ./findings { Checker, Finding }
-import ./listings { Cell }
+import ./listings { Cell, Grid }
 
 pub data FlawedCell { cell: Cell, findings: List<Finding> }
 
@@ -13,24 +13,18 @@ pub const name_column = 0
 
 pub type Audit { pub readonly text: [u8], pub readonly flawed: List<FlawedCell> }
 
-pub fn Audit.new(checker: Checker, text: [u8], cells: [Cell]) -> Audit {
+pub fn Audit.new(checker: Checker, text: [u8], grid: Grid) -> Audit {
   from text
 
   // The text is screened in one pass. A cluster is all Thai, so it never crosses a cell's edge.
-  Audit { text, flawed: sort_into_cells(checker.check(text), cells) }
-}
-
-fn sort_into_cells(take findings: List<Finding>, cells: [Cell]) -> List<FlawedCell> {
-  var flawed = List<FlawedCell>(), next = 0
-  for finding in take findings {
-    while next < cells.size and cells[next].span.end <= finding.span.start { next += 1 }
-    cell = cells.get(next) else break
-    if finding.span.start < cell.span.start { continue }
+  var flawed = List<FlawedCell>()
+  for finding in take checker.check(text) {
+    cell = grid.cell_at(finding.span.start) else continue
     if flawed.last()?.cell != cell { flawed.push(FlawedCell { cell, findings: [] }) }
     flawed[flawed.size - 1].findings.push(finding)
   }
 
-  flawed
+  Audit { text, flawed }
 }
 
 pub fn Audit.needs_review(self) -> Bool {

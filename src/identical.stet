@@ -4,7 +4,7 @@
 // the file then looks up each listing's name among them.
 import ./audit { Audit, name_column }
 import ./findings { write_repaired }
-import ./listings { Cell }
+import ./listings { Grid }
 import ./packed
 
 // A record for each repaired name: its packed text, how it was typed, and its line.
@@ -139,9 +139,9 @@ pub fn Names.is_empty(self) -> Bool { @records.is_empty() }
 
 // The members among these names' cells that needed no repair. A repaired name needs no more
 // repairs, so this never finds one of the repaired members again.
-pub fn Names.find_members(self, text: [u8], cells: [Cell]) -> List<u8> {
+pub fn Names.find_members(self, text: [u8], grid: Grid) -> List<u8> {
   var members = List<u8>(), spelled = List<u8>()
-  for cell in cells {
+  grid.each_cell(name_column, cell => {
     contents = cell.contents(text)
     slot = @probe(hash(contents, @seed), name => {
       spelled.clear()
@@ -150,7 +150,7 @@ pub fn Names.find_members(self, text: [u8], cells: [Cell]) -> List<u8> {
     })
 
     if @slots[slot] != 0 { put_member(edit members, Member { line: cell.line, slot }) }
-  }
+  })
 
   members
 }

@@ -5,9 +5,9 @@ import ./samples { keys, standard_rules }
 fn lines_of_groups(text: Str) -> List<List<Int>> {
   rows = listings.Rows { text: text.bytes, line: 1 }
   header = rows.read_header(["name", "about"]) else panic("there's no header")
-  checked = Audit(Checker(standard_rules()), text, rows.find_cells(header))
+  checked = Audit(Checker(standard_rules()), text, rows.grid(header))
   names = Names(record_repaired_names(checked), 0)
-  members = names.find_members(text, rows.find_cells(header.only(name_column)))
+  members = names.find_members(text, rows.grid(header))
   groups = names.into_groups(members)
   var found = List<List<Int>>()
   groups.visit(0, groups.listing_count(), (_, _, lines) => found.push(copy lines))

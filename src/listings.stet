@@ -24,14 +24,7 @@ pub fn check_encoding(bytes: [u8], first_line: Int) {
 }
 
 // `asked_for` has an item for each heading: its index in the columns that were asked for, if any.
-pub data Header { line: Int, asked_for: List<Size?> }
-
-pub fn Header.only(self, column: Size) -> Header {
-  Header {
-    line: @line,
-    asked_for: @asked_for.map(asked => if asked == column { asked } else { none }),
-  }
-}
+pub data Header { line: Int, asked_for: List<Size?> } where asked_for.size > 0
 
 // Whole rows of a file, which begin on that line of it.
 pub data Rows { text: [u8], line: Int }
@@ -65,11 +58,6 @@ pub fn missing_header(line: Int) -> ListingsError {
 }
 
 // The cells below the headings that were asked for, in the order of the file.
-pub fn Rows.find_cells(self, header: Header) -> List<Cell> {
-  // The vector scan only knows that there's a mistake, and the plain reader says what it is.
-  @scan_cells(header) else @read_cells(header)
-}
-
 pub fn Rows.read_cells(self, header: Header) -> List<Cell> {
   var reader = @reader(), row = List<Span>(), cells = List<Cell>()
   width = header.asked_for.size
@@ -90,15 +78,35 @@ pub fn Rows.read_cells(self, header: Header) -> List<Cell> {
   cells
 }
 
-// Gives the same cells as `read_cells`, and none wherever that fails.
-fn Rows.scan_cells(self, header: Header) -> List<Cell>? {
-  skipped = @start()
-  text = @text[skipped..]
-  found = separators.find(text)
-  if found.has_stray or found.has_open_quote { return none }
+// Where the listings are in some rows. Few of their cells are ever needed, so each is only worked
+// out when it's asked for. `ends` has the offset of the separator after every cell and blank line.
+pub type Grid { text: [u8], header: read Header, ends: List<Size>, listings: List<Listing> }
 
-  (ends, width) = (found.ends[..], header.asked_for.size)
-  var cells = List<Cell>(), start: Size = 0, next: Size = 0, line = @line, quoted_lines: Size = 0
+// `first` is the index in `ends` of its first cell.
+type Listing { line: Int, first: Size }
+
+pub fn Rows.grid(self, header: Header) -> Grid {
+  // The vector scan only knows that there's a mistake, and the plain reader says what it is.
+  @scan(header) else {
+    _ = @read_cells(header)
+    panic("the reader accepts rows that the scan refuses")
+  }
+}
+
+// It has the cells that `read_cells` gives, and is none wherever that fails.
+fn Rows.scan(self, header: Header) -> Grid? {
+  (text, skipped, width) = (@text, @start(), header.asked_for.size)
+  var found = separators.find(text[skipped..])
+  if found.has_stray or found.has_open_quote { return none }
+  if skipped > 0 {
+    for edit at in found.ends { at += skipped }
+    for edit at in found.quoted_line_feeds { at += skipped }
+  }
+
+  ends = found.ends[..]
+  var listings = List<Listing>(), line = @line
+  var start: Size = skipped, next: Size = 0, quoted_lines: Size = 0
+  listings.reserve(ends.size / width)
   while next < ends.size {
     if text[start..ends[next]] is [] | ['\r'] and text.get(ends[next]) != ',' {
       (start, next, line) = (ends[next] + 1, next + 1, line + 1)
@@ -106,27 +114,39 @@ fn Rows.scan_cells(self, header: Header) -> List<Cell>? {
     }
 
     if next + width > ends.size { return none }
-    for index, end in ends[next..next + width] {
-      if (text.get(end) == ',') == (index == width - 1) { return none }
-      if header.asked_for[index] is some(column) and line != header.line {
-        span = contents_between(text, start, end)
-        cells.push(Cell {
-          span: Span { start: skipped + span.start, end: skipped + span.end },
-          line,
-          column,
-        })
-      }
-
-      start = end + 1
+    last = ends[next + width - 1]
+    if text.get(last) == ',' or ends[next..next + width - 1].any(end => text[end] != ',') {
+      return none
     }
 
-    (next, line) = (next + width, line + 1)
+    if line != header.line { listings.push(Listing { line, first: next }) }
+    (start, next, line) = (last + 1, next + width, line + 1)
     while found.quoted_line_feeds.get(quoted_lines) is some(at) and at < start {
       (quoted_lines, line) = (quoted_lines + 1, line + 1)
     }
   }
 
-  cells
+  Grid { text, header, ends: take found.ends, listings }
+}
+
+// Visits one of the columns that were asked for, from top to bottom.
+pub fn Grid.each_cell(self, column: Size, visit: fn(Cell)) {
+  index = @header.asked_for.find(column) else return
+  for listing in @listings { visit(@cell(listing, index, column)) }
+}
+
+// The cell that has the Thai character at this offset, if it's in a column that was asked for.
+pub fn Grid.cell_at(self, at: Size) -> Cell? {
+  position = @ends.partition_point(end => end < at)
+  listing = try @listings.get(@listings.partition_point(listing => listing.first <= position) - 1)
+  index = position - listing.first
+  @cell(listing, index, try @header.asked_for[index])
+}
+
+inline fn Grid.cell(self, listing: Listing, index: Size, column: Size) -> Cell {
+  position = listing.first + index
+  start = if position == 0 { 0 } else { @ends[position - 1] + 1 }
+  Cell { span: contents_between(@text, start, @ends[position]), line: listing.line, column }
 }
 
 // A well-formed cell, without its quotes or the CR of a line ending.

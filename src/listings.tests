@@ -6,8 +6,20 @@ fn find_cells(text: Str, columns: [Text]) -> List<Cell> {
   rows = Rows { text: text.bytes, line: 1 }
   header = rows.read_header(columns) else fail missing_header(1)
   plain: List<Cell>? = rows.read_cells(header) catch _ { none }
-  expect rows.scan_cells(header) == plain
-  rows.find_cells(header)
+  expect rows.scan(header).map(grid => grid.cells(columns.size)) == plain
+  rows.grid(header).cells(columns.size)
+}
+
+fn Grid.cells(self, column_count: Size) -> List<Cell> {
+  var cells = List<Cell>()
+  for column in 0..column_count { @each_cell(column, cell => cells.push(cell)) }
+  for cell in cells {
+    if cell.span.start < cell.span.end {
+      expect @cell_at(cell.span.start) == cell and @cell_at(cell.span.end - 1) == cell
+    }
+  }
+
+  cells.sorted_by(cell => cell.span.start)
 }
 
 fn contents(text: Str, cell: Cell) -> Text { unescape(text.bytes[cell.span.start..cell.span.end]) }

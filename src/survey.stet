@@ -1,7 +1,7 @@
 // Checks a whole file a piece at a time, and keeps only what its report needs.
 import cores
 import io
-import ./audit { Audit, name_column }
+import ./audit { Audit }
 import ./findings { Checker, repair_in_place }
 import ./identical { Groups, Names }
 import ./listings { Header, ListingsError, Rows }
@@ -95,15 +95,14 @@ const pieces_per_batch = 16
 fn Job.finish(self, source: Source, header: Header, take tally: Tally) -> Survey {
   Tally { places, notes, note_ends, repaired_names, needs_review, .. } = take tally
   names = Names(repaired_names, @seed)
-  names_only = header.only(name_column)
   batches = if names.is_empty() { [] } else { places.chunks(pieces_per_batch).list() }
   members = cores
     .map(batches, batch => {
       var bytes = List<u8>(), found = List<u8>()
       for place in batch {
         source.read(place.at, place.size, edit bytes)
-        cells = Rows { text: bytes, line: place.line }.find_cells(names_only)
-        found.append(names.find_members(bytes, cells))
+        grid = Rows { text: bytes, line: place.line }.grid(header)
+        found.append(names.find_members(bytes, grid))
       }
 
       found
@@ -125,10 +124,10 @@ type CheckedPiece {
 // Makes the piece's repairs in `text`.
 fn Job.check_piece(self, header: Header, place: Place, edit text: List<u8>) -> CheckedPiece {
   // A piece with a stray quote may end inside a character, so its cells come before its encoding.
-  cells = Rows { text, line: place.line }.find_cells(header)
+  grid = Rows { text, line: place.line }.grid(header)
   listings.check_encoding(text, place.line)
 
-  checked = Audit(@checker, text, cells)
+  checked = Audit(@checker, text, grid)
   (notes, repaired_names) = (report.take_notes(checked), identical.record_repaired_names(checked))
   needs_review = checked.needs_review()
   repair_in_place(edit text, checked.into_findings())
