@@ -33,10 +33,11 @@ type OutputIsInput {}
 // The only write is an all-or-nothing save, to a file that isn't an input.
 claim before io.save_with(_, _, _) { would_overwrite_input returned false }
 claim before saving.save(_, _) { would_overwrite_input returned false }
+
 claim never uses files except [files.read, io.save_with, saving.save, saving.Draft.write_at]
 
-// A piece and its repaired copy fit in a core's own cache.
-const usual_piece_bytes = 256 * 1024
+// A piece fits in a core's own cache. Smaller ones take longer to write.
+const usual_piece_bytes = 512 * 1024
 
 // Returns whether anything needs review.
 fn run(options: Options, piece_bytes: PieceBytes) -> Bool {
@@ -78,7 +79,11 @@ fn check_and_save(job: Job, source: Source, out: Path?) -> Survey {
 
 fn save(job: Job, source: Source, path: Path) -> Survey {
   if saving.can_draft(path) {
-    return saving.save(path, draft => job.run(source, (at, bytes) => draft.write_at(at, bytes)))
+    return saving.save(path, draft => {
+      found = job.run(source, (at, bytes) => draft.write_at(at, bytes))
+      size = found.repaired_size
+      (found, size)
+    })
   }
 
   var found: Survey? = none

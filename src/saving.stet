@@ -16,15 +16,16 @@ pub fn can_draft(path: Path) -> Bool {
   (stat?.kind else :file) is :file and not path.display().ends_with("/")
 }
 
+// `fill` also returns the size of what it wrote.
 // The file keeps its old contents unless `fill` succeeds, and is durable when this returns.
-pub fn save<T: Owned, E>(path: Path, fill: fn(Draft) -> T fails E | io.Error) -> T {
+pub fn save<T: Owned, E>(path: Path, fill: fn(Draft) -> (T, Size) fails E | io.Error) -> T {
   claim if succeeds { file_changes.PendingFile.commit returned _ }
 
   options = file_changes.SaveOptions { mode: 0o666 }  // That's any new file's, before the umask.
   file_details.with_parent(path, (folder, name) => {
     file_changes.with_uncommitted_file_in(folder, name, options, pending => {
       draft = Draft { file: pending.file, name: path.display() }
-      (result, _) = tasks.all(
+      ((result, size), _) = tasks.all(
         () => {
           filled = fill(draft)
           tasks.cancel_siblings()
@@ -32,14 +33,28 @@ pub fn save<T: Owned, E>(path: Path, fill: fn(Draft) -> T fails E | io.Error) ->
         },
         () => draft.sync_until_canceled(),
       )
+      draft.cut_to(size)
       pending.commit()
       result
     })
   })
 }
 
+// Writes are quicker where the disk has room set aside, so the draft grows this much at a time.
+const growth_bytes = 8 << 20
+
 pub fn Draft.write_at(self, at: Size, bytes: [u8]) {
   if Disk.write_at(@file, at, bytes) is :failed(reason) { fail io.Error { path: @name, reason } }
+
+  // The room may not be needed, so it's no failure if there isn't any.
+  end = at + bytes.size
+  if at / growth_bytes < end / growth_bytes {
+    _ = Disk.reserve(@file, end, growth_bytes - end % growth_bytes)
+  }
+}
+
+fn Draft.cut_to(self, size: Size) {
+  if Disk.resize(@file, size) is :failed(reason) { fail io.Error { path: @name, reason } }
 }
 
 fn Draft.sync_until_canceled(self) {

@@ -93,7 +93,7 @@ const pieces_per_batch = 16
 
 // Makes the second pass, which finds the listings that already had one of the repaired names.
 fn Job.finish(self, source: Source, header: Header, take tally: Tally) -> Survey {
-  Tally { places, notes, note_ends, repaired_names, needs_review, .. } = take tally
+  Tally { places, notes, note_ends, repaired_names, needs_review, repaired_size } = take tally
   names = Names(repaired_names, @seed)
   batches = if names.is_empty() { [] } else { places.chunks(pieces_per_batch).list() }
   members = cores
@@ -110,7 +110,14 @@ fn Job.finish(self, source: Source, header: Header, take tally: Tally) -> Survey
     .flatten()
 
   columns = @columns.map(heading => Column(heading))
-  Survey { columns, notes, note_ends, groups: names.into_groups(members), needs_review }
+  Survey {
+    columns,
+    notes,
+    note_ends,
+    groups: names.into_groups(members),
+    repaired_size,
+    needs_review,
+  }
 }
 
 type CheckedPiece {
@@ -165,6 +172,7 @@ pub type Survey {
   notes: List<u8>,
   note_ends: List<Size>,
   groups: Groups,
+  pub readonly repaired_size: Size,
   pub readonly needs_review: Bool,
 }
 
