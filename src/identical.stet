@@ -4,7 +4,7 @@
 // the file then looks up each listing's name among them.
 import ./audit { Audit, name_column }
 import ./findings { write_repaired }
-import ./listings { Grid }
+import ./listings { Cell, Grid }
 import ./packed
 
 // A record for each repaired name: its packed text, how it was typed, and its line.
@@ -26,7 +26,7 @@ pub fn record_repaired_names(audit: Audit) -> List<u8> {
     packed.put_number(edit records, flawed.cell.line)
   }
 
-  records
+  copy records[..]  // The copy has no spare room.
 }
 
 // A few bytes that tell one spelling of a name from any other.
@@ -58,6 +58,8 @@ pub type Names {
   records: List<u8>,
   seed: u64,
   slots: List<u64>,
+  // Two bits for each name. Most other names lack one of theirs, and never reach `slots`.
+  sieve: List<u64>,
   has_two_spellings: List<Bool>,
   repaired_members: List<u8> = [],
 }
@@ -70,11 +72,12 @@ pub fn Names.new(take records: List<u8>, seed: u64) -> Names {
     count += 1
   }
 
-  slot_count = 2 * count + 1
+  slot_count = count + count / 3 + 1
   var names = Names {
     records,
     seed,
     slots: List.filled(slot_count, 0),
+    sieve: List.filled(count / 4 + 1, 0),
     has_two_spellings: List.filled(slot_count, false),
   }
 
@@ -90,7 +93,8 @@ fn Names.fill_slots(edit self) {
     text.clear()
     packed.unpack(edit text, record.name)
     hashed = hash(text, @seed)
-    slot = @probe(hashed, name => name == record.name)
+    @sieve[place_in(@sieve, hashed)] |= sieve_bits(hashed)
+    slot = @slot_for(hashed, record.name)
     if @slots[slot] == 0 {
       @slots[slot] = (u64(start + 1) << 8) | (hashed & 0xff)
     } else if @record_in(slot).difference != record.difference {
@@ -101,15 +105,30 @@ fn Names.fill_slots(edit self) {
   }
 }
 
-// The slot of the name that `is_wanted` accepts, or else the empty one where that would go.
-inline fn Names.probe(self, hashed: u64, is_wanted: fn([u8]) -> Bool) -> Size {
-  var slot = Size(hashed.mul_high(u64(@slots.size)))
+fn place_in(words: [u64], hashed: u64) -> Size { Size(hashed.mul_high(u64(words.size))) }
+
+fn sieve_bits(hashed: u64) -> u64 {
+  (u64(1) << Int((hashed >> 8) & 63)) | (u64(1) << Int((hashed >> 14) & 63))
+}
+
+// The slot of a packed name, or else the empty one where that would go.
+fn Names.slot_for(self, hashed: u64, name: [u8]) -> Size {
+  @probe(hashed, record_at => name_at(@records, record_at) == name)
+}
+
+inline fn Names.probe(self, hashed: u64, is_wanted: fn(Size) -> Bool) -> Size {
+  var slot = place_in(@slots, hashed)
   while @slots[slot] != 0 {
-    if u8.wrap(@slots[slot] ^ hashed) == 0 and is_wanted(@record_in(slot).name) { break }
+    if u8.wrap(@slots[slot] ^ hashed) == 0 and is_wanted(record_offset(@slots[slot])) { break }
     slot = if slot + 1 == @slots.size { 0 } else { slot + 1 }
   }
 
   slot
+}
+
+fn name_at(records: [u8], record_at: Size) -> [u8] {
+  var at: Int = record_at
+  packed.read_bytes(records, edit at)
 }
 
 fn Names.record_in(self, slot: Size) -> Record {
@@ -128,8 +147,12 @@ fn hash(bytes: [u8], seed: u64) -> u64 {
     at += 16
   }
 
-  last = bytes.last_items(16)
-  (low, high) = (last.first_items(8).load_le64_padded(), last.last_items(8).load_le64_padded())
+  (low, high) = if bytes.size >= 16 {
+    (bytes.load_le64(bytes.size - 16), bytes.load_le64(bytes.size - 8))
+  } else {
+    (bytes.first_items(8).load_le64_padded(), bytes.last_items(8).load_le64_padded())
+  }
+
   mix(mix(low ^ key, high ^ state), key ^ u64(bytes.size))
 }
 
@@ -137,22 +160,33 @@ fn mix(a: u64, b: u64) -> u64 { (a *% b) ^ a.mul_high(b) }
 
 pub fn Names.is_empty(self) -> Bool { @records.is_empty() }
 
-// The members among these names' cells that needed no repair. A repaired name needs no more
+// Adds the members among these listings that needed no repair. A repaired name needs no more
 // repairs, so this never finds one of the repaired members again.
-pub fn Names.find_members(self, text: [u8], grid: Grid) -> List<u8> {
-  var members = List<u8>(), spelled = List<u8>()
+pub fn Names.find_members(self, text: [u8], grid: Grid, edit members: List<u8>) {
+  // The tables are seldom in the cache, so each loop fetches what the next one will read.
+  var hashed_cells = List<(Cell, u64)>()
   grid.each_cell(name_column, cell => {
-    contents = cell.contents(text)
-    slot = @probe(hash(contents, @seed), name => {
-      spelled.clear()
-      packed.unpack(edit spelled, name)
-      spelled == contents
-    })
-
-    if @slots[slot] != 0 { put_member(edit members, Member { line: cell.line, slot }) }
+    hashed = hash(cell.contents(text), @seed)
+    @sieve.prefetch(place_in(@sieve, hashed))
+    hashed_cells.push((cell, hashed))
   })
 
-  members
+  hashed_cells.retain(
+    ((_, hashed)) => (sieve_bits(hashed) & ~@sieve[place_in(@sieve, hashed)]) == 0
+  )
+  for (_, hashed) in hashed_cells { @slots.prefetch(place_in(@slots, hashed)) }
+  for (_, hashed) in hashed_cells {
+    first_match = @slots[@probe(hashed, _ => true)]
+    if first_match != 0 { @records.prefetch(record_offset(first_match)) }
+  }
+
+  var name = List<u8>()
+  for (cell, hashed) in hashed_cells {
+    name.clear()
+    packed.pack(edit name, cell.contents(text))
+    slot = @slot_for(hashed, name)
+    if @slots[slot] != 0 { put_member(edit members, Member { line: cell.line, slot }) }
+  }
 }
 
 type Member { line: Int, slot: Size }
@@ -228,9 +262,9 @@ pub fn Groups.visit(self, from: Size, to: Size, visit: fn(Int, [u8], [Int])) {
 
   var index = @groups.partition_point(group => group.end <= from), start = from
   while start < to {
+    if @groups.get(index + 4) is some(later) { @records.prefetch(later.record_at) }
     end = min(@groups[index].end, to)
-    var at: Int = @groups[index].record_at
-    visit(index + 1, packed.read_bytes(@records, edit at), @lines[start..end])
+    visit(index + 1, name_at(@records, @groups[index].record_at), @lines[start..end])
     (index, start) = (index + 1, end)
   }
 }

@@ -7,7 +7,8 @@ fn lines_of_groups(text: Str) -> List<List<Int>> {
   header = rows.read_header(["name", "about"]) else panic("there's no header")
   checked = Audit(Checker(standard_rules()), text, rows.grid(header))
   names = Names(record_repaired_names(checked), 0)
-  members = names.find_members(text, rows.grid(header))
+  var members = List<u8>()
+  names.find_members(text, rows.grid(header), edit members)
   groups = names.into_groups(members)
   var found = List<List<Int>>()
   groups.visit(0, groups.listing_count(), (_, _, lines) => found.push(copy lines))
@@ -50,10 +51,17 @@ test "the groups are those of comparing every pair" (rows: List<(Name, Name)>) {
   expect lines_of_groups(text) == expected
 }
 
-test "names whose hashes share a slot and a byte are still told apart" {
-  names = List.filled_by(2000, number => "แ{number}")
-  text = "name,about\nเเ,\n" + names.map(name => "{name},\n").join("")
-  expect lines_of_groups(text) == []
+test "names that hash alike are still told apart" {
+  var records = List<u8>()
+  packed.put_bytes(edit records, "a")
+  packed.put_bytes(edit records, difference("a", "aa"))
+  packed.put_number(edit records, 2)
+  names = Names(records, 0)
+  expect names.slots[names.slot_for(hash("a", 0), "a")] != 0
+  expect names.slots[names.slot_for(hash("a", 0), "b")] == 0
+
+  others = List.filled_by(2000, number => "แ{number},\n")
+  expect lines_of_groups("name,about\nเเ,\n" + others.join("")) == []
 }
 
 test "two spellings of a name have the same difference only if they're the same" {

@@ -40,7 +40,7 @@ pub fn take_notes(audit: Audit) -> List<u8> {
     }
   }
 
-  notes
+  copy notes[..]  // The copy has no spare room.
 }
 
 const no_codes: [Code] = []

@@ -89,35 +89,45 @@ type SpareBuffers { buffers: List<List<u8>> = [] }
 fn SpareBuffers.take_one(edit self) -> List<u8> { @buffers.pop() else [] }
 fn SpareBuffers.give_back(edit self, take buffer: List<u8>) { @buffers.push(buffer) }
 
-const pieces_per_batch = 16
+// Few enough that the cores end together, and enough to be worth handing to one.
+const pieces_per_batch = 8
 
-// Makes the second pass, which finds the listings that already had one of the repaired names.
 fn Job.finish(self, source: Source, header: Header, take tally: Tally) -> Survey {
-  Tally { places, notes, note_ends, repaired_names, needs_review, repaired_size } = take tally
-  names = Names(repaired_names, @seed)
-  batches = if names.is_empty() { [] } else { places.chunks(pieces_per_batch).list() }
-  members = cores
-    .map(batches, batch => {
-      var bytes = List<u8>(), found = List<u8>()
+  Tally { places, notes, repaired_names, needs_review, repaired_size } = take tally
+  names = Names(join(repaired_names), @seed)
+  members = find_unrepaired_members(source, header, places, names)
+  columns = @columns.map(heading => Column(heading))
+  Survey { columns, notes, groups: names.into_groups(members), repaired_size, needs_review }
+}
+
+// The second pass finds the listings that already had one of the repaired names. It runs while the
+// disk is still busy with the output, and it saves keeping anything about the other names.
+fn find_unrepaired_members(
+  source: Source,
+  header: Header,
+  places: [Place],
+  names: Names,
+) -> List<u8> {
+  if names.is_empty() { return [] }
+  with Spares = SpareBuffers {} {
+    join(cores.map(places.chunks(pieces_per_batch).list(), batch => {
+      var text = Spares.take_one(), members = List<u8>()
       for place in batch {
-        source.read(place.at, place.size, edit bytes)
-        grid = Rows { text: bytes, line: place.line }.grid(header)
-        found.append(names.find_members(bytes, grid))
+        source.read(place.at, place.size, edit text)
+        names.find_members(text, Rows { text, line: place.line }.grid(header), edit members)
       }
 
-      found
-    })
-    .flatten()
-
-  columns = @columns.map(heading => Column(heading))
-  Survey {
-    columns,
-    notes,
-    note_ends,
-    groups: names.into_groups(members),
-    repaired_size,
-    needs_review,
+      Spares.give_back(text)
+      copy members[..]
+    }))
   }
+}
+
+fn join(take parts: List<List<u8>>) -> List<u8> {
+  var whole = List<u8>()
+  whole.reserve_exact(parts.sum(part => part.size))
+  for part in take parts { whole.extend(part) }
+  whole
 }
 
 type CheckedPiece {
@@ -141,56 +151,54 @@ fn Job.check_piece(self, header: Header, place: Place, edit text: List<u8>) -> C
   CheckedPiece { place, repaired_size: text.size, notes, repaired_names, needs_review }
 }
 
-// The pieces so far. `note_ends` are the offsets at which `notes` can be divided.
+// The pieces so far.
 type Tally {
   repaired_size: Size = 0,
   places: List<Place> = [],
-  notes: List<u8> = [],
-  note_ends: List<Size> = [],
-  repaired_names: List<u8> = [],
+  notes: List<List<u8>> = [],
+  repaired_names: List<List<u8>> = [],
   needs_review: Bool = false,
 }
 
-// Each of these makes about 128 KB of the report.
-const note_bytes_per_part = 32 * 1024
-const listings_per_part = 1024
-
-fn Tally.add(edit self, piece: CheckedPiece) {
-  if @notes.size - (@note_ends.last() else 0) >= note_bytes_per_part {
-    @note_ends.push(@notes.size)
-  }
-
-  @repaired_size += piece.repaired_size
-  @places.push(piece.place)
-  @notes.extend(piece.notes)
-  @repaired_names.extend(piece.repaired_names)
-  @needs_review = @needs_review or piece.needs_review
+fn Tally.add(edit self, take piece: CheckedPiece) {
+  CheckedPiece { place, repaired_size, notes, repaired_names, needs_review } = take piece
+  @repaired_size += repaired_size
+  @places.push(place)
+  @notes.push(notes)
+  @repaired_names.push(repaired_names)
+  @needs_review = @needs_review or needs_review
 }
 
+// `notes` has an item for each piece, and there's at least the piece with the header.
 pub type Survey {
   columns: List<Column>,
-  notes: List<u8>,
-  note_ends: List<Size>,
+  notes: List<List<u8>>,
   groups: Groups,
   pub readonly repaired_size: Size,
   pub readonly needs_review: Bool,
 }
 
-// The report comes in parts, which can be made apart from each other.
+// The report comes in parts, which can be made apart from each other. One is usually about 128 KB.
+const pieces_per_part = 6
+const listings_per_part = 1024
+
 pub fn Survey.part_count(self) -> Size {
-  @note_ends.size + 1 + @groups.listing_count().ceil_div(listings_per_part)
+  @finding_part_count() + @groups.listing_count().ceil_div(listings_per_part)
 }
+
+fn Survey.finding_part_count(self) -> Size { @notes.size.ceil_div(pieces_per_part) }
 
 pub fn Survey.report_part(self, part: Size) -> List<u8> {
   require part < @part_count()
 
   var out = List<u8>()
   if part == 0 { out.extend(report.heading_row) }
-  if part <= @note_ends.size {
-    (start, end) = (@note_ends.get(part - 1) else 0, @note_ends.get(part) else @notes.size)
-    report.add_findings(edit out, @notes[start..end], @columns)
+  if part < @finding_part_count() {
+    for notes in @notes[part * pieces_per_part..].first_items(pieces_per_part) {
+      report.add_findings(edit out, notes, @columns)
+    }
   } else {
-    from = (part - @note_ends.size - 1) * listings_per_part
+    from = (part - @finding_part_count()) * listings_per_part
     to = min(from + listings_per_part, @groups.listing_count())
     @groups.visit(from, to, (number, name, lines) => {
       report.add_group(edit out, number, name, lines, @columns)
