@@ -26,7 +26,7 @@ pub fn record_repaired_names(audit: Audit) -> List<u8> {
     packed.put_number(edit records, flawed.cell.line)
   }
 
-  copy records[..]  // The copy has no spare room.
+  records
 }
 
 // A few bytes that tell one spelling of a name from any other.

@@ -88,17 +88,25 @@ pub fn add_findings(edit out: List<u8>, notes: [u8], columns: [Column]) {
 
 // Adds the rows of a group of identical names, whose `name` is packed.
 pub fn add_group(edit out: List<u8>, number: Int, name: [u8], lines: [Int], columns: [Column]) {
+  // The rows differ only in their lines, and the first zero in this one is its line.
+  var sample = List<u8>()
+  sample.reserve(128 + thai.char_bytes * name.size)
   (column, reason) = (columns[name_column], "group {number}")
+  add_row(edit sample, Row {
+    action: "identical",
+    line: 0,
+    column,
+    reason,
+    typed: [],
+    repaired: [],
+    text: name,
+  })
+
+  (before, some(after)) = sample.cut('0') else panic("the row has its line")
   for line in lines {
-    add_row(edit out, Row {
-      action: "identical",
-      line,
-      column,
-      reason,
-      typed: [],
-      repaired: [],
-      text: name,
-    })
+    out.extend(before)
+    out.extend_number(line, 10)
+    out.extend(after)
   }
 }
 

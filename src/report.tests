@@ -43,3 +43,14 @@ test "a row is the library's, for text that's nearly simple" (heading: Text) {
     agrees_with_library(heading, text)
   }
 }
+
+test "a group's rows are the library's, whatever their lines" {
+  (heading, contents) = (each("name", "0,0"), each("ก0", "=ก0", "ก "))
+  lines: List<Int> = [2, 100, 400_638_133_393]
+  var name = List<u8>(), out = List<u8>()
+  packed.pack(edit name, contents)
+  add_group(edit out, 10, name, lines, [Column(heading)])
+  rows =
+    lines.map(line => escaped_row(["identical", "{line}", heading, "group 10", "", "", contents]))
+  expect out == rows.join("").bytes
+}

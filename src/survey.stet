@@ -94,7 +94,7 @@ const pieces_per_batch = 8
 
 fn Job.finish(self, source: Source, header: Header, take tally: Tally) -> Survey {
   Tally { places, notes, repaired_names, needs_review, repaired_size } = take tally
-  names = Names(join(repaired_names), @seed)
+  names = Names(repaired_names, @seed)
   members = find_unrepaired_members(source, header, places, names)
   columns = @columns.map(heading => Column(heading))
   Survey { columns, notes, groups: names.into_groups(members), repaired_size, needs_review }
@@ -110,24 +110,23 @@ fn find_unrepaired_members(
 ) -> List<u8> {
   if names.is_empty() { return [] }
   with Spares = SpareBuffers {} {
-    join(cores.map(places.chunks(pieces_per_batch).list(), batch => {
-      var text = Spares.take_one(), members = List<u8>()
-      for place in batch {
-        source.read(place.at, place.size, edit text)
-        names.find_members(text, Rows { text, line: place.line }.grid(header), edit members)
-      }
+    cores.fold(
+      places.chunks(pieces_per_batch).list(),
+      :in_order,
+      List<u8>(),
+      batch => {
+        var text = Spares.take_one(), members = List<u8>()
+        for place in batch {
+          source.read(place.at, place.size, edit text)
+          names.find_members(text, Rows { text, line: place.line }.grid(header), edit members)
+        }
 
-      Spares.give_back(text)
-      copy members[..]
-    }))
+        Spares.give_back(text)
+        members
+      },
+      (edit all, take members) => all.extend(members),
+    )
   }
-}
-
-fn join(take parts: List<List<u8>>) -> List<u8> {
-  var whole = List<u8>()
-  whole.reserve_exact(parts.sum(part => part.size))
-  for part in take parts { whole.extend(part) }
-  whole
 }
 
 type CheckedPiece {
@@ -156,7 +155,7 @@ type Tally {
   repaired_size: Size = 0,
   places: List<Place> = [],
   notes: List<List<u8>> = [],
-  repaired_names: List<List<u8>> = [],
+  repaired_names: List<u8> = [],
   needs_review: Bool = false,
 }
 
@@ -165,7 +164,7 @@ fn Tally.add(edit self, take piece: CheckedPiece) {
   @repaired_size += repaired_size
   @places.push(place)
   @notes.push(notes)
-  @repaired_names.push(repaired_names)
+  @repaired_names.extend(repaired_names)
   @needs_review = @needs_review or needs_review
 }
 
@@ -178,9 +177,10 @@ pub type Survey {
   pub readonly needs_review: Bool,
 }
 
-// The report comes in parts, which can be made apart from each other. One is usually about 128 KB.
+// The report comes in parts, which can be made apart from each other.
 const pieces_per_part = 6
-const listings_per_part = 1024
+const listings_per_part = 768
+const usual_part_bytes = 160 * 1024
 
 pub fn Survey.part_count(self) -> Size {
   @finding_part_count() + @groups.listing_count().ceil_div(listings_per_part)
@@ -192,6 +192,7 @@ pub fn Survey.report_part(self, part: Size) -> List<u8> {
   require part < @part_count()
 
   var out = List<u8>()
+  out.reserve_exact(usual_part_bytes)
   if part == 0 { out.extend(report.heading_row) }
   if part < @finding_part_count() {
     for notes in @notes[part * pieces_per_part..].first_items(pieces_per_part) {
