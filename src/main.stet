@@ -50,14 +50,15 @@ fn run(options: Options, piece_bytes: PieceBytes) -> Bool {
     seed: Random.bytes(8).load_le64(0),
   }
 
-  // The file is saved first, so that a failure to save it leaves no report of its repairs.
   path = options.listings.path()
   out = options.out?.path()
-  found = check_and_save(
-    job,
-    pieces.open(path, piece_bytes),
-    out,
-  ) catch io.Error { reason: :changed, .. } {
+  source = pieces.open(path, piece_bytes)
+
+  // For a single piece, starting threads would take longer than the work.
+  if source is :held(bytes) and bytes.size <= piece_bytes { cores.at_most(1) }
+
+  // The file is saved first, so that a failure to save it leaves no report of its repairs.
+  found = check_and_save(job, source, out) catch io.Error { reason: :changed, .. } {
     check_and_save(job, :held(io.read(path)), out)
   }
 

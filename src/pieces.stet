@@ -18,8 +18,9 @@ pub fn open(path: Path, piece_bytes: Size) -> Source {
 pub fn Source.read(self, at: Size, size: Size, edit bytes: List<u8>) {
   match self {
     :file(file) => {
-      bytes.grow_to(size, 0)
-      bytes.truncate(file.read_at(at, edit bytes[..size]))
+      room = min(size, max(file.size() - at, 0))
+      bytes.grow_to(room, 0)
+      bytes.truncate(file.read_at(at, edit bytes[..room]))
     }
     :held(all) => {
       bytes.clear()
@@ -67,10 +68,14 @@ pub fn Cutter.next(edit self, source: Source, edit bytes: List<u8>) -> Place? {
 
 // A row ends at a line feed that has an even number of quotes before it.
 fn find_cut(text: [u8], line: Int, quote_count: Int) -> Size? {
-  var quotes_before = quote_count
-  for at, byte in reverse text {
-    if byte == '\n' and quotes_before % 2 == 0 { return at + 1 }
-    quotes_before -= Int(byte == '"')
+  var end = text.size
+  for quotes_before in reverse 0..=quote_count {
+    start = if quotes_before == 0 { 0 } else { last_quote(text[..end]) + 1 }
+    if quotes_before % 2 == 0 and text[start..end].find_last('\n') is some(at) {
+      return start + at + 1
+    }
+
+    end = start - 1
   }
 
   // After a stray quote no row may ever seem to end. The piece will be refused wherever it's cut.
@@ -80,6 +85,8 @@ fn find_cut(text: [u8], line: Int, quote_count: Int) -> Size? {
     none
   }
 }
+
+fn last_quote(text: [u8]) -> Size { text.find_last('"') else panic("the quotes were counted") }
 
 simd fn count_quotes_and_line_feeds(text: [u8]) -> (Int, Int) {
   var quotes = 0, line_feeds = 0, at: Size = 0

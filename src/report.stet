@@ -20,8 +20,9 @@ pub const heading_row = "\u{feff}action,line,column,reason,typed,repaired,text\n
 const context_bytes = 30 * thai.char_bytes
 
 // A note has a finding's line, column, index in `reasons`, typed codes, repaired codes and excerpt.
-pub fn take_notes(audit: Audit) -> List<u8> {
-  var notes = List<u8>(), shown = List<u8>()
+// They come in pages, so that a piece with very many needn't have all its rows made at once.
+pub fn take_notes(audit: Audit) -> List<List<u8>> {
+  var pages = List<List<u8>>(), notes = List<u8>(), shown = List<u8>()
   for flawed in audit.flawed {
     for finding in flawed.findings {
       packed.put_number(edit notes, flawed.cell.line)
@@ -37,10 +38,19 @@ pub fn take_notes(audit: Audit) -> List<u8> {
       shown.clear()
       pack_excerpt(edit shown, audit.text, flawed.cell.span, finding.span)
       packed.put_bytes(edit notes, shown)
+      if notes.size >= page_bytes { end_page(edit pages, edit notes) }
     }
   }
 
-  copy notes[..]  // The copy has no spare room.
+  if not notes.is_empty() { end_page(edit pages, edit notes) }
+  pages
+}
+
+const page_bytes = 8000
+
+fn end_page(edit pages: List<List<u8>>, edit notes: List<u8>) {
+  pages.push(copy notes[..])  // The copy has no spare room.
+  notes.clear()
 }
 
 const no_codes: [Code] = []

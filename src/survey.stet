@@ -132,7 +132,7 @@ fn find_unrepaired_members(
 type CheckedPiece {
   place: Place,
   repaired_size: Size,
-  notes: List<u8>,
+  notes: List<List<u8>>,
   repaired_names: List<u8>,
   needs_review: Bool,
 }
@@ -163,12 +163,11 @@ fn Tally.add(edit self, take piece: CheckedPiece) {
   CheckedPiece { place, repaired_size, notes, repaired_names, needs_review } = take piece
   @repaired_size += repaired_size
   @places.push(place)
-  @notes.push(notes)
+  @notes.append(notes)
   @repaired_names.extend(repaired_names)
   @needs_review = @needs_review or needs_review
 }
 
-// `notes` has an item for each piece, and there's at least the piece with the header.
 pub type Survey {
   columns: List<Column>,
   notes: List<List<u8>>,
@@ -178,7 +177,7 @@ pub type Survey {
 }
 
 // The report comes in parts, which can be made apart from each other.
-const pieces_per_part = 6
+const pages_per_part = 6
 const listings_per_part = 768
 const usual_part_bytes = 160 * 1024
 
@@ -186,7 +185,8 @@ pub fn Survey.part_count(self) -> Size {
   @finding_part_count() + @groups.listing_count().ceil_div(listings_per_part)
 }
 
-fn Survey.finding_part_count(self) -> Size { @notes.size.ceil_div(pieces_per_part) }
+// There's always one, for the row of headings.
+fn Survey.finding_part_count(self) -> Size { @notes.size / pages_per_part + 1 }
 
 pub fn Survey.report_part(self, part: Size) -> List<u8> {
   require part < @part_count()
@@ -195,7 +195,7 @@ pub fn Survey.report_part(self, part: Size) -> List<u8> {
   out.reserve_exact(usual_part_bytes)
   if part == 0 { out.extend(report.heading_row) }
   if part < @finding_part_count() {
-    for notes in @notes[part * pieces_per_part..].first_items(pieces_per_part) {
+    for notes in @notes[part * pages_per_part..].first_items(pages_per_part) {
       report.add_findings(edit out, notes, @columns)
     }
   } else {

@@ -99,8 +99,8 @@ test "a file with no listings gets the plain version's answer" {
 
 test "a report in several parts is the plain version's" {
   rows =
-    List.filled_by(1100, at => "{"x".repeat(at % 7 * 20)}{if at % 3 == 0 { "แ" } else { "เเ" }},\n")
-  job(standard_rules(), 4096).agrees_with_plain_run("name,about\n" + rows.join(""))
+    List.filled_by(3000, at => "{"x".repeat(at % 7 * 20)}{if at % 3 == 0 { "แ" } else { "เเ" }},\n")
+  job(standard_rules(), 65_536).agrees_with_plain_run("name,about\n" + rows.join(""))
 }
 
 test "cores that finish in any order give the same file, and the same first mistake" {
