@@ -10,10 +10,15 @@ import tasks
 // The hidden file that takes the output's name once it's complete.
 pub type Draft { file: system.FileId, name: Text }
 
-// Anything else, such as a link or /dev/null, needs `io.save_with`.
+// It's true of an ordinary file or a free name. `io.save_with` knows how to follow a link, and
+// what to do with a device or a name among them.
 pub fn can_draft(path: Path) -> Bool {
+  text = path.display()
+  is_among_devices =
+    text.starts_with("/sys/") or (text.starts_with("/dev/") and not text.starts_with("/dev/shm/"))
+  if is_among_devices or text.ends_with("/") { return false }
   stat = io.stat_no_follow(path) catch _ { return false }
-  (stat?.kind else :file) is :file and not path.display().ends_with("/")
+  (stat?.kind else :file) is :file
 }
 
 // `fill` also returns the size of what it wrote.

@@ -34,16 +34,28 @@ fn Job.read_twice(
   source: Source,
   first_pass: fn(Header) -> Tally fails io.Error | ListingsError,
 ) -> Survey {
-  source.fail_if_changed(
-    () => {
+  // A mistake only counts if the file stayed the same, so it's held until that's known.
+  ending: Ending = source.fail_if_changed(() => {
+    {
       header = source.read_header(@columns, @piece_bytes)
-      @finish(source, header, first_pass(header))
+      Ending.surveyed(@finish(source, header, first_pass(header)))
     } catch ListingsError(e) {
-      // A file that isn't UTF-8 is refused for that, even if it has an earlier mistake.
-      source.check_encoding(@piece_bytes)
-      fail e
+      :refused(first_mistake(source, @piece_bytes, e))
     }
-  )
+  })
+
+  match take ending {
+    :surveyed(found) => found
+    :refused(mistake) => fail mistake
+  }
+}
+
+type Ending = surveyed(Survey) | refused(ListingsError)
+
+// A file that isn't UTF-8 is refused for that, even if it has an earlier mistake.
+fn first_mistake(source: Source, piece_bytes: Size, found: ListingsError) -> ListingsError {
+  source.check_encoding(piece_bytes) catch ListingsError(e) { return e }
+  found
 }
 
 // One core reads at a time, and one writes, while the others check. A piece's offset in the

@@ -1,4 +1,5 @@
 import sim
+import system { FakeDisk }
 import ./plain { Outcome }
 import ./rules { Rules }
 import ./samples { any_rules, any_text, keys, standard_rules }
@@ -107,4 +108,13 @@ test "cores that finish in any order give the same file, and the same first mist
   checking = job(standard_rules(), 12)
   text = "name,about\n" + "เเ,\nแ,เเเ\n".repeat(3) + each("", "a\n\"a\"b,\n" + "a,a,a\n".repeat(4))
   simulate(only: [], () => checking.agrees_with_plain_run(text))
+}
+
+test "a file that changes between the passes is noticed"
+    with Fs, Disk, FileInfo, FileControl = FakeDisk.new() {
+  io.save("in", "name,about\nเเ,\nแ,\n")
+  source = pieces.open("in", 12)
+  expect job(standard_rules(), 12).run_in_order(source, piece => {
+    if piece == "แ,\n".bytes { io.open_to_write("in").resize(each(0, 11, 13)) }
+  }) fails io.Error { reason: :changed, .. }
 }

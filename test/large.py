@@ -93,5 +93,24 @@ def check_one_huge_cell():
     assert (code, len(rows), repaired) == (0, 200_000, "name\n" + "แก" * 200_000)
 
 
+def check_pipes_links_and_devices():
+    text = as_file(["เเก", "แก"] * 50_000)
+    pathlib.Path("in.csv").write_bytes(text.encode())
+    os.symlink("linked.csv", "link.csv")
+
+    def report(listings, out, **options):
+        command = [os.environ["PROGRAM"], listings, "--rules", RULES, "--out", out]
+        return subprocess.run(command, capture_output=True, check=True, timeout=60, **options).stdout
+
+    expected = report("in.csv", "out.csv")
+    assert expected.count(b"\n") == 1 + 50_000 + 100_000
+    assert report("/dev/stdin", "piped.csv", input=text.encode()) == expected
+    assert report("in.csv", "link.csv") == expected and os.path.islink("link.csv")
+    assert report("in.csv", "/dev/null") == expected
+    for name in ["out.csv", "piped.csv", "linked.csv"]:
+        assert pathlib.Path(name).read_bytes().decode() == text.replace("เเ", "แ")
+
+
 check_a_million_listings()
 check_one_huge_cell()
+check_pipes_links_and_devices()
