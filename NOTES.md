@@ -29,6 +29,7 @@
   or an order that lets a mark follow its own class or a later one.
 - Listings that aren't UTF-8 or strict CSV, or have a row of the wrong length, are refused, and
   nothing is saved. Blank lines, CR LF and a byte-order mark are accepted and kept.
+- Listings that change during a run are read again, so the repaired file and the report agree.
 - A chosen heading has to match exactly one column. Headings are never repaired.
 - A row's `line` is the line of the file where its listing starts.
 - Names are compared exactly, with their spaces and case. Groups are numbered by their first lines.

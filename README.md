@@ -40,10 +40,24 @@ lookalikes are replaced. If the table permits the result, that's the repair. If 
 left as it is for review. It isn't a spelling checker, so a wrong mark in a permitted place passes.
 
 ## Speed
-[src/screen.stet](src/screen.stet) classifies 64 bytes at a time by vector lookups, and shifts the
-masks by one character to reveal forbidden neighbors. Only those clusters are judged. A million
-listings (143 MB) take about 0.4 seconds and 190 MB of memory, on one core of a 2.1 GHz Xeon. The
-file and its findings are held in memory.
+Two million listings (1.1 GB), with three columns checked, the repaired file saved and the report
+sent to a file, take 0.7 to 1.0 seconds and 34 MB of memory on four cores of a 2.1 GHz Xeon. The
+disk sets that time: a bare copy and sync of the file takes 0.6 to 0.9 seconds there. Replacing an
+earlier output adds about 0.3 seconds, to free it. Without `--out`, a run takes under 0.5 seconds.
+
+    python3 bench/export.py 2000000 > tmp/export.csv
+    tmp/thai-slips tmp/export.csv --rules rules/thai.rules --also address --also description \
+      --out tmp/repaired.csv > tmp/report.csv
+
+- The file is cut into pieces of whole rows, which are checked on every core
+  ([src/survey.stet](src/survey.stet)). `STET_CORES` sets how many.
+- [src/screen.stet](src/screen.stet) classifies 64 bytes at a time by vector lookups, and shifts the
+  masks by one character to reveal forbidden neighbors. Only those clusters are judged. The cells
+  are found, and the UTF-8 is checked, by vector code too.
+- The repaired file goes to the disk while it's being written ([src/saving.stet](src/saving.stet)).
+  Meanwhile a second pass over the listings finds the names that match a repaired one.
+- Memory grows with the findings and the longest row, and not with the file. But listings that come
+  through a pipe are held whole, and an `--out` that's a link is written from one core.
 
 ## What's proved, and what's tested
 **Proved,** for any cluster and any table once it's read:
@@ -52,8 +66,10 @@ file and its findings are held in memory.
 - A repair that's reported as a doubled mark or misordered marks loses no character but repeats, and
   brings in no new one.
 
-It's also proved that the command only writes a file by an all-or-nothing save, and only after
-asking whether that file is one of its inputs. The answer to that question is only tested.
+It's also proved that the command only writes a file through one of two saves, and only after asking
+whether that file is one of its inputs. The answer to that question is only tested. One save is the
+library's all-or-nothing one. The other writes to the library's hidden draft of the file, and is
+proved to succeed only if that draft was committed.
 
 **Checked on every repair,** with a proof that the check can't be skipped: the table permits the
 repaired cluster, so judging it again finds nothing.
@@ -64,4 +80,7 @@ repaired cluster, so judging it again finds nothing.
   screen, the cutting of text into clusters, and which repair is chosen.
 - A second run over a whole file makes no repairs, and every byte outside a repair is kept.
 - Reading the table and the CSV, the report, and the list of identical names.
+- A run in pieces on several cores gives the same file, report and refusals as a plain run over the
+  whole file ([src/plain.tests](src/plain.tests)), wherever the pieces end.
+- After a kill, a power cut or a failing disk, the output is the old file or the whole new one.
 - The built program gives the known answers for a million listings ([test/large.py](test/large.py)).
