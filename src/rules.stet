@@ -1,6 +1,8 @@
 // The company's table of character classes, permitted orders and lookalike sequences.
 import ./thai { Code, block_size }
 
+part proofs/rules
+
 // A sequence that's typed in place of `meant`. A doubtful one has no `meant`.
 pub data Lookalike { typed: Sequence, meant: Sequence? }
 pub type Sequence = List<Code> where it.size > 0
@@ -22,19 +24,64 @@ pub fn Rules.is_mark(self, code: Code) -> Bool { @ranks[code] is not none }
 // A mark has to be permitted after the character that carries it, and after each mark between them.
 pub fn Rules.permits(self, before: Code, mark: Code) -> Bool { @permitted[before][mark] }
 
+// Whether both have the same letters in the same order, and each letter has the same set of marks.
+// A *letter* is any character that isn't a mark.
+pub spec fn Rules.have_same_marks(self, typed: [Code], tidied: [Code]) -> Bool {
+  @letters(tidied) == @letters(typed) and every letter in 0..=typed.size {
+    every mark: Code {
+      @marks_on(tidied, letter).has(mark) == @marks_on(typed, letter).has(mark)
+    }
+  }
+}
+
+pub spec fn Rules.letters(self, codes: [Code]) -> [Code] {
+  codes.filter(code => not @is_mark(code))
+}
+
+// The marks that come after exactly that many letters.
+pub spec fn Rules.marks_on(self, codes: [Code], letter: Int) -> [Code] {
+  claim if letter > @letters(codes).size { result.size == 0 }
+
+  last = codes.last() else return []
+  before = codes[..codes.size - 1]
+  is_on_it = @is_mark(last) and @letters(before).size == letter
+  @marks_on(before, letter) + if is_on_it { [last] } else { [] }
+}
+
 // Drops the repeats from each run of marks, and puts the rest in the order of their classes.
 pub fn Rules.tidy(self, codes: [Code]) -> List<Code> {
   claim every code: Code { result.has(code) == codes.has(code) }
+  claim @have_same_marks(codes, result)
 
   var tidied = List<Code>(), run_start = 0
-  for code in codes {
+  for at, code in codes {
+    invariant 0 <= run_start <= tidied.size
+    invariant every mark in tidied[run_start..] { @is_mark(mark) }
+    invariant @letters(tidied) == @letters(codes[..at])
+    invariant every letter in 0..=codes.size {
+      every mark: Code {
+        @marks_on(tidied, letter).has(mark) == @marks_on(codes[..at], letter).has(mark)
+      }
+    }
+
+    spec before = tidied
+    prove codes[..at + 1][..at] == codes[..at]
+    prove tidied == tidied[..run_start] + tidied[run_start..]
+    proof run_is_on_the_last_letter(self, tidied[..run_start], tidied[run_start..])
     if @ranks[code] is some(rank) {
       run = tidied[run_start..]
       if run.has(code) { continue }
       place = run.find_where(mark => @ranks[mark] is some(other) and other > rank) else run.size
       tidied.insert(run_start + place, code)
+      prove tidied == before[..run_start] + tidied[run_start..]
+      prove every mark: Code {
+        tidied[run_start..].has(mark) == (mark == code or before[run_start..].has(mark))
+      }
+
+      proof run_is_on_the_last_letter(self, before[..run_start], tidied[run_start..])
     } else {
       tidied.push(code)
+      prove tidied[..before.size] == before
       run_start = tidied.size
     }
   }

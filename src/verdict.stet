@@ -1,6 +1,8 @@
 // Decides what to do with a cluster: a character and its marks, with any lookalike around them.
-import ./rules { Rules }
+import ./rules { Lookalike, Rules }
 import ./thai { Code }
+
+part proofs/verdict
 
 pub type Verdict = repair(Slip, List<Code>) | review(Doubt)
 
@@ -69,15 +71,53 @@ spec fn has_lookalike(rules: Rules, codes: [Code]) -> Bool {
   }
 }
 
+// Whether `after` is `before` with some of the table's lookalikes replaced, and nothing else
+// changed.
+spec fn is_replaced(rules: Rules, before: [Code], after: [Code]) -> Bool {
+  decreases before.size
+
+  if before.size == 0 { return after.size == 0 }
+  is_kept = after.last() == before.last()
+    and is_replaced(rules, before[..before.size - 1], after[..after.size - 1])
+  is_kept or any lookalike in rules.lookalikes {
+    lookalike.meant is some(meant)
+      and ends_in(before, lookalike.typed)
+      and ends_in(after, meant)
+      and is_replaced(
+        rules,
+        before[..before.size - lookalike.typed.size],
+        after[..after.size - meant.size],
+      )
+  }
+}
+
+spec fn ends_in(codes: [Code], end: [Code]) -> Bool {
+  end.size <= codes.size and codes[codes.size - end.size..] == end
+}
+
+// A repair never guesses. Marks stay on their letters, before and after lookalikes are replaced.
+pub spec fn is_faithful(rules: Rules, typed: [Code], repaired: [Code]) -> Bool {
+  any tidied: List<Code> {
+    any replaced: List<Code> {
+      rules.have_same_marks(typed, tidied)
+        and is_replaced(rules, tidied, replaced)
+        and rules.have_same_marks(replaced, repaired)
+    }
+  }
+}
+
 // There's no verdict on a correct cluster.
 pub fn judge(rules: Rules, cluster: [Code]) -> Verdict? {
   claim (result is none) == is_correct(rules, cluster)
   claim if carries_two_tones(rules, cluster) { result == :review(:two_tones) }
   claim if result is some(:repair(_, repaired)) { is_correct(rules, repaired) }
+  claim if result is some(:repair(_, repaired)) { is_faithful(rules, cluster, repaired) }
 
-  // Where there's no lookalike to replace, no character is lost or invented.
+  // Where there's no lookalike to replace, no character is lost or invented, and no mark moves to
+  // another letter.
   claim if result is some(:repair(slip, repaired)) and slip is not :lookalike {
-    every code: Code { repaired.has(code) == cluster.has(code) }
+    rules.have_same_marks(cluster, repaired)
+      and every code: Code { repaired.has(code) == cluster.has(code) }
   }
 
   fault = try find_fault(rules, cluster)
@@ -171,17 +211,29 @@ fn is_typed_at(typed: [Code], codes: [Code], at: Size) -> Bool {
 
 // It's none if a lookalike is doubtful, or if two overlap, as in เเเ, so that either may be meant.
 fn replace_lookalikes(rules: Rules, codes: [Code]) -> List<Code>? {
+  claim if result is some(replaced) { is_replaced(rules, codes, replaced) }
+
   var replaced = List<Code>(), done = 0
   for at in 0..codes.size {
+    invariant 0 <= done <= codes.size and is_replaced(rules, codes[..done], replaced)
+
     for lookalike in rules.lookalikes {
+      invariant 0 <= done <= codes.size and is_replaced(rules, codes[..done], replaced)
+
       if not is_typed_at(lookalike.typed, codes, at) { continue }
       if at < done { return none }
+      proof keep_codes(rules, codes[..done], replaced, codes[done..at])
+      prove codes[..done] + codes[done..at] == codes[..at]
       replaced.extend(codes[done..at])
+      proof replace_one(rules, codes[..at], replaced, lookalike)
       replaced.extend(try lookalike.meant)
       done = at + lookalike.typed.size
+      prove codes[..done] == codes[..at] + lookalike.typed
     }
   }
 
+  proof keep_codes(rules, codes[..done], replaced, codes[done..])
+  prove codes[..done] + codes[done..] == codes
   replaced.extend(codes[done..])
   replaced
 }
