@@ -137,12 +137,11 @@ pub simd fn Screen.find_suspects(self, text: [u8]) -> List<Size> {
     at += lanes
   }
 
-  // The padding mustn't complete a character that the end of the text cuts off.
+  // Zeros can't complete a character that the end of the text cuts off.
   rest = text[at..]
-  whole_lanes = (u64(1) << max(rest.size - overhang, 0)) - 1
   var padded = [u8(0); window_bytes]
   padded[..rest.size].copy_from(rest)
-  suspects.add<1>(at, @screen_window(padded, edit last_kinds) & whole_lanes)
+  suspects.add<1>(at, @screen_window(padded, edit last_kinds))
   suspects.into_list()
 }
 
@@ -152,7 +151,7 @@ inline fn Screen.screen_window(self, window: [u8], edit last_kinds: [u8; lanes])
 
   var kinds = [u8(0); lanes], forbidden = [u8(0); lanes], shifted = [u8(0); lanes]
   for k in 0..lanes {
-    is_thai = (window[k] == 0xe0) & ((window[k + 1] | 1) == 0xb9)
+    is_thai = (window[k] == 0xe0) & ((window[k + 1] | 1) == 0xb9) & ((window[k + 2] & 0xc0) == 0x80)
     kinds[k] = if is_thai { @kinds.get(window[k + 1], window[k + 2]) } else { foreign_kind }
     forbidden[k] = if is_thai { @forbidden.get(window[k + 1], window[k + 2]) } else { 0 }
   }

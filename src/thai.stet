@@ -10,18 +10,59 @@ pub type Code = u8 where it < block_size
 
 pub fn all_codes() -> List<Code> { List.filled_by(block_size, code => Code(code)) }
 
-// The Thai character whose first byte is at `at`. It's none for any other character, and outside
-// the text.
+// The Thai character whose first byte is at `at`. It's none for any other bytes, and outside the
+// text.
+pub spec fn char_at(text: [u8], at: Int) -> Code? {
+  if not 0 <= at <= text.size - 3 { return none }
+  if text[at] == 0xe0 and 0xb8 <= text[at + 1] <= 0xb9 and 0x80 <= text[at + 2] <= 0xbf {
+    Code(64 * (text[at + 1] - 0xb8) + (text[at + 2] - 0x80))
+  } else {
+    none
+  }
+}
+
+// Whether the text has these characters, one after another from `start`.
+pub spec fn has_codes_at(text: [u8], start: Int, codes: [Code]) -> Bool {
+  every index, code in codes { char_at(text, start + 3 * index) == code }
+}
+
+// The characters between two offsets, if they're all Thai.
+pub spec fn codes_between(text: [u8], start: Int, end: Int) -> [Code] {
+  range_list(0, (end - start) / 3).map(index => char_at(text, start + 3 * index) else 0)
+}
+
+pub spec fn encoded(codes: [Code]) -> [u8] {
+  claim result.size == 3 * codes.size
+  claim has_codes_at(result, 0, codes)
+
+  last = codes.last() else return []
+  encoded(codes[..codes.size - 1]) + [0xe0, u8(0xb8 + last / 64), u8(0x80 + last % 64)]
+}
+
 pub fn code_at(text: [u8], at: Int) -> Code? {
+  claim result == char_at(text, at)
+
   if at < 0 or at > text.size - char_bytes { return none }
-  if text[at] != 0xe0 or text[at + 1] is not 0xb8 | 0xb9 { return none }
+  if text[at] != 0xe0 or text[at + 1] is not 0xb8 | 0xb9 or text[at + 2] is not 0x80..=0xbf {
+    return none
+  }
+
   ((text[at + 1] & 1) << 6) | (text[at + 2] & 63)
 }
 
 // The Thai characters of a text, without any others.
 pub fn decode(text: [u8]) -> List<Code> {
+  spec all = codes_between(text, 0, text.size)
+  claim if text.size % 3 == 0 and has_codes_at(text, 0, all) { result == all }
+
   var codes = List<Code>()
   for at in 0..text.size {
+    invariant if text.size % 3 == 0 and has_codes_at(text, 0, all) { codes == all[..(at + 2) / 3] }
+
+    prove if text.size % 3 == 0 and has_codes_at(text, 0, all) {
+      char_at(text, 3 * (at / 3)) == all[at / 3]
+    }
+
     if code_at(text, at) is some(code) { codes.push(code) }
   }
 
@@ -29,8 +70,13 @@ pub fn decode(text: [u8]) -> List<Code> {
 }
 
 pub fn encode(codes: [Code]) -> Text {
+  claim result.bytes == encoded(codes)
+
   var text = ""
-  for code in codes {
+  for at, code in codes {
+    invariant text.bytes == encoded(codes[..at])
+
+    prove codes[..at + 1][..at] == codes[..at]
     text.push_char(Char.of(block_start + u32(code)) else panic("the Thai block is all characters"))
   }
 

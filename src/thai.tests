@@ -10,6 +10,10 @@ test "there's no character outside the text, or inside another" {
   for at in [-3, -1, 1, 2, 3, Int.max_value()] { expect code_at("ก", at) is none }
 }
 
+test "a character's last byte has to be a continuation" {
+  expect code_at([0xe0, 0xb8, each(u8(0), 0x41, 0xc1, 0xe0)], 0) is none
+}
+
 test "characters read back as they were written" (codes: List<Code>) {
   expect decode(encode(codes)) == codes
   expect code_points(codes).words().filter_map(word => parse_code_point(word)) == codes
