@@ -11,6 +11,20 @@ pub data TableError { line: Int?, message: Text }
 
 type Class { name: Text, members: List<Code>, is_mark: Bool }
 
+spec fn are_disjoint(classes: [Class]) -> Bool {
+  every second in 0..classes.size {
+    every first in 0..second {
+      every code in classes[second].members { not classes[first].members.has(code) }
+    }
+  }
+}
+
+spec fn keeps_tones_together(classes: [Class]) -> Bool {
+  are_disjoint(classes) and any class in classes {
+    class.is_mark and every tone in 0x48..=0x4b { class.members.has(Code(tone)) }
+  }
+}
+
 pub type Rules {
   // A mark's rank is its class's position in the table. Other characters have none.
   ranks: [Size?; block_size],
@@ -18,6 +32,12 @@ pub type Rules {
   permitted: [[Bool; block_size]; block_size],
   pub readonly lookalikes: List<Lookalike>,
 }
+  // Whatever the table says, the tone marks are marks, and none may follow another.
+  claim every tone: Code {
+    if 0x48 <= tone <= 0x4b {
+      @ranks[tone] is not none and every other in 0x48..=0x4b { not @permitted[other][tone] }
+    }
+  }
 
 pub fn Rules.is_mark(self, code: Code) -> Bool { @ranks[code] is not none }
 
@@ -95,6 +115,8 @@ pub fn parse(text: Str) -> Rules {
   // The other lines depend on the classes, so those are read first.
   var classes = List<Class>()
   for index, words in lines {
+    invariant are_disjoint(classes)
+
     if words is ["class" | "marks", ..] {
       class = parse_class(words, classes) catch e { fail e.at_line(index + 1) }
       classes.push(class)
@@ -114,6 +136,12 @@ fn mistake(message: Str) -> TableError { TableError { line: none, message } }
 fn TableError.at_line(self, line: Int) -> TableError { TableError { line, message: @message } }
 
 fn parse_class(words: [Str], earlier: [Class]) -> Class {
+  claim if succeeds {
+    every class in earlier {
+      every code in result.members { not class.members.has(code) }
+    }
+  }
+
   [keyword, name, _, ..] = words else fail mistake("expected a name and its characters")
   if earlier.any(class => class.name == name) { fail mistake("there's already a class {name}") }
 
@@ -141,12 +169,21 @@ fn parse_code(word: Str) -> Code {
 
 // No class may follow itself, so with the tone marks in one class, no table permits two of them.
 fn rules_for(classes: [Class]) -> Rules {
+  proved require are_disjoint(classes)
+  claim if succeeds { keeps_tones_together(classes) }
+
   if not classes.any(class => class.is_mark and thai.tones.all(tone => class.members.has(tone))) {
     fail mistake("the tone marks U+0E48-U+0E4B have to be in one class of marks")
   }
 
   var ranks: [Size?; block_size] = [none; block_size]
   for rank, class in classes {
+    invariant every earlier in classes[..rank] {
+      every code in earlier.members {
+        if earlier.is_mark { ranks[code] is not none }
+      }
+    }
+
     if class.is_mark {
       for code in class.members { ranks[code] = rank }
     }
@@ -156,6 +193,8 @@ fn rules_for(classes: [Class]) -> Rules {
 }
 
 fn Rules.add_line(edit self, words: [Str], classes: [Class]) {
+  proved require keeps_tones_together(classes)
+
   match words {
     [] | ["class" | "marks", ..] => {}
     ["order", mark, "after", _, ..] => for before in words[3..] { @permit(classes, before, mark) }
@@ -170,6 +209,8 @@ fn Rules.add_line(edit self, words: [Str], classes: [Class]) {
 }
 
 fn Rules.permit(edit self, classes: [Class], before_name: Str, mark_name: Str) {
+  proved require keeps_tones_together(classes)
+
   (before, mark) = (find_class(classes, before_name), find_class(classes, mark_name))
   if not classes[mark].is_mark { fail mistake("{mark_name} isn't a class of marks") }
 

@@ -8,7 +8,12 @@ const block_start = 0x0e00
 // A character's position in the block.
 pub type Code = u8 where it < block_size
 
-pub fn all_codes() -> List<Code> { List.filled_by(block_size, code => Code(code)) }
+pub fn all_codes() -> List<Code> {
+  claim result.size == block_size and every code: Code { result[code] == code }
+  claim every code: Code { result.has(code) }
+
+  List.filled_by(block_size, code => Code(code))
+}
 
 // The Thai character whose first byte is at `at`. It's none for any other bytes, and outside the
 // text.
