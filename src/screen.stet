@@ -9,7 +9,9 @@
 import masks
 import ./offsets { Offsets, block_bytes, lanes, windows }
 import ./rules { Rules }
-import ./thai { Code, block_size, char_bytes }
+import ./thai { Code, block_size, char_at, char_bytes }
+
+part proofs/screen
 
 // A character that starts in the last lane ends two bytes later.
 const overhang = char_bytes - 1
@@ -28,6 +30,22 @@ pub type Screen {
   forbidden: Lookup,
   // By a character and the next: whether a lookalike starts with both, or is just the second.
   begins_lookalike: [[Bool; block_size]; block_size],
+}
+
+spec fn Lookup.at(self, code: Code) -> u8 {
+  if code < 64 { @low[code] } else { @high[code - 64] }
+}
+
+spec fn Screen.kind_of(self, character: Code?) -> u8 {
+  if character is some(code) { @kinds.at(code) } else { foreign_kind }
+}
+
+pub spec fn Screen.suspects(self, previous: Code?, code: Code) -> Bool {
+  (@kind_of(previous) & @forbidden.at(code)) != 0
+}
+
+pub spec fn Screen.has_suspect_at(self, text: [u8], at: Int) -> Bool {
+  char_at(text, at) is some(code) and @suspects(char_at(text, at - 3), code)
 }
 
 // Characters are of one kind if they have the same suspect followers. Any kinds beyond the eighth
@@ -120,20 +138,37 @@ pub inline fn Screen.clears(self, rules: Rules, text: [u8], suspect_at: Size) ->
 
 // The offsets at which the suspect characters start, in order.
 pub simd fn Screen.find_suspects(self, text: [u8]) -> List<Size> {
+  claim offsets.is_rising(result)
+  claim every at: Int { offsets.lists(result, at) == @has_suspect_at(text, at) }
+
   var suspects = Offsets(), last_kinds = [foreign_kind; lanes], at: Size = 0
   var found = [u64(0); windows]
   while at + block_bytes + overhang <= text.size {
+    invariant at <= text.size
+      and @has_found(suspects, text, at)
+      and @are_kinds_before(last_kinds, text, at)
+
     block = text[at..at + block_bytes + overhang]
     for w in 0..windows {
-      found[w] = @screen_window(block[w * lanes..w * lanes + window_bytes], edit last_kinds)
+      invariant @are_kinds_before(last_kinds, text, at + w * lanes)
+      invariant every done in 0..w { @is_mask_at(found[done], text, at + done * lanes) }
+
+      window = block[w * lanes..w * lanes + window_bytes]
+      found[w] = @screen_window(window, edit last_kinds, proof_only((text, at + w * lanes)))
     }
 
+    proof block_has_its_suspects(self, found, text, at)
     suspects.add_block<1>(at, found)
     at += block_bytes
   }
 
   while at + window_bytes <= text.size {
-    suspects.add<1>(at, @screen_window(text[at..at + window_bytes], edit last_kinds))
+    invariant at <= text.size
+      and @has_found(suspects, text, at)
+      and @are_kinds_before(last_kinds, text, at)
+
+    mask = @screen_window(text[at..at + window_bytes], edit last_kinds, proof_only((text, at)))
+    suspects.add<1>(at, mask)
     at += lanes
   }
 
@@ -141,16 +176,32 @@ pub simd fn Screen.find_suspects(self, text: [u8]) -> List<Size> {
   rest = text[at..]
   var padded = [u8(0); window_bytes]
   padded[..rest.size].copy_from(rest)
-  suspects.add<1>(at, @screen_window(padded, edit last_kinds))
+  suspects.add<1>(at, @screen_window(padded, edit last_kinds, proof_only((text, at))))
   suspects.into_list()
 }
 
 // Returns a bit for each lane where a suspect starts. `last_kinds` passes from window to window.
-inline fn Screen.screen_window(self, window: [u8], edit last_kinds: [u8; lanes]) -> u64 {
+// `place` has the whole text, and the window's offset in it.
+inline fn Screen.screen_window(
+  self,
+  window: [u8],
+  edit last_kinds: [u8; lanes],
+  place: ProofOnly<([u8], Int)>,
+) -> u64 {
   require window.size == window_bytes
+  proved require is_window(window, place.0, place.1)
+    and @are_kinds_before(last_kinds, place.0, place.1)
+  claim @is_mask_at(result, place.0, place.1)
+    and @are_kinds_before(last_kinds, place.0, place.1 + lanes)
 
   var kinds = [u8(0); lanes], forbidden = [u8(0); lanes], shifted = [u8(0); lanes]
   for k in 0..lanes {
+    invariant every done in 0..k {
+      kinds[done] == @kind_of(char_at(window, done))
+        and forbidden[done]
+          == if char_at(window, done) is some(code) { @forbidden.at(code) } else { 0 }
+    }
+
     is_thai = (window[k] == 0xe0) & ((window[k + 1] | 1) == 0xb9) & ((window[k + 2] & 0xc0) == 0x80)
     kinds[k] = if is_thai { @kinds.get(window[k + 1], window[k + 2]) } else { foreign_kind }
     forbidden[k] = if is_thai { @forbidden.get(window[k + 1], window[k + 2]) } else { 0 }
@@ -164,6 +215,8 @@ inline fn Screen.screen_window(self, window: [u8], edit last_kinds: [u8; lanes])
     }
   }
 
+  prove every k in 0..lanes { char_at(window, k) == char_at(place.0, place.1 + k) }
+  prove every k in 0..lanes { shifted[k] == @kind_of(char_at(place.0, place.1 + k - 3)) }
   last_kinds = kinds
   masks.bitmask_x64(k => (shifted[k] & forbidden[k]) != 0)
 }

@@ -1,7 +1,7 @@
 import sim
 import ./samples { any_rules, any_text, keys, standard_rules }
 
-fn Lookup.at(self, code: Code) -> u8 {
+fn Lookup.plain_get(self, code: Code) -> u8 {
   if code < 64 { @low[code] } else { @high[code - 64] }
 }
 
@@ -9,8 +9,8 @@ fn Screen.plain_suspects(self, text: [u8]) -> List<Size> {
   var suspects = List<Size>()
   for at in 0..text.size {
     code = thai.code_at(text, at) else continue
-    kind = if thai.code_at(text, at - 3) is some(previous) { @kinds.at(previous) } else { 1 }
-    if (kind & @forbidden.at(code)) != 0 { suspects.push(at) }
+    kind = if thai.code_at(text, at - 3) is some(previous) { @kinds.plain_get(previous) } else { 1 }
+    if (kind & @forbidden.plain_get(code)) != 0 { suspects.push(at) }
   }
 
   suspects
