@@ -8,8 +8,9 @@
 // its last two characters would be wrong after a vowel.
 import masks
 import ./offsets { Offsets, block_bytes, lanes, windows }
-import ./rules { Rules }
+import ./rules { Lookalike, Rules }
 import ./thai { Code, block_size, char_at, char_bytes }
+import ./verdict
 
 part proofs/screen
 
@@ -48,36 +49,118 @@ pub spec fn Screen.has_suspect_at(self, text: [u8], at: Int) -> Bool {
   char_at(text, at) is some(code) and @suspects(char_at(text, at - 3), code)
 }
 
+// Whether the lookups make a suspect of all that these rules could forbid.
+pub spec fn Screen.covers(self, rules: Rules) -> Bool {
+  has_lookalike_pairs(rules, @begins_lookalike) and every code: Code {
+    (if is_suspect_anywhere(rules, code) { @suspects(none, code) }) and every previous: Code {
+      if @begins_lookalike[previous][code] or may_be_misplaced(rules, previous, code) {
+        @suspects(previous, code)
+      }
+    }
+  }
+}
+
 // Characters are of one kind if they have the same suspect followers. Any kinds beyond the eighth
 // share its bit, which makes more suspects and misses none.
 pub fn Screen.new(rules: Rules) -> Screen {
+  claim result.covers(rules)
+
   begins_lookalike = lookalike_pairs(rules)
-  var screen = Screen { kinds: Lookup {}, forbidden: Lookup {}, begins_lookalike }
-  var kinds: List<[Bool; block_size]> = [suspects_anywhere(rules)]
-  for code in thai.all_codes() {
+  var kinds = Lookup {}, followers_by_kind: List<[Bool; block_size]> = [suspects_anywhere(rules)]
+  spec var kind_by_code: [Int] = []
+  for at, code in thai.all_codes() {
+    invariant followers_by_kind.size > 0 and kind_by_code.size == at
+    invariant every code: Code {
+      if is_suspect_anywhere(rules, code) { followers_by_kind[0][code] }
+    }
+
+    invariant every done, kind in kind_by_code {
+      0 <= kind < followers_by_kind.size
+        and kinds.has(Code(done), kind)
+        and has_suspects_after(rules, Code(done), begins_lookalike[done], followers_by_kind[kind])
+    }
+
     followers = suspects_after(rules, code, begins_lookalike[code])
-    kind = kinds.find(followers) else kinds.size
-    if kind == kinds.size { kinds.push(followers) }
-    screen.kinds.add(code, kind_bit(kind))
+    kind = followers_by_kind.find(followers) else followers_by_kind.size
+    if kind == followers_by_kind.size { followers_by_kind.push(followers) }
+    kinds.add(code, kind)
+    spec kind_by_code = kind_by_code + [kind]
   }
 
-  for kind, followers in kinds {
-    for code in thai.all_codes() {
-      if followers[code] { screen.forbidden.add(code, kind_bit(kind)) }
+  screen = Screen { kinds, forbidden: forbidden_kinds(followers_by_kind), begins_lookalike }
+  prove every code: Code {
+    if is_suspect_anywhere(rules, code) { screen.suspects(none, code) }
+  } by {
+    prove screen.forbidden.has(code, 0)
+  }
+
+  prove every previous: Code {
+    every code: Code {
+      if begins_lookalike[previous][code] or may_be_misplaced(rules, previous, code) {
+        screen.suspects(previous, code)
+      }
     }
+  } by {
+    spec kind = kind_by_code[previous]
+    prove kinds.has(previous, kind) and screen.forbidden.has(code, kind)
+    share_a_bit(kinds.at(previous), screen.forbidden.at(code), min(kind, kind_count - 1))
   }
 
   screen
 }
 
-fn kind_bit(kind: Size) -> u8 { foreign_kind << min(kind, kind_count - 1) }
+// For each character, the kinds after which it's a suspect.
+fn forbidden_kinds(followers_by_kind: [[Bool; block_size]]) -> Lookup {
+  claim every kind, followers in followers_by_kind {
+    every code: Code {
+      if followers[code] { result.has(code, kind) }
+    }
+  }
 
-fn Lookup.add(edit self, code: Code, bit: u8) {
+  var forbidden = Lookup {}
+  for kind, followers in followers_by_kind {
+    invariant every done in 0..kind {
+      every code: Code {
+        if followers_by_kind[done][code] { forbidden.has(code, done) }
+      }
+    }
+
+    for at, code in thai.all_codes() {
+      invariant every done in 0..kind {
+        every other: Code {
+          if followers_by_kind[done][other] { forbidden.has(other, done) }
+        }
+      }
+
+      invariant every other: Code {
+        if other < at and followers[other] { forbidden.has(other, kind) }
+      }
+
+      if followers[code] { forbidden.add(code, kind) }
+    }
+  }
+
+  forbidden
+}
+
+fn Lookup.add(edit self, code: Code, kind: Size) {
+  claim @has(code, kind)
+  claim every other: Code {
+    every had: Int {
+      if (old self).has(other, had) { @has(other, had) }
+    }
+  }
+
+  bit = foreign_kind << min(kind, kind_count - 1)
   if code < 64 { @low[code] |= bit } else { @high[code - 64] |= bit }
 }
 
 // The suspects where no Thai character comes before: the marks, and lookalikes of one character.
 fn suspects_anywhere(rules: Rules) -> [Bool; block_size] {
+  claim every code: Code {
+    if is_suspect_anywhere(rules, code) { result[code] }
+  }
+
   var suspects = [false; block_size]
   for code in thai.all_codes() { suspects[code] = rules.is_mark(code) }
   for lookalike in rules.lookalikes {
@@ -88,10 +171,14 @@ fn suspects_anywhere(rules: Rules) -> [Bool; block_size] {
 }
 
 fn lookalike_pairs(rules: Rules) -> [[Bool; block_size]; block_size] {
+  claim has_lookalike_pairs(rules, result)
+
   var pairs = [[false; block_size]; block_size]
-  for lookalike in rules.lookalikes {
+  for at, lookalike in rules.lookalikes {
+    invariant every done in rules.lookalikes[..at] { has_pairs_of(done.typed, pairs) }
+
     match lookalike.typed {
-      [only] => for edit followers in pairs { followers[only] = true }
+      [only] => for previous in 0..block_size { pairs[previous][only] = true }
       [first, second, ..] => pairs[first][second] = true
       else => {}
     }
@@ -105,6 +192,8 @@ fn suspects_after(
   previous: Code,
   in_lookalike: [Bool; block_size],
 ) -> [Bool; block_size] {
+  claim has_suspects_after(rules, previous, in_lookalike, result)
+
   // A mark is only safe if it's also permitted after all that could come before `previous`.
   codes = thai.all_codes()
   could_come_before = codes.filter(code => code == previous or rules.permits(code, previous))
@@ -118,9 +207,32 @@ fn suspects_after(
   suspects
 }
 
+// Whether all that comes before `at` permits this mark, back to a character that carries it.
+pub spec fn is_carried(rules: Rules, text: [u8], at: Int, mark: Code) -> Bool {
+  decreases max(at, 0)
+
+  before = char_at(text, at - 3) else return false
+  rules.permits(before, mark)
+    and (not rules.is_mark(before) or is_carried(rules, text, at - 3, mark))
+}
+
+// Whether there's a suspect at `at` that a second look doesn't clear.
+pub spec fn Screen.flags(self, rules: Rules, text: [u8], at: Int) -> Bool {
+  @has_suspect_at(text, at) and not @is_harmless(rules, text, at)
+}
+
+pub spec fn Screen.is_harmless(self, rules: Rules, text: [u8], at: Int) -> Bool {
+  char_at(text, at - 3) is some(before)
+    and char_at(text, at) is some(suspect)
+    and not @begins_lookalike[before][suspect]
+    and if rules.is_mark(suspect) { is_carried(rules, text, at, suspect) }
+}
+
 // A second look, which clears a suspect such as the last character of น้ำ far sooner than judging
-// its cluster would. Every cluster with a slip has a suspect that this doesn't clear.
+// its cluster would.
 pub inline fn Screen.clears(self, rules: Rules, text: [u8], suspect_at: Size) -> Bool {
+  claim result == @is_harmless(rules, text, suspect_at)
+
   suspect = thai.code_at(text, suspect_at) else panic("a suspect is a Thai character")
   var at = suspect_at - char_bytes
   var before = thai.code_at(text, at) else return false
@@ -128,6 +240,10 @@ pub inline fn Screen.clears(self, rules: Rules, text: [u8], suspect_at: Size) ->
   if not rules.is_mark(suspect) { return true }
 
   while rules.permits(before, suspect) {
+    invariant char_at(text, at) == before
+    invariant is_carried(rules, text, at + 3, suspect)
+      == is_carried(rules, text, suspect_at, suspect)
+
     if not rules.is_mark(before) { return true }
     at -= char_bytes
     before = thai.code_at(text, at) else return false
@@ -225,4 +341,36 @@ inline fn Lookup.get(self, second_byte: u8, third_byte: u8) -> u8 {
   (low, high) = (@low, @high)
   index = Int(third_byte & 63)
   if second_byte == 0xb8 { low[index] } else { high[index] }
+}
+
+// The screen misses nothing. These characters could be a cluster: no Thai one comes before a mark
+// that starts them.
+pub proof fn every_slip_is_flagged(
+  screen: Screen,
+  rules: Rules,
+  text: [u8],
+  start: Int,
+  codes: [Code],
+) {
+  require screen.covers(rules), thai.has_codes_at(text, start, codes)
+  require if codes.first() is some(first) and rules.is_mark(first) {
+    char_at(text, start - 3) is none
+  }
+
+  claim verdict.is_correct(rules, codes)
+    or any at in start..start + 3 * codes.size { screen.flags(rules, text, at) }
+
+  if every at in start..start + 3 * codes.size { not screen.flags(rules, text, at) } {
+    prove every at in 0..codes.size { verdict.is_in_place(rules, codes, at) } by {
+      unflagged_marks_are_in_place(screen, rules, text, start, codes, at)
+    }
+
+    prove every at in 0..codes.size {
+      every lookalike in rules.lookalikes { not verdict.has_at(codes, at, lookalike.typed) }
+    } by {
+      a_lookalike_is_flagged(screen, rules, text, start, codes, at, lookalike)
+    }
+
+    verdict.two_tones_are_out_of_place(rules, codes)
+  }
 }

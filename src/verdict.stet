@@ -20,13 +20,13 @@ pub table Doubt  | reason: Str {
   lookalike      | "doubtful lookalike"
 }
 
-spec fn is_correct(rules: Rules, codes: [Code]) -> Bool {
+pub spec fn is_correct(rules: Rules, codes: [Code]) -> Bool {
   not carries_two_tones(rules, codes)
     and has_permitted_orders(rules, codes)
     and not has_lookalike(rules, codes)
 }
 
-spec fn carries_two_tones(rules: Rules, codes: [Code]) -> Bool {
+pub spec fn carries_two_tones(rules: Rules, codes: [Code]) -> Bool {
   any second in 0..codes.size {
     any first in 0..second { are_rival_tones(rules, codes, first, second) }
   }
@@ -41,12 +41,12 @@ spec fn are_rival_tones(rules: Rules, codes: [Code], first: Int, second: Int) ->
     and has_only_marks(rules, codes, first + 1, second)
 }
 
-spec fn has_permitted_orders(rules: Rules, codes: [Code]) -> Bool {
+pub spec fn has_permitted_orders(rules: Rules, codes: [Code]) -> Bool {
   every at in 0..codes.size { is_in_place(rules, codes, at) }
 }
 
 // A mark isn't first, and is permitted after everything back to the character that carries it.
-spec fn is_in_place(rules: Rules, codes: [Code], at: Int) -> Bool {
+pub spec fn is_in_place(rules: Rules, codes: [Code], at: Int) -> Bool {
   if 0 <= at < codes.size and rules.is_mark(codes[at]) {
     at > 0 and every before in 0..at {
       if has_only_marks(rules, codes, before + 1, at) { rules.permits(codes[before], codes[at]) }
@@ -56,19 +56,20 @@ spec fn is_in_place(rules: Rules, codes: [Code], at: Int) -> Bool {
   }
 }
 
-spec fn has_only_marks(rules: Rules, codes: [Code], from: Int, to: Int) -> Bool {
+pub spec fn has_only_marks(rules: Rules, codes: [Code], from: Int, to: Int) -> Bool {
   every at in 0..codes.size {
     if from <= at < to { rules.is_mark(codes[at]) }
   }
 }
 
-spec fn has_lookalike(rules: Rules, codes: [Code]) -> Bool {
+pub spec fn has_lookalike(rules: Rules, codes: [Code]) -> Bool {
   any at in 0..codes.size {
-    any lookalike in rules.lookalikes {
-      at + lookalike.typed.size <= codes.size
-        and codes[at..at + lookalike.typed.size] == lookalike.typed
-    }
+    any lookalike in rules.lookalikes { has_at(codes, at, lookalike.typed) }
   }
+}
+
+pub spec fn has_at(codes: [Code], at: Int, part: [Code]) -> Bool {
+  0 <= at <= codes.size - part.size and codes[at..at + part.size] == part
 }
 
 // Whether `after` is `before` with some of the table's lookalikes replaced, and nothing else
@@ -135,6 +136,10 @@ pub fn judge(rules: Rules, cluster: [Code]) -> Verdict? {
 
 pub proof fn a_repair_needs_no_second_one(rules: Rules, cluster: [Code]) {
   claim if judge(rules, cluster) is some(:repair(_, repaired)) { judge(rules, repaired) is none }
+}
+
+pub proof fn two_tones_are_out_of_place(rules: Rules, codes: [Code]) {
+  claim if has_permitted_orders(rules, codes) { not carries_two_tones(rules, codes) }
 }
 
 // What's wrong with the characters as they stand, if anything.

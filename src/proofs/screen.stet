@@ -29,3 +29,128 @@ proof fn block_has_its_suspects(screen: Screen, found: [u64], text: [u8], start:
     prove screen.is_mask_at(found[(at - start) / lanes], text, start + (at - start) / lanes * lanes)
   }
 }
+
+spec fn Lookup.has(self, code: Code, kind: Int) -> Bool {
+  has_bit(@at(code), min(kind, kind_count - 1))
+}
+
+proof fn share_a_bit(left: u8, right: u8, bit: Int) {
+  require has_bit(left, bit), has_bit(right, bit)
+  claim (left & right) != 0
+}
+
+spec fn is_suspect_anywhere(rules: Rules, code: Code) -> Bool {
+  rules.is_mark(code) or any lookalike in rules.lookalikes { lookalike.typed == [code] }
+}
+
+// It's a mark that isn't permitted after `previous`, or after something that could come before
+// that.
+spec fn may_be_misplaced(rules: Rules, previous: Code, code: Code) -> Bool {
+  rules.is_mark(code) and any before: Code {
+    (before == previous or rules.permits(before, previous)) and not rules.permits(before, code)
+  }
+}
+
+spec fn has_suspects_after(
+  rules: Rules,
+  previous: Code,
+  in_lookalike: [Bool; block_size],
+  followers: [Bool; block_size],
+) -> Bool {
+  every code: Code {
+    if in_lookalike[code] or may_be_misplaced(rules, previous, code) { followers[code] }
+  }
+}
+
+spec fn has_lookalike_pairs(rules: Rules, pairs: [[Bool; block_size]; block_size]) -> Bool {
+  every lookalike in rules.lookalikes { has_pairs_of(lookalike.typed, pairs) }
+}
+
+spec fn has_pairs_of(typed: [Code], pairs: [[Bool; block_size]; block_size]) -> Bool {
+  (if typed.size == 1 {
+    every previous in 0..block_size { pairs[previous][typed[0]] }
+  }) and if typed.size > 1 { pairs[typed[0]][typed[1]] }
+}
+
+proof fn a_lookalike_is_flagged(
+  screen: Screen,
+  rules: Rules,
+  text: [u8],
+  start: Int,
+  codes: [Code],
+  at: Int,
+  lookalike: Lookalike,
+) {
+  require screen.covers(rules),
+    thai.has_codes_at(text, start, codes),
+    rules.lookalikes.has(lookalike)
+  require verdict.has_at(codes, at, lookalike.typed)
+  claim screen.flags(rules, text, start + 3 * (at + min(lookalike.typed.size - 1, 1)))
+
+  prove has_pairs_of(lookalike.typed, screen.begins_lookalike)
+  prove char_at(text, start + 3 * at) == codes[at] and codes[at] == lookalike.typed[0]
+
+  if lookalike.typed.size == 1 {
+    prove is_suspect_anywhere(rules, codes[at])
+  } else {
+    prove char_at(text, start + 3 * (at + 1)) == codes[at + 1]
+      and codes[at + 1] == lookalike.typed[1]
+  }
+}
+
+proof fn unflagged_marks_are_in_place(
+  screen: Screen,
+  rules: Rules,
+  text: [u8],
+  start: Int,
+  codes: [Code],
+  at: Int,
+) {
+  require screen.covers(rules), thai.has_codes_at(text, start, codes), 0 <= at < codes.size
+  require if rules.is_mark(codes[0]) { char_at(text, start - 3) is none }
+  require every offset in start..start + 3 * codes.size { not screen.flags(rules, text, offset) }
+  decreases at
+  claim verdict.is_in_place(rules, codes, at)
+
+  spec mark = codes[at]
+  prove char_at(text, start + 3 * at) == mark and not screen.flags(rules, text, start + 3 * at)
+  if not rules.is_mark(mark) { return }
+  prove is_suspect_anywhere(rules, mark)
+  prove at > 0
+  prove char_at(text, start + 3 * at - 3) == codes[at - 1]
+  unflagged_marks_are_in_place(screen, rules, text, start, codes, at - 1)
+  prove every before in 0..at {
+    if verdict.has_only_marks(rules, codes, before + 1, at) { rules.permits(codes[before], mark) }
+  } by {
+    if screen.suspects(codes[at - 1], mark) {
+      a_carried_mark_is_permitted(rules, text, start, codes, before, at, mark)
+    } else {
+      prove not may_be_misplaced(rules, codes[at - 1], mark)
+      prove before == at - 1
+        or (verdict.has_only_marks(rules, codes, before + 1, at - 1)
+          and rules.permits(codes[before], codes[at - 1]))
+    }
+  }
+}
+
+proof fn a_carried_mark_is_permitted(
+  rules: Rules,
+  text: [u8],
+  start: Int,
+  codes: [Code],
+  before: Int,
+  at: Int,
+  mark: Code,
+) {
+  require thai.has_codes_at(text, start, codes), 0 <= before < at <= codes.size
+  require is_carried(rules, text, start + 3 * at, mark),
+    verdict.has_only_marks(rules, codes, before + 1, at)
+  decreases at
+  claim rules.permits(codes[before], mark)
+
+  prove char_at(text, start + 3 * at - 3) == codes[at - 1]
+
+  if before < at - 1 {
+    a_carried_mark_is_permitted(rules, text, start, codes, before, at - 1, mark)
+  }
+}
