@@ -202,3 +202,35 @@ pub fn Joins.cluster_at(self, text: [u8], at: Size) -> Span {
 
   Span { start, end }
 }
+
+pub proof fn has_its_codes(joins: Joins, text: [u8], start: Int, end: Int) {
+  require joins.is_cluster(text, start, end)
+  claim thai.has_codes_at(text, start, thai.codes_between(text, start, end))
+
+  prove every index in 1..(end - start) / 3 { joins.are_joined_at(text, start + 3 * index) }
+}
+
+pub proof fn clusters_never_overlap(
+  joins: Joins,
+  text: [u8],
+  start: Int,
+  end: Int,
+  other_start: Int,
+  other_end: Int,
+) {
+  require joins.is_cluster(text, start, end), joins.is_cluster(text, other_start, other_end)
+  claim end <= other_start or other_end <= start or (start == other_start and end == other_end)
+
+  if start <= other_start < end { starts_at_a_character(joins, text, start, end, other_start) }
+  if other_start <= start < other_end {
+    starts_at_a_character(joins, text, other_start, other_end, start)
+  }
+}
+
+pub proof fn starts_at_a_character(joins: Joins, text: [u8], start: Int, end: Int, at: Int) {
+  require joins.is_cluster(text, start, end), start <= at < end
+  claim (thai.char_at(text, at) is not none) == ((at - start) % 3 == 0)
+  claim text[at] >= 0x80
+
+  prove thai.char_at(text, at - (at - start) % 3) is not none
+}

@@ -1,30 +1,94 @@
 // Finds the slips in a text, and writes the text with its repairs.
 import ./clusters { Joins, Span }
+import ./offsets
 import ./rules { Rules }
 import ./screen { Screen }
-import ./thai
+import ./thai { Code, char_at, codes_between }
 import ./verdict { Verdict }
+
+part proofs/findings
 
 pub data Finding { span: Span, verdict: Verdict }
 
 pub type Checker { rules: Rules, joins: Joins, screen: Screen }
+  claim @joins.keeps_slips_whole(@rules) and @joins.anticipates_repairs(@rules)
+  claim @screen.covers(@rules)
 
 pub fn Checker.new(take rules: Rules) -> Checker {
+  claim identical(result.rules, rules)
+
   Checker { joins: Joins(rules), screen: Screen(rules), rules }
 }
 
-// The findings are in order, and don't overlap.
+// The findings are inside the text and in order, and don't overlap.
+pub spec fn are_in_order(findings: [Finding], size: Int) -> Bool {
+  every later, finding in findings {
+    finding.span.end <= size
+      and every earlier in 0..later { findings[earlier].span.end <= finding.span.start }
+  }
+}
+
+// There's a cluster between these offsets, and the table doesn't permit it.
+pub spec fn Checker.has_slip(self, text: [u8], start: Int, end: Int) -> Bool {
+  @joins.is_cluster(text, start, end)
+    and not verdict.is_correct(@rules, codes_between(text, start, end))
+}
+
+pub spec fn has_finding(findings: [Finding], start: Int, end: Int) -> Bool {
+  any finding in findings { finding.span.start == start and finding.span.end == end }
+}
+
+// The findings are those of a plain check, which would judge every cluster in turn.
 pub fn Checker.check(self, text: [u8]) -> List<Finding> {
-  var findings = List<Finding>(), judged_to = 0
-  for at in @screen.find_suspects(text) {
-    if at < judged_to or @screen.clears(@rules, text, at) { continue }
-    span = @joins.cluster_at(text, at)
-    judged_to = span.end
-    if verdict.judge(@rules, thai.decode(text[span.start..span.end])) is some(found) {
-      findings.push(Finding { span, verdict: found })
+  claim are_in_order(result, text.size)
+  claim every start: Size {
+    every end: Size {
+      has_finding(result, start, end) == @has_slip(text, start, end)
     }
   }
 
+  claim every finding in result {
+    verdict.judge(@rules, codes_between(text, finding.span.start, finding.span.end))
+      == finding.verdict
+  }
+
+  var findings = List<Finding>(), judged_to = 0
+  suspects = @screen.find_suspects(text)
+  for index, at in suspects {
+    invariant 0 <= judged_to <= text.size and @is_checked_to(text, findings, judged_to)
+    invariant are_in_order(findings, judged_to)
+    invariant every done in suspects[..index] {
+      done < judged_to or not @screen.flags(@rules, text, done)
+    }
+
+    invariant every finding in findings {
+      verdict.judge(@rules, codes_between(text, finding.span.start, finding.span.end))
+        == finding.verdict
+    }
+
+    prove offsets.lists(suspects, at)
+    if at < judged_to or @screen.clears(@rules, text, at) { continue }
+    span = @joins.cluster_at(text, at)
+    prove every before in judged_to..at { not @screen.flags(@rules, text, before) } by {
+      prove offsets.lists(suspects, before) == @screen.has_suspect_at(text, before)
+    }
+
+    spec earlier = findings
+    proof clusters.has_its_codes(@joins, text, span.start, span.end)
+    proof thai.slice_has_same_codes(text, span.start, span.end)
+    if verdict.judge(@rules, thai.decode(text[span.start..span.end])) is some(found) {
+      findings.push(Finding { span, verdict: found })
+    }
+
+    proof check_one_more(self, text, earlier, judged_to, at, span, findings)
+    judged_to = span.end
+  }
+
+  prove every at in judged_to..text.size { not @screen.flags(@rules, text, at) } by {
+    prove offsets.lists(suspects, at) == @screen.has_suspect_at(text, at)
+  }
+
+  proof check_the_rest(self, text, findings, judged_to)
   findings
 }
 

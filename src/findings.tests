@@ -1,6 +1,5 @@
 import ./model
 import ./samples { Key, any_rules, any_text, key_names, keys, standard_rules, type_keys }
-import ./thai { Code }
 
 fn Checker.repair(self, text: Str) -> Text {
   var repaired = List<u8>()

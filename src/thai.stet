@@ -103,3 +103,16 @@ pub fn parse_code_point(word: Str) -> Code? {
   number = try digits.parse_digits(16)
   Code.of(number - block_start)
 }
+
+pub proof fn slice_has_same_codes(text: [u8], start: Int, end: Int) {
+  spec codes = codes_between(text, start, end)
+
+  require 0 <= start <= end <= text.size, has_codes_at(text, start, codes)
+
+  claim codes_between(text[start..end], 0, end - start) == codes
+  claim has_codes_at(text[start..end], 0, codes)
+
+  prove every index in 0..codes.size {
+    char_at(text[start..end], 3 * index) == char_at(text, start + 3 * index)
+  }
+}

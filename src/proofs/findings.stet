@@ -1,0 +1,71 @@
+part of findings
+
+// The findings are the slips before `limit`, and no cluster lies across that.
+spec fn Checker.is_checked_to(self, text: [u8], findings: [Finding], limit: Int) -> Bool {
+  every start: Size {
+    every end: Size {
+      has_finding(findings, start, end) == (end <= limit and @has_slip(text, start, end))
+        and if @joins.is_cluster(text, start, end) { end <= limit or limit <= start }
+    }
+  }
+}
+
+proof fn a_slip_is_flagged(checker: Checker, text: [u8], start: Int, end: Int) {
+  require checker.has_slip(text, start, end)
+  claim any at in start..end { checker.screen.flags(checker.rules, text, at) }
+
+  spec codes = codes_between(text, start, end)
+  clusters.has_its_codes(checker.joins, text, start, end)
+  prove char_at(text, start) == codes[0]
+  screen.every_slip_is_flagged(checker.screen, checker.rules, text, start, codes)
+}
+
+proof fn check_one_more(
+  checker: Checker,
+  text: [u8],
+  earlier: [Finding],
+  judged_to: Int,
+  at: Int,
+  span: Span,
+  findings: [Finding],
+) {
+  require checker.is_checked_to(text, earlier, judged_to),
+    checker.joins.is_cluster(text, span.start, span.end)
+  require judged_to <= at, span.start <= at < span.end
+  require every before in judged_to..at { not checker.screen.flags(checker.rules, text, before) }
+  require if checker.has_slip(text, span.start, span.end) {
+    findings.last() is some(last) and last.span == span and findings == earlier + [last]
+  } else {
+    findings == earlier
+  }
+
+  claim judged_to <= span.start
+  claim checker.is_checked_to(text, findings, span.end)
+
+  prove every start: Size {
+    every end: Size {
+      has_finding(findings, start, end) == (end <= span.end and checker.has_slip(text, start, end))
+        and if checker.joins.is_cluster(text, start, end) { end <= span.end or span.end <= start }
+    }
+  } by {
+    if checker.joins.is_cluster(text, start, end) {
+      clusters.clusters_never_overlap(checker.joins, text, start, end, span.start, span.end)
+    }
+
+    if checker.has_slip(text, start, end) { a_slip_is_flagged(checker, text, start, end) }
+    prove has_finding(earlier, start, end)
+      == (end <= judged_to and checker.has_slip(text, start, end))
+  }
+}
+
+proof fn check_the_rest(checker: Checker, text: [u8], findings: [Finding], judged_to: Int) {
+  require checker.is_checked_to(text, findings, judged_to)
+  require every at in judged_to..text.size { not checker.screen.flags(checker.rules, text, at) }
+  claim every start: Size {
+    every end: Size {
+      has_finding(findings, start, end) == checker.has_slip(text, start, end)
+    }
+  } by {
+    if checker.has_slip(text, start, end) { a_slip_is_flagged(checker, text, start, end) }
+  }
+}
