@@ -92,41 +92,78 @@ pub fn Checker.check(self, text: [u8]) -> List<Finding> {
   findings
 }
 
-// Passes `add` that part of the text, with the repairs among its `findings` made.
-pub fn write_repaired<E>(text: [u8], part: Span, findings: [Finding], add: fn([u8]) fails E) {
+// The text with each repair's characters in place of its slip, and every other byte as it was.
+pub spec fn with_repairs(text: [u8], findings: [Finding]) -> [u8] {
+  last = findings.last() else return text
+  earlier = findings[..findings.size - 1]
+  if last.verdict is :repair(_, codes) and last.span.end <= text.size {
+    with_repairs(text[..last.span.start], earlier) + thai.encoded(codes) + text[last.span.end..]
+  } else {
+    with_repairs(text, earlier)
+  }
+}
+
+// Appends that part of the text, with the repairs among its `findings` made.
+pub fn write_repaired(edit out: List<u8>, text: [u8], part: Span, findings: [Finding]) {
   require part.end <= text.size
+  claim out == old out + with_repairs(text[..part.end], findings)[part.start..]
 
   var written_to = part.start
-  for finding in findings {
+  for at, finding in findings {
+    invariant part.start <= written_to and repairs_end_by(findings[..at], written_to)
+    invariant if written_to <= text.size {
+      part.start <= with_repairs(text[..written_to], findings[..at]).size
+        and out == old out + with_repairs(text[..written_to], findings[..at])[part.start..]
+    }
+
+    proof repair_one_more(text, findings, at, written_to)
     if finding.verdict is :repair(_, codes) {
-      add(text[written_to..finding.span.start])
-      add(thai.encode(codes))
+      out.extend(text[written_to..finding.span.start])
+      out.extend(thai.encode(codes))
       written_to = finding.span.end
     }
   }
 
-  add(text[written_to..part.end])
+  out.extend(text[written_to..part.end])
+  proof keep_the_rest(text[..part.end], findings, written_to)
+  prove text[..part.end][..written_to] == text[..written_to]
+    and findings[..findings.size] == findings
 }
 
-// Gives the same text as `write_repaired`, with no second copy unless a repair is longer than its
-// slip.
+// It makes no second copy unless a repair is longer than its slip.
 pub fn repair_in_place(edit text: List<u8>, findings: [Finding]) {
+  proved require are_in_order(findings, text.size)
+  claim text == with_repairs(old text, findings)
+
   if findings.any(finding => finding.is_lengthened()) {
     var repaired = List<u8>()
-    write_repaired(text, Span { start: 0, end: text.size }, findings, part => repaired.extend(part))
+    write_repaired(edit repaired, text, Span { start: 0, end: text.size }, findings)
     text = repaired
     return
   }
 
   var from: Size = 0, to: Size = 0
-  for finding in findings {
+  for at, finding in findings {
+    invariant to <= from <= text.size
+      and text.size == (old text).size
+      and text[from..] == (old text)[from..]
+    invariant repairs_end_by(findings[..at], from)
+      and every later in findings[at..] { from <= later.span.start }
+    invariant text[..to] == with_repairs((old text)[..from], findings[..at])
+
+    proof repair_one_more(old text, findings, at, from)
     :repair(_, codes) = finding.verdict else continue
     (kept, mended) = (finding.span.start - from, thai.encode(codes))
+    spec done = text[..to]
     text.copy_items(from, to, kept)
+    prove text[..to + kept] == done + (old text)[from..finding.span.start]
     text[to + kept..to + kept + mended.size].copy_from(mended)
+    prove text[..to + kept + mended.size]
+      == done + (old text)[from..finding.span.start] + mended.bytes
     (from, to) = (finding.span.end, to + kept + mended.size)
   }
 
+  proof keep_the_rest(old text, findings, from)
   text.remove_range(to, from)
 }
 

@@ -3,12 +3,7 @@ import ./samples { Key, any_rules, any_text, key_names, keys, standard_rules, ty
 
 fn Checker.repair(self, text: Str) -> Text {
   var repaired = List<u8>()
-  write_repaired(
-    text,
-    Span { start: 0, end: text.size },
-    @check(text),
-    piece => repaired.extend(piece),
-  )
+  write_repaired(edit repaired, text, Span { start: 0, end: text.size }, @check(text))
   repaired.into_text() else panic("a repair broke a character")
 }
 

@@ -9,18 +9,15 @@ import ./packed
 
 // A record for each repaired name: its packed text, how it was typed, and its line.
 pub fn record_repaired_names(audit: Audit) -> List<u8> {
-  var records = List<u8>(), typed = List<u8>(), name = List<u8>()
+  var records = List<u8>(), typed = List<u8>(), repaired = List<u8>(), name = List<u8>()
   for flawed in audit.flawed {
     if flawed.cell.column != name_column or not flawed.has_repair() { continue }
     typed.clear()
     packed.pack(edit typed, flawed.cell.contents(audit.text))
+    repaired.clear()
+    write_repaired(edit repaired, audit.text, flawed.cell.span, flawed.findings)
     name.clear()
-    write_repaired(
-      audit.text,
-      flawed.cell.span,
-      flawed.findings,
-      piece => packed.pack(edit name, piece),
-    )
+    packed.pack(edit name, repaired)
     packed.put_bytes(edit records, name)
     packed.put_bytes(edit records, difference(name, typed))
     packed.put_number(edit records, flawed.cell.line)

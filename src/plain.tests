@@ -3,7 +3,7 @@
 import csv
 import printf
 import ./clusters { Span }
-import ./findings { Checker, Finding, write_repaired }
+import ./findings { Checker, Finding }
 import ./listings { Cell, ListingsError, Rows }
 import ./thai
 
@@ -27,9 +27,7 @@ pub fn run(checker: Checker, bytes: [u8], columns: [Text]) -> Outcome {
     for finding in inside { writer.write_row(finding_row(text, columns, cell, finding)) }
     kept.extend(inside)
     if cell.column == 0 {
-      var name = List<u8>()
-      write_repaired(bytes, cell.span, inside, part => name.extend(part))
-      by_name.get_or_insert(name, []).push(cell)
+      by_name.get_or_insert(repaired(bytes, cell.span, inside), []).push(cell)
     }
   }
 
@@ -50,13 +48,22 @@ pub fn run(checker: Checker, bytes: [u8], columns: [Text]) -> Outcome {
     }
   }
 
-  var repaired = List<u8>()
-  write_repaired(bytes, Span { start: 0, end: bytes.size }, kept, part => repaired.extend(part))
   Outcome {
-    repaired,
+    repaired: repaired(bytes, Span { start: 0, end: bytes.size }, kept),
     report: concat(["\u{feff}", writer.take_text()]),
     needs_review: kept.any(finding => finding.verdict is :review(_)),
   }
+}
+
+fn repaired(bytes: [u8], part: Span, findings: [Finding]) -> List<u8> {
+  var text = copy bytes[part.start..part.end]
+  for finding in reverse findings {
+    :repair(_, codes) = finding.verdict else continue
+    (start, end) = (finding.span.start - part.start, finding.span.end - part.start)
+    text = concat([text[..start], thai.encode(codes), text[end..]])
+  }
+
+  text
 }
 
 fn last_line(bytes: [u8]) -> Int { 1 + bytes.count(byte => byte == '\n') }

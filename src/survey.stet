@@ -1,8 +1,8 @@
 // Checks a whole file a piece at a time, and keeps only what its report needs.
 import cores
 import io
-import ./audit { Audit }
-import ./findings { Checker, repair_in_place }
+import ./audit { Audit, findings_in }
+import ./findings { Checker, repair_in_place, with_repairs }
 import ./identical { Groups, Names }
 import ./listings { Header, ListingsError, Rows }
 import ./pieces { Cutter, PieceBytes, Place, Source }
@@ -151,6 +151,15 @@ type CheckedPiece {
 
 // Makes the piece's repairs in `text`.
 fn Job.check_piece(self, header: Header, place: Place, edit text: List<u8>) -> CheckedPiece {
+  // The piece changes only by the repairs of one audit, from which its notes are taken too.
+  claim if succeeds {
+    any report.take_notes(noted) returned notes {
+      noted.text == old text
+        and notes == result.notes
+        and text == with_repairs(old text, findings_in(noted.flawed))
+    }
+  }
+
   // A piece with a stray quote may end inside a character, so its cells come before its encoding.
   grid = Rows { text, line: place.line }.grid(header)
   listings.check_encoding(text, place.line)

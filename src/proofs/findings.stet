@@ -69,3 +69,46 @@ proof fn check_the_rest(checker: Checker, text: [u8], findings: [Finding], judge
     if checker.has_slip(text, start, end) { a_slip_is_flagged(checker, text, start, end) }
   }
 }
+
+spec fn repairs_end_by(findings: [Finding], limit: Int) -> Bool {
+  every finding in findings {
+    if finding.verdict is :repair(_, _) { finding.span.end <= limit }
+  }
+}
+
+proof fn keep_the_rest(text: [u8], findings: [Finding], limit: Int) {
+  require 0 <= limit <= text.size, repairs_end_by(findings, limit)
+  claim with_repairs(text, findings) == with_repairs(text[..limit], findings) + text[limit..]
+
+  if findings.last() is some(last) {
+    keep_the_rest(text, findings[..findings.size - 1], limit)
+    if last.verdict is :repair(_, _) {
+      prove text[..limit][..last.span.start] == text[..last.span.start]
+    }
+  }
+}
+
+proof fn repair_one_more(text: [u8], findings: [Finding], at: Int, done_to: Int) {
+  spec span = findings[at].span
+
+  require 0 <= at < findings.size, 0 <= done_to, repairs_end_by(findings[..at], done_to)
+
+  claim if findings[at].verdict is :repair(_, codes) {
+    if done_to <= span.start and span.end <= text.size {
+      with_repairs(text[..span.end], findings[..at + 1])
+        == with_repairs(text[..done_to], findings[..at])
+          + text[done_to..span.start]
+          + thai.encoded(codes)
+    }
+  } else if done_to <= text.size {
+    with_repairs(text[..done_to], findings[..at + 1])
+      == with_repairs(text[..done_to], findings[..at])
+  }
+
+  prove findings[..at + 1][..at] == findings[..at]
+  if done_to <= span.start and span.end <= text.size {
+    keep_the_rest(text[..span.start], findings[..at], done_to)
+    prove text[..span.end][..span.start] == text[..span.start]
+      and text[..span.start][..done_to] == text[..done_to]
+  }
+}
