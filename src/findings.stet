@@ -170,3 +170,45 @@ pub fn repair_in_place(edit text: List<u8>, findings: [Finding]) {
 fn Finding.is_lengthened(self) -> Bool {
   @verdict is :repair(_, codes) and codes.size * thai.char_bytes > @span.end - @span.start
 }
+
+// Wherever two different tone marks have only marks between them, one review covers both, and no
+// repair touches them.
+pub proof fn two_tones_are_left_for_review(checker: Checker, text: [u8], at: Size, marks: [Code]) {
+  spec end = at + 3 * marks.size
+
+  require checker.check(text) returns _, thai.has_codes_at(text, at, marks)
+  require verdict.are_rival_tones(checker.rules, marks, 0, marks.size - 1)
+
+  claim any finding in checker.check(text) {
+    finding.verdict == :review(:two_tones) and finding.span.start <= at and end <= finding.span.end
+  }
+
+  claim every finding in checker.check(text) {
+    if finding.verdict is :repair(_, _) { finding.span.end <= at or end <= finding.span.start }
+  }
+
+  prove char_at(text, at) == marks[0]
+  spec span = checker.joins.cluster_at(text, at)
+  marks_are_in_one_cluster(checker, text, span, at, marks, marks.size - 1)
+  two_tones_are_in_their_cluster(checker, text, span, at, marks)
+  prove has_finding(checker.check(text), span.start, span.end)
+}
+
+// Text that the table permits has no findings, wherever it's cut into clusters.
+pub proof fn correct_text_has_no_findings(
+  checker: Checker,
+  text: [u8],
+  start: Size,
+  codes: [Code],
+) {
+  spec end = start + 3 * codes.size
+
+  require thai.has_codes_at(text, start, codes), verdict.is_correct(checker.rules, codes)
+
+  claim every finding in checker.check(text) {
+    finding.span.start < start or end < finding.span.end
+  } by {
+    prove has_finding(checker.check(text), finding.span.start, finding.span.end)
+    no_slip_is_in_correct_text(checker, text, start, codes, finding.span.start, finding.span.end)
+  }
+}

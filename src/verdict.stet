@@ -33,7 +33,7 @@ pub spec fn carries_two_tones(rules: Rules, codes: [Code]) -> Bool {
 }
 
 // They're different tone marks, with only marks between them.
-spec fn are_rival_tones(rules: Rules, codes: [Code], first: Int, second: Int) -> Bool {
+pub spec fn are_rival_tones(rules: Rules, codes: [Code], first: Int, second: Int) -> Bool {
   0 <= first < second < codes.size
     and 0x48 <= codes[first] <= 0x4b
     and 0x48 <= codes[second] <= 0x4b
@@ -140,6 +140,29 @@ pub proof fn a_repair_needs_no_second_one(rules: Rules, cluster: [Code]) {
 
 pub proof fn two_tones_are_out_of_place(rules: Rules, codes: [Code]) {
   claim if has_permitted_orders(rules, codes) { not carries_two_tones(rules, codes) }
+}
+
+pub proof fn part_of_correct_text_is_correct(rules: Rules, codes: [Code], from: Int, to: Int) {
+  require is_correct(rules, codes), 0 <= from < to <= codes.size, not rules.is_mark(codes[from])
+  claim is_correct(rules, codes[from..to])
+
+  spec part = codes[from..to]
+  prove every at in 0..part.size { is_in_place(rules, part, at) } by {
+    prove is_in_place(rules, codes, from + at)
+    prove every before in 0..at {
+      if has_only_marks(rules, part, before + 1, at) {
+        has_only_marks(rules, codes, from + before + 1, from + at)
+      }
+    }
+  }
+
+  prove every at in 0..part.size {
+    every lookalike in rules.lookalikes { not has_at(part, at, lookalike.typed) }
+  } by {
+    prove not has_at(codes, from + at, lookalike.typed)
+  }
+
+  two_tones_are_out_of_place(rules, part)
 }
 
 // What's wrong with the characters as they stand, if anything.

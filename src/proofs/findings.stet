@@ -112,3 +112,70 @@ proof fn repair_one_more(text: [u8], findings: [Finding], at: Int, done_to: Int)
       and text[..span.start][..done_to] == text[..done_to]
   }
 }
+
+proof fn marks_are_in_one_cluster(
+  checker: Checker,
+  text: [u8],
+  span: Span,
+  at: Int,
+  marks: [Code],
+  index: Int,
+) {
+  require checker.joins.is_cluster(text, span.start, span.end),
+    span.start <= at < span.end,
+    (at - span.start) % 3 == 0
+  require thai.has_codes_at(text, at, marks), 0 <= index < marks.size
+  require every later in 1..marks.size { checker.rules.is_mark(marks[later]) }
+  decreases index
+  claim at + 3 * index < span.end
+
+  if index > 0 {
+    marks_are_in_one_cluster(checker, text, span, at, marks, index - 1)
+    prove char_at(text, at + 3 * (index - 1)) == marks[index - 1]
+      and char_at(text, at + 3 * index) == marks[index]
+    prove checker.joins.are_joined_at(text, at + 3 * index)
+  }
+}
+
+proof fn two_tones_are_in_their_cluster(
+  checker: Checker,
+  text: [u8],
+  span: Span,
+  at: Int,
+  marks: [Code],
+) {
+  spec codes = codes_between(text, span.start, span.end)
+
+  require checker.joins.is_cluster(text, span.start, span.end), (at - span.start) % 3 == 0
+  require span.start <= at, at + 3 * marks.size <= span.end, thai.has_codes_at(text, at, marks)
+  require verdict.are_rival_tones(checker.rules, marks, 0, marks.size - 1)
+
+  claim verdict.carries_two_tones(checker.rules, codes)
+
+  spec first = (at - span.start) / 3
+  prove every index in first..first + marks.size { codes[index] == marks[index - first] }
+  prove verdict.are_rival_tones(checker.rules, codes, first, first + marks.size - 1)
+}
+
+proof fn no_slip_is_in_correct_text(
+  checker: Checker,
+  text: [u8],
+  at: Int,
+  codes: [Code],
+  start: Int,
+  end: Int,
+) {
+  require thai.has_codes_at(text, at, codes), verdict.is_correct(checker.rules, codes)
+  claim if at <= start and end <= at + 3 * codes.size { not checker.has_slip(text, start, end) }
+
+  if at <= start and end <= at + 3 * codes.size and checker.joins.is_cluster(text, start, end) {
+    spec first = (start - at) / 3
+    spec last = (end - at) / 3
+    prove char_at(text, at + 3 * first) == codes[first]
+    prove start == at + 3 * first and end == at + 3 * last
+    prove codes_between(text, start, end) == codes[first..last]
+    prove if first > 0 { char_at(text, at + 3 * (first - 1)) == codes[first - 1] }
+    prove verdict.is_in_place(checker.rules, codes, first)
+    verdict.part_of_correct_text_is_correct(checker.rules, codes, first, last)
+  }
+}
