@@ -45,7 +45,7 @@ spec fn Joins.anticipates_tidying(self, known: Joins, rules: Rules) -> Bool {
   }
 }
 
-spec fn Joins.anticipates(self, known: Joins, typed: [Code], meant: [Code]) -> Bool {
+pub spec fn Joins.anticipates(self, known: Joins, typed: [Code], meant: [Code]) -> Bool {
   typed.size > 0 and meant.size > 0 and every other: Code {
     (if known.joins(other, meant[0]) { @joins(other, typed[0]) })
       and if known.joins(meant[meant.size - 1], other) { @joins(typed[typed.size - 1], other) }

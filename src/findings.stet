@@ -6,7 +6,7 @@ import ./screen { Screen }
 import ./thai { Code, char_at, codes_between }
 import ./verdict { Verdict }
 
-part proofs/findings
+part proofs/findings, proofs/second_run
 
 pub data Finding { span: Span, verdict: Verdict }
 
@@ -212,3 +212,72 @@ pub proof fn correct_text_has_no_findings(
     no_slip_is_in_correct_text(checker, text, start, codes, finding.span.start, finding.span.end)
   }
 }
+
+// Whichever of its repairs a first run makes, each finding of a second run is one that the first
+// left alone. So no repair makes a new slip, even with its neighbors.
+pub proof fn repairs_make_no_new_findings(
+  checker: Checker,
+  text: [u8],
+  chosen: [Finding],
+  repaired: [u8],
+) {
+  require checker.check(text) returns _, checker.check(repaired) returns _
+  require are_in_order(chosen, text.size),
+    every finding in chosen { checker.check(text).has(finding) }
+  require repaired == with_repairs(text, chosen)
+  claim every again in checker.check(repaired) {
+    any first in checker.check(text) {
+      first.verdict == again.verdict
+        and first.span.start == offset_before_repairs(chosen, again.span.start)
+        and not (first.verdict is :repair(_, _) and chosen.has(first))
+    }
+  } by {
+    prove every finding in chosen { checker.is_sound(text, finding) } by {
+      prove has_finding(checker.check(text), finding.span.start, finding.span.end)
+    }
+
+    prove has_finding(checker.check(repaired), again.span.start, again.span.end)
+    a_slip_was_there_before(checker, text, chosen, again.span.start, again.span.end)
+    spec start = offset_before_repairs(chosen, again.span.start)
+    prove has_finding(checker.check(text), start, start + again.span.end - again.span.start)
+  }
+}
+
+// Where a byte of the repaired text was in the text as typed.
+pub spec fn offset_before_repairs(findings: [Finding], at: Int) -> Int {
+  last = findings.last() else return at
+  offset = offset_before_repairs(findings[..findings.size - 1], at)
+  if last.verdict is :repair(_, codes) and offset >= last.span.start {
+    offset - 3 * codes.size + (last.span.end - last.span.start)
+  } else {
+    offset
+  }
+}
+
+pub proof fn a_second_run_makes_no_repairs(checker: Checker, text: [u8], repaired: [u8]) {
+  require checker.check(text) returns _, checker.check(repaired) returns _
+  require repaired == with_repairs(text, checker.check(text))
+  claim every again in checker.check(repaired) { again.verdict is :review(_) }
+
+  repairs_make_no_new_findings(checker, text, checker.check(text), repaired)
+}
+
+// No repair adds, drops or reorders a comma, a quote, a line ending or any other ASCII.
+pub proof fn repairs_keep_all_ascii(checker: Checker, text: [u8], chosen: [Finding]) {
+  require checker.check(text) returns _
+  require are_in_order(chosen, text.size),
+    every finding in chosen { checker.check(text).has(finding) }
+  claim ascii_of(with_repairs(text, chosen)) == ascii_of(text)
+
+  prove every finding in chosen {
+    ascii_of(text[finding.span.start..finding.span.end]).size == 0
+  } by {
+    prove has_finding(checker.check(text), finding.span.start, finding.span.end)
+    a_cluster_has_no_ascii(checker.joins, text, finding.span.start, finding.span.end)
+  }
+
+  keep_ascii(text, text.size, chosen)
+  prove text[..text.size] == text
+}
+
+pub spec fn ascii_of(text: [u8]) -> [u8] { text.filter(byte => byte < 0x80) }

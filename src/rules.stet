@@ -109,6 +109,23 @@ pub fn Rules.tidy(self, codes: [Code]) -> List<Code> {
   tidied
 }
 
+pub proof fn tidying_keeps_the_ends(rules: Rules, before: [Code], after: [Code]) {
+  require rules.have_same_marks(before, after), before.size > 0
+  claim after.size > 0
+  claim rules.is_mark(before[0]) or after[0] == before[0]
+  claim if rules.is_mark(before[before.size - 1]) {
+    rules.is_mark(after[after.size - 1])
+  } else {
+    after.last() == before.last()
+  }
+
+  spec count = rules.letters(before).size
+  describe_the_ends(rules, before)
+  describe_the_ends(rules, after)
+  both_or_neither_have_marks(rules, before, after, 0)
+  both_or_neither_have_marks(rules, before, after, count)
+}
+
 pub fn parse(text: Str) -> Rules {
   lines = text.trim_prefix("\u{feff}").lines().map(line => line.cut('#').0.words().list())
 

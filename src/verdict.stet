@@ -74,22 +74,32 @@ pub spec fn has_at(codes: [Code], at: Int, part: [Code]) -> Bool {
 
 // Whether `after` is `before` with some of the table's lookalikes replaced, and nothing else
 // changed.
-spec fn is_replaced(rules: Rules, before: [Code], after: [Code]) -> Bool {
-  decreases before.size
+pub spec fn is_replaced(rules: Rules, before: [Code], after: [Code]) -> Bool {
+  decreases (before.size, 1)
 
   if before.size == 0 { return after.size == 0 }
   is_kept = after.last() == before.last()
     and is_replaced(rules, before[..before.size - 1], after[..after.size - 1])
-  is_kept or any lookalike in rules.lookalikes {
-    lookalike.meant is some(meant)
-      and ends_in(before, lookalike.typed)
-      and ends_in(after, meant)
-      and is_replaced(
-        rules,
-        before[..before.size - lookalike.typed.size],
-        after[..after.size - meant.size],
-      )
-  }
+  is_kept
+    or any lookalike in rules.lookalikes { ends_in_replacement(rules, before, after, lookalike) }
+}
+
+pub spec fn ends_in_replacement(
+  rules: Rules,
+  before: [Code],
+  after: [Code],
+  lookalike: Lookalike,
+) -> Bool {
+  decreases (before.size, 0)
+
+  lookalike.meant is some(meant)
+    and ends_in(before, lookalike.typed)
+    and ends_in(after, meant)
+    and is_replaced(
+      rules,
+      before[..before.size - lookalike.typed.size],
+      after[..after.size - meant.size],
+    )
 }
 
 spec fn ends_in(codes: [Code], end: [Code]) -> Bool {

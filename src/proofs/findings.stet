@@ -179,3 +179,40 @@ proof fn no_slip_is_in_correct_text(
     verdict.part_of_correct_text_is_correct(checker.rules, codes, first, last)
   }
 }
+
+proof fn a_cluster_has_no_ascii(joins: Joins, text: [u8], start: Int, end: Int) {
+  require joins.is_cluster(text, start, end)
+  claim ascii_of(text[start..end]).size == 0
+
+  prove every at in start..end { text[at] >= 0x80 } by {
+    clusters.starts_at_a_character(joins, text, start, end, at)
+  }
+}
+
+proof fn thai_has_no_ascii(codes: [Code]) {
+  claim ascii_of(thai.encoded(codes)).size == 0
+
+  if codes.size > 0 { thai_has_no_ascii(codes[..codes.size - 1]) }
+}
+
+proof fn keep_ascii(text: [u8], size: Int, findings: [Finding]) {
+  require 0 <= size <= text.size, are_in_order(findings, size)
+  require every finding in findings {
+    ascii_of(text[finding.span.start..finding.span.end]).size == 0
+  }
+
+  decreases findings.size
+  claim ascii_of(with_repairs(text[..size], findings)) == ascii_of(text[..size])
+
+  if findings.last() is some(last) {
+    spec (start, end) = (last.span.start, last.span.end)
+    if last.verdict is :repair(_, codes) {
+      keep_ascii(text, start, findings[..findings.size - 1])
+      thai_has_no_ascii(codes)
+      prove text[..size][..start] == text[..start] and text[..size][end..] == text[end..size]
+      prove text[..size] == text[..start] + text[start..end] + text[end..size]
+    } else {
+      keep_ascii(text, size, findings[..findings.size - 1])
+    }
+  }
+}
