@@ -17,6 +17,8 @@ const ends_plain_cell = ascii_set(",\"\r\n")
 const quote_or_newline = ascii_set("\"\n")
 
 pub fn check_encoding(bytes: [u8], first_line: Int) {
+  claim succeeds == is_utf8(bytes)
+
   if utf8.is_valid(bytes) { return }
   invalid_at = bytes.find_invalid_utf8() else panic("the bytes aren't UTF-8")
   line = first_line + bytes[..invalid_at].count(byte => byte == '\n')

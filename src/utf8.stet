@@ -4,6 +4,8 @@
 // Each bit below is a way for two neighbors to be wrong. Three lookups, by the halves of the first
 // byte and the top half of the second, each give the faults that they allow. A fault that all three
 // allow has happened.
+part proofs/utf8
+
 const too_short: u8 = 1        // a lead byte, and then no continuation
 const too_long: u8 = 2         // ASCII, and then a continuation
 const overlong_3: u8 = 4       // E0 80..9F
@@ -57,22 +59,36 @@ const behind = 3
 const window_bytes = behind + lanes
 
 pub simd fn is_valid(bytes: [u8]) -> Bool {
+  claim result == is_utf8(bytes)
+
   var faults = [u8(0); lanes]
-  add_faults(padded_window(bytes, 0), edit faults)
+  add_faults(padded_window(bytes, 0), edit faults, proof_only((bytes, 0)))
 
   var at: Size = lanes
   while at + lanes <= bytes.size {
-    add_faults(bytes[at - behind..at + lanes], edit faults)
+    invariant at >= lanes and are_clear(faults) == fit_up_to(bytes, at)
+
+    add_faults(bytes[at - behind..at + lanes], edit faults, proof_only((bytes, at)))
     at += lanes
   }
 
   // The padding shows up a character that the end cuts off.
-  if at <= bytes.size { add_faults(padded_window(bytes, at), edit faults) }
+  if at <= bytes.size {
+    add_faults(padded_window(bytes, at), edit faults, proof_only((bytes, at)))
+  }
+
+  proof {
+    if is_utf8(bytes) { utf8_fits(bytes, at + lanes) }
+    if fit_up_to(bytes, bytes.size + 1) { what_fits_is_utf8(bytes) }
+  }
+
   faults == [0; lanes]
 }
 
 // The window whose lanes start at `at`, with zeros for what's outside the bytes.
 fn padded_window(bytes: [u8], at: Size) -> [u8; window_bytes] {
+  claim is_window(result, bytes, at)
+
   var window = [u8(0); window_bytes]
   for from in max(at - behind, 0)..min(at + lanes, bytes.size) {
     window[from - at + behind] = bytes[from]
@@ -81,16 +97,31 @@ fn padded_window(bytes: [u8], at: Size) -> [u8; window_bytes] {
   window
 }
 
-inline fn add_faults(window: [u8], edit faults: [u8; lanes]) {
+// `place` has all of the bytes, and the offset of the window's first lane.
+inline fn add_faults(window: [u8], edit faults: [u8; lanes], place: ProofOnly<([u8], Int)>) {
   require window.size == window_bytes
+  proved require is_window(window, place.0, place.1)
+  claim are_clear(faults)
+    == (are_clear(old faults) and every at in place.1..place.1 + lanes { fits_at(place.0, at) })
 
   (first_top, first_bottom, second_top) = (by_first_top, by_first_bottom, by_second_top)
   for k in 0..lanes {
+    invariant every lane in 0..lanes {
+      (faults[lane] == 0)
+        == ((old faults)[lane] == 0 and (lane >= k or fits_at(place.0, place.1 + lane)))
+    }
+
     (first, second) = (window[k + 2], window[k + 3])
     pair = first_top[Int(first >> 4)] & first_bottom[Int(first & 15)] & second_top[Int(second >> 4)]
 
     // The top bit is set after a lead of three bytes that's two back, or one of four that's three.
     is_late = window[k + 1].saturating_sub(0xe0 - 0x80) | window[k].saturating_sub(0xf0 - 0x80)
+    proof lookups_find_the_faults(first, second)
+    prove ((pair ^ (is_late & continuations)) == 0) == fits(window[k], window[k + 1], first, second)
     faults[k] |= pair ^ (is_late & continuations)
+  }
+
+  prove every at in place.1..place.1 + lanes {
+    if faults[at - place.1] == 0 { fits_at(place.0, at) }
   }
 }
