@@ -31,14 +31,25 @@ pub data Header { line: Int, asked_for: List<Size?> } where asked_for.size > 0
 // Whole rows of a file, which begin on that line of it.
 pub data Rows { text: [u8], line: Int }
 
+// The text without any byte-order mark that starts the file.
+pub spec fn without_mark(text: [u8], line: Int) -> [u8] {
+  if line == 1 and text.size >= 3 and text[..3] == [0xef, 0xbb, 0xbf] { text[3..] } else { text }
+}
+
 fn Rows.start(self) -> Size {
+  claim result <= @text.size and @text[result..] == without_mark(@text, @line)
+
   if @line == 1 and @text.starts_with(byte_order_mark) { byte_order_mark.size } else { 0 }
 }
 
 fn Rows.reader(self) -> Reader { Reader { text: @text, at: @start(), line: @line } }
 
 // Whether the text has a mistake that nothing after it could mend.
-pub fn Rows.has_stray(self) -> Bool { separators.find(@text[@start()..]).has_stray }
+pub fn Rows.has_stray(self) -> Bool {
+  claim result == separators.has_any_stray(without_mark(@text, @line))
+
+  separators.find(@text[@start()..]).has_stray
+}
 
 // Reads the first row as the header. It's none if there are only blank lines.
 pub fn Rows.read_header(self, columns: [Text]) -> Header? {

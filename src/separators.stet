@@ -245,3 +245,23 @@ inline fn running_parity(mask: u64) -> u64 {
   for step in 0..6 { parity ^= parity <<% (1 << step) }
   parity
 }
+
+// Rows are read the same apart as together, so a file can be cut after any line feed that isn't in
+// quotes.
+pub proof fn rows_are_read_the_same_apart(first: [u8], rest: [u8], at: Int) {
+  spec whole = first + rest
+
+  require first.last() == '\n', first.count(byte => byte == '"') % 2 == 0
+
+  claim if 0 <= at < first.size { is_read_alike(whole, at, first, at) }
+  claim if 0 <= at <= rest.size { is_read_alike(whole, first.size + at, rest, at) }
+
+  if 0 <= at < first.size { prove whole[..at] == first[..at] }
+  if 0 <= at <= rest.size { prove whole[..first.size + at] == first + rest[..at] }
+}
+
+pub spec fn is_read_alike(text: [u8], at: Int, other: [u8], other_at: Int) -> Bool {
+  is_in_quotes(text, at) == is_in_quotes(other, other_at)
+    and ends_cell(text, at) == ends_cell(other, other_at)
+    and is_stray(text, at) == is_stray(other, other_at)
+}

@@ -1,0 +1,27 @@
+part of pieces
+
+proof fn no_quotes_are_added(text: [u8], start: Int, end: Int) {
+  require 0 <= start <= end <= text.size, every at in start..end { text[at] != '"' }
+  claim text[..end].count(byte => byte == '"') == text[..start].count(byte => byte == '"')
+
+  prove text[..end] == text[..start] + text[start..end]
+}
+
+proof fn bits_count_bytes(mask: u64, bytes: [u8], wanted: u8) {
+  require bytes.size <= 64, every k in 0..64 { has_bit(mask, k) == (bytes.get(k) == wanted) }
+  decreases bytes.size
+  claim mask.count_ones() == bytes.count(byte => byte == wanted)
+
+  if bytes.size > 0 {
+    halve(mask)
+    bits_count_bytes(mask >> 1, bytes[1..], wanted)
+    prove bytes == [bytes[0]] + bytes[1..]
+  } else {
+    prove not has_bit(mask, masks.first_set_bit(mask))
+  }
+}
+
+proof fn halve(mask: u64) {
+  claim mask.count_ones() == (mask >> 1).count_ones() + Int(mask & 1)
+  claim every k in 0..64 { has_bit(mask >> 1, k) == has_bit(mask, k + 1) }
+}
