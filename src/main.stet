@@ -1,6 +1,7 @@
 // thai-slips LISTINGS --rules TABLE [--out FILE] [--name COLUMN] [--also COLUMN]...
 import cli
 import cores
+import file_changes
 import io
 import system
 import ./findings { Checker }
@@ -31,16 +32,34 @@ Options is cli.Cli {
 type OutputIsInput {}
 
 // The only write is an all-or-nothing save, to a file that isn't an input.
-claim before io.save_with(_, _, _) { would_overwrite_input returned false }
-claim before saving.save(_, _) { would_overwrite_input returned false }
+claim before io.save_with(out, _, _) { was_cleared(out) }
+claim before saving.save(out, _) { was_cleared(out) }
 
-claim never uses files except [files.read, io.save_with, saving.save, saving.Draft.write_at]
+spec fn was_cleared(out: Path) -> Bool {
+  any would_overwrite_input(options) returned answer {
+    not answer and options.out is some(file) and file.path() == out
+  }
+}
+
+// A draft is only committed after a run over the listings has succeeded, with none failing.
+claim before file_changes.PendingFile.commit(_) inside saving.save {
+  Job.run returned _ and Job.run never failed
+}
+
+claim never uses files except [files.read, io.save_with, saving.save, saving.Draft.append]
 
 // A piece fits in a core's own cache. Smaller ones take longer to write.
 const usual_piece_bytes = 512 * 1024
 
 // Returns whether anything needs review.
 fn run(options: Options, piece_bytes: PieceBytes) -> Bool {
+  // The files that it reads are those that were compared with the output.
+  claim before would_overwrite_input(compared) { compared == options }
+  claim before pieces.open(input, _) { input == options.listings.path() }
+
+  // No report tells of repairs that weren't saved.
+  claim before print_report(_) { options.out is none or save returned _ }
+
   if would_overwrite_input(options) { fail OutputIsInput {} }
 
   job = Job {
@@ -67,11 +86,11 @@ fn run(options: Options, piece_bytes: PieceBytes) -> Bool {
 }
 
 fn check_and_save(job: Job, source: Source, out: Path?) -> Survey {
-  path = out else return job.run(source, (_, _) => {})
+  path = out else return job.run(source, _ => {})
   save(job, source, path) catch io.Error(e) {
     // A mistake in the listings is reported before a failure to save them.
     if e.reason is not :changed {
-      _ = job.run(source, (_, _) => {})
+      _ = job.run(source, _ => {})
     }
 
     fail e
@@ -80,10 +99,8 @@ fn check_and_save(job: Job, source: Source, out: Path?) -> Survey {
 
 fn save(job: Job, source: Source, path: Path) -> Survey {
   if saving.can_draft(path) {
-    return saving.save(path, draft => {
-      found = job.run(source, (at, bytes) => draft.write_at(at, bytes))
-      size = found.repaired_size
-      (found, size)
+    return saving.save(path, (edit draft) => {
+      with saving.Output = edit draft { job.run(source, bytes => saving.Output.add(bytes)) }
     })
   }
 
@@ -108,6 +125,11 @@ fn print_report(found: Survey) {
 }
 
 fn would_overwrite_input(options: Options) -> Bool {
+  claim if succeeds and not result and options.out is some(file) {
+    io.is_same_file(file.path(), options.listings.path()) returned false
+      and io.is_same_file(file.path(), options.rules.path()) returned false
+  }
+
   out = options.out else return false
   io.is_same_file(out.path(), options.listings.path())
     or io.is_same_file(out.path(), options.rules.path())

@@ -11,18 +11,18 @@ import ./report { Column }
 // `columns` are the headings of the chosen columns, and `seed` is for hashing names.
 pub data Job { checker: Checker, columns: List<Text>, piece_bytes: PieceBytes, seed: u64 }
 
-// Passes `write_at` each piece of the repaired file and its offset there, from several cores.
-pub fn Job.run(self, source: Source, write_at: concurrent fn(Size, [u8]) fails io.Error) -> Survey {
-  @read_twice(source, header => @check_on_cores(source, header, write_at))
+// Passes `add` each piece of the repaired file in order, from whichever core is free.
+pub fn Job.run(self, source: Source, add: concurrent fn([u8]) fails io.Error) -> Survey {
+  @read_twice(source, header => @check_on_cores(source, header, add))
 }
 
-// Like `run`, for an output that takes its pieces in order, from one core.
+// Like `run`, for an output that takes its pieces from one core.
 pub fn Job.run_in_order(self, source: Source, add: fn([u8]) fails io.Error) -> Survey {
   @read_twice(source, header => {
     var cutter = Cutter(@piece_bytes), bytes = List<u8>(), tally = Tally {}
     while cutter.next(source, edit bytes) is some(place) {
-      tally.add(@check_piece(header, place, edit bytes))
-      add(bytes)
+      checked = @check_piece(header, place, edit bytes)
+      tally.pass_on(checked, bytes, add)
     }
 
     tally
@@ -58,16 +58,18 @@ fn first_mistake(source: Source, piece_bytes: Size, found: ListingsError) -> Lis
   found
 }
 
-// One core reads at a time, and one writes, while the others check. A piece's offset in the
-// repaired file depends on those before it, so they're written in order.
+// One core reads at a time, and one writes, while the others check.
 fn Job.check_on_cores(
   self,
   source: Source,
   header: Header,
-  write_at: concurrent fn(Size, [u8]) fails io.Error,
+  add: concurrent fn([u8]) fails io.Error,
 ) -> Tally {
+  // No piece that was cut is left out of the output.
+  claim if succeeds { Cutter.next returned none }
+
   with Spares = SpareBuffers {} {
-    (tally, _) = cores.fold_stream(
+    (tally, cutter) = cores.fold_stream(
       Cutter(@piece_bytes),
       (edit cutter) => {
         var bytes = Spares.take_one()
@@ -83,12 +85,12 @@ fn Job.check_on_cores(
       },
       (edit so_far, take piece) => {
         (checked, bytes) = take piece
-        write_at(so_far.repaired_size, bytes)
-        so_far.add(checked)
+        so_far.pass_on(checked, bytes, add)
         Spares.give_back(bytes)
       },
     )
 
+    if tally.end != cutter.at { panic("a piece was left out") }
     tally
   }
 }
@@ -105,11 +107,11 @@ fn SpareBuffers.give_back(edit self, take buffer: List<u8>) { @buffers.push(buff
 const pieces_per_batch = 8
 
 fn Job.finish(self, source: Source, header: Header, take tally: Tally) -> Survey {
-  Tally { places, notes, repaired_names, needs_review, repaired_size } = take tally
+  Tally { places, notes, repaired_names, needs_review, .. } = take tally
   names = Names(repaired_names, @seed)
   members = find_unrepaired_members(source, header, places, names)
   columns = @columns.map(heading => Column(heading))
-  Survey { columns, notes, groups: names.into_groups(members), repaired_size, needs_review }
+  Survey { columns, notes, groups: names.into_groups(members), needs_review }
 }
 
 // The second pass finds the listings that already had one of the repaired names. It runs while the
@@ -143,7 +145,6 @@ fn find_unrepaired_members(
 
 type CheckedPiece {
   place: Place,
-  repaired_size: Size,
   notes: List<List<u8>>,
   repaired_names: List<u8>,
   needs_review: Bool,
@@ -168,21 +169,26 @@ fn Job.check_piece(self, header: Header, place: Place, edit text: List<u8>) -> C
   (notes, repaired_names) = (report.take_notes(checked), identical.record_repaired_names(checked))
   needs_review = checked.needs_review()
   repair_in_place(edit text, checked.into_findings())
-  CheckedPiece { place, repaired_size: text.size, notes, repaired_names, needs_review }
+  CheckedPiece { place, notes, repaired_names, needs_review }
 }
 
 // The pieces so far.
 type Tally {
-  repaired_size: Size = 0,
+  end: Size = 0,
   places: List<Place> = [],
   notes: List<List<u8>> = [],
   repaired_names: List<u8> = [],
   needs_review: Bool = false,
 }
 
-fn Tally.add(edit self, take piece: CheckedPiece) {
-  CheckedPiece { place, repaired_size, notes, repaired_names, needs_review } = take piece
-  @repaired_size += repaired_size
+// Passes `add` a piece's repaired bytes, and keeps the rest. No piece can be skipped or repeated.
+fn Tally.pass_on(edit self, take piece: CheckedPiece, bytes: [u8], add: fn([u8]) fails io.Error) {
+  require piece.place.at == @end
+  claim @end == if succeeds { old @end + (old piece).place.size } else { old @end }
+
+  add(bytes)
+  CheckedPiece { place, notes, repaired_names, needs_review } = take piece
+  @end += place.size
   @places.push(place)
   @notes.append(notes)
   @repaired_names.extend(repaired_names)
@@ -193,7 +199,6 @@ pub type Survey {
   columns: List<Column>,
   notes: List<List<u8>>,
   groups: Groups,
-  pub readonly repaired_size: Size,
   pub readonly needs_review: Bool,
 }
 

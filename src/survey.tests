@@ -4,15 +4,11 @@ import ./plain { Outcome }
 import ./rules { Rules }
 import ./samples { any_rules, any_text, keys, standard_rules }
 
-locked port Output = Written { write_at, contents }
+locked port Output = Written { add, contents }
 
 type Written { bytes: List<u8> = [] }
 
-fn Written.write_at(edit self, at: Size, piece: [u8]) {
-  @bytes.grow_to(at + piece.size, 0)
-  @bytes[at..at + piece.size].copy_from(piece)
-}
-
+fn Written.add(edit self, piece: [u8]) { @bytes.extend(piece) }
 fn Written.contents(self) -> List<u8> { @bytes }
 
 fn Survey.outcome(self, take repaired: List<u8>) -> Outcome {
@@ -22,7 +18,7 @@ fn Survey.outcome(self, take repaired: List<u8>) -> Outcome {
 
 fn Job.outcome_on_cores(self, bytes: [u8]) -> Outcome {
   with Output = Written {} {
-    found = @run(:held(copy bytes), (at, piece) => Output.write_at(at, piece))
+    found = @run(:held(copy bytes), piece => Output.add(piece))
     found.outcome(Output.contents())
   }
 }
