@@ -1,3 +1,5 @@
+import file_details
+import sim
 import server/scenarios { CommandResult, check_all_or_nothing, read_file, run_command, write_file }
 import ./samples { keys, standard_table }
 
@@ -133,5 +135,43 @@ test "whatever fails while several cores write, the output is old or whole" with
   with_small_pieces("name\n" + "{doubled}\n".repeat(3), () => {
     write_file("out", "an earlier run's output")
     check_all_or_nothing("in --rules table --out out")
+  })
+}
+
+test "an input isn't overwritten through a link to it" with scenarios {
+  input: Path = if each(false, true) { "in" } else { "table" }
+  is_hard = each(false, true)
+  with_listings("name\n{doubled}\n", () => {
+    if is_hard {
+      file_details.make_hard_link(input, "link")
+    } else {
+      file_details.make_symlink(input, "link")
+    }
+
+    expect run_command("in --rules table --out link")
+      == CommandResult { exit_code: 2, stderr: "thai-slips: --out is one of the inputs\n" }
+    expect read_file("in") == "name\n{doubled}\n" and read_file("table") == standard_table
+  })
+}
+
+test "listings that change during a run give one version's file and report" with scenarios {
+  typed = "name\n" + "{doubled}\n".repeat(3)
+  changed = each("name\nเเก\n", "name\n\"a\nb\"\n{two_tones}\nเเก\nแก\n{two_tones}\n")
+  operation = each(1..=70)
+  with_small_pieces(typed, () => {
+    write_file("changed", changed)
+    undisturbed = ["in", "changed"].map(
+      name => (run_command("{name} --rules table --out out"), read_file("out"))
+    )
+    write_file("out", "an earlier run's output")
+    (result, change) = sim.pause_at_file_operation(
+      operation,
+      1m,
+      () => run_command("in --rules table --out out"),
+      _ => write_file("in", changed),
+    )
+
+    if operation == 70 { expect change is none }  // So no operation was left out.
+    expect undisturbed.has((result, read_file("out")))
   })
 }
