@@ -3,17 +3,68 @@
 import leb128
 import ./thai { Code, char_bytes }
 
+part proofs/packed
+
 // In packed text, a Thai character is its code with the top bit set, and ASCII is itself, apart
 // from these two. Any other byte comes after `escape`.
 const escape: u8 = 0
 pub const ellipsis: u8 = 1
 const thai_bit: u8 = 0x80
 
-// Appends the packed form of some text. Different texts have different forms.
+pub spec fn packed_form(text: [u8]) -> [u8] {
+  decreases text.size
+
+  byte = text.first() else return []
+  if thai.char_at(text, 0) is some(code) { return [u8(thai_bit + code)] + packed_form(text[3..]) }
+  (if ellipsis < byte < thai_bit { [byte] } else { [escape, byte] }) + packed_form(text[1..])
+}
+
+pub spec fn unpacked_form(text: [u8]) -> [u8] {
+  decreases text.size
+
+  byte = text.first() else return []
+  if byte == escape and text.size > 1 { return [text[1]] + unpacked_form(text[2..]) }
+  expansion_of(byte) + unpacked_form(text[1..])
+}
+
+spec fn expansion_of(byte: u8) -> [u8] {
+  if byte >= thai_bit {
+    [0xe0, u8(0xb8 + (byte - thai_bit) / 64), u8(0x80 + byte % 64)]
+  } else if byte == ellipsis {
+    [0xe2, 0x80, 0xa6]
+  } else {
+    [byte]
+  }
+}
+
+// So different texts have different forms.
+pub proof fn unpacking_undoes_packing(text: [u8]) {
+  decreases text.size
+  claim unpacked_form(packed_form(text)) == text
+
+  if thai.char_at(text, 0) is not none {
+    unpacking_undoes_packing(text[3..])
+    prove packed_form(text)[1..] == packed_form(text[3..])
+    prove expansion_of(packed_form(text)[0]) == text[..3]
+  } else if text.size > 0 {
+    unpacking_undoes_packing(text[1..])
+    prove packed_form(text)[if ellipsis < text[0] < thai_bit { 1 } else { 2 }..]
+      == packed_form(text[1..])
+  }
+}
+
+// Appends the packed form of some text.
 pub fn pack(edit out: List<u8>, text: [u8]) {
+  claim out == old out + packed_form(text)
+
   var from: Size = 0, to = out.size
   out.grow_by(2 * text.size, 0)
   while from < text.size {
+    invariant from <= text.size and to <= out.size
+    invariant out[..to] + packed_form(text[from..]) == old out + packed_form(text)
+
+    spec (done, start) = (out[..to], from)
+    prove thai.char_at(text[from..], 0) == thai.char_at(text, from)
     if thai.code_at(text, from) is some(code) {
       out[to] = thai_bit | code
       (from, to) = (from + char_bytes, to + 1)
@@ -24,6 +75,10 @@ pub fn pack(edit out: List<u8>, text: [u8]) {
       out[to] = byte
       (from, to) = (from + 1, to + 1)
     }
+
+    prove text[start..][from - start..] == text[from..]
+    prove out[..to] == done + out[done.size..to]
+    prove packed_form(text[start..]) == out[done.size..to] + packed_form(text[from..])
   }
 
   out.truncate(to)
@@ -50,9 +105,16 @@ fn all_expansions() -> [u32; 256] {
 }
 
 pub fn unpack(edit out: List<u8>, text: [u8]) {
+  claim out == old out + unpacked_form(text)
+
   var from: Size = 0, to = out.size
   out.grow_by(char_bytes * text.size + 1, 0)
   while from < text.size {
+    invariant from <= text.size and to <= out.size
+    invariant out[..to] + unpacked_form(text[from..]) == old out + unpacked_form(text)
+
+    spec (done, start) = (out[..to], from)
+    proof expansions_are_right(text[from])
     if text[from] == escape {
       out[to] = text[from + 1]
       (from, to) = (from + 2, to + 1)
@@ -61,6 +123,10 @@ pub fn unpack(edit out: List<u8>, text: [u8]) {
       out.store_le32(to, expansion)
       (from, to) = (from + 1, to + Int(expansion >> 24))
     }
+
+    prove text[start..][from - start..] == text[from..]
+    prove out[..to] == done + out[done.size..to]
+    prove unpacked_form(text[start..]) == out[done.size..to] + unpacked_form(text[from..])
   }
 
   out.truncate(to)
@@ -68,20 +134,76 @@ pub fn unpack(edit out: List<u8>, text: [u8]) {
 
 pub fn is_thai(packed_byte: u8) -> Bool { packed_byte >= thai_bit }
 
-pub fn put_number(edit out: List<u8>, number: Int) { leb128.put(edit out, u64(number)) }
+pub spec fn number_form(number: Int) -> [u8] { leb128.encoding(max(number, 0)) }
+pub spec fn bytes_form(bytes: [u8]) -> [u8] { number_form(bytes.size) + bytes }
+
+pub fn put_number(edit out: List<u8>, number: Int) {
+  claim out == old out + number_form(number)
+
+  leb128.put(edit out, u64(number))
+}
 
 pub fn put_bytes(edit out: List<u8>, bytes: [u8]) {
+  claim out == old out + bytes_form(bytes)
+
   put_number(edit out, bytes.size)
   out.extend(bytes)
 }
 
+// What was put at an offset, and where that ends.
+pub spec fn number_at(records: [u8], at: Int) -> Int {
+  leb128.first(part_of(records, at, records.size))
+}
+
+pub spec fn number_end(records: [u8], at: Int) -> Int {
+  at + leb128.end(part_of(records, at, records.size), 0)
+}
+
+pub spec fn bytes_end(records: [u8], at: Int) -> Int {
+  number_end(records, at) + number_at(records, at)
+}
+
+pub spec fn bytes_at(records: [u8], at: Int) -> [u8] {
+  part_of(records, number_end(records, at), bytes_end(records, at))
+}
+
+pub spec fn part_of(bytes: [u8], start: Int, end: Int) -> [u8] {
+  if 0 <= start <= end <= bytes.size { bytes[start..end] } else { [] }
+}
+
 // These read what was put at `at`, and move that past it.
 pub inline fn read_number(records: [u8], edit at: Int) -> Size {
+  claim result == number_at(records, old at) and at == number_end(records, old at) and old at < at
+
   Size(leb128.read(records, edit at) else panic("a number was put here"))
 }
 
 pub inline fn read_bytes(records: [u8], edit at: Int) -> [u8] {
+  claim result == bytes_at(records, old at) and at == bytes_end(records, old at) and old at < at
+
   size = read_number(records, edit at)
   at += size
   records[at - size..at]
+}
+
+pub proof fn a_number_reads_back(records: [u8], at: Int, number: u64) {
+  spec end = at + number_form(number).size
+
+  require 0 <= at, end <= records.size, records[at..end] == number_form(number)
+
+  claim number_at(records, at) == number and number_end(records, at) == end
+
+  leb128.reads_back(records[at..], number)
+}
+
+pub proof fn bytes_read_back(records: [u8], at: Int, bytes: [u8]) {
+  spec end = at + bytes_form(bytes).size
+
+  require bytes.size < 1 << 64, 0 <= at, end <= records.size, records[at..end] == bytes_form(bytes)
+
+  claim bytes_at(records, at) == bytes and bytes_end(records, at) == end
+
+  prove records[at..end - bytes.size] == number_form(bytes.size)
+    and records[end - bytes.size..end] == bytes
+  a_number_reads_back(records, at, u64(bytes.size))
 }
