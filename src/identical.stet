@@ -3,9 +3,11 @@
 // Every group has a name that a repair changed, so only those names are kept. A second pass over
 // the file then looks up each listing's name among them.
 import ./audit { Audit, name_column }
-import ./findings { write_repaired }
-import ./listings { Cell, Grid }
-import ./packed
+import ./findings { with_repairs, write_repaired }
+import ./listings { Cell }
+import ./packed { bytes_at, bytes_end, bytes_form, number_form, packed_form }
+
+part proofs/identical
 
 // A record for each repaired name: its packed text, how it was typed, and its line.
 pub fn record_repaired_names(audit: Audit) -> List<u8> {
@@ -18,18 +20,34 @@ pub fn record_repaired_names(audit: Audit) -> List<u8> {
     write_repaired(edit repaired, audit.text, flawed.cell.span, flawed.findings)
     name.clear()
     packed.pack(edit name, repaired)
-    packed.put_bytes(edit records, name)
-    packed.put_bytes(edit records, difference(name, typed))
-    packed.put_number(edit records, flawed.cell.line)
+    put_record(edit records, Record {
+      name,
+      difference: difference(name, typed),
+      line: flawed.cell.line,
+    })
   }
 
   records
 }
 
+// The spelling that a difference stands for: the name, with some bytes in place of a part of it.
+spec fn respelled(name: [u8], difference: [u8]) -> [u8] {
+  second = packed.number_end(difference, 0)
+  packed.part_of(name, 0, packed.number_at(difference, 0))
+    + packed.part_of(difference, packed.number_end(difference, second), difference.size)
+    + packed.part_of(name, packed.number_at(difference, second), name.size)
+}
+
 // A few bytes that tell one spelling of a name from any other.
 fn difference(name: [u8], typed: [u8]) -> List<u8> {
+  claim respelled(name, result) == typed
+
   var start = name.common_prefix(typed).size, name_end = name.size, end = typed.size
   while start < min(name_end, end) and name[name_end - 1] == typed[end - 1] {
+    invariant start <= name_end <= name.size
+      and start <= end <= typed.size
+      and name[name_end..] == typed[end..]
+
     (name_end, end) = (name_end - 1, end - 1)
   }
 
@@ -37,12 +55,58 @@ fn difference(name: [u8], typed: [u8]) -> List<u8> {
   packed.put_number(edit found, start)
   packed.put_number(edit found, name_end)
   found.extend(typed[start..end])
+  proof packed.a_number_reads_back(found, 0, u64(start))
+  proof packed.a_number_reads_back(found, number_form(start).size, u64(name_end))
+  prove typed == name[..start] + typed[start..end] + name[name_end..]
   found
 }
 
 type Record { name: [u8], difference: [u8], line: Int }
 
+// The parts of the record at an offset.
+spec fn name_of(records: [u8], at: Int) -> [u8] { bytes_at(records, at) }
+spec fn difference_of(records: [u8], at: Int) -> [u8] { bytes_at(records, bytes_end(records, at)) }
+spec fn line_offset(records: [u8], at: Int) -> Int { bytes_end(records, bytes_end(records, at)) }
+
+spec fn record_end(records: [u8], at: Int) -> Int {
+  packed.number_end(records, line_offset(records, at))
+}
+
+spec fn is_record_at(records: [u8], at: Int, record: Record) -> Bool {
+  name_of(records, at) == record.name
+    and difference_of(records, at) == record.difference
+    and packed.number_at(records, line_offset(records, at)) == record.line
+}
+
+// The offset of each record, from the one at `at` on.
+spec fn record_offsets(records: [u8], at: Int) -> [Int] {
+  decreases max(records.size - at, 0)
+
+  if at < min(records.size, record_end(records, at)) {
+    [at] + record_offsets(records, record_end(records, at))
+  } else {
+    []
+  }
+}
+
+fn put_record(edit records: List<u8>, record: Record) {
+  claim (old records).is_prefix_of(records)
+  claim is_record_at(records, old records.size, record)
+    and record_end(records, old records.size) == records.size
+
+  spec (first, second) = (records.size, records.size + bytes_form(record.name).size)
+  packed.put_bytes(edit records, record.name)
+  packed.put_bytes(edit records, record.difference)
+  spec third = records.size
+  packed.put_number(edit records, record.line)
+  proof packed.bytes_read_back(records, first, record.name)
+  proof packed.bytes_read_back(records, second, record.difference)
+  proof packed.a_number_reads_back(records, third, u64(record.line))
+}
+
 fn read_record(records: [u8], edit at: Int) -> Record {
+  claim is_record_at(records, old at, result) and at == record_end(records, old at) and old at < at
+
   name = packed.read_bytes(records, edit at)
   spelling = packed.read_bytes(records, edit at)
   Record { name, difference: spelling, line: packed.read_number(records, edit at) }
@@ -60,9 +124,45 @@ pub type Names {
   has_two_spellings: List<Bool>,
   repaired_members: List<u8> = [],
 }
+  claim @slots.size > 0 and @sieve.size > 0 and @has_two_spellings.size == @slots.size
+  // Whatever the seed, a name that's in a slot passes the sieve, and its search ends there.
+  claim every text: List<u8> {
+    every slot in 0..@slots.size {
+      if @slots[slot] != 0 and packed.unpacked_form(name_in(@slots, @records, slot)) == text {
+        is_findable(@sieve, @slots, @records, hash(text, @seed), slot)
+      }
+    }
+  }
+
+spec fn offset_in(slots: [u64], slot: Int) -> Int { ((slots.get(slot) else 0) >> 8) - 1 }
+
+spec fn name_in(slots: [u64], records: [u8], slot: Int) -> [u8] {
+  name_of(records, offset_in(slots, slot))
+}
+
+spec fn Names.holds(self, slot: Int, name: [u8]) -> Bool {
+  0 <= slot < @slots.size and @slots[slot] != 0 and name_in(@slots, @records, slot) == name
+}
+
+// The slots have the names of these records and no others, and know which have two spellings.
+spec fn Names.has_exactly(self, offsets: [Int]) -> Bool {
+  (every at in offsets {
+    any slot in 0..@slots.size { @holds(slot, name_of(@records, at)) }
+  })
+    and every slot in 0..@slots.size {
+      first = offset_in(@slots, slot)
+      (@slots[slot] == 0 or offsets.has(first))
+        and @has_two_spellings[slot] == any at in offsets {
+          @holds(slot, name_of(@records, at))
+            and difference_of(@records, at) != difference_of(@records, first)
+        }
+    }
+}
 
 // No answer depends on the seed. A random one keeps a supplier from choosing names that collide.
 pub fn Names.new(take records: List<u8>, seed: u64) -> Names {
+  claim result.records == old records and result.has_exactly(record_offsets(old records, 0))
+
   var count = 0, at = 0
   while at < records.size {
     _ = read_record(records, edit at)
@@ -78,31 +178,81 @@ pub fn Names.new(take records: List<u8>, seed: u64) -> Names {
     has_two_spellings: List.filled(slot_count, false),
   }
 
-  names.fill_slots()
+  at = 0
+  var text = List<u8>()
+  spec var done: [Int] = []
+  while at < names.records.size {
+    invariant at >= 0 and names.records == old records and names.has_exactly(done)
+    invariant done + record_offsets(old records, at) == record_offsets(old records, 0)
+
+    spec start = at
+    names.add_record(edit at, edit text, proof_only(done))
+    spec done = done + [start]
+  }
+
   names
 }
 
-fn Names.fill_slots(edit self) {
-  var at = 0, text = List<u8>()
-  while at < @records.size {
-    start = at
-    record = read_record(@records, edit at)
-    text.clear()
-    packed.unpack(edit text, record.name)
-    hashed = hash(text, @seed)
-    @sieve[place_in(@sieve, hashed)] |= sieve_bits(hashed)
-    slot = @slot_for(hashed, record.name)
-    if @slots[slot] == 0 {
-      @slots[slot] = (u64(start + 1) << 8) | (hashed & 0xff)
-    } else if @record_in(slot).difference != record.difference {
-      @has_two_spellings[slot] = true
-    }
+// Adds the record at `at`, and moves that past it. `text` is scratch space.
+fn Names.add_record(edit self, edit at: Int, edit text: List<u8>, done: ProofOnly<[Int]>) {
+  proved require at >= 0 and @has_exactly(done)
+  claim @records == old @records and at == record_end(@records, old at) and old at < at
+  claim @has_exactly(done + [old at])
 
-    put_member(edit @repaired_members, Member { line: record.line, slot })
+  start = at
+  record = read_record(@records, edit at)
+  text.clear()
+  packed.unpack(edit text, record.name)
+  hashed = hash(text, @seed)
+  slot = @slot_for(hashed, record.name)
+  prove every other in 0..@slots.size {
+    @holds(other, record.name) == (other == slot and @slots[slot] != 0)
+  } by {
+    a_search_finds_its_name(self, text, record.name, slot, other)
   }
+
+  if @slots[slot] == 0 {
+    full_slot = (u64(start + 1) << 8) | (hashed & 0xff)
+    prove full_slot != 0 and (full_slot >> 8) == start + 1 and (full_slot & 0xff) == (hashed & 0xff)
+    add_to_sieve(edit @sieve, hashed)
+    @slots[slot] = full_slot
+    prove is_findable(@sieve, @slots, @records, hashed, slot)
+    prove every other in 0..@slots.size {
+      every earlier: u64 {
+        if is_findable(old @sieve, old @slots, @records, earlier, other) {
+          is_findable(@sieve, @slots, @records, earlier, other)
+        }
+      }
+    }
+  } else if @record_in(slot).difference != record.difference {
+    @has_two_spellings[slot] = true
+  }
+
+  prove @holds(slot, record.name)
+  prove every other in 0..@slots.size { other == slot or @slots[other] == (old @slots)[other] }
+  put_member(edit @repaired_members, Member { line: record.line, slot })
 }
 
-fn place_in(words: [u64], hashed: u64) -> Size { Size(hashed.mul_high(u64(words.size))) }
+fn add_to_sieve(edit sieve: [u64], hashed: u64) {
+  require sieve.size > 0
+  claim passes_sieve(sieve, hashed)
+  claim every other: u64 {
+    if passes_sieve(old sieve, other) { passes_sieve(sieve, other) }
+  }
+
+  place = place_in(sieve, hashed)
+  prove every bits: u64 {
+    if (bits & ~sieve[place]) == 0 { (bits & ~(sieve[place] | sieve_bits(hashed))) == 0 }
+  }
+
+  sieve[place] |= sieve_bits(hashed)
+}
+
+fn place_in(words: [u64], hashed: u64) -> Size {
+  claim result == home_of(hashed, words.size)
+
+  Size(hashed.mul_high(u64(words.size)))
+}
 
 fn sieve_bits(hashed: u64) -> u64 {
   (u64(1) << Int((hashed >> 8) & 63)) | (u64(1) << Int((hashed >> 14) & 63))
@@ -110,12 +260,23 @@ fn sieve_bits(hashed: u64) -> u64 {
 
 // The slot of a packed name, or else the empty one where that would go.
 fn Names.slot_for(self, hashed: u64, name: [u8]) -> Size {
+  claim ends_search(@slots, @records, hashed, name, result)
+
   @probe(hashed, record_at => name_at(@records, record_at) == name)
 }
 
 inline fn Names.probe(self, hashed: u64, is_wanted: fn(Size) -> Bool) -> Size {
   var slot = place_in(@slots, hashed)
   while @slots[slot] != 0 {
+    invariant slot < @slots.size and every other in 0..@slots.size {
+      if is_between(home_of(hashed, @slots.size), other, slot) {
+        @slots[other] != 0
+          and not ((@slots[other] & 0xff) == (hashed & 0xff)
+            and is_wanted(record_offset(@slots[other])))
+      }
+    }
+
+    prove (u8.wrap(@slots[slot] ^ hashed) == 0) == ((@slots[slot] & 0xff) == (hashed & 0xff))
     if u8.wrap(@slots[slot] ^ hashed) == 0 and is_wanted(record_offset(@slots[slot])) { break }
     slot = if slot + 1 == @slots.size { 0 } else { slot + 1 }
   }
@@ -157,33 +318,63 @@ fn mix(a: u64, b: u64) -> u64 { (a *% b) ^ a.mul_high(b) }
 
 pub fn Names.is_empty(self) -> Bool { @records.is_empty() }
 
+// The member that a listing is, if its name is in any slot.
+spec fn Names.member_form(self, text: [u8], cell: Cell) -> [u8] {
+  name = packed_form(packed.part_of(text, cell.span.start, cell.span.end))
+  slot = range_list(0, @slots.size).first_where(slot => @holds(slot, name)) else return []
+  number_form(cell.line) + number_form(slot)
+}
+
 // Adds the members among these listings that needed no repair. A repaired name needs no more
 // repairs, so this never finds one of the repaired members again.
-pub fn Names.find_members(self, text: [u8], grid: Grid, edit members: List<u8>) {
+pub fn Names.find_members(self, text: [u8], cells: [Cell], edit members: List<u8>) {
+  // The sieve and the hashes change no answer.
+  claim members == old members + cells.flat_map(cell => @member_form(text, cell))
+
   // The tables are seldom in the cache, so each loop fetches what the next one will read.
-  var hashed_cells = List<(Cell, u64)>()
-  grid.each_cell(name_column, cell => {
+  var hashes = List<u64>(), sifted = List<(Cell, u64)>()
+  hashes.reserve(cells.size)
+  for at, cell in cells {
+    invariant hashes.size == at
+      and every done in 0..at { @is_hash_of(text, cells[done], hashes[done]) }
+
     hashed = hash(cell.contents(text), @seed)
     @sieve.prefetch(place_in(@sieve, hashed))
-    hashed_cells.push((cell, hashed))
-  })
+    hashes.push(hashed)
+  }
 
-  hashed_cells.retain(
-    ((_, hashed)) => (sieve_bits(hashed) & ~@sieve[place_in(@sieve, hashed)]) == 0
-  )
-  for (_, hashed) in hashed_cells { @slots.prefetch(place_in(@slots, hashed)) }
-  for (_, hashed) in hashed_cells {
+  for at, hashed in hashes {
+    invariant every pair in sifted { @is_hash_of(text, pair.0, pair.1) }
+    invariant sifted.flat_map(pair => @member_form(text, pair.0))
+      == cells[..at].flat_map(cell => @member_form(text, cell))
+
+    prove cells[..at + 1] == cells[..at] + [cells[at]]
+    if (sieve_bits(hashed) & ~@sieve[place_in(@sieve, hashed)]) == 0 {
+      @slots.prefetch(place_in(@slots, hashed))
+      sifted.push((cells[at], hashed))
+    } else {
+      proof the_sieve_loses_no_member(self, text, cells[at], hashed)
+    }
+  }
+
+  for (_, hashed) in sifted {
     first_match = @slots[@probe(hashed, _ => true)]
     if first_match != 0 { @records.prefetch(record_offset(first_match)) }
   }
 
   var name = List<u8>()
-  for (cell, hashed) in hashed_cells {
+  for at, (cell, hashed) in sifted {
+    invariant members == old members + sifted[..at].flat_map(pair => @member_form(text, pair.0))
+
+    prove sifted[..at + 1] == sifted[..at] + [sifted[at]]
     name.clear()
     packed.pack(edit name, cell.contents(text))
     slot = @slot_for(hashed, name)
+    proof a_search_finds_the_member(self, text, cell, hashed, slot)
     if @slots[slot] != 0 { put_member(edit members, Member { line: cell.line, slot }) }
   }
+
+  prove cells[..cells.size] == cells and sifted[..sifted.size] == sifted
 }
 
 type Member { line: Int, slot: Size }

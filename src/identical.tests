@@ -8,7 +8,7 @@ fn lines_of_groups(text: Str) -> List<List<Int>> {
   checked = Audit(Checker(standard_rules()), text, rows.grid(header))
   names = Names(record_repaired_names(checked), 0)
   var members = List<u8>()
-  names.find_members(text, rows.grid(header), edit members)
+  names.find_members(text, rows.grid(header).column(name_column), edit members)
   groups = names.into_groups(members)
   var found = List<List<Int>>()
   groups.visit(0, groups.listing_count(), (_, _, lines) => found.push(copy lines))

@@ -142,10 +142,10 @@ fn Rows.scan(self, header: Header) -> Grid? {
   Grid { text, header, ends: take found.ends, listings }
 }
 
-// Visits one of the columns that were asked for, from top to bottom.
-pub fn Grid.each_cell(self, column: Size, visit: fn(Cell)) {
-  index = @header.asked_for.find(column) else return
-  for listing in @listings { visit(@cell(listing, index, column)) }
+// One of the columns that were asked for, from top to bottom.
+pub fn Grid.column(self, column: Size) -> List<Cell> {
+  index = @header.asked_for.find(column) else return []
+  @listings.map(listing => @cell(listing, index, column))
 }
 
 // The cell that has the Thai character at this offset, if it's in a column that was asked for.

@@ -12,7 +12,7 @@ fn find_cells(text: Str, columns: [Text]) -> List<Cell> {
 
 fn Grid.cells(self, column_count: Size) -> List<Cell> {
   var cells = List<Cell>()
-  for column in 0..column_count { @each_cell(column, cell => cells.push(cell)) }
+  for column in 0..column_count { cells.append(@column(column)) }
   for cell in cells {
     if cell.span.start < cell.span.end {
       expect @cell_at(cell.span.start) == cell and @cell_at(cell.span.end - 1) == cell

@@ -132,7 +132,8 @@ fn find_unrepaired_members(
         var text = Spares.take_one(), members = List<u8>()
         for place in batch {
           source.read(place.at, place.size, edit text)
-          names.find_members(text, Rows { text, line: place.line }.grid(header), edit members)
+          grid = Rows { text, line: place.line }.grid(header)
+          names.find_members(text, grid.column(audit.name_column), edit members)
         }
 
         Spares.give_back(text)
