@@ -1,8 +1,11 @@
 // Finds the cells of a CSV file (RFC 4180). It gives their places and doesn't copy them, so that
 // the repaired file can keep every other byte.
 import ./clusters { Span }
-import ./separators
+import ./offsets { is_rising, lists }
+import ./separators { byte_at, ends_cell, is_quoted_line_feed }
 import ./utf8
+
+part proofs/listings
 
 // `span` leaves out the cell's own quotes, `line` is where its listing starts, and `column` is an
 // index into the columns that were asked for.
@@ -91,6 +94,44 @@ pub fn Rows.read_cells(self, header: Header) -> List<Cell> {
   cells
 }
 
+pub spec fn ends_row(text: [u8], at: Int) -> Bool {
+  ends_cell(text, at) and byte_at(text, at) == '\n'
+}
+
+// Where the row of this byte starts, and how many of its cells end before the byte.
+pub spec fn row_start(text: [u8], at: Int) -> Int {
+  decreases max(at, 0)
+  claim 0 <= result <= max(at, 0)
+
+  if at <= 0 { 0 } else if ends_row(text, at - 1) { at } else { row_start(text, at - 1) }
+}
+
+pub spec fn cells_before(text: [u8], at: Int) -> Int {
+  decreases max(at, 0)
+  claim result >= 0
+
+  if at <= 0 or ends_row(text, at - 1) {
+    0
+  } else {
+    cells_before(text, at - 1) + Int(ends_cell(text, at - 1))
+  }
+}
+
+// It's strict CSV, and each row has this many cells unless it's blank.
+pub spec fn is_table(text: [u8], line: Int, width: Int) -> Bool {
+  body = without_mark(text, line)
+  not separators.has_any_stray(body)
+    and not separators.is_in_quotes(body, body.size)
+    and every end in 0..=text.size { has_width_at(text, text.size - body.size, end, width) }
+}
+
+// Any row that ends here has that width or is blank. The text's first `skipped` bytes don't count.
+pub spec fn has_width_at(text: [u8], skipped: Int, end: Int, width: Int) -> Bool {
+  start = max(row_start(text, end), skipped)
+  is_blank = end == start or (end == start + 1 and byte_at(text, start) == '\r')
+  not ends_row(text, end) or is_blank or cells_before(text, end) == width - 1
+}
+
 // Where the listings are in some rows. Few of their cells are ever needed, so each is only worked
 // out when it's asked for. `ends` has the offset of the separator after every cell and blank line.
 pub type Grid { text: [u8], header: read Header, ends: List<Size>, listings: List<Listing> }
@@ -99,6 +140,8 @@ pub type Grid { text: [u8], header: read Header, ends: List<Size>, listings: Lis
 type Listing { line: Int, first: Size }
 
 pub fn Rows.grid(self, header: Header) -> Grid {
+  claim succeeds == is_table(@text, @line, header.asked_for.size)
+
   // The vector scan only knows that there's a mistake, and the plain reader says what it is.
   @scan(header) else {
     _ = @read_cells(header)
@@ -108,30 +151,49 @@ pub fn Rows.grid(self, header: Header) -> Grid {
 
 // It has the cells that `read_cells` gives, and is none wherever that fails.
 fn Rows.scan(self, header: Header) -> Grid? {
+  claim (result is not none) == is_table(@text, @line, header.asked_for.size)
+
   (text, skipped, width) = (@text, @start(), header.asked_for.size)
   var found = separators.find(text[skipped..])
   if found.has_stray or found.has_open_quote { return none }
+  spec unshifted = found
   if skipped > 0 {
-    for edit at in found.ends { at += skipped }
-    for edit at in found.quoted_line_feeds { at += skipped }
+    shift(edit found.ends, skipped)
+    shift(edit found.quoted_line_feeds, skipped)
   }
 
+  proof the_mark_has_no_separators(text, skipped, unshifted, found)
   ends = found.ends[..]
   var listings = List<Listing>(), line = @line
   var start: Size = skipped, next: Size = 0, quoted_lines: Size = 0
   listings.reserve(ends.size / width)
   while next < ends.size {
+    invariant next <= ends.size
+      and starts_row(text, ends, next)
+      and start == max(cell_start(ends, next), skipped)
+    invariant every end in 0..cell_start(ends, next) { has_width_at(text, skipped, end, width) }
+
+    proof describe_row(text, ends, next, next)
     if text[start..ends[next]] is [] | ['\r'] and text.get(ends[next]) != ',' {
+      proof pass_row(text, skipped, ends, next, next, width)
       (start, next, line) = (ends[next] + 1, next + 1, line + 1)
       continue
     }
 
+    proof refuse_row(text, skipped, ends, next, width)
     if next + width > ends.size { return none }
     last = ends[next + width - 1]
     if text.get(last) == ',' or ends[next..next + width - 1].any(end => text[end] != ',') {
       return none
     }
 
+    prove have_commas(text, ends, next, next + width - 1) by {
+      prove every index in next..next + width - 1 {
+        ends[next..next + width - 1][index - next] == ends[index]
+      }
+    }
+
+    proof pass_row(text, skipped, ends, next, next + width - 1, width)
     if line != header.line { listings.push(Listing { line, first: next }) }
     (start, next, line) = (last + 1, next + width, line + 1)
     while found.quoted_line_feeds.get(quoted_lines) is some(at) and at < start {
@@ -140,6 +202,12 @@ fn Rows.scan(self, header: Header) -> Grid? {
   }
 
   Grid { text, header, ends: take found.ends, listings }
+}
+
+fn shift(edit places: [Size], by_bytes: Size) {
+  claim every index in 0..places.size { places[index] == (old places)[index] + by_bytes }
+
+  for edit at in places { at += by_bytes }
 }
 
 // One of the columns that were asked for, from top to bottom.

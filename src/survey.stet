@@ -153,6 +153,10 @@ type CheckedPiece {
 
 // Makes the piece's repairs in `text`.
 fn Job.check_piece(self, header: Header, place: Place, edit text: List<u8>) -> CheckedPiece {
+  // A piece is refused exactly when it isn't UTF-8, or isn't CSV with the header's width.
+  claim succeeds
+    == (is_utf8(old text) and listings.is_table(old text, place.line, header.asked_for.size))
+
   // The piece changes only by the repairs of one audit, from which its notes are taken too.
   claim if succeeds {
     any report.take_notes(noted) returned notes {
