@@ -1,6 +1,7 @@
 // Checks some rows of listings, and keeps the findings that are in the chosen columns.
 import ./findings { Checker, Finding, are_in_order }
 import ./listings { Cell, Grid }
+import ./thai
 
 pub data FlawedCell { cell: Cell, findings: List<Finding> }
 
@@ -20,12 +21,14 @@ pub spec fn findings_in(flawed: [FlawedCell]) -> [Finding] {
 
 pub fn Audit.new(checker: Checker, text: [u8], grid: Grid) -> Audit {
   from text
+  proved require grid.text == text
   claim result.text == text
 
   // It has each of the text's findings that's in a chosen cell, under that cell, and no others.
   claim every finding in findings_in(result.flawed) { checker.check(text).has(finding) }
   claim every finding in checker.check(text) {
-    findings_in(result.flawed).has(finding) == (grid.cell_at(finding.span.start) is not none)
+    findings_in(result.flawed).has(finding)
+      == grid.header.chooses(text, grid.first_line, finding.span.start)
   }
 
   claim every flawed in result.flawed {
@@ -59,6 +62,10 @@ pub fn Audit.new(checker: Checker, text: [u8], grid: Grid) -> Audit {
     flawed[flawed.size - 1].findings.push(finding)
     prove flawed == opened[..opened.size - 1] + [flawed[opened.size - 1]]
     prove findings_in(flawed) == before + [all[at]]
+  }
+
+  prove every finding in all { thai.char_at(text, finding.span.start) is not none } by {
+    prove findings.has_finding(all, finding.span.start, finding.span.end)
   }
 
   Audit { text, flawed }

@@ -3,6 +3,7 @@
 import ./clusters { Span }
 import ./offsets { is_rising, lists }
 import ./separators { byte_at, ends_cell, is_quoted_line_feed }
+import ./thai
 import ./utf8
 
 part proofs/listings
@@ -117,6 +118,27 @@ pub spec fn cells_before(text: [u8], at: Int) -> Int {
   }
 }
 
+// The line where the row of this byte starts.
+pub spec fn line_of_row(text: [u8], first_line: Int, at: Int) -> Int {
+  first_line + line_feeds_before(text, row_start(text, at))
+}
+
+pub spec fn line_feeds_before(text: [u8], at: Int) -> Int {
+  decreases max(at, 0)
+
+  if at <= 0 {
+    0
+  } else {
+    line_feeds_before(text, at - 1) + Int(byte_at(text, at - 1) == '\n')
+  }
+}
+
+// Whether this byte is in a column that was asked for, and isn't in its heading.
+pub spec fn Header.chooses(self, text: [u8], first_line: Int, at: Int) -> Bool {
+  @asked_for.get(cells_before(text, at)) is some(some(_))
+    and line_of_row(text, first_line, at) != @line
+}
+
 // It's strict CSV, and each row has this many cells unless it's blank.
 pub spec fn is_table(text: [u8], line: Int, width: Int) -> Bool {
   body = without_mark(text, line)
@@ -134,13 +156,24 @@ pub spec fn has_width_at(text: [u8], skipped: Int, end: Int, width: Int) -> Bool
 
 // Where the listings are in some rows. Few of their cells are ever needed, so each is only worked
 // out when it's asked for. `ends` has the offset of the separator after every cell and blank line.
-pub type Grid { text: [u8], header: read Header, ends: List<Size>, listings: List<Listing> }
+pub type Grid {
+  pub readonly text: [u8],
+  pub readonly header: read Header,
+  pub readonly first_line: Int,
+  ends: List<Size>,
+  listings: List<Listing>,
+}
+  claim are_ends_of(@text, @ends)
+    and are_listings(@text, @ends, @header, @first_line, @listings, @ends.size)
 
 // `first` is the index in `ends` of its first cell.
 type Listing { line: Int, first: Size }
 
 pub fn Rows.grid(self, header: Header) -> Grid {
   claim succeeds == is_table(@text, @line, header.asked_for.size)
+  claim if succeeds {
+    result.text == @text and result.header == header and result.first_line == @line
+  }
 
   // The vector scan only knows that there's a mistake, and the plain reader says what it is.
   @scan(header) else {
@@ -152,6 +185,9 @@ pub fn Rows.grid(self, header: Header) -> Grid {
 // It has the cells that `read_cells` gives, and is none wherever that fails.
 fn Rows.scan(self, header: Header) -> Grid? {
   claim (result is not none) == is_table(@text, @line, header.asked_for.size)
+  claim if result is some(grid) {
+    grid.text == @text and grid.header == header and grid.first_line == @line
+  }
 
   (text, skipped, width) = (@text, @start(), header.asked_for.size)
   var found = separators.find(text[skipped..])
@@ -172,10 +208,18 @@ fn Rows.scan(self, header: Header) -> Grid? {
       and starts_row(text, ends, next)
       and start == max(cell_start(ends, next), skipped)
     invariant every end in 0..cell_start(ends, next) { has_width_at(text, skipped, end, width) }
+    invariant are_listings(text, ends, header, @line, listings, next)
+    invariant is_rank(found.quoted_line_feeds, quoted_lines, cell_start(ends, next))
+    invariant line == @line + line_feeds_before(text, cell_start(ends, next))
 
+    spec (first, earlier, earlier_quoted, listing_line) = (next, listings, quoted_lines, line)
     proof describe_row(text, ends, next, next)
     if text[start..ends[next]] is [] | ['\r'] and text.get(ends[next]) != ',' {
       proof pass_row(text, skipped, ends, next, next, width)
+      prove every at in cell_start(ends, next)..ends[next] { text[at] is 0xef | 0xbb | 0xbf | '\r' }
+      prove is_rank(found.quoted_line_feeds, quoted_lines, ends[next] + 1)
+      proof count_lines(text, ends, found.quoted_line_feeds, next, next, quoted_lines, quoted_lines)
+      proof pass_blank_line(text, ends, header, @line, listings, next)
       (start, next, line) = (ends[next] + 1, next + 1, line + 1)
       continue
     }
@@ -197,11 +241,26 @@ fn Rows.scan(self, header: Header) -> Grid? {
     if line != header.line { listings.push(Listing { line, first: next }) }
     (start, next, line) = (last + 1, next + width, line + 1)
     while found.quoted_line_feeds.get(quoted_lines) is some(at) and at < start {
+      invariant earlier_quoted <= quoted_lines <= found.quoted_line_feeds.size
+      invariant every passed in found.quoted_line_feeds[..quoted_lines] { passed < start }
+      invariant line == listing_line + 1 + quoted_lines - earlier_quoted
+
       (quoted_lines, line) = (quoted_lines + 1, line + 1)
     }
+
+    proof count_lines(
+      text,
+      ends,
+      found.quoted_line_feeds,
+      first,
+      next - 1,
+      earlier_quoted,
+      quoted_lines,
+    )
+    proof pass_listing(text, ends, header, @line, earlier, first, listings)
   }
 
-  Grid { text, header, ends: take found.ends, listings }
+  Grid { text, header, first_line: @line, ends: take found.ends, listings }
 }
 
 fn shift(edit places: [Size], by_bytes: Size) {
@@ -218,7 +277,18 @@ pub fn Grid.column(self, column: Size) -> List<Cell> {
 
 // The cell that has the Thai character at this offset, if it's in a column that was asked for.
 pub fn Grid.cell_at(self, at: Size) -> Cell? {
+  spec line = line_of_row(@text, @first_line, at)
+  spec column = @header.asked_for.get(cells_before(@text, at)) else none
+  claim if thai.char_at(@text, at) is not none {
+    if result is some(cell) {
+      cell.line == line and line != @header.line and cell.column == column
+    } else {
+      line == @header.line or column is none
+    }
+  }
+
   position = @ends.partition_point(end => end < at)
+  proof if at < @text.size { describe_position(self, position, at) }
   listing = try @listings.get(@listings.partition_point(listing => listing.first <= position) - 1)
   index = position - listing.first
   @cell(listing, index, try @header.asked_for[index])

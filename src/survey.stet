@@ -157,12 +157,19 @@ fn Job.check_piece(self, header: Header, place: Place, edit text: List<u8>) -> C
   claim succeeds
     == (is_utf8(old text) and listings.is_table(old text, place.line, header.asked_for.size))
 
-  // The piece changes only by the repairs of one audit, from which its notes are taken too.
+  // Its audit has exactly the findings in the chosen columns. The notes are taken from that, and
+  // the piece changes only by those repairs.
   claim if succeeds {
     any report.take_notes(noted) returned notes {
+      kept = findings_in(noted.flawed)
       noted.text == old text
         and notes == result.notes
-        and text == with_repairs(old text, findings_in(noted.flawed))
+        and text == with_repairs(old text, kept)
+        and (every finding in kept { @checker.check(old text).has(finding) })
+        and (every finding in @checker.check(old text) {
+          kept.has(finding) == header.chooses(old text, place.line, finding.span.start)
+        })
+        and result.needs_review == any finding in kept { finding.verdict is :review(_) }
     }
   }
 

@@ -174,3 +174,180 @@ spec fn last_cell(text: [u8], ends: [Int], first: Int) -> Int {
 
   if byte_at(text, ends[first]) == ',' { last_cell(text, ends, first + 1) } else { first }
 }
+
+// How many of the places come before `limit`.
+spec fn is_rank(places: [Int], rank: Int, limit: Int) -> Bool {
+  0 <= rank <= places.size and every index, at in places { (index < rank) == (at < limit) }
+}
+
+proof fn count_quoted_lines(
+  text: [u8],
+  places: [Int],
+  start: Int,
+  end: Int,
+  rank: Int,
+  end_rank: Int,
+) {
+  require are_quoted_line_feeds_of(text, places), 0 <= start <= end <= text.size
+  require is_rank(places, rank, start),
+    is_rank(places, end_rank, end),
+    every at in start..end { not ends_row(text, at) }
+  decreases end - start
+  claim line_feeds_before(text, end) == line_feeds_before(text, start) + end_rank - rank
+
+  if start == end {
+    prove places.get(min(rank, end_rank)) is none or rank == end_rank
+  } else if byte_at(text, end - 1) == '\n' {
+    prove not ends_row(text, end - 1) and lists(places, end - 1)
+    prove end_rank > 0 and places[end_rank - 1] == end - 1
+    count_quoted_lines(text, places, start, end - 1, rank, end_rank - 1)
+  } else {
+    count_quoted_lines(text, places, start, end - 1, rank, end_rank)
+  }
+}
+
+// A row has one line more than it has line feeds in quotes.
+proof fn count_lines(
+  text: [u8],
+  ends: [Int],
+  places: [Int],
+  first: Int,
+  last: Int,
+  rank: Int,
+  end_rank: Int,
+) {
+  spec start = cell_start(ends, first)
+
+  require are_ends_of(text, ends),
+    first <= last < ends.size,
+    starts_row(text, ends, first),
+    have_commas(text, ends, first, last)
+  require byte_at(text, ends[last]) != ',', are_quoted_line_feeds_of(text, places)
+  require is_rank(places, rank, start), is_rank(places, end_rank, ends[last] + 1)
+
+  claim line_feeds_before(text, ends[last] + 1)
+    == line_feeds_before(text, start) + 1 + end_rank - rank
+
+  describe_row(text, ends, first, last)
+  prove ends_row(text, ends[last])
+  count_quoted_lines(text, places, start, ends[last], rank, end_rank)
+}
+
+spec fn is_listing(
+  text: [u8],
+  ends: [Int],
+  header: Header,
+  first_line: Int,
+  listing: Listing,
+) -> Bool {
+  starts_row(text, ends, listing.first)
+    and have_commas(text, ends, listing.first, listing.first + header.asked_for.size - 1)
+    and listing.line == first_line + line_feeds_before(text, cell_start(ends, listing.first))
+    and listing.line != header.line
+}
+
+// The cell is blank or a heading, so it's in no listing.
+spec fn is_unlisted(text: [u8], ends: [Int], header: Header, first_line: Int, index: Int) -> Bool {
+  end = ends.get(index) else return true
+  line_of_row(text, first_line, end) == header.line
+    or every at in cell_start(ends, index)..=end { byte_at(text, at) != 0xe0 }
+}
+
+// They're the listings among the first `cell_count` cells, in order.
+spec fn are_listings(
+  text: [u8],
+  ends: [Int],
+  header: Header,
+  first_line: Int,
+  listings: [Listing],
+  cell_count: Int,
+) -> Bool {
+  width = header.asked_for.size
+  (every listing in listings {
+    listing.first + width <= cell_count and is_listing(text, ends, header, first_line, listing)
+  })
+    and (every later in 0..listings.size {
+      every earlier in 0..later { listings[earlier].first < listings[later].first }
+    })
+    and every index in 0..cell_count {
+      is_unlisted(text, ends, header, first_line, index)
+        or (listings.first() is some(listing) and listing.first <= index)
+    }
+}
+
+proof fn pass_blank_line(
+  text: [u8],
+  ends: [Int],
+  header: Header,
+  first_line: Int,
+  listings: [Listing],
+  index: Int,
+) {
+  require are_ends_of(text, ends),
+    0 <= index < ends.size,
+    are_listings(text, ends, header, first_line, listings, index)
+  require every at in cell_start(ends, index)..ends[index] { byte_at(text, at) != 0xe0 }
+  claim are_listings(text, ends, header, first_line, listings, index + 1)
+
+  prove is_unlisted(text, ends, header, first_line, index)
+}
+
+proof fn pass_listing(
+  text: [u8],
+  ends: [Int],
+  header: Header,
+  first_line: Int,
+  earlier: [Listing],
+  first: Int,
+  listings: [Listing],
+) {
+  spec next = first + header.asked_for.size
+  spec line = first_line + line_feeds_before(text, cell_start(ends, first))
+
+  require are_ends_of(text, ends),
+    next <= ends.size,
+    starts_row(text, ends, first),
+    have_commas(text, ends, first, next - 1)
+  require are_listings(text, ends, header, first_line, earlier, first)
+  require if line == header.line {
+    listings == earlier
+  } else {
+    listings.last() is some(last)
+      and last.line == line
+      and last.first == first
+      and listings == earlier + [last]
+  }
+
+  claim are_listings(text, ends, header, first_line, listings, next)
+
+  describe_row(text, ends, first, next - 1)
+  prove every index in first..next { line_of_row(text, first_line, ends[index]) == line }
+}
+
+proof fn describe_position(grid: Grid, position: Int, at: Int) {
+  spec (text, ends) = (grid.text, grid.ends)
+
+  require 0 <= at < text.size, is_rank(ends, position, at)
+
+  claim every listing in grid.listings {
+    if listing.first <= position < listing.first + grid.header.asked_for.size {
+      line_of_row(text, grid.first_line, at) == listing.line
+        and listing.line != grid.header.line
+        and cells_before(text, at) == position - listing.first
+    }
+  } by {
+    prove is_listing(text, ends, grid.header, grid.first_line, listing)
+    describe_row(text, ends, listing.first, position)
+  }
+
+  claim text[at] != 0xe0
+    or line_of_row(text, grid.first_line, at) == grid.header.line
+    or (grid.listings.first() is some(listing) and listing.first <= position)
+
+  prove position < ends.size and cell_start(ends, position) <= at <= ends[position]
+  describe_cell(text, ends, position, at)
+  describe_cell(text, ends, position, ends[position])
+  prove if is_unlisted(text, ends, grid.header, grid.first_line, position) {
+    byte_at(text, at) != 0xe0 or line_of_row(text, grid.first_line, at) == grid.header.line
+  }
+}
