@@ -262,12 +262,24 @@ pub proof fn a_second_run_makes_no_repairs(checker: Checker, text: [u8], repaire
   repairs_make_no_new_findings(checker, text, checker.check(text), repaired)
 }
 
-// No repair adds, drops or reorders a comma, a quote, a line ending or any other ASCII.
-pub proof fn repairs_keep_all_ascii(checker: Checker, text: [u8], chosen: [Finding]) {
+// No repair breaks a character. Nor does one add, drop or reorder a comma, a quote, a line ending
+// or any other ASCII.
+pub proof fn repairs_damage_nothing(checker: Checker, text: [u8], chosen: [Finding]) {
   require checker.check(text) returns _
   require are_in_order(chosen, text.size),
     every finding in chosen { checker.check(text).has(finding) }
+  claim if is_utf8(text) { is_utf8(with_repairs(text, chosen)) }
   claim ascii_of(with_repairs(text, chosen)) == ascii_of(text)
+
+  if is_utf8(text) {
+    prove every finding in chosen { cuts_no_character(text, finding.span) } by {
+      prove has_finding(checker.check(text), finding.span.start, finding.span.end)
+      a_cluster_cuts_no_character(checker.joins, text, finding.span)
+    }
+
+    prove text[..text.size] == text
+    keep_utf8(text, text.size, chosen)
+  }
 
   prove every finding in chosen {
     ascii_of(text[finding.span.start..finding.span.end]).size == 0

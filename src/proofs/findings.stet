@@ -216,3 +216,50 @@ proof fn keep_ascii(text: [u8], size: Int, findings: [Finding]) {
     }
   }
 }
+
+spec fn cuts_no_character(text: [u8], span: Span) -> Bool {
+  not is_continuation_byte(text, span.start) and not is_continuation_byte(text, span.end)
+}
+
+proof fn a_cluster_cuts_no_character(joins: Joins, text: [u8], span: Span) {
+  require is_utf8(text), joins.is_cluster(text, span.start, span.end)
+  claim cuts_no_character(text, span)
+
+  clusters.starts_at_a_character(joins, text, span.start, span.end, span.end - 3)
+}
+
+proof fn thai_is_utf8(codes: [Code]) {
+  claim is_utf8(thai.encoded(codes))
+
+  if codes.last() is some(last) {
+    thai_is_utf8(codes[..codes.size - 1])
+    utf8_push(thai.encoded(codes[..codes.size - 1]), 0x0e00 + last)
+  }
+}
+
+proof fn keep_utf8(text: [u8], size: Int, findings: [Finding]) {
+  require is_utf8(text),
+    0 <= size <= text.size,
+    not is_continuation_byte(text, size),
+    are_in_order(findings, size)
+  require every finding in findings { cuts_no_character(text, finding.span) }
+  decreases findings.size
+  claim is_utf8(with_repairs(text[..size], findings))
+
+  if findings.last() is some(last) {
+    spec (start, end) = (last.span.start, last.span.end)
+    spec earlier = findings[..findings.size - 1]
+    if last.verdict is :repair(_, codes) {
+      keep_utf8(text, start, earlier)
+      thai_is_utf8(codes)
+      utf8_part(text, end, size)
+      prove text[..size][..start] == text[..start] and text[..size][end..] == text[end..size]
+      utf8_join(with_repairs(text[..start], earlier), thai.encoded(codes))
+      utf8_join(with_repairs(text[..start], earlier) + thai.encoded(codes), text[end..size])
+    } else {
+      keep_utf8(text, size, earlier)
+    }
+  } else {
+    utf8_part(text, 0, size)
+  }
+}
