@@ -57,8 +57,11 @@ fn run(options: Options, piece_bytes: PieceBytes) -> Bool {
   claim before would_overwrite_input(compared) { compared == options }
   claim before pieces.open(input, _) { input == options.listings.path() }
 
-  // No report tells of repairs that weren't saved.
+  // No report tells of repairs that weren't saved, and no run succeeds without its report.
   claim before print_report(_) { options.out is none or save returned _ }
+  claim if succeeds {
+    any print_report(found) returned _ { result == found.needs_review }
+  }
 
   if would_overwrite_input(options) { fail OutputIsInput {} }
 

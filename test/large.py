@@ -111,6 +111,25 @@ def check_pipes_links_and_devices():
         assert pathlib.Path(name).read_bytes().decode() == text.replace("เเ", "แ")
 
 
+def check_modes_and_a_lost_report():
+    text = as_file(["เเก"] * 50_000)
+    pathlib.Path("in.csv").write_bytes(text.encode())
+    out = pathlib.Path("new.csv")
+    command = [os.environ["PROGRAM"], "in.csv", "--rules", RULES, "--out", out]
+
+    subprocess.run(command, capture_output=True, check=True, timeout=60, umask=0o027)
+    assert out.stat().st_mode & 0o777 == 0o640
+
+    out.write_bytes(b"an earlier run's output")
+    out.chmod(0o600)
+    with open("/dev/full", "wb") as full:
+        done = subprocess.run(command, stdout=full, stderr=subprocess.PIPE, timeout=60)
+    assert done.returncode == 2 and done.stderr.startswith(b"thai-slips: "), done
+    assert out.read_bytes().decode() == text.replace("เเ", "แ")
+    assert out.stat().st_mode & 0o777 == 0o600
+
+
 check_a_million_listings()
 check_one_huge_cell()
 check_pipes_links_and_devices()
+check_modes_and_a_lost_report()
