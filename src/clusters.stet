@@ -183,7 +183,6 @@ pub fn Joins.cluster_at(self, text: [u8], at: Size) -> Span {
 
   var start = at, end = at + char_bytes
   while @is_joined_at(text, start) {
-    invariant 0 <= start <= at and (at - start) % 3 == 0 and thai.char_at(text, start) is not none
     invariant every inside in start + 1..end {
       if (inside - start) % 3 == 0 { @are_joined_at(text, inside) }
     }
@@ -193,9 +192,6 @@ pub fn Joins.cluster_at(self, text: [u8], at: Size) -> Span {
 
   while @is_joined_at(text, end) {
     invariant at < end <= text.size and (end - start) % 3 == 0
-    invariant every inside in start + 1..end {
-      if (inside - start) % 3 == 0 { @are_joined_at(text, inside) }
-    }
 
     end += char_bytes
   }
@@ -206,8 +202,6 @@ pub fn Joins.cluster_at(self, text: [u8], at: Size) -> Span {
 pub proof fn has_its_codes(joins: Joins, text: [u8], start: Int, end: Int) {
   require joins.is_cluster(text, start, end)
   claim thai.has_codes_at(text, start, thai.codes_between(text, start, end))
-
-  prove every index in 1..(end - start) / 3 { joins.are_joined_at(text, start + 3 * index) }
 }
 
 pub proof fn clusters_never_overlap(
@@ -220,17 +214,4 @@ pub proof fn clusters_never_overlap(
 ) {
   require joins.is_cluster(text, start, end), joins.is_cluster(text, other_start, other_end)
   claim end <= other_start or other_end <= start or (start == other_start and end == other_end)
-
-  if start <= other_start < end { starts_at_a_character(joins, text, start, end, other_start) }
-  if other_start <= start < other_end {
-    starts_at_a_character(joins, text, other_start, other_end, start)
-  }
-}
-
-pub proof fn starts_at_a_character(joins: Joins, text: [u8], start: Int, end: Int, at: Int) {
-  require joins.is_cluster(text, start, end), start <= at < end
-  claim (thai.char_at(text, at) is not none) == ((at - start) % 3 == 0)
-  claim text[at] >= 0x80
-
-  prove thai.char_at(text, at - (at - start) % 3) is not none
 }

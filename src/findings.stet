@@ -1,6 +1,5 @@
 // Finds the slips in a text, and writes the text with its repairs.
 import ./clusters { Joins, Span }
-import ./offsets
 import ./rules { Rules }
 import ./screen { Screen }
 import ./thai { Code, char_at, codes_between }
@@ -55,26 +54,17 @@ pub fn Checker.check(self, text: [u8]) -> List<Finding> {
   var findings = List<Finding>(), judged_to = 0
   suspects = @screen.find_suspects(text)
   for index, at in suspects {
+    // Every slip before `judged_to` has been found, and no suspect after it has been passed over.
     invariant 0 <= judged_to <= text.size and @is_checked_to(text, findings, judged_to)
     invariant are_in_order(findings, judged_to)
     invariant every done in suspects[..index] {
       done < judged_to or not @screen.flags(@rules, text, done)
     }
 
-    invariant every finding in findings {
-      verdict.judge(@rules, codes_between(text, finding.span.start, finding.span.end))
-        == finding.verdict
-    }
-
-    prove offsets.lists(suspects, at)
     if at < judged_to or @screen.clears(@rules, text, at) { continue }
     span = @joins.cluster_at(text, at)
-    prove every before in judged_to..at { not @screen.flags(@rules, text, before) } by {
-      prove offsets.lists(suspects, before) == @screen.has_suspect_at(text, before)
-    }
 
     spec earlier = findings
-    proof clusters.has_its_codes(@joins, text, span.start, span.end)
     proof thai.slice_has_same_codes(text, span.start, span.end)
     if verdict.judge(@rules, thai.decode(text[span.start..span.end])) is some(found) {
       findings.push(Finding { span, verdict: found })
@@ -82,10 +72,6 @@ pub fn Checker.check(self, text: [u8]) -> List<Finding> {
 
     proof check_one_more(self, text, earlier, judged_to, at, span, findings)
     judged_to = span.end
-  }
-
-  prove every at in judged_to..text.size { not @screen.flags(@rules, text, at) } by {
-    prove offsets.lists(suspects, at) == @screen.has_suspect_at(text, at)
   }
 
   proof check_the_rest(self, text, findings, judged_to)
@@ -116,7 +102,6 @@ pub fn write_repaired(edit out: List<u8>, text: [u8], part: Span, findings: [Fin
         and out == old out + with_repairs(text[..written_to], findings[..at])[part.start..]
     }
 
-    proof repair_one_more(text, findings, at, written_to)
     if finding.verdict is :repair(_, codes) {
       out.extend(text[written_to..finding.span.start])
       out.extend(thai.encode(codes))
@@ -126,8 +111,6 @@ pub fn write_repaired(edit out: List<u8>, text: [u8], part: Span, findings: [Fin
 
   out.extend(text[written_to..part.end])
   proof keep_the_rest(text[..part.end], findings, written_to)
-  prove text[..part.end][..written_to] == text[..written_to]
-    and findings[..findings.size] == findings
 }
 
 // It makes no second copy unless a repair is longer than its slip.
@@ -151,15 +134,10 @@ pub fn repair_in_place(edit text: List<u8>, findings: [Finding]) {
       and every later in findings[at..] { from <= later.span.start }
     invariant text[..to] == with_repairs((old text)[..from], findings[..at])
 
-    proof repair_one_more(old text, findings, at, from)
     :repair(_, codes) = finding.verdict else continue
     (kept, mended) = (finding.span.start - from, thai.encode(codes))
-    spec done = text[..to]
     text.copy_items(from, to, kept)
-    prove text[..to + kept] == done + (old text)[from..finding.span.start]
     text[to + kept..to + kept + mended.size].copy_from(mended)
-    prove text[..to + kept + mended.size]
-      == done + (old text)[from..finding.span.start] + mended.bytes
     (from, to) = (finding.span.end, to + kept + mended.size)
   }
 
@@ -187,9 +165,7 @@ pub proof fn two_tones_are_left_for_review(checker: Checker, text: [u8], at: Siz
     if finding.verdict is :repair(_, _) { finding.span.end <= at or end <= finding.span.start }
   }
 
-  prove char_at(text, at) == marks[0]
   spec span = checker.joins.cluster_at(text, at)
-  marks_are_in_one_cluster(checker, text, span, at, marks, marks.size - 1)
   two_tones_are_in_their_cluster(checker, text, span, at, marks)
   prove has_finding(checker.check(text), span.start, span.end)
 }
@@ -208,7 +184,6 @@ pub proof fn correct_text_has_no_findings(
   claim every finding in checker.check(text) {
     finding.span.start < start or end < finding.span.end
   } by {
-    prove has_finding(checker.check(text), finding.span.start, finding.span.end)
     no_slip_is_in_correct_text(checker, text, start, codes, finding.span.start, finding.span.end)
   }
 }
@@ -232,11 +207,6 @@ pub proof fn repairs_make_no_new_findings(
         and not (first.verdict is :repair(_, _) and chosen.has(first))
     }
   } by {
-    prove every finding in chosen { checker.is_sound(text, finding) } by {
-      prove has_finding(checker.check(text), finding.span.start, finding.span.end)
-    }
-
-    prove has_finding(checker.check(repaired), again.span.start, again.span.end)
     a_slip_was_there_before(checker, text, chosen, again.span.start, again.span.end)
     spec start = offset_before_repairs(chosen, again.span.start)
     prove has_finding(checker.check(text), start, start + again.span.end - again.span.start)
@@ -273,23 +243,19 @@ pub proof fn repairs_damage_nothing(checker: Checker, text: [u8], chosen: [Findi
 
   if is_utf8(text) {
     prove every finding in chosen { cuts_no_character(text, finding.span) } by {
-      prove has_finding(checker.check(text), finding.span.start, finding.span.end)
       a_cluster_cuts_no_character(checker.joins, text, finding.span)
     }
 
-    prove text[..text.size] == text
     keep_utf8(text, text.size, chosen)
   }
 
   prove every finding in chosen {
     ascii_of(text[finding.span.start..finding.span.end]).size == 0
   } by {
-    prove has_finding(checker.check(text), finding.span.start, finding.span.end)
     a_cluster_has_no_ascii(checker.joins, text, finding.span.start, finding.span.end)
   }
 
   keep_ascii(text, text.size, chosen)
-  prove text[..text.size] == text
 }
 
 pub spec fn ascii_of(text: [u8]) -> [u8] { text.filter(byte => byte < 0x80) }

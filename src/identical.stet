@@ -55,9 +55,6 @@ fn difference(name: [u8], typed: [u8]) -> List<u8> {
   packed.put_number(edit found, start)
   packed.put_number(edit found, name_end)
   found.extend(typed[start..end])
-  proof packed.a_number_reads_back(found, 0, u64(start))
-  proof packed.a_number_reads_back(found, number_form(start).size, u64(name_end))
-  prove typed == name[..start] + typed[start..end] + name[name_end..]
   found
 }
 
@@ -94,14 +91,9 @@ fn put_record(edit records: List<u8>, record: Record) {
   claim is_record_at(records, old records.size, record)
     and record_end(records, old records.size) == records.size
 
-  spec (first, second) = (records.size, records.size + bytes_form(record.name).size)
   packed.put_bytes(edit records, record.name)
   packed.put_bytes(edit records, record.difference)
-  spec third = records.size
   packed.put_number(edit records, record.line)
-  proof packed.bytes_read_back(records, first, record.name)
-  proof packed.bytes_read_back(records, second, record.difference)
-  proof packed.a_number_reads_back(records, third, u64(record.line))
 }
 
 fn read_record(records: [u8], edit at: Int) -> Record {
@@ -182,7 +174,6 @@ pub fn Names.new(take records: List<u8>, seed: u64) -> Names {
   var text = List<u8>()
   spec var done: [Int] = []
   while at < names.records.size {
-    invariant at >= 0 and names.records == old records and names.has_exactly(done)
     invariant done + record_offsets(old records, at) == record_offsets(old records, 0)
 
     spec start = at
@@ -216,14 +207,6 @@ fn Names.add_record(edit self, edit at: Int, edit text: List<u8>, done: ProofOnl
     prove full_slot != 0 and (full_slot >> 8) == start + 1 and (full_slot & 0xff) == (hashed & 0xff)
     add_to_sieve(edit @sieve, hashed)
     @slots[slot] = full_slot
-    prove is_findable(@sieve, @slots, @records, hashed, slot)
-    prove every other in 0..@slots.size {
-      every earlier: u64 {
-        if is_findable(old @sieve, old @slots, @records, earlier, other) {
-          is_findable(@sieve, @slots, @records, earlier, other)
-        }
-      }
-    }
   } else if @record_in(slot).difference != record.difference {
     @has_two_spellings[slot] = true
   }
@@ -348,7 +331,6 @@ pub fn Names.find_members(self, text: [u8], cells: [Cell], edit members: List<u8
     invariant sifted.flat_map(pair => @member_form(text, pair.0))
       == cells[..at].flat_map(cell => @member_form(text, cell))
 
-    prove cells[..at + 1] == cells[..at] + [cells[at]]
     if (sieve_bits(hashed) & ~@sieve[place_in(@sieve, hashed)]) == 0 {
       @slots.prefetch(place_in(@slots, hashed))
       sifted.push((cells[at], hashed))
@@ -366,15 +348,12 @@ pub fn Names.find_members(self, text: [u8], cells: [Cell], edit members: List<u8
   for at, (cell, hashed) in sifted {
     invariant members == old members + sifted[..at].flat_map(pair => @member_form(text, pair.0))
 
-    prove sifted[..at + 1] == sifted[..at] + [sifted[at]]
     name.clear()
     packed.pack(edit name, cell.contents(text))
     slot = @slot_for(hashed, name)
     proof a_search_finds_the_member(self, text, cell, hashed, slot)
     if @slots[slot] != 0 { put_member(edit members, Member { line: cell.line, slot }) }
   }
-
-  prove cells[..cells.size] == cells and sifted[..sifted.size] == sifted
 }
 
 type Member { line: Int, slot: Size }

@@ -213,13 +213,9 @@ fn Rows.scan(self, header: Header) -> Grid? {
     invariant line == @line + line_feeds_before(text, cell_start(ends, next))
 
     spec (first, earlier, earlier_quoted, listing_line) = (next, listings, quoted_lines, line)
-    proof describe_row(text, ends, next, next)
     if text[start..ends[next]] is [] | ['\r'] and text.get(ends[next]) != ',' {
       proof pass_row(text, skipped, ends, next, next, width)
-      prove every at in cell_start(ends, next)..ends[next] { text[at] is 0xef | 0xbb | 0xbf | '\r' }
-      prove is_rank(found.quoted_line_feeds, quoted_lines, ends[next] + 1)
       proof count_lines(text, ends, found.quoted_line_feeds, next, next, quoted_lines, quoted_lines)
-      proof pass_blank_line(text, ends, header, @line, listings, next)
       (start, next, line) = (ends[next] + 1, next + 1, line + 1)
       continue
     }
@@ -231,18 +227,10 @@ fn Rows.scan(self, header: Header) -> Grid? {
       return none
     }
 
-    prove have_commas(text, ends, next, next + width - 1) by {
-      prove every index in next..next + width - 1 {
-        ends[next..next + width - 1][index - next] == ends[index]
-      }
-    }
-
     proof pass_row(text, skipped, ends, next, next + width - 1, width)
     if line != header.line { listings.push(Listing { line, first: next }) }
     (start, next, line) = (last + 1, next + width, line + 1)
     while found.quoted_line_feeds.get(quoted_lines) is some(at) and at < start {
-      invariant earlier_quoted <= quoted_lines <= found.quoted_line_feeds.size
-      invariant every passed in found.quoted_line_feeds[..quoted_lines] { passed < start }
       invariant line == listing_line + 1 + quoted_lines - earlier_quoted
 
       (quoted_lines, line) = (quoted_lines + 1, line + 1)

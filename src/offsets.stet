@@ -93,7 +93,6 @@ pub inline fn Offsets.add_block<usual>(edit self, start: Size, found: [u64]) {
   var left = masks.bitmask_x64(w => found[w] != 0)
   spec var done = 0
   while left != 0 {
-    invariant 0 <= done <= windows
     invariant every w in 0..windows { has_bit(left, w) == (w >= done and found[w] != 0) }
     invariant every at: Int {
       @has(at)

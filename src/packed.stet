@@ -44,12 +44,8 @@ pub proof fn unpacking_undoes_packing(text: [u8]) {
 
   if thai.char_at(text, 0) is not none {
     unpacking_undoes_packing(text[3..])
-    prove packed_form(text)[1..] == packed_form(text[3..])
-    prove expansion_of(packed_form(text)[0]) == text[..3]
   } else if text.size > 0 {
     unpacking_undoes_packing(text[1..])
-    prove packed_form(text)[if ellipsis < text[0] < thai_bit { 1 } else { 2 }..]
-      == packed_form(text[1..])
   }
 }
 
@@ -60,11 +56,8 @@ pub fn pack(edit out: List<u8>, text: [u8]) {
   var from: Size = 0, to = out.size
   out.grow_by(2 * text.size, 0)
   while from < text.size {
-    invariant from <= text.size and to <= out.size
     invariant out[..to] + packed_form(text[from..]) == old out + packed_form(text)
 
-    spec (done, start) = (out[..to], from)
-    prove thai.char_at(text[from..], 0) == thai.char_at(text, from)
     if thai.code_at(text, from) is some(code) {
       out[to] = thai_bit | code
       (from, to) = (from + char_bytes, to + 1)
@@ -75,10 +68,6 @@ pub fn pack(edit out: List<u8>, text: [u8]) {
       out[to] = byte
       (from, to) = (from + 1, to + 1)
     }
-
-    prove text[start..][from - start..] == text[from..]
-    prove out[..to] == done + out[done.size..to]
-    prove packed_form(text[start..]) == out[done.size..to] + packed_form(text[from..])
   }
 
   out.truncate(to)
@@ -110,10 +99,8 @@ pub fn unpack(edit out: List<u8>, text: [u8]) {
   var from: Size = 0, to = out.size
   out.grow_by(char_bytes * text.size + 1, 0)
   while from < text.size {
-    invariant from <= text.size and to <= out.size
     invariant out[..to] + unpacked_form(text[from..]) == old out + unpacked_form(text)
 
-    spec (done, start) = (out[..to], from)
     proof expansions_are_right(text[from])
     if text[from] == escape {
       out[to] = text[from + 1]
@@ -123,10 +110,6 @@ pub fn unpack(edit out: List<u8>, text: [u8]) {
       out.store_le32(to, expansion)
       (from, to) = (from + 1, to + Int(expansion >> 24))
     }
-
-    prove text[start..][from - start..] == text[from..]
-    prove out[..to] == done + out[done.size..to]
-    prove unpacked_form(text[start..]) == out[done.size..to] + unpacked_form(text[from..])
   }
 
   out.truncate(to)
@@ -192,8 +175,6 @@ pub proof fn a_number_reads_back(records: [u8], at: Int, number: u64) {
   require 0 <= at, end <= records.size, records[at..end] == number_form(number)
 
   claim number_at(records, at) == number and number_end(records, at) == end
-
-  leb128.reads_back(records[at..], number)
 }
 
 pub proof fn bytes_read_back(records: [u8], at: Int, bytes: [u8]) {
@@ -202,8 +183,4 @@ pub proof fn bytes_read_back(records: [u8], at: Int, bytes: [u8]) {
   require bytes.size < 1 << 64, 0 <= at, end <= records.size, records[at..end] == bytes_form(bytes)
 
   claim bytes_at(records, at) == bytes and bytes_end(records, at) == end
-
-  prove records[at..end - bytes.size] == number_form(bytes.size)
-    and records[end - bytes.size..end] == bytes
-  a_number_reads_back(records, at, u64(bytes.size))
 }

@@ -118,7 +118,6 @@ pub fn Cutter.next(edit self, source: Source, edit bytes: List<u8>) -> Place? {
       place = Place { at: @at, size, line: @line }
       @at += size
       @line += line_feeds - bytes[size..].count(byte => byte == '\n')
-      prove bytes == bytes[..size] + bytes[size..]
       bytes.truncate(size)
       return place
     }
@@ -139,7 +138,6 @@ fn find_cut(text: [u8], line: Int, quote_count: Int) -> Size? {
     invariant 0 <= end <= text.size and quotes_before == text[..end].count(byte => byte == '"')
 
     start = if quotes_before == 0 { 0 } else { last_quote(text[..end]) + 1 }
-    prove every at in start..end { text[at] != '"' }
     proof no_quotes_are_added(text, start, end)
     if quotes_before % 2 == 0 and text[start..end].find_last('\n') is some(at) {
       proof no_quotes_are_added(text, start, start + at + 1)
@@ -147,7 +145,6 @@ fn find_cut(text: [u8], line: Int, quote_count: Int) -> Size? {
     }
 
     if quotes_before == 0 { break }
-    prove text[..start] == text[..start - 1] + ['"']
     (end, quotes_before) = (start - 1, quotes_before - 1)
   }
 

@@ -119,11 +119,9 @@ pub proof fn tidying_keeps_the_ends(rules: Rules, before: [Code], after: [Code])
     after.last() == before.last()
   }
 
-  spec count = rules.letters(before).size
   describe_the_ends(rules, before)
   describe_the_ends(rules, after)
   both_or_neither_have_marks(rules, before, after, 0)
-  both_or_neither_have_marks(rules, before, after, count)
 }
 
 pub fn parse(text: Str) -> Rules {
@@ -132,8 +130,6 @@ pub fn parse(text: Str) -> Rules {
   // The other lines depend on the classes, so those are read first.
   var classes = List<Class>()
   for index, words in lines {
-    invariant are_disjoint(classes)
-
     if words is ["class" | "marks", ..] {
       class = parse_class(words, classes) catch e { fail e.at_line(index + 1) }
       classes.push(class)

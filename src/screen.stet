@@ -90,8 +90,6 @@ pub fn Screen.new(rules: Rules) -> Screen {
   screen = Screen { kinds, forbidden: forbidden_kinds(followers_by_kind), begins_lookalike }
   prove every code: Code {
     if is_suspect_anywhere(rules, code) { screen.suspects(none, code) }
-  } by {
-    prove screen.forbidden.has(code, 0)
   }
 
   prove every previous: Code {
@@ -102,7 +100,6 @@ pub fn Screen.new(rules: Rules) -> Screen {
     }
   } by {
     spec kind = kind_by_code[previous]
-    prove kinds.has(previous, kind) and screen.forbidden.has(code, kind)
     share_a_bit(kinds.at(previous), screen.forbidden.at(code), min(kind, kind_count - 1))
   }
 
@@ -119,19 +116,7 @@ fn forbidden_kinds(followers_by_kind: [[Bool; block_size]]) -> Lookup {
 
   var forbidden = Lookup {}
   for kind, followers in followers_by_kind {
-    invariant every done in 0..kind {
-      every code: Code {
-        if followers_by_kind[done][code] { forbidden.has(code, done) }
-      }
-    }
-
     for at, code in thai.all_codes() {
-      invariant every done in 0..kind {
-        every other: Code {
-          if followers_by_kind[done][other] { forbidden.has(other, done) }
-        }
-      }
-
       invariant every other: Code {
         if other < at and followers[other] { forbidden.has(other, kind) }
       }
@@ -174,9 +159,7 @@ fn lookalike_pairs(rules: Rules) -> [[Bool; block_size]; block_size] {
   claim has_lookalike_pairs(rules, result)
 
   var pairs = [[false; block_size]; block_size]
-  for at, lookalike in rules.lookalikes {
-    invariant every done in rules.lookalikes[..at] { has_pairs_of(done.typed, pairs) }
-
+  for lookalike in rules.lookalikes {
     match lookalike.typed {
       [only] => for previous in 0..block_size { pairs[previous][only] = true }
       [first, second, ..] => pairs[first][second] = true
@@ -273,7 +256,6 @@ pub simd fn Screen.find_suspects(self, text: [u8]) -> List<Size> {
       found[w] = @screen_window(window, edit last_kinds, proof_only((text, at + w * lanes)))
     }
 
-    proof block_has_its_suspects(self, found, text, at)
     suspects.add_block<1>(at, found)
     at += block_bytes
   }
@@ -367,10 +349,6 @@ pub proof fn every_slip_is_flagged(
 
     prove every at in 0..codes.size {
       every lookalike in rules.lookalikes { not verdict.has_at(codes, at, lookalike.typed) }
-    } by {
-      a_lookalike_is_flagged(screen, rules, text, start, codes, at, lookalike)
     }
-
-    verdict.two_tones_are_out_of_place(rules, codes)
   }
 }

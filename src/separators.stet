@@ -83,7 +83,6 @@ pub simd fn find(text: [u8]) -> Separators {
     if is_last { block.drop_after(rest.size) }
     ends.add_block<3>(at, block.ends[1..])
     quoted_line_feeds.add_block<1>(at, block.quoted_line_feeds)
-    prove are_found_before(ends, quoted_line_feeds, text, min(at + block_bytes, text.size + 1))
     if is_last { break }
     at += block_bytes
   }
@@ -130,11 +129,9 @@ inline fn Block.classify(edit self, bytes: [u8], place: ProofOnly<([u8], Int)>) 
 
   var is_quoted = @is_quoted
   for w in 0..windows {
-    invariant is_quoted == u64(Int(is_in_quotes(place.0, place.1 + w * lanes)))
     invariant every done in 0..w { @is_classified(done, place.0, place.1 + done * lanes) }
 
     window = bytes[w * lanes..w * lanes + lanes]
-    prove every k in 0..lanes { window[k] == byte_at(place.0, place.1 + w * lanes + k) }
     quotes = masks.bitmask_x64(k => window[k] == '"')
     @quotes[w] = quotes
     @commas[w] = masks.bitmask_x64(k => window[k] == ',')
@@ -159,7 +156,6 @@ inline fn Block.combine(edit self, place: ProofOnly<([u8], Int)>) {
   @closing_quotes[0] = @closing_quotes[windows]
   @unquoted_crs[0] = @unquoted_crs[windows]
   for w in 0..windows {
-    invariant @has_byte_before(0, place.0, place.1)
     invariant every done in 0..w { @is_combined(done, place.0, place.1 + done * lanes) }
 
     prove (old self).is_classified(w, place.0, place.1 + w * lanes)
@@ -182,13 +178,10 @@ inline fn Block.combine(edit self, place: ProofOnly<([u8], Int)>) {
   for w in 0..windows {
     invariant (strays != 0) == has_stray_before(place.0, place.1 + w * lanes)
 
-    prove (old self).is_classified(w, place.0, place.1 + w * lanes)
-    prove if w > 0 { @is_combined(w - 1, place.0, place.1 + (w - 1) * lanes) }
     proof masks_show_strays(self, w, place.0, place.1 + w * lanes)
     strays |= @strays_in(w)
   }
 
-  prove @is_combined(windows - 1, place.0, place.1 + block_bytes - lanes)
   @strays = strays
 }
 
@@ -220,18 +213,7 @@ fn Block.drop_after(edit self, last: Size) {
   claim @strays == old @strays and @is_quoted == old @is_quoted
 
   for w in last / lanes..windows {
-    invariant every other in 0..windows {
-      every k in 0..lanes {
-        has_bit(@ends[other + 1], k)
-            == ((other >= w or other * lanes + k <= last) and has_bit((old @ends)[other + 1], k))
-          and has_bit(@quoted_line_feeds[other], k)
-            == ((other >= w or other * lanes + k <= last)
-              and has_bit((old @quoted_line_feeds)[other], k))
-      }
-    }
-
     kept = if w == last / lanes { u64.max_value() >> (lanes - 1 - last % lanes) } else { 0 }
-    prove every k in 0..lanes { has_bit(kept, k) == (w * lanes + k <= last) }
     @ends[w + 1] &= kept
     @quoted_line_feeds[w] &= kept
   }
@@ -255,9 +237,6 @@ pub proof fn rows_are_read_the_same_apart(first: [u8], rest: [u8], at: Int) {
 
   claim if 0 <= at < first.size { is_read_alike(whole, at, first, at) }
   claim if 0 <= at <= rest.size { is_read_alike(whole, first.size + at, rest, at) }
-
-  if 0 <= at < first.size { prove whole[..at] == first[..at] }
-  if 0 <= at <= rest.size { prove whole[..first.size + at] == first + rest[..at] }
 }
 
 pub spec fn is_read_alike(text: [u8], at: Int, other: [u8], other_at: Int) -> Bool {

@@ -64,10 +64,6 @@ pub fn decode(text: [u8]) -> List<Code> {
   for at in 0..text.size {
     invariant if text.size % 3 == 0 and has_codes_at(text, 0, all) { codes == all[..(at + 2) / 3] }
 
-    prove if text.size % 3 == 0 and has_codes_at(text, 0, all) {
-      char_at(text, 3 * (at / 3)) == all[at / 3]
-    }
-
     if code_at(text, at) is some(code) { codes.push(code) }
   }
 
@@ -78,10 +74,7 @@ pub fn encode(codes: [Code]) -> Text {
   claim result.bytes == encoded(codes)
 
   var text = ""
-  for at, code in codes {
-    invariant text.bytes == encoded(codes[..at])
-
-    prove codes[..at + 1][..at] == codes[..at]
+  for code in codes {
     text.push_char(Char.of(block_start + u32(code)) else panic("the Thai block is all characters"))
   }
 
@@ -111,8 +104,4 @@ pub proof fn slice_has_same_codes(text: [u8], start: Int, end: Int) {
 
   claim codes_between(text[start..end], 0, end - start) == codes
   claim has_codes_at(text[start..end], 0, codes)
-
-  prove every index in 0..codes.size {
-    char_at(text[start..end], 3 * index) == char_at(text, start + 3 * index)
-  }
 }

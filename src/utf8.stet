@@ -116,12 +116,7 @@ inline fn add_faults(window: [u8], edit faults: [u8; lanes], place: ProofOnly<([
 
     // The top bit is set after a lead of three bytes that's two back, or one of four that's three.
     is_late = window[k + 1].saturating_sub(0xe0 - 0x80) | window[k].saturating_sub(0xf0 - 0x80)
-    proof lookups_find_the_faults(first, second)
     prove ((pair ^ (is_late & continuations)) == 0) == fits(window[k], window[k + 1], first, second)
     faults[k] |= pair ^ (is_late & continuations)
-  }
-
-  prove every at in place.1..place.1 + lanes {
-    if faults[at - place.1] == 0 { fits_at(place.0, at) }
   }
 }

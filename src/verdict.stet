@@ -148,31 +148,15 @@ pub proof fn a_repair_needs_no_second_one(rules: Rules, cluster: [Code]) {
   claim if judge(rules, cluster) is some(:repair(_, repaired)) { judge(rules, repaired) is none }
 }
 
-pub proof fn two_tones_are_out_of_place(rules: Rules, codes: [Code]) {
-  claim if has_permitted_orders(rules, codes) { not carries_two_tones(rules, codes) }
-}
-
 pub proof fn part_of_correct_text_is_correct(rules: Rules, codes: [Code], from: Int, to: Int) {
   require is_correct(rules, codes), 0 <= from < to <= codes.size, not rules.is_mark(codes[from])
   claim is_correct(rules, codes[from..to])
 
   spec part = codes[from..to]
-  prove every at in 0..part.size { is_in_place(rules, part, at) } by {
-    prove is_in_place(rules, codes, from + at)
-    prove every before in 0..at {
-      if has_only_marks(rules, part, before + 1, at) {
-        has_only_marks(rules, codes, from + before + 1, from + at)
-      }
-    }
-  }
 
   prove every at in 0..part.size {
     every lookalike in rules.lookalikes { not has_at(part, at, lookalike.typed) }
-  } by {
-    prove not has_at(codes, from + at, lookalike.typed)
   }
-
-  two_tones_are_out_of_place(rules, part)
 }
 
 // What's wrong with the characters as they stand, if anything.
@@ -253,25 +237,20 @@ fn replace_lookalikes(rules: Rules, codes: [Code]) -> List<Code>? {
 
   var replaced = List<Code>(), done = 0
   for at in 0..codes.size {
+    // What's written so far stands for the characters before `done`.
     invariant 0 <= done <= codes.size and is_replaced(rules, codes[..done], replaced)
 
     for lookalike in rules.lookalikes {
-      invariant 0 <= done <= codes.size and is_replaced(rules, codes[..done], replaced)
-
       if not is_typed_at(lookalike.typed, codes, at) { continue }
       if at < done { return none }
       proof keep_codes(rules, codes[..done], replaced, codes[done..at])
-      prove codes[..done] + codes[done..at] == codes[..at]
       replaced.extend(codes[done..at])
-      proof replace_one(rules, codes[..at], replaced, lookalike)
       replaced.extend(try lookalike.meant)
       done = at + lookalike.typed.size
-      prove codes[..done] == codes[..at] + lookalike.typed
     }
   }
 
   proof keep_codes(rules, codes[..done], replaced, codes[done..])
-  prove codes[..done] + codes[done..] == codes
   replaced.extend(codes[done..])
   replaced
 }

@@ -15,8 +15,6 @@ proof fn a_slip_is_flagged(checker: Checker, text: [u8], start: Int, end: Int) {
   claim any at in start..end { checker.screen.flags(checker.rules, text, at) }
 
   spec codes = codes_between(text, start, end)
-  clusters.has_its_codes(checker.joins, text, start, end)
-  prove char_at(text, start) == codes[0]
   screen.every_slip_is_flagged(checker.screen, checker.rules, text, start, codes)
 }
 
@@ -53,8 +51,6 @@ proof fn check_one_more(
     }
 
     if checker.has_slip(text, start, end) { a_slip_is_flagged(checker, text, start, end) }
-    prove has_finding(earlier, start, end)
-      == (end <= judged_to and checker.has_slip(text, start, end))
   }
 }
 
@@ -80,61 +76,7 @@ proof fn keep_the_rest(text: [u8], findings: [Finding], limit: Int) {
   require 0 <= limit <= text.size, repairs_end_by(findings, limit)
   claim with_repairs(text, findings) == with_repairs(text[..limit], findings) + text[limit..]
 
-  if findings.last() is some(last) {
-    keep_the_rest(text, findings[..findings.size - 1], limit)
-    if last.verdict is :repair(_, _) {
-      prove text[..limit][..last.span.start] == text[..last.span.start]
-    }
-  }
-}
-
-proof fn repair_one_more(text: [u8], findings: [Finding], at: Int, done_to: Int) {
-  spec span = findings[at].span
-
-  require 0 <= at < findings.size, 0 <= done_to, repairs_end_by(findings[..at], done_to)
-
-  claim if findings[at].verdict is :repair(_, codes) {
-    if done_to <= span.start and span.end <= text.size {
-      with_repairs(text[..span.end], findings[..at + 1])
-        == with_repairs(text[..done_to], findings[..at])
-          + text[done_to..span.start]
-          + thai.encoded(codes)
-    }
-  } else if done_to <= text.size {
-    with_repairs(text[..done_to], findings[..at + 1])
-      == with_repairs(text[..done_to], findings[..at])
-  }
-
-  prove findings[..at + 1][..at] == findings[..at]
-  if done_to <= span.start and span.end <= text.size {
-    keep_the_rest(text[..span.start], findings[..at], done_to)
-    prove text[..span.end][..span.start] == text[..span.start]
-      and text[..span.start][..done_to] == text[..done_to]
-  }
-}
-
-proof fn marks_are_in_one_cluster(
-  checker: Checker,
-  text: [u8],
-  span: Span,
-  at: Int,
-  marks: [Code],
-  index: Int,
-) {
-  require checker.joins.is_cluster(text, span.start, span.end),
-    span.start <= at < span.end,
-    (at - span.start) % 3 == 0
-  require thai.has_codes_at(text, at, marks), 0 <= index < marks.size
-  require every later in 1..marks.size { checker.rules.is_mark(marks[later]) }
-  decreases index
-  claim at + 3 * index < span.end
-
-  if index > 0 {
-    marks_are_in_one_cluster(checker, text, span, at, marks, index - 1)
-    prove char_at(text, at + 3 * (index - 1)) == marks[index - 1]
-      and char_at(text, at + 3 * index) == marks[index]
-    prove checker.joins.are_joined_at(text, at + 3 * index)
-  }
+  if findings.last() is some(last) { keep_the_rest(text, findings[..findings.size - 1], limit) }
 }
 
 proof fn two_tones_are_in_their_cluster(
@@ -171,11 +113,6 @@ proof fn no_slip_is_in_correct_text(
   if at <= start and end <= at + 3 * codes.size and checker.joins.is_cluster(text, start, end) {
     spec first = (start - at) / 3
     spec last = (end - at) / 3
-    prove char_at(text, at + 3 * first) == codes[first]
-    prove start == at + 3 * first and end == at + 3 * last
-    prove codes_between(text, start, end) == codes[first..last]
-    prove if first > 0 { char_at(text, at + 3 * (first - 1)) == codes[first - 1] }
-    prove verdict.is_in_place(checker.rules, codes, first)
     verdict.part_of_correct_text_is_correct(checker.rules, codes, first, last)
   }
 }
@@ -183,10 +120,6 @@ proof fn no_slip_is_in_correct_text(
 proof fn a_cluster_has_no_ascii(joins: Joins, text: [u8], start: Int, end: Int) {
   require joins.is_cluster(text, start, end)
   claim ascii_of(text[start..end]).size == 0
-
-  prove every at in start..end { text[at] >= 0x80 } by {
-    clusters.starts_at_a_character(joins, text, start, end, at)
-  }
 }
 
 proof fn thai_has_no_ascii(codes: [Code]) {
@@ -209,7 +142,6 @@ proof fn keep_ascii(text: [u8], size: Int, findings: [Finding]) {
     if last.verdict is :repair(_, codes) {
       keep_ascii(text, start, findings[..findings.size - 1])
       thai_has_no_ascii(codes)
-      prove text[..size][..start] == text[..start] and text[..size][end..] == text[end..size]
       prove text[..size] == text[..start] + text[start..end] + text[end..size]
     } else {
       keep_ascii(text, size, findings[..findings.size - 1])
@@ -224,17 +156,12 @@ spec fn cuts_no_character(text: [u8], span: Span) -> Bool {
 proof fn a_cluster_cuts_no_character(joins: Joins, text: [u8], span: Span) {
   require is_utf8(text), joins.is_cluster(text, span.start, span.end)
   claim cuts_no_character(text, span)
-
-  clusters.starts_at_a_character(joins, text, span.start, span.end, span.end - 3)
 }
 
 proof fn thai_is_utf8(codes: [Code]) {
   claim is_utf8(thai.encoded(codes))
 
-  if codes.last() is some(last) {
-    thai_is_utf8(codes[..codes.size - 1])
-    utf8_push(thai.encoded(codes[..codes.size - 1]), 0x0e00 + last)
-  }
+  if codes.last() is some(last) { thai_is_utf8(codes[..codes.size - 1]) }
 }
 
 proof fn keep_utf8(text: [u8], size: Int, findings: [Finding]) {
@@ -252,14 +179,9 @@ proof fn keep_utf8(text: [u8], size: Int, findings: [Finding]) {
     if last.verdict is :repair(_, codes) {
       keep_utf8(text, start, earlier)
       thai_is_utf8(codes)
-      utf8_part(text, end, size)
-      prove text[..size][..start] == text[..start] and text[..size][end..] == text[end..size]
       utf8_join(with_repairs(text[..start], earlier), thai.encoded(codes))
-      utf8_join(with_repairs(text[..start], earlier) + thai.encoded(codes), text[end..size])
     } else {
       keep_utf8(text, size, earlier)
     }
-  } else {
-    utf8_part(text, 0, size)
   }
 }

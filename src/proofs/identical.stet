@@ -56,7 +56,6 @@ proof fn the_sieve_loses_no_member(names: Names, text: [u8], cell: Cell, hashed:
 
   spec typed = text[cell.span.start..cell.span.end]
   packed.unpacking_undoes_packing(typed)
-  prove every slot in 0..names.slots.size { not names.holds(slot, packed_form(typed)) }
 }
 
 proof fn a_search_finds_the_member(names: Names, text: [u8], cell: Cell, hashed: u64, slot: Int) {
@@ -71,7 +70,5 @@ proof fn a_search_finds_the_member(names: Names, text: [u8], cell: Cell, hashed:
   packed.unpacking_undoes_packing(typed)
   prove every other in 0..names.slots.size {
     names.holds(other, packed_form(typed)) == (other == slot and names.slots[slot] != 0)
-  } by {
-    a_search_finds_its_name(names, typed, packed_form(typed), slot, other)
   }
 }

@@ -79,8 +79,6 @@ proof fn the_mark_has_no_separators(
   } by {
     prove lists(unshifted.quoted_line_feeds, at - skipped)
   }
-
-  prove lists(found.ends, text.size)
 }
 
 // Nothing ends inside a cell, so its bytes are all in the same row and column.
@@ -94,7 +92,6 @@ proof fn describe_cell(text: [u8], ends: [Int], index: Int, at: Int) {
     and cells_before(text, at) == cells_before(text, start)
   claim at == ends[index] or not ends_cell(text, at)
 
-  prove every inside in start..ends[index] { not lists(ends, inside) }
   if at > start { describe_cell(text, ends, index, at - 1) }
 }
 
@@ -116,9 +113,6 @@ proof fn describe_row(text: [u8], ends: [Int], first: Int, last: Int) {
 
   if last > first { describe_row(text, ends, first, last - 1) }
   describe_cell(text, ends, last, ends[last])
-  prove every at in cell_start(ends, last)..ends[last] { not ends_row(text, at) } by {
-    describe_cell(text, ends, last, at)
-  }
 }
 
 proof fn pass_row(text: [u8], skipped: Int, ends: [Int], first: Int, last: Int, width: Int) {
@@ -161,8 +155,6 @@ proof fn refuse_row(text: [u8], skipped: Int, ends: [Int], first: Int, width: In
 
   spec last = last_cell(text, ends, first)
   describe_row(text, ends, first, last)
-  prove ends_row(text, ends[last])
-  prove if has_width_at(text, skipped, ends[last], width) { last - first == width - 1 }
 }
 
 spec fn last_cell(text: [u8], ends: [Int], first: Int) -> Int {
@@ -195,10 +187,7 @@ proof fn count_quoted_lines(
   decreases end - start
   claim line_feeds_before(text, end) == line_feeds_before(text, start) + end_rank - rank
 
-  if start == end {
-    prove places.get(min(rank, end_rank)) is none or rank == end_rank
-  } else if byte_at(text, end - 1) == '\n' {
-    prove not ends_row(text, end - 1) and lists(places, end - 1)
+  if start == end {} else if byte_at(text, end - 1) == '\n' {
     prove end_rank > 0 and places[end_rank - 1] == end - 1
     count_quoted_lines(text, places, start, end - 1, rank, end_rank - 1)
   } else {
@@ -228,8 +217,6 @@ proof fn count_lines(
   claim line_feeds_before(text, ends[last] + 1)
     == line_feeds_before(text, start) + 1 + end_rank - rank
 
-  describe_row(text, ends, first, last)
-  prove ends_row(text, ends[last])
   count_quoted_lines(text, places, start, ends[last], rank, end_rank)
 }
 
@@ -275,23 +262,6 @@ spec fn are_listings(
     }
 }
 
-proof fn pass_blank_line(
-  text: [u8],
-  ends: [Int],
-  header: Header,
-  first_line: Int,
-  listings: [Listing],
-  index: Int,
-) {
-  require are_ends_of(text, ends),
-    0 <= index < ends.size,
-    are_listings(text, ends, header, first_line, listings, index)
-  require every at in cell_start(ends, index)..ends[index] { byte_at(text, at) != 0xe0 }
-  claim are_listings(text, ends, header, first_line, listings, index + 1)
-
-  prove is_unlisted(text, ends, header, first_line, index)
-}
-
 proof fn pass_listing(
   text: [u8],
   ends: [Int],
@@ -321,7 +291,6 @@ proof fn pass_listing(
   claim are_listings(text, ends, header, first_line, listings, next)
 
   describe_row(text, ends, first, next - 1)
-  prove every index in first..next { line_of_row(text, first_line, ends[index]) == line }
 }
 
 proof fn describe_position(grid: Grid, position: Int, at: Int) {
@@ -336,7 +305,6 @@ proof fn describe_position(grid: Grid, position: Int, at: Int) {
         and cells_before(text, at) == position - listing.first
     }
   } by {
-    prove is_listing(text, ends, grid.header, grid.first_line, listing)
     describe_row(text, ends, listing.first, position)
   }
 
@@ -344,10 +312,6 @@ proof fn describe_position(grid: Grid, position: Int, at: Int) {
     or line_of_row(text, grid.first_line, at) == grid.header.line
     or (grid.listings.first() is some(listing) and listing.first <= position)
 
-  prove position < ends.size and cell_start(ends, position) <= at <= ends[position]
   describe_cell(text, ends, position, at)
   describe_cell(text, ends, position, ends[position])
-  prove if is_unlisted(text, ends, grid.header, grid.first_line, position) {
-    byte_at(text, at) != 0xe0 or line_of_row(text, grid.first_line, at) == grid.header.line
-  }
 }

@@ -3,8 +3,6 @@ part of pieces
 proof fn no_quotes_are_added(text: [u8], start: Int, end: Int) {
   require 0 <= start <= end <= text.size, every at in start..end { text[at] != '"' }
   claim text[..end].count(byte => byte == '"') == text[..start].count(byte => byte == '"')
-
-  prove text[..end] == text[..start] + text[start..end]
 }
 
 proof fn bits_count_bytes(mask: u64, bytes: [u8], wanted: u8) {
@@ -15,9 +13,6 @@ proof fn bits_count_bytes(mask: u64, bytes: [u8], wanted: u8) {
   if bytes.size > 0 {
     halve(mask)
     bits_count_bytes(mask >> 1, bytes[1..], wanted)
-    prove bytes == [bytes[0]] + bytes[1..]
-  } else {
-    prove not has_bit(mask, masks.first_set_bit(mask))
   }
 }
 

@@ -11,7 +11,6 @@ proof fn run_is_on_the_last_letter(rules: Rules, before: [Code], run: [Code]) {
 
   if run.size > 0 {
     run_is_on_the_last_letter(rules, before, run[..run.size - 1])
-    prove (before + run)[..before.size + run.size - 1] == before + run[..run.size - 1]
   }
 }
 
@@ -25,10 +24,7 @@ proof fn describe_the_ends(rules: Rules, codes: [Code]) {
     letters.last() == codes.last()
   }
 
-  if codes.last() is some(last) {
-    describe_the_ends(rules, codes[..codes.size - 1])
-    prove codes == codes[..codes.size - 1] + [last]
-  }
+  if codes.last() is some(last) { describe_the_ends(rules, codes[..codes.size - 1]) }
 }
 
 proof fn both_or_neither_have_marks(rules: Rules, before: [Code], after: [Code], letter: Int) {

@@ -20,16 +20,6 @@ spec fn Screen.has_found(self, suspects: Offsets, text: [u8], end: Int) -> Bool 
   every at: Int { suspects.has(at) == (at < end and @has_suspect_at(text, at)) }
 }
 
-proof fn block_has_its_suspects(screen: Screen, found: [u64], text: [u8], start: Int) {
-  require found.size == windows
-  require every w in 0..windows { screen.is_mask_at(found[w], text, start + w * lanes) }
-  claim every at in start..start + block_bytes {
-    offsets.block_has(found, at - start) == screen.has_suspect_at(text, at)
-  } by {
-    prove screen.is_mask_at(found[(at - start) / lanes], text, start + (at - start) / lanes * lanes)
-  }
-}
-
 spec fn Lookup.has(self, code: Code, kind: Int) -> Bool {
   has_bit(@at(code), min(kind, kind_count - 1))
 }
@@ -72,32 +62,6 @@ spec fn has_pairs_of(typed: [Code], pairs: [[Bool; block_size]; block_size]) -> 
   }) and if typed.size > 1 { pairs[typed[0]][typed[1]] }
 }
 
-proof fn a_lookalike_is_flagged(
-  screen: Screen,
-  rules: Rules,
-  text: [u8],
-  start: Int,
-  codes: [Code],
-  at: Int,
-  lookalike: Lookalike,
-) {
-  require screen.covers(rules),
-    thai.has_codes_at(text, start, codes),
-    rules.lookalikes.has(lookalike)
-  require verdict.has_at(codes, at, lookalike.typed)
-  claim screen.flags(rules, text, start + 3 * (at + min(lookalike.typed.size - 1, 1)))
-
-  prove has_pairs_of(lookalike.typed, screen.begins_lookalike)
-  prove char_at(text, start + 3 * at) == codes[at] and codes[at] == lookalike.typed[0]
-
-  if lookalike.typed.size == 1 {
-    prove is_suspect_anywhere(rules, codes[at])
-  } else {
-    prove char_at(text, start + 3 * (at + 1)) == codes[at + 1]
-      and codes[at + 1] == lookalike.typed[1]
-  }
-}
-
 proof fn unflagged_marks_are_in_place(
   screen: Screen,
   rules: Rules,
@@ -113,22 +77,13 @@ proof fn unflagged_marks_are_in_place(
   claim verdict.is_in_place(rules, codes, at)
 
   spec mark = codes[at]
-  prove char_at(text, start + 3 * at) == mark and not screen.flags(rules, text, start + 3 * at)
   if not rules.is_mark(mark) { return }
-  prove is_suspect_anywhere(rules, mark)
-  prove at > 0
-  prove char_at(text, start + 3 * at - 3) == codes[at - 1]
   unflagged_marks_are_in_place(screen, rules, text, start, codes, at - 1)
   prove every before in 0..at {
     if verdict.has_only_marks(rules, codes, before + 1, at) { rules.permits(codes[before], mark) }
   } by {
     if screen.suspects(codes[at - 1], mark) {
       a_carried_mark_is_permitted(rules, text, start, codes, before, at, mark)
-    } else {
-      prove not may_be_misplaced(rules, codes[at - 1], mark)
-      prove before == at - 1
-        or (verdict.has_only_marks(rules, codes, before + 1, at - 1)
-          and rules.permits(codes[before], codes[at - 1]))
     }
   }
 }
@@ -147,8 +102,6 @@ proof fn a_carried_mark_is_permitted(
     verdict.has_only_marks(rules, codes, before + 1, at)
   decreases at
   claim rules.permits(codes[before], mark)
-
-  prove char_at(text, start + 3 * at - 3) == codes[at - 1]
 
   if before < at - 1 {
     a_carried_mark_is_permitted(rules, text, start, codes, before, at - 1, mark)

@@ -48,8 +48,6 @@ proof fn replacing_joins_no_more(checker: Checker, before: [Code], after: [Code]
       if lookalike.meant is some(meant) {
         spec (rest, rest_after) =
           (before[..before.size - lookalike.typed.size], after[..after.size - meant.size])
-        prove checker.joins.anticipates(checker.joins, lookalike.typed, meant)
-        prove before == rest + lookalike.typed and after == rest_after + meant
         if rest.size > 0 { replacing_joins_no_more(checker, rest, rest_after) }
       }
     }
@@ -71,6 +69,8 @@ proof fn a_repair_joins_no_more(checker: Checker, typed: [Code], repaired: [Code
   } by {
     tidying_joins_no_more(checker, typed, tidied)
     replacing_joins_no_more(checker, tidied, replaced)
+
+    // A replacement is tidied too.
     tidying_joins_no_more(checker, replaced, repaired)
   }
 }
@@ -107,21 +107,9 @@ proof fn splice(checker: Checker, text: [u8], span: Span, codes: [Code], after: 
 
   claim is_spliced(checker.joins, text, span.start, span.end, codes, after)
 
-  spec new_end = span.start + 3 * codes.size
   a_repair_joins_no_more(checker, typed, codes)
   clusters.has_its_codes(checker.joins, text, span.start, span.end)
-  prove every index, code in codes { char_at(after, span.start + 3 * index) == code } by {
-    prove char_at(thai.encoded(codes), 3 * index) == code
-  }
-
-  prove char_at(after, span.start) == codes[0] and char_at(text, span.start) == typed[0]
-  prove char_at(after, new_end - 3) == codes[codes.size - 1]
-    and char_at(text, span.end - 3) == typed[typed.size - 1]
-  prove every at in -3..span.start { char_at(after, at) == char_at(text, at) }
-
-  prove every at in new_end - 2..=after.size {
-    char_at(after, at) == char_at(text, at - new_end + span.end)
-  }
+  prove every index, code in codes { char_at(after, span.start + 3 * index) == code }
 }
 
 // Two texts have the same cluster where they have the same characters, and are cut alike around
@@ -135,12 +123,6 @@ proof fn move_cluster(joins: Joins, text: [u8], start: Int, end: Int, other: [u8
 
   claim joins.is_cluster(other, to, to_end)
   claim codes_between(other, to, to_end) == codes_between(text, start, end)
-
-  prove every at in to + 1..to_end {
-    if (at - to) % 3 == 0 { joins.are_joined_at(other, at) }
-  } by {
-    prove joins.are_joined_at(text, at - to + start)
-  }
 }
 
 // No cluster lies across a cut that has a character beside it.
@@ -148,11 +130,6 @@ proof fn no_cluster_crosses(joins: Joins, text: [u8], start: Int, end: Int, cut:
   require joins.is_cluster(text, start, end), not joins.are_joined_at(text, cut)
   require char_at(text, cut) is not none or char_at(text, cut - 3) is not none
   claim end <= cut or cut <= start
-
-  if start < cut < end {
-    clusters.starts_at_a_character(joins, text, start, end, cut)
-    clusters.starts_at_a_character(joins, text, start, end, max(cut - 3, start))
-  }
 }
 
 proof fn a_slip_is_outside_the_splice(
@@ -176,9 +153,15 @@ proof fn a_slip_is_outside_the_splice(
 
   prove char_at(after, span.start) == codes[0]
     and char_at(after, new_end - 3) == codes[codes.size - 1]
+
+  // The slip doesn't cross the repair's start.
   no_cluster_crosses(checker.joins, after, start, end, span.start)
+
+  // Nor does it cross the repair's end, or lie inside the repair.
   no_cluster_crosses(checker.joins, after, start, end, new_end)
   no_slip_is_in_correct_text(checker, after, span.start, codes, start, end)
+
+  // So it has the same characters and the same cuts as before.
   move_cluster(checker.joins, after, start, end, before, from)
 }
 
@@ -205,20 +188,16 @@ proof fn a_slip_was_there_before(
 
   if findings.last() is some(last) {
     spec earlier = findings[..findings.size - 1]
-    prove findings == earlier + [last]
     if last.verdict is :repair(_, codes) {
       spec spliced = text[..last.span.start] + thai.encoded(codes) + text[last.span.end..]
       splice(checker, text, last.span, codes, spliced)
       prove every finding in earlier { checker.is_sound(spliced, finding) } by {
-        prove checker.is_sound(text, finding) and finding.span.end <= last.span.start
         move_cluster(
           checker.joins, text, finding.span.start, finding.span.end, spliced, finding.span.start,
         )
       }
 
       keep_the_rest(spliced, earlier, last.span.start)
-      prove spliced[..last.span.start] == text[..last.span.start]
-      prove repaired == with_repairs(spliced, earlier)
       a_slip_was_there_before(checker, spliced, earlier, start, end)
       spec between = offset_before_repairs(earlier, start)
       a_slip_is_outside_the_splice(

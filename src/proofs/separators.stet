@@ -88,14 +88,7 @@ proof fn parity_marks_quoted_bytes(
 
   if count > 0 {
     parity_marks_quoted_bytes(quotes, starts_quoted, text, start, count - 1)
-    parity_step(quotes, starts_quoted, quoted, count - 1)
   }
-}
-
-proof fn parity_step(quotes: u64, starts_quoted: u64, quoted: u64, k: Int) {
-  require (quoted ^ (quoted <<% 1)) == (quotes ^ starts_quoted), starts_quoted <= 1, 0 <= k < lanes
-  claim has_bit(quoted, k)
-    == (has_bit(quotes, k) != if k == 0 { starts_quoted == 1 } else { has_bit(quoted, k - 1) })
 }
 
 proof fn count_gives_parity(quotes: u64, starts_quoted: u64, text: [u8], start: Int) {
@@ -126,9 +119,6 @@ proof fn masks_show_strays(block: Block, w: masks.Lane64, text: [u8], start: Int
     prove has_bit(bytes_after(block.closing_quotes, w), k) == closes_quote(text, start + k - 1)
     prove has_bit(bytes_after(block.unquoted_crs, w), k) == is_unquoted_cr(text, start + k - 1)
   }
-
-  prove every at in start..start + lanes { has_bit(strays, at - start) == is_stray(text, at) }
-  prove strays == 0 or is_stray(text, start + masks.first_set_bit(strays))
 }
 
 proof fn describe_block(block: Block, text: [u8], start: Int) {
@@ -136,7 +126,5 @@ proof fn describe_block(block: Block, text: [u8], start: Int) {
   claim every at in start..start + block_bytes {
     offsets.block_has(block.ends[1..], at - start) == ends_cell(text, at)
       and offsets.block_has(block.quoted_line_feeds, at - start) == is_quoted_line_feed(text, at)
-  } by {
-    prove block.is_combined((at - start) / lanes, text, start + (at - start) / lanes * lanes)
   }
 }

@@ -41,12 +41,6 @@ spec fn are_clear(faults: [u8; lanes]) -> Bool {
   every lane in 0..lanes { faults[lane] == 0 }
 }
 
-proof fn lookups_find_the_faults(first: u8, second: u8) {
-  spec pair = by_first_top[first >> 4] & by_first_bottom[first & 15] & by_second_top[second >> 4]
-  claim ((pair & 0x7f) == 0) == may_follow(first, second)
-  claim (pair >= 0x80) == (continues(first) and continues(second))
-}
-
 proof fn utf8_fits(bytes: [u8], end: Int) {
   require is_utf8(bytes)
   claim fit_up_to(bytes, end)
