@@ -7,6 +7,10 @@
 - **What is a clear case?** The spec names one doubtful case, two different tone marks. Here a slip
   is clear if dropping repeated marks, putting marks in order and replacing lookalikes gives text
   that the table permits. All else goes to review. A Thai reader should look over rules/thai.rules.
+- **What does a consonant carry, if my table leaves a mark out?** Only the four tone marks have to be
+  declared as marks. A vowel that isn't declared counts as a letter, so tone marks on each side of it
+  aren't seen as one consonant's. The second goes to review as a stray, unless the table lets that
+  vowel carry it. Should such a table be refused?
 - **Do names that were identical already count as becoming identical?** Here they are listed only
   if a repair joins another spelling to them.
 - The spec gives no file formats and no exit codes. README.md has the ones that were chosen.
@@ -38,4 +42,7 @@
 - The report is safe to open: it starts with a byte-order mark for Excel, shows control characters
   as U+FFFD, and puts a ' before what a spreadsheet would run. The repaired file gets none of that.
 - `--out` can't be an input or a pipe. It's replaced if it exists, and is saved before the
-  report is printed, so it's complete even if the report is lost.
+  report is printed, so it's complete even if the report is lost. A replaced file keeps its
+  permissions, and a new one gets the usual ones.
+- A report that can't be written makes the exit code 2. If its reader closes the pipe, as `head` does,
+  the run ends quietly with 141.

@@ -60,27 +60,62 @@ earlier output adds about 0.3 seconds, to free it. Without `--out`, a run takes 
   through a pipe are held whole, and an `--out` that's a link is written from one core.
 
 ## What's proved, and what's tested
-**Proved,** for any cluster and any table once it's read:
-- A cluster with two different tone marks in one run of marks gets a review, and never a repair.
-- A cluster gets no finding exactly when the table permits it.
-- A repair that's reported as a doubled mark or misordered marks loses no character but repeats, and
-  brings in no new one.
+The file is checked in *pieces* of whole rows. The proofs hold for any text and any table once it's
+read, on the vector code that really runs. They cover the calls that return, so they don't rule out
+a panic, and they assume the claims of Stet's library. `stet prove --list-claims` lists them.
 
-It's also proved that the command only writes a file through one of two saves, and only after asking
-whether that file is one of its inputs. The answer to that question is only tested. One save is the
-library's all-or-nothing one. The other writes to the library's hidden draft of the file, and is
-proved to succeed only if that draft was committed.
+**Proved of the findings** ([src/findings.stet](src/findings.stet), [src/verdict.stet](src/verdict.stet)):
+- The findings are those of judging every cluster in turn, with no screen: one for each cluster that
+  the table doesn't permit, and no others. A cluster never ends just before a mark, or inside a
+  lookalike.
+- Two different tone marks with only marks between them are in one review, and in no repair.
+  The table says which other characters are marks.
+- A run of Thai that the table permits has no finding inside it.
+- A repair keeps the letters in their order and each mark on its letter, and drops only repeats of a
+  mark. Its only other change is to replace the table's lookalikes.
+- Whichever of its repairs are made, each finding of a second check is one that the first left
+  alone. So after all of them, a second check makes no repairs.
 
-**Checked on every repair,** with a proof that the check can't be skipped: the table permits the
-repaired cluster, so judging it again finds nothing.
+**Proved of a piece** ([src/survey.stet](src/survey.stet), [src/pieces.stet](src/pieces.stet)):
+- It's refused exactly when it isn't UTF-8, isn't strict CSV, or has a row that's neither blank nor
+  as wide as the header.
+- It keeps exactly the findings that are in the chosen columns below their headings, each with its
+  listing's line.
+- It changes only by those repairs, and every other byte is kept. It's still UTF-8, and has the same
+  commas, quotes, line endings and other ASCII.
+- While the file stays the same, the pieces have all of its bytes in order, and each knows its first
+  line. A piece ends with a row or with the file, unless it has a mistake in its CSV.
+
+**Proved of the identical names** ([src/identical.stet](src/identical.stet)):
+- Whatever the hashes are, the table has exactly the names that were recorded as repaired, and knows
+  which of them were typed in two ways. The second pass finds a cell exactly when its name is there.
+- Different texts have different packed forms, and different spellings have different records.
+
+**Proved of saving** ([src/main.stet](src/main.stet), [src/saving.stet](src/saving.stet)):
+- A file is only written by one of two saves, after the system has said that its path is neither the
+  listings nor the table. A link that's made after that question isn't noticed.
+- One save is the library's all-or-nothing one. The other writes to the library's hidden draft, each
+  piece straight after the last. It commits that only after the run has succeeded, no write or sync
+  has failed, and the draft has been cut to size. It only succeeds if the commit does.
+- With `--out`, the report is only printed after the save has succeeded.
+
+**Checked as it runs,** with a proof that the first check can't be skipped:
+- The table permits each repaired cluster. If it doesn't, the cluster goes to review.
+- Each piece goes to the output straight after the one before it in the file, and on several cores,
+  the last piece that was cut is the last one written. If not, the run panics before it commits.
 
 **Only tested:**
-- The findings match a plain character-by-character check, both an independent model of standard
-  Thai and, for generated tables, a check of every cluster with no vector code. That covers the
-  screen, the cutting of text into clusters, and which repair is chosen.
-- A second run over a whole file makes no repairs, and every byte outside a repair is kept.
-- Reading the table and the CSV, the report, and the list of identical names.
-- A run in pieces on several cores gives the same file, report and refusals as a plain run over the
-  whole file ([src/plain.tests](src/plain.tests)), wherever the pieces end.
+- That clear slips do get a repair and not a review, the reason that's given, and that clusters are no
+  longer than they need be. An independent model of standard Thai checks the repairs and clusters
+  ([src/model.tests](src/model.tests)).
+- Reading the table and the header row, where a cell's text starts and ends, and the words and line
+  of a refusal.
+- The report's rows and the exit code. Which names are recorded as repaired, and putting the
+  listings that were found into numbered groups.
+- That the pieces add up to the whole: a run on several cores gives the same file, report and
+  refusals as a plain run ([src/plain.tests](src/plain.tests)), wherever the pieces end. That a
+  second run over a *file* makes no repairs rests on this too.
 - After a kill, a power cut or a failing disk, the output is the old file or the whole new one.
+- If the listings change during a run, the file and the report are those of one version. A change is
+  noticed by the file's size and time.
 - The built program gives the known answers for a million listings ([test/large.py](test/large.py)).
