@@ -71,8 +71,8 @@ a panic, and they assume the claims of Stet's library. `stet prove --list-claims
 - Two different tone marks with only marks between them are in one review, and in no repair.
   The table says which other characters are marks.
 - A run of Thai that the table permits has no finding inside it.
-- A repair keeps the letters in their order and each mark on its letter, and drops only repeats of a
-  mark. Its only other change is to replace the table's lookalikes.
+- Except where it replaces one of the table's lookalikes, a repair keeps the same letters in the same
+  order, and the same set of marks on each.
 - Whichever of its repairs are made, each finding of a second check is one that the first left
   alone. So after all of them, a second check makes no repairs.
 
@@ -110,8 +110,8 @@ a panic, and they assume the claims of Stet's library. `stet prove --list-claims
   ([src/model.tests](src/model.tests)).
 - Reading the table and the header row, where a cell's text starts and ends, and the words and line
   of a refusal.
-- The report's rows and the exit code. Which names are recorded as repaired, and putting the
-  listings that were found into numbered groups.
+- The report's rows and the exit code. Which names are recorded as repaired, which cells the second
+  pass is given, and putting the listings that it finds into numbered groups.
 - That the pieces add up to the whole: a run on several cores gives the same file, report and
   refusals as a plain run ([src/plain.tests](src/plain.tests)), wherever the pieces end. That a
   second run over a *file* makes no repairs rests on this too.

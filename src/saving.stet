@@ -62,6 +62,8 @@ fn fill_while_syncing<T: Owned, E>(
   edit draft: Draft,
   fill: fn(edit Draft) -> T fails E | io.Error,
 ) -> T {
+  claim if succeeds { sync_until_canceled returned _ }
+
   (file, name) = (draft.file, copy draft.name)
   (result, _) = tasks.all(
     () => {
