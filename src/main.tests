@@ -175,3 +175,21 @@ test "listings that change during a run give one version's file and report" with
     expect undisturbed.has((result, read_file("out")))
   })
 }
+
+test "a table can't hide two tone marks by calling the vowel between them a letter" with scenarios {
+  with_listings("name\n{keys("ก ek i tho")}\n", () => {
+    write_file(
+      "lax",
+      """
+        class consonant U+0E01-U+0E2E
+        class vowel U+0E34-U+0E37
+        marks tone U+0E48-U+0E4B
+        marks other U+0E31 U+0E38-U+0E3A U+0E47 U+0E4C-U+0E4E
+        order tone after consonant vowel
+        """,
+    )
+    message = "these sit on a consonant, and have to be marks: U+0E34 U+0E35 U+0E36 U+0E37"
+    expect run_command("in --rules lax")
+      == CommandResult { exit_code: 2, stderr: "thai-slips: lax: {message}\n" }
+  })
+}
