@@ -149,13 +149,15 @@ fn Finding.is_lengthened(self) -> Bool {
   @verdict is :repair(_, codes) and codes.size * thai.char_bytes > @span.end - @span.start
 }
 
-// Wherever two different tone marks have only marks between them, one review covers both, and no
-// repair touches them.
+// Wherever a consonant carries two different tone marks, one review covers both, and no repair
+// touches them. What's between them sits on the consonant too, or else is one of the table's marks.
 pub proof fn two_tones_are_left_for_review(checker: Checker, text: [u8], at: Size, marks: [Code]) {
   spec end = at + 3 * marks.size
 
   require checker.check(text) returns _, thai.has_codes_at(text, at, marks)
-  require verdict.are_rival_tones(checker.rules, marks, 0, marks.size - 1)
+  require marks.size > 0, marks.first() != marks.last()
+  require 0x48 <= marks[0] <= 0x4b, 0x48 <= marks[marks.size - 1] <= 0x4b
+  require every mark in marks { thai.sits_on_consonant(mark) or checker.rules.is_mark(mark) }
 
   claim any finding in checker.check(text) {
     finding.verdict == :review(:two_tones) and finding.span.start <= at and end <= finding.span.end

@@ -32,10 +32,16 @@ pub type Rules {
   permitted: [[Bool; block_size]; block_size],
   pub readonly lookalikes: List<Lookalike>,
 }
-  // Whatever the table says, the tone marks are marks, and none may follow another.
+  // Whatever the table says, all that sits on a consonant is a mark, so no letter comes between
+  // two of a consonant's tone marks.
+  claim every code: Code {
+    if thai.sits_on_consonant(code) { @ranks[code] is not none }
+  }
+
+  // Nor may one tone mark follow another.
   claim every tone: Code {
     if 0x48 <= tone <= 0x4b {
-      @ranks[tone] is not none and every other in 0x48..=0x4b { not @permitted[other][tone] }
+      every other in 0x48..=0x4b { not @permitted[other][tone] }
     }
   }
 

@@ -86,6 +86,11 @@ pub const tones: [Code; 4] = [0x48, 0x49, 0x4a, 0x4b]
 
 pub fn is_tone(code: Code) -> Bool { 0x48 <= code <= 0x4b }
 
+// Whether it's drawn above or below the character before it. These are Unicode's nonspacing marks.
+pub spec fn sits_on_consonant(code: Code) -> Bool {
+  code == 0x31 or 0x34 <= code <= 0x3a or 0x47 <= code <= 0x4e
+}
+
 // Writes characters as "U+0E01 U+0E48", since a slip can't be seen in the characters themselves.
 pub fn code_points(codes: [Code]) -> Text {
   codes.map(code => "U+{(block_start + Int(code)).hex(4).upper_ascii()}").join(" ")
