@@ -7,10 +7,10 @@
 - **What is a clear case?** The spec names one doubtful case, two different tone marks. Here a slip
   is clear if dropping repeated marks, putting marks in order and replacing lookalikes gives text
   that the table permits. All else goes to review. A Thai reader should look over rules/thai.rules.
-- **What does a consonant carry, if my table leaves a mark out?** Only the four tone marks have to be
-  declared as marks. A vowel that isn't declared counts as a letter, so tone marks on each side of it
-  aren't seen as one consonant's. The second goes to review as a stray, unless the table lets that
-  vowel carry it. Should such a table be refused?
+- **May a table leave marks out?** Here it's refused unless all 16 characters that sit above or below
+  a consonant are marks, since one that counted as a letter could hide a second tone mark. The
+  alternative is to add them silently, and send each use of them to review. Sara am may be a letter,
+  as it is in Unicode, and then a tone mark after it isn't the consonant's.
 - **Do names that were identical already count as becoming identical?** Here they are listed only
   if a repair joins another spelling to them.
 - The spec gives no file formats and no exit codes. README.md has the ones that were chosen.

@@ -29,7 +29,7 @@ Characters are written as code points from U+0E00 to U+0E7F, and `#` starts a co
 | Line | Meaning |
 |-|-|
 | `class consonant U+0E01-U+0E23 U+0E25` | A class of characters that can carry marks |
-| `marks tone U+0E48-U+0E4B` | A class of marks. Declare these in the order in which they're typed, with the four tone marks in one class |
+| `marks tone U+0E48-U+0E4B` | A class of marks. Declare these in the order in which they're typed, with the four tone marks in one class. All that sits above or below a consonant has to be a mark: U+0E31, U+0E34-U+0E3A and U+0E47-U+0E4E |
 | `order tone after consonant above` | The classes that may come before this mark: what carries it, and the other marks on that |
 | `lookalike U+0E40 U+0E40 -> U+0E41` | A sequence to replace. Write its marks once each and in order, and it's repaired in any order |
 | `doubtful U+0E24 U+0E32` | A sequence to send for review |
@@ -68,8 +68,8 @@ a panic, and they assume the claims of Stet's library. `stet prove --list-claims
 - The findings are those of judging every cluster in turn, with no screen: one for each cluster that
   the table doesn't permit, and no others. A cluster never ends just before a mark, or inside a
   lookalike.
-- Two different tone marks with only marks between them are in one review, and in no repair.
-  The table says which other characters are marks.
+- Two different tone marks on one consonant are in one review, and in no repair, whatever else sits
+  above or below it. So are two with any of the table's other marks between them.
 - A run of Thai that the table permits has no finding inside it.
 - Except where it replaces one of the table's lookalikes, a repair keeps the same letters in the same
   order, and the same set of marks on each.

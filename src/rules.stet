@@ -208,6 +208,11 @@ fn rules_for(classes: [Class]) -> Rules {
     }
   }
 
+  letters = thai.nonspacing_marks.filter(code => ranks[code] is none)
+  if not letters.is_empty() {
+    fail mistake("these sit on a consonant, and have to be marks: {thai.code_points(letters)}")
+  }
+
   Rules { ranks, permitted: [[false; block_size]; block_size], lookalikes: [] }
 }
 

@@ -1,6 +1,8 @@
 import ./samples { standard_rules }
 
-const small_table = "class base U+0E01\nmarks vowel U+0E34 U+0E35\nmarks tone U+0E48-U+0E4B\n"
+const small_table = "class base U+0E01\n"
+  + "marks vowel U+0E31 U+0E34-U+0E3A U+0E47 U+0E4C-U+0E4E\n"
+  + "marks tone U+0E48-U+0E4B\n"
 
 test "the standard table permits a tone mark after a vowel, and not before it" {
   rules = standard_rules()
@@ -36,7 +38,7 @@ test refusal_of {
   "clas x U+0E02"          => "expected class, marks, order, lookalike or doubtful"
   "class x"                => "expected a name and its characters"
   "class base U+0E02"      => "there's already a class base"
-  "class x U+0E30-U+0E34"  => "U+0E34 is already in the class vowel"
+  "class x U+0E32-U+0E34"  => "U+0E34 is already in the class vowel"
   "class x U+0E03-U+0E02"  => "the range U+0E03-U+0E02 runs backward"
   "class x U+0041"         => `expected a character from U+0E00 to U+0E7F, and found "U+0041"`
   "class x U+0E50-U+0E7F"  => "accepted"
@@ -59,4 +61,20 @@ expect parse(small_table + "doubtful U+0E40\nlookalike U+0E40 -> U+0E41") fails 
 test "a table has to keep the tone marks together" {
   text = each("", "class tone U+0E48-U+0E4B", "marks a U+0E48\nmarks b U+0E49-U+0E4B")
   expect parse(text) fails TableError { line: none, .. }
+}
+
+// Sara am isn't among them, since it takes room of its own, and many tables count it as a letter.
+test "a table is refused exactly when it leaves out a mark that sits on a consonant" {
+  nonspacing = thai.decode("กั กิ กี กึ กื กุ กู กฺ ก็ ก์ กํ ก๎".replace("ก", ""))
+  others = thai.all_codes().filter(code => not thai.is_tone(code))
+  for left_out in others {
+    marks = thai.code_points(others.filter(code => code != left_out))
+    text = "marks other {marks}\nmarks tone U+0E48-U+0E4B"
+    refusal = "these sit on a consonant, and have to be marks: {thai.code_points([left_out])}"
+    if nonspacing.has(left_out) {
+      expect parse(text) fails TableError { line: none, message: refusal }
+    } else {
+      expect not parse(text).is_mark(left_out)
+    }
+  }
 }

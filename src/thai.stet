@@ -91,6 +91,10 @@ pub spec fn sits_on_consonant(code: Code) -> Bool {
   code == 0x31 or 0x34 <= code <= 0x3a or 0x47 <= code <= 0x4e
 }
 
+pub const nonspacing_marks: [Code; 16] = [
+  0x31, 0x34, 0x35, 0x36, 0x37, 0x38, 0x39, 0x3a, 0x47, 0x48, 0x49, 0x4a, 0x4b, 0x4c, 0x4d, 0x4e,
+]
+
 // Writes characters as "U+0E01 U+0E48", since a slip can't be seen in the characters themselves.
 pub fn code_points(codes: [Code]) -> Text {
   codes.map(code => "U+{(block_start + Int(code)).hex(4).upper_ascii()}").join(" ")
