@@ -59,3 +59,16 @@ test "a lookalike that gives another goes to review" {
   expect outcome_by(table_rules, "เ เ") == "review: lookalike"
   expect outcome_by(table_rules, "แ") == "lookalike: โ"
 }
+
+test "a doubtful sequence goes to review, even if sorting its marks would break it up" {
+  table_rules = rules.parse(standard_table + "doubtful U+0E01 U+0E48")
+  expect outcome_by(table_rules, "ก ek ii") == "review: lookalike"
+  expect outcome_by(table_rules, "ก ii ek") == "correct"
+}
+
+test "a lookalike that sorting would break up isn't passed off as misordered marks" {
+  more = "order nikhahit after sara_i tone\nlookalike U+0E34 U+0E4D -> U+0E36"
+  table_rules = rules.parse(standard_table + more)
+  expect outcome_by(table_rules, "ซ i nikhahit ek") == "review: lookalike"
+  expect outcome_by(table_rules, "ซ nikhahit i") == "lookalike: ซ \u{e36}"
+}
