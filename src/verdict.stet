@@ -72,6 +72,10 @@ pub spec fn has_at(codes: [Code], at: Int, part: [Code]) -> Bool {
   0 <= at <= codes.size - part.size and codes[at..at + part.size] == part
 }
 
+pub spec fn has_anywhere(codes: [Code], part: [Code]) -> Bool {
+  any at in 0..codes.size { has_at(codes, at, part) }
+}
+
 // Whether `after` is `before` with some of the table's lookalikes replaced, and nothing else
 // changed.
 pub spec fn is_replaced(rules: Rules, before: [Code], after: [Code]) -> Bool {
@@ -123,6 +127,15 @@ pub fn judge(rules: Rules, cluster: [Code]) -> Verdict? {
   claim if carries_two_tones(rules, cluster) { result == :review(:two_tones) }
   claim if result is some(:repair(_, repaired)) { is_correct(rules, repaired) }
   claim if result is some(:repair(_, repaired)) { is_faithful(rules, cluster, repaired) }
+
+  // A doubtful sequence is never repaired, and no other lookalike passes for a lesser slip.
+  claim if result is some(:repair(slip, _)) {
+    every lookalike in rules.lookalikes {
+      if has_anywhere(cluster, lookalike.typed) {
+        lookalike.meant is not none and slip is :lookalike
+      }
+    }
+  }
 
   // Where there's no lookalike to replace, no character is lost or invented, and no mark moves to
   // another letter.
