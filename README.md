@@ -31,13 +31,14 @@ Characters are written as code points from U+0E00 to U+0E7F, and `#` starts a co
 | `class consonant U+0E01-U+0E23 U+0E25` | A class of characters that can carry marks |
 | `marks tone U+0E48-U+0E4B` | A class of marks. Declare these in the order in which they're typed, with the four tone marks in one class. All that sits above or below a consonant has to be a mark: U+0E31, U+0E34-U+0E3A and U+0E47-U+0E4E |
 | `order tone after consonant above` | The classes that may come before this mark: what carries it, and the other marks on that |
-| `lookalike U+0E40 U+0E40 -> U+0E41` | A sequence to replace. Write its marks once each and in order, and it's repaired in any order |
+| `lookalike U+0E40 U+0E40 -> U+0E41` | A sequence to replace. Write its marks once each and in order, since it's replaced after they've been sorted |
 | `doubtful U+0E24 U+0E32` | A sequence to send for review |
 
 Text is judged a *cluster* at a time: a character and its marks, with any lookalike around them. If
 a cluster breaks the table, its repeated marks are dropped, the rest are put in order, and its
 lookalikes are replaced. If the table permits the result, that's the repair. If not, the cluster is
-left as it is for review. It isn't a spelling checker, so a wrong mark in a permitted place passes.
+left as it is for review, as it is if sorting its marks would break up a lookalike or a doubtful
+sequence. It isn't a spelling checker, so a wrong mark in a permitted place passes.
 
 ## Speed
 Two million listings (1.1 GB), with three columns checked, the repaired file saved and the report
@@ -71,6 +72,8 @@ a panic, and they assume the claims of Stet's library. `stet prove --list-claims
 - Two different tone marks on one consonant are in one review, and in no repair, whatever else sits
   above or below it. So are two with any of the table's other marks between them.
 - A run of Thai that the table permits has no finding inside it.
+- A cluster that has a doubtful sequence is never repaired. If one that was typed with a lookalike is
+  repaired, that's the reason given.
 - Except where it replaces one of the table's lookalikes, a repair keeps the same letters in the same
   order, and the same set of marks on each.
 - Whichever of its repairs are made, each finding of a second check is one that the first left
@@ -105,7 +108,7 @@ a panic, and they assume the claims of Stet's library. `stet prove --list-claims
   the last piece that was cut is the last one written. If not, the run panics before it commits.
 
 **Only tested:**
-- That clear slips do get a repair and not a review, the reason that's given, and that clusters are no
+- That clear slips do get a repair and not a review, the other reasons, and that clusters are no
   longer than they need be. An independent model of standard Thai checks the repairs and clusters
   ([src/model.tests](src/model.tests)).
 - Reading the table and the header row, where a cell's text starts and ends, and the words and line

@@ -153,7 +153,10 @@ pub fn judge(rules: Rules, cluster: [Code]) -> Verdict? {
   repaired = rules.tidy(replaced)
   if find_fault(rules, repaired) is some(doubt) { return :review(doubt) }
 
-  if replaced != tidied { return :repair(:lookalike, repaired) }
+  // Tidying can also break a lookalike up, and then there's no telling what was meant.
+  if loses_lookalike(rules, cluster, tidied) { return :review(:lookalike) }
+
+  if finds_lookalike(rules, tidied) { return :repair(:lookalike, repaired) }
   :repair(if repaired.size < cluster.size { :doubled } else { :misordered }, repaired)
 }
 
@@ -205,11 +208,13 @@ fn find_misplaced_mark(rules: Rules, codes: [Code]) -> Doubt? {
 fn finds_lookalike(rules: Rules, codes: [Code]) -> Bool {
   claim result == has_lookalike(rules, codes)
 
-  for at in 0..codes.size {
-    if rules.lookalikes.any(lookalike => is_typed_at(lookalike.typed, codes, at)) { return true }
-  }
+  rules.lookalikes.any(lookalike => is_typed_in(lookalike.typed, codes))
+}
 
-  false
+fn loses_lookalike(rules: Rules, before: [Code], after: [Code]) -> Bool {
+  rules.lookalikes.any(
+    lookalike => is_typed_in(lookalike.typed, before) and not is_typed_in(lookalike.typed, after)
+  )
 }
 
 // Whether one run of marks has two different tone marks.
@@ -240,6 +245,16 @@ fn has_two_tones(rules: Rules, codes: [Code]) -> Bool {
   false
 }
 
+fn is_typed_in(typed: [Code], codes: [Code]) -> Bool {
+  claim result == has_anywhere(codes, typed)
+
+  for at in 0..codes.size {
+    if is_typed_at(typed, codes, at) { return true }
+  }
+
+  false
+}
+
 fn is_typed_at(typed: [Code], codes: [Code], at: Size) -> Bool {
   at + typed.size <= codes.size and codes[at..at + typed.size] == typed
 }
@@ -247,11 +262,22 @@ fn is_typed_at(typed: [Code], codes: [Code], at: Size) -> Bool {
 // It's none if a lookalike is doubtful, or if two overlap, as in เเเ, so that either may be meant.
 fn replace_lookalikes(rules: Rules, codes: [Code]) -> List<Code>? {
   claim if result is some(replaced) { is_replaced(rules, codes, replaced) }
+  claim if not has_lookalike(rules, codes) { result == codes }
+  claim if result is not none {
+    every lookalike in rules.lookalikes {
+      if has_anywhere(codes, lookalike.typed) { lookalike.meant is not none }
+    }
+  }
 
   var replaced = List<Code>(), done = 0
   for at in 0..codes.size {
     // What's written so far stands for the characters before `done`.
     invariant 0 <= done <= codes.size and is_replaced(rules, codes[..done], replaced)
+    invariant every lookalike in rules.lookalikes {
+      every earlier in 0..at {
+        if has_at(codes, earlier, lookalike.typed) { lookalike.meant is not none }
+      }
+    }
 
     for lookalike in rules.lookalikes {
       if not is_typed_at(lookalike.typed, codes, at) { continue }
