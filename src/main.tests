@@ -193,3 +193,16 @@ test "a table can't hide two tone marks by calling the vowel between them a lett
       == CommandResult { exit_code: 2, stderr: "thai-slips: lax: {message}\n" }
   })
 }
+
+test "listings whose header moves up during a run are read again" with scenarios {
+  with_small_pieces("\nname\n" + "{doubled}\n".repeat(3), () => {
+    (result, _) = sim.pause_at_file_operation(
+      each(1..=30),
+      1m,
+      () => run_command("in --rules table"),
+      _ => write_file("in", "name\nเเ\n"),
+    )
+
+    expect result.exit_code == 0 and result.stderr == ""
+  })
+}
