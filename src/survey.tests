@@ -114,3 +114,21 @@ test "a file that changes between the passes is noticed"
     if piece == "แ,\n".bytes { io.open_to_write("in").resize(each(0, 11, 13)) }
   }) fails io.Error { reason: :changed, .. }
 }
+
+fn any_version(path: Path) -> Source {
+  io.save(path, any_listings(Sim.below(8)))
+  :file(io.open(path))
+}
+
+// A run only asks whether the file has changed at its end, so it has to get that far.
+test "a run ends in a survey or a refusal, whichever version each pass reads" (size: u8)
+    with Fs, Disk, FileInfo, FileControl = FakeDisk.new() {
+  checking = job(standard_rules(), 1 + Int(size))
+  for _ in 0..5 {
+    {
+      header = any_version("a").read_header(checking.columns, checking.piece_bytes)
+      tally = checking.check_on_cores(any_version("b"), header, _ => {})
+      _ = checking.finish(any_version("c"), header, tally)
+    } catch ListingsError(_) {}
+  }
+}
