@@ -279,6 +279,9 @@ pub fn Grid.cell_at(self, at: Size) -> Cell? {
   proof if at < @text.size { describe_position(self, position, at) }
   listing = try @listings.get(@listings.partition_point(listing => listing.first <= position) - 1)
   index = position - listing.first
+
+  // It's in the header's row, which only comes after a listing if the file has changed.
+  if index >= @header.asked_for.size { return none }
   @cell(listing, index, try @header.asked_for[index])
 }
 

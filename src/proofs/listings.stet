@@ -257,9 +257,12 @@ spec fn are_listings(
       every earlier in 0..later { listings[earlier].first < listings[later].first }
     })
     and every index in 0..cell_count {
-      is_unlisted(text, ends, header, first_line, index)
-        or (listings.first() is some(listing) and listing.first <= index)
+      is_unlisted(text, ends, header, first_line, index) or is_listed(listings, width, index)
     }
+}
+
+spec fn is_listed(listings: [Listing], width: Int, index: Int) -> Bool {
+  any listing in listings { listing.first <= index < listing.first + width }
 }
 
 proof fn pass_listing(
@@ -310,7 +313,7 @@ proof fn describe_position(grid: Grid, position: Int, at: Int) {
 
   claim text[at] != 0xe0
     or line_of_row(text, grid.first_line, at) == grid.header.line
-    or (grid.listings.first() is some(listing) and listing.first <= position)
+    or is_listed(grid.listings, grid.header.asked_for.size, position)
 
   describe_cell(text, ends, position, at)
   describe_cell(text, ends, position, ends[position])
