@@ -129,7 +129,28 @@ def check_modes_and_a_lost_report():
     assert out.stat().st_mode & 0o777 == 0o600
 
 
+def check_listings_that_grow_as_they_are_read():
+    """The simulator reads a small file in one step, so only a real race can interrupt that."""
+    text = b"name\nfirst old\n" + b"between\n" * 60_000 + b"last old\n"
+    command = [os.environ["PROGRAM"], "in.csv", "--rules", RULES, "--out", "out.csv"]
+    rng = random.Random(2)
+    for _ in range(500):
+        pathlib.Path("in.csv").write_bytes(text)
+        os.utime("in.csv", (1, 1))
+        listings = os.open("in.csv", os.O_WRONLY)
+        process = subprocess.Popen(command, stdout=subprocess.DEVNULL)
+        time.sleep(rng.random() * 0.003)
+        os.pwrite(listings, b"new", text.index(b"old"))
+        os.utime(listings, (2, 2))  # So the next write is seen, however coarse the disk's clock is.
+        os.pwrite(listings, b"new\nadded\n", len(text) - len(b"old\n"))
+        os.close(listings)
+        assert process.wait(timeout=60) == 0
+        saved = pathlib.Path("out.csv").read_bytes()
+        assert b"first new" in saved or saved == text, "the output mixes two versions"
+
+
 check_a_million_listings()
 check_one_huge_cell()
 check_pipes_links_and_devices()
 check_modes_and_a_lost_report()
+check_listings_that_grow_as_they_are_read()
