@@ -66,7 +66,7 @@ fn run(options: Options, piece_bytes: PieceBytes) -> Bool {
   if would_overwrite_input(options) { fail OutputIsInput {} }
 
   job = Job {
-    checker: Checker(rules.parse(io.read_text(options.rules.path()))),
+    checker: Checker(read_table(options.rules.path())),
     columns: [options.name] + options.also,
     piece_bytes,
     seed: Random.bytes(8).load_le64(0),
@@ -81,11 +81,15 @@ fn run(options: Options, piece_bytes: PieceBytes) -> Bool {
 
   // The file is saved first, so that a failure to save it leaves no report of its repairs.
   found = check_and_save(job, source, out) catch io.Error { reason: :changed, .. } {
-    check_and_save(job, :held(io.read(path)), out)
+    check_and_save(job, :held(pieces.read_whole(path)), out)
   }
 
   print_report(found)
   found.needs_review
+}
+
+fn read_table(path: Path) -> rules.Rules {
+  rules.parse(pieces.read_whole(path).into_text() else fail io.error(path, :not_utf8))
 }
 
 fn check_and_save(job: Job, source: Source, out: Path?) -> Survey {

@@ -13,9 +13,12 @@ pub fn open(path: Path, piece_bytes: Size) -> Source {
   if io.stat(path) is some(stat) and stat.kind is :file and stat.size > piece_bytes {
     :file(io.open(path))
   } else {
-    :held(io.read(path))
+    :held(read_whole(path))
   }
 }
+
+// `io.read` would take a file that grew meanwhile to have been appended to, and could mix versions.
+pub fn read_whole(path: Path) -> List<u8> { io.open(path).read_all() }
 
 // Whether all that has been read from it agrees with these contents.
 pub spec fn Source.holds(self, contents: [u8]) -> Bool {
