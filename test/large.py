@@ -131,22 +131,25 @@ def check_modes_and_a_lost_report():
 
 def check_listings_that_grow_as_they_are_read():
     """The simulator reads a small file in one step, so only a real race can interrupt that."""
-    text = b"name\nfirst old\n" + b"between\n" * 60_000 + b"last old\n"
-    command = [os.environ["PROGRAM"], "in.csv", "--rules", RULES, "--out", "out.csv"]
+    text = ("name\nเเ first old\n" + "between\n" * 60_000 + "เเ last old\n").encode()
+    path = pathlib.Path("in.csv")
+    command = [os.environ["PROGRAM"], path, "--rules", RULES]
     rng = random.Random(2)
     for _ in range(500):
-        pathlib.Path("in.csv").write_bytes(text)
-        os.utime("in.csv", (1, 1))
-        listings = os.open("in.csv", os.O_WRONLY)
-        process = subprocess.Popen(command, stdout=subprocess.DEVNULL)
+        path.unlink(missing_ok=True)
+        path.write_bytes(text)
+        os.utime(path, (1, 1))
+        listings = os.open(path, os.O_WRONLY)
+        process = subprocess.Popen(command, stdout=subprocess.PIPE)
         time.sleep(rng.random() * 0.003)
         os.pwrite(listings, b"new", text.index(b"old"))
         os.utime(listings, (2, 2))  # So the next write is seen, however coarse the disk's clock is.
-        os.pwrite(listings, b"new\nadded\n", len(text) - len(b"old\n"))
+        os.pwrite(listings, b"new\nadded\n", text.rindex(b"old"))
         os.close(listings)
-        assert process.wait(timeout=60) == 0
-        saved = pathlib.Path("out.csv").read_bytes()
-        assert b"first new" in saved or saved == text, "the output mixes two versions"
+        report, _ = process.communicate(timeout=60)
+        assert process.returncode == 0
+        ends = [line.split()[-1] for line in report.decode().splitlines()[1:]]
+        assert ends in (["old", "old"], ["new", "old"], ["new", "new"]), ends
 
 
 check_a_million_listings()
