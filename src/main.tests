@@ -206,3 +206,16 @@ test "listings whose header moves up during a run are read again" with scenarios
     expect result.exit_code == 0 and result.stderr == ""
   })
 }
+
+test "an input isn't overwritten through a link that's made during the run" with scenarios {
+  with_listings("name\n{doubled}\n", () => {
+    _ = sim.pause_at_file_operation(
+      each(1..=10),
+      1m,
+      () => run_command("in --rules table --out out"),
+      _ => file_details.make_symlink("in", "out") catch _ {},
+    )
+
+    expect read_file("in") == "name\n{doubled}\n"
+  })
+}
