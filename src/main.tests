@@ -207,15 +207,31 @@ test "listings whose header moves up during a run are read again" with scenarios
   })
 }
 
-test "an input isn't overwritten through a link that's made during the run" with scenarios {
+// Ways for --out to come to lead to an input: that link is made, or else pointed somewhere new.
+table Relinking | out: Str    | link: Path | target: Path {
+  new_link      | "free"      | "free"     | "in"
+  to_listings   | "link"      | "link"     | "in"
+  to_table      | "link"      | "link"     | "table"
+  folder        | "latest/in" | "latest"   | "."
+}
+
+test "an input isn't overwritten, whenever a link comes to lead to it" with scenarios {
+  (relinking, operation) = (each(Relinking.all), each(1..=50))
   with_listings("name\n{doubled}\n", () => {
-    _ = sim.pause_at_file_operation(
-      each(1..=10),
+    io.make_folders("saved")
+    file_details.make_symlink("saved", "latest")
+    file_details.make_symlink("saved/in", "link")
+    (_, change) = sim.pause_at_file_operation(
+      operation,
       1m,
-      () => run_command("in --rules table --out out"),
-      _ => file_details.make_symlink("in", "out") catch _ {},
+      () => run_command("in --rules table --out {relinking.out}"),
+      _ => {
+        io.remove(relinking.link)
+        file_details.make_symlink(relinking.target, relinking.link)
+      },
     )
 
-    expect read_file("in") == "name\n{doubled}\n"
+    if operation == 50 { expect change is none }  // So no operation was left out.
+    expect read_file("in") == "name\n{doubled}\n" and read_file("table") == standard_table
   })
 }
