@@ -96,7 +96,7 @@ a panic, and they assume the claims of Stet's library. `stet prove --list-claims
 
 **Proved of saving** ([src/main.stet](src/main.stet), [src/saving.stet](src/saving.stet)):
 - A file is only written by one of two saves, after the system has said that its path is neither the
-  listings nor the table. A link that's made after that question isn't noticed.
+  listings nor the table. A save only succeeds if the system has said so again.
 - One save is the library's all-or-nothing one. The other writes to the library's hidden draft, each
   piece straight after the last. It commits that only after the run has succeeded, no write or sync
   has failed, and the draft has been cut to size. It only succeeds if the commit does.
@@ -118,6 +118,8 @@ a panic, and they assume the claims of Stet's library. `stet prove --list-claims
 - That the pieces add up to the whole: a run on several cores gives the same file, report and
   refusals as a plain run ([src/plain.tests](src/plain.tests)), wherever the pieces end. That a
   second run over a *file* makes no repairs rests on this too.
+- That second question comes after the save has chosen its file, so a link that changes during a run
+  can't lead it to an input.
 - After a kill, a power cut or a failing disk, the output is the old file or the whole new one.
 - If the listings change during a run, the file and the report are those of one version. A change is
   noticed by the file's size and time.

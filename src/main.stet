@@ -73,15 +73,14 @@ fn run(options: Options, piece_bytes: PieceBytes) -> Bool {
   }
 
   path = options.listings.path()
-  out = options.out?.path()
   source = pieces.open(path, piece_bytes)
 
   // For a single piece, starting threads would take longer than the work.
   if source is :held(bytes) and bytes.size <= piece_bytes { cores.at_most(1) }
 
   // The file is saved first, so that a failure to save it leaves no report of its repairs.
-  found = check_and_save(job, source, out) catch io.Error { reason: :changed, .. } {
-    check_and_save(job, :held(pieces.read_whole(path)), out)
+  found = check_and_save(job, source, options) catch io.Error { reason: :changed, .. } {
+    check_and_save(job, :held(pieces.read_whole(path)), options)
   }
 
   print_report(found)
@@ -92,9 +91,9 @@ fn read_table(path: Path) -> rules.Rules {
   rules.parse(pieces.read_whole(path).into_text() else fail io.error(path, :not_utf8))
 }
 
-fn check_and_save(job: Job, source: Source, out: Path?) -> Survey {
-  path = out else return job.run(source, _ => {})
-  save(job, source, path) catch io.Error(e) {
+fn check_and_save(job: Job, source: Source, options: Options) -> Survey {
+  out = options.out else return job.run(source, _ => {})
+  save(job, source, out.path(), options) catch io.Error(e) {
     // A mistake in the listings is reported before a failure to save them.
     if e.reason is not :changed {
       _ = job.run(source, _ => {})
@@ -104,15 +103,24 @@ fn check_and_save(job: Job, source: Source, out: Path?) -> Survey {
   }
 }
 
-fn save(job: Job, source: Source, path: Path) -> Survey {
+// A link may have changed since the run began. A save has chosen its file by the time that it calls
+// its function, so each asks again there, and no later change can lead it to an input.
+fn save(job: Job, source: Source, path: Path, options: Options) -> Survey {
+  claim if succeeds { would_overwrite_input(options) returned false }
+
   if saving.can_draft(path) {
     return saving.save(path, (edit draft) => {
+      if would_overwrite_input(options) { fail OutputIsInput {} }
       with saving.Output = edit draft { job.run(source, bytes => saving.Output.add(bytes)) }
     })
   }
 
   var found: Survey? = none
-  io.save_with(path, add => { found = job.run_in_order(source, add) })
+  io.save_with(path, add => {
+    if would_overwrite_input(options) { fail OutputIsInput {} }
+    found = job.run_in_order(source, add)
+  })
+
   found else panic("a save that succeeds has called its function")
 }
 
