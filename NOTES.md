@@ -13,6 +13,9 @@
   as it is in Unicode, and then a tone mark after it isn't the consonant's.
 - **Do names that were identical already count as becoming identical?** Here they are listed only
   if a repair joins another spelling to them.
+- **May my listings be edited in place during a run, with their size and time kept?** Such a change is
+  missed, and the output can then mix two versions. Watching the file's status time would catch it,
+  but then a mere chmod or rename would restart the run, and after a rename that would fail.
 - The spec gives no file formats and no exit codes. README.md has the ones that were chosen.
 
 ## What must always hold
@@ -29,8 +32,8 @@
 - A doubtful cluster is left whole, even its doubled marks. The rest of that name is still repaired.
 - Lookalikes that overlap, as in three sara e, go to review, as does one whose replacement is another.
 - A cluster with several slips has one row. A lookalike is named first, and then a doubled mark.
-- A table is refused at its first mistake, such as a character in two classes, a repeated lookalike,
-  or an order that lets a mark follow its own class or a later one.
+- A table is refused for one mistake, such as a character in two classes, a repeated lookalike, or an
+  order that lets a mark follow its own class or a later one. Its classes are checked first.
 - Listings that aren't UTF-8 or strict CSV, or have a row of the wrong length, are refused, and
   nothing is saved. Blank lines, CR LF and a byte-order mark are accepted and kept.
 - Listings that change during a run are read again, so the repaired file and the report agree.
@@ -44,5 +47,7 @@
 - `--out` can't be an input or a pipe. It's replaced if it exists, and is saved before the
   report is printed, so it's complete even if the report is lost. A replaced file keeps its
   permissions, and a new one gets the usual ones.
+- A run that's interrupted leaves a hidden `.saving~` file beside `--out`, which the next save removes.
+- If the report is redirected to the same file as `--out`, the repaired listings replace it unnoticed.
 - A report that can't be written makes the exit code 2. If its reader closes the pipe, as `head` does,
   the run ends quietly with 141.

@@ -58,7 +58,8 @@ earlier output adds about 0.3 seconds, to free it. Without `--out`, a run takes 
 - The repaired file goes to the disk while it's being written ([src/saving.stet](src/saving.stet)).
   Meanwhile a second pass over the listings finds the names that match a repaired one.
 - Memory grows with the findings and the longest row, and not with the file. But listings that come
-  through a pipe are held whole, and an `--out` that's a link is written from one core.
+  through a pipe, or that change during a run, are held whole, and an `--out` that's a link is
+  written from one core.
 
 ## What's proved, and what's tested
 The file is checked in *pieces* of whole rows. The proofs hold for any text and any table once it's
@@ -122,5 +123,5 @@ a panic, and they assume the claims of Stet's library. `stet prove --list-claims
   can't lead it to an input.
 - After a kill, a power cut or a failing disk, the output is the old file or the whole new one.
 - If the listings change during a run, the file and the report are those of one version. A change is
-  noticed by the file's size and time.
+  noticed by the file's size and time, so one that keeps both is missed.
 - The built program gives the known answers for a million listings ([test/large.py](test/large.py)).
