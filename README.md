@@ -37,8 +37,8 @@ Characters are written as code points from U+0E00 to U+0E7F, and `#` starts a co
 Text is judged a *cluster* at a time: a character and its marks, with any lookalike around them. If
 a cluster breaks the table, its repeated marks are dropped, the rest are put in order, and its
 lookalikes are replaced. If the table permits the result, that's the repair. If not, the cluster is
-left as it is for review, as it is if sorting its marks would break up a lookalike or a doubtful
-sequence. It isn't a spelling checker, so a wrong mark in a permitted place passes.
+left as it is for review. So is one in which sorting the marks would break up a lookalike or a
+doubtful sequence. It isn't a spelling checker, so a wrong mark in a permitted place passes.
 
 ## Speed
 Two million listings (1.1 GB), with three columns checked, the repaired file saved and the report
@@ -119,8 +119,7 @@ a panic, and they assume the claims of Stet's library. `stet prove --list-claims
 - That the pieces add up to the whole: a run on several cores gives the same file, report and
   refusals as a plain run ([src/plain.tests](src/plain.tests)), wherever the pieces end. That a
   second run over a *file* makes no repairs rests on this too.
-- That second question comes after the save has chosen its file, so a link that changes during a run
-  can't lead it to an input.
+- That a link that changes during a run can't lead a save to an input.
 - After a kill, a power cut or a failing disk, the output is the old file or the whole new one.
 - If the listings change during a run, the file and the report are those of one version. A change is
   noticed by the file's size and time, so one that keeps both is missed.

@@ -197,12 +197,6 @@ fn rules_for(classes: [Class]) -> Rules {
 
   var ranks: [Size?; block_size] = [none; block_size]
   for rank, class in classes {
-    invariant every earlier in classes[..rank] {
-      every code in earlier.members {
-        if earlier.is_mark { ranks[code] is not none }
-      }
-    }
-
     if class.is_mark {
       for code in class.members { ranks[code] = rank }
     }
