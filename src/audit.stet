@@ -49,6 +49,7 @@ pub fn Audit.new(checker: Checker, text: [u8], grid: Grid) -> Audit {
       if grid.cell_at(done.span.start) is not none { findings_in(flawed).has(done) }
     }
 
+    // Each finding is kept under its own cell.
     invariant every each in flawed {
       every kept in each.findings { grid.cell_at(kept.span.start) == each.cell }
     }
@@ -64,9 +65,7 @@ pub fn Audit.new(checker: Checker, text: [u8], grid: Grid) -> Audit {
     prove findings_in(flawed) == before + [all[at]]
   }
 
-  prove every finding in all { thai.char_at(text, finding.span.start) is not none } by {
-    prove findings.has_finding(all, finding.span.start, finding.span.end)
-  }
+  prove every finding in all { thai.char_at(text, finding.span.start) is not none }
 
   Audit { text, flawed }
 }

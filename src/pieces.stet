@@ -141,9 +141,7 @@ fn find_cut(text: [u8], line: Int, quote_count: Int) -> Size? {
     invariant 0 <= end <= text.size and quotes_before == text[..end].count(byte => byte == '"')
 
     start = if quotes_before == 0 { 0 } else { last_quote(text[..end]) + 1 }
-    proof no_quotes_are_added(text, start, end)
     if quotes_before % 2 == 0 and text[start..end].find_last('\n') is some(at) {
-      proof no_quotes_are_added(text, start, start + at + 1)
       return start + at + 1
     }
 

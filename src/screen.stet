@@ -70,6 +70,8 @@ pub fn Screen.new(rules: Rules) -> Screen {
   spec var kind_by_code: [Int] = []
   for at, code in thai.all_codes() {
     invariant followers_by_kind.size > 0 and kind_by_code.size == at
+
+    // The first kind is that of whatever isn't Thai.
     invariant every code: Code {
       if is_suspect_anywhere(rules, code) { followers_by_kind[0][code] }
     }
@@ -88,9 +90,6 @@ pub fn Screen.new(rules: Rules) -> Screen {
   }
 
   screen = Screen { kinds, forbidden: forbidden_kinds(followers_by_kind), begins_lookalike }
-  prove every code: Code {
-    if is_suspect_anywhere(rules, code) { screen.suspects(none, code) }
-  }
 
   prove every previous: Code {
     every code: Code {
@@ -249,7 +248,6 @@ pub simd fn Screen.find_suspects(self, text: [u8]) -> List<Size> {
 
     block = text[at..at + block_bytes + overhang]
     for w in 0..windows {
-      invariant @are_kinds_before(last_kinds, text, at + w * lanes)
       invariant every done in 0..w { @is_mask_at(found[done], text, at + done * lanes) }
 
       window = block[w * lanes..w * lanes + window_bytes]

@@ -1,10 +1,5 @@
 part of pieces
 
-proof fn no_quotes_are_added(text: [u8], start: Int, end: Int) {
-  require 0 <= start <= end <= text.size, every at in start..end { text[at] != '"' }
-  claim text[..end].count(byte => byte == '"') == text[..start].count(byte => byte == '"')
-}
-
 proof fn bits_count_bytes(mask: u64, bytes: [u8], wanted: u8) {
   require bytes.size <= 64, every k in 0..64 { has_bit(mask, k) == (bytes.get(k) == wanted) }
   decreases bytes.size

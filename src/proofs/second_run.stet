@@ -151,9 +151,6 @@ proof fn a_slip_is_outside_the_splice(
   claim checker.joins.is_cluster(before, from, from + end - start)
   claim codes_between(before, from, from + end - start) == codes_between(after, start, end)
 
-  prove char_at(after, span.start) == codes[0]
-    and char_at(after, new_end - 3) == codes[codes.size - 1]
-
   // The slip doesn't cross the repair's start.
   no_cluster_crosses(checker.joins, after, start, end, span.start)
 
@@ -191,11 +188,7 @@ proof fn a_slip_was_there_before(
     if last.verdict is :repair(_, codes) {
       spec spliced = text[..last.span.start] + thai.encoded(codes) + text[last.span.end..]
       splice(checker, text, last.span, codes, spliced)
-      prove every finding in earlier { checker.is_sound(spliced, finding) } by {
-        move_cluster(
-          checker.joins, text, finding.span.start, finding.span.end, spliced, finding.span.start,
-        )
-      }
+      prove every finding in earlier { checker.is_sound(spliced, finding) }
 
       keep_the_rest(spliced, earlier, last.span.start)
       a_slip_was_there_before(checker, spliced, earlier, start, end)
