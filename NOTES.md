@@ -1,34 +1,29 @@
 # Notes
 
 ## Open questions
-- **Which columns should be repaired?** The spec speaks of listings, and of names that miss searches.
-  Changing an id or a photo's address would break it, so only the name is checked unless the user
-  adds other columns.
-- **What is a clear case?** The spec names one doubtful case, two different tone marks. Here a slip
-  is clear if dropping repeated marks, putting marks in order and replacing lookalikes gives text
-  that the table permits. All else goes to review. A Thai reader should look over rules/thai.rules.
-- **May a table leave marks out?** Here it's refused unless all 16 characters that sit above or below
-  a consonant are marks, since one that counted as a letter could hide a second tone mark. The
-  alternative is to add them silently, and send each use of them to review. Sara am may be a letter,
-  as it is in Unicode, and then a tone mark after it isn't the consonant's.
-- **Do names that were identical already count as becoming identical?** Here they are listed only
-  if a repair joins another spelling to them.
-- **May my listings be edited in place during a run, with their size and time kept?** Such a change is
-  missed, and the output can then mix two versions. Watching the file's status time would catch it,
-  but then a mere chmod or rename would restart the run, and after a rename that would fail.
-- The spec gives no file formats and no exit codes. README.md has the ones that were chosen.
+- **Is an answer in Thai digits a number?** Here ๒ is "Thai characters alone", so it replaces the
+  phrase, and only 0 to 9 choose a suggestion. Refusing it would be safer for a reviewer who meant 2.
+- **Are empty names identical?** If `drop` leaves a name empty, it's grouped with the other empty
+  names, as rule 6 says. With many nameless listings, that's a long group of little use.
 
 ## What must always hold
 1. When a consonant carries two different tone marks, I'm asked to review it, and they are left
-   alone, whatever my table says.
-2. Correct text is unchanged, and so is every byte of my file outside a reported repair.
-3. A second run makes no repairs.
+   alone, whatever my table says. Only a person's answer overrides that.
+2. Correct text is unchanged, and so is every byte of my file outside a reported repair or decision.
+3. A second run over the saved file, with the same answers, changes nothing.
 4. The findings are those of a plain character-by-character check.
-5. A repair never guesses: no character is lost or invented, except as my table's lookalikes say.
-6. Names are listed as identical exactly when the repairs made different spellings the same.
-7. My input is never overwritten, and I never get half of a repaired file.
+5. A repair never guesses: no character is lost or invented, except as my table's lookalikes or a
+   person's answer say.
+6. Names are listed as identical exactly when the repairs and answers made different spellings the same.
+7. My inputs, which include the answer sheets, are never overwritten, and I never get half of a
+   repaired file.
+8. An answer changes only its own phrase, exactly as the reviewer said, and is always reported. Every
+   unanswered doubt stays untouched and in review.
+9. Once I've answered every question, nothing is left to review.
 
 ## Other rules that a user would notice
+- A table may call sara am a letter, and then a tone mark after it isn't the consonant's.
+- Names that were identical already are listed only if another spelling joins them.
 - A doubtful cluster is left whole, even its doubled marks. The rest of that name is still repaired.
 - Lookalikes that overlap, as in three sara e, go to review, as does one whose replacement is another.
 - A cluster with several slips has one row. A lookalike is named first, and then a doubled mark.
@@ -51,3 +46,11 @@
 - If the report is redirected to the same file as `--out`, the repaired listings replace it unnoticed.
 - A report that can't be written makes the exit code 2. If its reader closes the pipe, as `head` does,
   the run ends quietly with 141.
+- A sheet's phrases get their clear repairs too, before they're compared.
+- A sheet's cells aren't trimmed, and case matters, so `Keep`, `2.0` and a lone space are refused. So is
+  an answer with an empty phrase, and a sheet that has `phrase`, `answer` or `suggestions` twice.
+- A number chooses what follows that number in `suggestions`, up to the next number. It has to be
+  there just once.
+- For `drop` and for suggestions, a mark is whatever the table calls one.
+- An answer's `FILE` is the sheet's name as it was given, and its `LINE` is where its row starts.
+- A question's `count` includes each time that its phrase occurs in one cell.
