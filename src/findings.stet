@@ -19,6 +19,8 @@ pub fn Checker.new(take rules: Rules) -> Checker {
   Checker { joins: Joins(rules), screen: Screen(rules), rules }
 }
 
+pub fn Checker.is_mark(self, code: Code) -> Bool { @rules.is_mark(code) }
+
 // The findings are inside the text and in order, and don't overlap.
 pub spec fn are_in_order(findings: [Finding], size: Int) -> Bool {
   every later, finding in findings {
