@@ -1,4 +1,4 @@
-// thai-slips LISTINGS --rules TABLE [--out FILE] [--name COLUMN] [--also COLUMN]...
+// thai-slips LISTINGS --rules TABLE [--out FILE] [--name COLUMN] [--also COLUMN]... [--questions]
 import cli
 import cores
 import file_changes
@@ -19,6 +19,7 @@ data Options {
   out: cli.File?,       // save the repaired listings here
   name: Text = "name",  // the heading of the hotels' names
   also: List<Text>,     // check this column too
+  questions: Bool,      // print a sheet of questions for a reviewer, in place of the report
 }
 
 Options is cli.Cli {
@@ -68,6 +69,7 @@ fn run(options: Options, piece_bytes: PieceBytes) -> Bool {
   job = Job {
     checker: Checker(read_table(options.rules.path())),
     columns: [options.name] + options.also,
+    asks_questions: options.questions,
     piece_bytes,
     seed: Random.bytes(8).load_le64(0),
   }

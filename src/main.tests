@@ -235,3 +235,46 @@ test "an input isn't overwritten, whenever a link comes to lead to it" with scen
     expect read_file("in") == "name\n{doubled}\n" and read_file("table") == standard_table
   })
 }
+
+const questions_header = "\u{feff}phrase,answer,suggestions,count,line,column,reason,text\n"
+
+test "each doubtful phrase is asked about once, and the commonest comes first" with scenarios {
+  text = """
+    id,name
+    1,ทา่เรือ Inn
+    2,บ้่านแสง Resort
+    3,Hotel่
+    4,บ้่านเเสง
+    5,ฤาษี
+    6,บ้่านน้่ำ
+    7,บ้านแสง
+    8,Villa บ้่านแสง
+    """
+  rows = """
+    บ้่านแสง,,1 บ่านแสง 2 บ้านแสง,3,3,name,two different tone marks,บ้่านแสง Resort
+    ทา่เรือ,,1 ทาเรือ 2 ท่าเรือ,1,2,name,mark with nothing to carry it,ทา่เรือ Inn
+    \u{e48},,1 drop,1,4,name,mark with nothing to carry it,Hotel่
+    ฤาษี,,,1,6,name,doubtful lookalike,ฤาษี
+    บ้่านน้่ำ,,,1,7,name,two different tone marks,บ้่านน้่ำ
+    """
+  with_small_pieces(text, () => {
+    expect run_command("in --rules table --questions --out out")
+      == CommandResult { exit_code: 1, stdout: "{questions_header}{rows}\n" }
+    expect read_file("out") == text.replace("เเ", "แ")
+  })
+}
+
+test "a question counts every occurrence in a cell, and is as safe as the report" with scenarios {
+  with_listings("name\n=ฤา\u{1b}ฤา\n", () => {
+    expect run_command("in --rules table --questions").stdout
+      == questions_header
+        + `"ฤา","","","2","2","name","doubtful lookalike",`
+        + "\"'=ฤา\u{fffd}ฤา\"\n"
+  })
+}
+
+test "with no doubts, there are no questions" with scenarios {
+  with_listings("name\n{doubled}\n{mended}\n", () => {
+    expect run_command("in --rules table --questions") == CommandResult { stdout: questions_header }
+  })
+}

@@ -2,6 +2,7 @@
 import ./clusters { Span }
 import ./findings { Finding, write_repaired }
 import ./thai { char_bytes }
+import ./verdict { Doubt }
 
 // `span` is its place in `text`, and `findings` are those inside it.
 pub data Phrase { text: [u8], span: Span, findings: [Finding] }
@@ -28,8 +29,13 @@ fn run_at(text: [u8], at: Size) -> Span {
   Span { start, end }
 }
 
-pub fn Phrase.first_doubt(self) -> read Finding? {
-  @findings.first_where(finding => finding.verdict is :review(_))
+// The first cluster that needs review, and why.
+pub fn Phrase.first_doubt(self) -> (Span, Doubt)? {
+  for finding in @findings {
+    if finding.verdict is :review(doubt) { return (finding.span, doubt) }
+  }
+
+  none
 }
 
 // Phrases are compared in this form, with their clear repairs made.

@@ -64,7 +64,7 @@ fn put_codes(edit notes: List<u8>, codes: [Code]) {
 }
 
 // The part of a cell that's around a cluster.
-fn pack_excerpt(edit out: List<u8>, text: [u8], cell: Span, cluster: Span) {
+pub fn pack_excerpt(edit out: List<u8>, text: [u8], cell: Span, cluster: Span) {
   var start = max(cluster.start - context_bytes, cell.start)
   while utf8.is_continuation(text[start]) { start += 1 }
   var end = min(cluster.end + context_bytes, cell.end)
@@ -140,15 +140,13 @@ fn add_row(edit out: List<u8>, row: Row) {
 }
 
 // Reviewers open the report in a spreadsheet, where a name mustn't run as a formula.
-fn escaped_row(cells: [Text]) -> Text {
+pub fn escaped_row(cells: [Text]) -> Text {
   var writer = csv.Writer.for_people(',', line_ending: :lf)
   writer.write_row(cells)
   writer.take_text()
 }
 
 fn Row.cells(self) -> List<Text> {
-  var text = List<u8>()
-  packed.unpack(edit text, @text)
   [
     @action,
     "{@line}",
@@ -156,8 +154,15 @@ fn Row.cells(self) -> List<Text> {
     @reason,
     thai.code_points(@typed.map(code => Code(code))),
     thai.code_points(@repaired.map(code => Code(code))),
-    printf.replace_control_chars(listings.unescape(text)),
+    printable(@text),
   ]
+}
+
+// What's shown for packed text from a cell.
+pub fn printable(packed_text: [u8]) -> Text {
+  var text = List<u8>()
+  packed.unpack(edit text, packed_text)
+  printf.replace_control_chars(listings.unescape(text))
 }
 
 // Whether packed text is sure to be printable, and to need no quotes or escapes.

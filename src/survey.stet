@@ -6,10 +6,17 @@ import ./findings { Checker, repair_in_place, with_repairs }
 import ./identical { Groups, Names }
 import ./listings { Header, ListingsError, Rows }
 import ./pieces { Cutter, PieceBytes, Place, Source }
+import ./questions { Questions, Sheet }
 import ./report { Column }
 
 // `columns` are the headings of the chosen columns, and `seed` is for hashing names.
-pub data Job { checker: Checker, columns: List<Text>, piece_bytes: PieceBytes, seed: u64 }
+pub data Job {
+  checker: Checker,
+  columns: List<Text>,
+  asks_questions: Bool = false,
+  piece_bytes: PieceBytes,
+  seed: u64,
+}
 
 // Passes `add` each piece of the repaired file in order, from whichever core is free.
 pub fn Job.run(self, source: Source, add: concurrent fn([u8]) fails io.Error) -> Survey {
@@ -107,11 +114,17 @@ fn SpareBuffers.give_back(edit self, take buffer: List<u8>) { @buffers.push(buff
 const pieces_per_batch = 8
 
 fn Job.finish(self, source: Source, header: Header, take tally: Tally) -> Survey {
-  Tally { places, notes, repaired_names, needs_review, .. } = take tally
+  Tally { places, gathered, needs_review, .. } = take tally
+  Gathered { notes, repaired_names, questions: asked } = take gathered
+  if @asks_questions {
+    return Survey { printout: :questions(asked.into_sheet(@checker, @columns)), needs_review }
+  }
+
   names = Names(repaired_names, @seed)
   members = find_unrepaired_members(source, header, places, names)
   columns = @columns.map(heading => Column(heading))
-  Survey { columns, notes, groups: names.into_groups(members), needs_review }
+  groups = names.into_groups(members)
+  Survey { printout: :report(Report { columns, notes, groups }), needs_review }
 }
 
 // The second pass finds the listings that already had one of the repaired names. It runs while the
@@ -144,12 +157,30 @@ fn find_unrepaired_members(
   }
 }
 
-type CheckedPiece {
-  place: Place,
-  notes: List<List<u8>>,
-  repaired_names: List<u8>,
-  needs_review: Bool,
+// What's kept of some pieces, for the report or else for the questions.
+type Gathered {
+  notes: List<List<u8>> = [],
+  repaired_names: List<u8> = [],
+  questions: Questions = Questions(),
 }
+
+fn Job.gather(self, checked: Audit) -> Gathered {
+  claim @asks_questions or result.notes == report.take_notes(checked)
+
+  if @asks_questions { return Gathered { questions: Questions.about(checked) } }
+  Gathered {
+    notes: report.take_notes(checked),
+    repaired_names: identical.record_repaired_names(checked),
+  }
+}
+
+fn Gathered.append(edit self, take later: Gathered) {
+  @notes.append(take later.notes)
+  @repaired_names.extend(later.repaired_names)
+  @questions.append(take later.questions)
+}
+
+type CheckedPiece { place: Place, gathered: Gathered, needs_review: Bool }
 
 // Makes the piece's repairs in `text`.
 fn Job.check_piece(self, header: Header, place: Place, edit text: List<u8>) -> CheckedPiece {
@@ -160,10 +191,11 @@ fn Job.check_piece(self, header: Header, place: Place, edit text: List<u8>) -> C
   // Its audit has exactly the findings in the chosen columns. The notes are taken from that, and
   // the piece changes only by those repairs.
   claim if succeeds {
-    any report.take_notes(noted) returned notes {
+    any Job.gather(job, noted) returned gathered {
       kept = findings_in(noted.flawed)
       noted.text == old text
-        and notes == result.notes
+        and job.asks_questions == @asks_questions
+        and gathered == result.gathered
         and text == with_repairs(old text, kept)
         and (every finding in kept { @checker.check(old text).has(finding) })
         and (every finding in @checker.check(old text) {
@@ -178,18 +210,17 @@ fn Job.check_piece(self, header: Header, place: Place, edit text: List<u8>) -> C
   listings.check_encoding(text, place.line)
 
   checked = Audit(@checker, text, grid)
-  (notes, repaired_names) = (report.take_notes(checked), identical.record_repaired_names(checked))
+  gathered = @gather(checked)
   needs_review = checked.needs_review()
   repair_in_place(edit text, checked.into_findings())
-  CheckedPiece { place, notes, repaired_names, needs_review }
+  CheckedPiece { place, gathered, needs_review }
 }
 
 // The pieces so far.
 type Tally {
   end: Size = 0,
   places: List<Place> = [],
-  notes: List<List<u8>> = [],
-  repaired_names: List<u8> = [],
+  gathered: Gathered = Gathered {},
   needs_review: Bool = false,
 }
 
@@ -199,38 +230,53 @@ fn Tally.pass_on(edit self, take piece: CheckedPiece, bytes: [u8], add: fn([u8])
   claim @end == if succeeds { old @end + (old piece).place.size } else { old @end }
 
   add(bytes)
-  CheckedPiece { place, notes, repaired_names, needs_review } = take piece
+  CheckedPiece { place, gathered, needs_review } = take piece
   @end += place.size
   @places.push(place)
-  @notes.append(notes)
-  @repaired_names.extend(repaired_names)
+  @gathered.append(gathered)
   @needs_review = @needs_review or needs_review
 }
 
-pub type Survey {
-  columns: List<Column>,
-  notes: List<List<u8>>,
-  groups: Groups,
-  pub readonly needs_review: Bool,
-}
+pub type Survey { printout: Printout, pub readonly needs_review: Bool }
 
-// The report comes in parts, which can be made apart from each other.
-const pages_per_part = 6
-const listings_per_part = 768
-const usual_part_bytes = 160 * 1024
+type Printout = report(Report) | questions(Sheet)
 
+// What's printed comes in parts, which can be made apart from each other.
 pub fn Survey.part_count(self) -> Size {
-  @finding_part_count() + @groups.listing_count().ceil_div(listings_per_part)
+  match @printout {
+    :report(found) => found.part_count()
+    :questions(sheet) => sheet.part_count()
+  }
 }
 
-// There's always one, for the row of headings.
-fn Survey.finding_part_count(self) -> Size { @notes.size / pages_per_part + 1 }
+const usual_part_bytes = 160 * 1024
 
 pub fn Survey.report_part(self, part: Size) -> List<u8> {
   require part < @part_count()
 
   var out = List<u8>()
   out.reserve_exact(usual_part_bytes)
+  match @printout {
+    :report(found) => found.add_part(edit out, part)
+    :questions(sheet) => sheet.add_part(edit out, part)
+  }
+
+  out
+}
+
+type Report { columns: List<Column>, notes: List<List<u8>>, groups: Groups }
+
+const pages_per_part = 6
+const listings_per_part = 768
+
+fn Report.part_count(self) -> Size {
+  @finding_part_count() + @groups.listing_count().ceil_div(listings_per_part)
+}
+
+// There's always one, for the row of headings.
+fn Report.finding_part_count(self) -> Size { @notes.size / pages_per_part + 1 }
+
+fn Report.add_part(self, edit out: List<u8>, part: Size) {
   if part == 0 { out.extend(report.heading_row) }
   if part < @finding_part_count() {
     for notes in @notes[part * pages_per_part..].first_items(pages_per_part) {
@@ -243,6 +289,4 @@ pub fn Survey.report_part(self, part: Size) -> List<u8> {
       report.add_group(edit out, number, name, lines, @columns)
     })
   }
-
-  out
 }

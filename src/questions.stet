@@ -1,0 +1,86 @@
+// The sheet that asks a reviewer about each different phrase that needs review.
+import ./audit { Audit }
+import ./findings { Checker }
+import ./phrases
+import ./report
+import ./suggestions
+import ./thai { Code }
+import ./verdict { Doubt }
+
+pub const heading_row = "\u{feff}phrase,answer,suggestions,count,line,column,reason,text\n"
+
+// All but `count` are from the phrase's first review. `excerpt` is packed.
+type Question { count: Int, line: Int, column: Size, doubt: Doubt, excerpt: List<u8> }
+
+// The phrases are in the order of their first reviews.
+pub type Questions { by_phrase: Map<List<Code>, Question> }
+
+pub fn Questions.new() -> Questions { Questions { by_phrase: Map() } }
+
+pub fn Questions.about(audit: Audit) -> Questions {
+  var by_phrase = Map<List<Code>, Question>()
+  for flawed in audit.flawed {
+    cell = flawed.cell
+    for phrase in phrases.around(audit.text, flawed.findings) {
+      (span, doubt) = phrase.first_doubt() else continue
+      edit question = by_phrase.get_or_insert_by(thai.decode(phrase.repaired()), () => {
+        var excerpt = List<u8>()
+        report.pack_excerpt(edit excerpt, audit.text, cell.span, span)
+
+        // The copy has no spare room.
+        Question {
+          count: 0,
+          line: cell.line,
+          column: cell.column,
+          doubt,
+          excerpt: copy excerpt[..],
+        }
+      })
+
+      question.count += 1
+    }
+  }
+
+  Questions { by_phrase }
+}
+
+// Adds the questions about a later part of the file.
+pub fn Questions.append(edit self, take later: Questions) {
+  for (phrase, question) in take later.by_phrase.into_list() {
+    if edit @by_phrase.get(phrase) is some(first) {
+      first.count += question.count
+    } else {
+      @by_phrase.put(phrase, question)
+    }
+  }
+}
+
+// `columns` are the headings of the chosen columns.
+pub type Sheet { checker: Checker, columns: List<Text>, rows: List<(List<Code>, Question)> }
+
+pub fn Questions.into_sheet(take self, checker: Checker, columns: [Text]) -> Sheet {
+  var rows = (take @by_phrase).into_list()
+  rows.sort_by_int(((_, question)) => -question.count)
+  Sheet { checker, columns, rows }
+}
+
+// Like the report, it comes in parts that can be made apart from each other.
+const rows_per_part = 512
+
+pub fn Sheet.part_count(self) -> Size { @rows.size / rows_per_part + 1 }
+
+pub fn Sheet.add_part(self, edit out: List<u8>, part: Size) {
+  if part == 0 { out.extend(heading_row) }
+  for (phrase, question) in @rows[part * rows_per_part..].first_items(rows_per_part) {
+    out.extend(report.escaped_row([
+      thai.encode(phrase),
+      "",
+      suggestions.numbered(suggestions.suggest(@checker, phrase)),
+      "{question.count}",
+      "{question.line}",
+      @columns[question.column],
+      question.doubt.reason,
+      report.printable(question.excerpt),
+    ]))
+  }
+}
