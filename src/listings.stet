@@ -70,6 +70,12 @@ pub fn Rows.read_header(self, columns: [Text]) -> Header? {
   Header { line, asked_for: headings.map(heading => columns.find(heading)) }
 }
 
+pub fn Rows.has_heading(self, heading: Str) -> Bool {
+  var reader = @reader(), row = List<Span>()
+  _ = reader.read_row(edit row)
+  row.any(span => unescape(@text[span.start..span.end]) == heading)
+}
+
 pub fn missing_header(line: Int) -> ListingsError {
   ListingsError { line, message: "there's no header row" }
 }

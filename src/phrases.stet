@@ -21,6 +21,11 @@ pub fn around(text: [u8], findings: [Finding]) -> List<Phrase> {
   phrases
 }
 
+// A text that's all Thai is one phrase.
+pub fn whole(text: [u8], findings: [Finding]) -> Phrase {
+  Phrase { text, span: Span { start: 0, end: text.size }, findings }
+}
+
 // The run of the Thai character that starts at `at`.
 fn run_at(text: [u8], at: Size) -> Span {
   var start = at, end = at + char_bytes

@@ -1,7 +1,6 @@
 // What a doubtful phrase may have been meant to say. Only a reviewer chooses among these.
-import ./clusters { Span }
 import ./findings { Checker }
-import ./phrases { Phrase }
+import ./phrases
 import ./thai { Code, char_bytes }
 
 const max_cluster_chars = 8
@@ -39,7 +38,7 @@ fn swapped(codes: [Code], first: Size, second: Size) -> List<Code> {
 fn repaired_if_clear(checker: Checker, codes: [Code]) -> List<Code>? {
   text = thai.encode(codes)
   found = checker.check(text)
-  phrase = Phrase { text: text.bytes, span: Span { start: 0, end: text.size }, findings: found }
+  phrase = phrases.whole(text, found)
   if phrase.first_doubt() is none { thai.decode(phrase.repaired()) } else { none }
 }
 
@@ -51,4 +50,14 @@ pub fn numbered(suggestions: [List<Code>]) -> Text {
   }
 
   entries.join(" ")
+}
+
+// The entry with that number in such a cell. A person may have edited the cell, so it's none unless
+// the number is there once, with one word between it and the next number.
+pub fn entry(cell: Str, number: Int) -> Str? {
+  words = cell.words().list()
+  numbers = words.map(word => word.parse_digits(10))
+  at = try numbers.find(number)
+  if numbers[at + 1..].has(number) { return none }
+  if numbers[at + 1..] is [none] | [none, some(_), ..] { words[at + 1] } else { none }
 }

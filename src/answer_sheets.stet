@@ -1,0 +1,97 @@
+// Reads a sheet that a reviewer has filled in, and checks each answer, whether or not it's needed.
+import ./answers { Answer, Answers, Conflict, Outcome }
+import ./findings { Checker }
+import ./listings { ListingsError, Rows }
+import ./phrases
+import ./suggestions
+import ./thai { Code }
+
+// `source` is the sheet's name and line, as FILE:LINE.
+pub data SheetError { source: Text, message: Text }
+
+table Mistake    | message: Str {
+  foreign_phrase | "the phrase isn't all Thai"
+  unknown_answer | "expected Thai characters alone, drop, keep or a suggestion's number"
+  no_suggestion  | "the row has no suggestion with that number"
+  flawed_answer  | "the answer has a slip or a doubt of its own"
+  dropped_letter | "only a phrase that's all marks can be dropped"
+}
+
+pub fn read(edit known: Answers, checker: Checker, name: Str, bytes: [u8]) fails SheetError {
+  rows = read_rows(bytes) catch e {
+    fail SheetError { source: "{name}:{e.line}", message: e.message }
+  }
+
+  for row in rows {
+    if row.answer.is_empty() { continue }
+    source = "{name}:{row.line}"
+    add_row(edit known, checker, row, source) catch e {
+      message: Text = match e {
+        Mistake(mistake) => mistake.message
+        Conflict(conflict) => "the phrase has a different answer at {conflict.earlier_source}"
+      }
+
+      fail SheetError { source, message }
+    }
+  }
+}
+
+type Row { line: Int, phrase: Text, answer: Text, suggestions: Text }
+
+fn read_rows(bytes: [u8]) -> List<Row> fails ListingsError {
+  listings.check_encoding(bytes, 1)
+  sheet = Rows { text: bytes, line: 1 }
+  var columns: List<Text> = ["phrase", "answer"]
+  if sheet.has_heading("suggestions") { columns.push("suggestions") }
+  header = sheet.read_header(columns)
+    else fail listings.missing_header(1 + bytes.count(byte => byte == '\n'))
+
+  cells = sheet.read_cells(header)
+  cells.chunks(columns.size).map(row => {
+    var texts: List<Text> = ["", "", ""]
+    for cell in row { texts[cell.column] = listings.unescape(cell.contents(bytes)) }
+    Row { line: row[0].line, phrase: texts[0], answer: texts[1], suggestions: texts[2] }
+  })
+}
+
+fn add_row(edit known: Answers, checker: Checker, row: Row, source: Str) {
+  if not is_all_thai(row.phrase) { fail Mistake.foreign_phrase }
+  found = checker.check(row.phrase)
+  phrase = phrases.whole(row.phrase, found).repaired()
+
+  typed: Str = if row.answer.parse_digits(10) is some(number) {
+    suggestions.entry(row.suggestions, number) else fail Mistake.no_suggestion
+  } else {
+    row.answer
+  }
+
+  known.add(phrase, Answer { outcome: outcome_of(checker, thai.decode(phrase), typed), source })
+}
+
+fn outcome_of(checker: Checker, phrase: [Code], typed: Str) -> Outcome fails Mistake {
+  // No answer brings in a slip or a doubt, and `drop` never removes a letter.
+  claim if succeeds {
+    match result {
+      :keep => typed == "keep"
+      :replace(codes) => if typed == "drop" {
+        codes.size == 0 and every code in phrase { checker.is_mark(code) }
+      } else {
+        codes == thai.decode(typed) and checker.check(typed).size == 0
+      }
+    }
+  }
+
+  if typed == "keep" { return :keep }
+  if typed == "drop" {
+    if not phrase.all(code => checker.is_mark(code)) { fail Mistake.dropped_letter }
+    return :replace([])
+  }
+
+  if not is_all_thai(typed) { fail Mistake.unknown_answer }
+  if not checker.check(typed).is_empty() { fail Mistake.flawed_answer }
+  :replace(thai.decode(typed))
+}
+
+fn is_all_thai(text: Str) -> Bool {
+  not text.is_empty() and thai.decode(text).size * thai.char_bytes == text.size
+}
