@@ -1,4 +1,7 @@
 // What reviewers have said about doubtful phrases.
+import ./findings { Finding }
+import ./listings { Grid }
+import ./phrases { Phrase }
 import ./thai { Code }
 
 // A phrase is dropped by replacing it with nothing.
@@ -23,4 +26,30 @@ pub fn Answers.add(edit self, phrase: [u8], answer: Answer) {
 
   first = @by_phrase.get_or_insert(phrase, answer)
   if first.outcome != answer.outcome { fail Conflict { earlier_source: first.source } }
+}
+
+// By the position that a verdict gives for its answer.
+pub fn Answers.sources(self) -> List<Text> { @by_phrase.map((_, answer) => answer.source) }
+
+// What the findings in some rows become, once the answers are taken into account.
+pub fn Answers.apply(self, grid: Grid, take found: List<Finding>) -> List<Finding> {
+  if @by_phrase.is_empty() { return found }
+  phrases.around(grid.text, found).flat_map(phrase => @settle(grid, phrase))
+}
+
+fn Answers.settle(self, grid: Grid, phrase: Phrase) -> List<Finding> {
+  if phrase.first_doubt() is none { return phrase.findings }
+  answer = @by_phrase.position(phrase.repaired()) else return phrase.findings
+  match @by_phrase.value_at(answer).outcome {
+    :keep => phrase.findings.map(finding => accepted(finding))
+    :replace([]) if grid.is_whole_row(phrase.span) => [
+      Finding { span: phrase.span, verdict: :emptied_row(answer) },
+    ]
+    :replace(codes) => [Finding { span: phrase.span, verdict: :decided(answer, codes) }]
+  }
+}
+
+fn accepted(finding: Finding) -> Finding {
+  :review(doubt) = finding.verdict else return finding
+  Finding { span: finding.span, verdict: :kept(doubt) }
 }

@@ -1,12 +1,12 @@
 // Checks some rows of listings, and keeps the findings that are in the chosen columns.
-import ./findings { Checker, Finding, are_in_order }
+import ./findings { Finding, are_in_order }
 import ./listings { Cell, Grid }
 import ./thai
 
 pub data FlawedCell { cell: Cell, findings: List<Finding> }
 
-pub fn FlawedCell.has_repair(self) -> Bool {
-  @findings.any(finding => finding.verdict is :repair(_, _))
+pub fn FlawedCell.is_changed(self) -> Bool {
+  @findings.any(finding => finding.verdict.replacement_size() is not none)
 }
 
 // The names are in the first of the chosen columns.
@@ -19,14 +19,15 @@ pub spec fn findings_in(flawed: [FlawedCell]) -> [Finding] {
   flawed.flat_map(each => each.findings)
 }
 
-pub fn Audit.new(checker: Checker, text: [u8], grid: Grid) -> Audit {
+pub fn Audit.new(text: [u8], grid: Grid, take found: List<Finding>) -> Audit {
   from text
-  proved require grid.text == text
+  proved require grid.text == text and are_in_order(found, text.size)
+  proved require every finding in found { thai.char_at(text, finding.span.start) is not none }
   claim result.text == text
 
   // It has each of the text's findings that's in a chosen cell, under that cell, and no others.
-  claim every finding in findings_in(result.flawed) { checker.check(text).has(finding) }
-  claim every finding in checker.check(text) {
+  claim every finding in findings_in(result.flawed) { (old found).has(finding) }
+  claim every finding in old found {
     findings_in(result.flawed).has(finding)
       == grid.header.chooses(text, grid.first_line, finding.span.start)
   }
@@ -35,9 +36,8 @@ pub fn Audit.new(checker: Checker, text: [u8], grid: Grid) -> Audit {
     every finding in flawed.findings { grid.cell_at(finding.span.start) == flawed.cell }
   }
 
-  // The text is screened in one pass. A cluster is all Thai, so it never crosses a cell's edge.
+  // A finding is all Thai, so it never crosses a cell's edge.
   var flawed = List<FlawedCell>()
-  found = checker.check(text)
   spec all = found
   for at, finding in take found {
     invariant are_in_order(findings_in(flawed), text.size)
@@ -64,8 +64,6 @@ pub fn Audit.new(checker: Checker, text: [u8], grid: Grid) -> Audit {
     prove flawed == opened[..opened.size - 1] + [flawed[opened.size - 1]]
     prove findings_in(flawed) == before + [all[at]]
   }
-
-  prove every finding in all { thai.char_at(text, finding.span.start) is not none }
 
   Audit { text, flawed }
 }

@@ -1,11 +1,12 @@
 import sim
+import ./findings { Checker }
 import ./model
 import ./samples { any_text, keys, standard_rules }
 
 fn audit_of(text: Str, columns: [Text]) -> Audit {
   rows = listings.Rows { text: text.bytes, line: 1 }
   header = rows.read_header(columns) else panic("there's no header")
-  Audit(Checker(standard_rules()), text, rows.grid(header))
+  Audit(text, rows.grid(header), Checker(standard_rules()).check(text))
 }
 
 fn repaired_file(text: Str, columns: [Text]) -> Text {

@@ -80,12 +80,12 @@ pub fn Checker.check(self, text: [u8]) -> List<Finding> {
   findings
 }
 
-// The text with each repair's characters in place of its slip, and every other byte as it was.
+// The text with each repair or decision in place of what was typed, and every other byte as it was.
 pub spec fn with_repairs(text: [u8], findings: [Finding]) -> [u8] {
   last = findings.last() else return text
   earlier = findings[..findings.size - 1]
-  if last.verdict is :repair(_, codes) and last.span.end <= text.size {
-    with_repairs(text[..last.span.start], earlier) + thai.encoded(codes) + text[last.span.end..]
+  if last.verdict.saved_form() is some(mended) and last.span.end <= text.size {
+    with_repairs(text[..last.span.start], earlier) + mended + text[last.span.end..]
   } else {
     with_repairs(text, earlier)
   }
@@ -104,9 +104,9 @@ pub fn write_repaired(edit out: List<u8>, text: [u8], part: Span, findings: [Fin
         and out == old out + with_repairs(text[..written_to], findings[..at])[part.start..]
     }
 
-    if finding.verdict is :repair(_, codes) {
+    if finding.verdict.replacement() is some(mended) {
       out.extend(text[written_to..finding.span.start])
-      out.extend(thai.encode(codes))
+      out.extend(mended)
       written_to = finding.span.end
     }
   }
@@ -136,8 +136,8 @@ pub fn repair_in_place(edit text: List<u8>, findings: [Finding]) {
       and every later in findings[at..] { from <= later.span.start }
     invariant text[..to] == with_repairs((old text)[..from], findings[..at])
 
-    :repair(_, codes) = finding.verdict else continue
-    (kept, mended) = (finding.span.start - from, thai.encode(codes))
+    mended = finding.verdict.replacement() else continue
+    kept = finding.span.start - from
     text.copy_items(from, to, kept)
     text[to + kept..to + kept + mended.size].copy_from(mended)
     (from, to) = (finding.span.end, to + kept + mended.size)
@@ -148,7 +148,7 @@ pub fn repair_in_place(edit text: List<u8>, findings: [Finding]) {
 }
 
 fn Finding.is_lengthened(self) -> Bool {
-  @verdict is :repair(_, codes) and codes.size * thai.char_bytes > @span.end - @span.start
+  @verdict.replacement_size() is some(size) and size > @span.end - @span.start
 }
 
 // Wherever a consonant carries two different tone marks, one review covers both, and no repair

@@ -1,7 +1,8 @@
 // Finds the names that were spelled differently, and are the same once they're repaired.
 //
 // Every group has a name that a repair changed, so only those names are kept. A second pass over
-// the file then looks up each listing's name among them.
+// the file then looks up each listing's name among them. Here a reviewer's decision is a repair
+// too.
 import ./audit { Audit, name_column }
 import ./findings { with_repairs, write_repaired }
 import ./listings { Cell }
@@ -13,11 +14,16 @@ part proofs/identical
 pub fn record_repaired_names(audit: Audit) -> List<u8> {
   var records = List<u8>(), typed = List<u8>(), repaired = List<u8>(), name = List<u8>()
   for flawed in audit.flawed {
-    if flawed.cell.column != name_column or not flawed.has_repair() { continue }
+    if flawed.cell.column != name_column or not flawed.is_changed() { continue }
     typed.clear()
     packed.pack(edit typed, flawed.cell.contents(audit.text))
     repaired.clear()
-    write_repaired(edit repaired, audit.text, flawed.cell.span, flawed.findings)
+
+    // The quotes that stand for an emptied row aren't part of its name.
+    if flawed.findings[0].verdict is not :emptied_row(_) {
+      write_repaired(edit repaired, audit.text, flawed.cell.span, flawed.findings)
+    }
+
     name.clear()
     packed.pack(edit name, repaired)
     put_record(edit records, Record {

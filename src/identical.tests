@@ -5,7 +5,7 @@ import ./samples { keys, standard_rules }
 fn lines_of_groups(text: Str) -> List<List<Int>> {
   rows = listings.Rows { text: text.bytes, line: 1 }
   header = rows.read_header(["name", "about"]) else panic("there's no header")
-  checked = Audit(Checker(standard_rules()), text, rows.grid(header))
+  checked = Audit(text, rows.grid(header), Checker(standard_rules()).check(text))
   names = Names(record_repaired_names(checked), 0)
   var members = List<u8>()
   names.find_members(text, rows.grid(header).column(name_column), edit members)

@@ -291,6 +291,11 @@ pub fn Grid.cell_at(self, at: Size) -> Cell? {
   @cell(listing, index, try @header.asked_for[index])
 }
 
+// Whether these Thai characters are a whole row, without even quotes around them.
+pub fn Grid.is_whole_row(self, span: Span) -> Bool {
+  @header.asked_for.size == 1 and @cell_at(span.start)?.span == span and @text.get(span.end) != '"'
+}
+
 inline fn Grid.cell(self, listing: Listing, index: Size, column: Size) -> Cell {
   position = listing.first + index
   start = if position == 0 { 0 } else { @ends[position - 1] + 1 }

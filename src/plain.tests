@@ -83,6 +83,7 @@ fn finding_row(text: Str, columns: [Text], cell: Cell, finding: Finding) -> List
       shown,
     ]
     :review(doubt) => ["review", line, column, doubt.reason, typed, "", shown]
+    else => panic("a check only repairs or asks for review")
   }
 }
 

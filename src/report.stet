@@ -19,8 +19,9 @@ pub const heading_row = "\u{feff}action,line,column,reason,typed,repaired,text\n
 // This is enough for most names, and keeps a long cell from being repeated for each of its slips.
 const context_bytes = 30 * thai.char_bytes
 
-// A note has a finding's line, column, index in `reasons`, typed codes, repaired codes and excerpt.
-// They come in pages, so that a piece with very many needn't have all its rows made at once.
+// A note has a finding's line, column, index in the reasons, typed codes, repaired codes and
+// excerpt. They come in pages, so that a piece with very many needn't have all its rows made at
+// once.
 pub fn take_notes(audit: Audit) -> List<List<u8>> {
   var pages = List<List<u8>>(), notes = List<u8>(), shown = List<u8>()
   for flawed in audit.flawed {
@@ -29,7 +30,10 @@ pub fn take_notes(audit: Audit) -> List<List<u8>> {
       packed.put_number(edit notes, flawed.cell.column)
       (reason, repaired) = match finding.verdict {
         :repair(slip, codes) => (Int(slip), codes[..])
-        :review(doubt) => (Slip.all.size + Int(doubt), no_codes)
+        :review(doubt) => (first_review + Int(doubt), no_codes)
+        :kept(doubt) => (first_kept + Int(doubt), no_codes)
+        :decided(answer, codes) => (first_decided + answer, codes[..])
+        :emptied_row(answer) => (first_decided + answer, no_codes)
       }
 
       packed.put_number(edit notes, reason)
@@ -55,8 +59,25 @@ fn end_page(edit pages: List<List<u8>>, edit notes: List<u8>) {
 
 const no_codes: [Code] = []
 
-const reasons: List<Text> =
-  Slip.all.map(slip => "{slip.reason}") + Doubt.all.map(doubt => "{doubt.reason}")
+// A row's action and reason. It's simple if it needs no quotes or escapes.
+pub type Reason { action: Text, text: Text, is_simple: Bool }
+
+fn Reason.new(action: Str, reason: Str) -> Reason {
+  text = printf.replace_control_chars(reason)
+  Reason { action, is_simple: needs_no_escapes(text), text }
+}
+
+// All that a note can give. `sources` says where each answer is from.
+pub fn all_reasons(sources: [Text]) -> List<Reason> {
+  Slip.all.map(slip => Reason("repair", slip.reason))
+    + Doubt.all.map(doubt => Reason("review", doubt.reason))
+    + Doubt.all.map(doubt => Reason("kept", doubt.reason))
+    + sources.map(source => Reason("decided", source))
+}
+
+const first_review = Slip.all.size
+const first_kept = first_review + Doubt.all.size
+const first_decided = first_kept + Doubt.all.size
 
 fn put_codes(edit notes: List<u8>, codes: [Code]) {
   packed.put_number(edit notes, codes.size)
@@ -79,20 +100,30 @@ pub fn pack_excerpt(edit out: List<u8>, text: [u8], cell: Span, cluster: Span) {
 pub type Column { heading: Text, is_simple: Bool }
 
 pub fn Column.new(heading: Str) -> Column {
-  Column { heading, is_simple: escaped_row(["a", heading, "b"]) == "a,{heading},b\n" }
+  Column { heading, is_simple: needs_no_escapes(heading) }
 }
 
-pub fn add_findings(edit out: List<u8>, notes: [u8], columns: [Column]) {
+fn needs_no_escapes(cell: Str) -> Bool { escaped_row(["a", cell, "b"]) == "a,{cell},b\n" }
+
+pub fn add_findings(edit out: List<u8>, notes: [u8], columns: [Column], reasons: [Reason]) {
   var at = 0
   while at < notes.size {
     line = packed.read_number(notes, edit at)
     column = columns[packed.read_number(notes, edit at)]
-    reason = packed.read_number(notes, edit at)
+    reason = reasons[packed.read_number(notes, edit at)]
     typed = packed.read_bytes(notes, edit at)
     repaired = packed.read_bytes(notes, edit at)
     text = packed.read_bytes(notes, edit at)
-    action: Str = if reason < Slip.all.size { "repair" } else { "review" }
-    add_row(edit out, Row { action, line, column, reason: reasons[reason], typed, repaired, text })
+    add_row(edit out, Row {
+      action: reason.action,
+      line,
+      column,
+      reason: reason.text,
+      has_simple_reason: reason.is_simple,
+      typed,
+      repaired,
+      text,
+    })
   }
 }
 
@@ -120,19 +151,20 @@ pub fn add_group(edit out: List<u8>, number: Int, name: [u8], lines: [Int], colu
   }
 }
 
-// `typed` and `repaired` are codes, and `text` is packed and has some Thai.
+// `typed` and `repaired` are codes, and `text` is packed.
 type Row {
   action: Str,
   line: Int,
   column: read Column,
   reason: Str,
+  has_simple_reason: Bool = true,
   typed: [u8],
   repaired: [u8],
   text: [u8],
-} where text.size > 0
+}
 
 fn add_row(edit out: List<u8>, row: Row) {
-  if row.column.is_simple and is_simple(row.text) {
+  if row.column.is_simple and row.has_simple_reason and is_simple(row.text) {
     add_simple_row(edit out, row)
   } else {
     out.extend(escaped_row(row.cells()))
@@ -165,9 +197,13 @@ pub fn printable(packed_text: [u8]) -> Text {
   printf.replace_control_chars(listings.unescape(text))
 }
 
-// Whether packed text is sure to be printable, and to need no quotes or escapes.
+// Whether packed text is sure to be printable, and to need no quotes or escapes. A name that
+// `drop` has left with no Thai may be empty, or look like a number.
 fn is_simple(text: [u8]) -> Bool {
-  is_wordlike(text[0]) and is_wordlike(text[text.size - 1]) and text.all(byte => simple_bytes[byte])
+  text.any(byte => packed.is_thai(byte))
+    and is_wordlike(text[0])
+    and is_wordlike(text[text.size - 1])
+    and text.all(byte => simple_bytes[byte])
 }
 
 fn is_wordlike(byte: u8) -> Bool {

@@ -54,3 +54,7 @@ test "a group's rows are the library's, whatever their lines" {
     lines.map(line => escaped_row(["identical", "{line}", heading, "group 10", "", "", contents]))
   expect out == rows.join("").bytes
 }
+
+test "a row is the library's, for a name that has no Thai left" {
+  agrees_with_library("name", each("", "Hotel", "007", "1e5", "1/2", "1234567890123456", "TRUE"))
+}

@@ -1,18 +1,20 @@
 // Checks a whole file a piece at a time, and keeps only what its report needs.
 import cores
 import io
+import ./answers { Answers }
 import ./audit { Audit, findings_in }
 import ./findings { Checker, repair_in_place, with_repairs }
 import ./identical { Groups, Names }
 import ./listings { Header, ListingsError, Rows }
 import ./pieces { Cutter, PieceBytes, Place, Source }
 import ./questions { Questions, Sheet }
-import ./report { Column }
+import ./report { Column, Reason }
 
 // `columns` are the headings of the chosen columns, and `seed` is for hashing names.
 pub data Job {
   checker: Checker,
   columns: List<Text>,
+  answers: Answers = Answers(),
   asks_questions: Bool = false,
   piece_bytes: PieceBytes,
   seed: u64,
@@ -124,7 +126,8 @@ fn Job.finish(self, source: Source, header: Header, take tally: Tally) -> Survey
   members = find_unrepaired_members(source, header, places, names)
   columns = @columns.map(heading => Column(heading))
   groups = names.into_groups(members)
-  Survey { printout: :report(Report { columns, notes, groups }), needs_review }
+  reasons = report.all_reasons(@answers.sources())
+  Survey { printout: :report(Report { columns, reasons, notes, groups }), needs_review }
 }
 
 // The second pass finds the listings that already had one of the repaired names. It runs while the
@@ -188,20 +191,25 @@ fn Job.check_piece(self, header: Header, place: Place, edit text: List<u8>) -> C
   claim succeeds
     == (is_utf8(old text) and listings.is_table(old text, place.line, header.asked_for.size))
 
-  // Its audit has exactly the findings in the chosen columns. The notes are taken from that, and
-  // the piece changes only by those repairs.
+  // Its audit has exactly the findings in the chosen columns, with the answers applied. What's
+  // printed is gathered from that, and the piece changes only by those repairs and decisions.
   claim if succeeds {
-    any Job.gather(job, noted) returned gathered {
-      kept = findings_in(noted.flawed)
-      noted.text == old text
-        and job.asks_questions == @asks_questions
-        and gathered == result.gathered
-        and text == with_repairs(old text, kept)
-        and (every finding in kept { @checker.check(old text).has(finding) })
-        and (every finding in @checker.check(old text) {
-          kept.has(finding) == header.chooses(old text, place.line, finding.span.start)
-        })
-        and result.needs_review == any finding in kept { finding.verdict is :review(_) }
+    any Answers.apply(applied, cells, found) returned settled {
+      applied == @answers
+        and cells.text == old text
+        and found == @checker.check(old text)
+        and any Job.gather(job, noted) returned gathered {
+          kept = findings_in(noted.flawed)
+          noted.text == old text
+            and job.asks_questions == @asks_questions
+            and gathered == result.gathered
+            and text == with_repairs(old text, kept)
+            and (every finding in kept { settled.has(finding) })
+            and (every finding in settled {
+              kept.has(finding) == header.chooses(old text, place.line, finding.span.start)
+            })
+            and result.needs_review == any finding in kept { finding.verdict is :review(_) }
+        }
     }
   }
 
@@ -209,7 +217,7 @@ fn Job.check_piece(self, header: Header, place: Place, edit text: List<u8>) -> C
   grid = Rows { text, line: place.line }.grid(header)
   listings.check_encoding(text, place.line)
 
-  checked = Audit(@checker, text, grid)
+  checked = Audit(text, grid, @answers.apply(grid, @checker.check(text)))
   gathered = @gather(checked)
   needs_review = checked.needs_review()
   repair_in_place(edit text, checked.into_findings())
@@ -264,7 +272,7 @@ pub fn Survey.report_part(self, part: Size) -> List<u8> {
   out
 }
 
-type Report { columns: List<Column>, notes: List<List<u8>>, groups: Groups }
+type Report { columns: List<Column>, reasons: List<Reason>, notes: List<List<u8>>, groups: Groups }
 
 const pages_per_part = 6
 const listings_per_part = 768
@@ -280,7 +288,7 @@ fn Report.add_part(self, edit out: List<u8>, part: Size) {
   if part == 0 { out.extend(report.heading_row) }
   if part < @finding_part_count() {
     for notes in @notes[part * pages_per_part..].first_items(pages_per_part) {
-      report.add_findings(edit out, notes, @columns)
+      report.add_findings(edit out, notes, @columns, @reasons)
     }
   } else {
     from = (part - @finding_part_count()) * listings_per_part

@@ -4,7 +4,46 @@ import ./thai { Code }
 
 part proofs/verdict
 
-pub type Verdict = repair(Slip, List<Code>) | review(Doubt)
+// The table gives the first two, and only a reviewer's answer gives the others. `answer` is that
+// answer's position among them all.
+pub type Verdict =
+  | repair(Slip, List<Code>)
+  | review(Doubt)
+  | kept(Doubt)
+  | decided(answer: Size, List<Code>)  // a whole phrase is replaced or dropped
+  | emptied_row(answer: Size)          // a dropped phrase was all that its row had
+
+// What the repaired file has in place of the typed characters, unless they stay.
+pub spec fn Verdict.saved_form(self) -> [u8]? {
+  match self {
+    :repair(_, codes) | :decided(_, codes) => thai.encoded(codes)
+    :emptied_row(_) => ['"', '"']
+    :review(_) | :kept(_) => none
+  }
+}
+
+// A blank line wouldn't be read as a listing.
+const empty_row = `""`
+
+pub fn Verdict.replacement(self) -> Text? {
+  claim result?.bytes == @saved_form()
+
+  match self {
+    :repair(_, codes) | :decided(_, codes) => thai.encode(codes)
+    :emptied_row(_) => empty_row
+    :review(_) | :kept(_) => none
+  }
+}
+
+pub fn Verdict.replacement_size(self) -> Int? {
+  claim result == @saved_form()?.size
+
+  match self {
+    :repair(_, codes) | :decided(_, codes) => codes.size * thai.char_bytes
+    :emptied_row(_) => empty_row.size
+    :review(_) | :kept(_) => none
+  }
+}
 
 // A cluster with several kinds of slip is reported as the first of them.
 pub table Slip | reason: Str {
@@ -124,6 +163,7 @@ pub spec fn is_faithful(rules: Rules, typed: [Code], repaired: [Code]) -> Bool {
 // There's no verdict on a correct cluster.
 pub fn judge(rules: Rules, cluster: [Code]) -> Verdict? {
   claim (result is none) == is_correct(rules, cluster)
+  claim result is none | some(:repair(_, _) | :review(_))
   claim if carries_two_tones(rules, cluster) { result == :review(:two_tones) }
   claim if result is some(:repair(_, repaired)) { is_correct(rules, repaired) }
   claim if result is some(:repair(_, repaired)) { is_faithful(rules, cluster, repaired) }

@@ -5,6 +5,7 @@ fn outcome_by(rules: Rules, typed: Str) -> Text {
   match verdict {
     :repair(slip, codes) => "{slip.name}: " + key_names(thai.encode(codes))
     :review(doubt) => "review: {doubt.name}"
+    else => panic("the table only repairs or asks for review")
   }
 }
 

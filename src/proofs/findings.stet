@@ -68,7 +68,7 @@ proof fn check_the_rest(checker: Checker, text: [u8], findings: [Finding], judge
 
 spec fn repairs_end_by(findings: [Finding], limit: Int) -> Bool {
   every finding in findings {
-    if finding.verdict is :repair(_, _) { finding.span.end <= limit }
+    if finding.verdict.saved_form() is not none { finding.span.end <= limit }
   }
 }
 
