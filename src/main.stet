@@ -1,9 +1,12 @@
-// thai-slips LISTINGS --rules TABLE [--out FILE] [--name COLUMN] [--also COLUMN]... [--questions]
+// thai-slips LISTINGS --rules TABLE [--out FILE] [--name COLUMN] [--also COLUMN]...
+//   [--questions] [--answers FILE]...
 import cli
 import cores
 import file_changes
 import io
 import system
+import ./answer_sheets
+import ./answers { Answers }
 import ./findings { Checker }
 import ./listings
 import ./pieces { PieceBytes, Source }
@@ -15,11 +18,12 @@ import ./survey { Job, Survey }
 // Exits with 0 if nothing needs review, 1 if something does, and 2 if it couldn't finish.
 data Options {
   listings: cli.File,
-  rules: cli.File,      // the table of classes, orders and lookalikes
-  out: cli.File?,       // save the repaired listings here
-  name: Text = "name",  // the heading of the hotels' names
-  also: List<Text>,     // check this column too
-  questions: Bool,      // print a sheet of questions for a reviewer, in place of the report
+  rules: cli.File,          // the table of classes, orders and lookalikes
+  out: cli.File?,           // save the repaired listings here
+  name: Text = "name",      // the heading of the hotels' names
+  also: List<Text>,         // check this column too
+  questions: Bool,          // print a sheet of questions for a reviewer, in place of the report
+  answers: List<cli.File>,  // apply the answers in such a sheet
 }
 
 Options is cli.Cli {
@@ -27,7 +31,8 @@ Options is cli.Cli {
   rules as "--rules TABLE",
   out as "--out FILE",
   name as "--name COLUMN",
-  also as "--also COLUMN"
+  also as "--also COLUMN",
+  answers as "--answers FILE"
 }
 
 type OutputIsInput {}
@@ -66,8 +71,10 @@ fn run(options: Options, piece_bytes: PieceBytes) -> Bool {
 
   if would_overwrite_input(options) { fail OutputIsInput {} }
 
+  checker = Checker(read_table(options.rules.path()))
   job = Job {
-    checker: Checker(read_table(options.rules.path())),
+    answers: read_answers(checker, options.answers),
+    checker,
     columns: [options.name] + options.also,
     asks_questions: options.questions,
     piece_bytes,
@@ -91,6 +98,15 @@ fn run(options: Options, piece_bytes: PieceBytes) -> Bool {
 
 fn read_table(path: Path) -> rules.Rules {
   rules.parse(pieces.read_whole(path).into_text() else fail io.error(path, :not_utf8))
+}
+
+fn read_answers(checker: Checker, sheets: [cli.File]) -> Answers {
+  var known = Answers()
+  for sheet in sheets {
+    answer_sheets.read(edit known, checker, sheet.text(), pieces.read_whole(sheet.path()))
+  }
+
+  known
 }
 
 fn check_and_save(job: Job, source: Source, options: Options) -> Survey {
@@ -145,11 +161,15 @@ fn would_overwrite_input(options: Options) -> Bool {
   claim if succeeds and not result and options.out is some(file) {
     io.is_same_file(file.path(), options.listings.path()) returned false
       and io.is_same_file(file.path(), options.rules.path()) returned false
+      and every sheet in options.answers {
+        io.is_same_file(file.path(), sheet.path()) returned false
+      }
   }
 
   out = options.out else return false
   io.is_same_file(out.path(), options.listings.path())
     or io.is_same_file(out.path(), options.rules.path())
+    or options.answers.any(sheet => io.is_same_file(out.path(), sheet.path()))
 }
 
 fn describe(file: cli.File, line: Int?, message: Str) -> Text {
@@ -169,6 +189,7 @@ fn run_and_report(piece_bytes: PieceBytes) -> u8 {
       OutputIsInput(_) => "--out is one of the inputs"
       rules.TableError(e) => describe(options.rules, e.line, e.message)
       listings.ListingsError(e) => describe(options.listings, e.line, e.message)
+      answer_sheets.SheetError(e) => "{e.source}: {e.message}"
       io.Error(e) => "{e.unquoted()}"
     }
 
