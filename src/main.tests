@@ -212,26 +212,29 @@ table Relinking | out: Str    | link: Path | target: Path {
   new_link      | "free"      | "free"     | "in"
   to_listings   | "link"      | "link"     | "in"
   to_table      | "link"      | "link"     | "table"
+  to_sheet      | "link"      | "link"     | "sheet"
   folder        | "latest/in" | "latest"   | "."
 }
 
 test "an input isn't overwritten, whenever a link comes to lead to it" with scenarios {
-  (relinking, operation) = (each(Relinking.all), each(1..=50))
+  (relinking, operation) = (each(Relinking.all), each(1..=60))
   with_listings("name\n{doubled}\n", () => {
+    write_file("sheet", "phrase,answer")
     io.make_folders("saved")
     file_details.make_symlink("saved", "latest")
     file_details.make_symlink("saved/in", "link")
     (_, change) = sim.pause_at_file_operation(
       operation,
       1m,
-      () => run_command("in --rules table --out {relinking.out}"),
+      () => run_command("in --rules table --answers sheet --out {relinking.out}"),
       _ => {
         io.remove(relinking.link)
         file_details.make_symlink(relinking.target, relinking.link)
       },
     )
 
-    if operation == 50 { expect change is none }  // So no operation was left out.
+    if operation == 60 { expect change is none }  // So no operation was left out.
+    expect read_file("sheet") == "phrase,answer"
     expect read_file("in") == "name\n{doubled}\n" and read_file("table") == standard_table
   })
 }

@@ -9,7 +9,16 @@ import ./thai
 
 pub data Outcome { repaired: List<u8>, report: List<u8>, needs_review: Bool }
 
-pub fn run(checker: Checker, bytes: [u8], columns: [Text]) -> Outcome {
+// With no replacement, it's `keep`.
+pub data Answer { phrase: Text, replacement: Text?, source: Text }
+
+pub fn run(
+  checker: Checker,
+  bytes: [u8],
+  columns: [Text],
+  answers: [Answer],
+  asks_questions: Bool,
+) -> Outcome {
   text = bytes.utf8() else fail ListingsError {
     line: last_line(bytes[..(bytes.find_invalid_utf8() else 0)]),
     message: "the text isn't UTF-8",
@@ -19,15 +28,34 @@ pub fn run(checker: Checker, bytes: [u8], columns: [Text]) -> Outcome {
   header = rows.read_header(columns) else fail listings.missing_header(last_line(bytes))
   all_findings = checker.check(bytes)
 
-  var writer = csv.Writer.for_people(',', line_ending: :lf), kept = List<Finding>()
-  var by_name = Map<List<u8>, List<Cell>>()
+  var writer = csv.Writer.for_people(',', line_ending: :lf), changes = List<Change>()
+  var by_name = Map<Text, List<Cell>>(), doubtful = List<Doubtful>()
   writer.write_row(["action", "line", "column", "reason", "typed", "repaired", "text"])
   for cell in rows.read_cells(header) {
-    inside = all_findings.filter(finding => cell.span.start <= finding.span.start < cell.span.end)
-    for finding in inside { writer.write_row(finding_row(text, columns, cell, finding)) }
-    kept.extend(inside)
-    if cell.column == 0 {
-      by_name.get_or_insert(repaired(bytes, cell.span, inside), []).push(cell)
+    for span in phrases_in(text, cell.span) {
+      inside = all_findings.filter(finding => span.start <= finding.span.start < span.end)
+      phrase = changed(text, span, repairs_among(inside))
+      has_doubt = inside.any(finding => finding.verdict is :review(_))
+      answer = answers.first_where(answer => has_doubt and answer.phrase == phrase)
+      entries: List<Entry> = if answer is some(said) and said.replacement is some(repaired) {
+        changes.push(Change { span, text: repaired })
+        [Entry { action: "decided", reason: said.source, span, repaired }]
+      } else {
+        changes.append(repairs_among(inside))
+        inside.map(finding => entry_for(finding, is_kept: answer is not none))
+      }
+
+      for entry in entries { writer.write_row(entry.row(text, columns, cell)) }
+      if entries.first_where(entry => entry.action == "review") is some(entry) {
+        doubtful.push(Doubtful { phrase, row: entry.row(text, columns, cell) })
+      }
+    }
+
+    contents = changed(text, cell.span, changes)
+    if cell.column == 0 { by_name.get_or_insert(contents, []).push(cell) }
+    is_emptied = contents == "" and cell.span.start < cell.span.end
+    if is_emptied and text[cell.span.start - 1] == '\n' and text.get(cell.span.end) != ',' {
+      changes[changes.size - 1].text = `""`
     }
   }
 
@@ -48,43 +76,139 @@ pub fn run(checker: Checker, bytes: [u8], columns: [Text]) -> Outcome {
     }
   }
 
+  printed = if asks_questions { questions_about(checker, doubtful) } else { writer.take_text() }
   Outcome {
-    repaired: repaired(bytes, Span { start: 0, end: bytes.size }, kept),
-    report: concat(["\u{feff}", writer.take_text()]),
-    needs_review: kept.any(finding => finding.verdict is :review(_)),
+    repaired: changed(text, Span { start: 0, end: bytes.size }, changes).into_bytes(),
+    report: concat(["\u{feff}", printed]),
+    needs_review: not doubtful.is_empty(),
   }
 }
 
-fn repaired(bytes: [u8], part: Span, findings: [Finding]) -> List<u8> {
-  var text = copy bytes[part.start..part.end]
-  for finding in reverse findings {
-    :repair(_, codes) = finding.verdict else continue
-    (start, end) = (finding.span.start - part.start, finding.span.end - part.start)
-    text = concat([text[..start], thai.encode(codes), text[end..]])
+// The whole runs of Thai in a cell.
+fn phrases_in(text: Str, cell: Span) -> List<Span> {
+  var found = List<Span>(), start = cell.start, at = cell.start
+  for c in "{text[cell.start..cell.end]} ".chars {
+    if c is not '\u{e00}'..='\u{e7f}' {
+      if start < at { found.push(Span { start, end: at }) }
+      start = at + c.utf8_size()
+    }
+
+    at += c.utf8_size()
   }
 
-  text
+  found
+}
+
+data Change { span: Span, text: Text }
+
+fn repairs_among(findings: [Finding]) -> List<Change> {
+  findings.filter_map(finding => {
+    :repair(_, codes) = finding.verdict else return none
+    Change { span: finding.span, text: thai.encode(codes) }
+  })
+}
+
+fn changed(text: Str, part: Span, changes: [Change]) -> Text {
+  var out = "", at = part.start
+  for change in changes.filter(change => part.start <= change.span.start < part.end) {
+    out.add(text[at..change.span.start] + change.text)
+    at = change.span.end
+  }
+
+  out + text[at..part.end]
 }
 
 fn last_line(bytes: [u8]) -> Int { 1 + bytes.count(byte => byte == '\n') }
 
-fn finding_row(text: Str, columns: [Text], cell: Cell, finding: Finding) -> List<Text> {
-  (line, column) = ("{cell.line}", columns[cell.column])
-  typed = thai.code_points(thai.decode(text.bytes[finding.span.start..finding.span.end]))
-  shown = excerpt(text, cell.span, finding.span)
+// A row of the report, apart from its cell.
+data Entry { action: Text, reason: Text, span: Span, repaired: Text = "" }
+
+fn entry_for(finding: Finding, is_kept: Bool) -> Entry {
+  span = finding.span
   match finding.verdict {
-    :repair(slip, codes) => [
-      "repair",
-      line,
-      column,
-      slip.reason,
-      typed,
-      thai.code_points(codes),
-      shown,
-    ]
-    :review(doubt) => ["review", line, column, doubt.reason, typed, "", shown]
+    :repair(slip, codes) => Entry {
+      action: "repair",
+      reason: slip.reason,
+      span,
+      repaired: thai.encode(codes),
+    }
+    :review(doubt) => Entry {
+      action: if is_kept { "kept" } else { "review" },
+      reason: doubt.reason,
+      span,
+    }
     else => panic("a check only repairs or asks for review")
   }
+}
+
+fn Entry.row(self, text: Str, columns: [Text], cell: Cell) -> List<Text> {
+  [
+    @action,
+    "{cell.line}",
+    columns[cell.column],
+    @reason,
+    thai.code_points(thai.decode(text[@span.start..@span.end])),
+    thai.code_points(thai.decode(@repaired)),
+    excerpt(text, cell.span, @span),
+  ]
+}
+
+// An occurrence of a phrase that needs review, with its first such row in the report.
+data Doubtful { phrase: Text, row: List<Text> }
+
+fn questions_about(checker: Checker, doubtful: [Doubtful]) -> Text {
+  var writer = csv.Writer.for_people(',', line_ending: :lf), asked = List<Text>()
+  writer.write_row(["phrase", "answer", "suggestions", "count", "line", "column", "reason", "text"])
+  for one in doubtful { asked.push_unique(one.phrase) }
+  for phrase in asked.sorted_by(phrase => -doubtful.count(one => one.phrase == phrase)) {
+    all = doubtful.filter(one => one.phrase == phrase)
+    row = all[0].row
+    writer.write_row([
+      phrase,
+      "",
+      suggested(checker, phrase),
+      "{all.size}",
+      row[1],
+      row[2],
+      row[3],
+      row[6],
+    ])
+  }
+
+  writer.take_text()
+}
+
+fn suggested(checker: Checker, phrase: Str) -> Text {
+  doubts = checker.check(phrase).filter(finding => finding.verdict is :review(_))
+  if doubts.size != 1 { return "" }
+  Span { start, end } = doubts[0].span
+  if phrase[start..end].char_count() > 8 { return "" }
+
+  var tried = List<Text>(), clear = List<Text>(), entries = List<Text>()
+  for at in start..end by 3 {
+    mark = phrase[at..at + 3]
+    if not checker.is_mark(thai.decode(mark)[0]) { continue }
+    tried.push(phrase[..start] + phrase[start..end].replace(mark, "") + phrase[end..])
+    others = phrase[..at] + phrase[at + 3..]
+    for to in [at - 3, at + 3] {
+      if doubts[0].verdict == :review(:stray_mark) and 0 <= to <= others.size {
+        tried.push(others[..to] + mark + others[to..])
+      }
+    }
+  }
+
+  for text in tried {
+    found = checker.check(text)
+    if found.all(finding => finding.verdict is :repair(_, _)) {
+      clear.push_unique(changed(text, Span { start: 0, end: text.size }, repairs_among(found)))
+    }
+  }
+
+  for at, text in clear.sorted() {
+    entries.push("{at + 1} {if text == "" { "drop" } else { text }}")
+  }
+
+  entries.join(" ")
 }
 
 fn excerpt(text: Str, cell: Span, cluster: Span) -> Text {

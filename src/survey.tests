@@ -1,8 +1,11 @@
+import csv
 import sim
 import system { FakeDisk }
+import ./answer_sheets
 import ./plain { Outcome }
 import ./rules { Rules }
 import ./samples { any_rules, any_text, keys, standard_rules }
+import ./thai
 
 locked port Output = Written { add, contents }
 
@@ -29,8 +32,8 @@ fn Job.outcome_in_order(self, bytes: [u8]) -> Outcome {
   found.outcome(repaired)
 }
 
-fn Job.agrees_with_plain_run(self, bytes: [u8]) {
-  expected = plain.run(@checker, bytes, @columns) catch refusal {
+fn Job.agrees_with_plain_run(self, bytes: [u8], said: [plain.Answer] = []) {
+  expected = plain.run(@checker, bytes, @columns, said, @asks_questions) catch refusal {
     ListingsError { line, message } = refusal
     expect @outcome_on_cores(bytes) fails ListingsError { line, message }
     expect @outcome_in_order(bytes) fails ListingsError { line, message }
@@ -131,4 +134,92 @@ test "a run ends in a survey or a refusal, whichever version each pass reads" (s
       _ = checking.finish(any_version("c"), header, tally)
     } catch ListingsError(_) {}
   }
+}
+
+// Short phrases, so that the same doubts come up again, and some cells are only a mark.
+fn any_doubtful_cell() -> Text {
+  match Sim.below(5) {
+    0 => any_cell()
+    1 => sim.one_of([keys("ek"), "\"{keys("tho")}\"", "\"\"", "007", keys("007 ek")])
+    else => any_text(Sim.below(5))
+  }
+}
+
+// With any table, and one column or three.
+fn any_job_and_listings(piece_bytes: PieceBytes) -> (Job, Text) {
+  var checking = job(if Sim.below(2) == 0 { standard_rules() } else { any_rules() }, piece_bytes)
+  width = sim.one_of([1, 3])
+  if width == 1 { checking.columns = ["name"] }
+  var text: Text = if width == 1 { "name" } else { "about,id,name" }
+  for _ in 0..Sim.below(25) {
+    text.add(sim.one_of(["\n", "\r\n"]) + List.filled_by(width, _ => any_doubtful_cell()).join(","))
+  }
+
+  (checking, text + sim.one_of(["", "\n"]))
+}
+
+fn Job.ask(self, text: [u8]) -> List<List<Text>> {
+  sheet = Job { ..self, asks_questions: true }.outcome_in_order(text).report
+  csv.rows(sheet.utf8_lossy(), ',')[1..]
+}
+
+// Answers these questions in every way that a reviewer can, and gives the job that sheet.
+fn Job.fill_in(edit self, asked: [List<Text>]) -> List<plain.Answer> {
+  var sheet = "phrase,answer,suggestions\n", said = List<plain.Answer>()
+  for at, row in asked {
+    (phrase, suggested) = (row[0], row[2])
+    var choices: List<(Text, Text?)> = [("keep", none), ("ข", "ข"), ("ขวบขวบ", "ขวบขวบ")]
+    if thai.decode(phrase).all(code => @checker.is_mark(code)) { choices.push(("drop", "")) }
+    words = suggested.words().list()
+    for entry in words.chunks(2) { choices.push((entry[0], entry[1].replace("drop", ""))) }
+
+    (typed, replacement) = sim.one_of(choices)
+    sheet.add("{phrase},{typed},{suggested}\n")
+    said.push(plain.Answer { phrase, replacement, source: "sheet:{at + 2}" })
+  }
+
+  answer_sheets.read(edit @answers, @checker, "sheet", sheet)
+  said
+}
+
+test "with some answers, the file, report and questions are the plain version's" (size: u8) {
+  (fresh, text) = any_job_and_listings(1 + Int(size))
+  var checking = fresh
+  said = checking.fill_in(checking.ask(text).filter(_ => Sim.below(2) == 0))
+  checking.agrees_with_plain_run(text, said)
+  Job { ..checking, asks_questions: true }.agrees_with_plain_run(text, said)
+}
+
+test "a second run changes nothing, and asks just what wasn't answered" (size: u8) {
+  (fresh, text) = any_job_and_listings(1 + Int(size))
+  var checking = fresh
+  asked = checking.ask(text)
+  answered = asked.filter(_ => Sim.below(2) == 0)
+  _ = checking.fill_in(answered)
+
+  saved = checking.outcome_on_cores(text).repaired
+  expect checking.outcome_on_cores(saved).repaired == saved
+  expect checking.ask(saved).map(row => row[..6].join(","))
+    == asked.filter(row => not answered.has(row)).map(row => row[..6].join(","))
+}
+
+test "once every question is answered, no review is left and no listing is lost" (size: u8) {
+  (fresh, text) = any_job_and_listings(1 + Int(size))
+  var checking = fresh
+  _ = checking.fill_in(checking.ask(text))
+
+  first = checking.outcome_on_cores(text)
+  expect not first.needs_review and checking.ask(text) == []
+  expect not checking.outcome_on_cores(first.repaired).needs_review
+  expect csv.rows(first.repaired.utf8_lossy(), ',').size == csv.rows(text, ',').size
+}
+
+test "questions in several parts are the plain version's" {
+  rows = List.filled_by(
+    each(512, 700),
+    at => "{thai.encode([thai.Code(1 + at % 30), thai.Code(1 + at / 30)])}ฤา,\n",
+  )
+  Job { ..job(standard_rules(), 1000), asks_questions: true }.agrees_with_plain_run(
+    "name,about\n" + rows.join("") + rows[300]
+  )
 }
