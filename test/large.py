@@ -3,6 +3,7 @@
 import collections
 import csv
 import io
+import itertools
 import os
 import pathlib
 import random
@@ -28,11 +29,11 @@ CLEAR_SLIPS = [
 ]
 
 
-def run(title, text):
+def run(title, text, *options):
     """Returns the exit code, the report's rows and the repaired file."""
     pathlib.Path("in.csv").write_bytes(text.encode())
     start = time.monotonic()
-    command = [os.environ["PROGRAM"], "in.csv", "--rules", RULES, "--out", "out.csv"]
+    command = [os.environ["PROGRAM"], "in.csv", "--rules", RULES, "--out", "out.csv", *options]
     done = subprocess.run(command, capture_output=True, timeout=60)
     print(f"{title}: {os.path.getsize('in.csv') / 1e6:.0f} MB in {time.monotonic() - start:.2f} s")
     assert done.stderr == b"", done.stderr
@@ -84,6 +85,31 @@ def check_a_million_listings():
     assert [(row[0], int(row[1])) for row in rows] == [("review", line) for line in reviews]
 
 
+def check_a_round_trip():
+    """One listing in ten has a doubt, in one of 20,000 phrases."""
+    endings = ["".join(letters) for letters in itertools.product("กขคงจชซดตทนบปพ", repeat=4)][:20_000]
+
+    def listings(start):
+        names = (f"Hotel {at}" if at % 10 else start + endings[at // 10 % 20_000] for at in range(2_000_000))
+        return "name\n" + "\n".join(names)
+
+    doubtful, meant = f"บ{THO}{EK}าน", f"บ{THO}าน"
+    typed = listings(doubtful)
+    code, rows, saved = run("20,000 questions", typed, "--questions")
+    assert code == 1 and saved == typed
+    assert [(row[0], row[3]) for row in rows] == [(doubtful + ending, "10") for ending in endings]
+
+    sheet = "phrase,answer,suggestions\n" + "".join(f"{row[0]},2,{row[2]}\n" for row in rows)
+    pathlib.Path("answers.csv").write_bytes(sheet.encode())
+    code, rows, saved = run("two million listings and 20,000 answers", typed, "--answers", "answers.csv")
+    assert code == 0 and saved == listings(meant)
+    assert [row[:4] for row in rows] == [
+        ["decided", str(2 + 10 * at), "name", f"answers.csv:{2 + at % 20_000}"] for at in range(200_000)
+    ]
+
+    assert run("a second run with them", saved, "--answers", "answers.csv") == (0, [], saved)
+
+
 def check_one_huge_cell():
     csv.field_size_limit(1 << 30)
     code, rows, repaired = run("a million marks on one consonant", "name\nก" + EK * 1_000_000)
@@ -91,6 +117,9 @@ def check_one_huge_cell():
 
     code, rows, repaired = run("200,000 slips in one cell", "name\n" + "เเก" * 200_000)
     assert (code, len(rows), repaired) == (0, 200_000, "name\n" + "แก" * 200_000)
+
+    code, rows, _ = run("200,000 doubts in one phrase", "name\n" + "ฤา" * 200_000, "--questions")
+    assert (code, [row[:4] for row in rows]) == (1, [["ฤา" * 200_000, "", "", "1"]])
 
 
 def check_pipes_links_and_devices():
@@ -153,6 +182,7 @@ def check_listings_that_grow_as_they_are_read():
 
 
 check_a_million_listings()
+check_a_round_trip()
 check_one_huge_cell()
 check_pipes_links_and_devices()
 check_modes_and_a_lost_report()
