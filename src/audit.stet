@@ -1,5 +1,5 @@
 // Checks some rows of listings, and keeps the findings that are in the chosen columns.
-import ./findings { Finding, are_in_order }
+import ./findings { Finding, are_in_order, are_runs_of }
 import ./listings { Cell, Grid }
 import ./thai
 
@@ -14,6 +14,7 @@ pub const name_column = 0
 
 pub type Audit { pub readonly text: [u8], pub readonly flawed: List<FlawedCell> }
   claim are_in_order(findings_in(@flawed), @text.size)
+  claim every flawed in @flawed { are_runs_of(@text, flawed.findings) }
 
 pub spec fn findings_in(flawed: [FlawedCell]) -> [Finding] {
   flawed.flat_map(each => each.findings)
@@ -21,8 +22,7 @@ pub spec fn findings_in(flawed: [FlawedCell]) -> [Finding] {
 
 pub fn Audit.new(text: [u8], grid: Grid, take found: List<Finding>) -> Audit {
   from text
-  proved require grid.text == text and are_in_order(found, text.size)
-  proved require every finding in found { thai.char_at(text, finding.span.start) is not none }
+  proved require grid.text == text and are_runs_of(text, found)
   claim result.text == text
 
   // It has each of the text's findings that's in a chosen cell, under that cell, and no others.
@@ -41,6 +41,7 @@ pub fn Audit.new(text: [u8], grid: Grid, take found: List<Finding>) -> Audit {
   spec all = found
   for at, finding in take found {
     invariant are_in_order(findings_in(flawed), text.size)
+    invariant every each in flawed { are_runs_of(text, each.findings) }
     invariant every kept in findings_in(flawed) {
       all[..at].has(kept) and grid.cell_at(kept.span.start) is not none
     }
@@ -64,6 +65,8 @@ pub fn Audit.new(text: [u8], grid: Grid, take found: List<Finding>) -> Audit {
     prove flawed == opened[..opened.size - 1] + [flawed[opened.size - 1]]
     prove findings_in(flawed) == before + [all[at]]
   }
+
+  prove every finding in all { thai.char_at(text, finding.span.start) is not none }
 
   Audit { text, flawed }
 }

@@ -29,6 +29,12 @@ pub spec fn are_in_order(findings: [Finding], size: Int) -> Bool {
   }
 }
 
+// They're in order, and each is a run of Thai.
+pub spec fn are_runs_of(text: [u8], findings: [Finding]) -> Bool {
+  are_in_order(findings, text.size)
+    and every finding in findings { thai.is_run(text, finding.span.start, finding.span.end) }
+}
+
 // There's a cluster between these offsets, and the table doesn't permit it.
 pub spec fn Checker.has_slip(self, text: [u8], start: Int, end: Int) -> Bool {
   @joins.is_cluster(text, start, end)
@@ -41,7 +47,7 @@ pub spec fn has_finding(findings: [Finding], start: Int, end: Int) -> Bool {
 
 // The findings are those of a plain check, which would judge every cluster in turn.
 pub fn Checker.check(self, text: [u8]) -> List<Finding> {
-  claim are_in_order(result, text.size)
+  claim are_runs_of(text, result)
   claim every start: Size {
     every end: Size {
       has_finding(result, start, end) == @has_slip(text, start, end)
@@ -236,18 +242,16 @@ pub proof fn a_second_run_makes_no_repairs(checker: Checker, text: [u8], repaire
   repairs_make_no_new_findings(checker, text, checker.check(text), repaired)
 }
 
-// No repair breaks a character. Nor does one add, drop or reorder a comma, a quote, a line ending
-// or any other ASCII.
-pub proof fn repairs_damage_nothing(checker: Checker, text: [u8], chosen: [Finding]) {
-  require checker.check(text) returns _
-  require are_in_order(chosen, text.size),
-    every finding in chosen { checker.check(text).has(finding) }
+// No repair or decision breaks a character. Nor does one add, drop or reorder a comma, a quote, a
+// line ending or any other ASCII, unless it empties a row.
+pub proof fn repairs_damage_nothing(text: [u8], chosen: [Finding]) {
+  require are_runs_of(text, chosen)
   claim if is_utf8(text) { is_utf8(with_repairs(text, chosen)) }
-  claim ascii_of(with_repairs(text, chosen)) == ascii_of(text)
+  claim empties_a_row(chosen) or ascii_of(with_repairs(text, chosen)) == ascii_of(text)
 
   if is_utf8(text) {
     prove every finding in chosen { cuts_no_character(text, finding.span) } by {
-      a_cluster_cuts_no_character(checker.joins, text, finding.span)
+      a_run_cuts_no_character(text, finding.span)
     }
 
     keep_utf8(text, text.size, chosen)
@@ -256,10 +260,14 @@ pub proof fn repairs_damage_nothing(checker: Checker, text: [u8], chosen: [Findi
   prove every finding in chosen {
     ascii_of(text[finding.span.start..finding.span.end]).size == 0
   } by {
-    a_cluster_has_no_ascii(checker.joins, text, finding.span.start, finding.span.end)
+    a_run_has_no_ascii(text, finding.span.start, finding.span.end)
   }
 
-  keep_ascii(text, text.size, chosen)
+  if not empties_a_row(chosen) { keep_ascii(text, text.size, chosen) }
+}
+
+pub spec fn empties_a_row(findings: [Finding]) -> Bool {
+  any finding in findings { finding.verdict is :emptied_row(_) }
 }
 
 pub spec fn ascii_of(text: [u8]) -> [u8] { text.filter(byte => byte < 0x80) }

@@ -31,6 +31,13 @@ pub spec fn has_codes_at(text: [u8], start: Int, codes: [Code]) -> Bool {
   every index, code in codes { char_at(text, start + 3 * index) == code }
 }
 
+// There are only Thai characters between these offsets, and at least one.
+pub spec fn is_run(text: [u8], start: Int, end: Int) -> Bool {
+  0 <= start < end <= text.size and (end - start) % 3 == 0 and every at in start..end {
+    if (at - start) % 3 == 0 { char_at(text, at) is not none }
+  }
+}
+
 // The characters between two offsets, if they're all Thai.
 pub spec fn codes_between(text: [u8], start: Int, end: Int) -> [Code] {
   range_list(0, (end - start) / 3).map(index => char_at(text, start + 3 * index) else 0)

@@ -117,8 +117,8 @@ proof fn no_slip_is_in_correct_text(
   }
 }
 
-proof fn a_cluster_has_no_ascii(joins: Joins, text: [u8], start: Int, end: Int) {
-  require joins.is_cluster(text, start, end)
+proof fn a_run_has_no_ascii(text: [u8], start: Int, end: Int) {
+  require thai.is_run(text, start, end)
   claim ascii_of(text[start..end]).size == 0
 }
 
@@ -129,7 +129,7 @@ proof fn thai_has_no_ascii(codes: [Code]) {
 }
 
 proof fn keep_ascii(text: [u8], size: Int, findings: [Finding]) {
-  require 0 <= size <= text.size, are_in_order(findings, size)
+  require 0 <= size <= text.size, are_in_order(findings, size), not empties_a_row(findings)
   require every finding in findings {
     ascii_of(text[finding.span.start..finding.span.end]).size == 0
   }
@@ -139,7 +139,7 @@ proof fn keep_ascii(text: [u8], size: Int, findings: [Finding]) {
 
   if findings.last() is some(last) {
     spec (start, end) = (last.span.start, last.span.end)
-    if last.verdict is :repair(_, codes) {
+    if last.verdict is :repair(_, codes) | :decided(_, codes) {
       keep_ascii(text, start, findings[..findings.size - 1])
       thai_has_no_ascii(codes)
       prove text[..size] == text[..start] + text[start..end] + text[end..size]
@@ -153,8 +153,8 @@ spec fn cuts_no_character(text: [u8], span: Span) -> Bool {
   not is_continuation_byte(text, span.start) and not is_continuation_byte(text, span.end)
 }
 
-proof fn a_cluster_cuts_no_character(joins: Joins, text: [u8], span: Span) {
-  require is_utf8(text), joins.is_cluster(text, span.start, span.end)
+proof fn a_run_cuts_no_character(text: [u8], span: Span) {
+  require is_utf8(text), thai.is_run(text, span.start, span.end)
   claim cuts_no_character(text, span)
 }
 
@@ -176,10 +176,10 @@ proof fn keep_utf8(text: [u8], size: Int, findings: [Finding]) {
   if findings.last() is some(last) {
     spec (start, end) = (last.span.start, last.span.end)
     spec earlier = findings[..findings.size - 1]
-    if last.verdict is :repair(_, codes) {
+    if last.verdict.saved_form() is some(mended) {
       keep_utf8(text, start, earlier)
-      thai_is_utf8(codes)
-      utf8_join(with_repairs(text[..start], earlier), thai.encoded(codes))
+      if last.verdict is :repair(_, codes) | :decided(_, codes) { thai_is_utf8(codes) }
+      utf8_join(with_repairs(text[..start], earlier), mended)
     } else {
       keep_utf8(text, size, earlier)
     }

@@ -5,6 +5,7 @@ part of findings
 
 spec fn Checker.is_sound(self, text: [u8], finding: Finding) -> Bool {
   @joins.is_cluster(text, finding.span.start, finding.span.end)
+    and finding.verdict is :repair(_, _) | :review(_)
     and if finding.verdict is :repair(_, codes) {
       verdict.is_correct(@rules, codes)
         and verdict.is_faithful(
