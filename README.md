@@ -2,7 +2,7 @@
 
 Finds doubled and misordered Thai marks that look right on screen, but stop hotel names from
 matching searches. It repairs the clear cases, reports the doubtful ones for review, and lists the
-names that become identical.
+names that become identical. A reviewer can answer each doubt once, in a spreadsheet.
 
     stet build -o tmp/thai-slips
     tmp/thai-slips sample/listings.csv --rules rules/thai.rules --out tmp/repaired.csv
@@ -21,6 +21,45 @@ That saves the repaired listings, and prints this report as CSV:
 The listings are CSV in UTF-8, with a header row. The column `name` is checked. `--name COLUMN`
 chooses another, and `--also COLUMN` checks one more. Without `--out`, you only get the report.
 The exit code is 0 if nothing needs review, 1 if something does, and 2 if the run couldn't finish.
+
+## Answering the doubts
+A *phrase* is a whole unbroken run of Thai in a checked cell. Phrases are compared exactly, after
+their clear repairs. In place of the report, `--questions` prints a row for each different phrase
+that needs review, with the commonest first:
+
+    tmp/thai-slips sample/listings.csv --rules rules/thai.rules --questions > tmp/sheet.csv
+
+    phrase,answer,suggestions,count,line,column,reason,text
+    บ้่านสวน,,1 บ่านสวน 2 บ้านสวน,1,6,name,two different tone marks,บ้่านสวน
+
+A phrase gets suggestions if it has one doubtful cluster, of at most eight characters. Each deletes
+one of that cluster's marks, or moves one by a place if a mark has nothing to carry it, and leaves no
+doubt. The reviewer fills in `answer`, or leaves it empty to be asked again:
+
+| Answer | Meaning |
+|-|-|
+| Thai characters alone | Replace the phrase with these. The table has to find nothing in them |
+| `drop` | Remove a phrase that's only marks. A row that's left blank is saved as `""` |
+| A number | Use that entry of the row's `suggestions`, as if it had been typed |
+| `keep` | Accept the phrase's doubts. It still gets its clear repairs |
+
+With `2` as the answer above, and the sheet saved as CSV in UTF-8, this run exits with 0:
+
+    tmp/thai-slips sample/listings.csv --rules rules/thai.rules --answers tmp/sheet.csv \
+      --out tmp/repaired.csv
+
+In its report, one row takes the place of all the phrase's own, and says where the answer was given:
+
+    decided,6,name,tmp/sheet.csv:2,U+0E1A U+0E49 U+0E48 U+0E32 U+0E19 U+0E2A U+0E27 U+0E19,U+0E1A U+0E49 U+0E32 U+0E19 U+0E2A U+0E27 U+0E19,บ้่านสวน
+
+A kept phrase's `review` rows say `kept`. An answer applies wherever its phrase occurs with a doubt,
+and identical names are worked out afterward.
+
+Keep the sheet for the next export. `--answers` may be repeated, and with `--questions` you're only
+asked what's still unanswered. Send those questions to a new file, since the shell would empty the
+old one. A sheet needs only the columns `phrase` and `answer`. Any other answer, an answered phrase
+that isn't all Thai, or two different outcomes for one phrase stop the run with exit code 2 and the
+sheet's name and line, and nothing is saved.
 
 ## The table
 [rules/thai.rules](rules/thai.rules) is a table for standard Thai, which you can use or adapt.
@@ -50,6 +89,10 @@ earlier output adds about 0.3 seconds, to free it. Without `--out`, a run takes 
     tmp/thai-slips tmp/export.csv --rules rules/thai.rules --also address --also description \
       --out tmp/repaired.csv > tmp/report.csv
 
+With that export, `--questions` is quicker than the report, and answering its 8,900 questions adds
+under 0.1 seconds. If every one of two million short listings takes one of 20,000 answers, a run with
+`--out` takes about 2 seconds, and 255 MB for its two million findings.
+
 - The file is cut into pieces of whole rows, which are checked on every core
   ([src/survey.stet](src/survey.stet)). `STET_CORES` sets how many.
 - [src/screen.stet](src/screen.stet) classifies 64 bytes at a time by vector lookups, and shifts the
@@ -57,16 +100,16 @@ earlier output adds about 0.3 seconds, to free it. Without `--out`, a run takes 
   are found, and the UTF-8 is checked, by vector code too.
 - The repaired file goes to the disk while it's being written ([src/saving.stet](src/saving.stet)).
   Meanwhile a second pass over the listings finds the names that match a repaired one.
-- Memory grows with the findings and the longest row, and not with the file. But listings that come
-  through a pipe, or that change during a run, are held whole, and an `--out` that's a link is
-  written from one core.
+- Memory grows with the findings, the answers and the longest row, and not with the file. But listings
+  that come through a pipe, or that change during a run, are held whole, and an `--out` that's a link
+  is written from one core.
 
 ## What's proved, and what's tested
 The file is checked in *pieces* of whole rows. The proofs hold for any text and any table once it's
 read, on the vector code that really runs. They cover the calls that return, so they don't rule out
 a panic, and they assume the claims of Stet's library. `stet prove --list-claims` lists them.
 
-**Proved of the findings** ([src/findings.stet](src/findings.stet), [src/verdict.stet](src/verdict.stet)):
+**Proved of the findings,** before any answers ([src/findings.stet](src/findings.stet), [src/verdict.stet](src/verdict.stet)):
 - The findings are those of judging every cluster in turn, with no screen: one for each cluster that
   the table doesn't permit, and no others. A cluster never ends just before a mark, or inside a
   lookalike.
@@ -80,13 +123,20 @@ a panic, and they assume the claims of Stet's library. `stet prove --list-claims
 - Whichever of its repairs are made, each finding of a second check is one that the first left
   alone. So after all of them, a second check makes no repairs.
 
+**Proved of the answers** ([src/answers.stet](src/answers.stet), [src/phrases.stet](src/phrases.stet), [src/answer_sheets.stet](src/answer_sheets.stet)):
+- A phrase that has no doubt, or no answer, keeps its findings as they are. An answered one has none
+  left to review.
+- A replaced or dropped phrase has one finding, which covers exactly that phrase, names its answer
+  and has that answer's characters. A kept one has its own findings, with each review marked as kept.
+- An answer never displaces an earlier one, and is refused as a conflict exactly if they differ.
+
 **Proved of a piece** ([src/survey.stet](src/survey.stet), [src/pieces.stet](src/pieces.stet)):
 - It's refused exactly when it isn't UTF-8, isn't strict CSV, or has a row that's neither blank nor
   as wide as the header.
-- It keeps exactly the findings that are in the chosen columns below their headings, each with its
-  listing's line.
-- It changes only by those repairs, and every other byte is kept. It's still UTF-8, and has the same
-  commas, quotes, line endings and other ASCII.
+- Once the answers are applied, it keeps exactly the findings that are in the chosen columns below
+  their headings, each with its listing's line.
+- It changes only by those repairs and decisions, and every other byte is kept. It's still UTF-8.
+  Unless `drop` empties one of its rows, it has the same commas, quotes, line endings and other ASCII.
 - While the file stays the same, the pieces have all of its bytes in order, and each knows its first
   line. A piece ends with a row or with the file, unless it has a mistake in its CSV.
 
@@ -96,15 +146,17 @@ a panic, and they assume the claims of Stet's library. `stet prove --list-claims
 - Different texts have different packed forms, and different spellings have different records.
 
 **Proved of saving** ([src/main.stet](src/main.stet), [src/saving.stet](src/saving.stet)):
-- A file is only written by one of two saves, after the system has said that its path is neither the
-  listings nor the table. A save only succeeds if the system has said so again.
+- A file is only written by one of two saves, after the system has said that its path isn't the
+  listings, the table or a sheet. A save only succeeds if the system has said so again.
 - One save is the library's all-or-nothing one. The other writes to the library's hidden draft, each
   piece straight after the last. It commits that only after the run has succeeded, no write or sync
   has failed, and the draft has been cut to size. It only succeeds if the commit does.
 - With `--out`, the report is only printed after the save has succeeded.
 
-**Checked as it runs,** with a proof that the first check can't be skipped:
+**Checked as it runs,** with a proof that the first two checks can't be skipped:
 - The table permits each repaired cluster. If it doesn't, the cluster goes to review.
+- The table finds nothing in an answer's characters, and a phrase that's dropped is all marks. If
+  not, the answer is refused.
 - Each piece goes to the output straight after the one before it in the file, and on several cores,
   the last piece that was cut is the last one written. If not, the run panics before it commits.
 
@@ -112,8 +164,11 @@ a panic, and they assume the claims of Stet's library. `stet prove --list-claims
 - That clear slips do get a repair and not a review, the other reasons, and that clusters are no
   longer than they need be. An independent model of standard Thai checks the repairs and clusters
   ([src/model.tests](src/model.tests)).
-- Reading the table and the header row, where a cell's text starts and ends, and the words and line
-  of a refusal.
+- Reading the table, the sheets and the header row, where a cell's text starts and ends, which rows
+  `drop` empties, and the words and line of a refusal.
+- The questions, with their suggestions, counts and order. That answering all of them leaves nothing
+  to review, and that a second run with the same answers changes nothing
+  ([src/survey.tests](src/survey.tests)).
 - The report's rows and the exit code. Which names are recorded as repaired, which cells the second
   pass is given, and putting the listings that it finds into numbered groups.
 - That the pieces add up to the whole: a run on several cores gives the same file, report and
@@ -123,4 +178,5 @@ a panic, and they assume the claims of Stet's library. `stet prove --list-claims
 - After a kill, a power cut or a failing disk, the output is the old file or the whole new one.
 - If the listings change during a run, the file and the report are those of one version. A change is
   noticed by the file's size and time, so one that keeps both is missed.
-- The built program gives the known answers for a million listings ([test/large.py](test/large.py)).
+- The built program gives the known answers for a million listings, and for a round trip of two
+  million with 20,000 answers ([test/large.py](test/large.py)).
