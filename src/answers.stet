@@ -47,7 +47,6 @@ pub fn Answers.apply(self, grid: Grid, take found: List<Finding>) -> List<Findin
   var settled = List<Finding>()
   for at, phrase in all {
     invariant settled == all[..at].flat_map(done => @settle(grid, done))
-    invariant are_runs_of(grid.text, settled)
     invariant at == all.size or every finding in settled { finding.span.end <= all[at].span.start }
 
     settled.append(@settle(grid, phrase))

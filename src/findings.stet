@@ -249,19 +249,7 @@ pub proof fn repairs_damage_nothing(text: [u8], chosen: [Finding]) {
   claim if is_utf8(text) { is_utf8(with_repairs(text, chosen)) }
   claim empties_a_row(chosen) or ascii_of(with_repairs(text, chosen)) == ascii_of(text)
 
-  if is_utf8(text) {
-    prove every finding in chosen { cuts_no_character(text, finding.span) } by {
-      a_run_cuts_no_character(text, finding.span)
-    }
-
-    keep_utf8(text, text.size, chosen)
-  }
-
-  prove every finding in chosen {
-    ascii_of(text[finding.span.start..finding.span.end]).size == 0
-  } by {
-    a_run_has_no_ascii(text, finding.span.start, finding.span.end)
-  }
+  if is_utf8(text) { keep_utf8(text, text.size, chosen) }
 
   if not empties_a_row(chosen) { keep_ascii(text, text.size, chosen) }
 }

@@ -41,8 +41,6 @@ pub fn around(text: [u8], findings: [Finding]) -> List<Phrase> {
 
   var phrases = List<Phrase>(), next: Size = 0
   while next < findings.size {
-    invariant next <= findings.size
-      and phrases.flat_map(phrase => phrase.findings) == findings[..next]
     invariant are_apart(phrases) and every phrase in phrases { phrase.is_from(text) }
     invariant next == findings.size
       or every phrase in phrases { phrase.span.end <= findings[next].span.start }
@@ -76,11 +74,7 @@ fn run_at(text: [u8], at: Size) -> Span {
   claim is_phrase(text, result) and result.start <= at < result.end
 
   var start = at, end = at + char_bytes
-  while thai.code_at(text, start - char_bytes) is not none {
-    invariant start <= at and thai.is_run(text, start, end)
-
-    start -= char_bytes
-  }
+  while thai.code_at(text, start - char_bytes) is not none { start -= char_bytes }
 
   while thai.code_at(text, end) is not none {
     invariant at < end and thai.is_run(text, start, end)
@@ -123,10 +117,4 @@ pub fn Phrase.repaired(self) -> List<u8> {
 proof fn a_run_is_inside_or_outside(text: [u8], phrase: Span, run: Span) {
   require is_phrase(text, phrase), thai.is_run(text, run.start, run.end)
   claim run.end <= phrase.end or phrase.end <= run.start
-
-  prove thai.char_at(text, phrase.end - 3) is not none
-
-  if run.start < phrase.end < run.end {
-    prove thai.char_at(text, phrase.end - (phrase.end - run.start) % 3) is not none
-  }
 }

@@ -117,11 +117,6 @@ proof fn no_slip_is_in_correct_text(
   }
 }
 
-proof fn a_run_has_no_ascii(text: [u8], start: Int, end: Int) {
-  require thai.is_run(text, start, end)
-  claim ascii_of(text[start..end]).size == 0
-}
-
 proof fn thai_has_no_ascii(codes: [Code]) {
   claim ascii_of(thai.encoded(codes)).size == 0
 
@@ -153,17 +148,6 @@ spec fn cuts_no_character(text: [u8], span: Span) -> Bool {
   not is_continuation_byte(text, span.start) and not is_continuation_byte(text, span.end)
 }
 
-proof fn a_run_cuts_no_character(text: [u8], span: Span) {
-  require is_utf8(text), thai.is_run(text, span.start, span.end)
-  claim cuts_no_character(text, span)
-}
-
-proof fn thai_is_utf8(codes: [Code]) {
-  claim is_utf8(thai.encoded(codes))
-
-  if codes.last() is some(last) { thai_is_utf8(codes[..codes.size - 1]) }
-}
-
 proof fn keep_utf8(text: [u8], size: Int, findings: [Finding]) {
   require is_utf8(text),
     0 <= size <= text.size,
@@ -178,7 +162,6 @@ proof fn keep_utf8(text: [u8], size: Int, findings: [Finding]) {
     spec earlier = findings[..findings.size - 1]
     if last.verdict.saved_form() is some(mended) {
       keep_utf8(text, start, earlier)
-      if last.verdict is :repair(_, codes) | :decided(_, codes) { thai_is_utf8(codes) }
       utf8_join(with_repairs(text[..start], earlier), mended)
     } else {
       keep_utf8(text, size, earlier)
