@@ -1,10 +1,9 @@
 # Notes
 
 ## Open questions
-- **Is an answer in Thai digits a number?** Here ๒ is "Thai characters alone", so it replaces the
-  phrase, and only 0 to 9 choose a suggestion. Refusing it would be safer for a reviewer who meant 2.
-- **Are empty names identical?** If `drop` leaves a name empty, it's grouped with the other empty
-  names, as rule 6 says. With many nameless listings, that's a long group of little use.
+- **May `--ask` replace a sheet that's given to `--answers`?** Here it's refused, by rule 7, since the
+  new sheet has none of the old one's answers. So a weekly job keeps answered sheets under other names.
+  A sheet that was filled in where it is, and isn't given to `--answers`, is replaced without warning.
 
 ## What must always hold
 1. When a consonant carries two different tone marks, I'm asked to review it, and they are left
@@ -20,6 +19,8 @@
 8. An answer changes only its own phrase, exactly as the reviewer said, and is always reported. Every
    unanswered doubt stays untouched and in review.
 9. Once I've answered every question, nothing is left to review.
+10. The sheet that `--ask` saves asks about exactly the doubts that the same run leaves for review.
+11. Whatever goes wrong, the `--ask` file is as it was, or is the whole new sheet.
 
 ## Other rules that a user would notice
 - A table may call sara am a letter, and then a tone mark after it isn't the consonant's.
@@ -42,8 +43,11 @@
 - `--out` can't be an input or a pipe. It's replaced if it exists, and is saved before the
   report is printed, so it's complete even if the report is lost. A replaced file keeps its
   permissions, and a new one gets the usual ones.
-- A run that's interrupted leaves a hidden `.saving~` file beside `--out`, which the next save removes.
-- If the report is redirected to the same file as `--out`, the repaired listings replace it unnoticed.
+- The same goes for `--ask`, which can't be the same file as `--out` either, even one that doesn't
+  exist yet. It's saved after `--out`, so it's left as it was if that can't be saved.
+- A run that's interrupted leaves a hidden `.saving~` file beside `--out` or `--ask`, which the next
+  save removes.
+- If the report is redirected to the same file as `--out` or `--ask`, that save replaces it unnoticed.
 - A report that can't be written makes the exit code 2. If its reader closes the pipe, as `head` does,
   the run ends quietly with 141.
 - A sheet's phrases get their clear repairs too, before they're compared.
@@ -51,6 +55,8 @@
   an answer with an empty phrase, and a sheet that has `phrase`, `answer` or `suggestions` twice.
 - A number chooses what follows that number in `suggestions`, up to the next number. It has to be
   there just once.
+- A typed-out replacement needs a character from U+0E01 to U+0E2E if its phrase has one after its clear
+  repairs, whatever the table calls them. That holds even if it spells out one of the suggestions.
 - For `drop` and for suggestions, a mark is whatever the table calls one.
 - An answer's `FILE` is the sheet's name as it was given, and its `LINE` is where its row starts.
 - A question's `count` includes each time that its phrase occurs in one cell.
