@@ -38,9 +38,9 @@ doubt. The reviewer fills in `answer`, or leaves it empty to be asked again:
 
 | Answer | Meaning |
 |-|-|
-| Thai characters alone | Replace the phrase with these. The table has to find nothing in them |
+| Thai characters alone | Replace the phrase with these. The table has to find nothing in them. If the phrase has a consonant (U+0E01 to U+0E2E), they need one too, so that `๒` or `ๅ` typed for a number is refused |
 | `drop` | Remove a phrase that's only marks. A row that's left blank is saved as `""` |
-| A number | Use that entry of the row's `suggestions`, as if it had been typed |
+| A number | Use that entry of the row's `suggestions`, as if it had been typed, though it needs no consonant |
 | `keep` | Accept the phrase's doubts. It still gets its clear repairs |
 
 With `2` as the answer above, and the sheet saved as CSV in UTF-8, this run exits with 0:

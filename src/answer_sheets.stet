@@ -15,6 +15,7 @@ table Mistake    | message: Str {
   no_suggestion  | "the row has no suggestion with that number"
   flawed_answer  | "the answer has a slip or a doubt of its own"
   dropped_letter | "only a phrase that's all marks can be dropped"
+  no_consonant   | "the phrase has a consonant and the answer has none; choose a suggestion with 0-9"
 }
 
 pub fn read(edit known: Answers, checker: Checker, name: Str, bytes: [u8]) fails SheetError {
@@ -58,15 +59,33 @@ fn add_row(edit known: Answers, checker: Checker, row: Row, source: Str) {
   if not is_all_thai(row.phrase) { fail Mistake.foreign_phrase }
   found = checker.check(row.phrase)
   phrase = phrases.whole(row.phrase, found).repaired()
+  known.add(phrase, Answer { outcome: row.outcome(checker, thai.decode(phrase)), source })
+}
 
-  typed: Str = if row.answer.parse_digits(10) is some(number) {
-    suggestions.entry(row.suggestions, number) else fail Mistake.no_suggestion
-  } else {
-    row.answer
+fn Row.outcome(self, checker: Checker, phrase: [Code]) -> Outcome fails Mistake {
+  // A phrase only loses all of its consonants by `drop` or by a suggestion's number.
+  claim if succeeds and result is :replace(codes) and any code in phrase { 0x01 <= code <= 0x2e } {
+    @answer == "drop"
+      or @answer.parse_digits(10) is not none
+      or any code in codes { 0x01 <= code <= 0x2e }
   }
 
-  known.add(phrase, Answer { outcome: outcome_of(checker, thai.decode(phrase), typed), source })
+  if @answer.parse_digits(10) is some(number) {
+    chosen = suggestions.entry(@suggestions, number) else fail Mistake.no_suggestion
+    return outcome_of(checker, phrase, chosen)
+  }
+
+  outcome = outcome_of(checker, phrase, @answer)
+
+  // Such an answer was probably meant as a number, and typed with the keyboard set to Thai.
+  if is_all_thai(@answer) and has_consonant(phrase) and not has_consonant(thai.decode(@answer)) {
+    fail Mistake.no_consonant
+  }
+
+  outcome
 }
+
+fn has_consonant(codes: [Code]) -> Bool { codes.any(code => thai.is_consonant(code)) }
 
 fn outcome_of(checker: Checker, phrase: [Code], typed: Str) -> Outcome fails Mistake {
   // No answer brings in a slip or a doubt, and `drop` never removes a letter.

@@ -36,7 +36,11 @@ fn read_one(row: Str) -> Text { read_sheet("phrase,answer,suggestions\n{row}\n")
 test read_one {
   "ฤา,2,1 ก 2 ข"         => "a:2 ฤา>ข"
   "ฤา,1,2 ก 1 ข"         => "a:2 ฤา>ข"
-  "ฤา,๒,1 ก 2 ข"         => "a:2 ฤา>๒"
+  "ฤา,1,1 ๒"             => "a:2 ฤา>๒"
+  "ฤา,๒ก,"               => "a:2 ฤา>๒ก"
+  "ฤา,ฮ,"                => "a:2 ฤา>ฮ"
+  "๒\u{e48},๒,"          => "a:2 ๒\u{e48}>๒"
+  "ฯ\u{e48},ๅ,"          => "a:2 ฯ\u{e48}>ๅ"
   "\u{e48},1,1 drop"     => "a:2 \u{e48}>"
   "\u{e48}\u{e33},drop," => "a:2 \u{e48}\u{e33}>"
 }
@@ -48,6 +52,7 @@ fn rows_with(mistake: Mistake) -> List<Text> {
     :no_suggestion => ["ฤา,0,1 ก", "ฤา,2,1 ก", "ฤา,1,1", "ฤา,1,1 ก ข", "ฤา,1,1 ก 1 ข", "ฤา,1,1 2 ก"]
     :flawed_answer => ["ฤา,ฤา,", "ฤา,เเ,", "ฤา,\u{e48},", "ฤา,1,1 เเ"]
     :dropped_letter => ["ฤา,drop,", "า\u{e48},drop,", "ฤา,1,1 drop"]
+    :no_consonant => ["ฤา,๒,1 ก 2 ข", "บ้่านสวน,ๅ,", "ก,ฯ,", "๒ฮ,\u{e00},", "ฤา,๒,1 ๒"]
   }
 }
 

@@ -357,6 +357,7 @@ test "a sheet's name is safe in the report" with scenarios {
 table SheetRefusal | arguments: Str                      | message: Str {
   no_sheet         | "--answers gone --out out"          | "gone: no such file or folder"
   unused_answer    | "--answers flawed --out out"        | "flawed:3: the answer has a slip or a doubt of its own"
+  thai_digit       | "--answers digit --out out"         | "digit:2: the phrase has a consonant and the answer has none; choose a suggestion with 0-9"
   conflict         | "--answers a --answers b --out out" | "b:2: the phrase has a different answer at a:2"
   onto_sheet       | "--answers a --out a"               | "--out is one of the inputs"
   onto_later_sheet | "--answers b --answers a --out ./a" | "--out is one of the inputs"
@@ -367,6 +368,7 @@ test "a run is refused for a mistake with its sheets, and saves nothing" with sc
   with_listings("id,name\n1,บ้่านแสง\n", () => {
     write_file("a", sheet)
     write_file("b", "phrase,answer\nบ้่านแสง,keep\n")
+    write_file("digit", "phrase,answer,suggestions\nบ้่านสวน,๒,1 บ่านสวน 2 บ้านสวน\n")
     write_file("flawed", sheet + "บ้่านแดง,บ้านเเดง\n")
     expect run_command("in --rules table {refusal.arguments}")
       == CommandResult { exit_code: 2, stderr: "thai-slips: {refusal.message}\n" }

@@ -88,6 +88,9 @@ pub fn encode(codes: [Code]) -> Text {
   text
 }
 
+// Ko kai to ho nokhuk, with ru and lu, whatever a table calls them.
+pub fn is_consonant(code: Code) -> Bool { 0x01 <= code <= 0x2e }
+
 // Mai ek, mai tho, mai tri and mai chattawa.
 pub const tones: [Code; 4] = [0x48, 0x49, 0x4a, 0x4b]
 
