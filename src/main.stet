@@ -76,7 +76,7 @@ fn run(options: Options, piece_bytes: PieceBytes) -> Bool {
     answers: read_answers(checker, options.answers),
     checker,
     columns: [options.name] + options.also,
-    asks_questions: options.questions,
+    wanted: if options.questions { :sheet } else { :report },
     piece_bytes,
     seed: Random.bytes(8).load_le64(0),
   }

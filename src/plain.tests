@@ -5,9 +5,11 @@ import printf
 import ./clusters { Span }
 import ./findings { Checker, Finding }
 import ./listings { Cell, ListingsError, Rows }
+import ./survey { Wanted }
 import ./thai
 
-pub data Outcome { repaired: List<u8>, report: List<u8>, needs_review: Bool }
+// `report` is what's printed.
+pub data Outcome { repaired: List<u8>, report: List<u8>, sheet: List<u8>?, needs_review: Bool }
 
 // With no replacement, it's `keep`.
 pub data Answer { phrase: Text, replacement: Text?, source: Text }
@@ -17,7 +19,7 @@ pub fn run(
   bytes: [u8],
   columns: [Text],
   answers: [Answer],
-  asks_questions: Bool,
+  wanted: Wanted,
 ) -> Outcome {
   text = bytes.utf8() else fail ListingsError {
     line: last_line(bytes[..(bytes.find_invalid_utf8() else 0)]),
@@ -76,10 +78,12 @@ pub fn run(
     }
   }
 
-  printed = if asks_questions { questions_about(checker, doubtful) } else { writer.take_text() }
+  questions = questions_about(checker, doubtful)
+  printed = if wanted is :sheet { questions } else { writer.take_text() }
   Outcome {
     repaired: changed(text, Span { start: 0, end: bytes.size }, changes).into_bytes(),
     report: concat(["\u{feff}", printed]),
+    sheet: if wanted is :report { none } else { concat(["\u{feff}", questions]) },
     needs_review: not doubtful.is_empty(),
   }
 }

@@ -1,4 +1,6 @@
 // The sheet that asks a reviewer about each different phrase that needs review.
+import cores
+import io
 import ./audit { Audit }
 import ./findings { Checker }
 import ./phrases
@@ -82,5 +84,22 @@ pub fn Sheet.add_part(self, edit out: List<u8>, part: Size) {
       question.doubt.reason,
       report.printable(question.excerpt),
     ]))
+  }
+}
+
+// This many parts are made at once, on every core, so that a long sheet is never held whole.
+const parts_per_batch = 32
+
+// Passes `add` the whole sheet, in order and from one core.
+pub fn Sheet.write(self, add: fn([u8]) fails io.Error) {
+  parts = List.filled_by(@part_count(), part => Size(part))
+  for batch in parts.chunks(parts_per_batch) {
+    made = cores.map(batch, part => {
+      var rows = List<u8>()
+      @add_part(edit rows, part)
+      rows
+    })
+
+    for rows in made { add(rows) }
   }
 }

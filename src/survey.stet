@@ -1,4 +1,4 @@
-// Checks a whole file a piece at a time, and keeps only what its report needs.
+// Checks a whole file a piece at a time, and keeps only what its report and its questions need.
 import cores
 import io
 import ./answers { Answers }
@@ -10,12 +10,15 @@ import ./pieces { Cutter, PieceBytes, Place, Source }
 import ./questions { Questions, Sheet }
 import ./report { Column, Reason }
 
+// What a run makes. The sheet has its questions for a reviewer.
+pub type Wanted = report | sheet | both
+
 // `columns` are the headings of the chosen columns, and `seed` is for hashing names.
 pub data Job {
   checker: Checker,
   columns: List<Text>,
   answers: Answers = Answers(),
-  asks_questions: Bool = false,
+  wanted: Wanted = :report,
   piece_bytes: PieceBytes,
   seed: u64,
 }
@@ -118,16 +121,15 @@ const pieces_per_batch = 8
 fn Job.finish(self, source: Source, header: Header, take tally: Tally) -> Survey {
   Tally { places, gathered, needs_review, .. } = take tally
   Gathered { notes, repaired_names, questions: asked } = take gathered
-  if @asks_questions {
-    return Survey { printout: :questions(asked.into_sheet(@checker, @columns)), needs_review }
-  }
+  sheet: Sheet? = if @wanted is :report { none } else { asked.into_sheet(@checker, @columns) }
+  if @wanted is :sheet { return Survey { report: none, sheet, needs_review } }
 
   names = Names(repaired_names, @seed)
   members = find_unrepaired_members(source, header, places, names)
   columns = @columns.map(heading => Column(heading))
   groups = names.into_groups(members)
   reasons = report.all_reasons(@answers.sources())
-  Survey { printout: :report(Report { columns, reasons, notes, groups }), needs_review }
+  Survey { report: Report { columns, reasons, notes, groups }, sheet, needs_review }
 }
 
 // The second pass finds the listings that already had one of the repaired names. It runs while the
@@ -160,7 +162,7 @@ fn find_unrepaired_members(
   }
 }
 
-// What's kept of some pieces, for the report or else for the questions.
+// What's kept of some pieces, for the report and for the questions.
 type Gathered {
   notes: List<List<u8>> = [],
   repaired_names: List<u8> = [],
@@ -168,12 +170,14 @@ type Gathered {
 }
 
 fn Job.gather(self, checked: Audit) -> Gathered {
-  claim @asks_questions or result.notes == report.take_notes(checked)
+  claim @wanted is :sheet or result.notes == report.take_notes(checked)
 
-  if @asks_questions { return Gathered { questions: Questions.about(checked) } }
+  asked = if @wanted is :report { Questions() } else { Questions.about(checked) }
+  if @wanted is :sheet { return Gathered { questions: asked } }
   Gathered {
     notes: report.take_notes(checked),
     repaired_names: identical.record_repaired_names(checked),
+    questions: asked,
   }
 }
 
@@ -201,7 +205,7 @@ fn Job.check_piece(self, header: Header, place: Place, edit text: List<u8>) -> C
         and any Job.gather(job, noted) returned gathered {
           kept = findings_in(noted.flawed)
           noted.text == old text
-            and job.asks_questions == @asks_questions
+            and job.wanted == @wanted
             and gathered == result.gathered
             and text == with_repairs(old text, kept)
             and (every finding in kept { settled.has(finding) })
@@ -245,16 +249,15 @@ fn Tally.pass_on(edit self, take piece: CheckedPiece, bytes: [u8], add: fn([u8])
   @needs_review = @needs_review or needs_review
 }
 
-pub type Survey { printout: Printout, pub readonly needs_review: Bool }
+// It has whichever of the report and the sheet were wanted.
+pub type Survey { report: Report?, sheet: Sheet?, pub readonly needs_review: Bool }
 
-type Printout = report(Report) | questions(Sheet)
+pub fn Survey.questions(self) -> read Sheet { @sheet else panic("no sheet was wanted") }
 
-// What's printed comes in parts, which can be made apart from each other.
+// What's printed is the report, or else the sheet. It comes in parts, which can be made apart from
+// each other.
 pub fn Survey.part_count(self) -> Size {
-  match @printout {
-    :report(found) => found.part_count()
-    :questions(sheet) => sheet.part_count()
-  }
+  if @report is some(found) { found.part_count() } else { @questions().part_count() }
 }
 
 const usual_part_bytes = 160 * 1024
@@ -264,9 +267,9 @@ pub fn Survey.report_part(self, part: Size) -> List<u8> {
 
   var out = List<u8>()
   out.reserve_exact(usual_part_bytes)
-  match @printout {
-    :report(found) => found.add_part(edit out, part)
-    :questions(sheet) => sheet.add_part(edit out, part)
+  match @report {
+    some(found) => found.add_part(edit out, part)
+    none => @questions().add_part(edit out, part)
   }
 
   out

@@ -16,7 +16,13 @@ fn Written.contents(self) -> List<u8> { @bytes }
 
 fn Survey.outcome(self, take repaired: List<u8>) -> Outcome {
   report = List.filled_by(@part_count(), part => @report_part(part)).flatten()
-  Outcome { repaired, report, needs_review: @needs_review }
+  sheet = @sheet.map(asked => {
+    var written = List<u8>()
+    asked.write(rows => written.extend(rows))
+    written
+  })
+
+  Outcome { repaired, report, sheet, needs_review: @needs_review }
 }
 
 fn Job.outcome_on_cores(self, bytes: [u8]) -> Outcome {
@@ -33,7 +39,7 @@ fn Job.outcome_in_order(self, bytes: [u8]) -> Outcome {
 }
 
 fn Job.agrees_with_plain_run(self, bytes: [u8], said: [plain.Answer] = []) {
-  expected = plain.run(@checker, bytes, @columns, said, @asks_questions) catch refusal {
+  expected = plain.run(@checker, bytes, @columns, said, @wanted) catch refusal {
     ListingsError { line, message } = refusal
     expect @outcome_on_cores(bytes) fails ListingsError { line, message }
     expect @outcome_in_order(bytes) fails ListingsError { line, message }
@@ -159,7 +165,7 @@ fn any_job_and_listings(piece_bytes: PieceBytes) -> (Job, Text) {
 }
 
 fn Job.ask(self, text: [u8]) -> List<List<Text>> {
-  sheet = Job { ..self, asks_questions: true }.outcome_in_order(text).report
+  sheet = Job { ..self, wanted: :sheet }.outcome_in_order(text).report
   csv.rows(sheet.utf8_lossy(), ',')[1..]
 }
 
@@ -186,8 +192,7 @@ test "with some answers, the file, report and questions are the plain version's"
   (fresh, text) = any_job_and_listings(1 + Int(size))
   var checking = fresh
   said = checking.fill_in(checking.ask(text).filter(_ => Sim.below(2) == 0))
-  checking.agrees_with_plain_run(text, said)
-  Job { ..checking, asks_questions: true }.agrees_with_plain_run(text, said)
+  for wanted in Wanted.all { Job { ..checking, wanted }.agrees_with_plain_run(text, said) }
 }
 
 test "a second run changes nothing, and asks just what wasn't answered" (size: u8) {
@@ -219,7 +224,7 @@ test "questions in several parts are the plain version's" {
     each(512, 700),
     at => "{thai.encode([thai.Code(1 + at % 30), thai.Code(1 + at / 30)])}ฤา,\n",
   )
-  Job { ..job(standard_rules(), 1000), asks_questions: true }.agrees_with_plain_run(
+  Job { ..job(standard_rules(), 1000), wanted: each(:sheet, :both) }.agrees_with_plain_run(
     "name,about\n" + rows.join("") + rows[300]
   )
 }
