@@ -1,5 +1,5 @@
 // thai-slips LISTINGS --rules TABLE [--out FILE] [--name COLUMN] [--also COLUMN]...
-//   [--questions] [--answers FILE]...
+//   [--questions] [--ask FILE] [--answers FILE]...
 import cli
 import cores
 import file_changes
@@ -23,6 +23,7 @@ data Options {
   name: Text = "name",      // the heading of the hotels' names
   also: List<Text>,         // check this column too
   questions: Bool,          // print a sheet of questions for a reviewer, in place of the report
+  ask: cli.File?,           // save such a sheet here
   answers: List<cli.File>,  // apply the answers in such a sheet
 }
 
@@ -32,18 +33,21 @@ Options is cli.Cli {
   out as "--out FILE",
   name as "--name COLUMN",
   also as "--also COLUMN",
+  ask as "--ask FILE",
   answers as "--answers FILE"
 }
 
-type OutputIsInput {}
+// A save would replace a file that the run needs.
+type Clash = out_is_input | ask_is_input(Text)
 
-// The only write is an all-or-nothing save, to a file that isn't an input.
+// Every write is an all-or-nothing save, to a file that isn't an input.
 claim before io.save_with(out, _, _) { was_cleared(out) }
 claim before saving.save(out, _) { was_cleared(out) }
 
 spec fn was_cleared(out: Path) -> Bool {
-  any would_overwrite_input(options) returned answer {
-    not answer and options.out is some(file) and file.path() == out
+  any check_outputs(options) returned _ {
+    (options.out is some(file) and file.path() == out)
+      or (options.ask is some(file) and file.path() == out)
   }
 }
 
@@ -59,8 +63,8 @@ const usual_piece_bytes = 512 * 1024
 
 // Returns whether anything needs review.
 fn run(options: Options, piece_bytes: PieceBytes) -> Bool {
-  // The files that it reads are those that were compared with the output.
-  claim before would_overwrite_input(compared) { compared == options }
+  // The files that it reads are those that were compared with the outputs.
+  claim before check_outputs(compared) { compared == options }
   claim before pieces.open(input, _) { input == options.listings.path() }
 
   // No report tells of repairs that weren't saved, and no run succeeds without its report.
@@ -69,14 +73,25 @@ fn run(options: Options, piece_bytes: PieceBytes) -> Bool {
     any print_report(found) returned _ { result == found.needs_review }
   }
 
-  if would_overwrite_input(options) { fail OutputIsInput {} }
+  // The sheet is only saved once the listings have been accepted and saved. That's before anything
+  // is printed, and both come from one survey.
+  claim before save_sheet(found, _, _) {
+    any check_and_save(_, _, _) returned checked { identical(checked, found) }
+  }
+
+  claim before save_sheet(_, _, _) { options.out is none or save returned _ }
+  claim before print_report(found) {
+    options.ask is none or any save_sheet(saved, _, _) returned _ { identical(saved, found) }
+  }
+
+  check_outputs(options)
 
   checker = Checker(read_table(options.rules.path()))
   job = Job {
     answers: read_answers(checker, options.answers),
     checker,
     columns: [options.name] + options.also,
-    wanted: if options.questions { :sheet } else { :report },
+    wanted: if options.questions { :sheet } else if options.ask is none { :report } else { :both },
     piece_bytes,
     seed: Random.bytes(8).load_le64(0),
   }
@@ -92,6 +107,7 @@ fn run(options: Options, piece_bytes: PieceBytes) -> Bool {
     check_and_save(job, :held(pieces.read_whole(path)), options)
   }
 
+  if options.ask is some(file) { save_sheet(found, file.path(), options) }
   print_report(found)
   found.needs_review
 }
@@ -124,22 +140,33 @@ fn check_and_save(job: Job, source: Source, options: Options) -> Survey {
 // A link may have changed since the run began. A save has chosen its file by the time that it calls
 // its function, so each asks again there, and no later change can lead it to an input.
 fn save(job: Job, source: Source, path: Path, options: Options) -> Survey {
-  claim if succeeds { would_overwrite_input(options) returned false }
+  claim if succeeds { check_outputs(options) returned _ }
 
   if saving.can_draft(path) {
     return saving.save(path, (edit draft) => {
-      if would_overwrite_input(options) { fail OutputIsInput {} }
+      check_outputs(options)
       with saving.Output = edit draft { job.run(source, bytes => saving.Output.add(bytes)) }
     })
   }
 
   var found: Survey? = none
   io.save_with(path, add => {
-    if would_overwrite_input(options) { fail OutputIsInput {} }
+    check_outputs(options)
     found = job.run_in_order(source, add)
   })
 
   found else panic("a save that succeeds has called its function")
+}
+
+fn save_sheet(found: Survey, path: Path, options: Options) {
+  claim if succeeds {
+    check_outputs(options) returned _ and io.save_with(path, _, _) returned _
+  }
+
+  io.save_with(path, add => {
+    check_outputs(options)
+    found.questions().write(add)
+  })
 }
 
 fn print_report(found: Survey) {
@@ -157,8 +184,17 @@ fn print_report(found: Survey) {
   })
 }
 
-fn would_overwrite_input(options: Options) -> Bool {
-  claim if succeeds and not result and options.out is some(file) {
+fn check_outputs(options: Options) {
+  claim if succeeds and options.out is some(file) { is_input(file, options) returned false }
+  claim if succeeds and options.ask is some(file) { is_input(file, options) returned false }
+
+  if options.out is some(out) and is_input(out, options) { fail Clash.out_is_input }
+  ask = options.ask else return
+  if is_input(ask, options) { fail Clash.ask_is_input(ask.text()) }
+}
+
+fn is_input(file: cli.File, options: Options) -> Bool {
+  claim if succeeds and not result {
     io.is_same_file(file.path(), options.listings.path()) returned false
       and io.is_same_file(file.path(), options.rules.path()) returned false
       and every sheet in options.answers {
@@ -166,10 +202,9 @@ fn would_overwrite_input(options: Options) -> Bool {
       }
   }
 
-  out = options.out else return false
-  io.is_same_file(out.path(), options.listings.path())
-    or io.is_same_file(out.path(), options.rules.path())
-    or options.answers.any(sheet => io.is_same_file(out.path(), sheet.path()))
+  io.is_same_file(file.path(), options.listings.path())
+    or io.is_same_file(file.path(), options.rules.path())
+    or options.answers.any(sheet => io.is_same_file(file.path(), sheet.path()))
 }
 
 fn describe(file: cli.File, line: Int?, message: Str) -> Text {
@@ -186,7 +221,8 @@ fn run_and_report(piece_bytes: PieceBytes) -> u8 {
   options = cli.read<Options>("thai-slips") catch e { return cli.report(e) }
   needs_review = run(options, piece_bytes) catch failure {
     message = match failure {
-      OutputIsInput(_) => "--out is one of the inputs"
+      Clash(:out_is_input) => "--out is one of the inputs"
+      Clash(:ask_is_input(name)) => "{name}: --ask is one of the inputs"
       rules.TableError(e) => describe(options.rules, e.line, e.message)
       listings.ListingsError(e) => describe(options.listings, e.line, e.message)
       answer_sheets.SheetError(e) => "{e.source}: {e.message}"

@@ -207,7 +207,7 @@ test "listings whose header moves up during a run are read again" with scenarios
   })
 }
 
-// Ways for --out to come to lead to an input: that link is made, or else pointed somewhere new.
+// Ways for an output to come to lead to an input: that link is made, or else pointed somewhere new.
 table Relinking | out: Str    | link: Path | target: Path {
   new_link      | "free"      | "free"     | "in"
   to_listings   | "link"      | "link"     | "in"
@@ -217,7 +217,7 @@ table Relinking | out: Str    | link: Path | target: Path {
 }
 
 test "an input isn't overwritten, whenever a link comes to lead to it" with scenarios {
-  (relinking, operation) = (each(Relinking.all), each(1..=60))
+  (option, relinking, operation) = (each("--out", "--ask"), each(Relinking.all), each(1..=60))
   with_listings("name\n{doubled}\n", () => {
     write_file("sheet", "phrase,answer")
     io.make_folders("saved")
@@ -226,7 +226,7 @@ test "an input isn't overwritten, whenever a link comes to lead to it" with scen
     (_, change) = sim.pause_at_file_operation(
       operation,
       1m,
-      () => run_command("in --rules table --answers sheet --out {relinking.out}"),
+      () => run_command("in --rules table --answers sheet {option} {relinking.out}"),
       _ => {
         io.remove(relinking.link)
         file_details.make_symlink(relinking.target, relinking.link)
@@ -373,5 +373,120 @@ test "a run is refused for a mistake with its sheets, and saves nothing" with sc
     expect run_command("in --rules table {refusal.arguments}")
       == CommandResult { exit_code: 2, stderr: "thai-slips: {refusal.message}\n" }
     expect read_file("a") == sheet and read_file("out") is none
+  })
+}
+
+const weekly_listings =
+  "id,name\n1,ทา่เรือ Inn\n2,บ้่านสวน\n3,ป่่าตอง\n4,บ้านสวน\n5,Villa บ้่านสวน\n6,ซอย ๒่\n"
+
+test "each run replaces the saved sheet with what's still unanswered" with scenarios {
+  first_report = """
+    review,2,name,mark with nothing to carry it,U+0E32 U+0E48,,ทา่เรือ Inn
+    review,3,name,two different tone marks,U+0E1A U+0E49 U+0E48 U+0E32,,บ้่านสวน
+    repair,4,name,doubled mark,U+0E1B U+0E48 U+0E48 U+0E32,U+0E1B U+0E48 U+0E32,ป่่าตอง
+    review,6,name,two different tone marks,U+0E1A U+0E49 U+0E48 U+0E32,,Villa บ้่านสวน
+    review,7,name,mark with nothing to carry it,U+0E52 U+0E48,,ซอย ๒่
+    """
+  doubts_in_sheet = """
+    review,2,phrase,two different tone marks,U+0E1A U+0E49 U+0E48 U+0E32,,บ้่านสวน
+    review,3,phrase,mark with nothing to carry it,U+0E32 U+0E48,,ทา่เรือ
+    review,4,phrase,mark with nothing to carry it,U+0E52 U+0E48,,๒่
+    """
+  last_question = "ทา่เรือ,,1 ทาเรือ 2 ท่าเรือ,1,2,name,mark with nothing to carry it,ทา่เรือ Inn\n"
+  last_doubt = "review,2,phrase,mark with nothing to carry it,U+0E32 U+0E48,,ทา่เรือ\n"
+  last_report = """
+    kept,2,name,mark with nothing to carry it,U+0E32 U+0E48,,ทา่เรือ Inn
+    decided,3,name,a.csv:2,U+0E1A U+0E49 U+0E48 U+0E32 U+0E19 U+0E2A U+0E27 U+0E19,U+0E1A U+0E49 U+0E32 U+0E19 U+0E2A U+0E27 U+0E19,บ้่านสวน
+    repair,4,name,doubled mark,U+0E1B U+0E48 U+0E48 U+0E32,U+0E1B U+0E48 U+0E32,ป่่าตอง
+    decided,6,name,a.csv:2,U+0E1A U+0E49 U+0E48 U+0E32 U+0E19 U+0E2A U+0E27 U+0E19,U+0E1A U+0E49 U+0E32 U+0E19 U+0E2A U+0E27 U+0E19,Villa บ้่านสวน
+    decided,7,name,a.csv:3,U+0E52 U+0E48,U+0E52,ซอย ๒่
+    identical,3,name,group 1,,,บ้านสวน
+    identical,5,name,group 1,,,บ้านสวน
+    """
+  with_listings(weekly_listings, () => {
+    check_sheet = "q.csv --rules table --name phrase"
+    expect run_command("in --rules table --out out --ask q.csv")
+      == CommandResult { exit_code: 1, stdout: "{header}{first_report}\n" }
+    expect run_command(check_sheet)
+      == CommandResult { exit_code: 1, stdout: "{header}{doubts_in_sheet}\n" }
+
+    write_file("a.csv", "phrase,answer\nบ้่านสวน,บ้านสวน\n๒่,๒\n")
+    expect run_command("in --rules table --answers a.csv --questions --ask q.csv")
+      == CommandResult { exit_code: 1, stdout: questions_header + last_question }
+    expect read_file("q.csv") == questions_header + last_question
+    expect run_command(check_sheet) == CommandResult { exit_code: 1, stdout: header + last_doubt }
+
+    write_file("b.csv", "phrase,answer\nทา่เรือ,keep\n")
+    expect run_command("in --rules table --answers a.csv --answers b.csv --ask q.csv")
+      == CommandResult { stdout: "{header}{last_report}\n" }
+    expect read_file("q.csv") == questions_header
+    expect run_command(check_sheet) == CommandResult { stdout: header }
+  })
+}
+
+test "--ask saves what --questions prints, and changes nothing else" with scenarios {
+  command = "in --rules table{each("", " --answers a")}{each("", " --out out", " --out link")}"
+  printing = command + each("", " --questions")
+  with_small_pieces(weekly_listings, () => {
+    write_file("a", "phrase,answer\nบ้่านสวน,บ้านสวน\nทา่เรือ,keep\n")
+    file_details.make_symlink("out", "link")
+    without = (run_command(printing), read_file("out"))
+    io.remove("out")
+    expect (run_command("{printing} --ask q"), read_file("out")) == without
+    expect read_file("q") == run_command("{command} --questions").stdout
+  })
+}
+
+table AskRefusal | arguments: Str                          | message: Str {
+  no_folder      | "in --ask missing/q.csv"                | "missing/q.csv: no such file or folder"
+  after_out      | "in --out out --ask missing/q.csv"      | "missing/q.csv: no such file or folder"
+  broken_link    | "in --out out --questions --ask broken" | "broken (it's a link that this program can't follow): access is denied"
+  unsaved_out    | "in --out gone/out --ask q"             | "gone/out: no such file or folder"
+  late_mistake   | "ragged --ask q"                        | "ragged:8: expected 2 cells, and found 1"
+  bad_answer     | "in --answers bad --ask q"              | "bad:2: the row has no suggestion with that number"
+  onto_listings  | "in --out out --ask ./in"               | "./in: --ask is one of the inputs"
+  onto_table     | "in --ask table"                        | "table: --ask is one of the inputs"
+  onto_sheet     | "in --answers q --ask q"                | "q: --ask is one of the inputs"
+  through_link   | "in --answers q --ask link"             | "link: --ask is one of the inputs"
+}
+
+test "a run that can't finish with --ask prints nothing, and keeps the old sheet" with scenarios {
+  (refusal, sheet) = (each(AskRefusal.all), "phrase,answer\nทา่เรือ,keep\n")
+  with_small_pieces(weekly_listings, () => {
+    write_file("q", sheet)
+    write_file("ragged", weekly_listings + "7\n")
+    write_file("bad", "phrase,answer\nทา่เรือ,1\n")
+    file_details.make_symlink("q", "link")
+    file_details.make_symlink("gone/q", "broken")
+    expect run_command("{refusal.arguments} --rules table")
+      == CommandResult { exit_code: 2, stderr: "thai-slips: {refusal.message}\n" }
+    expect read_file("q") == sheet
+    expect read_file("in") == weekly_listings and read_file("table") == standard_table
+  })
+}
+
+test "whatever fails, the saved sheet is the old one or the whole new one" with scenarios {
+  with_listings(weekly_listings, () => {
+    write_file("q", "last week's questions")
+    check_all_or_nothing("in --rules table --ask q")
+  })
+}
+
+test "listings that change during a run give one version's sheet and report" with scenarios {
+  (changed, operation) = ("name\nฤา\nเเก\n", each(1..=70))
+  with_small_pieces("name\n{doubled}\n" + "{two_tones}\n".repeat(2), () => {
+    write_file("changed", changed)
+    undisturbed =
+      ["in", "changed"].map(name => (run_command("{name} --rules table --ask q"), read_file("q")))
+    write_file("q", "last week's questions")
+    (result, change) = sim.pause_at_file_operation(
+      operation,
+      1m,
+      () => run_command("in --rules table --ask q"),
+      _ => write_file("in", changed),
+    )
+
+    if operation == 70 { expect change is none }  // So no operation was left out.
+    expect undisturbed.has((result, read_file("q")))
   })
 }
