@@ -38,7 +38,7 @@ Options is cli.Cli {
 }
 
 // A save would replace a file that the run needs.
-type Clash = out_is_input | ask_is_input(Text)
+type Clash = out_is_input | ask_is_input(Text) | ask_is_out(Text)
 
 // Every write is an all-or-nothing save, to a file that isn't an input.
 claim before io.save_with(out, _, _) { was_cleared(out) }
@@ -56,7 +56,13 @@ claim before file_changes.PendingFile.commit(_) inside saving.save {
   Job.run returned _ and Job.run never failed
 }
 
-claim never uses files except [files.read, io.save_with, saving.save, saving.Draft.append]
+claim never uses files except [
+  files.read,
+  io.save_with,
+  saving.save,
+  saving.Draft.append,
+  saving.would_collide,
+]
 
 // A piece fits in a core's own cache. Smaller ones take longer to write.
 const usual_piece_bytes = 512 * 1024
@@ -187,10 +193,16 @@ fn print_report(found: Survey) {
 fn check_outputs(options: Options) {
   claim if succeeds and options.out is some(file) { is_input(file, options) returned false }
   claim if succeeds and options.ask is some(file) { is_input(file, options) returned false }
+  claim if succeeds and options.ask is some(sheet) and options.out is some(repaired) {
+    saving.would_collide(sheet.path(), repaired.path()) returned false
+  }
 
   if options.out is some(out) and is_input(out, options) { fail Clash.out_is_input }
   ask = options.ask else return
   if is_input(ask, options) { fail Clash.ask_is_input(ask.text()) }
+  if options.out is some(out) and saving.would_collide(ask.path(), out.path()) {
+    fail Clash.ask_is_out(ask.text())
+  }
 }
 
 fn is_input(file: cli.File, options: Options) -> Bool {
@@ -223,6 +235,7 @@ fn run_and_report(piece_bytes: PieceBytes) -> u8 {
     message = match failure {
       Clash(:out_is_input) => "--out is one of the inputs"
       Clash(:ask_is_input(name)) => "{name}: --ask is one of the inputs"
+      Clash(:ask_is_out(name)) => "{name}: --ask and --out are the same file"
       rules.TableError(e) => describe(options.rules, e.line, e.message)
       listings.ListingsError(e) => describe(options.listings, e.line, e.message)
       answer_sheets.SheetError(e) => "{e.source}: {e.message}"

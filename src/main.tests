@@ -490,3 +490,29 @@ test "listings that change during a run give one version's sheet and report" wit
     expect undisturbed.has((result, read_file("q")))
   })
 }
+
+test "--ask and --out can't be one file, however it's named, even if it's new" with scenarios {
+  names = ["q", "./q", "here/q", "link", "link_to_link"]
+  (out, ask, exists) = (each(names), each(names), each(false, true))
+  with_listings(weekly_listings, () => {
+    if exists { write_file("q", "last week's questions") }
+    file_details.make_symlink(".", "here")
+    file_details.make_symlink("q", "link")
+    file_details.make_symlink("link", "link_to_link")
+    before = read_file("q")
+    expect run_command("in --rules table --out {out} --ask {ask}") == CommandResult {
+      exit_code: 2,
+      stderr: "thai-slips: {ask}: --ask and --out are the same file\n",
+    }
+
+    expect read_file("q") == before
+  })
+}
+
+test "--ask and --out may have one name in different folders" with scenarios {
+  with_listings("name\n{doubled}\n", () => {
+    io.make_folders("asked")
+    expect run_command("in --rules table --out week --ask asked/week").exit_code == 0
+    expect read_file("week") == "name\n{mended}\n" and read_file("asked/week") == questions_header
+  })
+}

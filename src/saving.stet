@@ -36,6 +36,32 @@ pub fn can_draft(path: Path) -> Bool {
   (stat?.kind else :file) is :file
 }
 
+// Whether saves to these two paths would go to one file, which needn't exist yet.
+pub fn would_collide(first: Path, second: Path) -> Bool {
+  // It only looks, though `with_parent` counts as editing.
+  claim never uses files except [files.read, file_details.with_parent]
+
+  match (io.stat(first), io.stat(second)) {
+    (some(one), some(other)) => one.kind is :file and one.is_same_file(other)
+    (none, none) => place_of(first) is some(place) and place_of(second) == place
+    else => false
+  }
+}
+
+// A name in the folder that `device` and `inode` identify.
+type Place { device: Int, inode: Int, name: Text }
+
+// Where a save would create its file. It's none if the save couldn't get there, and would say so.
+fn place_of(path: Path) -> Place? {
+  file_details.with_parent(file_details.resolve_link(path), (folder, name) => {
+    stat = folder.stat() else return none
+    Place { device: stat.device, inode: stat.inode, name }
+  }) catch e {
+    if e.reason is not :missing | :not_folder | :denied { fail io.error(path, e.reason) }
+    none
+  }
+}
+
 // Saves the pieces that `fill` adds to the draft. The file keeps its old contents unless `fill`
 // succeeds, and is durable when this returns.
 pub fn save<T: Owned, E>(path: Path, fill: fn(edit Draft) -> T fails E | io.Error) -> T {
