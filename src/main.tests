@@ -1,6 +1,8 @@
 import file_details
 import sim
-import server/scenarios { CommandResult, check_all_or_nothing, read_file, run_command, write_file }
+import server/scenarios {
+  CommandResult, check_all_or_nothing, check_concurrent, read_file, run_command, write_file,
+}
 import ./samples { keys, standard_table }
 
 const header = "\u{feff}action,line,column,reason,typed,repaired,text\n"
@@ -469,6 +471,20 @@ test "whatever fails, the saved sheet is the old one or the whole new one" with 
   with_listings(weekly_listings, () => {
     write_file("q", "last week's questions")
     check_all_or_nothing("in --rules table --ask q")
+  })
+}
+
+test "whatever fails in either of two saves, the sheet is old or whole" with scenarios {
+  with_listings("name\n{two_tones}\n", () => {
+    write_file("q", "last week's questions")
+    check_all_or_nothing("in --rules table --out out --ask q", ignored_files: ["out"])
+  })
+}
+
+test "two runs that save one sheet at the same time leave one of them whole" with scenarios {
+  with_listings(weekly_listings, () => {
+    write_file("other", "name\nฤา\n")
+    check_concurrent("in --rules table --ask q", "other --rules table --ask q")
   })
 }
 

@@ -195,6 +195,26 @@ test "with some answers, the file, report and questions are the plain version's"
   for wanted in Wanted.all { Job { ..checking, wanted }.agrees_with_plain_run(text, said) }
 }
 
+// Each of these names is one phrase, so the report's lines say which phrases it leaves for review.
+test "a run's sheet asks about exactly what its report leaves for review" (size: u8) {
+  names = List.filled_by(Sim.below(40), _ => thai.encode(thai.decode(any_text(Sim.below(5)))))
+  text = "name,about\n" + names.map(name => "{name},\n").join("")
+  var checking = Job { ..job(any_rules(), 1 + Int(size)), wanted: :both }
+  _ = checking.fill_in(checking.ask(text).filter(_ => Sim.below(2) == 0))
+
+  outcome = checking.outcome_on_cores(text)
+  saved = csv.rows(outcome.repaired.utf8_lossy(), ',')
+  reviews = csv.rows(outcome.report.utf8_lossy(), ',').filter(row => row[0] == "review")
+  var left = Map<Text, Int>()
+  for at, listing in saved {
+    if reviews.any(row => row[1] == "{at + 1}") { left.increment(listing[0]) }
+  }
+
+  asked = csv.rows((outcome.sheet else panic("a sheet was wanted")).utf8_lossy(), ',')
+  expect asked[1..].map(row => "{row[0]} {row[3]}").sorted()
+    == left.map((phrase, count) => "{phrase} {count}").sorted()
+}
+
 test "a second run changes nothing, and asks just what wasn't answered" (size: u8) {
   (fresh, text) = any_job_and_listings(1 + Int(size))
   var checking = fresh

@@ -41,6 +41,10 @@ def run(title, text, *options):
     return done.returncode, rows, pathlib.Path("out.csv").read_bytes().decode()
 
 
+def saved_questions():
+    return list(csv.reader(io.StringIO(pathlib.Path("asked.csv").read_bytes().decode())))[1:]
+
+
 def lines_of(rows, action):
     return [int(row[1]) for row in rows if row[0] == action]
 
@@ -99,6 +103,10 @@ def check_a_round_trip():
     assert code == 1 and saved == typed
     assert [(row[0], row[3]) for row in rows] == [(doubtful + ending, "10") for ending in endings]
 
+    code, report, saved = run("the report and those questions", typed, "--ask", "asked.csv")
+    assert code == 1 and saved == typed and saved_questions() == rows
+    assert [(row[0], int(row[1])) for row in report] == [("review", 2 + 10 * at) for at in range(200_000)]
+
     sheet = "phrase,answer,suggestions\n" + "".join(f"{row[0]},2,{row[2]}\n" for row in rows)
     pathlib.Path("answers.csv").write_bytes(sheet.encode())
     code, rows, saved = run("two million listings and 20,000 answers", typed, "--answers", "answers.csv")
@@ -108,6 +116,8 @@ def check_a_round_trip():
     ]
 
     assert run("a second run with them", saved, "--answers", "answers.csv") == (0, [], saved)
+    assert run("nothing left to ask", saved, "--ask", "asked.csv") == (0, [], saved)
+    assert saved_questions() == []
 
 
 def check_one_huge_cell():
@@ -158,6 +168,23 @@ def check_modes_and_a_lost_report():
     assert out.stat().st_mode & 0o777 == 0o600
 
 
+def check_where_questions_are_saved():
+    pathlib.Path("in.csv").write_bytes("name\nฤา\n".encode())
+    os.symlink("both.csv", "to_both.csv")
+    os.mkfifo("pipe")
+
+    def ask(out, sheet):
+        command = [os.environ["PROGRAM"], "in.csv", "--rules", RULES, "--out", out, "--ask", sheet]
+        return subprocess.run(command, capture_output=True, timeout=60)
+
+    assert ask("/dev/null", "/dev/null").returncode == 1
+    for out, sheet in [("to_both.csv", "both.csv"), ("free.csv", "missing/q.csv"), ("out.csv", "pipe")]:
+        done = ask(out, sheet)
+        assert (done.returncode, done.stdout, done.stderr.count(b"\n")) == (2, b"", 1), done
+        assert done.stderr.startswith(f"thai-slips: {sheet}: ".encode()), done
+    assert not os.path.exists("both.csv")
+
+
 def check_listings_that_grow_as_they_are_read():
     """The simulator reads a small file in one step, so only a real race can interrupt that."""
     text = ("name\nเเ first old\n" + "between\n" * 60_000 + "เเ last old\n").encode()
@@ -186,4 +213,5 @@ check_a_round_trip()
 check_one_huge_cell()
 check_pipes_links_and_devices()
 check_modes_and_a_lost_report()
+check_where_questions_are_saved()
 check_listings_that_grow_as_they_are_read()
