@@ -37,7 +37,7 @@ Options is cli.Cli {
   answers as "--answers FILE"
 }
 
-// A save would replace a file that the run needs.
+// A save would replace a file that the run needs. The text is the name that --ask was given.
 type Clash = out_is_input | ask_is_input(Text) | ask_is_out(Text)
 
 // Every write is an all-or-nothing save, to a file that isn't an input.
@@ -72,6 +72,10 @@ fn run(options: Options, piece_bytes: PieceBytes) -> Bool {
   // The files that it reads are those that were compared with the outputs.
   claim before check_outputs(compared) { compared == options }
   claim before pieces.open(input, _) { input == options.listings.path() }
+
+  // Neither save goes to the other's file.
+  claim before save(_, _, to, _) { options.out is some(file) and file.path() == to }
+  claim before save_sheet(_, to, _) { options.ask is some(file) and file.path() == to }
 
   // No report tells of repairs that weren't saved, and no run succeeds without its report.
   claim before print_report(_) { options.out is none or save returned _ }

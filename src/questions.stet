@@ -3,7 +3,7 @@ import cores
 import io
 import ./audit { Audit }
 import ./findings { Checker }
-import ./phrases
+import ./phrases { Phrase }
 import ./report
 import ./suggestions
 import ./thai { Code }
@@ -19,7 +19,24 @@ pub type Questions { by_phrase: Map<List<Code>, Question> }
 
 pub fn Questions.new() -> Questions { Questions { by_phrase: Map() } }
 
+pub spec fn Questions.asks_about(self, phrase: [Code]) -> Bool { @by_phrase.has(phrase) }
+
+// No list in a running program is longer than `max_items`.
+spec fn is_doubt_in(asked: [Code], found: [Phrase]) -> Bool {
+  any phrase in found {
+    form = phrase.compared_form()
+    phrase.has_doubt() and form.size <= Size.max_items() and thai.decode(form) == asked
+  }
+}
+
 pub fn Questions.about(audit: Audit) -> Questions {
+  // It asks about each phrase that has something left for review, and about no other.
+  claim every asked: List<Code> {
+    result.asks_about(asked) == any flawed in audit.flawed {
+      is_doubt_in(asked, phrases.around(audit.text, flawed.findings))
+    }
+  }
+
   var by_phrase = Map<List<Code>, Question>()
   for flawed in audit.flawed {
     cell = flawed.cell
@@ -48,6 +65,10 @@ pub fn Questions.about(audit: Audit) -> Questions {
 
 // Adds the questions about a later part of the file.
 pub fn Questions.append(edit self, take later: Questions) {
+  claim every phrase: List<Code> {
+    @asks_about(phrase) == ((old self).asks_about(phrase) or (old later).asks_about(phrase))
+  }
+
   for (phrase, question) in take later.by_phrase.into_list() {
     if edit @by_phrase.get(phrase) is some(first) {
       first.count += question.count
@@ -61,6 +82,10 @@ pub fn Questions.append(edit self, take later: Questions) {
 pub type Sheet { checker: Checker, columns: List<Text>, rows: List<(List<Code>, Question)> }
 
 pub fn Questions.into_sheet(take self, checker: Checker, columns: [Text]) -> Sheet {
+  claim every phrase: List<Code> {
+    (any row in result.rows { row.0 == phrase }) == (old self).asks_about(phrase)
+  }
+
   var rows = (take @by_phrase).into_list()
   rows.sort_by_int(((_, question)) => -question.count)
   Sheet { checker, columns, rows }

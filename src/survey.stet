@@ -171,6 +171,7 @@ type Gathered {
 
 fn Job.gather(self, checked: Audit) -> Gathered {
   claim @wanted is :sheet or result.notes == report.take_notes(checked)
+  claim @wanted is :report or result.questions == Questions.about(checked)
 
   asked = if @wanted is :report { Questions() } else { Questions.about(checked) }
   if @wanted is :sheet { return Gathered { questions: asked } }
