@@ -24,10 +24,11 @@ The exit code is 0 if nothing needs review, 1 if something does, and 2 if the ru
 
 ## Answering the doubts
 A *phrase* is a whole unbroken run of Thai in a checked cell. Phrases are compared exactly, after
-their clear repairs. In place of the report, `--questions` prints a row for each different phrase
-that needs review, with the commonest first:
+their clear repairs. `--ask FILE` saves a sheet with a row for each different phrase that needs
+review, with the commonest first. The same run prints the report as usual:
 
-    tmp/thai-slips sample/listings.csv --rules rules/thai.rules --questions > tmp/sheet.csv
+    tmp/thai-slips sample/listings.csv --rules rules/thai.rules --ask tmp/questions.csv \
+      > tmp/report.csv
 
     phrase,answer,suggestions,count,line,column,reason,text
     บ้่านสวน,,1 บ่านสวน 2 บ้านสวน,1,6,name,two different tone marks,บ้่านสวน
@@ -43,10 +44,11 @@ doubt. The reviewer fills in `answer`, or leaves it empty to be asked again:
 | A number | Use that entry of the row's `suggestions`, as if it had been typed, though it needs no consonant |
 | `keep` | Accept the phrase's doubts. It still gets its clear repairs |
 
-With `2` as the answer above, and the sheet saved as CSV in UTF-8, this run exits with 0:
+With `2` as the answer above, and the sheet saved under a new name as CSV in UTF-8, this run exits
+with 0, and leaves only the header in tmp/questions.csv:
 
     tmp/thai-slips sample/listings.csv --rules rules/thai.rules --answers tmp/sheet.csv \
-      --out tmp/repaired.csv
+      --out tmp/repaired.csv --ask tmp/questions.csv
 
 In its report, one row takes the place of all the phrase's own, and says where the answer was given:
 
@@ -55,11 +57,18 @@ In its report, one row takes the place of all the phrase's own, and says where t
 A kept phrase's `review` rows say `kept`. An answer applies wherever its phrase occurs with a doubt,
 and identical names are worked out afterward.
 
-Keep the sheet for the next export. `--answers` may be repeated, and with `--questions` you're only
-asked what's still unanswered. Send those questions to a new file, since the shell would empty the
-old one. A sheet needs only the columns `phrase` and `answer`. Any other answer, an answered phrase
-that isn't all Thai, or two different outcomes for one phrase stop the run with exit code 2 and the
-sheet's name and line, and nothing is saved.
+Keep the answered sheet for the next export. `--answers` may be repeated, and you're only asked what's
+still unanswered. Each run replaces the `--ask` file, even with nothing to ask, so don't leave answers
+in it. It can't be one of the run's `--answers`, another input or `--out`. A run that's refused leaves
+it as it was. If it can't be saved, the run exits with 2 and prints only the error, though `--out` may
+have been saved.
+
+`--questions` prints the same sheet in place of the report. Don't redirect that to an answered sheet,
+since the shell would empty it.
+
+A sheet needs only the columns `phrase` and `answer`. An answer that isn't in the table above, an
+answered phrase that isn't all Thai, or two different outcomes for one phrase stop the run with exit
+code 2 and the sheet's name and line, and nothing is saved.
 
 ## The table
 [rules/thai.rules](rules/thai.rules) is a table for standard Thai, which you can use or adapt.
@@ -91,7 +100,8 @@ earlier output adds about 0.3 seconds, to free it. Without `--out`, a run takes 
 
 With that export, `--questions` is quicker than the report, and answering its 8,900 questions adds
 under 0.1 seconds. If every one of two million short listings takes one of 20,000 answers, a run with
-`--out` takes about 2 seconds, and 255 MB for its two million findings.
+`--out` takes about 2 seconds, and 255 MB for its two million findings. `--ask` adds under 0.1 seconds
+and 5 MB to the export's run. With two million different questions, a run takes about 2 seconds and 440 MB.
 
 - The file is cut into pieces of whole rows, which are checked on every core
   ([src/survey.stet](src/survey.stet)). `STET_CORES` sets how many.
@@ -129,6 +139,11 @@ a panic, and they assume the claims of Stet's library. `stet prove --list-claims
 - A replaced or dropped phrase has one finding, which covers exactly that phrase, names its answer
   and has that answer's characters. A kept one has its own findings, with each review marked as kept.
 - An answer never displaces an earlier one, and is refused as a conflict exactly if they differ.
+- A typed-out replacement is only accepted for a phrase with a consonant if it has one too.
+
+**Proved of the questions** ([src/questions.stet](src/questions.stet)):
+- A piece's questions are exactly its phrases that have a doubt left for review.
+- Joining two pieces' questions, and sorting them for the sheet, neither loses a phrase nor adds one.
 
 **Proved of a piece** ([src/survey.stet](src/survey.stet), [src/pieces.stet](src/pieces.stet)):
 - It's refused exactly when it isn't UTF-8, isn't strict CSV, or has a row that's neither blank nor
@@ -152,6 +167,8 @@ a panic, and they assume the claims of Stet's library. `stet prove --list-claims
   piece straight after the last. It commits that only after the run has succeeded, no write or sync
   has failed, and the draft has been cut to size. It only succeeds if the commit does.
 - With `--out`, the report is only printed after the save has succeeded.
+- With `--ask`, the sheet is only saved after the listings have been accepted, and any `--out` has been
+  saved. The report is only printed after that has succeeded, and both come from one check of the file.
 
 **Checked as it runs,** with a proof that the first two checks can't be skipped:
 - The table permits each repaired cluster. If it doesn't, the cluster goes to review.
@@ -166,16 +183,18 @@ a panic, and they assume the claims of Stet's library. `stet prove --list-claims
   ([src/model.tests](src/model.tests)).
 - Reading the table, the sheets and the header row, where a cell's text starts and ends, which rows
   `drop` empties, and the words and line of a refusal.
-- The questions, with their suggestions, counts and order. That answering all of them leaves nothing
-  to review, and that a second run with the same answers changes nothing
-  ([src/survey.tests](src/survey.tests)).
+- The sheet's rows, with their suggestions, counts and order. That a whole file's sheet asks about
+  exactly its report's reviews, that answering all of them leaves nothing to review, and that a second
+  run with the same answers changes nothing ([src/survey.tests](src/survey.tests)).
+- That `--ask` saves what `--questions` prints and changes nothing else, and telling whether it's the
+  same file as `--out`.
 - The report's rows and the exit code. Which names are recorded as repaired, which cells the second
   pass is given, and putting the listings that it finds into numbered groups.
 - That the pieces add up to the whole: a run on several cores gives the same file, report and
   refusals as a plain run ([src/plain.tests](src/plain.tests)), wherever the pieces end. That a
   second run over a *file* makes no repairs rests on this too.
 - That a link that changes during a run can't lead a save to an input.
-- After a kill, a power cut or a failing disk, the output is the old file or the whole new one.
+- After a kill, a power cut or a failing disk, each output is the old file or the whole new one.
 - If the listings change during a run, the file and the report are those of one version. A change is
   noticed by the file's size and time, so one that keeps both is missed.
 - The built program gives the known answers for a million listings, and for a round trip of two
