@@ -49,9 +49,7 @@ pub fn around(text: [u8], findings: [Finding]) -> List<Phrase> {
     span = run_at(text, findings[first].span.start)
     next += 1
     while next < findings.size and findings[next].span.start < span.end { next += 1 }
-    prove every finding in findings[first..next] { finding.span.end <= span.end } by {
-      a_run_is_inside_or_outside(text, span, finding.span)
-    }
+    prove every finding in findings[first..next] { finding.span.end <= span.end }
 
     prove every earlier in phrases { earlier.span.end <= span.start } by {
       a_run_is_inside_or_outside(text, earlier.span, span)
