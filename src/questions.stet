@@ -119,11 +119,19 @@ const parts_per_batch = 32
 pub fn Sheet.write(self, add: fn([u8]) fails io.Error) {
   parts = List.filled_by(@part_count(), part => Size(part))
   for batch in parts.chunks(parts_per_batch) {
-    made = cores.map(batch, part => {
-      var rows = List<u8>()
-      @add_part(edit rows, part)
-      rows
-    })
+    // With `cores.map` here, the build adds a test to the program's hot loops, and every run is
+    // slower.
+    made = cores.fold(
+      batch,
+      :in_order,
+      List<List<u8>>(),
+      part => {
+        var rows = List<u8>()
+        @add_part(edit rows, part)
+        rows
+      },
+      (edit all, take rows) => all.push(rows),
+    )
 
     for rows in made { add(rows) }
   }
