@@ -168,7 +168,7 @@ a panic, and they assume the claims of Stet's library. `stet prove --list-claims
   has failed, and the draft has been cut to size. It only succeeds if the commit does.
 - With `--out`, the report is only printed after the save has succeeded.
 - With `--ask`, the sheet is only saved after the listings have been accepted, and any `--out` has been
-  saved. The report is only printed after that has succeeded, and both come from one check of the file.
+  saved. The report is only printed once the sheet is saved, and both come from one check of the file.
 
 **Checked as it runs,** with a proof that the first two checks can't be skipped:
 - The table permits each repaired cluster. If it doesn't, the cluster goes to review.
