@@ -120,26 +120,27 @@ read, on the vector code that really runs. They cover the calls that return, so 
 a panic, and they assume the claims of Stet's library. `stet prove --list-claims` lists them.
 
 **Proved of the findings,** before any answers ([src/findings.stet](src/findings.stet), [src/verdict.stet](src/verdict.stet)):
-- The findings are those of judging every cluster in turn, with no screen: one for each cluster that
-  the table doesn't permit, and no others. A cluster never ends just before a mark, or inside a
-  lookalike.
+- The findings are those of a plain check of every cluster in turn: one for each cluster that the
+  table doesn't permit, and no others. A cluster never ends just before a mark, or inside a lookalike.
 - Two different tone marks on one consonant are in one review, and in no repair, whatever else sits
   above or below it. So are two with any of the table's other marks between them.
 - A run of Thai that the table permits has no finding inside it.
-- A cluster that has a doubtful sequence is never repaired. If one that was typed with a lookalike is
-  repaired, that's the reason given.
+- A cluster that has a doubtful sequence is never repaired. If a cluster that has a lookalike is
+  repaired, the reason given is `lookalike`.
 - Except where it replaces one of the table's lookalikes, a repair keeps the same letters in the same
   order, and the same set of marks on each.
-- Whichever of its repairs are made, each finding of a second check is one that the first left
-  alone. So after all of them, a second check makes no repairs.
+- No repair creates a new slip or doubt. So once all the repairs are made, a second check makes none.
 
 **Proved of the answers** ([src/answers.stet](src/answers.stet), [src/phrases.stet](src/phrases.stet), [src/answer_sheets.stet](src/answer_sheets.stet)):
 - A phrase that has no doubt, or no answer, keeps its findings as they are. An answered one has none
   left to review.
 - A replaced or dropped phrase has one finding, which covers exactly that phrase, names its answer
   and has that answer's characters. A kept one has its own findings, with each review marked as kept.
-- An answer never displaces an earlier one, and is refused as a conflict exactly if they differ.
-- A typed-out replacement is only accepted for a phrase with a consonant if it has one too.
+- A second answer for a phrase never replaces the first, and is refused exactly if their outcomes differ.
+- A typed-out replacement with no consonant is refused if its phrase has one.
+
+Those last two are proved of the checks themselves. It's only tested that every answered row of a
+sheet goes through the checks on answers, and is checked against its own phrase.
 
 **Proved of the questions** ([src/questions.stet](src/questions.stet)):
 - A piece's questions are exactly its phrases that have a doubt left for review.
@@ -156,38 +157,40 @@ a panic, and they assume the claims of Stet's library. `stet prove --list-claims
   line. A piece ends with a row or with the file, unless it has a mistake in its CSV.
 
 **Proved of the identical names** ([src/identical.stet](src/identical.stet)):
-- Whatever the hashes are, the table has exactly the names that were recorded as repaired, and knows
-  which of them were typed in two ways. The second pass finds a cell exactly when its name is there.
-- Different texts have different packed forms, and different spellings have different records.
+- The index of repaired names has exactly the names that it's given, and knows which of them were
+  typed in more than one way. The second pass finds a name exactly when it's in that index.
+- Two different names, or two spellings of one, are never mistaken for each other there.
 
 **Proved of saving** ([src/main.stet](src/main.stet), [src/saving.stet](src/saving.stet)):
-- A file is only written by one of two saves, after the system has said that its path isn't the
-  listings, the table or a sheet. A save only succeeds if the system has said so again.
-- One save is the library's all-or-nothing one. The other writes to the library's hidden draft, each
-  piece straight after the last. It commits that only after the run has succeeded, no write or sync
-  has failed, and the draft has been cut to size. It only succeeds if the commit does.
-- With `--out`, the report is only printed after the save has succeeded.
-- With `--ask`, the sheet is only saved after the listings have been accepted, and any `--out` has been
-  saved. The report is only printed once the sheet is saved, and both come from one check of the file.
+- Only `--out` and `--ask` are saved, and only after the system has said that neither is the listings,
+  the table or an answer sheet. A save only succeeds if the system has said so again.
+- A file is saved either by the library's all-or-nothing save, or piece by piece in a hidden draft.
+  The draft only replaces the file after the listings have been accepted, no write or sync has failed,
+  and it has been cut to size. If it can't replace the file, the save fails.
+- The steps come in this order, and each only starts if those before it reported no failure: checking
+  the listings and saving `--out`, saving `--ask`, and printing. The sheet and the report come from one
+  check of the file.
 
-**Checked as it runs,** with a proof that the first two checks can't be skipped:
-- The table permits each repaired cluster. If it doesn't, the cluster goes to review.
+**Checked as it runs:**
+- The table permits each repaired cluster. If it doesn't, the cluster goes to review. This is the only
+  one of these checks that's proved never to be skipped.
 - The table finds nothing in an answer's characters, and a phrase that's dropped is all marks. If
   not, the answer is refused.
 - Each piece goes to the output straight after the one before it in the file, and on several cores,
-  the last piece that was cut is the last one written. If not, the run panics before it commits.
+  the last piece that was cut is the last one written. If not, the run panics and keeps the old file.
 
 **Only tested:**
-- That clear slips do get a repair and not a review, the other reasons, and that clusters are no
-  longer than they need be. An independent model of standard Thai checks the repairs and clusters
-  ([src/model.tests](src/model.tests)).
+- That clear slips get a repair and not a review, the other reasons, and where clusters end. An
+  independent model checks the repairs and clusters, but only for the standard table
+  ([src/model.tests](src/model.tests)). A lookalike that you add can make clusters too long in other
+  words, which then miss a repair or the right suggestion ([REVIEWS.md](REVIEWS.md)).
 - Reading the table, the sheets and the header row, where a cell's text starts and ends, which rows
   `drop` empties, and the words and line of a refusal.
 - The sheet's rows, with their suggestions, counts and order. That a whole file's sheet asks about
   exactly its report's reviews, that answering all of them leaves nothing to review, and that a second
   run with the same answers changes nothing ([src/survey.tests](src/survey.tests)).
-- That `--ask` saves what `--questions` prints and changes nothing else, and telling whether it's the
-  same file as `--out`.
+- What each save writes: that `--out` gets the repaired listings, and `--ask` gets what `--questions`
+  prints. That `--ask` changes nothing else, and telling whether it's the same file as `--out`.
 - The report's rows and the exit code. Which names are recorded as repaired, which cells the second
   pass is given, and putting the listings that it finds into numbered groups.
 - That the pieces add up to the whole: a run on several cores gives the same file, report and
