@@ -532,3 +532,24 @@ test "--ask and --out may have one name in different folders" with scenarios {
     expect read_file("week") == "name\n{mended}\n" and read_file("asked/week") == questions_header
   })
 }
+
+const holds_answers = "--ask would replace a sheet that holds answers"
+
+test "a sheet that was filled in where it is survives the same command" with scenarios {
+  rows = """
+    ทา่เรือ,,1 ทาเรือ 2 ท่าเรือ,2,3,name,mark with nothing to carry it,ทา่เรือ
+    บ้่านสวน,2,1 บ่านสวน 2 บ้านสวน,1,2,name,two different tone marks,บ้่านสวน
+    """
+  decided = """
+    decided,2,name,q.csv:3,U+0E1A U+0E49 U+0E48 U+0E32 U+0E19 U+0E2A U+0E27 U+0E19,U+0E1A U+0E49 U+0E32 U+0E19 U+0E2A U+0E27 U+0E19,บ้่านสวน
+    """
+  with_listings("id,name\n1,บ้่านสวน\n", () => {
+    write_file("q.csv", "{questions_header}{rows}\n")
+    expect run_command("in --rules table --out out --ask q.csv")
+      == CommandResult { exit_code: 2, stderr: "thai-slips: q.csv: {holds_answers}\n" }
+    expect read_file("q.csv") == "{questions_header}{rows}\n" and read_file("out") is none
+
+    expect run_command("in --rules table --answers q.csv --ask next.csv")
+      == CommandResult { stdout: "{header}{decided}\n" }
+  })
+}
