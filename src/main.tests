@@ -553,3 +553,84 @@ test "a sheet that was filled in where it is survives the same command" with sce
       == CommandResult { stdout: "{header}{decided}\n" }
   })
 }
+
+test "--ask is refused exactly if its sheet has anything in an answer cell" (_run: u16)
+    with scenarios {
+  headings = sim.one_of(["phrase,answer", "answer,note,phrase", "\"answer\",suggestions,phrase"])
+  cells = ["", "", "", `""`, "keep", "2", " ", "no idea", "เเ", `""""`, "\"\n\""]
+  typed = List.filled_by(Sim.below(4), _ => sim.one_of(cells))
+  var sheet = sim.one_of(["", "\u{feff}", "\n"]) + headings
+  for answer in typed {
+    other = sim.one_of(["", "ฤา", "x"])
+    sheet.add(sim.one_of(["\n", "\r\n", "\n\n"]))
+    sheet.add(
+      headings.split(',')
+        .map(name => if name.contains("answer") { answer } else { other })
+        .join(",")
+    )
+  }
+
+  ask = sim.one_of(["q", "link"])
+  more = sim.one_of(["", " --questions", " --answers a"])
+  with_listings("name\nฤา\n", () => {
+    write_file("q", sheet)
+    write_file("a", "phrase,answer\nฤา,keep\n")
+    file_details.make_symlink("q", "link")
+    result = run_command("in --rules table --out out --ask {ask}{more}")
+    if typed.all(answer => answer is "" | `""`) {
+      expect result.stderr == "" and read_file("q")?.starts_with(questions_header) == true
+    } else {
+      expect result
+        == CommandResult { exit_code: 2, stderr: "thai-slips: {ask}: {holds_answers}\n" }
+      expect read_file("q") == sheet and read_file("out") is none
+    }
+  })
+}
+
+test "--ask replaces a file that can't be read as a sheet" with scenarios {
+  contents = each(
+    concat([""]),
+    concat(["phrase,reply\nฤา,keep\n"]),
+    concat(["question,answer\nฤา,keep\n"]),
+    concat(["phrase,answer\nฤา,keep\nก\n"]),
+    concat(["phrase,answer\nฤา,\"keep\n"]),
+    concat(["phrase,answer\n", [u8(0xa1)], ",keep\n"]),
+  )
+  with_listings("name\n", () => {
+    write_file("q", contents)
+    expect run_command("in --rules table --ask q") == CommandResult { stdout: header }
+    expect read_file("q") == questions_header
+  })
+}
+
+test "answers that are saved while the listings are being checked survive" with scenarios {
+  (sheet, operation) = ("phrase,answer\nทา่เรือ,keep\n", each(1..=70))
+  with_listings(weekly_listings, () => {
+    write_file("q", questions_header)
+    (result, was_answered) = sim.pause_at_file_operation(
+      operation,
+      1m,
+      () => run_command("in --rules table --out out --ask q"),
+      _ => {
+        is_checking = read_file("out") is none
+        if is_checking { write_file("q", sheet) }
+        is_checking
+      },
+    )
+
+    if operation == 70 { expect was_answered is none }  // So no operation was left out.
+    if was_answered == true {
+      expect result == CommandResult { exit_code: 2, stderr: "thai-slips: q: {holds_answers}\n" }
+      expect read_file("q") == sheet
+    }
+  })
+}
+
+test "whatever fails, a sheet's answers survive" with scenarios {
+  sheet = "phrase,answer\nทา่เรือ,keep\n"
+  with_listings(weekly_listings, () => {
+    write_file("q", sheet)
+    simulate(() => { _ = run_command("in --rules table --ask q") })
+    expect read_file("q") == sheet
+  })
+}
