@@ -1,9 +1,7 @@
 # Notes
 
 ## Open questions
-- **May `--ask` replace a sheet that's given to `--answers`?** Here it's refused, by rule 7, since the
-  new sheet has none of the old one's answers. So a weekly job keeps answered sheets under other names.
-  A sheet that was filled in where it is, and isn't given to `--answers`, is replaced without warning.
+None.
 
 ## What must always hold
 1. When a consonant carries two different tone marks, I'm asked to review it, and they are left
@@ -21,6 +19,7 @@
 9. Once I've answered every question, nothing is left to review.
 10. The sheet that `--ask` saves asks about exactly the doubts that the same run leaves for review.
 11. Whatever goes wrong, the `--ask` file is as it was, or is the whole new sheet.
+12. `--ask` never replaces a sheet that holds an answer.
 
 ## Other rules that a user would notice
 - A table may call sara am a letter, and then a tone mark after it isn't the consonant's.
@@ -45,6 +44,9 @@
   permissions, and a new one gets the usual ones.
 - The same goes for `--ask`, which can't be the same file as `--out` either, even one that doesn't
   exist yet. It's saved after `--out`, so it's left as it was if that can't be saved.
+- An `--ask` file that the system won't let the run read is refused, since it may hold answers.
+- The `--ask` file is looked at again just before it's replaced, so answers that were saved during the
+  run refuse it too. `--out` has been saved by then.
 - A run that's interrupted leaves a hidden `.saving~` file beside `--out` or `--ask`, which the next
   save removes.
 - If the report is redirected to the same file as `--out` or `--ask`, that save replaces it unnoticed.

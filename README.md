@@ -58,10 +58,15 @@ A kept phrase's `review` rows say `kept`. An answer applies wherever its phrase 
 and identical names are worked out afterward.
 
 Keep the answered sheet for the next export. `--answers` may be repeated, and you're only asked what's
-still unanswered. Each run replaces the `--ask` file, even with nothing to ask, so don't leave answers
-in it. It can't be one of the run's `--answers`, another input or `--out`. A run that's refused leaves
-it as it was. If it can't be saved, the run exits with 2 and prints only the error, though `--out` may
-have been saved.
+still unanswered. Each run replaces the `--ask` file, even with nothing to ask, unless it holds
+answers. If it's a sheet with anything in an `answer` cell, valid or not, the run exits with 2 and
+saves nothing. **That only protects a file that can be read as a sheet.** One that isn't UTF-8 or
+strict CSV, has a row of the wrong length, or has lost or repeated a heading that `--answers` reads
+is replaced, whatever was typed in it.
+
+The `--ask` file can't be one of the run's `--answers`, another input or `--out`. A run that's refused
+leaves it as it was. If it can't be saved, the run exits with 2 and prints only the error, though
+`--out` may have been saved.
 
 `--questions` prints the same sheet in place of the report. Don't redirect that to an answered sheet,
 since the shell would empty it.

@@ -1,7 +1,7 @@
 // Reads a sheet that a reviewer has filled in, and checks each answer, whether or not it's needed.
 import ./answers { Answer, Answers, Conflict, Outcome }
 import ./findings { Checker }
-import ./listings { ListingsError, Rows }
+import ./listings { Header, ListingsError, Rows }
 import ./phrases
 import ./suggestions
 import ./thai { Code }
@@ -37,21 +37,33 @@ pub fn read(edit known: Answers, checker: Checker, name: Str, bytes: [u8]) fails
   }
 }
 
+// Whether it can be read as a sheet, and has anything in an `answer` cell, valid or not.
+pub fn has_answers(bytes: [u8]) -> Bool {
+  sheet = Rows { text: bytes, line: 1 }
+  grid = sheet.grid(read_header(sheet)) catch ListingsError(_) { return false }
+  grid.column(answer_column).any(cell => not cell.contents(bytes).is_empty())
+}
+
+const answer_column = 1
+
+fn read_header(sheet: Rows) -> Header fails ListingsError {
+  listings.check_encoding(sheet.text, 1)
+  var columns: List<Text> = ["phrase", "answer"]
+  if sheet.has_heading("suggestions") { columns.push("suggestions") }
+  sheet.read_header(columns)
+    else fail listings.missing_header(1 + sheet.text.count(byte => byte == '\n'))
+}
+
 type Row { line: Int, phrase: Text, answer: Text, suggestions: Text }
 
 fn read_rows(bytes: [u8]) -> List<Row> fails ListingsError {
-  listings.check_encoding(bytes, 1)
   sheet = Rows { text: bytes, line: 1 }
-  var columns: List<Text> = ["phrase", "answer"]
-  if sheet.has_heading("suggestions") { columns.push("suggestions") }
-  header = sheet.read_header(columns)
-    else fail listings.missing_header(1 + bytes.count(byte => byte == '\n'))
-
+  header = read_header(sheet)
   cells = sheet.read_cells(header)
-  cells.chunks(columns.size).map(row => {
+  cells.chunks(header.asked_for.count(column => column is not none)).map(row => {
     var texts: List<Text> = ["", "", ""]
     for cell in row { texts[cell.column] = listings.unescape(cell.contents(bytes)) }
-    Row { line: row[0].line, phrase: texts[0], answer: texts[1], suggestions: texts[2] }
+    Row { line: row[0].line, phrase: texts[0], answer: texts[answer_column], suggestions: texts[2] }
   })
 }
 

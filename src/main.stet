@@ -37,8 +37,8 @@ Options is cli.Cli {
   answers as "--answers FILE"
 }
 
-// A save would replace a file that the run needs. The text is the name that --ask was given.
-type Clash = out_is_input | ask_is_input(Text) | ask_is_out(Text)
+// A save would replace a file that's still needed. The text is the name that --ask was given.
+type Clash = out_is_input | ask_is_input(Text) | ask_is_out(Text) | ask_is_answered(Text)
 
 // Every write is an all-or-nothing save, to a file that isn't an input.
 claim before io.save_with(out, _, _) { was_cleared(out) }
@@ -77,6 +77,9 @@ fn run(options: Options, piece_bytes: PieceBytes) -> Bool {
   claim before save(_, _, to, _) { options.out is some(file) and file.path() == to }
   claim before save_sheet(_, to, _) { options.ask is some(file) and file.path() == to }
 
+  // Nothing is saved if the --ask file holds answers.
+  claim before save(_, _, _, _) { check_unanswered(options) returned _ }
+
   // No report tells of repairs that weren't saved, and no run succeeds without its report.
   claim before print_report(_) { options.out is none or save returned _ }
   claim if succeeds {
@@ -95,6 +98,7 @@ fn run(options: Options, piece_bytes: PieceBytes) -> Bool {
   }
 
   check_outputs(options)
+  check_unanswered(options)
 
   checker = Checker(read_table(options.rules.path()))
   job = Job {
@@ -170,12 +174,17 @@ fn save(job: Job, source: Source, path: Path, options: Options) -> Survey {
 
 fn save_sheet(found: Survey, path: Path, options: Options) {
   claim if succeeds {
-    check_outputs(options) returned _ and io.save_with(path, _, _) returned _
+    check_outputs(options) returned _
+      and check_unanswered(options) returned _
+      and io.save_with(path, _, _) returned _
   }
 
   io.save_with(path, add => {
     check_outputs(options)
     found.questions().write(add)
+
+    // A reviewer may have saved answers since the run began, so this comes as late as it can.
+    check_unanswered(options)
   })
 }
 
@@ -206,6 +215,21 @@ fn check_outputs(options: Options) {
   if is_input(ask, options) { fail Clash.ask_is_input(ask.text()) }
   if options.out is some(out) and saving.would_collide(ask.path(), out.path()) {
     fail Clash.ask_is_out(ask.text())
+  }
+}
+
+fn check_unanswered(options: Options) {
+  claim if succeeds and options.ask is some(file) {
+    (any io.stat(path) returned stat { path == file.path() and stat?.kind != :file })
+      or any pieces.read_whole(path) returned bytes {
+        path == file.path() and not answer_sheets.has_answers(bytes)
+      }
+  }
+
+  ask = options.ask else return
+  if io.stat(ask.path())?.kind != :file { return }  // Reading a pipe or a device might never end.
+  if answer_sheets.has_answers(pieces.read_whole(ask.path())) {
+    fail Clash.ask_is_answered(ask.text())
   }
 }
 
@@ -240,6 +264,7 @@ fn run_and_report(piece_bytes: PieceBytes) -> u8 {
       Clash(:out_is_input) => "--out is one of the inputs"
       Clash(:ask_is_input(name)) => "{name}: --ask is one of the inputs"
       Clash(:ask_is_out(name)) => "{name}: --ask and --out are the same file"
+      Clash(:ask_is_answered(name)) => "{name}: --ask would replace a sheet that holds answers"
       rules.TableError(e) => describe(options.rules, e.line, e.message)
       listings.ListingsError(e) => describe(options.listings, e.line, e.message)
       answer_sheets.SheetError(e) => "{e.source}: {e.message}"

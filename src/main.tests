@@ -453,7 +453,9 @@ table AskRefusal | arguments: Str                          | message: Str {
 }
 
 test "a run that can't finish with --ask prints nothing, and keeps the old sheet" with scenarios {
-  (refusal, sheet) = (each(AskRefusal.all), "phrase,answer\nทา่เรือ,keep\n")
+  refusal = each(AskRefusal.all)
+  answer = if refusal is :unsaved_out | :late_mistake | :bad_answer { "" } else { "keep" }
+  sheet = "phrase,answer\nทา่เรือ,{answer}\n"
   with_small_pieces(weekly_listings, () => {
     write_file("q", sheet)
     write_file("ragged", weekly_listings + "7\n")
@@ -604,7 +606,7 @@ test "--ask replaces a file that can't be read as a sheet" with scenarios {
 }
 
 test "answers that are saved while the listings are being checked survive" with scenarios {
-  (sheet, operation) = ("phrase,answer\nทา่เรือ,keep\n", each(1..=70))
+  (sheet, operation) = ("phrase,answer\nทา่เรือ,keep\n", each(1..=90))
   with_listings(weekly_listings, () => {
     write_file("q", questions_header)
     (result, was_answered) = sim.pause_at_file_operation(
@@ -618,7 +620,7 @@ test "answers that are saved while the listings are being checked survive" with 
       },
     )
 
-    if operation == 70 { expect was_answered is none }  // So no operation was left out.
+    if operation == 90 { expect was_answered is none }  // So no operation was left out.
     if was_answered == true {
       expect result == CommandResult { exit_code: 2, stderr: "thai-slips: q: {holds_answers}\n" }
       expect read_file("q") == sheet
@@ -630,7 +632,7 @@ test "whatever fails, a sheet's answers survive" with scenarios {
   sheet = "phrase,answer\nทา่เรือ,keep\n"
   with_listings(weekly_listings, () => {
     write_file("q", sheet)
-    simulate(() => { _ = run_command("in --rules table --ask q") })
+    simulate(() => for ask in ["q", "next"] { _ = run_command("in --rules table --ask {ask}") })
     expect read_file("q") == sheet
   })
 }
