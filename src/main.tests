@@ -636,3 +636,31 @@ test "whatever fails, a sheet's answers survive" with scenarios {
     expect read_file("q") == sheet
   })
 }
+
+test "an option that takes one value is refused if it's repeated" with scenarios {
+  (option, same, other) = each(
+    ("--name", "name", "alias"),
+    ("--rules", "table", "./table"),
+    ("--out", "out", "other"),
+    ("--ask", "q", "other"),
+  )
+  again = "{option}{each(" ", "=")}{each(same, other)}"
+  with_listings("name,alias\nบ้่านสวน,Garden House\n", () => {
+    result = run_command("in --rules table --name name --out out --ask q {again}")
+    expect result.exit_code == 2 and result.stdout == ""
+    expect result.stderr.contains("{option} was given twice")
+    expect ["out", "q", "other"].all(name => read_file(name) is none)
+  })
+}
+
+test "the other options may be repeated" with scenarios {
+  with_listings("name,alias,city\nฤา,ฦา,เเเ\n", () => {
+    write_file("a", "phrase,answer\nฤา,keep\n")
+    write_file("b", "phrase,answer\nเเเ,keep\n")
+    repeated = "--also alias --also city --answers a --answers b --questions --questions"
+    expect run_command("in --rules table {repeated}") == CommandResult {
+      exit_code: 1,
+      stdout: questions_header + "ฦา,,,1,2,alias,doubtful lookalike,ฦา\n",
+    }
+  })
+}
