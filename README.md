@@ -20,6 +20,7 @@ That saves the repaired listings, and prints this report as CSV:
 
 The listings are CSV in UTF-8, with a header row. The column `name` is checked. `--name COLUMN`
 chooses another, and `--also COLUMN` checks one more. Without `--out`, you only get the report.
+A second `--name`, `--rules`, `--out` or `--ask` is refused.
 The exit code is 0 if nothing needs review, 1 if something does, and 2 if the run couldn't finish.
 
 ## Answering the doubts

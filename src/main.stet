@@ -258,7 +258,7 @@ fn describe(file: cli.File, line: Int?, message: Str) -> Text {
 fn main() -> u8 { run_and_report(usual_piece_bytes) }
 
 fn run_and_report(piece_bytes: PieceBytes) -> u8 {
-  options = cli.read<Options>("thai-slips") catch e { return cli.report(e) }
+  options = cli.read<Options>("thai-slips", reject_repeats: true) catch e { return cli.report(e) }
   needs_review = run(options, piece_bytes) catch failure {
     message = match failure {
       Clash(:out_is_input) => "--out is one of the inputs"
