@@ -8,9 +8,11 @@ import os
 import pathlib
 import random
 import subprocess
+import sys
 import time
 
-RULES = pathlib.Path(__file__).resolve().parent.parent / "rules" / "thai.rules"
+PROJECT = pathlib.Path(__file__).resolve().parent.parent
+RULES = PROJECT / "rules" / "thai.rules"
 EK, THO, AM, NIKHAHIT = "\u0e48", "\u0e49", "\u0e33", "\u0e4d"
 
 WORDS = """โรงแรม บ้าน ริมน้ำ ที่พัก ผู้ใหญ่ เชียงใหม่ ภูเก็ต รีสอร์ท ศรีพันธุ์ ทองคำ แสงจันทร์ ป่าตอง
@@ -132,6 +134,38 @@ def check_one_huge_cell():
     assert (code, [row[:4] for row in rows]) == (1, [["ฤา" * 200_000, "", "", "1"]])
 
 
+def early_and_late_tones():
+    for consonant in sorted(set(map(chr, range(0xE01, 0xE2F))) - set("ฤฦ")):
+        for tone in map(chr, range(0xE48, 0xE4C)):
+            yield from ((consonant + vowel + tone, consonant + tone + vowel) for vowel in "ะา")
+            yield from ((vowel + tone + consonant, vowel + consonant + tone) for vowel in "เแโใไ")
+
+
+def check_long_tables():
+    """The export has none of these lookalikes, so they should change nothing, and cost little."""
+    export = subprocess.check_output([sys.executable, "-X", "utf8", PROJECT / "bench" / "export.py", "100000"])
+    pathlib.Path("in.csv").write_bytes(export)
+
+    def code_points(text):
+        return " ".join(f"U+{ord(char):04X}" for char in text)
+
+    def report_and_seconds(lookalikes):
+        lines = (f"lookalike {code_points(typed)} -> {code_points(meant)}\n" for typed, meant in lookalikes)
+        pathlib.Path("long.rules").write_bytes(RULES.read_bytes() + "".join(lines).encode())
+        command = [os.environ["PROGRAM"], "in.csv", "--rules", "long.rules", "--also", "address", "--also", "description"]
+        start = os.times().children_user
+        done = subprocess.run(command, capture_output=True, timeout=60)
+        assert (done.returncode, done.stderr) == (1, b""), done.stderr
+        return done.stdout, os.times().children_user - start
+
+    usual_report, usual_seconds = report_and_seconds([])
+    for table in [early_and_late_tones]:
+        report, seconds = report_and_seconds(table())
+        print(f"{table.__name__}: {seconds:.2f} s of processor time, against {usual_seconds:.2f} s")
+        assert seconds < 1 + 20 * usual_seconds
+        assert report.count(b"\n") == usual_report.count(b"\n")
+
+
 def check_pipes_links_and_devices():
     text = as_file(["เเก", "แก"] * 50_000)
     pathlib.Path("in.csv").write_bytes(text.encode())
@@ -211,6 +245,7 @@ def check_listings_that_grow_as_they_are_read():
 check_a_million_listings()
 check_a_round_trip()
 check_one_huge_cell()
+check_long_tables()
 check_pipes_links_and_devices()
 check_modes_and_a_lost_report()
 check_where_questions_are_saved()
