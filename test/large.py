@@ -141,6 +141,18 @@ def early_and_late_tones():
             yield from ((vowel + tone + consonant, vowel + consonant + tone) for vowel in "เแโใไ")
 
 
+def after_every_pair():
+    """Any two consonants begin one of these, so the screen suspects much of the text."""
+    return ((a + b + "๛", "๚") for a, b in itertools.product(map(chr, range(0xE01, 0xE31)), repeat=2))
+
+
+def after_whole_words():
+    """Thousands of these begin alike, and the listings follow each for a long way."""
+    words = [word for word in WORDS if "ก" <= word[0] <= "๛"]
+    endings = list(itertools.product("๐๑๒๓๔๕๖", repeat=4))
+    return ((word + "".join(ending), word) for word in words for ending in endings)
+
+
 def check_long_tables():
     """The export has none of these lookalikes, so they should change nothing, and cost little."""
     export = subprocess.check_output([sys.executable, "-X", "utf8", PROJECT / "bench" / "export.py", "100000"])
@@ -159,7 +171,7 @@ def check_long_tables():
         return done.stdout, os.times().children_user - start
 
     usual_report, usual_seconds = report_and_seconds([])
-    for table in [early_and_late_tones]:
+    for table in [early_and_late_tones, after_every_pair, after_whole_words]:
         report, seconds = report_and_seconds(table())
         print(f"{table.__name__}: {seconds:.2f} s of processor time, against {usual_seconds:.2f} s")
         assert seconds < 1 + 20 * usual_seconds
