@@ -114,6 +114,8 @@ and 5 MB to the export's run. With two million different questions, a run takes 
 - [src/screen.stet](src/screen.stet) classifies 64 bytes at a time by vector lookups, and shifts the
   masks by one character to reveal forbidden neighbors. Only those clusters are judged. The cells
   are found, and the UTF-8 is checked, by vector code too.
+- The lookalikes are in a trie ([src/trie.stet](src/trie.stet)), so their number matters little. With
+  the 1,232 more that [REVIEWS.md](REVIEWS.md) gives, a run without `--out` takes under twice as long.
 - The repaired file goes to the disk while it's being written ([src/saving.stet](src/saving.stet)).
   Meanwhile a second pass over the listings finds the names that match a repaired one.
 - Memory grows with the findings, the answers and the longest row, and not with the file. But listings

@@ -1,5 +1,6 @@
 // The company's table of character classes, permitted orders and lookalike sequences.
 import ./thai { Code, block_size }
+import ./trie { Match, Trie }
 
 part proofs/rules
 
@@ -31,7 +32,11 @@ pub type Rules {
   // By a character, and then a mark that comes after it.
   permitted: [[Bool; block_size]; block_size],
   pub readonly lookalikes: List<Lookalike>,
+  // What's typed for each lookalike, numbered by its position.
+  index: Trie,
 }
+  claim is_index_of(@lookalikes, @index)
+
   // Whatever the table says, all that sits on a consonant is a mark, so no letter comes between
   // two of a consonant's tone marks.
   claim every code: Code {
@@ -49,6 +54,36 @@ pub fn Rules.is_mark(self, code: Code) -> Bool { @ranks[code] is not none }
 
 // A mark has to be permitted after the character that carries it, and after each mark between them.
 pub fn Rules.permits(self, before: Code, mark: Code) -> Bool { @permitted[before][mark] }
+
+// Each place where a lookalike is typed, in order. A match's number is its position in
+// `lookalikes`.
+pub fn Rules.find_lookalikes(self, codes: [Code]) -> List<Match> {
+  claim every found in result {
+    found.start < found.end <= codes.size
+      and found.number < @lookalikes.size
+      and codes[found.start..found.end] == @lookalikes[found.number].typed
+  }
+
+  claim every number, lookalike in @lookalikes {
+    every at in 0..=codes.size - lookalike.typed.size {
+      if codes[at..at + lookalike.typed.size] == lookalike.typed {
+        any found in result { found.start == at and found.number == number }
+      }
+    }
+  }
+
+  @index.find_all(codes)
+}
+
+pub spec fn Rules.has_lookalike_at(self, text: [u8], at: Int) -> Bool {
+  any lookalike in @lookalikes { thai.has_codes_at(text, at, lookalike.typed) }
+}
+
+pub fn Rules.finds_lookalike_at(self, text: [u8], at: Int) -> Bool {
+  claim result == @has_lookalike_at(text, at)
+
+  @index.first_at(text, at) is not none
+}
 
 // Whether both have the same letters in the same order, and each letter has the same set of marks.
 // A *letter* is any character that isn't a mark.
@@ -207,7 +242,7 @@ fn rules_for(classes: [Class]) -> Rules {
     fail mistake("these sit on a consonant, and have to be marks: {thai.code_points(letters)}")
   }
 
-  Rules { ranks, permitted: [[false; block_size]; block_size], lookalikes: [] }
+  Rules { ranks, permitted: [[false; block_size]; block_size], lookalikes: [], index: Trie() }
 }
 
 fn Rules.add_line(edit self, words: [Str], classes: [Class]) {
@@ -258,6 +293,10 @@ fn Rules.add_lookalike(edit self, typed: Sequence, meant: Sequence?) {
     fail mistake("write its marks once each and in order, as {thai.code_points(tidied)}")
   }
 
-  if @lookalikes.any(other => other.typed == typed) { fail mistake("it's listed already") }
+  if @find_lookalikes(typed).any(found => found.end - found.start == typed.size) {
+    fail mistake("it's listed already")
+  }
+
+  @index.add(typed, @lookalikes.size)
   @lookalikes.push(Lookalike { typed, meant })
 }

@@ -206,7 +206,8 @@ pub spec fn Screen.flags(self, rules: Rules, text: [u8], at: Int) -> Bool {
 pub spec fn Screen.is_harmless(self, rules: Rules, text: [u8], at: Int) -> Bool {
   char_at(text, at - 3) is some(before)
     and char_at(text, at) is some(suspect)
-    and not @begins_lookalike[before][suspect]
+    and not (@begins_lookalike[before][suspect]
+      and (rules.has_lookalike_at(text, at - 3) or rules.has_lookalike_at(text, at)))
     and if rules.is_mark(suspect) { is_carried(rules, text, at, suspect) }
 }
 
@@ -218,7 +219,11 @@ pub inline fn Screen.clears(self, rules: Rules, text: [u8], suspect_at: Size) ->
   suspect = thai.code_at(text, suspect_at) else panic("a suspect is a Thai character")
   var at = suspect_at - char_bytes
   var before = thai.code_at(text, at) else return false
-  if @begins_lookalike[before][suspect] { return false }
+  if @begins_lookalike[before][suspect]
+      and (rules.finds_lookalike_at(text, at) or rules.finds_lookalike_at(text, suspect_at)) {
+    return false
+  }
+
   if not rules.is_mark(suspect) { return true }
 
   while rules.permits(before, suspect) {

@@ -248,13 +248,12 @@ fn find_misplaced_mark(rules: Rules, codes: [Code]) -> Doubt? {
 fn finds_lookalike(rules: Rules, codes: [Code]) -> Bool {
   claim result == has_lookalike(rules, codes)
 
-  rules.lookalikes.any(lookalike => is_typed_in(lookalike.typed, codes))
+  not rules.find_lookalikes(codes).is_empty()
 }
 
 fn loses_lookalike(rules: Rules, before: [Code], after: [Code]) -> Bool {
-  rules.lookalikes.any(
-    lookalike => is_typed_in(lookalike.typed, before) and not is_typed_in(lookalike.typed, after)
-  )
+  kept = rules.find_lookalikes(after)
+  rules.find_lookalikes(before).any(typed => not kept.any(found => found.number == typed.number))
 }
 
 // Whether one run of marks has two different tone marks.
@@ -285,20 +284,6 @@ fn has_two_tones(rules: Rules, codes: [Code]) -> Bool {
   false
 }
 
-fn is_typed_in(typed: [Code], codes: [Code]) -> Bool {
-  claim result == has_anywhere(codes, typed)
-
-  for at in 0..codes.size {
-    if is_typed_at(typed, codes, at) { return true }
-  }
-
-  false
-}
-
-fn is_typed_at(typed: [Code], codes: [Code], at: Size) -> Bool {
-  at + typed.size <= codes.size and codes[at..at + typed.size] == typed
-}
-
 // It's none if a lookalike is doubtful, or if two overlap, as in เเเ, so that either may be meant.
 fn replace_lookalikes(rules: Rules, codes: [Code]) -> List<Code>? {
   claim if result is some(replaced) { is_replaced(rules, codes, replaced) }
@@ -310,23 +295,17 @@ fn replace_lookalikes(rules: Rules, codes: [Code]) -> List<Code>? {
   }
 
   var replaced = List<Code>(), done = 0
-  for at in 0..codes.size {
+  matches = rules.find_lookalikes(codes)
+  for at, found in matches {
     // What's written so far stands for the characters before `done`.
     invariant 0 <= done <= codes.size and is_replaced(rules, codes[..done], replaced)
-    invariant every lookalike in rules.lookalikes {
-      every earlier in 0..at {
-        if has_at(codes, earlier, lookalike.typed) { lookalike.meant is not none }
-      }
-    }
+    invariant every earlier in matches[..at] { rules.lookalikes[earlier.number].meant is not none }
 
-    for lookalike in rules.lookalikes {
-      if not is_typed_at(lookalike.typed, codes, at) { continue }
-      if at < done { return none }
-      proof keep_codes(rules, codes[..done], replaced, codes[done..at])
-      replaced.extend(codes[done..at])
-      replaced.extend(try lookalike.meant)
-      done = at + lookalike.typed.size
-    }
+    if found.start < done { return none }
+    proof keep_codes(rules, codes[..done], replaced, codes[done..found.start])
+    replaced.extend(codes[done..found.start])
+    replaced.extend(try rules.lookalikes[found.number].meant)
+    done = found.end
   }
 
   proof keep_codes(rules, codes[..done], replaced, codes[done..])

@@ -1,5 +1,14 @@
 part of rules
 
+spec fn is_index_of(lookalikes: [Lookalike], index: Trie) -> Bool {
+  (every number, lookalike in lookalikes { index.number_of(lookalike.typed) == number })
+    and every codes: List<Code> {
+      if index.number_of(codes) is some(number) {
+        number < lookalikes.size and lookalikes[number].typed == codes
+      }
+    }
+}
+
 proof fn run_is_on_the_last_letter(rules: Rules, before: [Code], run: [Code]) {
   require every mark in run { rules.is_mark(mark) }
   claim rules.letters(before + run) == rules.letters(before)
