@@ -664,3 +664,49 @@ test "the other options may be repeated" with scenarios {
     }
   })
 }
+
+test "a lookalike spoils no word that has only a part of it" with scenarios {
+  rows = """
+    review,2,name,two different tone marks,U+0E19 U+0E49 U+0E48 U+0E33,,แม่น้่ำ
+    repair,3,name,doubled mark,U+0E21 U+0E48 U+0E48,U+0E21 U+0E48,แม่่น้่ำ
+    review,3,name,two different tone marks,U+0E19 U+0E49 U+0E48 U+0E33,,แม่่น้่ำ
+    repair,4,name,lookalike,U+0E40 U+0E1B U+0E49 U+0E49 U+0E19,U+0E40 U+0E1B U+0E47 U+0E19,เป้้นสุข
+    identical,2,name,group 1,,,แม่น้่ำ
+    identical,3,name,group 1,,,แม่น้่ำ
+    """
+  questions = """
+    แม่น้่ำ,,1 แม่น่ำ 2 แม่น้ำ,2,2,name,two different tone marks,แม่น้่ำ
+    """
+  with_listings("name\nแม่น้่ำ\nแม่่น้่ำ\nเป้้นสุข\n", () => {
+    line = "lookalike U+0E40 U+0E1B U+0E49 U+0E19 -> U+0E40 U+0E1B U+0E47 U+0E19"
+    write_file("table", standard_table + line)
+    expect run_command("in --rules table")
+      == CommandResult { exit_code: 1, stdout: "{header}{rows}\n" }
+    expect run_command("in --rules table --questions")
+      == CommandResult { exit_code: 1, stdout: "{questions_header}{questions}\n" }
+  })
+}
+
+test "a doubt on sara aa leaves the consonant before it alone" with scenarios {
+  rows = """
+    repair,2,name,doubled mark,U+0E1B U+0E48 U+0E48,U+0E1B U+0E48,ป่่า้ตอง
+    review,2,name,mark with nothing to carry it,U+0E32 U+0E49,,ป่่า้ตอง
+    review,3,name,mark with nothing to carry it,U+0E32 U+0E49,,ป่า้ตอง
+    review,4,name,mark with nothing to carry it,U+0E32 U+0E49 U+0E49,,บ้า้้น
+    repair,5,name,lookalike,U+0E19 U+0E4D U+0E49 U+0E32,U+0E19 U+0E49 U+0E33,นํ้า
+    review,6,name,doubtful lookalike,U+0E19 U+0E4D U+0E49 U+0E32 U+0E32,,นํ้าา
+    identical,2,name,group 1,,,ป่า้ตอง
+    identical,3,name,group 1,,,ป่า้ตอง
+    """
+  questions = """
+    ป่า้ตอง,,1 ป่าตอง 2 ป่าต้อง,2,2,name,mark with nothing to carry it,ป่่า้ตอง
+    บ้า้้น,,1 บ้าน,1,4,name,mark with nothing to carry it,บ้า้้น
+    นํ้าา,,1 น้าา,1,6,name,doubtful lookalike,นํ้าา
+    """
+  with_listings("name\nป่่า้ตอง\nป่า้ตอง\nบ้า้้น\nนํ้า\nนํ้าา\n", () => {
+    expect run_command("in --rules table")
+      == CommandResult { exit_code: 1, stdout: "{header}{rows}\n" }
+    expect run_command("in --rules table --questions")
+      == CommandResult { exit_code: 1, stdout: "{questions_header}{questions}\n" }
+  })
+}
