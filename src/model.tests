@@ -38,22 +38,33 @@ fn is_mark(c: Char) -> Bool {
   c is '\u{e31}' | '\u{e33}'..='\u{e3a}' | '\u{e47}'..='\u{e4e}'
 }
 
-fn continues_cluster(previous: Char, c: Char) -> Bool {
+fn continues_cluster(cluster: Str, c: Char) -> Bool {
+  previous = cluster.char_list().last() else return false
   (is_thai(previous) and is_mark(c))
-    or (c == 'า' and (is_mark(previous) or previous is 'า' | 'ฤ' | 'ฦ'))
+    or (c == 'า' and (previous is 'ฤ' | 'ฦ' or ends_in_circle(cluster)))
     or (c == 'เ' and previous == 'เ')
+}
+
+// Whether its last marks have a nikhahit or a sara am, as typed or once a nikhahit and its last
+// sara aa have become sara am. They never do in a cluster that has a doubtful sequence.
+fn ends_in_circle(cluster: Str) -> Bool {
+  var runs = cluster.split_text("า").map(run => run.char_list())
+  last = runs.pop() else panic("a split has a part")
+  if last.has(nikhahit) or last.has(am) { return true }
+  is_doubtful =
+    runs.any(run => run.has(am)) or ["ฤา", "ฦา", "เเเ"].any(sequence => cluster.contains(sequence))
+  runs.last() is some(run) and run.has(nikhahit) and not is_doubtful
 }
 
 fn text_of(chars: [Char]) -> Text { chars.map(c => "{c}").join("") }
 
-// A cluster is correct if it's a character with a spelling of marks, and then any sara aa.
+// A cluster is correct if it's a character with a spelling of marks.
 fn is_correct(cluster: Str) -> Bool {
   lookalikes = ["เเ", "{nikhahit}า", "{am}า", "ฤา", "ฦา"]
   if lookalikes.any(lookalike => cluster.contains(lookalike)) { return false }
   chars = cluster.char_list()
   if is_mark(chars[0]) { return false }
-  var marks = copy chars[1..]
-  while marks.last() == 'า' { _ = marks.pop() }
+  marks = chars[1..]
   marks.is_empty() or (is_consonant(chars[0]) and spellings.has(text_of(marks)))
 }
 
@@ -83,11 +94,10 @@ fn repair(cluster: Str) -> Text? {
 }
 
 pub fn slips_in(text: Str) -> List<Slip> {
-  var clusters = List<Text>(), previous = ' '
+  var clusters = List<Text>()
   for c in text.chars {
-    if not continues_cluster(previous, c) { clusters.push("") }
+    if not continues_cluster(clusters.last() else "", c) { clusters.push("") }
     clusters[clusters.size - 1].push_char(c)
-    previous = c
   }
 
   var slips = List<Slip>(), at = 0

@@ -175,7 +175,7 @@ def check_long_tables():
         report, seconds = report_and_seconds(table())
         print(f"{table.__name__}: {seconds:.2f} s of processor time, against {usual_seconds:.2f} s")
         assert seconds < 1 + 20 * usual_seconds
-        assert report.count(b"\n") == usual_report.count(b"\n")
+        assert report == usual_report
 
 
 def check_pipes_links_and_devices():

@@ -1,0 +1,155 @@
+import sim
+import ./findings { Checker, Finding }
+import ./samples { standard_table }
+import ./verdict
+
+// A plain version for any table, which keeps each cluster of a whole phrase in a list of its own.
+// `steps` has the phrase as it was at each step of its repair.
+type Plain { rules: Rules, steps: List<List<Code>> = [] }
+type Part { typed: List<Code>, now: List<Code> }
+
+fn is_at(codes: [Code], at: Int, sequence: [Code]) -> Bool {
+  at >= 0 and codes[at..].first_items(sequence.size) == sequence
+}
+
+fn Plain.runs_across(self, codes: [Code], at: Size) -> Bool {
+  @rules.is_mark(codes[at]) or @rules.lookalikes.any(lookalike => {
+    for back in 1..lookalike.typed.size {
+      if is_at(codes, at - back, lookalike.typed) { return true }
+    }
+
+    false
+  })
+}
+
+// A doubtful sequence, or two that overlap, leave it as it is.
+fn Plain.replaced(self, codes: [Code]) -> List<Code> {
+  var replaced = List<Code>(), done = 0
+  for at, code in codes {
+    for lookalike in @rules.lookalikes {
+      if not is_at(codes, at, lookalike.typed) { continue }
+      if at < done { return codes }
+      replaced.extend(lookalike.meant else return codes)
+      done = at + lookalike.typed.size
+    }
+
+    if at >= done { replaced.push(code) }
+  }
+
+  replaced
+}
+
+fn joined_where(parts: [Part], is_joined: fn(Size) -> Bool) -> List<Part> {
+  var joined = List<Part>(), at: Size = 0
+  for part in parts {
+    if at == 0 or not is_joined(at) { joined.push(Part { typed: [], now: [] }) }
+    edit last = joined[joined.size - 1]
+    last.typed.extend(part.typed)
+    last.now.extend(part.now)
+    at += part.now.size
+  }
+
+  joined
+}
+
+fn Plain.follow_repair(edit self, phrase: [Code]) -> List<Part> {
+  var parts = phrase.map(code => Part { typed: [code], now: [code] })
+  for step in ["type", "tidy", "replace", "tidy"] {
+    for edit part in parts {
+      if step == "tidy" { part.now = @rules.tidy(part.now) }
+      if step == "replace" { part.now = @replaced(part.now) }
+    }
+
+    now = parts.flat_map(part => part.now)
+    parts = joined_where(parts, at => @runs_across(now, at))
+    @steps.push(now)
+  }
+
+  parts
+}
+
+// What's saved has its doubts as they were typed, and the next run follows the repair of that.
+fn Plain.check(edit self, phrase: [Code]) -> List<Finding> {
+  var parts = @follow_repair(phrase), count = 0
+  while parts.size != count {
+    count = parts.size
+    for edit part in parts {
+      part.now = if verdict.judge(@rules, part.typed) is some(:repair(_, codes)) {
+        codes
+      } else {
+        part.typed
+      }
+    }
+
+    again = @follow_repair(parts.flat_map(part => part.now))
+    is_inside = again.flat_map(part => List.filled_by(part.typed.size, at => at > 0))
+    parts = joined_where(parts, at => is_inside[at])
+  }
+
+  var found = List<Finding>(), start: Size = 0
+  for part in parts {
+    span = Span { start, end: start + part.typed.size * thai.char_bytes }
+    if verdict.judge(@rules, part.typed) is some(judged) {
+      found.push(Finding { span, verdict: judged })
+    }
+
+    start = span.end
+  }
+
+  found
+}
+
+// Each test draws from a few of these, so that one line's replacement often completes another line.
+fn any_alphabet() -> List<Code> {
+  all = thai.decode(samples.keys("ก น ม เ แ า i ek tho nikhahit am"))
+  List.filled_by(3 + Sim.below(5), at => if at == 0 { all[0] } else { sim.one_of(all) })
+}
+
+fn any_codes(alphabet: [Code], most: Size) -> List<Code> {
+  List.filled_by(1 + Sim.below(most), _ => sim.one_of(alphabet))
+}
+
+// It's the same table if the line would be refused.
+fn with_line_for(table_text: Str, typed: [Code], alphabet: [Code]) -> Text {
+  line = if Sim.below(3) == 0 {
+    "doubtful {thai.code_points(typed)}\n"
+  } else {
+    "lookalike {thai.code_points(typed)} -> {thai.code_points(any_codes(alphabet, 3))}\n"
+  }
+
+  _ = rules.parse(table_text + line) catch _ { return table_text }
+  table_text + line
+}
+
+fn any_table(alphabet: [Code]) -> Text {
+  var text = copy standard_table
+  for _ in 0..Sim.below(7) { text = with_line_for(text, any_codes(alphabet, 4), alphabet) }
+  text
+}
+
+test "with any table, neighbors are one cluster just where a sequence runs across them" (
+  _run: u16,
+) {
+  alphabet = any_alphabet()
+  var plain = Plain { rules: rules.parse(any_table(alphabet)) }
+  checker = Checker(plain.rules)
+  for _ in 0..40 {
+    phrase = any_codes(alphabet, 12)
+    expect checker.check(thai.encode(phrase)) == plain.check(phrase)
+  }
+}
+
+test "a line changes nothing in a phrase that never has its sequence" (_run: u16) {
+  alphabet = any_alphabet()
+  (table_text, sequence) = (any_table(alphabet), any_codes(alphabet, 4))
+  var plain = Plain { rules: rules.parse(table_text) }
+  without = Checker(plain.rules)
+  with_line = Checker(rules.parse(with_line_for(table_text, sequence, alphabet)))
+  for _ in 0..40 {
+    phrase = any_codes(alphabet, 12)
+    plain.steps.clear()
+    _ = plain.check(phrase)
+    if plain.steps.any(step => thai.encode(step).contains(thai.encode(sequence))) { continue }
+    expect with_line.check(thai.encode(phrase)) == without.check(thai.encode(phrase))
+  }
+}
