@@ -1,13 +1,18 @@
 # Notes
 
 ## Open questions
-None.
+- **Is the saved phrase a step of its repair?** Here it is, and so are the next run's steps on it, since
+  rule 3 needs that. A doubt is saved as typed, so a repair that would complete a sequence with it
+  joins that doubt's review.
+- **Does rule 3 outrank rule 13?** Here it does. If a second run would still find something new, the
+  whole stretch is one cluster, as far as a character that's no mark and is in none of the table's
+  sequences. An unused line can lengthen that. The one known case takes four lines made to interlock.
 
 ## What must always hold
 1. When a consonant carries two different tone marks, I'm asked to review it, and they are left
    alone, whatever my table says. Only a person's answer overrides that.
 2. Correct text is unchanged, and so is every byte of my file outside a reported repair or decision.
-3. A second run over the saved file, with the same answers, changes nothing.
+3. With any table, a second run over the saved file, with the same answers, changes nothing.
 4. The findings are those of a plain character-by-character check.
 5. A repair never guesses: no character is lost or invented, except as my table's lookalikes or a
    person's answer say.
@@ -20,12 +25,17 @@ None.
 10. The sheet that `--ask` saves asks about exactly the doubts that the same run leaves for review.
 11. Whatever goes wrong, the `--ask` file is as it was, or is the whole new sheet.
 12. `--ask` never replaces a sheet that holds an answer.
+13. A `lookalike` or `doubtful` line changes nothing in the findings of a phrase that doesn't have its
+    sequence, as typed or at any step of its repair.
 
 ## Other rules that a user would notice
 - A table may call sara am a letter, and then a tone mark after it isn't the consonant's.
 - Names that were identical already are listed only if another spelling joins them.
 - A doubtful cluster is left whole, even its doubled marks. The rest of that name is still repaired.
 - Lookalikes that overlap, as in three sara e, go to review, as does one whose replacement is another.
+- Neighbors take each step of their repair together, so a sequence doesn't join them if it needs one
+  as typed and the other repaired. The steps count even for a cluster that ends up in review.
+- A lookalike whose replacement starts with a mark is in one cluster with the character before it.
 - A cluster with several slips has one row. A lookalike is named first, and then a doubled mark.
 - A table is refused for one mistake, such as a character in two classes, a repeated lookalike, or an
   order that lets a mark follow its own class or a later one. Its classes are checked first.

@@ -13,8 +13,8 @@ That saves the repaired listings, and prints this report as CSV:
     repair,3,name,lookalike,U+0E40 U+0E40,U+0E41,โรงเเรมแม่นํ้า
     repair,3,name,lookalike,U+0E19 U+0E4D U+0E49 U+0E32,U+0E19 U+0E49 U+0E33,โรงเเรมแม่นํ้า
     repair,4,name,misordered marks,U+0E17 U+0E48 U+0E35,U+0E17 U+0E35 U+0E48,ท่ีพักริมทะเล
-    repair,5,name,doubled mark,U+0E1B U+0E48 U+0E48 U+0E32,U+0E1B U+0E48 U+0E32,บ้านป่่าตอง
-    review,6,name,two different tone marks,U+0E1A U+0E49 U+0E48 U+0E32,,บ้่านสวน
+    repair,5,name,doubled mark,U+0E1B U+0E48 U+0E48,U+0E1B U+0E48,บ้านป่่าตอง
+    review,6,name,two different tone marks,U+0E1A U+0E49 U+0E48,,บ้่านสวน
     identical,2,name,group 1,,,โรงแรมแม่น้ำ
     identical,3,name,group 1,,,โรงแรมแม่น้ำ
 
@@ -88,11 +88,14 @@ Characters are written as code points from U+0E00 to U+0E7F, and `#` starts a co
 | `lookalike U+0E40 U+0E40 -> U+0E41` | A sequence to replace. Write its marks once each and in order, since it's replaced after they've been sorted |
 | `doubtful U+0E24 U+0E32` | A sequence to send for review |
 
-Text is judged a *cluster* at a time: a character and its marks, with any lookalike around them. If
-a cluster breaks the table, its repeated marks are dropped, the rest are put in order, and its
-lookalikes are replaced. If the table permits the result, that's the repair. If not, the cluster is
-left as it is for review. So is one in which sorting the marks would break up a lookalike or a
-doubtful sequence. It isn't a spelling checker, so a wrong mark in a permitted place passes.
+Text is judged a *cluster* at a time: a character and its marks. If a cluster breaks the table, its
+repeated marks are dropped, the rest are put in order, and its lookalikes are replaced. If the table
+permits the result, that's the repair. If not, the cluster is left as it is for review. So is one in
+which sorting the marks would break up a lookalike or a doubtful sequence. It isn't a spelling
+checker, so a wrong mark in a permitted place passes.
+
+Neighbors are one cluster only where a whole lookalike or doubtful sequence runs across them, as typed
+or at some step of their repair. So `นํ้า` is one repair, and `นํ้าา` and `เเเ` are one review each.
 
 ## Speed
 Two million listings (1.1 GB), with three columns checked, the repaired file saved and the report
@@ -137,7 +140,8 @@ a panic, and they assume the claims of Stet's library. `stet prove --list-claims
   repaired, the reason given is `lookalike`.
 - Except where it replaces one of the table's lookalikes, a repair keeps the same letters in the same
   order, and the same set of marks on each.
-- No repair creates a new slip or doubt. So once all the repairs are made, a second check makes none.
+- Making all of a phrase's repairs creates no new slip or doubt, so a second check makes no repairs.
+  Between close neighbors, that rests on a check as it runs, which is listed below.
 
 **Proved of the answers** ([src/answers.stet](src/answers.stet), [src/phrases.stet](src/phrases.stet), [src/answer_sheets.stet](src/answer_sheets.stet)):
 - A phrase that has no doubt, or no answer, keeps its findings as they are. An answered one has none
@@ -180,18 +184,19 @@ sheet goes through the checks on answers, and is checked against its own phrase.
   check of the file.
 
 **Checked as it runs:**
-- The table permits each repaired cluster. If it doesn't, the cluster goes to review. This is the only
-  one of these checks that's proved never to be skipped.
+- The table permits each repaired cluster. If it doesn't, the cluster goes to review.
+- A second check of repaired clusters and their close neighbors would find only the doubts that were
+  left. If not, they're judged as one cluster. Only these first two checks are proved never to be skipped.
 - The table finds nothing in an answer's characters, and a phrase that's dropped is all marks. If
   not, the answer is refused.
 - Each piece goes to the output straight after the one before it in the file, and on several cores,
   the last piece that was cut is the last one written. If not, the run panics and keeps the old file.
 
 **Only tested:**
-- That clear slips get a repair and not a review, the other reasons, and where clusters end. An
-  independent model checks the repairs and clusters, but only for the standard table
-  ([src/model.tests](src/model.tests)). A lookalike that you add can make clusters too long in other
-  words, which then miss a repair or the right suggestion ([REVIEWS.md](REVIEWS.md)).
+- That clear slips get a repair and not a review, and the other reasons. An independent model checks
+  the repairs, but only for the standard table ([src/model.tests](src/model.tests)).
+- That clusters are no longer than they have to be, and that a line of the table changes nothing in a
+  phrase that never has its sequence, with generated tables ([src/clusters.tests](src/clusters.tests)).
 - Reading the table, the sheets and the header row, where a cell's text starts and ends, which rows
   `drop` empties, and the words and line of a refusal.
 - The sheet's rows, with their suggestions, counts and order. That a whole file's sheet asks about

@@ -1,217 +1,249 @@
-// Cuts text into clusters, which are judged one at a time.
+// Cuts a run of Thai into clusters, and judges each.
 //
-// Two Thai neighbors are joined if the second is a mark, if they're neighbors in a lookalike, or if
-// a repair could turn them into a joined pair. So a repair never joins its cluster to the next one,
-// which is why a second run finds nothing new.
+// A cluster is a character and its marks. Neighbors are one cluster only where a whole lookalike or
+// doubtful sequence runs across them, as typed or at some step of their repair.
 import ./rules { Rules }
-import ./thai { Code, block_size, char_bytes }
+import ./thai { Code }
+import ./verdict { Verdict }
+
+part proofs/clusters
 
 // The bytes from `start` up to `end`.
 pub data Span { start: Size, end: Size } where start <= end
 
-pub type Joins { pairs: [[Bool; block_size]; block_size] }
+// The characters from `start` up to `end`. There's no verdict if they're correct.
+pub data Cluster { start: Size, end: Size, verdict: Verdict? } where start < end
 
-pub spec fn Joins.joins(self, previous: Code, next: Code) -> Bool { @pairs[previous][next] }
-
-// No slip is cut in two.
-pub spec fn Joins.keeps_slips_whole(self, rules: Rules) -> Bool {
-  (every previous: Code {
-    every mark: Code {
-      if rules.is_mark(mark) { @joins(previous, mark) }
-    }
-  }) and every lookalike in rules.lookalikes { @joins_all(lookalike.typed) }
+// A cluster may start here, since it's neither at a mark nor inside one of the table's sequences.
+pub spec fn may_cut(rules: Rules, codes: [Code], at: Int) -> Bool {
+  0 < at < codes.size and not rules.is_mark(codes[at]) and not is_in_sequence(rules, codes, at)
 }
 
-pub spec fn Joins.joins_all(self, codes: [Code]) -> Bool {
-  every at in 1..codes.size { @joins(codes[at - 1], codes[at]) }
-}
-
-// No repair joins two clusters.
-pub spec fn Joins.anticipates_repairs(self, rules: Rules) -> Bool {
-  @anticipates_tidying(self, rules) and every lookalike in rules.lookalikes {
-    if lookalike.meant is some(meant) { @anticipates(self, lookalike.typed, meant) }
-  }
-}
-
-spec fn Joins.anticipates_tidying(self, known: Joins, rules: Rules) -> Bool {
-  every mark: Code {
-    every other: Code {
-      every next: Code {
-        if rules.is_mark(mark) and rules.is_mark(other) and known.joins(other, next) {
-          @joins(mark, next)
-        }
-      }
+pub spec fn is_in_sequence(rules: Rules, codes: [Code], at: Int) -> Bool {
+  any start in 0..at {
+    any lookalike in rules.lookalikes {
+      verdict.has_at(codes, start, lookalike.typed) and at < start + lookalike.typed.size
     }
   }
 }
 
-pub spec fn Joins.anticipates(self, known: Joins, typed: [Code], meant: [Code]) -> Bool {
-  typed.size > 0 and meant.size > 0 and every other: Code {
-    (if known.joins(other, meant[0]) { @joins(other, typed[0]) })
-      and if known.joins(meant[meant.size - 1], other) { @joins(typed[typed.size - 1], other) }
-  }
+// They have all of the characters in order, and each has the verdict on its own.
+pub spec fn are_clusters_of(rules: Rules, codes: [Code], clusters: [Cluster]) -> Bool {
+  clusters.size > 0
+    and clusters[clusters.size - 1].end == codes.size
+    and every at, cluster in clusters {
+      cluster.start == (if at == 0 { 0 } else { clusters[at - 1].end })
+        and cluster.end <= codes.size
+        and (at == 0 or may_cut(rules, codes, cluster.start))
+        and verdict.is_judged(rules, codes[cluster.start..cluster.end], cluster.verdict)
+    }
 }
 
-spec fn Joins.includes(self, other: Joins) -> Bool {
-  every previous: Code {
-    every next: Code {
-      if other.joins(previous, next) { @joins(previous, next) }
-    }
-  }
+pub fn split(rules: Rules, codes: [Code]) -> List<Cluster> {
+  claim are_clusters_of(rules, codes, result)
+
+  // Joining a doubt to a repair can make the whole repairable, which a third neighbor may then
+  // find different in the next run. Only one cluster of them all is sure to stay as it is.
+  clusters = smallest_clusters(rules, codes)
+  if is_settled(rules, codes, clusters) { clusters } else { judge_each(rules, codes, []) }
 }
 
-pub fn Joins.new(rules: Rules) -> Joins {
-  claim result.keeps_slips_whole(rules) and result.anticipates_repairs(rules)
+fn has_repair(clusters: [Cluster]) -> Bool {
+  clusters.any(cluster => cluster.verdict is some(:repair(_, _)))
+}
 
-  marks = thai.all_codes().filter(code => rules.is_mark(code))
-  var joins = Joins { pairs: [[false; block_size]; block_size] }
-  for previous in 0..block_size {
-    invariant every done in 0..previous {
-      every mark in marks { joins.pairs[done][mark] }
-    }
+fn has_review(clusters: [Cluster]) -> Bool {
+  clusters.any(cluster => cluster.verdict is some(:review(_)))
+}
 
-    for mark in marks { joins.pairs[previous][mark] = true }
-  }
+fn smallest_clusters(rules: Rules, codes: [Code]) -> List<Cluster> {
+  claim are_clusters_of(rules, codes, result)
 
-  spec with_marks = joins
-  for index, lookalike in rules.lookalikes {
-    invariant joins.includes(with_marks)
-    invariant every done in rules.lookalikes[..index] { joins.joins_all(done.typed) }
-
-    spec so_far = joins
-    typed = lookalike.typed
-    for at in 1..typed.size {
-      invariant joins.includes(so_far) and joins.joins_all(typed[..at])
-
-      joins.pairs[typed[at - 1]][typed[at]] = true
-    }
-  }
-
+  var cuts = follow_repair(rules, codes)
   loop {
-    invariant joins.keeps_slips_whole(rules)
+    invariant are_cuts_of(rules, codes, cuts)
 
-    before = joins
-    joins.anticipate_tidying(marks)
-    for at, lookalike in rules.lookalikes {
-      invariant joins.includes(before) and joins.anticipates_tidying(before, rules)
-      invariant every done in rules.lookalikes[..at] {
-        if done.meant is some(meant) { joins.anticipates(before, done.typed, meant) }
-      }
+    clusters = judge_each(rules, codes, cuts)
+    if not (has_repair(clusters) and has_review(clusters)) { return clusters }
 
-      if lookalike.meant is some(meant) { joins.anticipate_replacing(lookalike.typed, meant) }
-    }
-
-    if joins.pairs == before.pairs { return joins }
+    // A doubt is saved as it was typed. So a repair beside it can still complete a sequence, in the
+    // saved text or at some step of the next run.
+    saved = Saved(codes, clusters)
+    var is_cut_again = List.filled(saved.codes.size, false)
+    for cut in follow_repair(rules, saved.codes) { is_cut_again[cut.typed] = true }
+    for at, edit cut in cuts { cut.now = saved.clusters[at].end }
+    if cuts.all(cut => is_cut_again[cut.now]) { return clusters }
+    cuts.retain(cut => is_cut_again[cut.now])
   }
 }
 
-// Tidying can bring any of a run's marks to its end.
-fn Joins.anticipate_tidying(edit self, marks: [Code]) {
-  claim @includes(old self)
-  claim every mark in marks {
-    every other in marks {
-      every next: Code {
-        if (old self).joins(other, next) { @joins(mark, next) }
-      }
+// Where two clusters meet: in the characters as typed, and as they are now.
+type Cut { typed: Size, now: Size }
+
+// Some characters, partway through their repair.
+type Draft { codes: List<Code>, cuts: List<Cut> }
+
+// Takes the steps that `verdict.judge` does, and returns the cuts that last through all of them.
+fn follow_repair(rules: Rules, codes: [Code]) -> List<Cut> {
+  claim are_cuts_of(rules, codes, result)
+
+  cuts = List.filled_by(codes.size - 1, at => Cut { typed: at + 1, now: at + 1 })
+  var draft = Draft { codes, cuts }
+  draft.join_neighbors(rules)
+  draft.change_each(rules, cluster => rules.tidy(cluster))
+  draft.change_each(rules, cluster => verdict.replace_lookalikes(rules, cluster) else cluster)
+  draft.change_each(rules, cluster => rules.tidy(cluster))
+  draft.cuts
+}
+
+fn Draft.change_each(edit self, rules: Rules, change: fn([Code]) -> List<Code>) {
+  claim every cut in @cuts {
+    any earlier in old @cuts { earlier.typed == cut.typed }
+  }
+
+  if @cuts.is_empty() { return }
+  var changed = List<Code>(), start: Size = 0
+  for edit cut in @cuts {
+    changed.append(change(@codes[start..cut.now]))
+    start = replace(edit cut.now, changed.size)
+  }
+
+  changed.append(change(@codes[start..]))
+  @codes = changed
+  @join_neighbors(rules)
+}
+
+// Removes the cuts that are before a mark, or inside one of the table's sequences.
+fn Draft.join_neighbors(edit self, rules: Rules) {
+  claim every cut: Cut {
+    @cuts.has(cut)
+      == ((old @cuts).has(cut)
+        and cut.now < @codes.size
+        and not rules.is_mark(@codes[cut.now])
+        and not is_in_sequence(rules, @codes, cut.now))
+  }
+
+  var is_joined = @codes.map(code => rules.is_mark(code))
+  matches = rules.find_lookalikes(@codes)
+  for index, found in matches {
+    invariant is_joined.size == @codes.size and every at, code in @codes {
+      is_joined[at]
+        == (rules.is_mark(code) or any done in matches[..index] { done.start < at < done.end })
+    }
+
+    for at in found.start + 1..found.end { is_joined[at] = true }
+  }
+
+  @cuts.retain(cut => not is_joined[cut.now])
+}
+
+fn judge_each(rules: Rules, codes: [Code], cuts: [Cut]) -> List<Cluster> {
+  proved require are_cuts_of(rules, codes, cuts)
+  claim are_clusters_of(rules, codes, result) and result.size == cuts.size + 1
+
+  List.filled_by(cuts.size + 1, at => {
+    start = if at == 0 { 0 } else { cuts[at - 1].typed }
+    end = if at == cuts.size { codes.size } else { cuts[at].typed }
+    Cluster { start, end, verdict: verdict.judge(rules, codes[start..end]) }
+  })
+}
+
+// The clusters' characters, with their repairs made.
+pub spec fn saved_form(typed: [Code], clusters: [Cluster]) -> [Code] {
+  last = clusters.last() else return []
+  saved_form(typed, clusters[..clusters.size - 1]) + last.saved_form(typed)
+}
+
+pub spec fn Cluster.saved_form(self, typed: [Code]) -> [Code] {
+  if @verdict is some(:repair(_, codes)) {
+    codes
+  } else {
+    typed[min(@start, typed.size)..min(@end, typed.size)]
+  }
+}
+
+// Some characters with their repairs made, and what each of their clusters has become.
+type Saved { codes: List<Code>, clusters: List<Cluster> }
+
+fn Saved.new(typed: [Code], judged: [Cluster]) -> Saved {
+  claim result.codes == saved_form(typed, judged) and are_left_by(typed, judged, result.clusters)
+
+  var codes = List<Code>(), clusters = List<Cluster>()
+  for at, cluster in judged {
+    invariant codes == saved_form(typed, judged[..at]) and are_left_by(typed, judged, clusters)
+
+    prove judged[..at + 1][..at] == judged[..at]
+    start = codes.size
+    if cluster.verdict is some(:repair(_, repaired)) {
+      codes.extend(repaired)
+      clusters.push(Cluster { start, end: codes.size, verdict: none })
+    } else {
+      codes.extend(typed[cluster.start..cluster.end])
+      clusters.push(Cluster { start, end: codes.size, verdict: cluster.verdict })
     }
   }
 
-  for next in 0..block_size {
-    invariant @includes(old self)
-    invariant every mark in marks {
-      every other in marks {
-        every done in 0..next {
-          if (old self).pairs[other][done] { @pairs[mark][done] }
-        }
-      }
-    }
+  Saved { codes, clusters }
+}
 
-    spec so_far = self
-    if marks.any(mark => @pairs[mark][next]) {
-      for at, mark in marks {
-        invariant @includes(so_far) and every done in marks[..at] { @pairs[done][next] }
+// Whether a second run would find only the doubts that these clusters leave.
+fn is_settled(rules: Rules, codes: [Code], clusters: [Cluster]) -> Bool {
+  if clusters.size == 1 or not has_repair(clusters) { return true }
+  saved = Saved(codes, clusters)
+  verdict.judge(rules, saved.codes) is none
+    or flawed(smallest_clusters(rules, saved.codes)) == flawed(saved.clusters)
+}
 
-        @pairs[mark][next] = true
-      }
+fn flawed(clusters: [Cluster]) -> List<Cluster> {
+  clusters.filter(cluster => cluster.verdict is not none)
+}
+
+// Each verdict in `again` is a doubt that `first` left, where its repairs moved that to.
+pub spec fn are_left_by(typed: [Code], first: [Cluster], again: [Cluster]) -> Bool {
+  every later in again {
+    later.verdict is none or any at, cluster in first {
+      cluster.verdict is not some(:repair(_, _))
+        and later.verdict == cluster.verdict
+        and later.start == saved_form(typed, first[..at]).size
     }
   }
 }
 
-// Whatever would join either end of the replacement joins that end of what was typed.
-fn Joins.anticipate_replacing(edit self, typed: rules.Sequence, meant: rules.Sequence) {
-  claim @includes(old self) and @anticipates(old self, typed, meant)
+pub proof fn a_second_split_finds_nothing_new(rules: Rules, typed: [Code], saved: [Code]) {
+  require split(rules, typed) returns _, saved == saved_form(typed, split(rules, typed))
+  require split(rules, saved) returns _
+  claim are_left_by(typed, split(rules, typed), split(rules, saved))
 
-  (typed_last, meant_last) = (typed[typed.size - 1], meant[meant.size - 1])
-  for other in 0..block_size {
-    if @pairs[other][meant[0]] { @pairs[other][typed[0]] = true }
-    if @pairs[meant_last][other] { @pairs[typed_last][other] = true }
-  }
-}
-
-// Whether the characters on each side of this byte offset are in one cluster.
-pub spec fn Joins.are_joined_at(self, text: [u8], at: Int) -> Bool {
-  thai.char_at(text, at - 3) is some(previous)
-    and thai.char_at(text, at) is some(next)
-    and @joins(previous, next)
-}
-
-// Thai characters that are joined to each other, and not to what's on either side.
-pub spec fn Joins.is_cluster(self, text: [u8], start: Int, end: Int) -> Bool {
-  0 <= start < end <= text.size
-    and (end - start) % 3 == 0
-    and thai.char_at(text, start) is not none
-    and not @are_joined_at(text, start)
-    and not @are_joined_at(text, end)
-    and every at in start + 1..end {
-      if (at - start) % 3 == 0 { @are_joined_at(text, at) }
-    }
-}
-
-fn Joins.is_joined_at(self, text: [u8], at: Size) -> Bool {
-  claim result == @are_joined_at(text, at)
-
-  thai.code_at(text, at - char_bytes) is some(previous)
-    and thai.code_at(text, at) is some(next)
-    and @pairs[previous][next]
-}
-
-// The cluster of the Thai character that starts at `at`.
-pub fn Joins.cluster_at(self, text: [u8], at: Size) -> Span {
-  require thai.code_at(text, at) is not none
-  claim @is_cluster(text, result.start, result.end)
-  claim result.start <= at < result.end and (at - result.start) % 3 == 0
-
-  var start = at, end = at + char_bytes
-  while @is_joined_at(text, start) {
-    invariant every inside in start + 1..end {
-      if (inside - start) % 3 == 0 { @are_joined_at(text, inside) }
+  spec (clusters, again) = (split(rules, typed), split(rules, saved))
+  if not has_repair(clusters) {
+    prove every at, cluster in clusters {
+      cluster.start == saved_form(typed, clusters[..at]).size
+    } by {
+      nothing_moves(rules, typed, clusters, at)
     }
 
-    start -= char_bytes
+    nothing_moves(rules, typed, clusters, clusters.size)
+    prove saved == typed
+    prove again == clusters
+  } else if verdict.is_correct(rules, saved) {
+    correct_text_has_no_verdicts(rules, saved, again)
+  } else {
+    prove clusters.size != 1
+    prove clusters == smallest_clusters(rules, typed) and is_settled(rules, typed, clusters)
+    spec expected = Saved(typed, clusters)
+    prove expected.codes == saved
+    spec smallest = smallest_clusters(rules, saved)
+    prove flawed(smallest) == flawed(expected.clusters)
+    prove every cluster in smallest { cluster.verdict is none or flawed(smallest).has(cluster) }
+    prove are_left_by(typed, clusters, smallest)
+    prove not has_repair(smallest)
+    prove again == smallest
   }
-
-  while @is_joined_at(text, end) {
-    invariant at < end <= text.size and (end - start) % 3 == 0
-
-    end += char_bytes
-  }
-
-  Span { start, end }
 }
 
-pub proof fn has_its_codes(joins: Joins, text: [u8], start: Int, end: Int) {
-  require joins.is_cluster(text, start, end)
-  claim thai.has_codes_at(text, start, thai.codes_between(text, start, end))
-}
-
-pub proof fn clusters_never_overlap(
-  joins: Joins,
-  text: [u8],
-  start: Int,
-  end: Int,
-  other_start: Int,
-  other_end: Int,
-) {
-  require joins.is_cluster(text, start, end), joins.is_cluster(text, other_start, other_end)
-  claim end <= other_start or other_end <= start or (start == other_start and end == other_end)
+pub proof fn clusters_never_overlap(rules: Rules, codes: [Code], clusters: [Cluster]) {
+  require are_clusters_of(rules, codes, clusters)
+  claim every later, cluster in clusters {
+    every earlier in 0..later { clusters[earlier].end <= cluster.start }
+  }
 }

@@ -1,6 +1,6 @@
 import sim
 import ./findings { Checker, Finding }
-import ./samples { standard_table }
+import ./samples { key_names, keys, standard_table }
 import ./verdict
 
 // A plain version for any table, which keeps each cluster of a whole phrase in a list of its own.
@@ -101,7 +101,7 @@ fn Plain.check(edit self, phrase: [Code]) -> List<Finding> {
 
 // Each test draws from a few of these, so that one line's replacement often completes another line.
 fn any_alphabet() -> List<Code> {
-  all = thai.decode(samples.keys("ก น ม เ แ า i ek tho nikhahit am"))
+  all = thai.decode(keys("ก น ม เ แ า i ek tho nikhahit am"))
   List.filled_by(3 + Sim.below(5), at => if at == 0 { all[0] } else { sim.one_of(all) })
 }
 
@@ -151,5 +151,61 @@ test "a line changes nothing in a phrase that never has its sequence" (_run: u16
     _ = plain.check(phrase)
     if plain.steps.any(step => thai.encode(step).contains(thai.encode(sequence))) { continue }
     expect with_line.check(thai.encode(phrase)) == without.check(thai.encode(phrase))
+  }
+}
+
+// A phrase's clusters, with some more lines in the standard table. Both are written as keys.
+fn split_by(lines: Str, typed: Str) -> Text {
+  var table_text = copy standard_table
+  for line in lines.split(';').filter(line => not line.is_empty()) {
+    sides = line.split('>').map(side => thai.code_points(thai.decode(keys(side))))
+    table_text.add(
+      "{if sides.size == 1 { "doubtful" } else { "lookalike" }} {sides.join(" -> ")}\n"
+    )
+  }
+
+  codes = thai.decode(keys(typed))
+  split(rules.parse(table_text), codes)
+    .map(cluster => key_names(thai.encode(codes[cluster.start..cluster.end])))
+    .join(", ")
+}
+
+test split_by {
+  "", "ป ek ek า tho ต"                  => "ป ek ek, า tho, ต"
+  "", "น nikhahit tho า ก"               => "น nikhahit tho า, ก"
+  "", "น nikhahit tho า า า"             => "น nikhahit tho า า, า"
+  "", "เ เ เ ก"                          => "เ เ เ, ก"
+
+  // A replacement that's a mark belongs to the character before it.
+  "ๅ > am", "น tho ๅ ก"                  => "น tho ๅ, ก"
+
+  // Both repairs are made at once, so the phrase never has this sequence.
+  "แ ก nikhahit", "เ เ ก nikhahit า"     => "เ เ, ก nikhahit า"
+
+  // The saved text would have it, since the doubt stays as typed. So would the next run, as it
+  // sorts.
+  "แ ก ek", "เ เ ก ek ii tho"            => "เ เ ก ek ii tho"
+  "แ ก i nikhahit", "เ เ ก nikhahit i า" => "เ เ ก nikhahit i า"
+
+  // Each repair that's held back leaves the sequence for the one before it to complete.
+  "แ ก เ", "เ เ น เ เ ก เ เ ก เ เ เ"     => "เ เ, น, เ เ ก เ เ ก เ เ เ"
+}
+
+test "clusters are joined if the next run would find a different doubt" {
+  lines = "ก ek > ข ek; ข ek ก ek; แ ม ek"
+  typed = "ก ek ก ek ii เ เ ม ek ii tho"
+  expect split_by(lines, typed) == "ก ek ก ek ii, เ เ ม ek ii tho"
+  expect split_by("{lines}; ii ek แ ม ek", typed) == typed
+}
+
+test "however a table's lines interact, a second run finds just the first one's doubts" (
+  _run: u16,
+) {
+  alphabet = any_alphabet()
+  table_rules = rules.parse(any_table(alphabet))
+  for _ in 0..40 {
+    phrase = any_codes(alphabet, 12)
+    saved = Saved(phrase, split(table_rules, phrase))
+    expect flawed(split(table_rules, saved.codes)) == flawed(saved.clusters)
   }
 }

@@ -1,22 +1,23 @@
 // Finds the slips in a text, and writes the text with its repairs.
-import ./clusters { Joins, Span }
+import ./clusters { Cluster, Span }
 import ./rules { Rules }
 import ./screen { Screen }
-import ./thai { Code, char_at, codes_between }
+import ./stretches { Stretches }
+import ./thai { Code, char_at, char_bytes, codes_between }
 import ./verdict { Verdict }
 
 part proofs/findings, proofs/second_run
 
 pub data Finding { span: Span, verdict: Verdict }
 
-pub type Checker { rules: Rules, joins: Joins, screen: Screen }
-  claim @joins.keeps_slips_whole(@rules) and @joins.anticipates_repairs(@rules)
+pub type Checker { rules: Rules, stretches: Stretches, screen: Screen }
+  claim @stretches.cover(@rules)
   claim @screen.covers(@rules)
 
 pub fn Checker.new(take rules: Rules) -> Checker {
   claim identical(result.rules, rules)
 
-  Checker { joins: Joins(rules), screen: Screen(rules), rules }
+  Checker { stretches: Stretches(rules), screen: Screen(rules), rules }
 }
 
 pub fn Checker.is_mark(self, code: Code) -> Bool { @rules.is_mark(code) }
@@ -35,14 +36,60 @@ pub spec fn are_runs_of(text: [u8], findings: [Finding]) -> Bool {
     and every finding in findings { thai.is_run(text, finding.span.start, finding.span.end) }
 }
 
+// The clusters of the stretch between these offsets.
+pub spec fn Checker.clusters_in(self, text: [u8], from: Int, to: Int) -> [Cluster] {
+  claim result.size == 0 or clusters.are_clusters_of(@rules, codes_between(text, from, to), result)
+
+  codes = codes_between(text, from, to)
+  can_split = codes.size <= Size.max_items() and clusters.split(@rules, codes) returns _
+  if can_split { clusters.split(@rules, codes) } else { [] }
+}
+
+pub spec fn Checker.is_cluster(self, text: [u8], start: Int, end: Int) -> Bool {
+  any from in 0..=start {
+    any to in end..=text.size { @is_cluster_in(text, from, to, start, end) }
+  }
+}
+
+pub spec fn Checker.is_cluster_in(
+  self,
+  text: [u8],
+  from: Int,
+  to: Int,
+  start: Int,
+  end: Int,
+) -> Bool {
+  @stretches.is_stretch(text, from, to) and any cluster in @clusters_in(text, from, to) {
+    start == from + 3 * cluster.start and end == from + 3 * cluster.end
+  }
+}
+
+// No stretch with a slip has been passed over, and left without clusters.
+pub spec fn Checker.is_accounted_for(self, text: [u8], from: Int, to: Int) -> Bool {
+  not @stretches.is_stretch(text, from, to)
+    or @clusters_in(text, from, to).size > 0
+    or verdict.is_correct(@rules, codes_between(text, from, to))
+}
+
 // There's a cluster between these offsets, and the table doesn't permit it.
 pub spec fn Checker.has_slip(self, text: [u8], start: Int, end: Int) -> Bool {
-  @joins.is_cluster(text, start, end)
-    and not verdict.is_correct(@rules, codes_between(text, start, end))
+  @is_cluster(text, start, end) and not verdict.is_correct(@rules, codes_between(text, start, end))
 }
 
 pub spec fn has_finding(findings: [Finding], start: Int, end: Int) -> Bool {
   any finding in findings { finding.span.start == start and finding.span.end == end }
+}
+
+// Each has the table's verdict on a run of Thai.
+pub spec fn Checker.are_judged(self, text: [u8], findings: [Finding]) -> Bool {
+  every finding in findings {
+    thai.is_run(text, finding.span.start, finding.span.end)
+      and verdict.is_judged(
+        @rules,
+        codes_between(text, finding.span.start, finding.span.end),
+        finding.verdict,
+      )
+  }
 }
 
 // The findings are those of a plain check, which would judge every cluster in turn.
@@ -54,9 +101,9 @@ pub fn Checker.check(self, text: [u8]) -> List<Finding> {
     }
   }
 
-  claim every finding in result {
-    verdict.judge(@rules, codes_between(text, finding.span.start, finding.span.end))
-      == finding.verdict
+  claim @are_judged(text, result)
+  claim every from: Size {
+    every to: Size { @is_accounted_for(text, from, to) }
   }
 
   var findings = List<Finding>(), judged_to = 0
@@ -64,26 +111,50 @@ pub fn Checker.check(self, text: [u8]) -> List<Finding> {
   for index, at in suspects {
     // Every slip before `judged_to` has been found, and no suspect after it has been passed over.
     invariant 0 <= judged_to <= text.size and @is_checked_to(text, findings, judged_to)
-    invariant are_in_order(findings, judged_to)
+    invariant are_in_order(findings, judged_to) and @are_judged(text, findings)
     invariant every done in suspects[..index] {
       done < judged_to or not @screen.flags(@rules, text, done)
     }
 
     if at < judged_to or @screen.clears(@rules, text, at) { continue }
-    span = @joins.cluster_at(text, at)
+    stretch = @stretches.stretch_at(text, at)
 
     spec earlier = findings
-    proof thai.slice_has_same_codes(text, span.start, span.end)
-    if verdict.judge(@rules, thai.decode(text[span.start..span.end])) is some(found) {
-      findings.push(Finding { span, verdict: found })
-    }
-
-    proof check_one_more(self, text, earlier, judged_to, at, span, findings)
-    judged_to = span.end
+    @check_stretch(text, stretch, edit findings)
+    proof check_one_more(self, text, earlier, judged_to, at, stretch, findings)
+    judged_to = stretch.end
   }
 
   proof check_the_rest(self, text, findings, judged_to)
   findings
+}
+
+fn Checker.check_stretch(self, text: [u8], stretch: Span, edit findings: List<Finding>) {
+  proved require @stretches.is_stretch(text, stretch.start, stretch.end)
+  proved require are_in_order(findings, stretch.start) and @are_judged(text, findings)
+  claim are_in_order(findings, stretch.end) and @are_judged(text, findings)
+  claim @adds_stretch(text, old findings, stretch, findings)
+
+  (from, to) = (stretch.start, stretch.end)
+  proof stretches.has_its_codes(@stretches, text, from, to)
+  proof thai.slice_has_same_codes(text, from, to)
+  judged = clusters.split(@rules, thai.decode(text[from..to]))
+  spec all = judged
+  prove all == @clusters_in(text, from, to)
+  for at, cluster in take judged {
+    invariant are_in_order(findings, from + if at == 0 { 0 } else { 3 * all[at - 1].end })
+    invariant @are_judged(text, findings)
+    invariant every start: Size {
+      every end: Size {
+        has_finding(findings, start, end)
+          == (has_finding(old findings, start, end) or has_verdict(all[..at], from, start, end))
+      }
+    }
+
+    proof describe_cluster(self, text, from, to, at)
+    span = Span { start: from + char_bytes * cluster.start, end: from + char_bytes * cluster.end }
+    if take cluster.verdict is some(found) { findings.push(Finding { span, verdict: found }) }
+  }
 }
 
 // The text with each repair or decision in place of what was typed, and every other byte as it was.
@@ -175,9 +246,7 @@ pub proof fn two_tones_are_left_for_review(checker: Checker, text: [u8], at: Siz
     if finding.verdict is :repair(_, _) { finding.span.end <= at or end <= finding.span.start }
   }
 
-  spec span = checker.joins.cluster_at(text, at)
-  two_tones_are_in_their_cluster(checker, text, span, at, marks)
-  prove has_finding(checker.check(text), span.start, span.end)
+  two_tones_are_in_one_slip(checker, text, at, marks)
 }
 
 // Text that the table permits has no findings, wherever it's cut into clusters.
@@ -198,8 +267,23 @@ pub proof fn correct_text_has_no_findings(
   }
 }
 
-// Whichever of its repairs a first run makes, each finding of a second run is one that the first
-// left alone. So no repair makes a new slip, even with its neighbors.
+// With any finding, they have all the others of its phrase.
+pub spec fn are_whole_phrases(text: [u8], chosen: [Finding], all: [Finding]) -> Bool {
+  are_in_order(chosen, text.size) and every finding in chosen {
+    all.has(finding) and every other in all {
+      if thai.is_run(
+        text,
+        min(finding.span.start, other.span.start),
+        max(finding.span.end, other.span.end),
+      ) {
+        chosen.has(other)
+      }
+    }
+  }
+}
+
+// Whichever phrases a first run repairs, each finding of a second run is one that the first left
+// alone. So no repair makes a new slip, even with its neighbors.
 pub proof fn repairs_make_no_new_findings(
   checker: Checker,
   text: [u8],
@@ -207,31 +291,26 @@ pub proof fn repairs_make_no_new_findings(
   repaired: [u8],
 ) {
   require checker.check(text) returns _, checker.check(repaired) returns _
-  require are_in_order(chosen, text.size),
-    every finding in chosen { checker.check(text).has(finding) }
+  require are_whole_phrases(text, chosen, checker.check(text))
   require repaired == with_repairs(text, chosen)
   claim every again in checker.check(repaired) {
-    any first in checker.check(text) {
-      first.verdict == again.verdict
-        and first.span.start == offset_before_repairs(chosen, again.span.start)
-        and not (first.verdict is :repair(_, _) and chosen.has(first))
-    }
+    was_left(text, checker.check(text), chosen, again)
   } by {
-    a_slip_was_there_before(checker, text, chosen, again.span.start, again.span.end)
-    spec start = offset_before_repairs(chosen, again.span.start)
-    prove has_finding(checker.check(text), start, start + again.span.end - again.span.start)
+    a_finding_was_left(checker, text, chosen, repaired, again)
   }
 }
 
-// Where a byte of the repaired text was in the text as typed.
-pub spec fn offset_before_repairs(findings: [Finding], at: Int) -> Int {
-  last = findings.last() else return at
-  offset = offset_before_repairs(findings[..findings.size - 1], at)
-  if last.verdict is :repair(_, codes) and offset >= last.span.start {
-    offset - 3 * codes.size + (last.span.end - last.span.start)
-  } else {
-    offset
+pub spec fn was_left(text: [u8], all: [Finding], chosen: [Finding], again: Finding) -> Bool {
+  any first in all {
+    first.verdict == again.verdict
+      and again.span.start == offset_after_repairs(text, chosen, first.span.start)
+      and not (first.verdict is :repair(_, _) and chosen.has(first))
   }
+}
+
+// Where a byte of the text as typed is in the repaired text.
+pub spec fn offset_after_repairs(text: [u8], findings: [Finding], at: Int) -> Int {
+  with_repairs(text[..max(min(at, text.size), 0)], findings).size
 }
 
 pub proof fn a_second_run_makes_no_repairs(checker: Checker, text: [u8], repaired: [u8]) {

@@ -94,7 +94,7 @@ test "the findings are the model's, for generated text" (pressed: List<Key>) {
   expect Checker(standard_rules()).slips_in(text) == model.slips_in(text)
 }
 
-// Judges every cluster, with no screen.
+// Judges every cluster of each whole phrase, with no screen and no stretches.
 fn Checker.plain_check(self, text: Str) -> List<Finding> {
   var findings = List<Finding>(), at = 0
   while at < text.size {
@@ -103,12 +103,12 @@ fn Checker.plain_check(self, text: Str) -> List<Finding> {
       continue
     }
 
-    span = @joins.cluster_at(text, at)
-    if verdict.judge(@rules, thai.decode(text.bytes[span.start..span.end])) is some(found) {
-      findings.push(Finding { span, verdict: found })
+    start = at
+    while thai.code_at(text, at) is not none { at += 3 }
+    for cluster in clusters.split(@rules, thai.decode(text.bytes[start..at])) {
+      span = Span { start: start + 3 * cluster.start, end: start + 3 * cluster.end }
+      if cluster.verdict is some(found) { findings.push(Finding { span, verdict: found }) }
     }
-
-    at = span.end
   }
 
   findings

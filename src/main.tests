@@ -296,7 +296,7 @@ test "answers are applied and reported, and a second run changes nothing" with s
     kept,4,name,doubtful lookalike,U+0E24 U+0E32,,ฤาษีเเดง
     repair,4,name,lookalike,U+0E40 U+0E40,U+0E41,ฤาษีเเดง
     decided,5,name,a.csv:4,U+0E17 U+0E32 U+0E48 U+0E40 U+0E23 U+0E37 U+0E2D,U+0E17 U+0E48 U+0E32 U+0E40 U+0E23 U+0E37 U+0E2D,ทา่เรือ ป่่า
-    repair,5,name,doubled mark,U+0E1B U+0E48 U+0E48 U+0E32,U+0E1B U+0E48 U+0E32,ทา่เรือ ป่่า
+    repair,5,name,doubled mark,U+0E1B U+0E48 U+0E48,U+0E1B U+0E48,ทา่เรือ ป่่า
     identical,2,name,group 1,,,บ้านแสง
     identical,3,name,group 1,,,บ้านแสง
     """
@@ -315,7 +315,7 @@ test "answers are applied and reported, and a second run changes nothing" with s
 test "several sheets answer for the checked columns, and the rest is asked again" with scenarios {
   rows = """
     decided,2,about,a.csv:2,U+0E1A U+0E49 U+0E48 U+0E32 U+0E19,U+0E1A U+0E49 U+0E32 U+0E19,บ้่าน บ้่านสวน
-    review,2,about,two different tone marks,U+0E1A U+0E49 U+0E48 U+0E32,,บ้่าน บ้่านสวน
+    review,2,about,two different tone marks,U+0E1A U+0E49 U+0E48,,บ้่าน บ้่านสวน
     decided,3,name,b.csv:3,U+0E48,,Hotel่
     identical,2,name,group 1,,,Hotel
     identical,3,name,group 1,,,Hotel
@@ -384,13 +384,13 @@ const weekly_listings =
 test "each run replaces the saved sheet with what's still unanswered" with scenarios {
   first_report = """
     review,2,name,mark with nothing to carry it,U+0E32 U+0E48,,ทา่เรือ Inn
-    review,3,name,two different tone marks,U+0E1A U+0E49 U+0E48 U+0E32,,บ้่านสวน
-    repair,4,name,doubled mark,U+0E1B U+0E48 U+0E48 U+0E32,U+0E1B U+0E48 U+0E32,ป่่าตอง
-    review,6,name,two different tone marks,U+0E1A U+0E49 U+0E48 U+0E32,,Villa บ้่านสวน
+    review,3,name,two different tone marks,U+0E1A U+0E49 U+0E48,,บ้่านสวน
+    repair,4,name,doubled mark,U+0E1B U+0E48 U+0E48,U+0E1B U+0E48,ป่่าตอง
+    review,6,name,two different tone marks,U+0E1A U+0E49 U+0E48,,Villa บ้่านสวน
     review,7,name,mark with nothing to carry it,U+0E52 U+0E48,,ซอย ๒่
     """
   doubts_in_sheet = """
-    review,2,phrase,two different tone marks,U+0E1A U+0E49 U+0E48 U+0E32,,บ้่านสวน
+    review,2,phrase,two different tone marks,U+0E1A U+0E49 U+0E48,,บ้่านสวน
     review,3,phrase,mark with nothing to carry it,U+0E32 U+0E48,,ทา่เรือ
     review,4,phrase,mark with nothing to carry it,U+0E52 U+0E48,,๒่
     """
@@ -399,7 +399,7 @@ test "each run replaces the saved sheet with what's still unanswered" with scena
   last_report = """
     kept,2,name,mark with nothing to carry it,U+0E32 U+0E48,,ทา่เรือ Inn
     decided,3,name,a.csv:2,U+0E1A U+0E49 U+0E48 U+0E32 U+0E19 U+0E2A U+0E27 U+0E19,U+0E1A U+0E49 U+0E32 U+0E19 U+0E2A U+0E27 U+0E19,บ้่านสวน
-    repair,4,name,doubled mark,U+0E1B U+0E48 U+0E48 U+0E32,U+0E1B U+0E48 U+0E32,ป่่าตอง
+    repair,4,name,doubled mark,U+0E1B U+0E48 U+0E48,U+0E1B U+0E48,ป่่าตอง
     decided,6,name,a.csv:2,U+0E1A U+0E49 U+0E48 U+0E32 U+0E19 U+0E2A U+0E27 U+0E19,U+0E1A U+0E49 U+0E32 U+0E19 U+0E2A U+0E27 U+0E19,Villa บ้่านสวน
     decided,7,name,a.csv:3,U+0E52 U+0E48,U+0E52,ซอย ๒่
     identical,3,name,group 1,,,บ้านสวน

@@ -153,7 +153,7 @@ pub fn Rules.tidy(self, codes: [Code]) -> List<Code> {
 pub proof fn tidying_keeps_the_ends(rules: Rules, before: [Code], after: [Code]) {
   require rules.have_same_marks(before, after), before.size > 0
   claim after.size > 0
-  claim rules.is_mark(before[0]) or after[0] == before[0]
+  claim if rules.is_mark(before[0]) { rules.is_mark(after[0]) } else { after[0] == before[0] }
   claim if rules.is_mark(before[before.size - 1]) {
     rules.is_mark(after[after.size - 1])
   } else {

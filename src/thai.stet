@@ -124,3 +124,37 @@ pub proof fn slice_has_same_codes(text: [u8], start: Int, end: Int) {
   claim codes_between(text[start..end], 0, end - start) == codes
   claim has_codes_at(text[start..end], 0, codes)
 }
+
+pub proof fn part_of_a_run(text: [u8], from: Int, to: Int, first: Int, last: Int) {
+  spec (start, end) = (from + 3 * first, from + 3 * last)
+
+  require is_run(text, from, to), from <= start < end <= to
+
+  claim is_run(text, start, end) and has_codes_at(text, start, codes_between(text, start, end))
+  claim codes_between(text, start, end) == codes_between(text, from, to)[first..last]
+}
+
+pub proof fn encode_both(first: [Code], second: [Code]) {
+  claim encoded(first + second) == encoded(first) + encoded(second)
+}
+
+pub proof fn a_run_is_its_encoding(text: [u8], start: Int, end: Int) {
+  require is_run(text, start, end)
+  decreases end - start
+  claim text[start..end] == encoded(codes_between(text, start, end))
+
+  spec codes = codes_between(text, start, end)
+  prove char_at(text, end - 3) == codes[codes.size - 1]
+  prove codes[..codes.size - 1] == codes_between(text, start, end - 3)
+  if start < end - 3 { a_run_is_its_encoding(text, start, end - 3) }
+}
+
+pub proof fn find_encoding(text: [u8], start: Int, codes: [Code]) {
+  require 0 <= start <= text.size - 3 * codes.size,
+    text[start..start + 3 * codes.size] == encoded(codes)
+  claim has_codes_at(text, start, codes)
+
+  prove every index in 0..codes.size {
+    char_at(text, start + 3 * index) == char_at(encoded(codes), 3 * index)
+  }
+}

@@ -1,4 +1,4 @@
-// Decides what to do with a cluster: a character and its marks, with any lookalike around them.
+// Decides what to do with a cluster: a character and its marks, or several that a sequence joins.
 import ./rules { Lookalike, Rules }
 import ./thai { Code }
 
@@ -200,6 +200,12 @@ pub fn judge(rules: Rules, cluster: [Code]) -> Verdict? {
   :repair(if repaired.size < cluster.size { :doubled } else { :misordered }, repaired)
 }
 
+pub spec fn is_judged(rules: Rules, cluster: [Code], outcome: Verdict?) -> Bool {
+  cluster.size <= Size.max_items()
+    and judge(rules, cluster) returns _
+    and judge(rules, cluster) == outcome
+}
+
 pub proof fn a_repair_needs_no_second_one(rules: Rules, cluster: [Code]) {
   claim if judge(rules, cluster) is some(:repair(_, repaired)) { judge(rules, repaired) is none }
 }
@@ -285,7 +291,7 @@ fn has_two_tones(rules: Rules, codes: [Code]) -> Bool {
 }
 
 // It's none if a lookalike is doubtful, or if two overlap, as in เเเ, so that either may be meant.
-fn replace_lookalikes(rules: Rules, codes: [Code]) -> List<Code>? {
+pub fn replace_lookalikes(rules: Rules, codes: [Code]) -> List<Code>? {
   claim if result is some(replaced) { is_replaced(rules, codes, replaced) }
   claim if not has_lookalike(rules, codes) { result == codes }
   claim if result is not none {

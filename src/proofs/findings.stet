@@ -1,18 +1,141 @@
 part of findings
 
-// The findings are the slips before `limit`, and no cluster lies across that.
+// The findings are the slips before `limit`, and no stretch lies across that.
 spec fn Checker.is_checked_to(self, text: [u8], findings: [Finding], limit: Int) -> Bool {
   every start: Size {
+    every end: Size { @is_known(text, findings, limit, start, end) }
+  }
+}
+
+spec fn Checker.is_known(
+  self,
+  text: [u8],
+  findings: [Finding],
+  limit: Int,
+  start: Int,
+  end: Int,
+) -> Bool {
+  has_finding(findings, start, end) == (end <= limit and @has_slip(text, start, end))
+    and if @stretches.is_stretch(text, start, end) {
+      limit <= start or (end <= limit and @is_accounted_for(text, start, end))
+    }
+}
+
+// Whether a flawed one of these clusters, of the stretch at `from`, is between these offsets.
+spec fn has_verdict(found: [Cluster], from: Int, start: Int, end: Int) -> Bool {
+  any cluster in found {
+    cluster.verdict is not none
+      and start == from + 3 * cluster.start
+      and end == from + 3 * cluster.end
+  }
+}
+
+spec fn Checker.adds_stretch(
+  self,
+  text: [u8],
+  earlier: [Finding],
+  stretch: Span,
+  findings: [Finding],
+) -> Bool {
+  found = @clusters_in(text, stretch.start, stretch.end)
+  found.size > 0 and every start: Size {
     every end: Size {
-      has_finding(findings, start, end) == (end <= limit and @has_slip(text, start, end))
-        and if @joins.is_cluster(text, start, end) { end <= limit or limit <= start }
+      has_finding(findings, start, end)
+        == (has_finding(earlier, start, end) or has_verdict(found, stretch.start, start, end))
     }
   }
 }
 
+// It's a run of Thai that isn't cut off from a character that could carry its first.
+spec fn Checker.stands_alone(self, text: [u8], start: Int, end: Int) -> Bool {
+  thai.is_run(text, start, end)
+    and thai.has_codes_at(text, start, codes_between(text, start, end))
+    and if char_at(text, start) is some(first) and @rules.is_mark(first) {
+      char_at(text, start - 3) is none
+    }
+}
+
+proof fn describe_cluster(checker: Checker, text: [u8], from: Int, to: Int, index: Int) {
+  spec found = checker.clusters_in(text, from, to)
+
+  require checker.stretches.is_stretch(text, from, to), 0 <= index < found.size
+
+  spec cluster = found[index]
+  spec (start, end) = (from + 3 * cluster.start, from + 3 * cluster.end)
+  claim end <= to
+    and checker.is_cluster(text, start, end)
+    and checker.stands_alone(text, start, end)
+  claim verdict.is_judged(checker.rules, codes_between(text, start, end), cluster.verdict)
+  claim checker.has_slip(text, start, end) == (cluster.verdict is not none)
+
+  stretches.has_its_codes(checker.stretches, text, from, to)
+  prove end <= to
+  thai.part_of_a_run(text, from, to, cluster.start, cluster.end)
+  prove checker.is_cluster_in(text, from, to, start, end)
+}
+
+proof fn a_cluster_stands_alone(checker: Checker, text: [u8], start: Int, end: Int) {
+  require checker.is_cluster(text, start, end)
+  claim checker.stands_alone(text, start, end)
+
+  prove every from in 0..=start {
+    every to in end..=text.size {
+      if checker.is_cluster_in(text, from, to, start, end) {
+        checker.stands_alone(text, start, end)
+      }
+    }
+  } by {
+    prove every at, cluster in checker.clusters_in(text, from, to) {
+      checker.stands_alone(text, from + 3 * cluster.start, from + 3 * cluster.end)
+    } by {
+      describe_cluster(checker, text, from, to, at)
+    }
+  }
+}
+
+// A stretch has just the slips that its own clusters do.
+proof fn slips_of_stretch(checker: Checker, text: [u8], from: Int, to: Int, start: Int, end: Int) {
+  spec found = checker.clusters_in(text, from, to)
+
+  require checker.stretches.is_stretch(text, from, to)
+
+  claim has_verdict(found, from, start, end)
+    == (checker.has_slip(text, start, end) and from < end and start < to)
+  claim if has_verdict(found, from, start, end) { from <= start < end <= to }
+
+  prove every at, cluster in found {
+    from + 3 * cluster.end <= to
+      and checker.has_slip(text, from + 3 * cluster.start, from + 3 * cluster.end)
+        == (cluster.verdict is not none)
+  } by {
+    describe_cluster(checker, text, from, to, at)
+  }
+
+  prove every other_from in 0..=start {
+    every other_to in end..=text.size {
+      if checker.is_cluster_in(text, other_from, other_to, start, end)
+          and from < end
+          and start < to {
+        other_from == from and other_to == to
+      }
+    }
+  } by {
+    stretches.stretches_never_overlap(checker.stretches, text, from, to, other_from, other_to)
+  }
+}
+
 proof fn a_slip_is_flagged(checker: Checker, text: [u8], start: Int, end: Int) {
-  require checker.has_slip(text, start, end)
-  claim any at in start..end { checker.screen.flags(checker.rules, text, at) }
+  claim if checker.has_slip(text, start, end) or not checker.is_accounted_for(text, start, end) {
+    end <= text.size and any at in start..end { checker.screen.flags(checker.rules, text, at) }
+  }
+
+  if checker.is_cluster(text, start, end) {
+    a_cluster_stands_alone(checker, text, start, end)
+  } else if checker.stretches.is_stretch(text, start, end) {
+    stretches.has_its_codes(checker.stretches, text, start, end)
+  } else {
+    return
+  }
 
   spec codes = codes_between(text, start, end)
   screen.every_slip_is_flagged(checker.screen, checker.rules, text, start, codes)
@@ -24,33 +147,30 @@ proof fn check_one_more(
   earlier: [Finding],
   judged_to: Int,
   at: Int,
-  span: Span,
+  stretch: Span,
   findings: [Finding],
 ) {
   require checker.is_checked_to(text, earlier, judged_to),
-    checker.joins.is_cluster(text, span.start, span.end)
-  require judged_to <= at, span.start <= at < span.end
+    checker.stretches.is_stretch(text, stretch.start, stretch.end)
+  require judged_to <= at, stretch.start <= at < stretch.end
   require every before in judged_to..at { not checker.screen.flags(checker.rules, text, before) }
-  require if checker.has_slip(text, span.start, span.end) {
-    findings.last() is some(last) and last.span == span and findings == earlier + [last]
-  } else {
-    findings == earlier
-  }
+  require checker.adds_stretch(text, earlier, stretch, findings)
 
-  claim judged_to <= span.start
-  claim checker.is_checked_to(text, findings, span.end)
+  claim checker.is_checked_to(text, findings, stretch.end)
 
+  prove checker.is_known(text, earlier, judged_to, stretch.start, stretch.end)
   prove every start: Size {
-    every end: Size {
-      has_finding(findings, start, end) == (end <= span.end and checker.has_slip(text, start, end))
-        and if checker.joins.is_cluster(text, start, end) { end <= span.end or span.end <= start }
-    }
+    every end: Size { checker.is_known(text, findings, stretch.end, start, end) }
   } by {
-    if checker.joins.is_cluster(text, start, end) {
-      clusters.clusters_never_overlap(checker.joins, text, start, end, span.start, span.end)
+    prove checker.is_known(text, earlier, judged_to, start, end)
+    if checker.stretches.is_stretch(text, start, end) {
+      stretches.stretches_never_overlap(
+        checker.stretches, text, start, end, stretch.start, stretch.end,
+      )
     }
 
-    if checker.has_slip(text, start, end) { a_slip_is_flagged(checker, text, start, end) }
+    slips_of_stretch(checker, text, stretch.start, stretch.end, start, end)
+    a_slip_is_flagged(checker, text, start, end)
   }
 }
 
@@ -60,9 +180,11 @@ proof fn check_the_rest(checker: Checker, text: [u8], findings: [Finding], judge
   claim every start: Size {
     every end: Size {
       has_finding(findings, start, end) == checker.has_slip(text, start, end)
+        and checker.is_accounted_for(text, start, end)
     }
   } by {
-    if checker.has_slip(text, start, end) { a_slip_is_flagged(checker, text, start, end) }
+    prove checker.is_known(text, findings, judged_to, start, end)
+    a_slip_is_flagged(checker, text, start, end)
   }
 }
 
@@ -79,24 +201,73 @@ proof fn keep_the_rest(text: [u8], findings: [Finding], limit: Int) {
   if findings.last() is some(last) { keep_the_rest(text, findings[..findings.size - 1], limit) }
 }
 
-proof fn two_tones_are_in_their_cluster(
-  checker: Checker,
+proof fn two_tones_are_in_their_run(
+  rules: Rules,
   text: [u8],
-  span: Span,
+  start: Int,
+  end: Int,
   at: Int,
   marks: [Code],
 ) {
-  spec codes = codes_between(text, span.start, span.end)
+  spec codes = codes_between(text, start, end)
 
-  require checker.joins.is_cluster(text, span.start, span.end), (at - span.start) % 3 == 0
-  require span.start <= at, at + 3 * marks.size <= span.end, thai.has_codes_at(text, at, marks)
-  require verdict.are_rival_tones(checker.rules, marks, 0, marks.size - 1)
+  require start <= at,
+    (at - start) % 3 == 0,
+    at + 3 * marks.size <= end,
+    thai.has_codes_at(text, at, marks)
+  require verdict.are_rival_tones(rules, marks, 0, marks.size - 1)
 
-  claim verdict.carries_two_tones(checker.rules, codes)
+  claim verdict.carries_two_tones(rules, codes)
 
-  spec first = (at - span.start) / 3
+  spec first = (at - start) / 3
   prove every index in first..first + marks.size { codes[index] == marks[index - first] }
-  prove verdict.are_rival_tones(checker.rules, codes, first, first + marks.size - 1)
+  prove verdict.are_rival_tones(rules, codes, first, first + marks.size - 1)
+}
+
+proof fn two_tones_are_in_one_slip(checker: Checker, text: [u8], at: Size, marks: [Code]) {
+  require checker.check(text) returns _, thai.has_codes_at(text, at, marks)
+  require verdict.are_rival_tones(checker.rules, marks, 0, marks.size - 1)
+  claim any finding in checker.check(text) {
+    finding.verdict == :review(:two_tones)
+      and finding.span.start <= at
+      and at + 3 * marks.size <= finding.span.end
+  }
+
+  prove every mark in marks { checker.rules.is_mark(mark) }
+
+  spec stretch = checker.stretches.stretch_at(text, at)
+  spec (from, to) = (stretch.start, stretch.end)
+  marks_go_on(checker.rules, text, at, marks, to)
+  two_tones_are_in_their_run(checker.rules, text, from, to, at, marks)
+  a_flawed_stretch_has_clusters(checker, text, from, to)
+
+  spec found = checker.clusters_in(text, from, to)
+  prove found.size > 0 and at < from + 3 * found[found.size - 1].end
+  spec index = found.find_where(cluster => at < from + 3 * cluster.end) else 0
+  spec (start, end) = (from + 3 * found[index].start, from + 3 * found[index].end)
+  prove start <= at < end
+  describe_cluster(checker, text, from, to, index)
+  if index + 1 < found.size { describe_cluster(checker, text, from, to, index + 1) }
+  marks_go_on(checker.rules, text, at, marks, end)
+  two_tones_are_in_their_run(checker.rules, text, start, end, at, marks)
+  prove has_finding(checker.check(text), start, end)
+}
+
+proof fn a_flawed_stretch_has_clusters(checker: Checker, text: [u8], from: Size, to: Size) {
+  require checker.check(text) returns _
+  claim checker.is_accounted_for(text, from, to)
+
+  prove are_runs_of(text, checker.check(text))
+}
+
+proof fn marks_go_on(rules: Rules, text: [u8], at: Int, marks: [Code], cut: Int) {
+  require thai.has_codes_at(text, at, marks), every mark in marks { rules.is_mark(mark) }
+  claim if at < cut < at + 3 * marks.size and (cut - at) % 3 == 0 {
+    char_at(text, cut - 3) is not none and char_at(text, cut) is some(mark) and rules.is_mark(mark)
+  } by {
+    prove char_at(text, cut) == marks[(cut - at) / 3]
+    prove char_at(text, cut - 3) == marks[(cut - at) / 3 - 1]
+  }
 }
 
 proof fn no_slip_is_in_correct_text(
@@ -110,9 +281,15 @@ proof fn no_slip_is_in_correct_text(
   require thai.has_codes_at(text, at, codes), verdict.is_correct(checker.rules, codes)
   claim if at <= start and end <= at + 3 * codes.size { not checker.has_slip(text, start, end) }
 
-  if at <= start and end <= at + 3 * codes.size and checker.joins.is_cluster(text, start, end) {
+  if at <= start and end <= at + 3 * codes.size and checker.is_cluster(text, start, end) {
+    a_cluster_stands_alone(checker, text, start, end)
     spec first = (start - at) / 3
     spec last = (end - at) / 3
+    prove char_at(text, at + 3 * first) == codes[first]
+    prove start == at + 3 * first and end == at + 3 * last
+    prove verdict.is_in_place(checker.rules, codes, first)
+    prove first == 0 or char_at(text, start - 3) == codes[first - 1]
+    prove codes_between(text, start, end) == codes[first..last]
     verdict.part_of_correct_text_is_correct(checker.rules, codes, first, last)
   }
 }

@@ -1,210 +1,433 @@
-// Why a repair makes no new slip. Its characters are correct, and its ends join nothing that the
-// slip's ends didn't. So each cluster of the new text is inside the repair, or was there before.
-// The repairs are taken from last to first, which leaves the earlier ones' offsets as they were.
+// Why a repair makes no new slip. It moves no end of a stretch, so each stretch of the new text is
+// an old one, as it was or with all of its repairs. Splitting that again finds nothing new.
 part of findings
 
-spec fn Checker.is_sound(self, text: [u8], finding: Finding) -> Bool {
-  @joins.is_cluster(text, finding.span.start, finding.span.end)
+// A run over `text`, which saves the repairs among its `chosen` findings.
+spec data FirstRun { checker: Checker, text: List<u8>, all: List<Finding>, chosen: List<Finding> }
+
+spec fn FirstRun.is_real(self) -> Bool {
+  @checker.are_judged(@text, @all)
+    and are_whole_phrases(@text, @chosen, @all)
+    and (every finding in @chosen { is_sound(@checker.stretches, @text, finding) })
+    and every start: Size {
+      every end: Size {
+        has_finding(@all, start, end) == @checker.has_slip(@text, start, end)
+      }
+    }
+    and @text.size <= Size.max_items()
+}
+
+spec fn FirstRun.saved(self) -> [u8] { with_repairs(@text, @chosen) }
+spec fn FirstRun.moved(self, at: Int) -> Int { offset_after_repairs(@text, @chosen, at) }
+
+spec fn FirstRun.chooses(self, from: Int, to: Int) -> Bool {
+  any finding in @chosen { from < finding.span.end <= to }
+}
+
+spec fn is_sound(stretches: Stretches, text: [u8], finding: Finding) -> Bool {
+  thai.is_run(text, finding.span.start, finding.span.end)
     and finding.verdict is :repair(_, _) | :review(_)
     and if finding.verdict is :repair(_, codes) {
-      verdict.is_correct(@rules, codes)
-        and verdict.is_faithful(
-          @rules,
-          codes_between(text, finding.span.start, finding.span.end),
-          codes,
-        )
+      codes.size > 0
+        and goes_on(stretches, text, finding.span.start) == stretches.go_on_at(codes[0])
     }
 }
 
-spec fn joins_no_more(joins: Joins, before: [Code], after: [Code]) -> Bool {
-  before.size > 0 and after.size > 0 and every other: Code {
-    (if joins.joins(other, after[0]) { joins.joins(other, before[0]) })
-      and if joins.joins(after[after.size - 1], other) {
-        joins.joins(before[before.size - 1], other)
-      }
+spec fn goes_on(stretches: Stretches, text: [u8], at: Int) -> Bool? {
+  stretches.go_on_at(try char_at(text, at))
+}
+
+// It's inside neither a stretch nor a Thai character.
+spec fn is_break(stretches: Stretches, text: [u8], at: Int) -> Bool {
+  0 <= at <= text.size
+    and not stretches.are_joined_at(text, at)
+    and char_at(text, at - 1) is none
+    and char_at(text, at - 2) is none
+}
+
+proof fn pass_unrepaired(text: [u8], findings: [Finding], start: Int, end: Int) {
+  require 0 <= start <= end <= text.size
+  require every finding in findings {
+    finding.verdict.saved_form() is none or not start < finding.span.end <= end
+  }
+
+  claim with_repairs(text[..end], findings)
+    == with_repairs(text[..start], findings) + text[start..end]
+
+  if findings.size > 0 {
+    pass_unrepaired(text, findings[..findings.size - 1], start, end)
   }
 }
 
-proof fn tidying_joins_no_more(checker: Checker, before: [Code], after: [Code]) {
-  require checker.rules.have_same_marks(before, after), before.size > 0
-  claim joins_no_more(checker.joins, before, after)
-
-  rules.tidying_keeps_the_ends(checker.rules, before, after)
-}
-
-proof fn replacing_joins_no_more(checker: Checker, before: [Code], after: [Code]) {
-  require verdict.is_replaced(checker.rules, before, after), before.size > 0
-  decreases before.size
-  claim joins_no_more(checker.joins, before, after)
-
-  spec (most, most_after) = (before[..before.size - 1], after[..max(after.size - 1, 0)])
-  if after.last() == before.last() and verdict.is_replaced(checker.rules, most, most_after) {
-    if most.size > 0 { replacing_joins_no_more(checker, most, most_after) }
-  } else {
-    prove every lookalike in checker.rules.lookalikes {
-      if verdict.ends_in_replacement(checker.rules, before, after, lookalike) {
-        joins_no_more(checker.joins, before, after)
-      }
-    } by {
-      if lookalike.meant is some(meant) {
-        spec (rest, rest_after) =
-          (before[..before.size - lookalike.typed.size], after[..after.size - meant.size])
-        if rest.size > 0 { replacing_joins_no_more(checker, rest, rest_after) }
-      }
-    }
+proof fn pass_repair(text: [u8], findings: [Finding], repair: Finding) {
+  require are_runs_of(text, findings), findings.has(repair)
+  claim if repair.verdict.saved_form() is some(mended) {
+    with_repairs(text[..repair.span.end], findings)
+      == with_repairs(text[..repair.span.start], findings) + mended
   }
+
+  if findings.last() != repair { pass_repair(text, findings[..findings.size - 1], repair) }
 }
 
-proof fn a_repair_joins_no_more(checker: Checker, typed: [Code], repaired: [Code]) {
-  require verdict.is_faithful(checker.rules, typed, repaired), typed.size > 0
-  claim joins_no_more(checker.joins, typed, repaired)
-
-  prove every tidied: List<Code> {
-    every replaced: List<Code> {
-      if checker.rules.have_same_marks(typed, tidied)
-          and verdict.is_replaced(checker.rules, tidied, replaced)
-          and checker.rules.have_same_marks(replaced, repaired) {
-        joins_no_more(checker.joins, typed, repaired)
-      }
-    }
-  } by {
-    tidying_joins_no_more(checker, typed, tidied)
-    replacing_joins_no_more(checker, tidied, replaced)
-
-    // A replacement is tidied too.
-    tidying_joins_no_more(checker, replaced, repaired)
+// The repairs are taken from last to first, which leaves the earlier ones' offsets as they were.
+proof fn keep_both_sides(stretches: Stretches, text: [u8], findings: [Finding], at: Int) {
+  require 0 <= at <= text.size, are_in_order(findings, text.size)
+  require every finding in findings {
+    is_sound(stretches, text, finding) and not finding.span.start < at < finding.span.end
   }
-}
 
-// `after` has the characters of `before` outside the cluster from `start` to `end`, and `codes` in
-// its place, which are cut off from their neighbors as it was.
-spec fn is_spliced(
-  joins: Joins,
-  before: [u8],
-  start: Int,
-  end: Int,
-  codes: [Code],
-  after: [u8],
-) -> Bool {
-  new_end = start + 3 * codes.size
-  joins.is_cluster(before, start, end)
-    and codes.size > 0
-    and after.size - new_end == before.size - end
-    and thai.has_codes_at(after, start, codes)
-    and (every at in -3..start { char_at(after, at) == char_at(before, at) })
-    and (every at in new_end - 2..=after.size {
-      char_at(after, at) == char_at(before, at - new_end + end)
-    })
-    and not joins.are_joined_at(after, start)
-    and not joins.are_joined_at(after, new_end)
-}
+  spec (before, saved) = (with_repairs(text[..at], findings), with_repairs(text, findings))
 
-proof fn splice(checker: Checker, text: [u8], span: Span, codes: [Code], after: [u8]) {
-  spec typed = codes_between(text, span.start, span.end)
-
-  require checker.joins.is_cluster(text, span.start, span.end),
-    verdict.is_faithful(checker.rules, typed, codes)
-  require after == text[..span.start] + thai.encoded(codes) + text[span.end..]
-
-  claim is_spliced(checker.joins, text, span.start, span.end, codes, after)
-
-  a_repair_joins_no_more(checker, typed, codes)
-  clusters.has_its_codes(checker.joins, text, span.start, span.end)
-  prove every index, code in codes { char_at(after, span.start + 3 * index) == code }
-}
-
-// Two texts have the same cluster where they have the same characters, and are cut alike around
-// them.
-proof fn move_cluster(joins: Joins, text: [u8], start: Int, end: Int, other: [u8], to: Int) {
-  spec to_end = to + end - start
-
-  require joins.is_cluster(text, start, end), 0 <= to, to_end <= other.size
-  require every at in to..to_end { char_at(other, at) == char_at(text, at - to + start) }
-  require not joins.are_joined_at(other, to), not joins.are_joined_at(other, to_end)
-
-  claim joins.is_cluster(other, to, to_end)
-  claim codes_between(other, to, to_end) == codes_between(text, start, end)
-}
-
-// No cluster lies across a cut that has a character beside it.
-proof fn no_cluster_crosses(joins: Joins, text: [u8], start: Int, end: Int, cut: Int) {
-  require joins.is_cluster(text, start, end), not joins.are_joined_at(text, cut)
-  require char_at(text, cut) is not none or char_at(text, cut - 3) is not none
-  claim end <= cut or cut <= start
-}
-
-proof fn a_slip_is_outside_the_splice(
-  checker: Checker,
-  before: [u8],
-  span: Span,
-  codes: [Code],
-  after: [u8],
-  start: Int,
-  end: Int,
-) {
-  spec new_end = span.start + 3 * codes.size
-  spec from = if start < span.start { start } else { start - new_end + span.end }
-
-  require is_spliced(checker.joins, before, span.start, span.end, codes, after)
-  require verdict.is_correct(checker.rules, codes), checker.has_slip(after, start, end)
-
-  claim end <= span.start or new_end <= start
-  claim checker.joins.is_cluster(before, from, from + end - start)
-  claim codes_between(before, from, from + end - start) == codes_between(after, start, end)
-
-  // The slip doesn't cross the repair's start.
-  no_cluster_crosses(checker.joins, after, start, end, span.start)
-
-  // Nor does it cross the repair's end, or lie inside the repair.
-  no_cluster_crosses(checker.joins, after, start, end, new_end)
-  no_slip_is_in_correct_text(checker, after, span.start, codes, start, end)
-
-  // So it has the same characters and the same cuts as before.
-  move_cluster(checker.joins, after, start, end, before, from)
-}
-
-proof fn a_slip_was_there_before(
-  checker: Checker,
-  text: [u8],
-  findings: [Finding],
-  start: Int,
-  end: Int,
-) {
-  spec repaired = with_repairs(text, findings)
-  spec from = offset_before_repairs(findings, start)
-
-  require are_in_order(findings, text.size),
-    every finding in findings { checker.is_sound(text, finding) }
-  require checker.has_slip(repaired, start, end)
   decreases findings.size
 
-  claim checker.joins.is_cluster(text, from, from + end - start)
-  claim codes_between(text, from, from + end - start) == codes_between(repaired, start, end)
-  claim every finding in findings {
-    if finding.verdict is :repair(_, _) { finding.span.start != from }
-  }
+  claim before.size <= saved.size and saved[..before.size] == before
+  claim goes_on(stretches, saved, before.size) == goes_on(stretches, text, at)
+  claim (char_at(saved, before.size - 3) is none) == (char_at(text, at - 3) is none)
 
   if findings.last() is some(last) {
-    spec earlier = findings[..findings.size - 1]
+    spec (earlier, start, end) = (findings[..findings.size - 1], last.span.start, last.span.end)
     if last.verdict is :repair(_, codes) {
-      spec spliced = text[..last.span.start] + thai.encoded(codes) + text[last.span.end..]
-      splice(checker, text, last.span, codes, spliced)
-      prove every finding in earlier { checker.is_sound(spliced, finding) }
-
-      keep_the_rest(spliced, earlier, last.span.start)
-      a_slip_was_there_before(checker, spliced, earlier, start, end)
-      spec between = offset_before_repairs(earlier, start)
-      a_slip_is_outside_the_splice(
-        checker,
-        text,
-        last.span,
-        codes,
-        spliced,
-        between,
-        between + end - start,
-      )
+      if at <= start {
+        spec spliced = text[..start] + thai.encoded(codes) + text[end..]
+        prove char_at(thai.encoded(codes), 0) == codes[0] and char_at(text, start) is not none
+        prove char_at(spliced, start) == codes[0]
+        prove every offset in -3..start { char_at(spliced, offset) == char_at(text, offset) }
+        prove every finding in earlier { is_sound(stretches, spliced, finding) }
+        keep_the_rest(spliced, earlier, start)
+        prove spliced[..at] == text[..at] and spliced[..start] == text[..start]
+        prove saved == with_repairs(spliced, earlier)
+          and before == with_repairs(spliced[..at], earlier)
+        keep_both_sides(stretches, spliced, earlier, at)
+      } else {
+        spec mended = with_repairs(text[..start], earlier) + thai.encoded(codes)
+        prove char_at(thai.encoded(codes), 3 * codes.size - 3) == codes[codes.size - 1]
+        prove char_at(mended, mended.size - 3) is not none and char_at(text, end - 3) is not none
+        prove saved == mended + text[end..] and before == mended + text[end..at]
+      }
     } else {
-      a_slip_was_there_before(checker, text, earlier, start, end)
+      keep_both_sides(stretches, text, earlier, at)
     }
   }
+}
+
+proof fn keep_break(run: FirstRun, at: Int) {
+  spec cutter = run.checker.stretches
+
+  require run.is_real(), is_break(cutter, run.text, at)
+
+  claim run.moved(at) <= run.saved().size
+    and run.saved()[..run.moved(at)] == with_repairs(run.text[..at], run.chosen)
+  claim not cutter.are_joined_at(run.saved(), run.moved(at))
+  claim if char_at(run.text, at) is none { char_at(run.saved(), run.moved(at)) is none }
+
+  prove every finding in run.chosen { not finding.span.start < at < finding.span.end } by {
+    prove has_finding(run.all, finding.span.start, finding.span.end)
+    no_cluster_crosses(run.checker, run.text, finding.span.start, finding.span.end, at)
+  }
+
+  keep_both_sides(cutter, run.text, run.chosen, at)
+}
+
+proof fn no_cluster_crosses(checker: Checker, text: [u8], start: Int, end: Int, at: Int) {
+  require checker.is_cluster(text, start, end), is_break(checker.stretches, text, at)
+  claim not start < at < end
+
+  prove every from in 0..at {
+    every to in at + 1..=text.size { not checker.stretches.is_stretch(text, from, to) }
+  } by {
+    if checker.stretches.is_stretch(text, from, to) {
+      prove char_at(text, at - (at - from) % 3) is not none
+    }
+  }
+}
+
+// The first run's finding for that cluster of a stretch, if it has one.
+proof fn find_cluster(run: FirstRun, from: Int, to: Int, index: Int) {
+  spec found = run.checker.clusters_in(run.text, from, to)
+
+  require run.is_real(),
+    run.checker.stretches.is_stretch(run.text, from, to),
+    0 <= index < found.size
+
+  spec (start, end) = (from + 3 * found[index].start, from + 3 * found[index].end)
+  claim found[index].verdict is none or any finding in run.all {
+    finding.span.start == start
+      and finding.span.end == end
+      and finding.verdict == found[index].verdict
+  }
+
+  describe_cluster(run.checker, run.text, from, to, index)
+  prove found[index].verdict is none or has_finding(run.all, Size(start), Size(end))
+}
+
+proof fn choose_whole_stretch(run: FirstRun, from: Int, to: Int, other: Finding) {
+  require run.is_real(), run.checker.stretches.is_stretch(run.text, from, to), run.chooses(from, to)
+  require run.all.has(other),
+    from <= other.span.start,
+    other.span.end <= to,
+    (other.span.start - from) % 3 == 0
+  claim run.chosen.has(other)
+
+  if run.chosen.first_where(finding => from < finding.span.end <= to) is some(made) {
+    is_from_a_cluster(run, from, to, made)
+    prove thai.is_run(run.text, from, to)
+    prove thai.is_run(
+      run.text,
+      min(made.span.start, other.span.start),
+      max(made.span.end, other.span.end),
+    )
+  }
+}
+
+proof fn is_from_a_cluster(run: FirstRun, from: Int, to: Int, finding: Finding) {
+  require run.is_real(),
+    run.checker.stretches.is_stretch(run.text, from, to),
+    run.chosen.has(finding)
+  claim if from < finding.span.end <= to {
+    has_verdict(
+      run.checker.clusters_in(run.text, from, to),
+      from,
+      finding.span.start,
+      finding.span.end,
+    )
+  }
+
+  prove has_finding(run.all, finding.span.start, finding.span.end)
+
+  slips_of_stretch(run.checker, run.text, from, to, finding.span.start, finding.span.end)
+}
+
+proof fn pass_cluster(run: FirstRun, from: Int, to: Int, index: Int) {
+  spec (typed, found) =
+    (codes_between(run.text, from, to), run.checker.clusters_in(run.text, from, to))
+
+  require run.is_real(), run.checker.stretches.is_stretch(run.text, from, to), run.chooses(from, to)
+  require 0 <= index < found.size
+
+  spec (start, end) = (from + 3 * found[index].start, from + 3 * found[index].end)
+  claim end <= to
+    and with_repairs(run.text[..end], run.chosen)
+      == with_repairs(run.text[..start], run.chosen) + thai.encoded(found[index].saved_form(typed))
+
+  spec cluster = found[index]
+  describe_cluster(run.checker, run.text, from, to, index)
+  if cluster.verdict is some(:repair(_, _)) {
+    find_cluster(run, from, to, index)
+    if run.all.first_where(
+      finding => finding.span.start == start
+        and finding.span.end == end
+        and finding.verdict == cluster.verdict
+    ) is some(repair) {
+      choose_whole_stretch(run, from, to, repair)
+      pass_repair(run.text, run.chosen, repair)
+    }
+  } else {
+    prove every finding in run.chosen {
+      if start < finding.span.end <= end { finding.verdict == cluster.verdict }
+    } by {
+      is_from_a_cluster(run, from, to, finding)
+      clusters.clusters_never_overlap(run.checker.rules, typed, found)
+      prove finding.span.start == start and finding.span.end == end
+    }
+
+    pass_unrepaired(run.text, run.chosen, start, end)
+    thai.part_of_a_run(run.text, from, to, cluster.start, cluster.end)
+    thai.a_run_is_its_encoding(run.text, start, end)
+  }
+}
+
+// What the first `count` clusters of a chosen stretch become.
+proof fn pass_clusters(run: FirstRun, from: Int, to: Int, count: Int) {
+  spec (typed, found) =
+    (codes_between(run.text, from, to), run.checker.clusters_in(run.text, from, to))
+
+  require run.is_real(), run.checker.stretches.is_stretch(run.text, from, to), run.chooses(from, to)
+  require 0 <= count <= found.size
+
+  spec end = if count == 0 { from } else { from + 3 * found[count - 1].end }
+
+  decreases count
+
+  claim end <= to
+    and with_repairs(run.text[..end], run.chosen)
+      == with_repairs(run.text[..from], run.chosen)
+        + thai.encoded(clusters.saved_form(typed, found[..count]))
+
+  if count > 0 {
+    pass_clusters(run, from, to, count - 1)
+    pass_cluster(run, from, to, count - 1)
+    prove found[..count][..count - 1] == found[..count - 1]
+    thai.encode_both(
+      clusters.saved_form(typed, found[..count - 1]),
+      found[count - 1].saved_form(typed),
+    )
+  }
+}
+
+proof fn saving_cuts_alike(checker: Checker, typed: [Code], found: [Cluster], count: Int) {
+  require clusters.are_clusters_of(checker.rules, typed, found), 0 < count <= found.size
+  decreases count
+  claim checker.stretches.cut_alike(
+    typed[..found[count - 1].end],
+    clusters.saved_form(typed, found[..count]),
+  )
+
+  spec last = found[count - 1]
+  prove found[..count][..count - 1] == found[..count - 1]
+  prove typed[..last.end] == typed[..last.start] + typed[last.start..last.end]
+  if count > 1 { saving_cuts_alike(checker, typed, found, count - 1) }
+  if last.verdict is some(:repair(_, codes)) {
+    stretches.a_repair_cuts_alike(
+      checker.stretches,
+      checker.rules,
+      typed[last.start..last.end],
+      codes,
+    )
+  }
+}
+
+proof fn keep_stretch(run: FirstRun, from: Int, to: Int) {
+  spec (typed, found) =
+    (codes_between(run.text, from, to), run.checker.clusters_in(run.text, from, to))
+  spec codes = if run.chooses(from, to) { clusters.saved_form(typed, found) } else { typed }
+
+  require run.is_real(), run.checker.stretches.is_stretch(run.text, from, to)
+
+  claim run.checker.stretches.is_stretch(run.saved(), run.moved(from), run.moved(to))
+  claim codes_between(run.saved(), run.moved(from), run.moved(to)) == codes
+  claim if run.chooses(from, to) { found.size > 0 }
+
+  if run.chosen.first_where(finding => from < finding.span.end <= to) is some(made) {
+    is_from_a_cluster(run, from, to, made)
+    pass_clusters(run, from, to, found.size)
+    saving_cuts_alike(run.checker, typed, found, found.size)
+  } else {
+    pass_unrepaired(run.text, run.chosen, from, to)
+    thai.a_run_is_its_encoding(run.text, from, to)
+  }
+
+  prove with_repairs(run.text[..to], run.chosen)
+    == with_repairs(run.text[..from], run.chosen) + thai.encoded(codes)
+  prove char_at(run.text, to - 3) is not none
+  keep_break(run, from)
+  keep_break(run, to)
+  prove run.moved(to) == run.moved(from) + 3 * codes.size
+  prove run.saved()[run.moved(from)..run.moved(to)] == thai.encoded(codes)
+  thai.find_encoding(run.saved(), run.moved(from), codes)
+  stretches.is_one_stretch_too(
+    run.checker.stretches,
+    run.text,
+    from,
+    to,
+    run.saved(),
+    run.moved(from),
+    codes,
+  )
+}
+
+// It's a finding of the second run.
+spec fn FirstRun.is_followed_by(self, again: Finding) -> Bool {
+  @checker.has_slip(@saved(), again.span.start, again.span.end)
+    and @checker.are_judged(@saved(), [again])
+}
+
+proof fn was_left_in_its_stretch(run: FirstRun, from: Int, to: Int, again: Finding) {
+  require run.is_real(),
+    run.is_followed_by(again),
+    run.checker.stretches.is_stretch(run.text, from, to)
+  require run.moved(from) <= again.span.start < run.moved(to)
+  claim was_left(run.text, run.all, run.chosen, again)
+
+  spec (checker, new_from, new_to) = (run.checker, run.moved(from), run.moved(to))
+  spec (typed, found) = (codes_between(run.text, from, to), checker.clusters_in(run.text, from, to))
+  spec later = checker.clusters_in(run.saved(), new_from, new_to)
+  keep_stretch(run, from, to)
+  slips_of_stretch(checker, run.saved(), new_from, new_to, again.span.start, again.span.end)
+  prove has_verdict(later, new_from, again.span.start, again.span.end)
+  spec index = later.find_where(
+    cluster => again.span.start == new_from + 3 * cluster.start
+      and again.span.end == new_from + 3 * cluster.end
+  ) else 0
+  describe_cluster(checker, run.saved(), new_from, new_to, index)
+  prove later[index].verdict == again.verdict
+    and again.span.start == new_from + 3 * later[index].start
+  if run.chooses(from, to) {
+    clusters.a_second_split_finds_nothing_new(
+      checker.rules,
+      typed,
+      clusters.saved_form(typed, found),
+    )
+    prove clusters.are_left_by(typed, found, later)
+    prove every at, cluster in found {
+      if cluster.verdict == again.verdict
+          and again.verdict is not :repair(_, _)
+          and later[index].start == clusters.saved_form(typed, found[..at]).size {
+        was_left(run.text, run.all, run.chosen, again)
+      }
+    } by {
+      find_cluster(run, from, to, at)
+      pass_clusters(run, from, to, at)
+      prove run.moved(from + 3 * cluster.start) == again.span.start
+    }
+  } else {
+    prove later == found
+    find_cluster(run, from, to, index)
+    pass_unrepaired(run.text, run.chosen, from, from + 3 * found[index].start)
+    prove run.moved(from + 3 * found[index].start) == again.span.start
+  }
+}
+
+// Goes back from a break, by a stretch or a byte of something else, to the finding's stretch.
+proof fn was_left_before(run: FirstRun, at: Int, again: Finding) {
+  require run.is_real(), run.is_followed_by(again), is_break(run.checker.stretches, run.text, at)
+  require again.span.start < run.moved(at)
+  decreases at
+  claim was_left(run.text, run.all, run.chosen, again)
+
+  nothing_is_before_the_start(run.text, run.chosen)
+  prove at > 0
+  if char_at(run.text, at - 3) is none {
+    prove every finding in run.chosen { char_at(run.text, finding.span.end - 3) is not none }
+    pass_unrepaired(run.text, run.chosen, at - 1, at)
+    keep_break(run, at - 1)
+    prove char_at(run.saved(), again.span.start) is not none
+    was_left_before(run, at - 1, again)
+  } else {
+    spec stretch = run.checker.stretches.stretch_at(run.text, at - 3)
+    prove stretch.end == at
+    if again.span.start < run.moved(stretch.start) {
+      was_left_before(run, stretch.start, again)
+    } else {
+      was_left_in_its_stretch(run, stretch.start, at, again)
+    }
+  }
+}
+
+proof fn nothing_is_before_the_start(text: [u8], findings: [Finding]) {
+  require every finding in findings { finding.span.end > 0 }
+  claim with_repairs(text[..0], findings).size == 0
+}
+
+proof fn a_finding_was_left(
+  checker: Checker,
+  text: [u8],
+  chosen: [Finding],
+  saved: [u8],
+  again: Finding,
+) {
+  require checker.check(text) returns _, checker.check(saved) returns _
+  require are_whole_phrases(text, chosen, checker.check(text)), saved == with_repairs(text, chosen)
+  require checker.check(saved).has(again)
+  claim was_left(text, checker.check(text), chosen, again)
+
+  prove every finding in chosen { is_sound(checker.stretches, text, finding) } by {
+    if finding.verdict is :repair(_, codes) {
+      spec typed = codes_between(text, finding.span.start, finding.span.end)
+      stretches.a_repair_cuts_alike(checker.stretches, checker.rules, typed, codes)
+    }
+  }
+
+  prove has_finding(checker.check(saved), again.span.start, again.span.end)
+
+  was_left_before(FirstRun { checker, text, all: checker.check(text), chosen }, text.size, again)
 }

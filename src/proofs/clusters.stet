@@ -1,0 +1,27 @@
+part of clusters
+
+spec fn are_cuts_of(rules: Rules, codes: [Code], cuts: [Cut]) -> Bool {
+  every cut in cuts { may_cut(rules, codes, cut.typed) }
+}
+
+proof fn nothing_moves(rules: Rules, typed: [Code], clusters: [Cluster], count: Int) {
+  require are_clusters_of(rules, typed, clusters), 0 <= count <= clusters.size
+  require every cluster in clusters { cluster.verdict is not some(:repair(_, _)) }
+  decreases count
+  claim saved_form(typed, clusters[..count])
+    == typed[..if count == 0 { 0 } else { clusters[count - 1].end }]
+
+  if count > 0 {
+    nothing_moves(rules, typed, clusters, count - 1)
+    prove clusters[..count][..count - 1] == clusters[..count - 1]
+  }
+}
+
+proof fn correct_text_has_no_verdicts(rules: Rules, codes: [Code], clusters: [Cluster]) {
+  require are_clusters_of(rules, codes, clusters), verdict.is_correct(rules, codes)
+  claim every cluster in clusters { cluster.verdict is none } by {
+    verdict.part_of_correct_text_is_correct(rules, codes, cluster.start, cluster.end)
+  }
+
+  prove verdict.is_in_place(rules, codes, 0)
+}
