@@ -87,13 +87,28 @@ type Draft { codes: List<Code>, cuts: List<Cut> }
 fn follow_repair(rules: Rules, codes: [Code]) -> List<Cut> {
   claim are_cuts_of(rules, codes, result)
 
-  cuts = List.filled_by(codes.size - 1, at => Cut { typed: at + 1, now: at + 1 })
+  var cuts = List<Cut>()
+  for at in 1..codes.size {
+    invariant every cut in cuts {
+      cut.now == cut.typed and 0 < cut.typed < codes.size and not rules.is_mark(codes[cut.typed])
+    }
+
+    if not rules.is_mark(codes[at]) { cuts.push(Cut { typed: at, now: at }) }
+  }
+
+  // Most slips have no neighbor to join, or no sequence that could join one.
+  if cuts.is_empty() or not meets_sequence(rules, codes) { return cuts }
+
   var draft = Draft { codes, cuts }
   draft.join_neighbors(rules)
   draft.change_each(rules, cluster => rules.tidy(cluster))
   draft.change_each(rules, cluster => verdict.replace_lookalikes(rules, cluster) else cluster)
   draft.change_each(rules, cluster => rules.tidy(cluster))
   draft.cuts
+}
+
+fn meets_sequence(rules: Rules, codes: [Code]) -> Bool {
+  verdict.finds_lookalike(rules, codes) or verdict.finds_lookalike(rules, rules.tidy(codes))
 }
 
 fn Draft.change_each(edit self, rules: Rules, change: fn([Code]) -> List<Code>) {
@@ -169,6 +184,8 @@ fn Saved.new(typed: [Code], judged: [Cluster]) -> Saved {
   claim result.codes == saved_form(typed, judged) and are_left_by(typed, judged, result.clusters)
 
   var codes = List<Code>(), clusters = List<Cluster>()
+  codes.reserve(typed.size)
+  clusters.reserve(judged.size)
   for at, cluster in judged {
     invariant codes == saved_form(typed, judged[..at]) and are_left_by(typed, judged, clusters)
 

@@ -115,6 +115,7 @@ pub fn Rules.tidy(self, codes: [Code]) -> List<Code> {
   claim @have_same_marks(codes, result)
 
   var tidied = List<Code>(), run_start = 0
+  tidied.reserve(codes.size)
   for at, code in codes {
     invariant 0 <= run_start <= tidied.size
     invariant every mark in tidied[run_start..] { @is_mark(mark) }

@@ -68,6 +68,7 @@ pub fn decode(text: [u8]) -> List<Code> {
   claim if text.size % 3 == 0 and has_codes_at(text, 0, all) { result == all }
 
   var codes = List<Code>()
+  codes.reserve(text.size / char_bytes)
   for at in 0..text.size {
     invariant if text.size % 3 == 0 and has_codes_at(text, 0, all) { codes == all[..(at + 2) / 3] }
 

@@ -251,7 +251,7 @@ fn find_misplaced_mark(rules: Rules, codes: [Code]) -> Doubt? {
   none
 }
 
-fn finds_lookalike(rules: Rules, codes: [Code]) -> Bool {
+pub fn finds_lookalike(rules: Rules, codes: [Code]) -> Bool {
   claim result == has_lookalike(rules, codes)
 
   not rules.find_lookalikes(codes).is_empty()

@@ -133,6 +133,9 @@ def check_one_huge_cell():
     code, rows, _ = run("200,000 doubts in one phrase", "name\n" + "ฤา" * 200_000, "--questions")
     assert (code, [row[:4] for row in rows]) == (1, [["ฤา" * 200_000, "", "", "1"]])
 
+    code, rows, repaired = run("100,000 repairs and doubts in one stretch", "name\n" + f"เเา{EK}" * 100_000)
+    assert (code, len(rows), repaired) == (1, 200_000, "name\n" + f"แา{EK}" * 100_000)
+
 
 def early_and_late_tones():
     for consonant in sorted(set(map(chr, range(0xE01, 0xE2F))) - set("ฤฦ")):
