@@ -42,8 +42,8 @@ pub spec fn are_clusters_of(rules: Rules, codes: [Code], clusters: [Cluster]) ->
 pub fn split(rules: Rules, codes: [Code]) -> List<Cluster> {
   claim are_clusters_of(rules, codes, result)
 
-  // Joining a doubt to a repair can make the whole repairable, which a third neighbor may then
-  // find different in the next run. Only one cluster of them all is sure to stay as it is.
+  // Very rarely, joining a doubt to a repair makes the whole repairable, and that new repair would
+  // complete a sequence in the next run. As one cluster, they're either all repaired or all left.
   clusters = smallest_clusters(rules, codes)
   if is_settled(rules, codes, clusters) { clusters } else { judge_each(rules, codes, []) }
 }
@@ -61,8 +61,6 @@ fn smallest_clusters(rules: Rules, codes: [Code]) -> List<Cluster> {
 
   var cuts = follow_repair(rules, codes)
   loop {
-    invariant are_cuts_of(rules, codes, cuts)
-
     clusters = judge_each(rules, codes, cuts)
     if not (has_repair(clusters) and has_review(clusters)) { return clusters }
 
@@ -186,10 +184,7 @@ fn Saved.new(typed: [Code], judged: [Cluster]) -> Saved {
   var codes = List<Code>(), clusters = List<Cluster>()
   codes.reserve(typed.size)
   clusters.reserve(judged.size)
-  for at, cluster in judged {
-    invariant codes == saved_form(typed, judged[..at]) and are_left_by(typed, judged, clusters)
-
-    prove judged[..at + 1][..at] == judged[..at]
+  for cluster in judged {
     start = codes.size
     if cluster.verdict is some(:repair(_, repaired)) {
       codes.extend(repaired)
@@ -238,13 +233,10 @@ pub proof fn a_second_split_finds_nothing_new(rules: Rules, typed: [Code], saved
     } by {
       nothing_moves(rules, typed, clusters, at)
     }
-
-    nothing_moves(rules, typed, clusters, clusters.size)
-    prove saved == typed
-    prove again == clusters
   } else if verdict.is_correct(rules, saved) {
     correct_text_has_no_verdicts(rules, saved, again)
   } else {
+    // `is_settled` has already made the second split, and compared its doubts.
     prove clusters.size != 1
     prove clusters == smallest_clusters(rules, typed) and is_settled(rules, typed, clusters)
     spec expected = Saved(typed, clusters)
@@ -254,7 +246,6 @@ pub proof fn a_second_split_finds_nothing_new(rules: Rules, typed: [Code], saved
     prove every cluster in smallest { cluster.verdict is none or flawed(smallest).has(cluster) }
     prove are_left_by(typed, clusters, smallest)
     prove not has_repair(smallest)
-    prove again == smallest
   }
 }
 

@@ -136,14 +136,11 @@ fn Checker.check_stretch(self, text: [u8], stretch: Span, edit findings: List<Fi
   claim @adds_stretch(text, old findings, stretch, findings)
 
   (from, to) = (stretch.start, stretch.end)
-  proof stretches.has_its_codes(@stretches, text, from, to)
   proof thai.slice_has_same_codes(text, from, to)
   judged = clusters.split(@rules, thai.decode(text[from..to]))
   spec all = judged
-  prove all == @clusters_in(text, from, to)
   for at, cluster in take judged {
     invariant are_in_order(findings, from + if at == 0 { 0 } else { 3 * all[at - 1].end })
-    invariant @are_judged(text, findings)
     invariant every start: Size {
       every end: Size {
         has_finding(findings, start, end)

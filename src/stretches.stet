@@ -100,11 +100,6 @@ pub fn Stretches.stretch_at(self, text: [u8], at: Size) -> Span {
   Span { start, end }
 }
 
-pub proof fn has_its_codes(stretches: Stretches, text: [u8], start: Int, end: Int) {
-  require stretches.is_stretch(text, start, end)
-  claim thai.has_codes_at(text, start, thai.codes_between(text, start, end))
-}
-
 pub proof fn stretches_never_overlap(
   stretches: Stretches,
   text: [u8],
@@ -174,20 +169,7 @@ pub proof fn is_one_stretch_too(
 
   claim stretches.is_stretch(other, start, end) and thai.codes_between(other, start, end) == codes
 
-  prove every at in 1..typed.size { stretches.go_on_at(typed[at]) } by {
-    prove stretches.are_joined_at(text, from + 3 * at)
-  }
-
-  prove typed == [typed[0]] + typed[1..] and codes == [codes[0]] + codes[1..]
   prove stretches.starts_in(typed[1..]) == 0
-  prove stretches.starts_in(codes[1..]) == 0
-  prove every at in 1..codes.size { stretches.go_on_at(codes[at]) }
   prove thai.char_at(other, start) == codes[0]
     and thai.char_at(other, end - 3) == codes[codes.size - 1]
-  prove every at in start + 1..end {
-    if (at - start) % 3 == 0 { stretches.are_joined_at(other, at) }
-  } by {
-    prove thai.char_at(other, at) == codes[(at - start) / 3]
-    prove thai.char_at(other, at - 3) == codes[(at - start) / 3 - 1]
-  }
 }

@@ -144,9 +144,6 @@ pub proof fn a_run_is_its_encoding(text: [u8], start: Int, end: Int) {
   decreases end - start
   claim text[start..end] == encoded(codes_between(text, start, end))
 
-  spec codes = codes_between(text, start, end)
-  prove char_at(text, end - 3) == codes[codes.size - 1]
-  prove codes[..codes.size - 1] == codes_between(text, start, end - 3)
   if start < end - 3 { a_run_is_its_encoding(text, start, end - 3) }
 }
 
@@ -154,8 +151,4 @@ pub proof fn find_encoding(text: [u8], start: Int, codes: [Code]) {
   require 0 <= start <= text.size - 3 * codes.size,
     text[start..start + 3 * codes.size] == encoded(codes)
   claim has_codes_at(text, start, codes)
-
-  prove every index in 0..codes.size {
-    char_at(text, start + 3 * index) == char_at(encoded(codes), 3 * index)
-  }
 }

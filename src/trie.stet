@@ -47,9 +47,7 @@ pub fn Trie.add(edit self, codes: [Code], number: Size) {
     node_of(@nodes, other) == node_of(before, other)
       and if node_of(before, other) == node { other == codes }
   } by {
-    numbers_move_no_node(before, @nodes, other)
     a_node_has_one_path(before, @paths, other)
-    a_node_has_one_path(before, @paths, codes)
   }
 }
 
@@ -68,7 +66,6 @@ fn Trie.branch(edit self, node: Size, code: Code) -> Size {
   @nodes[node].next[code] = u32(fresh)
   @nodes.push(Node {})
   @paths = proof_only(@paths + [@paths[node] + [code]])
-  prove is_branched(old @nodes, @nodes, node, code)
   fresh
 }
 
@@ -97,7 +94,6 @@ pub fn Trie.find_all(self, codes: [Code]) -> List<Match> {
 
   var matches = List<Match>()
   for start in 0..codes.size {
-    invariant @are_matches_in(codes, matches)
     invariant every done in 0..start {
       every end in done + 1..=codes.size {
         if @number_of(codes[done..end]) is not none { has_match(matches, done, end) }

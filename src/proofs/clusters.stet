@@ -11,10 +11,7 @@ proof fn nothing_moves(rules: Rules, typed: [Code], clusters: [Cluster], count: 
   claim saved_form(typed, clusters[..count])
     == typed[..if count == 0 { 0 } else { clusters[count - 1].end }]
 
-  if count > 0 {
-    nothing_moves(rules, typed, clusters, count - 1)
-    prove clusters[..count][..count - 1] == clusters[..count - 1]
-  }
+  if count > 0 { nothing_moves(rules, typed, clusters, count - 1) }
 }
 
 proof fn correct_text_has_no_verdicts(rules: Rules, codes: [Code], clusters: [Cluster]) {
@@ -22,6 +19,4 @@ proof fn correct_text_has_no_verdicts(rules: Rules, codes: [Code], clusters: [Cl
   claim every cluster in clusters { cluster.verdict is none } by {
     verdict.part_of_correct_text_is_correct(rules, codes, cluster.start, cluster.end)
   }
-
-  prove verdict.is_in_place(rules, codes, 0)
 }

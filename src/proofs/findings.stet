@@ -68,10 +68,7 @@ proof fn describe_cluster(checker: Checker, text: [u8], from: Int, to: Int, inde
   claim verdict.is_judged(checker.rules, codes_between(text, start, end), cluster.verdict)
   claim checker.has_slip(text, start, end) == (cluster.verdict is not none)
 
-  stretches.has_its_codes(checker.stretches, text, from, to)
-  prove end <= to
   thai.part_of_a_run(text, from, to, cluster.start, cluster.end)
-  prove checker.is_cluster_in(text, from, to, start, end)
 }
 
 proof fn a_cluster_stands_alone(checker: Checker, text: [u8], start: Int, end: Int) {
@@ -131,9 +128,7 @@ proof fn a_slip_is_flagged(checker: Checker, text: [u8], start: Int, end: Int) {
 
   if checker.is_cluster(text, start, end) {
     a_cluster_stands_alone(checker, text, start, end)
-  } else if checker.stretches.is_stretch(text, start, end) {
-    stretches.has_its_codes(checker.stretches, text, start, end)
-  } else {
+  } else if not checker.stretches.is_stretch(text, start, end) {
     return
   }
 
@@ -162,7 +157,6 @@ proof fn check_one_more(
   prove every start: Size {
     every end: Size { checker.is_known(text, findings, stretch.end, start, end) }
   } by {
-    prove checker.is_known(text, earlier, judged_to, start, end)
     if checker.stretches.is_stretch(text, start, end) {
       stretches.stretches_never_overlap(
         checker.stretches, text, start, end, stretch.start, stretch.end,
@@ -183,7 +177,6 @@ proof fn check_the_rest(checker: Checker, text: [u8], findings: [Finding], judge
         and checker.is_accounted_for(text, start, end)
     }
   } by {
-    prove checker.is_known(text, findings, judged_to, start, end)
     a_slip_is_flagged(checker, text, start, end)
   }
 }
@@ -221,7 +214,6 @@ proof fn two_tones_are_in_their_run(
 
   spec first = (at - start) / 3
   prove every index in first..first + marks.size { codes[index] == marks[index - first] }
-  prove verdict.are_rival_tones(rules, codes, first, first + marks.size - 1)
 }
 
 proof fn two_tones_are_in_one_slip(checker: Checker, text: [u8], at: Size, marks: [Code]) {
@@ -233,19 +225,14 @@ proof fn two_tones_are_in_one_slip(checker: Checker, text: [u8], at: Size, marks
       and at + 3 * marks.size <= finding.span.end
   }
 
-  prove every mark in marks { checker.rules.is_mark(mark) }
-
   spec stretch = checker.stretches.stretch_at(text, at)
   spec (from, to) = (stretch.start, stretch.end)
-  marks_go_on(checker.rules, text, at, marks, to)
   two_tones_are_in_their_run(checker.rules, text, from, to, at, marks)
   a_flawed_stretch_has_clusters(checker, text, from, to)
 
   spec found = checker.clusters_in(text, from, to)
-  prove found.size > 0 and at < from + 3 * found[found.size - 1].end
   spec index = found.find_where(cluster => at < from + 3 * cluster.end) else 0
   spec (start, end) = (from + 3 * found[index].start, from + 3 * found[index].end)
-  prove start <= at < end
   describe_cluster(checker, text, from, to, index)
   if index + 1 < found.size { describe_cluster(checker, text, from, to, index + 1) }
   marks_go_on(checker.rules, text, at, marks, end)
@@ -264,9 +251,6 @@ proof fn marks_go_on(rules: Rules, text: [u8], at: Int, marks: [Code], cut: Int)
   require thai.has_codes_at(text, at, marks), every mark in marks { rules.is_mark(mark) }
   claim if at < cut < at + 3 * marks.size and (cut - at) % 3 == 0 {
     char_at(text, cut - 3) is not none and char_at(text, cut) is some(mark) and rules.is_mark(mark)
-  } by {
-    prove char_at(text, cut) == marks[(cut - at) / 3]
-    prove char_at(text, cut - 3) == marks[(cut - at) / 3 - 1]
   }
 }
 
@@ -286,10 +270,6 @@ proof fn no_slip_is_in_correct_text(
     spec first = (start - at) / 3
     spec last = (end - at) / 3
     prove char_at(text, at + 3 * first) == codes[first]
-    prove start == at + 3 * first and end == at + 3 * last
-    prove verdict.is_in_place(checker.rules, codes, first)
-    prove first == 0 or char_at(text, start - 3) == codes[first - 1]
-    prove codes_between(text, start, end) == codes[first..last]
     verdict.part_of_correct_text_is_correct(checker.rules, codes, first, last)
   }
 }

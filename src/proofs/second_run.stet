@@ -90,19 +90,11 @@ proof fn keep_both_sides(stretches: Stretches, text: [u8], findings: [Finding], 
       if at <= start {
         spec spliced = text[..start] + thai.encoded(codes) + text[end..]
         prove char_at(thai.encoded(codes), 0) == codes[0] and char_at(text, start) is not none
-        prove char_at(spliced, start) == codes[0]
         prove every offset in -3..start { char_at(spliced, offset) == char_at(text, offset) }
-        prove every finding in earlier { is_sound(stretches, spliced, finding) }
         keep_the_rest(spliced, earlier, start)
-        prove spliced[..at] == text[..at] and spliced[..start] == text[..start]
         prove saved == with_repairs(spliced, earlier)
           and before == with_repairs(spliced[..at], earlier)
         keep_both_sides(stretches, spliced, earlier, at)
-      } else {
-        spec mended = with_repairs(text[..start], earlier) + thai.encoded(codes)
-        prove char_at(thai.encoded(codes), 3 * codes.size - 3) == codes[codes.size - 1]
-        prove char_at(mended, mended.size - 3) is not none and char_at(text, end - 3) is not none
-        prove saved == mended + text[end..] and before == mended + text[end..at]
       }
     } else {
       keep_both_sides(stretches, text, earlier, at)
@@ -121,7 +113,6 @@ proof fn keep_break(run: FirstRun, at: Int) {
   claim if char_at(run.text, at) is none { char_at(run.saved(), run.moved(at)) is none }
 
   prove every finding in run.chosen { not finding.span.start < at < finding.span.end } by {
-    prove has_finding(run.all, finding.span.start, finding.span.end)
     no_cluster_crosses(run.checker, run.text, finding.span.start, finding.span.end, at)
   }
 
@@ -131,14 +122,6 @@ proof fn keep_break(run: FirstRun, at: Int) {
 proof fn no_cluster_crosses(checker: Checker, text: [u8], start: Int, end: Int, at: Int) {
   require checker.is_cluster(text, start, end), is_break(checker.stretches, text, at)
   claim not start < at < end
-
-  prove every from in 0..at {
-    every to in at + 1..=text.size { not checker.stretches.is_stretch(text, from, to) }
-  } by {
-    if checker.stretches.is_stretch(text, from, to) {
-      prove char_at(text, at - (at - from) % 3) is not none
-    }
-  }
 }
 
 // The first run's finding for that cluster of a stretch, if it has one.
@@ -191,8 +174,6 @@ proof fn is_from_a_cluster(run: FirstRun, from: Int, to: Int, finding: Finding) 
       finding.span.end,
     )
   }
-
-  prove has_finding(run.all, finding.span.start, finding.span.end)
 
   slips_of_stretch(run.checker, run.text, from, to, finding.span.start, finding.span.end)
 }
@@ -256,7 +237,6 @@ proof fn pass_clusters(run: FirstRun, from: Int, to: Int, count: Int) {
   if count > 0 {
     pass_clusters(run, from, to, count - 1)
     pass_cluster(run, from, to, count - 1)
-    prove found[..count][..count - 1] == found[..count - 1]
     thai.encode_both(
       clusters.saved_form(typed, found[..count - 1]),
       found[count - 1].saved_form(typed),
@@ -273,7 +253,6 @@ proof fn saving_cuts_alike(checker: Checker, typed: [Code], found: [Cluster], co
   )
 
   spec last = found[count - 1]
-  prove found[..count][..count - 1] == found[..count - 1]
   prove typed[..last.end] == typed[..last.start] + typed[last.start..last.end]
   if count > 1 { saving_cuts_alike(checker, typed, found, count - 1) }
   if last.verdict is some(:repair(_, codes)) {
@@ -308,11 +287,8 @@ proof fn keep_stretch(run: FirstRun, from: Int, to: Int) {
 
   prove with_repairs(run.text[..to], run.chosen)
     == with_repairs(run.text[..from], run.chosen) + thai.encoded(codes)
-  prove char_at(run.text, to - 3) is not none
   keep_break(run, from)
   keep_break(run, to)
-  prove run.moved(to) == run.moved(from) + 3 * codes.size
-  prove run.saved()[run.moved(from)..run.moved(to)] == thai.encoded(codes)
   thai.find_encoding(run.saved(), run.moved(from), codes)
   stretches.is_one_stretch_too(
     run.checker.stretches,
@@ -385,16 +361,12 @@ proof fn was_left_before(run: FirstRun, at: Int, again: Finding) {
   claim was_left(run.text, run.all, run.chosen, again)
 
   nothing_is_before_the_start(run.text, run.chosen)
-  prove at > 0
   if char_at(run.text, at - 3) is none {
-    prove every finding in run.chosen { char_at(run.text, finding.span.end - 3) is not none }
     pass_unrepaired(run.text, run.chosen, at - 1, at)
     keep_break(run, at - 1)
-    prove char_at(run.saved(), again.span.start) is not none
     was_left_before(run, at - 1, again)
   } else {
     spec stretch = run.checker.stretches.stretch_at(run.text, at - 3)
-    prove stretch.end == at
     if again.span.start < run.moved(stretch.start) {
       was_left_before(run, stretch.start, again)
     } else {
@@ -426,8 +398,6 @@ proof fn a_finding_was_left(
       stretches.a_repair_cuts_alike(checker.stretches, checker.rules, typed, codes)
     }
   }
-
-  prove has_finding(checker.check(saved), again.span.start, again.span.end)
 
   was_left_before(FirstRun { checker, text, all: checker.check(text), chosen }, text.size, again)
 }

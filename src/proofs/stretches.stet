@@ -11,7 +11,6 @@ proof fn tidying_cuts_alike(stretches: Stretches, rules: Rules, before: [Code], 
 
   tidying_keeps_the_ends(rules, before, after)
   only_letters_start_stretches(stretches, rules, before)
-  only_letters_start_stretches(stretches, rules, after)
 }
 
 proof fn replacing_cuts_alike(stretches: Stretches, rules: Rules, before: [Code], after: [Code]) {
@@ -31,8 +30,6 @@ proof fn replacing_cuts_alike(stretches: Stretches, rules: Rules, before: [Code]
       if lookalike.meant is some(meant) {
         spec (rest, rest_after) =
           (before[..before.size - lookalike.typed.size], after[..after.size - meant.size])
-        prove before == rest + lookalike.typed and after == rest_after + meant
-        prove stretches.starts_in(meant) == 0 and stretches.starts_in(lookalike.typed) == 0
         if rest.size > 0 { replacing_cuts_alike(stretches, rules, rest, rest_after) }
       }
     }

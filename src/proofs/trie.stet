@@ -35,13 +35,6 @@ proof fn a_node_has_one_path(nodes: [Node], paths: [List<Code>], codes: [Code]) 
   if codes.size > 0 { a_node_has_one_path(nodes, paths, codes[..codes.size - 1]) }
 }
 
-proof fn numbers_move_no_node(before: [Node], after: [Node], codes: [Code]) {
-  require after.size == before.size, every at, node in after { node.next == before[at].next }
-  claim node_of(after, codes) == node_of(before, codes)
-
-  if codes.size > 0 { numbers_move_no_node(before, after, codes[..codes.size - 1]) }
-}
-
 // `after` has one more node, which is blank and follows `from`.
 spec fn is_branched(before: [Node], after: [Node], from: Int, by_code: Code) -> Bool {
   0 <= from < before.size
@@ -96,8 +89,6 @@ proof fn take_a_step(nodes: [Node], codes: [Code], start: Int, at: Int) {
 
   claim every end in at + 1..=codes.size {
     if node_of(nodes, codes[start..at + 1]) is none { node_of(nodes, codes[start..end]) is none }
-  } by {
-    a_dead_end_is_final(nodes, codes[start..end], at + 1 - start)
   }
 }
 
@@ -129,13 +120,5 @@ proof fn walk_on(nodes: [Node], text: [u8], start: Int, path: [Code], code: Code
     }
   } by {
     a_dead_end_is_final(nodes, codes, longer.size)
-  }
-
-  prove longer[..path.size] == path
-  prove thai.has_codes_at(text, start, longer)
-  prove every codes: List<Code> {
-    if codes.size > path.size and thai.has_codes_at(text, start, codes) {
-      codes[..longer.size] == longer
-    }
   }
 }
