@@ -111,6 +111,7 @@ With that export, `--questions` is quicker than the report, and answering its 8,
 under 0.1 seconds. If every one of two million short listings takes one of 20,000 answers, a run with
 `--out` takes about 2 seconds, and 255 MB for its two million findings. `--ask` adds under 0.1 seconds
 and 5 MB to the export's run. With two million different questions, a run takes about 2 seconds and 440 MB.
+Looking for answers in an old `--ask` file of that size adds half a second and 340 MB.
 
 - The file is cut into pieces of whole rows, which are checked on every core
   ([src/survey.stet](src/survey.stet)). `STET_CORES` sets how many.
@@ -122,8 +123,11 @@ and 5 MB to the export's run. With two million different questions, a run takes 
 - The repaired file goes to the disk while it's being written ([src/saving.stet](src/saving.stet)).
   Meanwhile a second pass over the listings finds the names that match a repaired one.
 - Memory grows with the findings, the answers and the longest row, and not with the file. But listings
-  that come through a pipe, or that change during a run, are held whole, and an `--out` that's a link
-  is written from one core.
+  that come through a pipe, or that change during a run, are held whole, as is the old `--ask` file.
+  An `--out` that's a link is written from one core.
+- A table can chain repairs, so that holding one back for review holds back the next. Time then grows
+  with the square of the chain's length: 5,000 in one phrase take 3.5 seconds. The standard table
+  makes no such chains.
 
 ## What's proved, and what's tested
 The file is checked in *pieces* of whole rows. The proofs hold for any text and any table once it's
@@ -176,6 +180,8 @@ sheet goes through the checks on answers, and is checked against its own phrase.
 **Proved of saving** ([src/main.stet](src/main.stet), [src/saving.stet](src/saving.stet)):
 - Only `--out` and `--ask` are saved, and only after the system has said that neither is the listings,
   the table or an answer sheet. A save only succeeds if the system has said so again.
+- `--out` is only saved after the `--ask` file, if there is one, has passed the check for answers. A
+  save of `--ask` only succeeds if it has passed again. What that check finds is only tested.
 - A file is saved either by the library's all-or-nothing save, or piece by piece in a hidden draft.
   The draft only replaces the file after the listings have been accepted, no write or sync has failed,
   and it has been cut to size. If it can't replace the file, the save fails.
@@ -204,6 +210,8 @@ sheet goes through the checks on answers, and is checked against its own phrase.
   run with the same answers changes nothing ([src/survey.tests](src/survey.tests)).
 - What each save writes: that `--out` gets the repaired listings, and `--ask` gets what `--questions`
   prints. That `--ask` changes nothing else, and telling whether it's the same file as `--out`.
+- That `--ask` never replaces a sheet that holds an answer, even one that's saved during the run. One
+  that's saved between the last look and the moment that the new sheet takes its name is still lost.
 - The report's rows and the exit code. Which names are recorded as repaired, which cells the second
   pass is given, and putting the listings that it finds into numbered groups.
 - That the pieces add up to the whole: a run on several cores gives the same file, report and
@@ -214,4 +222,4 @@ sheet goes through the checks on answers, and is checked against its own phrase.
 - If the listings change during a run, the file and the report are those of one version. A change is
   noticed by the file's size and time, so one that keeps both is missed.
 - The built program gives the known answers for a million listings, and for a round trip of two
-  million with 20,000 answers ([test/large.py](test/large.py)).
+  million with 20,000 answers. Long tables cost it little time ([test/large.py](test/large.py)).
