@@ -1,32 +1,28 @@
 # Notes
 
-## Open questions
-- **Is the saved phrase a step of its repair?** Here it is, and so are the next run's steps on it, since
-  rule 3 needs that. A doubt is saved as typed, so a repair that would complete a sequence with it
-  joins that doubt's review.
-- **Does rule 3 outrank rule 13?** Here it does. If a second run would still find something new, the
-  whole stretch is one cluster, as far as a character that's no mark and is in none of the table's
-  sequences. An unused line can lengthen that. The one known case takes four lines made to interlock.
-
 ## What must always hold
 1. When a consonant carries two different tone marks, I'm asked to review it, and they are left
    alone, whatever my table says. Only a person's answer overrides that.
 2. Correct text is unchanged, and so is every byte of my file outside a reported repair or decision.
-3. With any table, a second run over the saved file, with the same answers, changes nothing.
+3. With any table, a second run over the saved file, with the same answers, changes nothing. This
+   outranks rule 11: if a second run would still find something new, the whole stretch is one cluster,
+   as far as a character that's no mark and is in none of the table's sequences. An unused line can
+   lengthen that.
 4. The findings are those of a plain character-by-character check.
 5. A repair never guesses: no character is lost or invented, except as my table's lookalikes or a
    person's answer say.
 6. Names are listed as identical exactly when the repairs and answers made different spellings the same.
-7. My inputs, which include the answer sheets, are never overwritten, and I never get half of a
-   repaired file.
+7. A save never replaces one of my inputs, which include the answer sheets, and `--ask` never replaces
+   a sheet that holds an answer. Whatever goes wrong, each of `--out` and `--ask` is as it was, or is
+   the whole new file. `--out` is saved first, then `--ask`, and only then is anything printed.
 8. An answer changes only its own phrase, exactly as the reviewer said, and is always reported. Every
    unanswered doubt stays untouched and in review.
 9. Once I've answered every question, nothing is left to review.
 10. The sheet that `--ask` saves asks about exactly the doubts that the same run leaves for review.
-11. Whatever goes wrong, the `--ask` file is as it was, or is the whole new sheet.
-12. `--ask` never replaces a sheet that holds an answer.
-13. A `lookalike` or `doubtful` line changes nothing in the findings of a phrase that doesn't have its
-    sequence, as typed or at any step of its repair.
+11. A `lookalike` or `doubtful` line changes nothing in the findings of a phrase that doesn't have its
+    sequence, as typed or at any step of its repair. The saved phrase is such a step, and so are the
+    next run's steps on it. A doubt is saved as typed, so a repair that would complete a sequence with
+    it joins that doubt's review.
 
 ## Other rules that a user would notice
 - A table may call sara am a letter, and then a tone mark after it isn't the consonant's.
@@ -49,14 +45,10 @@
   slip. For an identical name, it's the whole repaired name.
 - The report is safe to open: it starts with a byte-order mark for Excel, shows control characters
   as U+FFFD, and puts a ' before what a spreadsheet would run. The repaired file gets none of that.
-- `--out` can't be an input or a pipe. It's replaced if it exists, and is saved before the
-  report is printed, so it's complete even if the report is lost. A replaced file keeps its
-  permissions, and a new one gets the usual ones.
-- The same goes for `--ask`, which can't be the same file as `--out` either, even one that doesn't
-  exist yet. It's saved after `--out`, so it's left as it was if that can't be saved.
-- An `--ask` file that the system won't let the run read is refused, since it may hold answers.
-- The `--ask` file is looked at again just before it's replaced, so answers that were saved during the
-  run refuse it too. `--out` has been saved by then.
+- `--out` and `--ask` can't be pipes, or be one file, even one that doesn't exist yet. A replaced file
+  keeps its permissions, and a new one gets the usual ones.
+- An `--ask` file that the system won't let the run read is refused, since it may hold answers. So is
+  one that gets answers during the run, though `--out` has been saved by then.
 - A run that's interrupted leaves a hidden `.saving~` file beside `--out` or `--ask`, which the next
   save removes.
 - If the report is redirected to the same file as `--out` or `--ask`, that save replaces it unnoticed.
