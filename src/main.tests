@@ -71,6 +71,8 @@ table Refusal   | arguments: Str                        | message: Str {
   no_table      | "in --rules gone --out out"           | "gone: no such file or folder"
   bad_table     | "in --rules bad --out out"            | "bad:1: expected a name and its characters"
   empty_table   | "in --rules in --out out"             | "in: the tone marks U+0E48-U+0E4B have to be in one class of marks"
+  repeated_line | "in --rules twice --out out"          | "twice:35: it's listed already"
+  short_row     | "short --rules table --out out"       | "short:4: expected 2 cells, and found 1"
   no_column     | "in --rules table --also x --out out" | `in:1: expected one column "x", and found 0`
   not_utf8      | "tis620 --rules table --out out"      | "tis620:2: the text isn't UTF-8"
   no_folder     | "in --rules table --out gone/out"     | "gone/out: no such file or folder"
@@ -82,6 +84,8 @@ test "a run that can't finish says why, and changes nothing" with scenarios {
   refusal = each(Refusal.all)
   with_listings("name\n{doubled}\n", () => {
     write_file("bad", "class")
+    write_file("twice", standard_table + "doubtful U+0E40 U+0E40\n")
+    write_file("short", "id,name\n1,\"เเก\nInn\"\n2\n")
     write_file("tis620", concat(["name\n", [u8(0xa1)]]))
     expect run_command(refusal.arguments)
       == CommandResult { exit_code: 2, stderr: "thai-slips: {refusal.message}\n" }
@@ -708,5 +712,70 @@ test "a doubt on sara aa leaves the consonant before it alone" with scenarios {
       == CommandResult { exit_code: 1, stdout: "{header}{rows}\n" }
     expect run_command("in --rules table --questions")
       == CommandResult { exit_code: 1, stdout: "{questions_header}{questions}\n" }
+  })
+}
+
+test "lines count the file's own, and names that were already the same aren't listed"
+    with scenarios {
+  rows = """
+    repair,2,name,misordered marks,U+0E17 U+0E48 U+0E35,U+0E17 U+0E35 U+0E48,ท่ีพัก
+    repair,5,name,misordered marks,U+0E19 U+0E33 U+0E49,U+0E19 U+0E49 U+0E33,นำ้
+    repair,6,name,misordered marks,U+0E19 U+0E33 U+0E49,U+0E19 U+0E49 U+0E33,นำ้
+    repair,7,name,doubled mark,U+0E17 U+0E35 U+0E48 U+0E48,U+0E17 U+0E35 U+0E48,ที่่พัก
+    identical,2,name,group 1,,,ที่พัก
+    identical,7,name,group 1,,,ที่พัก
+    """
+  text = "\u{feff}name,note\r\n\"ท่ีพัก\",\"two\r\nlines\"\r\n\r\nนำ้,\r\nนำ้,\r\nที่่พัก,\r\nที่พัก ,"
+  with_listings(text, () => {
+    expect run_command("in --rules table") == CommandResult { stdout: "{header}{rows}\n" }
+  })
+}
+
+test "only the row that a spreadsheet would run is quoted" with scenarios {
+  with_listings("name\n=เเก\n{"ก".repeat(31)}เเ{"ข".repeat(31)}\n", () => {
+    rows = """
+      "repair","2","name","lookalike","U+0E40 U+0E40","U+0E41","'=เเก"
+      repair,3,name,lookalike,U+0E40 U+0E40,U+0E41,…{"ก".repeat(30)}เเ{"ข".repeat(30)}…
+      """
+    expect run_command("in --rules table") == CommandResult { stdout: "{header}{rows}\n" }
+  })
+}
+
+test "dropping one name leaves another's doubt for review" with scenarios {
+  rows = """
+    decided,2,name,a.csv:2,U+0E48,,\u{e48}
+    review,4,name,marks with no permitted order,U+0E01 U+0E34 U+0E38,,กิุน
+    identical,2,name,group 1,,,
+    identical,3,name,group 1,,,
+    """
+  with_listings("name\n\u{e48}\n\"\"\nกิุน\n", () => {
+    write_file("a.csv", "phrase,answer\n\u{e48},drop\n")
+    expect run_command("in --rules table --answers a.csv --out out")
+      == CommandResult { exit_code: 1, stdout: "{header}{rows}\n" }
+  })
+}
+
+test "a repair joins its neighbor if it would complete a sequence, or make a mark" with scenarios {
+  rows = """
+    review,2,name,two different tone marks,U+0E40 U+0E40 U+0E01 U+0E48 U+0E35 U+0E49,,เเก่ี้
+    repair,3,name,lookalike,U+0E40 U+0E40,U+0E41,เเข่ี้
+    review,3,name,two different tone marks,U+0E02 U+0E48 U+0E35 U+0E49,,เเข่ี้
+    repair,4,name,lookalike,U+0E19 U+0E49 U+0E45,U+0E19 U+0E49 U+0E33,น้ๅ
+    """
+  with_listings("name\nเเก่ี้\nเเข่ี้\nน้ๅ\n", () => {
+    lines = "doubtful U+0E41 U+0E01 U+0E48\nlookalike U+0E45 -> U+0E33\n"
+    write_file("table", standard_table + lines)
+    expect run_command("in --rules table")
+      == CommandResult { exit_code: 1, stdout: "{header}{rows}\n" }
+  })
+}
+
+test "a zero-width space ends a phrase, and a private-use mark passes unseen" with scenarios {
+  row = """
+    "\u{e49}านสวน","","1 านสวน","1","2","name","mark with nothing to carry it","บ\u{200b}\u{e49}านสวน"
+    """
+  with_listings("name\nบ\u{200b}\u{e49}านสวน\nป\u{f705}าตอง\nป\u{e48}\u{f706}าตอง\n", () => {
+    expect run_command("in --rules table --questions")
+      == CommandResult { exit_code: 1, stdout: "{questions_header}{row}\n" }
   })
 }
