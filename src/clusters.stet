@@ -8,9 +8,6 @@ import ./verdict { Verdict }
 
 part proofs/clusters
 
-// The bytes from `start` up to `end`.
-pub data Span { start: Size, end: Size } where start <= end
-
 // The characters from `start` up to `end`. There's no verdict if they're correct.
 pub data Cluster { start: Size, end: Size, verdict: Verdict? } where start < end
 

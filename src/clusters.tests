@@ -1,6 +1,7 @@
 import sim
 import ./findings { Checker, Finding }
 import ./samples { key_names, keys, standard_table }
+import ./spans { Span }
 import ./verdict
 
 // A plain version for any table, which keeps each cluster of a whole phrase in a list of its own.

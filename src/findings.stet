@@ -1,7 +1,8 @@
 // Finds the slips in a text, and writes the text with its repairs.
-import ./clusters { Cluster, Span }
+import ./clusters { Cluster }
 import ./rules { Rules }
 import ./screen { Screen }
+import ./spans { Span }
 import ./stretches { Stretches }
 import ./thai { Code, char_at, char_bytes, codes_between }
 import ./verdict { Verdict }

@@ -1,8 +1,8 @@
 // Finds the cells of a CSV file (RFC 4180). It gives their places and doesn't copy them, so that
 // the repaired file can keep every other byte.
-import ./clusters { Span }
 import ./offsets { is_rising, lists }
 import ./separators { byte_at, ends_cell, is_quoted_line_feed }
+import ./spans { Span }
 import ./thai
 import ./utf8
 

@@ -1,6 +1,6 @@
 // A phrase is a whole unbroken run of Thai characters. It's what a reviewer is asked about.
-import ./clusters { Span }
 import ./findings { Finding, are_runs_of, with_repairs, write_repaired }
+import ./spans { Span }
 import ./thai { char_bytes }
 import ./verdict { Doubt }
 

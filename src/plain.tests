@@ -2,9 +2,9 @@
 // reads it a cell at a time, groups the names in a Map and writes every row with the CSV library.
 import csv
 import printf
-import ./clusters { Span }
 import ./findings { Checker, Finding }
 import ./listings { Cell, ListingsError, Rows }
+import ./spans { Span }
 import ./survey { Wanted }
 import ./thai
 

@@ -6,9 +6,9 @@
 import csv
 import printf
 import ./audit { Audit, name_column }
-import ./clusters { Span }
 import ./listings
 import ./packed
+import ./spans { Span }
 import ./thai { Code }
 import ./utf8
 import ./verdict { Doubt, Slip }

@@ -3,8 +3,8 @@
 // A *stretch* is a run of Thai that ends before the next character that's neither a mark nor in any
 // of the table's sequences. No repair changes such a character, and no cluster reaches over its
 // start. So each stretch can be checked by itself.
-import ./clusters { Span }
 import ./rules { Rules, tidying_keeps_the_ends }
+import ./spans { Span }
 import ./thai { Code, block_size, char_bytes }
 import ./verdict
 
