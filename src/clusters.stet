@@ -18,8 +18,8 @@ pub spec fn may_cut(rules: Rules, codes: [Code], at: Int) -> Bool {
 
 pub spec fn is_in_sequence(rules: Rules, codes: [Code], at: Int) -> Bool {
   any start in 0..at {
-    any lookalike in rules.lookalikes {
-      verdict.has_at(codes, start, lookalike.typed) and at < start + lookalike.typed.size
+    any sequence in rules.sequences {
+      verdict.has_at(codes, start, sequence.typed) and at < start + sequence.typed.size
     }
   }
 }
@@ -103,7 +103,7 @@ fn follow_repair(rules: Rules, codes: [Code]) -> List<Cut> {
 }
 
 fn meets_sequence(rules: Rules, codes: [Code]) -> Bool {
-  verdict.finds_lookalike(rules, codes) or verdict.finds_lookalike(rules, rules.tidy(codes))
+  verdict.contains_sequence(rules, codes) or verdict.contains_sequence(rules, rules.tidy(codes))
 }
 
 fn Draft.change_each(edit self, rules: Rules, change: fn([Code]) -> List<Code>) {
@@ -134,7 +134,7 @@ fn Draft.join_neighbors(edit self, rules: Rules) {
   }
 
   var is_joined = @codes.map(code => rules.is_mark(code))
-  matches = rules.find_lookalikes(@codes)
+  matches = rules.find_sequences(@codes)
   for index, found in matches {
     invariant is_joined.size == @codes.size and every at, code in @codes {
       is_joined[at]

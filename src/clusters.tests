@@ -14,9 +14,9 @@ fn is_at(codes: [Code], at: Int, sequence: [Code]) -> Bool {
 }
 
 fn Plain.runs_across(self, codes: [Code], at: Size) -> Bool {
-  @rules.is_mark(codes[at]) or @rules.lookalikes.any(lookalike => {
-    for back in 1..lookalike.typed.size {
-      if is_at(codes, at - back, lookalike.typed) { return true }
+  @rules.is_mark(codes[at]) or @rules.sequences.any(sequence => {
+    for back in 1..sequence.typed.size {
+      if is_at(codes, at - back, sequence.typed) { return true }
     }
 
     false
@@ -27,11 +27,11 @@ fn Plain.runs_across(self, codes: [Code], at: Size) -> Bool {
 fn Plain.replaced(self, codes: [Code]) -> List<Code> {
   var replaced = List<Code>(), done = 0
   for at, code in codes {
-    for lookalike in @rules.lookalikes {
-      if not is_at(codes, at, lookalike.typed) { continue }
+    for sequence in @rules.sequences {
+      if not is_at(codes, at, sequence.typed) { continue }
       if at < done { return codes }
-      replaced.extend(lookalike.meant else return codes)
-      done = at + lookalike.typed.size
+      replaced.extend(sequence.meant else return codes)
+      done = at + sequence.typed.size
     }
 
     if at >= done { replaced.push(code) }

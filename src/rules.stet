@@ -1,12 +1,13 @@
-// The company's table of character classes, permitted orders and lookalike sequences.
+// The company's table of character classes, permitted orders and sequences.
 import ./thai { Code, block_size }
 import ./trie { Match, Trie }
 
 part proofs/rules
 
-// A sequence that's typed in place of `meant`. A doubtful one has no `meant`.
-pub data Lookalike { typed: Sequence, meant: Sequence? }
-pub type Sequence = List<Code> where it.size > 0
+// A sequence is either a *lookalike*, which is typed in place of `meant`, or is *doubtful*, and has
+// no `meant`.
+pub data Sequence { typed: Spelling, meant: Spelling? }
+pub type Spelling = List<Code> where it.size > 0
 
 pub data TableError { line: Int?, message: Text }
 
@@ -31,11 +32,11 @@ pub type Rules {
   ranks: [Size?; block_size],
   // By a character, and then a mark that comes after it.
   permitted: [[Bool; block_size]; block_size],
-  pub readonly lookalikes: List<Lookalike>,
-  // What's typed for each lookalike, numbered by its position.
+  pub readonly sequences: List<Sequence>,
+  // What's typed for each sequence, numbered by its position.
   index: Trie,
 }
-  claim is_index_of(@lookalikes, @index)
+  claim is_index_of(@sequences, @index)
 
   // Whatever the table says, all that sits on a consonant is a mark, so no letter comes between
   // two of a consonant's tone marks.
@@ -55,18 +56,17 @@ pub fn Rules.is_mark(self, code: Code) -> Bool { @ranks[code] is not none }
 // A mark has to be permitted after the character that carries it, and after each mark between them.
 pub fn Rules.permits(self, before: Code, mark: Code) -> Bool { @permitted[before][mark] }
 
-// Each place where a lookalike is typed, in order. A match's number is its position in
-// `lookalikes`.
-pub fn Rules.find_lookalikes(self, codes: [Code]) -> List<Match> {
+// Each place where a sequence is typed, in order. A match's number is its position in `sequences`.
+pub fn Rules.find_sequences(self, codes: [Code]) -> List<Match> {
   claim every found in result {
     found.start < found.end <= codes.size
-      and found.number < @lookalikes.size
-      and codes[found.start..found.end] == @lookalikes[found.number].typed
+      and found.number < @sequences.size
+      and codes[found.start..found.end] == @sequences[found.number].typed
   }
 
-  claim every number, lookalike in @lookalikes {
-    every at in 0..=codes.size - lookalike.typed.size {
-      if codes[at..at + lookalike.typed.size] == lookalike.typed {
+  claim every number, sequence in @sequences {
+    every at in 0..=codes.size - sequence.typed.size {
+      if codes[at..at + sequence.typed.size] == sequence.typed {
         any found in result { found.start == at and found.number == number }
       }
     }
@@ -75,12 +75,12 @@ pub fn Rules.find_lookalikes(self, codes: [Code]) -> List<Match> {
   @index.find_all(codes)
 }
 
-pub spec fn Rules.has_lookalike_at(self, text: [u8], at: Int) -> Bool {
-  any lookalike in @lookalikes { thai.has_codes_at(text, at, lookalike.typed) }
+pub spec fn Rules.has_sequence_at(self, text: [u8], at: Int) -> Bool {
+  any sequence in @sequences { thai.has_codes_at(text, at, sequence.typed) }
 }
 
-pub fn Rules.finds_lookalike_at(self, text: [u8], at: Int) -> Bool {
-  claim result == @has_lookalike_at(text, at)
+pub fn Rules.is_sequence_start(self, text: [u8], at: Int) -> Bool {
+  claim result == @has_sequence_at(text, at)
 
   @index.first_at(text, at) is not none
 }
@@ -243,7 +243,7 @@ fn rules_for(classes: [Class]) -> Rules {
     fail mistake("these sit on a consonant, and have to be marks: {thai.code_points(letters)}")
   }
 
-  Rules { ranks, permitted: [[false; block_size]; block_size], lookalikes: [], index: Trie() }
+  Rules { ranks, permitted: [[false; block_size]; block_size], sequences: [], index: Trie() }
 }
 
 fn Rules.add_line(edit self, words: [Str], classes: [Class]) {
@@ -255,9 +255,9 @@ fn Rules.add_line(edit self, words: [Str], classes: [Class]) {
     ["order", ..] => fail mistake("expected order MARKS after CLASS...")
     ["lookalike", ..] => {
       arrow = words.find("->") else fail mistake("expected lookalike TYPED... -> MEANT...")
-      @add_lookalike(parse_sequence(words[1..arrow]), parse_sequence(words[arrow + 1..]))
+      @add_sequence(parse_spelling(words[1..arrow]), parse_spelling(words[arrow + 1..]))
     }
-    ["doubtful", ..] => @add_lookalike(parse_sequence(words[1..]), none)
+    ["doubtful", ..] => @add_sequence(parse_spelling(words[1..]), none)
     else => fail mistake("expected class, marks, order, lookalike or doubtful")
   }
 }
@@ -282,22 +282,22 @@ fn find_class(classes: [Class], name: Str) -> Size {
   classes.find_where(class => class.name == name) else fail mistake("there's no class {name}")
 }
 
-fn parse_sequence(words: [Str]) -> Sequence {
+fn parse_spelling(words: [Str]) -> Spelling {
   if words.is_empty() { fail mistake("expected at least one character") }
   words.map(word => parse_code(word))
 }
 
-fn Rules.add_lookalike(edit self, typed: Sequence, meant: Sequence?) {
+fn Rules.add_sequence(edit self, typed: Spelling, meant: Spelling?) {
   // Lookalikes are replaced in tidied text, where any other spelling would never be found.
   tidied = @tidy(typed)
   if tidied != typed {
     fail mistake("write its marks once each and in order, as {thai.code_points(tidied)}")
   }
 
-  if @find_lookalikes(typed).any(found => found.end - found.start == typed.size) {
+  if @find_sequences(typed).any(found => found.end - found.start == typed.size) {
     fail mistake("it's listed already")
   }
 
-  @index.add(typed, @lookalikes.size)
-  @lookalikes.push(Lookalike { typed, meant })
+  @index.add(typed, @sequences.size)
+  @sequences.push(Sequence { typed, meant })
 }

@@ -10,8 +10,8 @@ test "the standard table permits a tone mark after a vowel, and not before it" {
   expect not rules.permits(0x48, 0x35) and not rules.permits(0x48, 0x48)
   expect not rules.permits(0x40, 0x48)
   expect rules.is_mark(0x48) and not rules.is_mark(0x01)
-  expect rules.lookalikes[0] == Lookalike { typed: [0x40, 0x40], meant: [0x41] }
-  expect rules.lookalikes[3] == Lookalike { typed: [0x24, 0x32], meant: none }
+  expect rules.sequences[0] == Sequence { typed: [0x40, 0x40], meant: [0x41] }
+  expect rules.sequences[3] == Sequence { typed: [0x24, 0x32], meant: none }
 }
 
 test "tidying keeps each mark on its own consonant" {

@@ -8,7 +8,7 @@
 // its last two characters would be wrong after a vowel.
 import masks
 import ./offsets { Offsets, block_bytes, lanes, windows }
-import ./rules { Lookalike, Rules }
+import ./rules { Sequence, Rules }
 import ./thai { Code, block_size, char_at, char_bytes }
 import ./verdict
 
@@ -29,8 +29,8 @@ type Lookup { low: [u8; 64] = [0; 64], high: [u8; 64] = [0; 64] }
 pub type Screen {
   kinds: Lookup,
   forbidden: Lookup,
-  // By a character and the next: whether a lookalike starts with both, or is just the second.
-  begins_lookalike: [[Bool; block_size]; block_size],
+  // By a character and the next: whether a sequence starts with both, or is just the second.
+  begins_sequence: [[Bool; block_size]; block_size],
 }
 
 spec fn Lookup.at(self, code: Code) -> u8 {
@@ -51,9 +51,9 @@ pub spec fn Screen.has_suspect_at(self, text: [u8], at: Int) -> Bool {
 
 // Whether the lookups make a suspect of all that these rules could forbid.
 pub spec fn Screen.covers(self, rules: Rules) -> Bool {
-  has_lookalike_pairs(rules, @begins_lookalike) and every code: Code {
+  has_sequence_pairs(rules, @begins_sequence) and every code: Code {
     (if is_suspect_anywhere(rules, code) { @suspects(none, code) }) and every previous: Code {
-      if @begins_lookalike[previous][code] or may_be_misplaced(rules, previous, code) {
+      if @begins_sequence[previous][code] or may_be_misplaced(rules, previous, code) {
         @suspects(previous, code)
       }
     }
@@ -65,7 +65,7 @@ pub spec fn Screen.covers(self, rules: Rules) -> Bool {
 pub fn Screen.new(rules: Rules) -> Screen {
   claim result.covers(rules)
 
-  begins_lookalike = lookalike_pairs(rules)
+  begins_sequence = sequence_pairs(rules)
   var kinds = Lookup {}, followers_by_kind: List<[Bool; block_size]> = [suspects_anywhere(rules)]
   spec var kind_by_code: [Int] = []
   for at, code in thai.all_codes() {
@@ -79,21 +79,21 @@ pub fn Screen.new(rules: Rules) -> Screen {
     invariant every done, kind in kind_by_code {
       0 <= kind < followers_by_kind.size
         and kinds.has(Code(done), kind)
-        and has_suspects_after(rules, Code(done), begins_lookalike[done], followers_by_kind[kind])
+        and has_suspects_after(rules, Code(done), begins_sequence[done], followers_by_kind[kind])
     }
 
-    followers = suspects_after(rules, code, begins_lookalike[code])
+    followers = suspects_after(rules, code, begins_sequence[code])
     kind = followers_by_kind.find(followers) else followers_by_kind.size
     if kind == followers_by_kind.size { followers_by_kind.push(followers) }
     kinds.add(code, kind)
     spec kind_by_code = kind_by_code + [kind]
   }
 
-  screen = Screen { kinds, forbidden: forbidden_kinds(followers_by_kind), begins_lookalike }
+  screen = Screen { kinds, forbidden: forbidden_kinds(followers_by_kind), begins_sequence }
 
   prove every previous: Code {
     every code: Code {
-      if begins_lookalike[previous][code] or may_be_misplaced(rules, previous, code) {
+      if begins_sequence[previous][code] or may_be_misplaced(rules, previous, code) {
         screen.suspects(previous, code)
       }
     }
@@ -139,7 +139,7 @@ fn Lookup.add(edit self, code: Code, kind: Size) {
   if code < 64 { @low[code] |= bit } else { @high[code - 64] |= bit }
 }
 
-// The suspects where no Thai character comes before: the marks, and lookalikes of one character.
+// The suspects where no Thai character comes before: the marks, and sequences of one character.
 fn suspects_anywhere(rules: Rules) -> [Bool; block_size] {
   claim every code: Code {
     if is_suspect_anywhere(rules, code) { result[code] }
@@ -147,19 +147,19 @@ fn suspects_anywhere(rules: Rules) -> [Bool; block_size] {
 
   var suspects = [false; block_size]
   for code in thai.all_codes() { suspects[code] = rules.is_mark(code) }
-  for lookalike in rules.lookalikes {
-    if lookalike.typed is [only] { suspects[only] = true }
+  for sequence in rules.sequences {
+    if sequence.typed is [only] { suspects[only] = true }
   }
 
   suspects
 }
 
-fn lookalike_pairs(rules: Rules) -> [[Bool; block_size]; block_size] {
-  claim has_lookalike_pairs(rules, result)
+fn sequence_pairs(rules: Rules) -> [[Bool; block_size]; block_size] {
+  claim has_sequence_pairs(rules, result)
 
   var pairs = [[false; block_size]; block_size]
-  for lookalike in rules.lookalikes {
-    match lookalike.typed {
+  for sequence in rules.sequences {
+    match sequence.typed {
       [only] => for previous in 0..block_size { pairs[previous][only] = true }
       [first, second, ..] => pairs[first][second] = true
       else => {}
@@ -172,14 +172,14 @@ fn lookalike_pairs(rules: Rules) -> [[Bool; block_size]; block_size] {
 fn suspects_after(
   rules: Rules,
   previous: Code,
-  in_lookalike: [Bool; block_size],
+  in_sequence: [Bool; block_size],
 ) -> [Bool; block_size] {
-  claim has_suspects_after(rules, previous, in_lookalike, result)
+  claim has_suspects_after(rules, previous, in_sequence, result)
 
   // A mark is only safe if it's also permitted after all that could come before `previous`.
   codes = thai.all_codes()
   could_come_before = codes.filter(code => code == previous or rules.permits(code, previous))
-  var suspects = in_lookalike
+  var suspects = in_sequence
   for code in codes {
     if rules.is_mark(code) and could_come_before.any(before => not rules.permits(before, code)) {
       suspects[code] = true
@@ -206,8 +206,8 @@ pub spec fn Screen.flags(self, rules: Rules, text: [u8], at: Int) -> Bool {
 pub spec fn Screen.is_harmless(self, rules: Rules, text: [u8], at: Int) -> Bool {
   char_at(text, at - 3) is some(before)
     and char_at(text, at) is some(suspect)
-    and not (@begins_lookalike[before][suspect]
-      and (rules.has_lookalike_at(text, at - 3) or rules.has_lookalike_at(text, at)))
+    and not (@begins_sequence[before][suspect]
+      and (rules.has_sequence_at(text, at - 3) or rules.has_sequence_at(text, at)))
     and if rules.is_mark(suspect) { is_carried(rules, text, at, suspect) }
 }
 
@@ -219,8 +219,8 @@ pub inline fn Screen.clears(self, rules: Rules, text: [u8], suspect_at: Size) ->
   suspect = thai.code_at(text, suspect_at) else panic("a suspect is a Thai character")
   var at = suspect_at - char_bytes
   var before = thai.code_at(text, at) else return false
-  if @begins_lookalike[before][suspect]
-      and (rules.finds_lookalike_at(text, at) or rules.finds_lookalike_at(text, suspect_at)) {
+  if @begins_sequence[before][suspect]
+      and (rules.is_sequence_start(text, at) or rules.is_sequence_start(text, suspect_at)) {
     return false
   }
 
@@ -351,7 +351,7 @@ pub proof fn every_slip_is_flagged(
     }
 
     prove every at in 0..codes.size {
-      every lookalike in rules.lookalikes { not verdict.has_at(codes, at, lookalike.typed) }
+      every sequence in rules.sequences { not verdict.has_at(codes, at, sequence.typed) }
     }
   }
 }

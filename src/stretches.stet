@@ -23,8 +23,8 @@ pub spec fn Stretches.cover(self, rules: Rules) -> Bool {
   (every code: Code {
     if rules.is_mark(code) { @go_on_at(code) }
   })
-    and every lookalike in rules.lookalikes {
-      @go_through(lookalike.typed) and if lookalike.meant is some(meant) { @go_through(meant) }
+    and every sequence in rules.sequences {
+      @go_through(sequence.typed) and if sequence.meant is some(meant) { @go_through(meant) }
     }
 }
 
@@ -33,9 +33,9 @@ pub fn Stretches.new(rules: Rules) -> Stretches {
 
   var stretches = Stretches { continuing: [false; block_size] }
   stretches.include(thai.all_codes().filter(code => rules.is_mark(code)))
-  for lookalike in rules.lookalikes {
-    stretches.include(lookalike.typed)
-    if lookalike.meant is some(meant) { stretches.include(meant) }
+  for sequence in rules.sequences {
+    stretches.include(sequence.typed)
+    if sequence.meant is some(meant) { stretches.include(meant) }
   }
 
   stretches

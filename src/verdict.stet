@@ -1,5 +1,5 @@
 // Decides what to do with a cluster: a character and its marks, or several that a sequence joins.
-import ./rules { Lookalike, Rules }
+import ./rules { Sequence, Rules }
 import ./thai { Code }
 
 part proofs/verdict
@@ -62,7 +62,7 @@ pub table Doubt  | reason: Str {
 pub spec fn is_correct(rules: Rules, codes: [Code]) -> Bool {
   not carries_two_tones(rules, codes)
     and has_permitted_orders(rules, codes)
-    and not has_lookalike(rules, codes)
+    and not has_sequence(rules, codes)
 }
 
 pub spec fn carries_two_tones(rules: Rules, codes: [Code]) -> Bool {
@@ -101,9 +101,9 @@ pub spec fn has_only_marks(rules: Rules, codes: [Code], from: Int, to: Int) -> B
   }
 }
 
-pub spec fn has_lookalike(rules: Rules, codes: [Code]) -> Bool {
+pub spec fn has_sequence(rules: Rules, codes: [Code]) -> Bool {
   any at in 0..codes.size {
-    any lookalike in rules.lookalikes { has_at(codes, at, lookalike.typed) }
+    any sequence in rules.sequences { has_at(codes, at, sequence.typed) }
   }
 }
 
@@ -123,24 +123,23 @@ pub spec fn is_replaced(rules: Rules, before: [Code], after: [Code]) -> Bool {
   if before.size == 0 { return after.size == 0 }
   is_kept = after.last() == before.last()
     and is_replaced(rules, before[..before.size - 1], after[..after.size - 1])
-  is_kept
-    or any lookalike in rules.lookalikes { ends_in_replacement(rules, before, after, lookalike) }
+  is_kept or any sequence in rules.sequences { ends_in_replacement(rules, before, after, sequence) }
 }
 
 pub spec fn ends_in_replacement(
   rules: Rules,
   before: [Code],
   after: [Code],
-  lookalike: Lookalike,
+  sequence: Sequence,
 ) -> Bool {
   decreases (before.size, 0)
 
-  lookalike.meant is some(meant)
-    and ends_in(before, lookalike.typed)
+  sequence.meant is some(meant)
+    and ends_in(before, sequence.typed)
     and ends_in(after, meant)
     and is_replaced(
       rules,
-      before[..before.size - lookalike.typed.size],
+      before[..before.size - sequence.typed.size],
       after[..after.size - meant.size],
     )
 }
@@ -168,12 +167,10 @@ pub fn judge(rules: Rules, cluster: [Code]) -> Verdict? {
   claim if result is some(:repair(_, repaired)) { is_correct(rules, repaired) }
   claim if result is some(:repair(_, repaired)) { is_faithful(rules, cluster, repaired) }
 
-  // A doubtful sequence is never repaired, and no other lookalike passes for a lesser slip.
+  // A doubtful sequence is never repaired, and no lookalike passes for a lesser slip.
   claim if result is some(:repair(slip, _)) {
-    every lookalike in rules.lookalikes {
-      if has_anywhere(cluster, lookalike.typed) {
-        lookalike.meant is not none and slip is :lookalike
-      }
+    every sequence in rules.sequences {
+      if has_anywhere(cluster, sequence.typed) { sequence.meant is not none and slip is :lookalike }
     }
   }
 
@@ -193,10 +190,10 @@ pub fn judge(rules: Rules, cluster: [Code]) -> Verdict? {
   repaired = rules.tidy(replaced)
   if find_fault(rules, repaired) is some(doubt) { return :review(doubt) }
 
-  // Tidying can also break a lookalike up, and then there's no telling what was meant.
-  if loses_lookalike(rules, cluster, tidied) { return :review(:lookalike) }
+  // Tidying can also break a sequence up, and then there's no telling what was meant.
+  if loses_sequence(rules, cluster, tidied) { return :review(:lookalike) }
 
-  if finds_lookalike(rules, tidied) { return :repair(:lookalike, repaired) }
+  if contains_sequence(rules, tidied) { return :repair(:lookalike, repaired) }
   :repair(if repaired.size < cluster.size { :doubled } else { :misordered }, repaired)
 }
 
@@ -217,7 +214,7 @@ pub proof fn part_of_correct_text_is_correct(rules: Rules, codes: [Code], from: 
   spec part = codes[from..to]
 
   prove every at in 0..part.size {
-    every lookalike in rules.lookalikes { not has_at(part, at, lookalike.typed) }
+    every sequence in rules.sequences { not has_at(part, at, sequence.typed) }
   }
 }
 
@@ -228,7 +225,7 @@ fn find_fault(rules: Rules, codes: [Code]) -> Doubt? {
 
   if has_two_tones(rules, codes) { return :two_tones }
   if find_misplaced_mark(rules, codes) is some(doubt) { return doubt }
-  if finds_lookalike(rules, codes) { :lookalike } else { none }
+  if contains_sequence(rules, codes) { :lookalike } else { none }
 }
 
 fn find_misplaced_mark(rules: Rules, codes: [Code]) -> Doubt? {
@@ -251,15 +248,15 @@ fn find_misplaced_mark(rules: Rules, codes: [Code]) -> Doubt? {
   none
 }
 
-pub fn finds_lookalike(rules: Rules, codes: [Code]) -> Bool {
-  claim result == has_lookalike(rules, codes)
+pub fn contains_sequence(rules: Rules, codes: [Code]) -> Bool {
+  claim result == has_sequence(rules, codes)
 
-  not rules.find_lookalikes(codes).is_empty()
+  not rules.find_sequences(codes).is_empty()
 }
 
-fn loses_lookalike(rules: Rules, before: [Code], after: [Code]) -> Bool {
-  kept = rules.find_lookalikes(after)
-  rules.find_lookalikes(before).any(typed => not kept.any(found => found.number == typed.number))
+fn loses_sequence(rules: Rules, before: [Code], after: [Code]) -> Bool {
+  kept = rules.find_sequences(after)
+  rules.find_sequences(before).any(typed => not kept.any(found => found.number == typed.number))
 }
 
 // Whether one run of marks has two different tone marks.
@@ -290,27 +287,27 @@ fn has_two_tones(rules: Rules, codes: [Code]) -> Bool {
   false
 }
 
-// It's none if a lookalike is doubtful, or if two overlap, as in เเเ, so that either may be meant.
+// It's none if a sequence is doubtful, or if two overlap, as in เเเ, so that either may be meant.
 pub fn replace_lookalikes(rules: Rules, codes: [Code]) -> List<Code>? {
   claim if result is some(replaced) { is_replaced(rules, codes, replaced) }
-  claim if not has_lookalike(rules, codes) { result == codes }
+  claim if not has_sequence(rules, codes) { result == codes }
   claim if result is not none {
-    every lookalike in rules.lookalikes {
-      if has_anywhere(codes, lookalike.typed) { lookalike.meant is not none }
+    every sequence in rules.sequences {
+      if has_anywhere(codes, sequence.typed) { sequence.meant is not none }
     }
   }
 
   var replaced = List<Code>(), done = 0
-  matches = rules.find_lookalikes(codes)
+  matches = rules.find_sequences(codes)
   for at, found in matches {
     // What's written so far stands for the characters before `done`.
     invariant 0 <= done <= codes.size and is_replaced(rules, codes[..done], replaced)
-    invariant every earlier in matches[..at] { rules.lookalikes[earlier.number].meant is not none }
+    invariant every earlier in matches[..at] { rules.sequences[earlier.number].meant is not none }
 
     if found.start < done { return none }
     proof keep_codes(rules, codes[..done], replaced, codes[done..found.start])
     replaced.extend(codes[done..found.start])
-    replaced.extend(try rules.lookalikes[found.number].meant)
+    replaced.extend(try rules.sequences[found.number].meant)
     done = found.end
   }
 

@@ -1,10 +1,10 @@
 part of rules
 
-spec fn is_index_of(lookalikes: [Lookalike], index: Trie) -> Bool {
-  (every number, lookalike in lookalikes { index.number_of(lookalike.typed) == number })
+spec fn is_index_of(sequences: [Sequence], index: Trie) -> Bool {
+  (every number, sequence in sequences { index.number_of(sequence.typed) == number })
     and every codes: List<Code> {
       if index.number_of(codes) is some(number) {
-        number < lookalikes.size and lookalikes[number].typed == codes
+        number < sequences.size and sequences[number].typed == codes
       }
     }
 }

@@ -30,7 +30,7 @@ proof fn share_a_bit(left: u8, right: u8, bit: Int) {
 }
 
 spec fn is_suspect_anywhere(rules: Rules, code: Code) -> Bool {
-  rules.is_mark(code) or any lookalike in rules.lookalikes { lookalike.typed == [code] }
+  rules.is_mark(code) or any sequence in rules.sequences { sequence.typed == [code] }
 }
 
 // It's a mark that isn't permitted after `previous`, or after something that could come before
@@ -44,16 +44,16 @@ spec fn may_be_misplaced(rules: Rules, previous: Code, code: Code) -> Bool {
 spec fn has_suspects_after(
   rules: Rules,
   previous: Code,
-  in_lookalike: [Bool; block_size],
+  in_sequence: [Bool; block_size],
   followers: [Bool; block_size],
 ) -> Bool {
   every code: Code {
-    if in_lookalike[code] or may_be_misplaced(rules, previous, code) { followers[code] }
+    if in_sequence[code] or may_be_misplaced(rules, previous, code) { followers[code] }
   }
 }
 
-spec fn has_lookalike_pairs(rules: Rules, pairs: [[Bool; block_size]; block_size]) -> Bool {
-  every lookalike in rules.lookalikes { has_pairs_of(lookalike.typed, pairs) }
+spec fn has_sequence_pairs(rules: Rules, pairs: [[Bool; block_size]; block_size]) -> Bool {
+  every sequence in rules.sequences { has_pairs_of(sequence.typed, pairs) }
 }
 
 spec fn has_pairs_of(typed: [Code], pairs: [[Bool; block_size]; block_size]) -> Bool {

@@ -22,14 +22,14 @@ proof fn replacing_cuts_alike(stretches: Stretches, rules: Rules, before: [Code]
   if after.last() == before.last() and verdict.is_replaced(rules, most, most_after) {
     if most.size > 0 { replacing_cuts_alike(stretches, rules, most, most_after) }
   } else {
-    prove every lookalike in rules.lookalikes {
-      if verdict.ends_in_replacement(rules, before, after, lookalike) {
+    prove every sequence in rules.sequences {
+      if verdict.ends_in_replacement(rules, before, after, sequence) {
         stretches.cut_alike(before, after)
       }
     } by {
-      if lookalike.meant is some(meant) {
+      if sequence.meant is some(meant) {
         spec (rest, rest_after) =
-          (before[..before.size - lookalike.typed.size], after[..after.size - meant.size])
+          (before[..before.size - sequence.typed.size], after[..after.size - meant.size])
         if rest.size > 0 { replacing_cuts_alike(stretches, rules, rest, rest_after) }
       }
     }
