@@ -4,7 +4,7 @@
 // doubtful sequence runs across them, as typed or at some step of their repair.
 import ./rules { Rules }
 import ./thai { Code }
-import ./verdict { Verdict }
+import ./verdict { Step, Verdict }
 
 part proofs/clusters
 
@@ -78,7 +78,7 @@ type Cut { typed: Size, now: Size }
 // Some characters, partway through their repair.
 type Draft { codes: List<Code>, cuts: List<Cut> }
 
-// Takes the steps that `verdict.judge` does, and returns the cuts that last through all of them.
+// The cuts that last through every step of a repair.
 fn follow_repair(rules: Rules, codes: [Code]) -> List<Cut> {
   claim are_cuts_of(rules, codes, result)
 
@@ -96,9 +96,7 @@ fn follow_repair(rules: Rules, codes: [Code]) -> List<Cut> {
 
   var draft = Draft { codes, cuts }
   draft.join_neighbors(rules)
-  draft.change_each(rules, cluster => rules.tidy(cluster))
-  draft.change_each(rules, cluster => verdict.replace_lookalikes(rules, cluster) else cluster)
-  draft.change_each(rules, cluster => rules.tidy(cluster))
+  for step in Step.all { draft.take_step(rules, step) }
   draft.cuts
 }
 
@@ -106,7 +104,8 @@ fn meets_sequence(rules: Rules, codes: [Code]) -> Bool {
   verdict.contains_sequence(rules, codes) or verdict.contains_sequence(rules, rules.tidy(codes))
 }
 
-fn Draft.change_each(edit self, rules: Rules, change: fn([Code]) -> List<Code>) {
+// A cluster that can't take the step stays as it is.
+fn Draft.take_step(edit self, rules: Rules, step: Step) {
   claim every cut in @cuts {
     any earlier in old @cuts { earlier.typed == cut.typed }
   }
@@ -114,11 +113,13 @@ fn Draft.change_each(edit self, rules: Rules, change: fn([Code]) -> List<Code>) 
   if @cuts.is_empty() { return }
   var changed = List<Code>(), start: Size = 0
   for edit cut in @cuts {
-    changed.append(change(@codes[start..cut.now]))
+    cluster = @codes[start..cut.now]
+    changed.append(step.apply(rules, cluster) else cluster)
     start = replace(edit cut.now, changed.size)
   }
 
-  changed.append(change(@codes[start..]))
+  last = @codes[start..]
+  changed.append(step.apply(rules, last) else last)
   @codes = changed
   @join_neighbors(rules)
 }

@@ -1,6 +1,7 @@
 // Decides what to do with a cluster: a character and its marks, or several that a sequence joins.
 import ./rules { Sequence, Rules }
 import ./thai { Code }
+import ./trie { Match }
 
 part proofs/verdict
 
@@ -159,6 +160,30 @@ pub spec fn is_faithful(rules: Rules, typed: [Code], repaired: [Code]) -> Bool {
   }
 }
 
+// The steps of a repair, in order. Tidying can bring a lookalike together, and its replacement can
+// be a mark that's out of place.
+pub type Step = tidy | replace | tidy_again
+
+const step_count = Step.all.size
+
+// It's none if the step would have to guess.
+pub fn Step.apply(self, rules: Rules, codes: [Code]) -> List<Code>? {
+  match self {
+    :tidy | :tidy_again => rules.tidy(codes)
+    :replace => replace_lookalikes(rules, codes)
+  }
+}
+
+// The cluster as it is after each step.
+fn take_steps(rules: Rules, cluster: [Code]) -> [List<Code>; step_count]? {
+  var forms = [List<Code>(); step_count]
+  for at, step in Step.all {
+    forms[at] = try step.apply(rules, if at == 0 { cluster } else { forms[at - 1][..] })
+  }
+
+  forms
+}
+
 // There's no verdict on a correct cluster.
 pub fn judge(rules: Rules, cluster: [Code]) -> Verdict? {
   claim (result is none) == is_correct(rules, cluster)
@@ -184,16 +209,14 @@ pub fn judge(rules: Rules, cluster: [Code]) -> Verdict? {
   fault = try find_fault(rules, cluster)
   if fault is :two_tones { return :review(fault) }
 
-  // Tidying can bring a lookalike together, and its replacement can be a mark that's out of place.
-  tidied = rules.tidy(cluster)
-  replaced = replace_lookalikes(rules, tidied) else return :review(:lookalike)
-  repaired = rules.tidy(replaced)
+  some([tidied, .., repaired]) = take_steps(rules, cluster) else return :review(:lookalike)
   if find_fault(rules, repaired) is some(doubt) { return :review(doubt) }
 
-  // Tidying can also break a sequence up, and then there's no telling what was meant.
-  if loses_sequence(rules, cluster, tidied) { return :review(:lookalike) }
+  // Tidying can break a sequence up, and then there's no telling what was meant.
+  kept = rules.find_sequences(tidied)
+  if loses_sequence(rules, cluster, kept) { return :review(:lookalike) }
 
-  if contains_sequence(rules, tidied) { return :repair(:lookalike, repaired) }
+  if not kept.is_empty() { return :repair(:lookalike, repaired) }
   :repair(if repaired.size < cluster.size { :doubled } else { :misordered }, repaired)
 }
 
@@ -254,9 +277,8 @@ pub fn contains_sequence(rules: Rules, codes: [Code]) -> Bool {
   not rules.find_sequences(codes).is_empty()
 }
 
-fn loses_sequence(rules: Rules, before: [Code], after: [Code]) -> Bool {
-  kept = rules.find_sequences(after)
-  rules.find_sequences(before).any(typed => not kept.any(found => found.number == typed.number))
+fn loses_sequence(rules: Rules, cluster: [Code], kept: [Match]) -> Bool {
+  rules.find_sequences(cluster).any(typed => not kept.any(found => found.number == typed.number))
 }
 
 // Whether one run of marks has two different tone marks.
@@ -288,7 +310,7 @@ fn has_two_tones(rules: Rules, codes: [Code]) -> Bool {
 }
 
 // It's none if a sequence is doubtful, or if two overlap, as in เเเ, so that either may be meant.
-pub fn replace_lookalikes(rules: Rules, codes: [Code]) -> List<Code>? {
+fn replace_lookalikes(rules: Rules, codes: [Code]) -> List<Code>? {
   claim if result is some(replaced) { is_replaced(rules, codes, replaced) }
   claim if not has_sequence(rules, codes) { result == codes }
   claim if result is not none {
