@@ -2,27 +2,15 @@
 //
 // A cluster is a character and its marks. Neighbors are one cluster only where a whole lookalike or
 // doubtful sequence runs across them, as typed or at some step of their repair.
+import ./cuts { are_cuts_of, lasting_cuts, may_cut }
 import ./rules { Rules }
 import ./thai { Code }
-import ./verdict { Step, Verdict }
+import ./verdict { Verdict }
 
 part proofs/clusters
 
 // The characters from `start` up to `end`. There's no verdict if they're correct.
 pub data Cluster { start: Size, end: Size, verdict: Verdict? } where start < end
-
-// A cluster may start here, since it's neither at a mark nor inside one of the table's sequences.
-pub spec fn may_cut(rules: Rules, codes: [Code], at: Int) -> Bool {
-  0 < at < codes.size and not rules.is_mark(codes[at]) and not is_in_sequence(rules, codes, at)
-}
-
-pub spec fn is_in_sequence(rules: Rules, codes: [Code], at: Int) -> Bool {
-  any start in 0..at {
-    any sequence in rules.sequences {
-      verdict.has_at(codes, start, sequence.typed) and at < start + sequence.typed.size
-    }
-  }
-}
 
 // They have all of the characters in order, and each has the verdict on its own.
 pub spec fn are_clusters_of(rules: Rules, codes: [Code], clusters: [Cluster]) -> Bool {
@@ -56,7 +44,7 @@ fn has_review(clusters: [Cluster]) -> Bool {
 fn smallest_clusters(rules: Rules, codes: [Code]) -> List<Cluster> {
   claim are_clusters_of(rules, codes, result)
 
-  var cuts = follow_repair(rules, codes)
+  var cuts = lasting_cuts(rules, codes)
   loop {
     clusters = judge_each(rules, codes, cuts)
     if not (has_repair(clusters) and has_review(clusters)) { return clusters }
@@ -65,96 +53,23 @@ fn smallest_clusters(rules: Rules, codes: [Code]) -> List<Cluster> {
     // saved text or at some step of the next run.
     saved = Saved(codes, clusters)
     var is_cut_again = List.filled(saved.codes.size, false)
-    for cut in follow_repair(rules, saved.codes) { is_cut_again[cut.typed] = true }
-    for at, edit cut in cuts { cut.now = saved.clusters[at].end }
-    if cuts.all(cut => is_cut_again[cut.now]) { return clusters }
-    cuts.retain(cut => is_cut_again[cut.now])
-  }
-}
-
-// Where two clusters meet: in the characters as typed, and as they are now.
-type Cut { typed: Size, now: Size }
-
-// Some characters, partway through their repair.
-type Draft { codes: List<Code>, cuts: List<Cut> }
-
-// The cuts that last through every step of a repair.
-fn follow_repair(rules: Rules, codes: [Code]) -> List<Cut> {
-  claim are_cuts_of(rules, codes, result)
-
-  var cuts = List<Cut>()
-  for at in 1..codes.size {
-    invariant every cut in cuts {
-      cut.now == cut.typed and 0 < cut.typed < codes.size and not rules.is_mark(codes[cut.typed])
+    for cut in lasting_cuts(rules, saved.codes) { is_cut_again[cut] = true }
+    cuts.clear()
+    for at in 1..clusters.size {
+      if is_cut_again[saved.clusters[at].start] { cuts.push(clusters[at].start) }
     }
 
-    if not rules.is_mark(codes[at]) { cuts.push(Cut { typed: at, now: at }) }
+    if cuts.size + 1 == clusters.size { return clusters }
   }
-
-  // Most slips have no neighbor to join, or no sequence that could join one.
-  if cuts.is_empty() or not meets_sequence(rules, codes) { return cuts }
-
-  var draft = Draft { codes, cuts }
-  draft.join_neighbors(rules)
-  for step in Step.all { draft.take_step(rules, step) }
-  draft.cuts
 }
 
-fn meets_sequence(rules: Rules, codes: [Code]) -> Bool {
-  verdict.contains_sequence(rules, codes) or verdict.contains_sequence(rules, rules.tidy(codes))
-}
-
-// A cluster that can't take the step stays as it is.
-fn Draft.take_step(edit self, rules: Rules, step: Step) {
-  claim every cut in @cuts {
-    any earlier in old @cuts { earlier.typed == cut.typed }
-  }
-
-  if @cuts.is_empty() { return }
-  var changed = List<Code>(), start: Size = 0
-  for edit cut in @cuts {
-    cluster = @codes[start..cut.now]
-    changed.append(step.apply(rules, cluster) else cluster)
-    start = replace(edit cut.now, changed.size)
-  }
-
-  last = @codes[start..]
-  changed.append(step.apply(rules, last) else last)
-  @codes = changed
-  @join_neighbors(rules)
-}
-
-// Removes the cuts that are before a mark, or inside one of the table's sequences.
-fn Draft.join_neighbors(edit self, rules: Rules) {
-  claim every cut: Cut {
-    @cuts.has(cut)
-      == ((old @cuts).has(cut)
-        and cut.now < @codes.size
-        and not rules.is_mark(@codes[cut.now])
-        and not is_in_sequence(rules, @codes, cut.now))
-  }
-
-  var is_joined = @codes.map(code => rules.is_mark(code))
-  matches = rules.find_sequences(@codes)
-  for index, found in matches {
-    invariant is_joined.size == @codes.size and every at, code in @codes {
-      is_joined[at]
-        == (rules.is_mark(code) or any done in matches[..index] { done.start < at < done.end })
-    }
-
-    for at in found.start + 1..found.end { is_joined[at] = true }
-  }
-
-  @cuts.retain(cut => not is_joined[cut.now])
-}
-
-fn judge_each(rules: Rules, codes: [Code], cuts: [Cut]) -> List<Cluster> {
+fn judge_each(rules: Rules, codes: [Code], cuts: [Size]) -> List<Cluster> {
   proved require are_cuts_of(rules, codes, cuts)
   claim are_clusters_of(rules, codes, result) and result.size == cuts.size + 1
 
   List.filled_by(cuts.size + 1, at => {
-    start = if at == 0 { 0 } else { cuts[at - 1].typed }
-    end = if at == cuts.size { codes.size } else { cuts[at].typed }
+    start = if at == 0 { 0 } else { cuts[at - 1] }
+    end = if at == cuts.size { codes.size } else { cuts[at] }
     Cluster { start, end, verdict: verdict.judge(rules, codes[start..end]) }
   })
 }

@@ -1,9 +1,5 @@
 part of clusters
 
-spec fn are_cuts_of(rules: Rules, codes: [Code], cuts: [Cut]) -> Bool {
-  every cut in cuts { may_cut(rules, codes, cut.typed) }
-}
-
 proof fn nothing_moves(rules: Rules, typed: [Code], clusters: [Cluster], count: Int) {
   require are_clusters_of(rules, typed, clusters), 0 <= count <= clusters.size
   require every cluster in clusters { cluster.verdict is not some(:repair(_, _)) }
