@@ -27,40 +27,55 @@ pub spec fn are_clusters_of(rules: Rules, codes: [Code], clusters: [Cluster]) ->
 pub fn split(rules: Rules, codes: [Code]) -> List<Cluster> {
   claim are_clusters_of(rules, codes, result)
 
+  Run { clusters, next } = Run(rules, codes, lasting_cuts(rules, codes))
+
   // Very rarely, joining a doubt to a repair makes the whole repairable, and that new repair would
   // complete a sequence in the next run. As one cluster, they're either all repaired or all left.
-  clusters = smallest_clusters(rules, codes)
-  if is_settled(rules, codes, clusters) { clusters } else { judge_each(rules, codes, []) }
+  if next?.finds_something_new(rules) == true { judge_each(rules, codes, []) } else { clusters }
 }
 
-fn has_repair(clusters: [Cluster]) -> Bool {
-  clusters.any(cluster => cluster.verdict is some(:repair(_, _)))
-}
+// The clusters that one run finds, and what saving their repairs would leave for the next.
+type Run { clusters: List<Cluster>, next: NextRun? }
 
-fn has_review(clusters: [Cluster]) -> Bool {
-  clusters.any(cluster => cluster.verdict is some(:review(_)))
-}
+// A doubt is saved as it was typed, so a repair beside it can still complete a sequence in the next
+// run. Such neighbors are joined, until that run would keep every cut.
+fn Run.new(rules: Rules, codes: [Code], take cuts: List<Size>) -> Run {
+  proved require are_cuts_of(rules, codes, cuts)
+  claim are_clusters_of(rules, codes, result.clusters)
 
-fn smallest_clusters(rules: Rules, codes: [Code]) -> List<Cluster> {
-  claim are_clusters_of(rules, codes, result)
-
-  var cuts = lasting_cuts(rules, codes)
   loop {
     clusters = judge_each(rules, codes, cuts)
-    if not (has_repair(clusters) and has_review(clusters)) { return clusters }
-
-    // A doubt is saved as it was typed. So a repair beside it can still complete a sequence, in the
-    // saved text or at some step of the next run.
-    saved = Saved(codes, clusters)
-    var is_cut_again = List.filled(saved.codes.size, false)
-    for cut in lasting_cuts(rules, saved.codes) { is_cut_again[cut] = true }
-    cuts.clear()
-    for at in 1..clusters.size {
-      if is_cut_again[saved.clusters[at].start] { cuts.push(clusters[at].start) }
-    }
-
-    if cuts.size + 1 == clusters.size { return clusters }
+    next = NextRun.after(rules, codes, clusters)
+    if next is some(again) and has_review(clusters) { cuts = again.kept_cuts(clusters) }
+    if cuts.size + 1 == clusters.size { return Run { clusters, next } }
   }
+}
+
+// How a run over the saved characters would begin.
+type NextRun { saved: Saved, cuts: List<Size> }
+
+// It's none where there plainly can't be anything new to find.
+fn NextRun.after(rules: Rules, typed: [Code], clusters: [Cluster]) -> NextRun? {
+  if clusters.size == 1 or not has_repair(clusters) { return none }
+  saved = Saved(typed, clusters)
+  if not has_review(clusters) and verdict.judge(rules, saved.codes) is none { return none }
+  NextRun { cuts: lasting_cuts(rules, saved.codes), saved }
+}
+
+// The cuts between the earlier run's clusters that this one would make too.
+fn NextRun.kept_cuts(self, earlier: [Cluster]) -> List<Size> {
+  var is_cut = List.filled(@saved.codes.size, false), kept = List<Size>()
+  for cut in @cuts { is_cut[cut] = true }
+  for at in 1..earlier.size {
+    if is_cut[@saved.clusters[at].start] { kept.push(earlier[at].start) }
+  }
+
+  kept
+}
+
+// Whether its findings would be anything but the doubts that the earlier run left.
+fn NextRun.finds_something_new(self, rules: Rules) -> Bool {
+  flawed(Run(rules, @saved.codes, @cuts).clusters) != flawed(@saved.clusters)
 }
 
 fn judge_each(rules: Rules, codes: [Code], cuts: [Size]) -> List<Cluster> {
@@ -111,12 +126,12 @@ fn Saved.new(typed: [Code], judged: [Cluster]) -> Saved {
   Saved { codes, clusters }
 }
 
-// Whether a second run would find only the doubts that these clusters leave.
-fn is_settled(rules: Rules, codes: [Code], clusters: [Cluster]) -> Bool {
-  if clusters.size == 1 or not has_repair(clusters) { return true }
-  saved = Saved(codes, clusters)
-  verdict.judge(rules, saved.codes) is none
-    or flawed(smallest_clusters(rules, saved.codes)) == flawed(saved.clusters)
+fn has_repair(clusters: [Cluster]) -> Bool {
+  clusters.any(cluster => cluster.verdict is some(:repair(_, _)))
+}
+
+fn has_review(clusters: [Cluster]) -> Bool {
+  clusters.any(cluster => cluster.verdict is some(:review(_)))
 }
 
 fn flawed(clusters: [Cluster]) -> List<Cluster> {
@@ -149,16 +164,15 @@ pub proof fn a_second_split_finds_nothing_new(rules: Rules, typed: [Code], saved
   } else if verdict.is_correct(rules, saved) {
     correct_text_has_no_verdicts(rules, saved, again)
   } else {
-    // `is_settled` has already made the second split, and compared its doubts.
+    // The first split has already made the second, and compared its doubts.
     prove clusters.size != 1
-    prove clusters == smallest_clusters(rules, typed) and is_settled(rules, typed, clusters)
     spec expected = Saved(typed, clusters)
     prove expected.codes == saved
-    spec smallest = smallest_clusters(rules, saved)
-    prove flawed(smallest) == flawed(expected.clusters)
-    prove every cluster in smallest { cluster.verdict is none or flawed(smallest).has(cluster) }
-    prove are_left_by(typed, clusters, smallest)
-    prove not has_repair(smallest)
+    spec foreseen = Run(rules, saved, lasting_cuts(rules, saved)).clusters
+    prove flawed(foreseen) == flawed(expected.clusters)
+    prove every cluster in foreseen { cluster.verdict is none or flawed(foreseen).has(cluster) }
+    prove are_left_by(typed, clusters, foreseen)
+    prove not has_repair(foreseen)
   }
 }
 

@@ -1,5 +1,4 @@
-// Finds where a run of Thai can be cut into clusters. A cut is the position of the character after
-// it.
+// Finds where a run of Thai can be cut into clusters. A cut is the position of the next character.
 import ./rules { Rules }
 import ./thai { Code }
 import ./verdict { Step }
@@ -59,6 +58,7 @@ fn PartialRepair.take_step(edit self, rules: Rules, step: Step) {
 
   if @cuts.is_empty() { return }
   var changed = List<Code>(), start: Size = 0
+  changed.reserve(@codes.size)
   for edit cut in @cuts {
     cluster = @codes[start..cut.now]
     changed.append(step.apply(rules, cluster) else cluster)
