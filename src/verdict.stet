@@ -167,7 +167,7 @@ pub type Step = tidy | replace | tidy_again
 const step_count = Step.all.size
 
 // It's none if the step would have to guess.
-pub fn Step.apply(self, rules: Rules, codes: [Code]) -> List<Code>? {
+pub inline fn Step.apply(self, rules: Rules, codes: [Code]) -> List<Code>? {
   match self {
     :tidy | :tidy_again => rules.tidy(codes)
     :replace => replace_lookalikes(rules, codes)
@@ -175,7 +175,7 @@ pub fn Step.apply(self, rules: Rules, codes: [Code]) -> List<Code>? {
 }
 
 // The cluster as it is after each step.
-fn take_steps(rules: Rules, cluster: [Code]) -> [List<Code>; step_count]? {
+inline fn take_steps(rules: Rules, cluster: [Code]) -> [List<Code>; step_count]? {
   var forms = [List<Code>(); step_count]
   for at, step in Step.all {
     forms[at] = try step.apply(rules, if at == 0 { cluster } else { forms[at - 1][..] })
