@@ -42,6 +42,7 @@ type Run { clusters: List<Cluster>, next: NextRun? }
 fn Run.new(rules: Rules, codes: [Code], take cuts: List<Size>) -> Run {
   proved require are_cuts_of(rules, codes, cuts)
   claim are_clusters_of(rules, codes, result.clusters)
+  claim is_next_run(rules, codes, result.clusters, result.next)
 
   loop {
     clusters = judge_each(rules, codes, cuts)
@@ -56,6 +57,8 @@ type NextRun { saved: Saved, cuts: List<Size> }
 
 // It's none where there plainly can't be anything new to find.
 fn NextRun.after(rules: Rules, typed: [Code], clusters: [Cluster]) -> NextRun? {
+  claim is_next_run(rules, typed, clusters, result)
+
   if clusters.size == 1 or not has_repair(clusters) { return none }
   saved = Saved(typed, clusters)
   if not has_review(clusters) and verdict.judge(rules, saved.codes) is none { return none }
@@ -75,6 +78,8 @@ fn NextRun.kept_cuts(self, earlier: [Cluster]) -> List<Size> {
 
 // Whether its findings would be anything but the doubts that the earlier run left.
 fn NextRun.finds_something_new(self, rules: Rules) -> Bool {
+  proved require are_cuts_of(rules, @saved.codes, @cuts)
+
   flawed(Run(rules, @saved.codes, @cuts).clusters) != flawed(@saved.clusters)
 }
 
@@ -166,10 +171,10 @@ pub proof fn a_second_split_finds_nothing_new(rules: Rules, typed: [Code], saved
   } else {
     // The first split has already made the second, and compared its doubts.
     prove clusters.size != 1
-    spec expected = Saved(typed, clusters)
-    prove expected.codes == saved
+    spec first = Run(rules, typed, lasting_cuts(rules, typed))
+    prove first.clusters == clusters
     spec foreseen = Run(rules, saved, lasting_cuts(rules, saved)).clusters
-    prove flawed(foreseen) == flawed(expected.clusters)
+    prove first.next is some(next) and flawed(foreseen) == flawed(next.saved.clusters)
     prove every cluster in foreseen { cluster.verdict is none or flawed(foreseen).has(cluster) }
     prove are_left_by(typed, clusters, foreseen)
     prove not has_repair(foreseen)

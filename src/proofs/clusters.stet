@@ -1,5 +1,19 @@
 part of clusters
 
+spec fn is_next_run(rules: Rules, typed: [Code], clusters: [Cluster], next: NextRun?) -> Bool {
+  if next is some(run) {
+    has_repair(clusters)
+      and run.saved.codes == saved_form(typed, clusters)
+      and are_left_by(typed, clusters, run.saved.clusters)
+      and lasting_cuts(rules, run.saved.codes) returns _
+      and run.cuts == lasting_cuts(rules, run.saved.codes)
+  } else {
+    clusters.size == 1
+      or not has_repair(clusters)
+      or verdict.is_correct(rules, saved_form(typed, clusters))
+  }
+}
+
 proof fn nothing_moves(rules: Rules, typed: [Code], clusters: [Cluster], count: Int) {
   require are_clusters_of(rules, typed, clusters), 0 <= count <= clusters.size
   require every cluster in clusters { cluster.verdict is not some(:repair(_, _)) }
