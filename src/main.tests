@@ -10,8 +10,27 @@ const doubled: Text = keys("แ ม ek ek")
 const mended: Text = keys("แ ม ek")
 const two_tones: Text = keys("แ ม ek tho")
 
-fn with_listings(text: Str, scene: fn()) {
-  scenarios.run(main, autostart: false, files: [("in", text), ("table", standard_table)], scene)
+// A file of more than one piece is read as it's needed, and not held.
+const small_pieces = 16
+
+// The machine starts with these listings in "in", and the standard table in "table".
+fn with_listings(text: Str, piece_bytes: PieceBytes = usual_piece_bytes, scene: fn()) {
+  files: List<(Str, [u8])> = [("in", text), ("table", standard_table)]
+  scenarios.run(() => run_and_report(piece_bytes), autostart: false, files: files, scene)
+}
+
+// The test is run once for each of the command's file operations, of which there have to be fewer
+// than `limit`, and `disturb` is called just before that one.
+fn run_disturbed<T, E>(
+  arguments: Str,
+  limit: Int,
+  disturb: concurrent fn() -> T fails E,
+) -> (CommandResult, T?) {
+  operation = each(1..=limit)
+  (result, disturbance) =
+    sim.pause_at_file_operation(operation, 1m, () => run_command(arguments), _ => disturb())
+  if operation == limit { expect disturbance is none }
+  (result, disturbance)
 }
 
 test "clear cases are repaired, and doubtful ones are left for review" with scenarios {
@@ -108,14 +127,8 @@ test "a wrong command line exits with 2, and isn't mistaken for a review" with s
   })
 }
 
-// A file of more than one piece is read as it's needed, and not held.
-fn with_small_pieces(text: Str, scene: fn()) {
-  files: List<(Str, [u8])> = [("in", text), ("table", standard_table)]
-  scenarios.run(() => run_and_report(16), autostart: false, files: files, scene)
-}
-
 test "a file that's read in pieces is repaired and reported as a whole" with scenarios {
-  with_small_pieces("name\nแก\n\"a\nb\"\n{two_tones}\nเเก", () => {
+  with_listings("name\nแก\n\"a\nb\"\n{two_tones}\nเเก", small_pieces, () => {
     result = run_command("in --rules table --out out")
     expect result.exit_code == 1
       and result.stdout.lines()[1..] == [
@@ -129,7 +142,7 @@ test "a file that's read in pieces is repaired and reported as a whole" with sce
 }
 
 test "a mistake in a late piece leaves the old output, and no report" with scenarios {
-  with_small_pieces("name\n" + "{doubled}\n".repeat(5) + "a,b\n", () => {
+  with_listings("name\n" + "{doubled}\n".repeat(5) + "a,b\n", small_pieces, () => {
     write_file("out", "an earlier run's output")
     expect run_command("in --rules table --out {each("out", "gone/out")}")
       == CommandResult { exit_code: 2, stderr: "thai-slips: in:7: expected 1 cell, and found 2\n" }
@@ -138,7 +151,7 @@ test "a mistake in a late piece leaves the old output, and no report" with scena
 }
 
 test "whatever fails while several cores write, the output is old or whole" with scenarios {
-  with_small_pieces("name\n" + "{doubled}\n".repeat(3), () => {
+  with_listings("name\n" + "{doubled}\n".repeat(3), small_pieces, () => {
     write_file("out", "an earlier run's output")
     check_all_or_nothing("in --rules table --out out")
   })
@@ -160,25 +173,22 @@ test "an input isn't overwritten through a link to it" with scenarios {
   })
 }
 
-test "listings that change during a run give one version's file and report" with scenarios {
-  typed = "name\n" + "{doubled}\n".repeat(3)
-  changed = each("name\nเเก\n", "name\n\"a\nb\"\n{two_tones}\nเเก\nแก\n{two_tones}\n")
-  operation = each(1..=70)
-  with_small_pieces(typed, () => {
+test "listings that change during a run give one version's output and report" with scenarios {
+  slips = "name\n" + "{doubled}\n".repeat(3)
+  changes: List<(Text, Text, Text)> = [
+    ("--out", slips, "name\nเเก\n"),
+    ("--out", slips, "name\n\"a\nb\"\n{two_tones}\nเเก\nแก\n{two_tones}\n"),
+    ("--ask", "name\n{doubled}\n{two_tones}\n{two_tones}\n", "name\nฤา\nเเก\n"),
+  ]
+  (option, typed, changed) = each(changes)
+  options = "--rules table {option} saved"
+  with_listings(typed, small_pieces, () => {
     write_file("changed", changed)
-    undisturbed = ["in", "changed"].map(
-      name => (run_command("{name} --rules table --out out"), read_file("out"))
-    )
-    write_file("out", "an earlier run's output")
-    (result, change) = sim.pause_at_file_operation(
-      operation,
-      1m,
-      () => run_command("in --rules table --out out"),
-      _ => write_file("in", changed),
-    )
-
-    if operation == 70 { expect change is none }  // So no operation was left out.
-    expect undisturbed.has((result, read_file("out")))
+    undisturbed =
+      ["in", "changed"].map(name => (run_command("{name} {options}"), read_file("saved")))
+    write_file("saved", "an earlier run's output")
+    (result, _) = run_disturbed("in {options}", 70, () => write_file("in", changed))
+    expect undisturbed.has((result, read_file("saved")))
   })
 }
 
@@ -201,14 +211,8 @@ test "a table can't hide two tone marks by calling the vowel between them a lett
 }
 
 test "listings whose header moves up during a run are read again" with scenarios {
-  with_small_pieces("\nname\n" + "{doubled}\n".repeat(3), () => {
-    (result, _) = sim.pause_at_file_operation(
-      each(1..=30),
-      1m,
-      () => run_command("in --rules table"),
-      _ => write_file("in", "name\nเเ\n"),
-    )
-
+  with_listings("\nname\n" + "{doubled}\n".repeat(3), small_pieces, () => {
+    (result, _) = run_disturbed("in --rules table", 30, () => write_file("in", "name\nเเ\n"))
     expect result.exit_code == 0 and result.stderr == ""
   })
 }
@@ -223,23 +227,17 @@ table Relinking | out: Str    | link: Path | target: Path {
 }
 
 test "an input isn't overwritten, whenever a link comes to lead to it" with scenarios {
-  (option, relinking, operation) = (each("--out", "--ask"), each(Relinking.all), each(1..=60))
+  (option, relinking) = (each("--out", "--ask"), each(Relinking.all))
   with_listings("name\n{doubled}\n", () => {
     write_file("sheet", "phrase,answer")
     io.make_folders("saved")
     file_details.make_symlink("saved", "latest")
     file_details.make_symlink("saved/in", "link")
-    (_, change) = sim.pause_at_file_operation(
-      operation,
-      1m,
-      () => run_command("in --rules table --answers sheet {option} {relinking.out}"),
-      _ => {
-        io.remove(relinking.link)
-        file_details.make_symlink(relinking.target, relinking.link)
-      },
-    )
+    _ = run_disturbed("in --rules table --answers sheet {option} {relinking.out}", 60, () => {
+      io.remove(relinking.link)
+      file_details.make_symlink(relinking.target, relinking.link)
+    })
 
-    if operation == 60 { expect change is none }  // So no operation was left out.
     expect read_file("sheet") == "phrase,answer"
     expect read_file("in") == "name\n{doubled}\n" and read_file("table") == standard_table
   })
@@ -266,7 +264,7 @@ test "each doubtful phrase is asked about once, and the commonest comes first" w
     ฤาษี,,,1,6,name,doubtful lookalike,ฤาษี
     บ้่านน้่ำ,,,1,7,name,two different tone marks,บ้่านน้่ำ
     """
-  with_small_pieces(text, () => {
+  with_listings(text, small_pieces, () => {
     expect run_command("in --rules table --questions --out out")
       == CommandResult { exit_code: 1, stdout: "{questions_header}{rows}\n" }
     expect read_file("out") == text.replace("เเ", "แ")
@@ -433,7 +431,7 @@ test "each run replaces the saved sheet with what's still unanswered" with scena
 test "--ask saves what --questions prints, and changes nothing else" with scenarios {
   command = "in --rules table{each("", " --answers a")}{each("", " --out out", " --out link")}"
   printing = command + each("", " --questions")
-  with_small_pieces(weekly_listings, () => {
+  with_listings(weekly_listings, small_pieces, () => {
     write_file("a", "phrase,answer\nบ้่านสวน,บ้านสวน\nทา่เรือ,keep\n")
     file_details.make_symlink("out", "link")
     without = (run_command(printing), read_file("out"))
@@ -460,7 +458,7 @@ test "a run that can't finish with --ask prints nothing, and keeps the old sheet
   refusal = each(AskRefusal.all)
   answer = if refusal is :unsaved_out | :late_mistake | :bad_answer { "" } else { "keep" }
   sheet = "phrase,answer\nทา่เรือ,{answer}\n"
-  with_small_pieces(weekly_listings, () => {
+  with_listings(weekly_listings, small_pieces, () => {
     write_file("q", sheet)
     write_file("ragged", weekly_listings + "7\n")
     write_file("bad", "phrase,answer\nทา่เรือ,1\n")
@@ -491,25 +489,6 @@ test "two runs that save one sheet at the same time leave one of them whole" wit
   with_listings(weekly_listings, () => {
     write_file("other", "name\nฤา\n")
     check_concurrent("in --rules table --ask q", "other --rules table --ask q")
-  })
-}
-
-test "listings that change during a run give one version's sheet and report" with scenarios {
-  (changed, operation) = ("name\nฤา\nเเก\n", each(1..=70))
-  with_small_pieces("name\n{doubled}\n" + "{two_tones}\n".repeat(2), () => {
-    write_file("changed", changed)
-    undisturbed =
-      ["in", "changed"].map(name => (run_command("{name} --rules table --ask q"), read_file("q")))
-    write_file("q", "last week's questions")
-    (result, change) = sim.pause_at_file_operation(
-      operation,
-      1m,
-      () => run_command("in --rules table --ask q"),
-      _ => write_file("in", changed),
-    )
-
-    if operation == 70 { expect change is none }  // So no operation was left out.
-    expect undisturbed.has((result, read_file("q")))
   })
 }
 
@@ -610,21 +589,15 @@ test "--ask replaces a file that can't be read as a sheet" with scenarios {
 }
 
 test "answers that are saved while the listings are being checked survive" with scenarios {
-  (sheet, operation) = ("phrase,answer\nทา่เรือ,keep\n", each(1..=90))
+  sheet = "phrase,answer\nทา่เรือ,keep\n"
   with_listings(weekly_listings, () => {
     write_file("q", questions_header)
-    (result, was_answered) = sim.pause_at_file_operation(
-      operation,
-      1m,
-      () => run_command("in --rules table --out out --ask q"),
-      _ => {
-        is_checking = read_file("out") is none
-        if is_checking { write_file("q", sheet) }
-        is_checking
-      },
-    )
+    (result, was_answered) = run_disturbed("in --rules table --out out --ask q", 90, () => {
+      is_checking = read_file("out") is none
+      if is_checking { write_file("q", sheet) }
+      is_checking
+    })
 
-    if operation == 90 { expect was_answered is none }  // So no operation was left out.
     if was_answered == true {
       expect result == CommandResult { exit_code: 2, stderr: "thai-slips: q: {holds_answers}\n" }
       expect read_file("q") == sheet
