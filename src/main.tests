@@ -11,10 +11,11 @@ const mended: Text = keys("แ ม ek")
 const two_tones: Text = keys("แ ม ek tho")
 
 // A file of more than one piece is read as it's needed, and not held.
-const small_pieces = 16
+pub const small_pieces = 16
+pub const usual_pieces = usual_piece_bytes
 
 // The machine starts with these listings in "in", and the standard table in "table".
-fn with_listings(text: Str, piece_bytes: PieceBytes = usual_piece_bytes, scene: fn()) {
+pub fn with_listings(text: Str, piece_bytes: PieceBytes = usual_pieces, scene: fn()) {
   files: List<(Str, [u8])> = [("in", text), ("table", standard_table)]
   scenarios.run(() => run_and_report(piece_bytes), autostart: false, files: files, scene)
 }
@@ -85,45 +86,10 @@ test "the report shortens a long cell, and is safe in a terminal or a spreadshee
   })
 }
 
-table Refusal   | arguments: Str                        | message: Str {
-  no_listings   | "gone --rules table --out out"        | "gone: no such file or folder"
-  no_table      | "in --rules gone --out out"           | "gone: no such file or folder"
-  bad_table     | "in --rules bad --out out"            | "bad:1: expected a name and its characters"
-  empty_table   | "in --rules in --out out"             | "in: the tone marks U+0E48-U+0E4B have to be in one class of marks"
-  repeated_line | "in --rules twice --out out"          | "twice:35: it's listed already"
-  short_row     | "short --rules table --out out"       | "short:4: expected 2 cells, and found 1"
-  no_column     | "in --rules table --also x --out out" | `in:1: expected one column "x", and found 0`
-  not_utf8      | "tis620 --rules table --out out"      | "tis620:2: the text isn't UTF-8"
-  no_folder     | "in --rules table --out gone/out"     | "gone/out: no such file or folder"
-  onto_listings | "in --rules table --out ./in"         | "--out is one of the inputs"
-  onto_table    | "in --rules table --out table"        | "--out is one of the inputs"
-}
-
-test "a run that can't finish says why, and changes nothing" with scenarios {
-  refusal = each(Refusal.all)
-  with_listings("name\n{doubled}\n", () => {
-    write_file("bad", "class")
-    write_file("twice", standard_table + "doubtful U+0E40 U+0E40\n")
-    write_file("short", "id,name\n1,\"เเก\nInn\"\n2\n")
-    write_file("tis620", concat(["name\n", [u8(0xa1)]]))
-    expect run_command(refusal.arguments)
-      == CommandResult { exit_code: 2, stderr: "thai-slips: {refusal.message}\n" }
-    expect read_file("in") == "name\n{doubled}\n" and read_file("table") == standard_table
-    expect read_file("out") is none
-  })
-}
-
 test "whatever fails, the output is the old file or the whole new one" with scenarios {
   with_listings("name\n{doubled}\n", () => {
     write_file("out", "an earlier run's output")
     check_all_or_nothing("in --rules table --out out")
-  })
-}
-
-test "a wrong command line exits with 2, and isn't mistaken for a review" with scenarios {
-  with_listings("name\n", () => {
-    result = run_command("in")
-    expect result.exit_code == 2 and result.stderr.contains("--rules")
   })
 }
 
@@ -192,24 +158,6 @@ test "listings that change during a run give one version's output and report" wi
   })
 }
 
-test "a table can't hide two tone marks by calling the vowel between them a letter" with scenarios {
-  with_listings("name\n{keys("ก ek i tho")}\n", () => {
-    write_file(
-      "lax",
-      """
-        class consonant U+0E01-U+0E2E
-        class vowel U+0E34-U+0E37
-        marks tone U+0E48-U+0E4B
-        marks other U+0E31 U+0E38-U+0E3A U+0E47 U+0E4C-U+0E4E
-        order tone after consonant vowel
-        """,
-    )
-    message = "these sit on a consonant, and have to be marks: U+0E34 U+0E35 U+0E36 U+0E37"
-    expect run_command("in --rules lax")
-      == CommandResult { exit_code: 2, stderr: "thai-slips: lax: {message}\n" }
-  })
-}
-
 test "listings whose header moves up during a run are read again" with scenarios {
   with_listings("\nname\n" + "{doubled}\n".repeat(3), small_pieces, () => {
     (result, _) = run_disturbed("in --rules table", 30, () => write_file("in", "name\nเเ\n"))
@@ -243,7 +191,7 @@ test "an input isn't overwritten, whenever a link comes to lead to it" with scen
   })
 }
 
-const questions_header = "\u{feff}phrase,answer,suggestions,count,line,column,reason,text\n"
+pub const questions_header = "\u{feff}phrase,answer,suggestions,count,line,column,reason,text\n"
 
 test "each doubtful phrase is asked about once, and the commonest comes first" with scenarios {
   text = """
@@ -358,29 +306,7 @@ test "a sheet's name is safe in the report" with scenarios {
   })
 }
 
-table SheetRefusal | arguments: Str                      | message: Str {
-  no_sheet         | "--answers gone --out out"          | "gone: no such file or folder"
-  unused_answer    | "--answers flawed --out out"        | "flawed:3: the answer has a slip or a doubt of its own"
-  thai_digit       | "--answers digit --out out"         | "digit:2: the phrase has a consonant and the answer has none; choose a suggestion with 0-9"
-  conflict         | "--answers a --answers b --out out" | "b:2: the phrase has a different answer at a:2"
-  onto_sheet       | "--answers a --out a"               | "--out is one of the inputs"
-  onto_later_sheet | "--answers b --answers a --out ./a" | "--out is one of the inputs"
-}
-
-test "a run is refused for a mistake with its sheets, and saves nothing" with scenarios {
-  (refusal, sheet) = (each(SheetRefusal.all), "phrase,answer\nบ้่านแสง,บ้านแสง\n")
-  with_listings("id,name\n1,บ้่านแสง\n", () => {
-    write_file("a", sheet)
-    write_file("b", "phrase,answer\nบ้่านแสง,keep\n")
-    write_file("digit", "phrase,answer,suggestions\nบ้่านสวน,๒,1 บ่านสวน 2 บ้านสวน\n")
-    write_file("flawed", sheet + "บ้่านแดง,บ้านเเดง\n")
-    expect run_command("in --rules table {refusal.arguments}")
-      == CommandResult { exit_code: 2, stderr: "thai-slips: {refusal.message}\n" }
-    expect read_file("a") == sheet and read_file("out") is none
-  })
-}
-
-const weekly_listings =
+pub const weekly_listings =
   "id,name\n1,ทา่เรือ Inn\n2,บ้่านสวน\n3,ป่่าตอง\n4,บ้านสวน\n5,Villa บ้่านสวน\n6,ซอย ๒่\n"
 
 test "each run replaces the saved sheet with what's still unanswered" with scenarios {
@@ -438,36 +364,6 @@ test "--ask saves what --questions prints, and changes nothing else" with scenar
     io.remove("out")
     expect (run_command("{printing} --ask q"), read_file("out")) == without
     expect read_file("q") == run_command("{command} --questions").stdout
-  })
-}
-
-table AskRefusal | arguments: Str                          | message: Str {
-  no_folder      | "in --ask missing/q.csv"                | "missing/q.csv: no such file or folder"
-  after_out      | "in --out out --ask missing/q.csv"      | "missing/q.csv: no such file or folder"
-  broken_link    | "in --out out --questions --ask broken" | "broken (it's a link that this program can't follow): access is denied"
-  unsaved_out    | "in --out gone/out --ask q"             | "gone/out: no such file or folder"
-  late_mistake   | "ragged --ask q"                        | "ragged:8: expected 2 cells, and found 1"
-  bad_answer     | "in --answers bad --ask q"              | "bad:2: the row has no suggestion with that number"
-  onto_listings  | "in --out out --ask ./in"               | "./in: --ask is one of the inputs"
-  onto_table     | "in --ask table"                        | "table: --ask is one of the inputs"
-  onto_sheet     | "in --answers q --ask q"                | "q: --ask is one of the inputs"
-  through_link   | "in --answers q --ask link"             | "link: --ask is one of the inputs"
-}
-
-test "a run that can't finish with --ask prints nothing, and keeps the old sheet" with scenarios {
-  refusal = each(AskRefusal.all)
-  answer = if refusal is :unsaved_out | :late_mistake | :bad_answer { "" } else { "keep" }
-  sheet = "phrase,answer\nทา่เรือ,{answer}\n"
-  with_listings(weekly_listings, small_pieces, () => {
-    write_file("q", sheet)
-    write_file("ragged", weekly_listings + "7\n")
-    write_file("bad", "phrase,answer\nทา่เรือ,1\n")
-    file_details.make_symlink("q", "link")
-    file_details.make_symlink("gone/q", "broken")
-    expect run_command("{refusal.arguments} --rules table")
-      == CommandResult { exit_code: 2, stderr: "thai-slips: {refusal.message}\n" }
-    expect read_file("q") == sheet
-    expect read_file("in") == weekly_listings and read_file("table") == standard_table
   })
 }
 
@@ -611,34 +507,6 @@ test "whatever fails, a sheet's answers survive" with scenarios {
     write_file("q", sheet)
     simulate(() => for ask in ["q", "next"] { _ = run_command("in --rules table --ask {ask}") })
     expect read_file("q") == sheet
-  })
-}
-
-test "an option that takes one value is refused if it's repeated" with scenarios {
-  (option, same, other) = each(
-    ("--name", "name", "alias"),
-    ("--rules", "table", "./table"),
-    ("--out", "out", "other"),
-    ("--ask", "q", "other"),
-  )
-  again = "{option}{each(" ", "=")}{each(same, other)}"
-  with_listings("name,alias\nบ้่านสวน,Garden House\n", () => {
-    result = run_command("in --rules table --name name --out out --ask q {again}")
-    expect result.exit_code == 2 and result.stdout == ""
-    expect result.stderr.contains("{option} was given twice")
-    expect ["out", "q", "other"].all(name => read_file(name) is none)
-  })
-}
-
-test "the other options may be repeated" with scenarios {
-  with_listings("name,alias,city\nฤา,ฦา,เเเ\n", () => {
-    write_file("a", "phrase,answer\nฤา,keep\n")
-    write_file("b", "phrase,answer\nเเเ,keep\n")
-    repeated = "--also alias --also city --answers a --answers b --questions --questions"
-    expect run_command("in --rules table {repeated}") == CommandResult {
-      exit_code: 1,
-      stdout: questions_header + "ฦา,,,1,2,alias,doubtful lookalike,ฦา\n",
-    }
   })
 }
 
