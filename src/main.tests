@@ -20,7 +20,11 @@ pub const usual_pieces = usual_piece_bytes
 // The machine starts with these listings in "in", and the standard table in "table".
 pub fn with_listings(text: Str, piece_bytes: PieceBytes = usual_pieces, scene: fn()) {
   files: List<(Str, [u8])> = [("in", text), ("table", standard_table)]
-  scenarios.run(() => run_and_report(piece_bytes), autostart: false, files: files, scene)
+  if piece_bytes == usual_pieces {
+    scenarios.run(main, autostart: false, files: files, scene)
+  } else {
+    scenarios.run(() => run_and_report(piece_bytes), autostart: false, files: files, scene)
+  }
 }
 
 // The test is run once for each of the command's file operations, of which there have to be fewer
