@@ -1,6 +1,6 @@
 import sim
 import ./findings { Checker, Finding }
-import ./samples { key_names, keys, standard_table }
+import ./samples { any_codes, any_line_for, any_table, key_names, keys, standard_table, with_line }
 import ./spans { Span }
 import ./verdict
 
@@ -106,33 +106,11 @@ fn any_alphabet() -> List<Code> {
   List.filled_by(3 + Sim.below(5), at => if at == 0 { all[0] } else { sim.one_of(all) })
 }
 
-fn any_codes(alphabet: [Code], most: Size) -> List<Code> {
-  List.filled_by(1 + Sim.below(most), _ => sim.one_of(alphabet))
-}
-
-// It's the same table if the line would be refused.
-fn with_line_for(table_text: Str, typed: [Code], alphabet: [Code]) -> Text {
-  line = if Sim.below(3) == 0 {
-    "doubtful {thai.code_points(typed)}\n"
-  } else {
-    "lookalike {thai.code_points(typed)} -> {thai.code_points(any_codes(alphabet, 3))}\n"
-  }
-
-  _ = rules.parse(table_text + line) catch _ { return table_text }
-  table_text + line
-}
-
-fn any_table(alphabet: [Code]) -> Text {
-  var text = copy standard_table
-  for _ in 0..Sim.below(7) { text = with_line_for(text, any_codes(alphabet, 4), alphabet) }
-  text
-}
-
 test "with any table, neighbors are one cluster just where a sequence runs across them" (
   _run: u16,
 ) {
   alphabet = any_alphabet()
-  var plain = Plain { rules: rules.parse(any_table(alphabet)) }
+  var plain = Plain { rules: rules.parse(any_table(alphabet, 4)) }
   checker = Checker(plain.rules)
   for _ in 0..40 {
     phrase = any_codes(alphabet, 12)
@@ -142,16 +120,16 @@ test "with any table, neighbors are one cluster just where a sequence runs acros
 
 test "a line changes nothing in a phrase that never has its sequence" (_run: u16) {
   alphabet = any_alphabet()
-  (table_text, sequence) = (any_table(alphabet), any_codes(alphabet, 4))
+  (table_text, sequence) = (any_table(alphabet, 4), any_codes(alphabet, 4))
   var plain = Plain { rules: rules.parse(table_text) }
   without = Checker(plain.rules)
-  with_line = Checker(rules.parse(with_line_for(table_text, sequence, alphabet)))
+  longer = Checker(rules.parse(with_line(table_text, any_line_for(sequence, alphabet))))
   for _ in 0..40 {
     phrase = any_codes(alphabet, 12)
     plain.steps.clear()
     _ = plain.check(phrase)
     if plain.steps.any(step => thai.encode(step).contains(thai.encode(sequence))) { continue }
-    expect with_line.check(thai.encode(phrase)) == without.check(thai.encode(phrase))
+    expect longer.check(thai.encode(phrase)) == without.check(thai.encode(phrase))
   }
 }
 
@@ -203,7 +181,7 @@ test "however a table's lines interact, a second run finds just the first one's 
   _run: u16,
 ) {
   alphabet = any_alphabet()
-  table_rules = rules.parse(any_table(alphabet))
+  table_rules = rules.parse(any_table(alphabet, 4))
   for _ in 0..40 {
     phrase = any_codes(alphabet, 12)
     saved = Saved(phrase, split(table_rules, phrase))

@@ -1,7 +1,7 @@
 // Tables and text that the tests of several modules use.
 import sim
 import ./rules { Rules }
-import ./thai
+import ./thai { Code }
 
 pub const standard_table: Str = embed "../rules/thai.rules"
 
@@ -9,28 +9,40 @@ pub fn standard_rules() -> Rules {
   rules.parse(standard_table) catch e { panic("{e.message}") }
 }
 
-// Tests name their marks, since the order of marks can't be seen in the text itself.
-table Mark | text: Str {
-  am       | "\u{e33}"
-  i        | "\u{e34}"
-  ii       | "\u{e35}"
-  u        | "\u{e38}"
-  uu       | "\u{e39}"
-  taikhu   | "\u{e47}"
-  ek       | "\u{e48}"
-  tho      | "\u{e49}"
-  karan    | "\u{e4c}"
-  nikhahit | "\u{e4d}"
+// Tests name their marks, since the order of marks can't be seen in the text itself. So few keys
+// are drawn that generated text is full of slips, and generated tables have rules that interact.
+pub table Key | text: Str | is_mark: Bool | is_drawn: Bool {
+  ko          | "ก"       | false         | true
+  no          | "น"       | false         | true
+  ru          | "ฤ"       | false         | true
+  e           | "เ"       | false         | true
+  ae          | "แ"       | false         | true
+  aa          | "า"       | false         | true
+  am          | "\u{e33}" | true          | true
+  i           | "\u{e34}" | true          | true
+  ii          | "\u{e35}" | true          | false
+  u           | "\u{e38}" | true          | true
+  uu          | "\u{e39}" | true          | false
+  taikhu      | "\u{e47}" | true          | false
+  ek          | "\u{e48}" | true          | true
+  tho         | "\u{e49}" | true          | true
+  karan       | "\u{e4c}" | true          | true
+  nikhahit    | "\u{e4d}" | true          | true
+  space       | " "       | false         | true
+  lao_ek      | "\u{ec8}" | false         | true
 }
+
+const marks: List<Key> = Key.all.filter(key => key.is_mark)
+const drawn_keys: List<Key> = Key.all.filter(key => key.is_drawn)
 
 // The text that keystrokes such as "น tho am" give.
 pub fn keys(names: Str) -> Text {
-  names.words().map(name => Mark.from_name(name)?.text else name).join("")
+  names.words().map(name => Key.from_name(name)?.text else name).join("")
 }
 
 pub fn key_names(text: Str) -> Text {
   text.char_list()
-    .map(key => if Mark.all.first_where(mark => mark.text == "{key}") is some(mark) {
+    .map(key => if marks.first_where(mark => mark.text == "{key}") is some(mark) {
       "{mark.name}"
     } else {
       "{key}"
@@ -38,56 +50,49 @@ pub fn key_names(text: Str) -> Text {
     .join(" ")
 }
 
-// With so few keys, generated text is full of slips, and generated tables have rules that interact.
-pub table Key | text: Str {
-  ko          | "ก"
-  no          | "น"
-  ru          | "ฤ"
-  e           | "เ"
-  ae          | "แ"
-  aa          | "า"
-  am          | "\u{e33}"
-  i           | "\u{e34}"
-  u           | "\u{e38}"
-  ek          | "\u{e48}"
-  tho         | "\u{e49}"
-  karan       | "\u{e4c}"
-  nikhahit    | "\u{e4d}"
-  space       | " "
-  lao_ek      | "\u{ec8}"
-}
-
 pub fn type_keys(pressed: [Key]) -> Text { pressed.map(key => key.text).join("") }
 
-fn any_sequence() -> Text {
-  thai_keys = Key.all.filter(key => key is not :space | :lao_ek)
-  thai.code_points(
-    thai.decode(type_keys(List.filled_by(1 + Sim.below(3), _ => sim.one_of(thai_keys))))
-  )
-}
-
-// The standard table, with up to eight more lookalikes and orders that may make no sense.
-pub fn any_rules() -> Rules {
-  classes = ["consonant", "sara_u", "sara_i", "tone", "thanthakhat", "nikhahit", "sara_am"]
-  var text = copy standard_table
-  for _ in 0..Sim.below(9) {
-    line = match Sim.below(4) {
-      0 => "order {sim.one_of(classes)} after {sim.one_of(classes)}\n"
-      1 => "doubtful {any_sequence()}\n"
-      else => "lookalike {any_sequence()} -> {any_sequence()}\n"
-    }
-
-    _ = rules.parse(text + line) catch _ { continue }
-    text.add(line)
-  }
-
-  rules.parse(text) catch e { panic("{e.message}") }
-}
-
 pub fn any_text(key_count: Size) -> Text {
-  type_keys(List.filled_by(key_count, _ => sim.one_of(Key.all)))
+  type_keys(List.filled_by(key_count, _ => sim.one_of(drawn_keys)))
 }
 
 pub fn any_marks() -> Text {
-  List.filled_by(Sim.below(3), _ => sim.one_of(Mark.all).text).join("")
+  type_keys(List.filled_by(Sim.below(3), _ => sim.one_of(marks)))
+}
+
+pub fn any_codes(alphabet: [Code], longest: Size) -> List<Code> {
+  List.filled_by(1 + Sim.below(longest), _ => sim.one_of(alphabet))
+}
+
+// A line of a table, which makes that sequence doubtful or a lookalike.
+pub fn any_line_for(typed: [Code], alphabet: [Code]) -> Text {
+  if Sim.below(3) == 0 { return "doubtful {thai.code_points(typed)}\n" }
+  "lookalike {thai.code_points(typed)} -> {thai.code_points(any_codes(alphabet, 3))}\n"
+}
+
+// It's the same table if the line would be refused.
+pub fn with_line(table_text: Str, line: Str) -> Text {
+  _ = rules.parse(table_text + line) catch _ { return table_text }
+  table_text + line
+}
+
+// The standard table, with up to eight more sequences and orders that may make no sense.
+pub fn any_table(alphabet: [Code], longest_sequence: Size) -> Text {
+  classes = ["consonant", "sara_u", "sara_i", "tone", "thanthakhat", "nikhahit", "sara_am"]
+  var text = copy standard_table
+  for _ in 0..Sim.below(9) {
+    line = if Sim.below(4) == 0 {
+      "order {sim.one_of(classes)} after {sim.one_of(classes)}\n"
+    } else {
+      any_line_for(any_codes(alphabet, longest_sequence), alphabet)
+    }
+
+    text = with_line(text, line)
+  }
+
+  text
+}
+
+pub fn any_rules() -> Rules {
+  rules.parse(any_table(thai.decode(type_keys(drawn_keys)), 3)) catch e { panic("{e.message}") }
 }
