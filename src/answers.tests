@@ -1,5 +1,4 @@
-import ./findings { Checker }
-import ./samples { keys, standard_rules }
+import ./samples { Sample, keys }
 
 fn saved_with_answers(text: Str) -> Text {
   var known = Answers()
@@ -12,12 +11,8 @@ fn saved_with_answers(text: Str) -> Text {
     known.add(keys(phrase), Answer { outcome, source: "a:2" })
   }
 
-  rows = listings.Rows { text: text.bytes, line: 1 }
-  header = rows.read_header(["name"]) else panic("there's no header")
-  settled = known.apply(rows.grid(header), Checker(standard_rules()).check(text))
-  var file = copy text.bytes
-  findings.repair_in_place(edit file, settled)
-  file.into_text() else panic("an answer broke a character")
+  sample = Sample(text, ["name"])
+  sample.repaired_by(known.apply(sample.grid(), sample.found))
 }
 
 test "an answer applies to its whole phrase, however that was typed, and only if it has a doubt" {

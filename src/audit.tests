@@ -1,18 +1,10 @@
 import sim
-import ./findings { Checker }
 import ./model
-import ./samples { any_text, keys, standard_rules }
-
-fn audit_of(text: Str, columns: [Text]) -> Audit {
-  rows = listings.Rows { text: text.bytes, line: 1 }
-  header = rows.read_header(columns) else panic("there's no header")
-  Audit(text, rows.grid(header), Checker(standard_rules()).check(text))
-}
+import ./samples { Sample, any_text, keys }
 
 fn repaired_file(text: Str, columns: [Text]) -> Text {
-  var file = copy text.bytes
-  findings.repair_in_place(edit file, audit_of(text, columns).into_findings())
-  file.into_text() else panic("a repair broke a character")
+  sample = Sample(text, columns)
+  sample.repaired_by(sample.audit().into_findings())
 }
 
 test "only the chosen columns are repaired, and every other byte is kept" {
@@ -27,8 +19,8 @@ test "only the chosen columns are repaired, and every other byte is kept" {
 
 test "a doubtful case in another column needs no review" {
   text = "name,about\nก,{keys("ม ek tho")}\n"
-  expect not audit_of(text, ["name"]).needs_review()
-  expect audit_of(text, ["name", "about"]).needs_review()
+  expect not Sample(text, ["name"]).audit().needs_review()
+  expect Sample(text, ["name", "about"]).audit().needs_review()
 }
 
 test "each name is repaired as the model would repair it alone" (row_count: u8) {

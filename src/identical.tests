@@ -1,14 +1,11 @@
-import ./findings { Checker }
 import ./model
-import ./samples { keys, standard_rules }
+import ./samples { Sample, keys }
 
 fn lines_of_groups(text: Str) -> List<List<Int>> {
-  rows = listings.Rows { text: text.bytes, line: 1 }
-  header = rows.read_header(["name", "about"]) else panic("there's no header")
-  checked = Audit(text, rows.grid(header), Checker(standard_rules()).check(text))
-  names = Names(record_repaired_names(checked), 0)
+  sample = Sample(text, ["name", "about"])
+  names = Names(record_repaired_names(sample.audit()), 0)
   var members = List<u8>()
-  names.find_members(text, rows.grid(header).column(name_column), edit members)
+  names.find_members(text, sample.grid().column(name_column), edit members)
   groups = names.into_groups(members)
   var found = List<List<Int>>()
   groups.visit(0, groups.listing_count(), (_, _, lines) => found.push(copy lines))

@@ -1,5 +1,8 @@
-// Tables and text that the tests of several modules use.
+// Tables, text and listings that the tests of several modules use.
 import sim
+import ./audit { Audit }
+import ./findings { Checker, Finding }
+import ./listings { Grid, Header, Rows }
 import ./rules { Rules }
 import ./thai { Code }
 
@@ -95,4 +98,22 @@ pub fn any_table(alphabet: [Code], longest_sequence: Size) -> Text {
 
 pub fn any_rules() -> Rules {
   rules.parse(any_table(thai.decode(type_keys(drawn_keys)), 3)) catch e { panic("{e.message}") }
+}
+
+// A whole file of listings, and what the standard table finds in it.
+pub data Sample { text: [u8], header: Header, found: List<Finding> }
+
+pub fn Sample.new(text: Str, columns: [Text]) -> Sample {
+  rows = Rows { text: text.bytes, line: 1 }
+  header = rows.read_header(columns) else panic("there's no header")
+  Sample { text: text.bytes, header, found: Checker(standard_rules()).check(text) }
+}
+
+pub fn Sample.grid(self) -> Grid { Rows { text: @text, line: 1 }.grid(@header) }
+pub fn Sample.audit(self) -> Audit { Audit(@text, @grid(), @found) }
+
+pub fn Sample.repaired_by(self, chosen: [Finding]) -> Text {
+  var file = copy @text
+  findings.repair_in_place(edit file, chosen)
+  file.into_text() else panic("a change broke a character")
 }

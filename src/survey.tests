@@ -76,11 +76,11 @@ fn any_listings(row_count: Size) -> List<u8> {
   concat([text, sim.one_of(["", "\n"])])
 }
 
-test "wherever the pieces end, the answers are the plain version's" (size: u8, seed: u64) {
+test "wherever the pieces end, the file and report are the plain version's" (size: u8, seed: u64) {
   job(standard_rules(), 1 + Int(size), seed).agrees_with_plain_run(any_listings(Sim.below(40)))
 }
 
-test "with any table, the answers are the plain version's" (size: u8, seed: u64) {
+test "with any table, the file and report are the plain version's" (size: u8, seed: u64) {
   job(any_rules(), 1 + Int(size), seed).agrees_with_plain_run(any_listings(Sim.below(20)))
 }
 
@@ -96,7 +96,7 @@ test "a damaged file is refused for the mistake that the plain version finds" (s
   }
 }
 
-test "a file with no listings gets the plain version's answer" {
+test "a file with no listings gets the plain version's result" {
   checking = job(standard_rules(), each(1, 2, 100))
   for text in ["", "\u{feff}", "\n\r\n\n", "\u{feff}\n\n", "\r", "name,about", "\n\nabout,name\n"] {
     checking.agrees_with_plain_run(text)
