@@ -31,12 +31,19 @@ CLEAR_SLIPS = [
 ]
 
 
+def command(*options, listings="in.csv", rules=RULES):
+    return [os.environ["PROGRAM"], listings, "--rules", rules, *options]
+
+
+def execute(arguments, stdout=subprocess.PIPE, **settings):
+    return subprocess.run(arguments, stdout=stdout, stderr=subprocess.PIPE, timeout=60, **settings)
+
+
 def run(title, text, *options):
     """Returns the exit code, the report's rows and the repaired file."""
     pathlib.Path("in.csv").write_bytes(text.encode())
     start = time.monotonic()
-    command = [os.environ["PROGRAM"], "in.csv", "--rules", RULES, "--out", "out.csv", *options]
-    done = subprocess.run(command, capture_output=True, timeout=60)
+    done = execute(command("--out", "out.csv", *options))
     print(f"{title}: {os.path.getsize('in.csv') / 1e6:.0f} MB in {time.monotonic() - start:.2f} s")
     assert done.stderr == b"", done.stderr
     rows = list(csv.reader(io.StringIO(done.stdout.decode())))[1:]
@@ -167,9 +174,8 @@ def check_long_tables():
     def report_and_seconds(lookalikes):
         lines = (f"lookalike {code_points(typed)} -> {code_points(meant)}\n" for typed, meant in lookalikes)
         pathlib.Path("long.rules").write_bytes(RULES.read_bytes() + "".join(lines).encode())
-        command = [os.environ["PROGRAM"], "in.csv", "--rules", "long.rules", "--also", "address", "--also", "description"]
         start = os.times().children_user
-        done = subprocess.run(command, capture_output=True, timeout=60)
+        done = execute(command("--also", "address", "--also", "description", rules="long.rules"))
         assert (done.returncode, done.stderr) == (1, b""), done.stderr
         return done.stdout, os.times().children_user - start
 
@@ -186,9 +192,8 @@ def check_pipes_links_and_devices():
     pathlib.Path("in.csv").write_bytes(text.encode())
     os.symlink("linked.csv", "link.csv")
 
-    def report(listings, out, **options):
-        command = [os.environ["PROGRAM"], listings, "--rules", RULES, "--out", out]
-        return subprocess.run(command, capture_output=True, check=True, timeout=60, **options).stdout
+    def report(listings, out, **settings):
+        return execute(command("--out", out, listings=listings), check=True, **settings).stdout
 
     expected = report("in.csv", "out.csv")
     assert expected.count(b"\n") == 1 + 50_000 + 100_000
@@ -203,15 +208,14 @@ def check_modes_and_a_lost_report():
     text = as_file(["เเก"] * 50_000)
     pathlib.Path("in.csv").write_bytes(text.encode())
     out = pathlib.Path("new.csv")
-    command = [os.environ["PROGRAM"], "in.csv", "--rules", RULES, "--out", out]
 
-    subprocess.run(command, capture_output=True, check=True, timeout=60, umask=0o027)
+    execute(command("--out", out), check=True, umask=0o027)
     assert out.stat().st_mode & 0o777 == 0o640
 
     out.write_bytes(b"an earlier run's output")
     out.chmod(0o600)
     with open("/dev/full", "wb") as full:
-        done = subprocess.run(command, stdout=full, stderr=subprocess.PIPE, timeout=60)
+        done = execute(command("--out", out), stdout=full)
     assert done.returncode == 2 and done.stderr.startswith(b"thai-slips: "), done
     assert out.read_bytes().decode() == text.replace("เเ", "แ")
     assert out.stat().st_mode & 0o777 == 0o600
@@ -223,8 +227,7 @@ def check_where_questions_are_saved():
     os.mkfifo("pipe")
 
     def ask(out, sheet):
-        command = [os.environ["PROGRAM"], "in.csv", "--rules", RULES, "--out", out, "--ask", sheet]
-        return subprocess.run(command, capture_output=True, timeout=60)
+        return execute(command("--out", out, "--ask", sheet))
 
     assert ask("/dev/null", "/dev/null").returncode == 1
     for out, sheet in [("to_both.csv", "both.csv"), ("free.csv", "missing/q.csv"), ("out.csv", "pipe")]:
@@ -238,14 +241,13 @@ def check_listings_that_grow_as_they_are_read():
     """The simulator reads a small file in one step, so only a real race can interrupt that."""
     text = ("name\nเเ first old\n" + "between\n" * 60_000 + "เเ last old\n").encode()
     path = pathlib.Path("in.csv")
-    command = [os.environ["PROGRAM"], path, "--rules", RULES]
     rng = random.Random(2)
     for _ in range(500):
         path.unlink(missing_ok=True)
         path.write_bytes(text)
         os.utime(path, (1, 1))
         listings = os.open(path, os.O_WRONLY)
-        process = subprocess.Popen(command, stdout=subprocess.PIPE)
+        process = subprocess.Popen(command(), stdout=subprocess.PIPE)
         time.sleep(rng.random() * 0.003)
         os.pwrite(listings, b"new", text.index(b"old"))
         os.utime(listings, (2, 2))  # So the next write is seen, however coarse the disk's clock is.
