@@ -6,6 +6,7 @@
 import csv
 import printf
 import ./audit { Audit, name_column }
+import ./identical { Groups }
 import ./listings
 import ./packed
 import ./spans { Span }
@@ -14,7 +15,7 @@ import ./utf8
 import ./verdict { Doubt, Slip }
 
 // Excel needs the byte-order mark to show Thai.
-pub const heading_row = "\u{feff}action,line,column,reason,typed,repaired,text\n"
+const heading_row = "\u{feff}action,line,column,reason,typed,repaired,text\n"
 
 // This is enough for most names, and keeps a long cell from being repeated for each of its slips.
 const context_bytes = 30 * thai.char_bytes
@@ -105,7 +106,39 @@ pub fn Column.new(heading: Str) -> Column {
 
 fn needs_no_escapes(cell: Str) -> Bool { escaped_row(["a", cell, "b"]) == "a,{cell},b\n" }
 
-pub fn add_findings(edit out: List<u8>, notes: [u8], columns: [Column], reasons: [Reason]) {
+pub data Report {
+  columns: List<Column>,
+  reasons: List<Reason>,
+  notes: List<List<u8>>,
+  groups: Groups,
+}
+
+const pages_per_part = 6
+const listings_per_part = 768
+
+pub fn Report.part_count(self) -> Size {
+  @finding_part_count() + @groups.listing_count().ceil_div(listings_per_part)
+}
+
+// There's always one, for the row of headings.
+fn Report.finding_part_count(self) -> Size { @notes.size / pages_per_part + 1 }
+
+pub fn Report.add_part(self, edit out: List<u8>, part: Size) {
+  if part == 0 { out.extend(heading_row) }
+  if part < @finding_part_count() {
+    for notes in @notes[part * pages_per_part..].first_items(pages_per_part) {
+      add_findings(edit out, notes, @columns, @reasons)
+    }
+  } else {
+    from = (part - @finding_part_count()) * listings_per_part
+    to = min(from + listings_per_part, @groups.listing_count())
+    @groups.visit(from, to, (number, name, lines) => {
+      add_group(edit out, number, name, lines, @columns)
+    })
+  }
+}
+
+fn add_findings(edit out: List<u8>, notes: [u8], columns: [Column], reasons: [Reason]) {
   var at = 0
   while at < notes.size {
     line = packed.read_number(notes, edit at)
@@ -128,7 +161,7 @@ pub fn add_findings(edit out: List<u8>, notes: [u8], columns: [Column], reasons:
 }
 
 // Adds the rows of a group of identical names, whose `name` is packed.
-pub fn add_group(edit out: List<u8>, number: Int, name: [u8], lines: [Int], columns: [Column]) {
+fn add_group(edit out: List<u8>, number: Int, name: [u8], lines: [Int], columns: [Column]) {
   // The rows differ only in their lines, and the first zero in this one is its line.
   var sample = List<u8>()
   sample.reserve(128 + thai.char_bytes * name.size)

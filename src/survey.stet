@@ -4,11 +4,11 @@ import io
 import ./answers { Answers }
 import ./audit { Audit, findings_in }
 import ./findings { Checker, repair_in_place, with_repairs }
-import ./identical { Groups, Names }
+import ./identical { Names }
 import ./listings { Header, ListingsError, Rows }
 import ./pieces { Cutter, PieceBytes, Place, Source }
 import ./questions { Questions, Sheet }
-import ./report { Column, Reason }
+import ./report { Column, Report }
 
 // What a run makes. The sheet has its questions for a reviewer.
 pub type Wanted = report | sheet | both
@@ -274,31 +274,4 @@ pub fn Survey.report_part(self, part: Size) -> List<u8> {
   }
 
   out
-}
-
-type Report { columns: List<Column>, reasons: List<Reason>, notes: List<List<u8>>, groups: Groups }
-
-const pages_per_part = 6
-const listings_per_part = 768
-
-fn Report.part_count(self) -> Size {
-  @finding_part_count() + @groups.listing_count().ceil_div(listings_per_part)
-}
-
-// There's always one, for the row of headings.
-fn Report.finding_part_count(self) -> Size { @notes.size / pages_per_part + 1 }
-
-fn Report.add_part(self, edit out: List<u8>, part: Size) {
-  if part == 0 { out.extend(report.heading_row) }
-  if part < @finding_part_count() {
-    for notes in @notes[part * pages_per_part..].first_items(pages_per_part) {
-      report.add_findings(edit out, notes, @columns, @reasons)
-    }
-  } else {
-    from = (part - @finding_part_count()) * listings_per_part
-    to = min(from + listings_per_part, @groups.listing_count())
-    @groups.visit(from, to, (number, name, lines) => {
-      report.add_group(edit out, number, name, lines, @columns)
-    })
-  }
 }
