@@ -7,6 +7,7 @@ import io
 import system
 import ./answer_sheets
 import ./answers { Answers }
+import ./documents
 import ./findings { Checker }
 import ./listings
 import ./pieces { PieceBytes, Source }
@@ -81,9 +82,9 @@ fn run(options: Options, piece_bytes: PieceBytes) -> Bool {
   claim before save(_, _, _, _) { check_unanswered(options) returned _ }
 
   // No report tells of repairs that weren't saved, and no run succeeds without its report.
-  claim before print_report(_) { options.out is none or save returned _ }
+  claim before print_report_or_sheet(_) { options.out is none or save returned _ }
   claim if succeeds {
-    any print_report(found) returned _ { result == found.needs_review }
+    any print_report_or_sheet(found) returned _ { result == found.needs_review }
   }
 
   // The sheet is only saved once the listings have been accepted and saved. That's before anything
@@ -93,7 +94,7 @@ fn run(options: Options, piece_bytes: PieceBytes) -> Bool {
   }
 
   claim before save_sheet(_, _, _) { options.out is none or save returned _ }
-  claim before print_report(found) {
+  claim before print_report_or_sheet(found) {
     options.ask is none or any save_sheet(saved, _, _) returned _ { identical(saved, found) }
   }
 
@@ -122,7 +123,7 @@ fn run(options: Options, piece_bytes: PieceBytes) -> Bool {
   }
 
   if options.ask is some(file) { save_sheet(found, file.path(), options) }
-  print_report(found)
+  print_report_or_sheet(found)
   found.needs_review
 }
 
@@ -181,26 +182,18 @@ fn save_sheet(found: Survey, path: Path, options: Options) {
 
   io.save_with(path, add => {
     check_outputs(options)
-    found.questions().write(add)
+    documents.write(found.questions(), add)
 
     // A reviewer may have saved answers since the run began, so this comes as late as it can.
     check_unanswered(options)
   })
 }
 
-fn print_report(found: Survey) {
-  parts = List.filled_by(found.part_count(), part => Size(part))
-
-  // Another core can't call `add`, but `with_stdout` still fails if any output was lost.
-  io.with_stdout(_ => {
-    _ = cores.fold(
-      parts,
-      :in_order,
-      0,
-      part => found.report_part(part),
-      (edit _, take rows) => { Stdout.write(rows) },
-    )
-  })
+fn print_report_or_sheet(found: Survey) {
+  match found.report {
+    some(report) => documents.print(report)
+    none => documents.print(found.questions())
+  }
 }
 
 fn check_outputs(options: Options) {

@@ -8,8 +8,8 @@ import ./spans { Span }
 import ./survey { Wanted }
 import ./thai
 
-// `report` is what's printed.
-pub data Outcome { repaired: List<u8>, report: List<u8>, sheet: List<u8>?, needs_review: Bool }
+// It has whichever of the report and the sheet were wanted.
+pub data Outcome { repaired: List<u8>, report: List<u8>?, sheet: List<u8>?, needs_review: Bool }
 
 // With no replacement, it's `keep`.
 pub data Answer { phrase: Text, replacement: Text?, source: Text }
@@ -79,10 +79,9 @@ pub fn run(
   }
 
   questions = questions_about(checker, doubtful)
-  printed = if wanted is :sheet { questions } else { writer.take_text() }
   Outcome {
     repaired: changed(text, Span { start: 0, end: bytes.size }, changes).into_bytes(),
-    report: concat(["\u{feff}", printed]),
+    report: if wanted is :sheet { none } else { concat(["\u{feff}", writer.take_text()]) },
     sheet: if wanted is :report { none } else { concat(["\u{feff}", questions]) },
     needs_review: not doubtful.is_empty(),
   }

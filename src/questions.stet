@@ -1,7 +1,6 @@
 // The sheet that asks a reviewer about each different phrase that needs review.
-import cores
-import io
 import ./audit { Audit }
+import ./documents { Document }
 import ./findings { Checker }
 import ./phrases { Phrase }
 import ./report
@@ -9,7 +8,7 @@ import ./suggestions
 import ./thai { Code }
 import ./verdict { Doubt }
 
-pub const heading_row = "\u{feff}phrase,answer,suggestions,count,line,column,reason,text\n"
+const heading_row = "\u{feff}phrase,answer,suggestions,count,line,column,reason,text\n"
 
 // All but `count` are from the phrase's first review. `excerpt` is packed.
 type Question { count: Int, line: Int, column: Size, doubt: Doubt, excerpt: List<u8> }
@@ -91,48 +90,24 @@ pub fn Questions.into_sheet(take self, checker: Checker, columns: [Text]) -> She
   Sheet { checker, columns, rows }
 }
 
-// Like the report, it comes in parts that can be made apart from each other.
 const rows_per_part = 512
 
-pub fn Sheet.part_count(self) -> Size { @rows.size / rows_per_part + 1 }
+pub Sheet is Document {
+  fn part_count(self) -> Size { @rows.size / rows_per_part + 1 }
 
-pub fn Sheet.add_part(self, edit out: List<u8>, part: Size) {
-  if part == 0 { out.extend(heading_row) }
-  for (phrase, question) in @rows[part * rows_per_part..].first_items(rows_per_part) {
-    out.extend(report.escaped_row([
-      thai.encode(phrase),
-      "",
-      suggestions.numbered(suggestions.suggest(@checker, phrase)),
-      "{question.count}",
-      "{question.line}",
-      @columns[question.column],
-      question.doubt.reason,
-      report.printable(question.excerpt),
-    ]))
-  }
-}
-
-// This many parts are made at once, on every core, so that a long sheet is never held whole.
-const parts_per_batch = 32
-
-// Passes `add` the whole sheet, in order and from one core.
-pub fn Sheet.write(self, add: fn([u8]) fails io.Error) {
-  parts = List.filled_by(@part_count(), part => Size(part))
-  for batch in parts.chunks(parts_per_batch) {
-    // With `cores.map` here, the build adds a test to the program's hot loops, and every run is
-    // slower.
-    made = cores.fold(
-      batch,
-      :in_order,
-      List<List<u8>>(),
-      part => {
-        var rows = List<u8>()
-        @add_part(edit rows, part)
-        rows
-      },
-      (edit all, take rows) => all.push(rows),
-    )
-
-    for rows in made { add(rows) }
+  fn add_part(self, edit out: List<u8>, part: Size) {
+    if part == 0 { out.extend(heading_row) }
+    for (phrase, question) in @rows[part * rows_per_part..].first_items(rows_per_part) {
+      out.extend(report.escaped_row([
+        thai.encode(phrase),
+        "",
+        suggestions.numbered(suggestions.suggest(@checker, phrase)),
+        "{question.count}",
+        "{question.line}",
+        @columns[question.column],
+        question.doubt.reason,
+        report.printable(question.excerpt),
+      ]))
+    }
   }
 }

@@ -6,6 +6,7 @@
 import csv
 import printf
 import ./audit { Audit, name_column }
+import ./documents { Document }
 import ./identical { Groups }
 import ./listings
 import ./packed
@@ -116,27 +117,29 @@ pub data Report {
 const pages_per_part = 6
 const listings_per_part = 768
 
-pub fn Report.part_count(self) -> Size {
-  @finding_part_count() + @groups.listing_count().ceil_div(listings_per_part)
+pub Report is Document {
+  fn part_count(self) -> Size {
+    @finding_part_count() + @groups.listing_count().ceil_div(listings_per_part)
+  }
+
+  fn add_part(self, edit out: List<u8>, part: Size) {
+    if part == 0 { out.extend(heading_row) }
+    if part < @finding_part_count() {
+      for notes in @notes[part * pages_per_part..].first_items(pages_per_part) {
+        add_findings(edit out, notes, @columns, @reasons)
+      }
+    } else {
+      from = (part - @finding_part_count()) * listings_per_part
+      to = min(from + listings_per_part, @groups.listing_count())
+      @groups.visit(from, to, (number, name, lines) => {
+        add_group(edit out, number, name, lines, @columns)
+      })
+    }
+  }
 }
 
 // There's always one, for the row of headings.
 fn Report.finding_part_count(self) -> Size { @notes.size / pages_per_part + 1 }
-
-pub fn Report.add_part(self, edit out: List<u8>, part: Size) {
-  if part == 0 { out.extend(heading_row) }
-  if part < @finding_part_count() {
-    for notes in @notes[part * pages_per_part..].first_items(pages_per_part) {
-      add_findings(edit out, notes, @columns, @reasons)
-    }
-  } else {
-    from = (part - @finding_part_count()) * listings_per_part
-    to = min(from + listings_per_part, @groups.listing_count())
-    @groups.visit(from, to, (number, name, lines) => {
-      add_group(edit out, number, name, lines, @columns)
-    })
-  }
-}
 
 fn add_findings(edit out: List<u8>, notes: [u8], columns: [Column], reasons: [Reason]) {
   var at = 0

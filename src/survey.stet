@@ -251,27 +251,6 @@ fn Tally.pass_on(edit self, take piece: CheckedPiece, bytes: [u8], add: fn([u8])
 }
 
 // It has whichever of the report and the sheet were wanted.
-pub type Survey { report: Report?, sheet: Sheet?, pub readonly needs_review: Bool }
+pub type Survey { pub readonly report: Report?, sheet: Sheet?, pub readonly needs_review: Bool }
 
 pub fn Survey.questions(self) -> read Sheet { @sheet else panic("no sheet was wanted") }
-
-// What's printed is the report, or else the sheet. It comes in parts, which can be made apart from
-// each other.
-pub fn Survey.part_count(self) -> Size {
-  if @report is some(found) { found.part_count() } else { @questions().part_count() }
-}
-
-const usual_part_bytes = 160 * 1024
-
-pub fn Survey.report_part(self, part: Size) -> List<u8> {
-  require part < @part_count()
-
-  var out = List<u8>()
-  out.reserve_exact(usual_part_bytes)
-  match @report {
-    some(found) => found.add_part(edit out, part)
-    none => @questions().add_part(edit out, part)
-  }
-
-  out
-}

@@ -2,6 +2,7 @@ import csv
 import sim
 import system { FakeDisk }
 import ./answer_sheets
+import ./documents { Document }
 import ./plain { Outcome }
 import ./rules { Rules }
 import ./samples { any_rules, any_text, keys, standard_rules }
@@ -14,14 +15,18 @@ type Written { bytes: List<u8> = [] }
 fn Written.add(edit self, piece: [u8]) { @bytes.extend(piece) }
 fn Written.contents(self) -> List<u8> { @bytes }
 
-fn Survey.outcome(self, take repaired: List<u8>) -> Outcome {
-  report = List.filled_by(@part_count(), part => @report_part(part)).flatten()
-  sheet = @sheet.map(asked => {
-    var written = List<u8>()
-    asked.write(rows => written.extend(rows))
-    written
-  })
+fn bytes_of<D: Document>(document: D) -> List<u8> {
+  var written = List<u8>()
+  documents.write(document, rows => written.extend(rows))
+  written
+}
 
+fn rows_of(document: List<u8>?) -> List<List<Text>> {
+  csv.rows((document else panic("it wasn't wanted")).utf8_lossy(), ',')[1..]
+}
+
+fn Survey.outcome(self, take repaired: List<u8>) -> Outcome {
+  (report, sheet) = (@report.map(made => bytes_of(made)), @sheet.map(made => bytes_of(made)))
   Outcome { repaired, report, sheet, needs_review: @needs_review }
 }
 
@@ -165,8 +170,7 @@ fn any_job_and_listings(piece_bytes: PieceBytes) -> (Job, Text) {
 }
 
 fn Job.ask(self, text: [u8]) -> List<List<Text>> {
-  sheet = Job { ..self, wanted: :sheet }.outcome_in_order(text).report
-  csv.rows(sheet.utf8_lossy(), ',')[1..]
+  rows_of(Job { ..self, wanted: :sheet }.outcome_in_order(text).sheet)
 }
 
 // Answers these questions in every way that a reviewer can, and gives the job that sheet.
@@ -204,14 +208,13 @@ test "a run's sheet asks about exactly what its report leaves for review" (size:
 
   outcome = checking.outcome_on_cores(text)
   saved = csv.rows(outcome.repaired.utf8_lossy(), ',')
-  reviews = csv.rows(outcome.report.utf8_lossy(), ',').filter(row => row[0] == "review")
+  reviews = rows_of(outcome.report).filter(row => row[0] == "review")
   var left = Map<Text, Int>()
   for at, listing in saved {
     if reviews.any(row => row[1] == "{at + 1}") { left.increment(listing[0]) }
   }
 
-  asked = csv.rows((outcome.sheet else panic("a sheet was wanted")).utf8_lossy(), ',')
-  expect asked[1..].map(row => "{row[0]} {row[3]}").sorted()
+  expect rows_of(outcome.sheet).map(row => "{row[0]} {row[3]}").sorted()
     == left.map((phrase, count) => "{phrase} {count}").sorted()
 }
 
