@@ -76,26 +76,26 @@ fn run(options: Options, piece_bytes: PieceBytes) -> Bool {
 
   // Neither save goes to the other's file.
   claim before save(_, _, to, _) { options.out is some(file) and file.path() == to }
-  claim before save_sheet(_, to, _) { options.ask is some(file) and file.path() == to }
+  claim before save_sheet(_, _, to, _) { options.ask is some(file) and file.path() == to }
 
   // Nothing is saved if the --ask file holds answers.
   claim before save(_, _, _, _) { check_unanswered(options) returned _ }
 
   // No report tells of repairs that weren't saved, and no run succeeds without its report.
-  claim before print_report_or_sheet(_) { options.out is none or save returned _ }
+  claim before print_report_or_sheet(_, _) { options.out is none or save returned _ }
   claim if succeeds {
-    any print_report_or_sheet(found) returned _ { result == found.needs_review }
+    any print_report_or_sheet(_, found) returned _ { result == found.needs_review }
   }
 
   // The sheet is only saved once the listings have been accepted and saved. That's before anything
   // is printed, and both come from one survey.
-  claim before save_sheet(found, _, _) {
+  claim before save_sheet(_, found, _, _) {
     any check_and_save(_, _, _) returned checked { identical(checked, found) }
   }
 
-  claim before save_sheet(_, _, _) { options.out is none or save returned _ }
-  claim before print_report_or_sheet(found) {
-    options.ask is none or any save_sheet(saved, _, _) returned _ { identical(saved, found) }
+  claim before save_sheet(_, _, _, _) { options.out is none or save returned _ }
+  claim before print_report_or_sheet(_, found) {
+    options.ask is none or any save_sheet(_, saved, _, _) returned _ { identical(saved, found) }
   }
 
   check_outputs(options)
@@ -122,8 +122,8 @@ fn run(options: Options, piece_bytes: PieceBytes) -> Bool {
     check_and_save(job, :held(pieces.read_whole(path)), options)
   }
 
-  if options.ask is some(file) { save_sheet(found, file.path(), options) }
-  print_report_or_sheet(found)
+  if options.ask is some(file) { save_sheet(job, found, file.path(), options) }
+  print_report_or_sheet(job, found)
   found.needs_review
 }
 
@@ -173,7 +173,8 @@ fn save(job: Job, source: Source, path: Path, options: Options) -> Survey {
   found else panic("a save that succeeds has called its function")
 }
 
-fn save_sheet(found: Survey, path: Path, options: Options) {
+fn save_sheet(job: Job, found: Survey, path: Path, options: Options) {
+  proved require job.wanted is :sheet | :both
   claim if succeeds {
     check_outputs(options) returned _
       and check_unanswered(options) returned _
@@ -182,17 +183,17 @@ fn save_sheet(found: Survey, path: Path, options: Options) {
 
   io.save_with(path, add => {
     check_outputs(options)
-    documents.write(found.questions(), add)
+    documents.write(job.sheet(found), add)
 
     // A reviewer may have saved answers since the run began, so this comes as late as it can.
     check_unanswered(options)
   })
 }
 
-fn print_report_or_sheet(found: Survey) {
-  match found.report {
-    some(report) => documents.print(report)
-    none => documents.print(found.questions())
+fn print_report_or_sheet(job: Job, found: Survey) {
+  match job.wanted {
+    :report | :both => documents.print(job.report(found))
+    :sheet => documents.print(job.sheet(found))
   }
 }
 

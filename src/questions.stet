@@ -77,27 +77,30 @@ pub fn Questions.append(edit self, take later: Questions) {
   }
 }
 
-// `columns` are the headings of the chosen columns.
-pub type Sheet { checker: Checker, columns: List<Text>, rows: List<(List<Code>, Question)> }
+// The questions in the sheet's order, with the commonest first.
+pub type Ranking { rows: List<(List<Code>, Question)> }
 
-pub fn Questions.into_sheet(take self, checker: Checker, columns: [Text]) -> Sheet {
+pub fn Questions.into_ranking(take self) -> Ranking {
   claim every phrase: List<Code> {
     (any row in result.rows { row.0 == phrase }) == (old self).asks_about(phrase)
   }
 
   var rows = (take @by_phrase).into_list()
   rows.sort_by_int(((_, question)) => -question.count)
-  Sheet { checker, columns, rows }
+  Ranking { rows }
 }
+
+// `columns` are the headings of the chosen columns.
+pub data Sheet { checker: read Checker, columns: [Text], questions: read Ranking }
 
 const rows_per_part = 512
 
 pub Sheet is Document {
-  fn part_count(self) -> Size { @rows.size / rows_per_part + 1 }
+  fn part_count(self) -> Size { @questions.rows.size / rows_per_part + 1 }
 
   fn add_part(self, edit out: List<u8>, part: Size) {
     if part == 0 { out.extend(heading_row) }
-    for (phrase, question) in @rows[part * rows_per_part..].first_items(rows_per_part) {
+    for (phrase, question) in @questions.rows[part * rows_per_part..].first_items(rows_per_part) {
       out.extend(report.escaped_row([
         thai.encode(phrase),
         "",

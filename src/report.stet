@@ -62,15 +62,15 @@ fn end_page(edit pages: List<List<u8>>, edit notes: List<u8>) {
 const no_codes: [Code] = []
 
 // A row's action and reason. It's simple if it needs no quotes or escapes.
-pub type Reason { action: Text, text: Text, is_simple: Bool }
+type Reason { action: Text, text: Text, is_simple: Bool }
 
 fn Reason.new(action: Str, reason: Str) -> Reason {
   text = printf.replace_control_chars(reason)
   Reason { action, is_simple: needs_no_escapes(text), text }
 }
 
-// All that a note can give. `sources` says where each answer is from.
-pub fn all_reasons(sources: [Text]) -> List<Reason> {
+// All that a note can give.
+fn all_reasons(sources: [Text]) -> List<Reason> {
   Slip.all.map(slip => Reason("repair", slip.reason))
     + Doubt.all.map(doubt => Reason("review", doubt.reason))
     + Doubt.all.map(doubt => Reason("kept", doubt.reason))
@@ -99,19 +99,29 @@ pub fn pack_excerpt(edit out: List<u8>, text: [u8], cell: Span, cluster: Span) {
 }
 
 // The heading of a chosen column. It's simple if it needs no quotes or escapes in a row.
-pub type Column { heading: Text, is_simple: Bool }
+type Column { heading: Text, is_simple: Bool }
 
-pub fn Column.new(heading: Str) -> Column {
-  Column { heading, is_simple: needs_no_escapes(heading) }
-}
+fn Column.new(heading: Str) -> Column { Column { heading, is_simple: needs_no_escapes(heading) } }
 
 fn needs_no_escapes(cell: Str) -> Bool { escaped_row(["a", cell, "b"]) == "a,{cell},b\n" }
 
-pub data Report {
+pub type Report {
   columns: List<Column>,
   reasons: List<Reason>,
-  notes: List<List<u8>>,
-  groups: Groups,
+  notes: [List<u8>],
+  groups: read Groups,
+}
+
+// `headings` are those of the chosen columns, and `sources` says where each answer is from.
+pub fn Report.new(headings: [Text], sources: [Text], notes: [List<u8>], groups: Groups) -> Report {
+  from notes, groups
+
+  Report {
+    columns: headings.map(heading => Column(heading)),
+    reasons: all_reasons(sources),
+    notes,
+    groups,
+  }
 }
 
 const pages_per_part = 6

@@ -4,11 +4,11 @@ import io
 import ./answers { Answers }
 import ./audit { Audit, findings_in }
 import ./findings { Checker, repair_in_place, with_repairs }
-import ./identical { Names }
+import ./identical { Groups, Names }
 import ./listings { Header, ListingsError, Rows }
 import ./pieces { Cutter, PieceBytes, Place, Source }
-import ./questions { Questions, Sheet }
-import ./report { Column, Report }
+import ./questions { Questions, Ranking, Sheet }
+import ./report { Report }
 
 // What a run makes. The sheet has its questions for a reviewer.
 pub type Wanted = report | sheet | both
@@ -21,6 +21,26 @@ pub data Job {
   wanted: Wanted = :report,
   piece_bytes: PieceBytes,
   seed: u64,
+}
+
+// What a job has found in a whole file. Nothing is gathered for a document that it doesn't want.
+pub type Survey {
+  notes: List<List<u8>>,
+  groups: Groups,
+  questions: Ranking,
+  pub readonly needs_review: Bool,
+}
+
+pub fn Job.report(self, found: Survey) -> Report {
+  proved require @wanted is :report | :both
+
+  Report(@columns, @answers.sources(), found.notes, found.groups)
+}
+
+pub fn Job.sheet(self, found: Survey) -> Sheet {
+  proved require @wanted is :sheet | :both
+
+  Sheet { checker: @checker, columns: @columns, questions: found.questions }
 }
 
 // Passes `add` each piece of the repaired file in order, from whichever core is free.
@@ -121,15 +141,14 @@ const pieces_per_batch = 8
 fn Job.finish(self, source: Source, header: Header, take tally: Tally) -> Survey {
   Tally { places, gathered, needs_review, .. } = take tally
   Gathered { notes, repaired_names, questions: asked } = take gathered
-  sheet: Sheet? = if @wanted is :report { none } else { asked.into_sheet(@checker, @columns) }
-  if @wanted is :sheet { return Survey { report: none, sheet, needs_review } }
-
   names = Names(repaired_names, @seed)
   members = find_unrepaired_members(source, header, places, names)
-  columns = @columns.map(heading => Column(heading))
-  groups = names.into_groups(members)
-  reasons = report.all_reasons(@answers.sources())
-  Survey { report: Report { columns, reasons, notes, groups }, sheet, needs_review }
+  Survey {
+    notes,
+    groups: names.into_groups(members),
+    questions: asked.into_ranking(),
+    needs_review,
+  }
 }
 
 // The second pass finds the listings that already had one of the repaired names. It runs while the
@@ -249,8 +268,3 @@ fn Tally.pass_on(edit self, take piece: CheckedPiece, bytes: [u8], add: fn([u8])
   @gathered.append(gathered)
   @needs_review = @needs_review or needs_review
 }
-
-// It has whichever of the report and the sheet were wanted.
-pub type Survey { pub readonly report: Report?, sheet: Sheet?, pub readonly needs_review: Bool }
-
-pub fn Survey.questions(self) -> read Sheet { @sheet else panic("no sheet was wanted") }

@@ -25,22 +25,26 @@ fn rows_of(document: List<u8>?) -> List<List<Text>> {
   csv.rows((document else panic("it wasn't wanted")).utf8_lossy(), ',')[1..]
 }
 
-fn Survey.outcome(self, take repaired: List<u8>) -> Outcome {
-  (report, sheet) = (@report.map(made => bytes_of(made)), @sheet.map(made => bytes_of(made)))
-  Outcome { repaired, report, sheet, needs_review: @needs_review }
+fn Job.outcome(self, found: Survey, take repaired: List<u8>) -> Outcome {
+  Outcome {
+    repaired,
+    report: if @wanted is :sheet { none } else { bytes_of(@report(found)) },
+    sheet: if @wanted is :report { none } else { bytes_of(@sheet(found)) },
+    needs_review: found.needs_review,
+  }
 }
 
 fn Job.outcome_on_cores(self, bytes: [u8]) -> Outcome {
   with Output = Written {} {
     found = @run(:held(copy bytes), piece => Output.add(piece))
-    found.outcome(Output.contents())
+    @outcome(found, Output.contents())
   }
 }
 
 fn Job.outcome_in_order(self, bytes: [u8]) -> Outcome {
   var repaired = List<u8>()
   found = @run_in_order(:held(copy bytes), piece => repaired.extend(piece))
-  found.outcome(repaired)
+  @outcome(found, repaired)
 }
 
 fn Job.agrees_with_plain_run(self, bytes: [u8], said: [plain.Answer] = []) {
