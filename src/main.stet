@@ -1,5 +1,4 @@
-// thai-slips LISTINGS --rules TABLE [--out FILE] [--name COLUMN] [--also COLUMN]...
-//   [--questions] [--ask FILE] [--answers FILE]...
+// A run reads the table and the answers, surveys the listings, saves its outputs and then prints.
 import cli
 import cores
 import file_changes
@@ -9,44 +8,20 @@ import ./answer_sheets
 import ./answers { Answers }
 import ./documents
 import ./findings { Checker }
+import ./guards { Clash, refuse_answered_sheet, refuse_shared_files }
 import ./listings
+import ./options { Options }
 import ./pieces { PieceBytes, Source }
 import ./rules
 import ./saving
 import ./survey { Job, Survey }
-
-// Finds doubled and misordered Thai marks in a CSV file of listings, and prints a report as CSV.
-// Exits with 0 if nothing needs review, 1 if something does, and 2 if it couldn't finish.
-data Options {
-  listings: cli.File,
-  rules: cli.File,          // the table of classes, orders and lookalikes
-  out: cli.File?,           // save the repaired listings here
-  name: Text = "name",      // the heading of the hotels' names
-  also: List<Text>,         // check this column too
-  questions: Bool,          // print a sheet of questions for a reviewer, in place of the report
-  ask: cli.File?,           // save such a sheet here
-  answers: List<cli.File>,  // apply the answers in such a sheet
-}
-
-Options is cli.Cli {
-  listings as "LISTINGS",
-  rules as "--rules TABLE",
-  out as "--out FILE",
-  name as "--name COLUMN",
-  also as "--also COLUMN",
-  ask as "--ask FILE",
-  answers as "--answers FILE"
-}
-
-// A save would replace a file that's still needed. The text is the name that --ask was given.
-type Clash = out_is_input | ask_is_input(Text) | ask_is_out(Text) | ask_is_answered(Text)
 
 // Every write is an all-or-nothing save, to a file that isn't an input.
 claim before io.save_with(out, _, _) { was_cleared(out) }
 claim before saving.save(out, _) { was_cleared(out) }
 
 spec fn was_cleared(out: Path) -> Bool {
-  any check_outputs(options) returned _ {
+  any refuse_shared_files(options) returned _ {
     (options.out is some(file) and file.path() == out)
       or (options.ask is some(file) and file.path() == out)
   }
@@ -71,7 +46,7 @@ const usual_piece_bytes = 512 * 1024
 // Returns whether anything needs review.
 fn run(options: Options, piece_bytes: PieceBytes) -> Bool {
   // The files that it reads are those that were compared with the outputs.
-  claim before check_outputs(compared) { compared == options }
+  claim before refuse_shared_files(compared) { compared == options }
   claim before pieces.open(input, _) { input == options.listings.path() }
 
   // Neither save goes to the other's file.
@@ -79,7 +54,7 @@ fn run(options: Options, piece_bytes: PieceBytes) -> Bool {
   claim before save_sheet(_, _, to, _) { options.ask is some(file) and file.path() == to }
 
   // Nothing is saved if the --ask file holds answers.
-  claim before save(_, _, _, _) { check_unanswered(options) returned _ }
+  claim before save(_, _, _, _) { refuse_answered_sheet(options) returned _ }
 
   // No report tells of repairs that weren't saved, and no run succeeds without its report.
   claim before print_report_or_sheet(_, _) { options.out is none or save returned _ }
@@ -98,8 +73,8 @@ fn run(options: Options, piece_bytes: PieceBytes) -> Bool {
     options.ask is none or any save_sheet(_, saved, _, _) returned _ { identical(saved, found) }
   }
 
-  check_outputs(options)
-  check_unanswered(options)
+  refuse_shared_files(options)
+  refuse_answered_sheet(options)
 
   checker = Checker(read_table(options.rules.path()))
   job = Job {
@@ -155,18 +130,18 @@ fn check_and_save(job: Job, source: Source, options: Options) -> Survey {
 // A link may have changed since the run began. A save has chosen its file by the time that it calls
 // its function, so each asks again there, and no later change can lead it to an input.
 fn save(job: Job, source: Source, path: Path, options: Options) -> Survey {
-  claim if succeeds { check_outputs(options) returned _ }
+  claim if succeeds { refuse_shared_files(options) returned _ }
 
   if saving.can_draft(path) {
     return saving.save(path, (edit draft) => {
-      check_outputs(options)
+      refuse_shared_files(options)
       with saving.Output = edit draft { job.run(source, bytes => saving.Output.add(bytes)) }
     })
   }
 
   var found: Survey? = none
   io.save_with(path, add => {
-    check_outputs(options)
+    refuse_shared_files(options)
     found = job.run_in_order(source, add)
   })
 
@@ -176,17 +151,17 @@ fn save(job: Job, source: Source, path: Path, options: Options) -> Survey {
 fn save_sheet(job: Job, found: Survey, path: Path, options: Options) {
   proved require job.wanted is :sheet | :both
   claim if succeeds {
-    check_outputs(options) returned _
-      and check_unanswered(options) returned _
+    refuse_shared_files(options) returned _
+      and refuse_answered_sheet(options) returned _
       and io.save_with(path, _, _) returned _
   }
 
   io.save_with(path, add => {
-    check_outputs(options)
+    refuse_shared_files(options)
     documents.write(job.sheet(found), add)
 
     // A reviewer may have saved answers since the run began, so this comes as late as it can.
-    check_unanswered(options)
+    refuse_answered_sheet(options)
   })
 }
 
@@ -195,50 +170,6 @@ fn print_report_or_sheet(job: Job, found: Survey) {
     :report | :both => documents.print(job.report(found))
     :sheet => documents.print(job.sheet(found))
   }
-}
-
-fn check_outputs(options: Options) {
-  claim if succeeds and options.out is some(file) { is_input(file, options) returned false }
-  claim if succeeds and options.ask is some(file) { is_input(file, options) returned false }
-  claim if succeeds and options.ask is some(sheet) and options.out is some(repaired) {
-    saving.would_collide(sheet.path(), repaired.path()) returned false
-  }
-
-  if options.out is some(out) and is_input(out, options) { fail Clash.out_is_input }
-  ask = options.ask else return
-  if is_input(ask, options) { fail Clash.ask_is_input(ask.text()) }
-  if options.out is some(out) and saving.would_collide(ask.path(), out.path()) {
-    fail Clash.ask_is_out(ask.text())
-  }
-}
-
-fn check_unanswered(options: Options) {
-  claim if succeeds and options.ask is some(file) {
-    (any io.stat(path) returned stat { path == file.path() and stat?.kind != :file })
-      or any pieces.read_whole(path) returned bytes {
-        path == file.path() and not answer_sheets.has_answers(bytes)
-      }
-  }
-
-  ask = options.ask else return
-  if io.stat(ask.path())?.kind != :file { return }  // Reading a pipe or a device might never end.
-  if answer_sheets.has_answers(pieces.read_whole(ask.path())) {
-    fail Clash.ask_is_answered(ask.text())
-  }
-}
-
-fn is_input(file: cli.File, options: Options) -> Bool {
-  claim if succeeds and not result {
-    io.is_same_file(file.path(), options.listings.path()) returned false
-      and io.is_same_file(file.path(), options.rules.path()) returned false
-      and every sheet in options.answers {
-        io.is_same_file(file.path(), sheet.path()) returned false
-      }
-  }
-
-  io.is_same_file(file.path(), options.listings.path())
-    or io.is_same_file(file.path(), options.rules.path())
-    or options.answers.any(sheet => io.is_same_file(file.path(), sheet.path()))
 }
 
 fn describe(file: cli.File, line: Int?, message: Str) -> Text {
@@ -255,10 +186,7 @@ fn run_and_report(piece_bytes: PieceBytes) -> u8 {
   options = cli.read<Options>("thai-slips", reject_repeats: true) catch e { return cli.report(e) }
   needs_review = run(options, piece_bytes) catch failure {
     message = match failure {
-      Clash(:out_is_input) => "--out is one of the inputs"
-      Clash(:ask_is_input(name)) => "{name}: --ask is one of the inputs"
-      Clash(:ask_is_out(name)) => "{name}: --ask and --out are the same file"
-      Clash(:ask_is_answered(name)) => "{name}: --ask would replace a sheet that holds answers"
+      Clash(clash) => clash.message()
       rules.TableError(e) => describe(options.rules, e.line, e.message)
       listings.ListingsError(e) => describe(options.listings, e.line, e.message)
       answer_sheets.SheetError(e) => "{e.source}: {e.message}"
