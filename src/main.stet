@@ -6,15 +6,133 @@ import io
 import system
 import ./answer_sheets
 import ./answers { Answers }
-import ./documents
 import ./findings { Checker }
 import ./guards { Clash, refuse_answered_sheet, refuse_shared_files }
 import ./listings
 import ./options { Options }
+import ./outputs { print_report_or_sheet, save_sheet, survey_into_file }
 import ./pieces { PieceBytes, Source }
 import ./rules
 import ./saving
 import ./survey { Job, Survey }
+
+// Returns whether anything needs review.
+fn run(options: Options, piece_bytes: PieceBytes) -> Bool {
+  // The files that it reads are those that were compared with the outputs.
+  claim before refuse_shared_files(compared) { compared == options }
+  claim before pieces.open(input, _) { input == options.listings.path() }
+
+  // Neither save goes to the other's file.
+  claim before survey_into_file(_, _, to, _) { options.out is some(file) and file.path() == to }
+  claim before save_sheet(_, _, to, _) { options.ask is some(file) and file.path() == to }
+
+  // Nothing is saved if the --ask file holds answers.
+  claim before survey_into_file(_, _, _, _) { refuse_answered_sheet(options) returned _ }
+
+  // No report tells of repairs that weren't saved, and no run succeeds without its report.
+  claim before print_report_or_sheet(_, _) { options.out is none or survey_into_file returned _ }
+  claim if succeeds {
+    any print_report_or_sheet(_, found) returned _ { result == found.needs_review }
+  }
+
+  // The sheet is only saved once the listings have been accepted and saved. That's before anything
+  // is printed, and both come from one survey.
+  claim before save_sheet(_, found, _, _) {
+    any survey_listings(_, _, _) returned checked { identical(checked, found) }
+  }
+
+  claim before save_sheet(_, _, _, _) { options.out is none or survey_into_file returned _ }
+  claim before print_report_or_sheet(_, found) {
+    options.ask is none or any save_sheet(_, saved, _, _) returned _ { identical(saved, found) }
+  }
+
+  refuse_shared_files(options)
+  refuse_answered_sheet(options)
+
+  job = read_job(options, piece_bytes)
+  path = options.listings.path()
+  source = pieces.open(path, piece_bytes)
+
+  // For a single piece, starting threads would take longer than the work.
+  if source is :held(bytes) and bytes.size <= piece_bytes { cores.at_most(1) }
+
+  // The file is saved first, so that a failure to save it leaves no report of its repairs.
+  found = survey_listings(job, source, options) catch io.Error { reason: :changed, .. } {
+    survey_listings(job, :held(pieces.read_whole(path)), options)
+  }
+
+  if options.ask is some(file) { save_sheet(job, found, file.path(), options) }
+  print_report_or_sheet(job, found)
+  found.needs_review
+}
+
+fn read_job(options: Options, piece_bytes: PieceBytes) -> Job {
+  checker = Checker(read_table(options.rules.path()))
+  Job {
+    answers: read_answers(checker, options.answers),
+    checker,
+    columns: [options.name] + options.also,
+    wanted: if options.questions { :sheet } else if options.ask is none { :report } else { :both },
+    piece_bytes,
+    seed: Random.bytes(8).load_le64(0),
+  }
+}
+
+fn read_table(path: Path) -> rules.Rules {
+  rules.parse(pieces.read_whole(path).into_text() else fail io.error(path, :not_utf8))
+}
+
+fn read_answers(checker: Checker, sheets: [cli.File]) -> Answers {
+  var known = Answers()
+  for sheet in sheets {
+    answer_sheets.read(edit known, checker, sheet.text(), pieces.read_whole(sheet.path()))
+  }
+
+  known
+}
+
+// With --out, the repaired listings are saved on the way.
+fn survey_listings(job: Job, source: Source, options: Options) -> Survey {
+  out = options.out else return job.run(source, _ => {})
+  survey_into_file(job, source, out.path(), options) catch io.Error(e) {
+    // A mistake in the listings is reported before a failure to save them.
+    if e.reason is not :changed {
+      _ = job.run(source, _ => {})
+    }
+
+    fail e
+  }
+}
+
+fn describe(file: cli.File, line: Int?, message: Str) -> Text {
+  if line is some(number) {
+    "{file.text()}:{number}: {message}"
+  } else {
+    "{file.text()}: {message}"
+  }
+}
+
+// A piece fits in a core's own cache. Smaller ones take longer to write.
+const usual_piece_bytes = 512 * 1024
+
+fn main() -> u8 { run_and_report(usual_piece_bytes) }
+
+fn run_and_report(piece_bytes: PieceBytes) -> u8 {
+  options = cli.read<Options>("thai-slips", reject_repeats: true) catch e { return cli.report(e) }
+  needs_review = run(options, piece_bytes) catch failure {
+    message = match failure {
+      Clash(clash) => clash.message()
+      rules.TableError(e) => describe(options.rules, e.line, e.message)
+      listings.ListingsError(e) => describe(options.listings, e.line, e.message)
+      answer_sheets.SheetError(e) => "{e.source}: {e.message}"
+      io.Error(e) => "{e.unquoted()}"
+    }
+
+    return io.report(2, "thai-slips: {system.unquoted_line(message)}")
+  }
+
+  if needs_review { 1 } else { 0 }
+}
 
 // Every write is an all-or-nothing save, to a file that isn't an input.
 claim before io.save_with(out, _, _) { was_cleared(out) }
@@ -39,162 +157,3 @@ claim never uses files except [
   saving.Draft.append,
   saving.would_collide,
 ]
-
-// A piece fits in a core's own cache. Smaller ones take longer to write.
-const usual_piece_bytes = 512 * 1024
-
-// Returns whether anything needs review.
-fn run(options: Options, piece_bytes: PieceBytes) -> Bool {
-  // The files that it reads are those that were compared with the outputs.
-  claim before refuse_shared_files(compared) { compared == options }
-  claim before pieces.open(input, _) { input == options.listings.path() }
-
-  // Neither save goes to the other's file.
-  claim before save(_, _, to, _) { options.out is some(file) and file.path() == to }
-  claim before save_sheet(_, _, to, _) { options.ask is some(file) and file.path() == to }
-
-  // Nothing is saved if the --ask file holds answers.
-  claim before save(_, _, _, _) { refuse_answered_sheet(options) returned _ }
-
-  // No report tells of repairs that weren't saved, and no run succeeds without its report.
-  claim before print_report_or_sheet(_, _) { options.out is none or save returned _ }
-  claim if succeeds {
-    any print_report_or_sheet(_, found) returned _ { result == found.needs_review }
-  }
-
-  // The sheet is only saved once the listings have been accepted and saved. That's before anything
-  // is printed, and both come from one survey.
-  claim before save_sheet(_, found, _, _) {
-    any check_and_save(_, _, _) returned checked { identical(checked, found) }
-  }
-
-  claim before save_sheet(_, _, _, _) { options.out is none or save returned _ }
-  claim before print_report_or_sheet(_, found) {
-    options.ask is none or any save_sheet(_, saved, _, _) returned _ { identical(saved, found) }
-  }
-
-  refuse_shared_files(options)
-  refuse_answered_sheet(options)
-
-  checker = Checker(read_table(options.rules.path()))
-  job = Job {
-    answers: read_answers(checker, options.answers),
-    checker,
-    columns: [options.name] + options.also,
-    wanted: if options.questions { :sheet } else if options.ask is none { :report } else { :both },
-    piece_bytes,
-    seed: Random.bytes(8).load_le64(0),
-  }
-
-  path = options.listings.path()
-  source = pieces.open(path, piece_bytes)
-
-  // For a single piece, starting threads would take longer than the work.
-  if source is :held(bytes) and bytes.size <= piece_bytes { cores.at_most(1) }
-
-  // The file is saved first, so that a failure to save it leaves no report of its repairs.
-  found = check_and_save(job, source, options) catch io.Error { reason: :changed, .. } {
-    check_and_save(job, :held(pieces.read_whole(path)), options)
-  }
-
-  if options.ask is some(file) { save_sheet(job, found, file.path(), options) }
-  print_report_or_sheet(job, found)
-  found.needs_review
-}
-
-fn read_table(path: Path) -> rules.Rules {
-  rules.parse(pieces.read_whole(path).into_text() else fail io.error(path, :not_utf8))
-}
-
-fn read_answers(checker: Checker, sheets: [cli.File]) -> Answers {
-  var known = Answers()
-  for sheet in sheets {
-    answer_sheets.read(edit known, checker, sheet.text(), pieces.read_whole(sheet.path()))
-  }
-
-  known
-}
-
-fn check_and_save(job: Job, source: Source, options: Options) -> Survey {
-  out = options.out else return job.run(source, _ => {})
-  save(job, source, out.path(), options) catch io.Error(e) {
-    // A mistake in the listings is reported before a failure to save them.
-    if e.reason is not :changed {
-      _ = job.run(source, _ => {})
-    }
-
-    fail e
-  }
-}
-
-// A link may have changed since the run began. A save has chosen its file by the time that it calls
-// its function, so each asks again there, and no later change can lead it to an input.
-fn save(job: Job, source: Source, path: Path, options: Options) -> Survey {
-  claim if succeeds { refuse_shared_files(options) returned _ }
-
-  if saving.can_draft(path) {
-    return saving.save(path, (edit draft) => {
-      refuse_shared_files(options)
-      with saving.Output = edit draft { job.run(source, bytes => saving.Output.add(bytes)) }
-    })
-  }
-
-  var found: Survey? = none
-  io.save_with(path, add => {
-    refuse_shared_files(options)
-    found = job.run_in_order(source, add)
-  })
-
-  found else panic("a save that succeeds has called its function")
-}
-
-fn save_sheet(job: Job, found: Survey, path: Path, options: Options) {
-  proved require job.wanted is :sheet | :both
-  claim if succeeds {
-    refuse_shared_files(options) returned _
-      and refuse_answered_sheet(options) returned _
-      and io.save_with(path, _, _) returned _
-  }
-
-  io.save_with(path, add => {
-    refuse_shared_files(options)
-    documents.write(job.sheet(found), add)
-
-    // A reviewer may have saved answers since the run began, so this comes as late as it can.
-    refuse_answered_sheet(options)
-  })
-}
-
-fn print_report_or_sheet(job: Job, found: Survey) {
-  match job.wanted {
-    :report | :both => documents.print(job.report(found))
-    :sheet => documents.print(job.sheet(found))
-  }
-}
-
-fn describe(file: cli.File, line: Int?, message: Str) -> Text {
-  if line is some(number) {
-    "{file.text()}:{number}: {message}"
-  } else {
-    "{file.text()}: {message}"
-  }
-}
-
-fn main() -> u8 { run_and_report(usual_piece_bytes) }
-
-fn run_and_report(piece_bytes: PieceBytes) -> u8 {
-  options = cli.read<Options>("thai-slips", reject_repeats: true) catch e { return cli.report(e) }
-  needs_review = run(options, piece_bytes) catch failure {
-    message = match failure {
-      Clash(clash) => clash.message()
-      rules.TableError(e) => describe(options.rules, e.line, e.message)
-      listings.ListingsError(e) => describe(options.listings, e.line, e.message)
-      answer_sheets.SheetError(e) => "{e.source}: {e.message}"
-      io.Error(e) => "{e.unquoted()}"
-    }
-
-    return io.report(2, "thai-slips: {system.unquoted_line(message)}")
-  }
-
-  if needs_review { 1 } else { 0 }
-}
