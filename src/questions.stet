@@ -1,9 +1,9 @@
 // The sheet that asks a reviewer about each different phrase that needs review.
 import ./audit { Audit }
+import ./display
 import ./documents { Document }
 import ./findings { Checker }
 import ./phrases { Phrase }
-import ./report
 import ./suggestions
 import ./thai { Code }
 import ./verdict { Doubt }
@@ -43,7 +43,7 @@ pub fn Questions.about(audit: Audit) -> Questions {
       (span, doubt) = phrase.first_doubt() else continue
       edit question = by_phrase.get_or_insert_by(thai.decode(phrase.repaired()), () => {
         var excerpt = List<u8>()
-        report.pack_excerpt(edit excerpt, audit.text, cell.span, span)
+        display.pack_excerpt(edit excerpt, audit.text, cell.span, span)
 
         // The copy has no spare room.
         Question {
@@ -101,7 +101,7 @@ pub Sheet is Document {
   fn add_part(self, edit out: List<u8>, part: Size) {
     if part == 0 { out.extend(heading_row) }
     for (phrase, question) in @questions.rows[part * rows_per_part..].first_items(rows_per_part) {
-      out.extend(report.escaped_row([
+      out.extend(display.escaped_row([
         thai.encode(phrase),
         "",
         suggestions.numbered(suggestions.suggest(@checker, phrase)),
@@ -109,7 +109,7 @@ pub Sheet is Document {
         "{question.line}",
         @columns[question.column],
         question.doubt.reason,
-        report.printable(question.excerpt),
+        display.printable(question.excerpt),
       ]))
     }
   }

@@ -3,23 +3,17 @@
 //
 // It can't be printed until the repaired file is saved, so each finding is first kept as a packed
 // note, which is about a quarter of the size of its row.
-import csv
 import printf
 import ./audit { Audit, name_column }
+import ./display { escaped_row, pack_excerpt, printable }
 import ./documents { Document }
 import ./identical { Groups }
-import ./listings
 import ./packed
-import ./spans { Span }
 import ./thai { Code }
-import ./utf8
 import ./verdict { Doubt, Slip }
 
 // Excel needs the byte-order mark to show Thai.
 const heading_row = "\u{feff}action,line,column,reason,typed,repaired,text\n"
-
-// This is enough for most names, and keeps a long cell from being repeated for each of its slips.
-const context_bytes = 30 * thai.char_bytes
 
 // A note has a finding's line, column, index in the reasons, typed codes, repaired codes and
 // excerpt. They come in pages, so that a piece with very many needn't have all its rows made at
@@ -84,18 +78,6 @@ const first_decided = first_kept + Doubt.all.size
 fn put_codes(edit notes: List<u8>, codes: [Code]) {
   packed.put_number(edit notes, codes.size)
   for code in codes { notes.push(code) }
-}
-
-// The part of a cell that's around a cluster.
-pub fn pack_excerpt(edit out: List<u8>, text: [u8], cell: Span, cluster: Span) {
-  var start = max(cluster.start - context_bytes, cell.start)
-  while utf8.is_continuation(text[start]) { start += 1 }
-  var end = min(cluster.end + context_bytes, cell.end)
-  while end < cell.end and utf8.is_continuation(text[end]) { end -= 1 }
-
-  if start > cell.start { out.push(packed.ellipsis) }
-  packed.pack(edit out, text[start..end])
-  if end < cell.end { out.push(packed.ellipsis) }
 }
 
 // The heading of a chosen column. It's simple if it needs no quotes or escapes in a row.
@@ -217,13 +199,6 @@ fn add_row(edit out: List<u8>, row: Row) {
   }
 }
 
-// Reviewers open the report in a spreadsheet, where a name mustn't run as a formula.
-pub fn escaped_row(cells: [Text]) -> Text {
-  var writer = csv.Writer.for_people(',', line_ending: :lf)
-  writer.write_row(cells)
-  writer.take_text()
-}
-
 fn Row.cells(self) -> List<Text> {
   [
     @action,
@@ -234,13 +209,6 @@ fn Row.cells(self) -> List<Text> {
     thai.code_points(@repaired.map(code => Code(code))),
     printable(@text),
   ]
-}
-
-// What's shown for packed text from a cell.
-pub fn printable(packed_text: [u8]) -> Text {
-  var text = List<u8>()
-  packed.unpack(edit text, packed_text)
-  printf.replace_control_chars(listings.unescape(text))
 }
 
 // Whether packed text is sure to be printable, and to need no quotes or escapes. A name that
