@@ -1,13 +1,11 @@
 // The report, as CSV with a row for each finding, and then for each listing whose name
 // becomes identical to another.
-//
-// It can't be printed until the repaired file is saved, so each finding is first kept as a packed
-// note, which is about a quarter of the size of its row.
 import printf
-import ./audit { Audit, name_column }
-import ./display { escaped_row, pack_excerpt, printable }
+import ./audit { name_column }
+import ./display { escaped_row, printable }
 import ./documents { Document }
 import ./identical { Groups }
+import ./notes { Note, Page }
 import ./packed
 import ./thai { Code }
 import ./verdict { Doubt, Slip }
@@ -15,93 +13,32 @@ import ./verdict { Doubt, Slip }
 // Excel needs the byte-order mark to show Thai.
 const heading_row = "\u{feff}action,line,column,reason,typed,repaired,text\n"
 
-// A note has a finding's line, column, index in the reasons, typed codes, repaired codes and
-// excerpt. They come in pages, so that a piece with very many needn't have all its rows made at
-// once.
-pub fn take_notes(audit: Audit) -> List<List<u8>> {
-  var pages = List<List<u8>>(), notes = List<u8>(), shown = List<u8>()
-  for flawed in audit.flawed {
-    for finding in flawed.findings {
-      packed.put_number(edit notes, flawed.cell.line)
-      packed.put_number(edit notes, flawed.cell.column)
-      (reason, repaired) = match finding.verdict {
-        :repair(slip, codes) => (Int(slip), codes[..])
-        :review(doubt) => (first_review + Int(doubt), no_codes)
-        :kept(doubt) => (first_kept + Int(doubt), no_codes)
-        :decided(answer, codes) => (first_decided + answer, codes[..])
-        :emptied_row(answer) => (first_decided + answer, no_codes)
-      }
+// A heading or a reason, which many rows may have. It's simple if it needs no quotes or escapes.
+type Label { text: Text, is_simple: Bool }
 
-      packed.put_number(edit notes, reason)
-      put_codes(edit notes, thai.decode(audit.text[finding.span.start..finding.span.end]))
-      put_codes(edit notes, repaired)
-      shown.clear()
-      pack_excerpt(edit shown, audit.text, flawed.cell.span, finding.span)
-      packed.put_bytes(edit notes, shown)
-      if notes.size >= page_bytes { end_page(edit pages, edit notes) }
-    }
-  }
-
-  if not notes.is_empty() { end_page(edit pages, edit notes) }
-  pages
+fn Label.new(take text: Text) -> Label {
+  Label { is_simple: escaped_row(["a", text, "b"]) == "a,{text},b\n", text }
 }
-
-const page_bytes = 8000
-
-fn end_page(edit pages: List<List<u8>>, edit notes: List<u8>) {
-  pages.push(copy notes[..])  // The copy has no spare room.
-  notes.clear()
-}
-
-const no_codes: [Code] = []
-
-// A row's action and reason. It's simple if it needs no quotes or escapes.
-type Reason { action: Text, text: Text, is_simple: Bool }
-
-fn Reason.new(action: Str, reason: Str) -> Reason {
-  text = printf.replace_control_chars(reason)
-  Reason { action, is_simple: needs_no_escapes(text), text }
-}
-
-// All that a note can give.
-fn all_reasons(sources: [Text]) -> List<Reason> {
-  Slip.all.map(slip => Reason("repair", slip.reason))
-    + Doubt.all.map(doubt => Reason("review", doubt.reason))
-    + Doubt.all.map(doubt => Reason("kept", doubt.reason))
-    + sources.map(source => Reason("decided", source))
-}
-
-const first_review = Slip.all.size
-const first_kept = first_review + Doubt.all.size
-const first_decided = first_kept + Doubt.all.size
-
-fn put_codes(edit notes: List<u8>, codes: [Code]) {
-  packed.put_number(edit notes, codes.size)
-  for code in codes { notes.push(code) }
-}
-
-// The heading of a chosen column. It's simple if it needs no quotes or escapes in a row.
-type Column { heading: Text, is_simple: Bool }
-
-fn Column.new(heading: Str) -> Column { Column { heading, is_simple: needs_no_escapes(heading) } }
-
-fn needs_no_escapes(cell: Str) -> Bool { escaped_row(["a", cell, "b"]) == "a,{cell},b\n" }
 
 pub type Report {
-  columns: List<Column>,
-  reasons: List<Reason>,
-  notes: [List<u8>],
+  columns: List<Label>,
+  slips: List<Label>,
+  doubts: List<Label>,
+  answers: List<Label>,
+  pages: [Page],
   groups: read Groups,
 }
 
 // `headings` are those of the chosen columns, and `sources` says where each answer is from.
-pub fn Report.new(headings: [Text], sources: [Text], notes: [List<u8>], groups: Groups) -> Report {
-  from notes, groups
+pub fn Report.new(headings: [Text], sources: [Text], pages: [Page], groups: Groups) -> Report {
+  from pages, groups
 
   Report {
-    columns: headings.map(heading => Column(heading)),
-    reasons: all_reasons(sources),
-    notes,
+    columns: headings.map(heading => Label(heading)),
+    slips: Slip.all.map(slip => Label(slip.reason)),
+    doubts: Doubt.all.map(doubt => Label(doubt.reason)),
+    answers: sources.map(source => Label(printf.replace_control_chars(source))),
+    pages,
     groups,
   }
 }
@@ -117,50 +54,46 @@ pub Report is Document {
   fn add_part(self, edit out: List<u8>, part: Size) {
     if part == 0 { out.extend(heading_row) }
     if part < @finding_part_count() {
-      for notes in @notes[part * pages_per_part..].first_items(pages_per_part) {
-        add_findings(edit out, notes, @columns, @reasons)
+      for page in @pages[part * pages_per_part..].first_items(pages_per_part) {
+        page.visit(note => @add_finding(edit out, note))
       }
     } else {
       from = (part - @finding_part_count()) * listings_per_part
       to = min(from + listings_per_part, @groups.listing_count())
       @groups.visit(from, to, (number, name, lines) => {
-        add_group(edit out, number, name, lines, @columns)
+        add_group(edit out, number, name, lines, @columns[name_column])
       })
     }
   }
 }
 
 // There's always one, for the row of headings.
-fn Report.finding_part_count(self) -> Size { @notes.size / pages_per_part + 1 }
+fn Report.finding_part_count(self) -> Size { @pages.size / pages_per_part + 1 }
 
-fn add_findings(edit out: List<u8>, notes: [u8], columns: [Column], reasons: [Reason]) {
-  var at = 0
-  while at < notes.size {
-    line = packed.read_number(notes, edit at)
-    column = columns[packed.read_number(notes, edit at)]
-    reason = reasons[packed.read_number(notes, edit at)]
-    typed = packed.read_bytes(notes, edit at)
-    repaired = packed.read_bytes(notes, edit at)
-    text = packed.read_bytes(notes, edit at)
-    add_row(edit out, Row {
-      action: reason.action,
-      line,
-      column,
-      reason: reason.text,
-      has_simple_reason: reason.is_simple,
-      typed,
-      repaired,
-      text,
-    })
+fn Report.add_finding(self, edit out: List<u8>, note: Note) {
+  reasons = match note.action {
+    :repair => @slips[..]
+    :review | :kept => @doubts[..]
+    :decided => @answers[..]
   }
+
+  add_row(edit out, Row {
+    action: note.action.name,
+    line: note.line,
+    column: @columns[note.column],
+    reason: reasons[note.reason],
+    typed: note.typed,
+    repaired: note.repaired,
+    text: note.excerpt,
+  })
 }
 
 // Adds the rows of a group of identical names, whose `name` is packed.
-fn add_group(edit out: List<u8>, number: Int, name: [u8], lines: [Int], columns: [Column]) {
+fn add_group(edit out: List<u8>, number: Int, name: [u8], lines: [Int], column: Label) {
   // The rows differ only in their lines, and the first zero in this one is its line.
   var sample = List<u8>()
   sample.reserve(128 + thai.char_bytes * name.size)
-  (column, reason) = (columns[name_column], "group {number}")
+  reason = Label { text: "group {number}", is_simple: true }
   add_row(edit sample, Row {
     action: "identical",
     line: 0,
@@ -183,16 +116,15 @@ fn add_group(edit out: List<u8>, number: Int, name: [u8], lines: [Int], columns:
 type Row {
   action: Str,
   line: Int,
-  column: read Column,
-  reason: Str,
-  has_simple_reason: Bool = true,
+  column: read Label,
+  reason: read Label,
   typed: [u8],
   repaired: [u8],
   text: [u8],
 }
 
 fn add_row(edit out: List<u8>, row: Row) {
-  if row.column.is_simple and row.has_simple_reason and is_simple(row.text) {
+  if row.column.is_simple and row.reason.is_simple and is_simple(row.text) {
     add_simple_row(edit out, row)
   } else {
     out.extend(escaped_row(row.cells()))
@@ -203,8 +135,8 @@ fn Row.cells(self) -> List<Text> {
   [
     @action,
     "{@line}",
-    @column.heading,
-    @reason,
+    @column.text,
+    @reason.text,
     thai.code_points(@typed.map(code => Code(code))),
     thai.code_points(@repaired.map(code => Code(code))),
     printable(@text),
@@ -232,9 +164,9 @@ fn add_simple_row(edit out: List<u8>, row: Row) {
   out.push(',')
   out.extend_number(row.line, 10)
   out.push(',')
-  out.extend(row.column.heading)
+  out.extend(row.column.text)
   out.push(',')
-  out.extend(row.reason)
+  out.extend(row.reason.text)
   out.push(',')
   add_code_points(edit out, row.typed)
   out.push(',')

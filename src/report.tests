@@ -4,12 +4,12 @@ import sim
 fn agrees_with_library(heading: Str, contents: Str) {
   var text = List<u8>(), out = List<u8>()
   packed.pack(edit text, contents)
-  column = Column(heading)
+  (column, reason) = (Label(heading), Label("doubled mark"))
   row = Row {
     action: "repair",
     line: 1_234_567_890_123,
     column,
-    reason: "doubled mark",
+    reason,
     typed: [0x00, 0x4d, 0x7f],
     repaired: [],
     text,
@@ -49,7 +49,7 @@ test "a group's rows are the library's, whatever their lines" {
   lines: List<Int> = [2, 100, 400_638_133_393]
   var name = List<u8>(), out = List<u8>()
   packed.pack(edit name, contents)
-  add_group(edit out, 10, name, lines, [Column(heading)])
+  add_group(edit out, 10, name, lines, Label(heading))
   rows =
     lines.map(line => escaped_row(["identical", "{line}", heading, "group 10", "", "", contents]))
   expect out == rows.join("").bytes

@@ -6,6 +6,7 @@ import ./audit { Audit, findings_in }
 import ./findings { Checker, repair_in_place, with_repairs }
 import ./identical { Groups, Names }
 import ./listings { Header, ListingsError, Rows }
+import ./notes { Page, take_notes }
 import ./pieces { Cutter, PieceBytes, Place, Source }
 import ./questions { Questions, Ranking, Sheet }
 import ./report { Report }
@@ -25,7 +26,7 @@ pub data Job {
 
 // What a job has found in a whole file. Nothing is gathered for a document that it doesn't want.
 pub type Survey {
-  notes: List<List<u8>>,
+  notes: List<Page>,
   groups: Groups,
   questions: Ranking,
   pub readonly needs_review: Bool,
@@ -183,19 +184,19 @@ fn find_unrepaired_members(
 
 // What's kept of some pieces, for the report and for the questions.
 type Gathered {
-  notes: List<List<u8>> = [],
+  notes: List<Page> = [],
   repaired_names: List<u8> = [],
   questions: Questions = Questions(),
 }
 
 fn Job.gather(self, checked: Audit) -> Gathered {
-  claim @wanted is :sheet or result.notes == report.take_notes(checked)
+  claim @wanted is :sheet or result.notes == take_notes(checked)
   claim @wanted is :report or result.questions == Questions.about(checked)
 
   asked = if @wanted is :report { Questions() } else { Questions.about(checked) }
   if @wanted is :sheet { return Gathered { questions: asked } }
   Gathered {
-    notes: report.take_notes(checked),
+    notes: take_notes(checked),
     repaired_names: identical.record_repaired_names(checked),
     questions: asked,
   }
