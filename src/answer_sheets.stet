@@ -1,7 +1,7 @@
 // Reads a sheet that a reviewer has filled in, and checks each answer, whether or not it's needed.
 import ./answers { Answer, Answers, Conflict, Outcome }
 import ./findings { Checker }
-import ./listings { Header, ListingsError, Rows }
+import ./listings { Cell, Grid, ListingsError, Rows }
 import ./phrases
 import ./suggestions
 import ./thai { Code }
@@ -19,12 +19,11 @@ table Mistake    | message: Str {
 }
 
 pub fn read(edit known: Answers, checker: Checker, name: Str, bytes: [u8]) fails SheetError {
-  rows = read_rows(bytes) catch e {
+  rows = answered_rows(bytes) catch e {
     fail SheetError { source: "{name}:{e.line}", message: e.message }
   }
 
   for row in rows {
-    if row.answer.is_empty() { continue }
     source = "{name}:{row.line}"
     add_row(edit known, checker, row, source) catch e {
       message: Text = match e {
@@ -39,31 +38,50 @@ pub fn read(edit known: Answers, checker: Checker, name: Str, bytes: [u8]) fails
 
 // Whether it can be read as a sheet, and has anything in an `answer` cell, valid or not.
 pub fn has_answers(bytes: [u8]) -> Bool {
+  with_grid(
+    bytes,
+    grid => Column.answer.cells(grid).any(cell => is_filled(cell)),
+  ) catch ListingsError(_) {
+    false
+  }
+}
+
+// Each is named as its heading is. A sheet may lack the last.
+type Column = phrase | answer | suggestions
+
+fn Column.cells(self, grid: Grid) -> List<Cell> { grid.column(Int(self)) }
+
+fn with_grid<T: Owned>(bytes: [u8], use: fn(Grid) -> T) -> T fails ListingsError {
+  listings.check_encoding(bytes, 1)
   sheet = Rows { text: bytes, line: 1 }
-  grid = sheet.grid(read_header(sheet)) catch ListingsError(_) { return false }
-  grid.column(answer_column).any(cell => not cell.contents(bytes).is_empty())
+  columns =
+    Column.all.filter(column => column is not :suggestions or sheet.has_heading(column.name))
+  header = sheet.read_header(columns.map(column => "{column.name}"))
+    else fail listings.missing_header(1 + bytes.count(byte => byte == '\n'))
+  use(sheet.grid(header))
 }
 
-const answer_column = 1
+fn is_filled(cell: Cell) -> Bool { cell.span.start < cell.span.end }
 
-fn read_header(sheet: Rows) -> Header fails ListingsError {
-  listings.check_encoding(sheet.text, 1)
-  var columns: List<Text> = ["phrase", "answer"]
-  if sheet.has_heading("suggestions") { columns.push("suggestions") }
-  sheet.read_header(columns)
-    else fail listings.missing_header(1 + sheet.text.count(byte => byte == '\n'))
-}
+fn text_of(cell: Cell, grid: Grid) -> Text { listings.unescape(cell.contents(grid.text)) }
 
 type Row { line: Int, phrase: Text, answer: Text, suggestions: Text }
 
-fn read_rows(bytes: [u8]) -> List<Row> fails ListingsError {
-  sheet = Rows { text: bytes, line: 1 }
-  header = read_header(sheet)
-  cells = sheet.read_cells(header)
-  cells.chunks(header.asked_for.count(column => column is not none)).map(row => {
-    var texts: List<Text> = ["", "", ""]
-    for cell in row { texts[cell.column] = listings.unescape(cell.contents(bytes)) }
-    Row { line: row[0].line, phrase: texts[0], answer: texts[answer_column], suggestions: texts[2] }
+fn answered_rows(bytes: [u8]) -> List<Row> fails ListingsError {
+  with_grid(bytes, grid => {
+    (asked, suggested) = (Column.phrase.cells(grid), Column.suggestions.cells(grid))
+    var rows = List<Row>()
+    for at, answer in Column.answer.cells(grid) {
+      if not is_filled(answer) { continue }
+      rows.push(Row {
+        line: answer.line,
+        phrase: text_of(asked[at], grid),
+        answer: text_of(answer, grid),
+        suggestions: if suggested.is_empty() { "" } else { text_of(suggested[at], grid) },
+      })
+    }
+
+    rows
   })
 }
 
