@@ -92,7 +92,25 @@ fn add_row(edit known: Answers, checker: Checker, row: Row, source: Str) {
   known.add(phrase, Answer { outcome: row.outcome(checker, thai.decode(phrase)), source })
 }
 
+// The answer as it was typed, or the suggestion that its number chooses.
+fn Row.spelled_out(self) -> Str? {
+  number = @answer.parse_digits(10) else return @answer
+  suggestions.entry(@suggestions, number)
+}
+
 fn Row.outcome(self, checker: Checker, phrase: [Code]) -> Outcome fails Mistake {
+  // No answer brings in a slip or a doubt, and `drop` never removes a letter.
+  claim if succeeds {
+    @spelled_out() is some(said) and match result {
+      :keep => said == "keep"
+      :replace(codes) => if said == "drop" {
+        codes.size == 0 and every code in phrase { checker.is_mark(code) }
+      } else {
+        codes == thai.decode(said) and checker.check(said).size == 0
+      }
+    }
+  }
+
   // A phrase only loses all of its consonants by `drop` or by a suggestion's number.
   claim if succeeds and result is :replace(codes) and any code in phrase { 0x01 <= code <= 0x2e } {
     @answer == "drop"
@@ -100,45 +118,23 @@ fn Row.outcome(self, checker: Checker, phrase: [Code]) -> Outcome fails Mistake 
       or any code in codes { 0x01 <= code <= 0x2e }
   }
 
-  if @answer.parse_digits(10) is some(number) {
-    chosen = suggestions.entry(@suggestions, number) else fail Mistake.no_suggestion
-    return outcome_of(checker, phrase, chosen)
-  }
-
-  outcome = outcome_of(checker, phrase, @answer)
-
-  // Such an answer was probably meant as a number, and typed with the keyboard set to Thai.
-  if is_all_thai(@answer) and has_consonant(phrase) and not has_consonant(thai.decode(@answer)) {
-    fail Mistake.no_consonant
-  }
-
-  outcome
-}
-
-fn has_consonant(codes: [Code]) -> Bool { codes.any(code => thai.is_consonant(code)) }
-
-fn outcome_of(checker: Checker, phrase: [Code], typed: Str) -> Outcome fails Mistake {
-  // No answer brings in a slip or a doubt, and `drop` never removes a letter.
-  claim if succeeds {
-    match result {
-      :keep => typed == "keep"
-      :replace(codes) => if typed == "drop" {
-        codes.size == 0 and every code in phrase { checker.is_mark(code) }
-      } else {
-        codes == thai.decode(typed) and checker.check(typed).size == 0
-      }
-    }
-  }
-
-  if typed == "keep" { return :keep }
-  if typed == "drop" {
+  said = @spelled_out() else fail Mistake.no_suggestion
+  if said == "keep" { return :keep }
+  if said == "drop" {
     if not phrase.all(code => checker.is_mark(code)) { fail Mistake.dropped_letter }
     return :replace([])
   }
 
-  if not is_all_thai(typed) { fail Mistake.unknown_answer }
-  if not checker.check(typed).is_empty() { fail Mistake.flawed_answer }
-  :replace(thai.decode(typed))
+  (codes, is_typed_out) = (thai.decode(said), said == @answer)
+  if not is_all_thai(said) { fail Mistake.unknown_answer }
+  if not checker.check(said).is_empty() { fail Mistake.flawed_answer }
+  if is_typed_out and loses_consonants(phrase, codes) { fail Mistake.no_consonant }
+  :replace(codes)
+}
+
+// If it's typed out, such an answer was probably meant as a number, with the keyboard set to Thai.
+fn loses_consonants(phrase: [Code], answer: [Code]) -> Bool {
+  phrase.any(code => thai.is_consonant(code)) and not answer.any(code => thai.is_consonant(code))
 }
 
 fn is_all_thai(text: Str) -> Bool {
