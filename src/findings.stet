@@ -142,6 +142,8 @@ fn Checker.check_stretch(self, text: [u8], stretch: Span, edit findings: List<Fi
   spec all = judged
   for at, cluster in take judged {
     invariant are_in_order(findings, from + if at == 0 { 0 } else { 3 * all[at - 1].end })
+
+    // The new findings are exactly the clusters so far that have a verdict.
     invariant every start: Size {
       every end: Size {
         has_finding(findings, start, end)

@@ -170,6 +170,4 @@ pub proof fn is_one_stretch_too(
   claim stretches.is_stretch(other, start, end) and thai.codes_between(other, start, end) == codes
 
   prove stretches.starts_in(typed[1..]) == 0
-  prove thai.char_at(other, start) == codes[0]
-    and thai.char_at(other, end - 3) == codes[codes.size - 1]
 }
