@@ -1,13 +1,19 @@
 # thai-slips
 
-Finds doubled and misordered Thai marks that look right on screen, but stop hotel names from
-matching searches. It repairs the clear cases, reports the doubtful ones for review, and lists the
-names that become identical. A reviewer can answer each doubt once, in a spreadsheet.
+Thai puts its vowel and tone marks above and below the consonants, so different keystrokes can look
+the same on screen. A hotel name that has a doubled or misordered mark looks right, but doesn't match
+a search for it. This command finds such slips in a CSV file of listings. It repairs the clear cases,
+asks a reviewer about the doubtful ones, and lists the names that become identical.
+
+## From listings to a repaired file
+Run these commands from the top of the project.
+
+**1. Build the program, and check the listings.**
 
     stet build -o tmp/thai-slips
-    tmp/thai-slips sample/listings.csv --rules rules/thai.rules --out tmp/repaired.csv
+    tmp/thai-slips sample/listings.csv --rules rules/thai.rules --ask tmp/questions.csv
 
-That saves the repaired listings, and prints this report as CSV:
+It prints this report, and exits with 1 because line 6 needs review:
 
     action,line,column,reason,typed,repaired,text
     repair,3,name,lookalike,U+0E40 U+0E40,U+0E41,โรงเเรมแม่นํ้า
@@ -18,25 +24,66 @@ That saves the repaired listings, and prints this report as CSV:
     identical,2,name,group 1,,,โรงแรมแม่น้ำ
     identical,3,name,group 1,,,โรงแรมแม่น้ำ
 
-The listings are CSV in UTF-8, with a header row. The column `name` is checked. `--name COLUMN`
-chooses another, and `--also COLUMN` checks one more. Without `--out`, you only get the report.
-A second `--name`, `--rules`, `--out` or `--ask` is refused.
-The exit code is 0 if nothing needs review, 1 if something does, and 2 if the run couldn't finish.
-
-## Answering the doubts
-A *phrase* is a whole unbroken run of Thai in a checked cell. Phrases are compared exactly, after
-their clear repairs. `--ask FILE` saves a sheet with a row for each different phrase that needs
-review, with the commonest first. The same run prints the report as usual:
-
-    tmp/thai-slips sample/listings.csv --rules rules/thai.rules --ask tmp/questions.csv \
-      > tmp/report.csv
+**2. Answer the questions.** That run also saved this sheet in tmp/questions.csv:
 
     phrase,answer,suggestions,count,line,column,reason,text
     บ้่านสวน,,1 บ่านสวน 2 บ้านสวน,1,6,name,two different tone marks,บ้่านสวน
 
-A phrase gets suggestions if it has one doubtful cluster, of at most eight characters. Each deletes
-one of that cluster's marks, or moves one by a place if a mark has nothing to carry it, and leaves no
-doubt. The reviewer fills in `answer`, or leaves it empty to be asked again:
+A reviewer opens it in a spreadsheet, fills in the column `answer`, and saves it under a new name as
+CSV in UTF-8. This command does the same, and chooses the second suggestion:
+
+    sed '2s/,,/,2,/' tmp/questions.csv > tmp/answers.csv
+
+**3. Apply the answers, and save the repaired file.**
+
+    tmp/thai-slips sample/listings.csv --rules rules/thai.rules --answers tmp/answers.csv \
+      --out tmp/repaired.csv --ask tmp/questions.csv
+
+This run exits with 0, and leaves only the header in tmp/questions.csv. In its report, a row that says
+where the answer was given takes the place of the review:
+
+    decided,6,name,tmp/answers.csv:2,U+0E1A U+0E49 U+0E48 U+0E32 U+0E19 U+0E2A U+0E27 U+0E19,U+0E1A U+0E49 U+0E32 U+0E19 U+0E2A U+0E27 U+0E19,บ้่านสวน
+
+The repaired listings are now in tmp/repaired.csv:
+
+    id,name,city
+    101,โรงแรมแม่น้ำ,กรุงเทพฯ
+    102,โรงแรมแม่น้ำ,กรุงเทพฯ
+    103,ที่พักริมทะเล,ภูเก็ต
+    104,บ้านป่าตอง,ภูเก็ต
+    105,บ้านสวน,เชียงใหม่
+
+Keep the answered sheet for the next export, and you'll only be asked what's still unanswered.
+
+## Options
+The listings have to be CSV in UTF-8, with a header row.
+
+| Option | What it does |
+|-|-|
+| `--rules TABLE` | Names the table to check against. Every run needs one. |
+| `--name COLUMN` | Chooses the column of hotel names, which is otherwise `name`. |
+| `--also COLUMN` | Checks one more column. It may be repeated. |
+| `--out FILE` | Saves the repaired listings, and replaces any file of that name. |
+| `--ask FILE` | Saves the sheet of questions, even if there are none. |
+| `--questions` | Prints that sheet in place of the report. |
+| `--answers FILE` | Applies an answered sheet. It may be repeated. |
+
+The exit code is 0 if nothing needs review, 1 if something does, and 2 if the run couldn't finish.
+
+A run is refused if it has a second `--name`, `--rules`, `--out` or `--ask`, or if an output is the
+listings, the table, one of its `--answers` or the other output. It's also refused, and saves nothing,
+if the `--ask` file is a sheet with anything in an `answer` cell, valid or not. If the sheet can't be
+saved, the run prints only the error, though `--out` may have been saved by then.
+
+## Answering the doubts
+A *phrase* is a whole unbroken run of Thai in a checked cell. Phrases are compared exactly, after
+their clear repairs. The sheet has a row for each different phrase that needs review, with the
+commonest first.
+
+A phrase gets suggestions if it has one doubtful *cluster* (a character and its marks) of at most eight
+characters. Each suggestion deletes one of that cluster's marks, or moves one by a place if a mark has
+nothing to carry it, and leaves no doubt. The reviewer gives one of these answers, or leaves the cell
+empty to be asked again:
 
 | Answer | Meaning |
 |-|-|
@@ -45,32 +92,9 @@ doubt. The reviewer fills in `answer`, or leaves it empty to be asked again:
 | A number | Use that entry of the row's `suggestions`, as if it had been typed, though it needs no consonant |
 | `keep` | Accept the phrase's doubts. It still gets its clear repairs |
 
-With `2` as the answer above, and the sheet saved under a new name as CSV in UTF-8, this run exits
-with 0, and leaves only the header in tmp/questions.csv:
-
-    tmp/thai-slips sample/listings.csv --rules rules/thai.rules --answers tmp/sheet.csv \
-      --out tmp/repaired.csv --ask tmp/questions.csv
-
-In its report, one row takes the place of all the phrase's own, and says where the answer was given:
-
-    decided,6,name,tmp/sheet.csv:2,U+0E1A U+0E49 U+0E48 U+0E32 U+0E19 U+0E2A U+0E27 U+0E19,U+0E1A U+0E49 U+0E32 U+0E19 U+0E2A U+0E27 U+0E19,บ้่านสวน
-
-A kept phrase's `review` rows say `kept`. An answer applies wherever its phrase occurs with a doubt,
-and identical names are worked out afterward.
-
-Keep the answered sheet for the next export. `--answers` may be repeated, and you're only asked what's
-still unanswered. Each run replaces the `--ask` file, even with nothing to ask, unless it holds
-answers. If it's a sheet with anything in an `answer` cell, valid or not, the run exits with 2 and
-saves nothing. **That only protects a file that can be read as a sheet.** One that isn't UTF-8 or
-strict CSV, has a row of the wrong length, or has lost or repeated a heading that `--answers` reads
-is replaced, whatever was typed in it.
-
-The `--ask` file can't be one of the run's `--answers`, another input or `--out`. A run that's refused
-leaves it as it was. If it can't be saved, the run exits with 2 and prints only the error, though
-`--out` may have been saved.
-
-`--questions` prints the same sheet in place of the report. Don't redirect that to an answered sheet,
-since the shell would empty it.
+An answer applies wherever its phrase occurs with a doubt, and identical names are worked out
+afterward. In the report, one `decided` row takes the place of all the rows of a phrase that's replaced
+or dropped. A kept phrase's `review` rows say `kept`.
 
 A sheet needs only the columns `phrase` and `answer`. An answer that isn't in the table above, an
 answered phrase that isn't all Thai, or two different outcomes for one phrase stop the run with exit
@@ -91,135 +115,132 @@ Characters are written as code points from U+0E00 to U+0E7F, and `#` starts a co
 Text is judged a *cluster* at a time: a character and its marks. If a cluster breaks the table, its
 repeated marks are dropped, the rest are put in order, and its lookalikes are replaced. If the table
 permits the result, that's the repair. If not, the cluster is left as it is for review. So is one in
-which sorting the marks would break up a lookalike or a doubtful sequence. It isn't a spelling
-checker, so a wrong mark in a permitted place passes.
+which sorting the marks would break up a lookalike or a doubtful sequence.
 
 Neighbors are one cluster only where a whole lookalike or doubtful sequence runs across them, as typed
 or at some step of their repair. So `นํ้า` is one repair, and `นํ้าา` and `เเเ` are one review each.
 
+## Limits that could cost you data or hide a slip
+**Unfinished files can pass.**
+- An export has to be finished before the run, or only part of it is saved.
+- A table or a sheet that's cut short can pass too. The slips that the table's lost lines describe are
+  then missed, and an answer that's cut short replaces its phrase.
+- Listings that change during a run are read again. But a change is noticed by the file's size and
+  time, so one that keeps both can give you a mix of two versions.
+
+**Some files aren't protected.**
+- `--out` replaces an answered sheet that isn't among the run's `--answers`.
+- `--ask` only spares answers in a file that can be read as a sheet. One that isn't UTF-8 or strict CSV,
+  has a row of the wrong length, or has lost or repeated a heading that `--answers` needs is replaced,
+  whatever was typed in it. So is one that has `suggestions` twice.
+- `--ask` looks for answers again just before it replaces the sheet, but any that are saved between
+  that look and the replacement are lost.
+- The guard on inputs doesn't cover `>>`, piped listings or a `.saving~` file. So `>> listings.csv` adds
+  the report to your listings, and an output can replace the file that you pipe in. If you give an
+  interrupted run's hidden `.saving~` file as the listings, a run with the same `--out` deletes it.
+- If you redirect what's printed to an answered sheet, the shell empties that sheet. If you redirect it
+  to the `--out` or `--ask` file, that save replaces it with no warning.
+
+**Some slips and wrong answers get through.**
+- The program isn't a spelling checker, so a wrong mark in a permitted place passes.
+- Older Thai fonts' private-use marks, such as U+F705, pass unseen, and a table can't name them.
+- A zero-width space ends a phrase, so no answer mends a mark that it cuts off from its consonant.
+  Remove that space from the listings yourself.
+- Any one consonant passes as an answer, and so does a Thai digit if the phrase has no consonant. So a
+  suggestion's number that's typed with the keyboard set to Thai can replace the phrase.
+
 ## Speed
-Two million listings (1.1 GB), with three columns checked, the repaired file saved and the report
-sent to a file, take 0.7 to 1.0 seconds and 34 MB of memory on four cores of a 2.1 GHz Xeon. The
-disk sets that time: a bare copy and sync of the file takes 0.6 to 0.9 seconds there. Replacing an
-earlier output adds about 0.3 seconds, to free it. Without `--out`, a run takes under 0.5 seconds.
+On four cores, two million listings (1.1 GB) with three columns checked take about a second and 35 MB
+of memory, or under half a second without `--out`. You can time that yourself:
 
     python3 bench/export.py 2000000 > tmp/export.csv
     tmp/thai-slips tmp/export.csv --rules rules/thai.rules --also address --also description \
       --out tmp/repaired.csv > tmp/report.csv
 
-With that export, `--questions` is quicker than the report, and answering its 8,900 questions adds
-under 0.1 seconds. If every one of two million short listings takes one of 20,000 answers, a run with
-`--out` takes about 2 seconds, and 255 MB for its two million findings. `--ask` adds under 0.1 seconds
-and 5 MB to the export's run. With two million different questions, a run takes about 2 seconds and 440 MB.
-Looking for answers in an old `--ask` file of that size adds half a second and 340 MB.
-
-- The file is cut into pieces of whole rows, which are checked on every core
-  ([src/survey.stet](src/survey.stet)). `STET_CORES` sets how many.
-- [src/screen.stet](src/screen.stet) classifies 64 bytes at a time by vector lookups, and shifts the
-  masks by one character to reveal forbidden neighbors. Only those clusters are judged. The cells
-  are found, and the UTF-8 is checked, by vector code too.
-- The lookalikes are in a trie ([src/trie.stet](src/trie.stet)), so their number matters little. With
-  the 1,232 more that [REVIEWS.md](REVIEWS.md) gives, a run without `--out` takes under twice as long.
-- The repaired file goes to the disk while it's being written ([src/saving.stet](src/saving.stet)).
-  Meanwhile a second pass over the listings finds the names that match a repaired one.
-- Memory grows with the findings, the answers and the longest row, and not with the file. But listings
-  that come through a pipe, or that change during a run, are held whole, as is the old `--ask` file.
-  An `--out` that's a link is written from one core.
-- A table can chain repairs, so that holding one back for review holds back the next. Time then grows
-  with the square of the chain's length: 5,000 in one phrase take 3.5 seconds. The standard table
-  makes no such chains.
+The file is checked by vector code on every core, and `STET_CORES` sets how many. Memory grows with the
+findings, the answers and the longest row. Listings that come through a pipe or change during the run
+are held whole, as is the old `--ask` file. A long table costs little time, unless it chains thousands
+of repairs in one phrase, which the standard table never does.
 
 ## What's proved, and what's tested
-The file is checked in *pieces* of whole rows. The proofs hold for any text and any table once it's
-read, on the vector code that really runs. They cover the calls that return, so they don't rule out
-a panic, and they assume the claims of Stet's library. `stet prove --list-claims` lists them.
+`stet prove` checks the proofs, and `stet test --scripts` runs the tests. The proofs are about the code
+that really runs, and hold for any text, and for any table once it has been read. They don't rule out a
+crash, and they rely on what Stet's library claims of itself.
 
-**Proved of the findings,** before any answers ([src/findings.stet](src/findings.stet), [src/verdict.stet](src/verdict.stet)):
-- The findings are those of a plain check of every cluster in turn: one for each cluster that the
-  table doesn't permit, and no others. A cluster never ends just before a mark, or inside a lookalike.
-- Two different tone marks on one consonant are in one review, and in no repair, whatever else sits
-  above or below it. So are two with any of the table's other marks between them.
-- A run of Thai that the table permits has no finding inside it.
-- A cluster that has a doubtful sequence is never repaired. If a cluster that has a lookalike is
-  repaired, the reason given is `lookalike`.
-- Except where it replaces one of the table's lookalikes, a repair keeps the same letters in the same
-  order, and the same set of marks on each.
-- Making all of a phrase's repairs creates no new slip or doubt, so a second check makes no repairs.
-  Between close neighbors, that rests on a check as it runs, which is listed below.
+**These things are proved of the slips that it finds,** before any answers are applied:
+- It finds just what a plain check of every cluster in turn would. Each cluster that the table doesn't
+  permit gets a repair or a review, and no other does, so correct Thai is left alone. A cluster never
+  ends just before a mark, or inside a lookalike.
+- Two different tone marks on one consonant go to review together, and no repair touches them, whatever
+  other marks are between them.
+- A cluster that has a doubtful sequence is never repaired. If one that has a lookalike is repaired,
+  the slip is called `lookalike`.
+- Except where it replaces one of your lookalikes, a repair keeps the same letters in the same order,
+  and the same set of marks on each.
+- Making all of a phrase's repairs creates no new slip or doubt, so checking it again makes no repairs.
+  Between close neighbors, that rests on a check that's made as it runs, which is listed below.
 
-**Proved of the answers** ([src/answers.stet](src/answers.stet), [src/phrases.stet](src/phrases.stet), [src/answer_sheets.stet](src/answer_sheets.stet)):
-- A phrase that has no doubt, or no answer, keeps its findings as they are. An answered one has none
+**These are proved of the questions and answers:**
+- Each part of the file that's checked asks about exactly its phrases that still need review. Putting
+  those questions together and sorting them neither loses a phrase nor adds one.
+- Answers change nothing in a phrase that has no doubt or no answer. An answered phrase has nothing
   left to review.
-- A replaced or dropped phrase has one finding, which covers exactly that phrase, names its answer
-  and has that answer's characters. A kept one has its own findings, with each review marked as kept.
-- A second answer for a phrase never replaces the first, and is refused exactly if their outcomes differ.
-- A typed-out replacement with no consonant is refused if its phrase has one.
+- A replacement or `drop` changes exactly its phrase, to what the answer says, and records which answer
+  that was. `keep` accepts the phrase's doubts, and leaves its repairs as they were.
+- A second answer for a phrase never replaces the first, and is refused exactly if their outcomes
+  differ. A typed-out answer with no consonant is refused if its phrase has one. It's only tested that
+  every answered row of a sheet gets these two checks, against its own phrase.
 
-Those last two are proved of the checks themselves. It's only tested that every answered row of a
-sheet goes through the checks on answers, and is checked against its own phrase.
-
-**Proved of the questions** ([src/questions.stet](src/questions.stet)):
-- A piece's questions are exactly its phrases that have a doubt left for review.
-- Joining two pieces' questions, and sorting them for the sheet, neither loses a phrase nor adds one.
-
-**Proved of a piece** ([src/survey.stet](src/survey.stet), [src/pieces.stet](src/pieces.stet)):
-- It's refused exactly when it isn't UTF-8, isn't strict CSV, or has a row that's neither blank nor
+**These are proved of your listings,** which are checked in parts of whole rows:
+- While the file stays the same, the parts have all of it in order, with the right line numbers. No row
+  is cut in two, unless its CSV has a mistake.
+- A part is refused exactly when it isn't UTF-8, isn't strict CSV, or has a row that's neither blank nor
   as wide as the header.
-- Once the answers are applied, it keeps exactly the findings that are in the chosen columns below
-  their headings, each with its listing's line.
-- It changes only by those repairs and decisions, and every other byte is kept. It's still UTF-8.
-  Unless `drop` empties one of its rows, it has the same commas, quotes, line endings and other ASCII.
-- While the file stays the same, the pieces have all of its bytes in order, and each knows its first
-  line. A piece ends with a row or with the file, unless it has a mistake in its CSV.
+- The slips that count are exactly those in your chosen columns, below the headings. Each is recorded
+  with its listing's line.
+- A part changes only by those slips' repairs and answers, and is still UTF-8. Its commas, quotes, line
+  endings and other ASCII stay the same, unless `drop` empties a row.
+- When it looks for identical names, it recognizes exactly the names that were recorded as repaired,
+  and knows which were typed in more than one way. It never mistakes one name or spelling for another.
 
-**Proved of the identical names** ([src/identical.stet](src/identical.stet)):
-- The index of repaired names has exactly the names that it's given, and knows which of them were
-  typed in more than one way. The second pass finds a name exactly when it's in that index.
-- Two different names, or two spellings of one, are never mistaken for each other there.
-
-**Proved of saving** ([src/main.stet](src/main.stet), [src/saving.stet](src/saving.stet)):
+**These are proved of saving:**
 - Only `--out` and `--ask` are saved, and only after the system has said that neither is the listings,
-  the table or an answer sheet. A save only succeeds if the system has said so again.
-- `--out` is only saved after the `--ask` file, if there is one, has passed the check for answers. A
-  save of `--ask` only succeeds if it has passed again. What that check finds is only tested.
-- A file is saved either by the library's all-or-nothing save, or piece by piece in a hidden draft.
-  The draft only replaces the file after the listings have been accepted, no write or sync has failed,
-  and it has been cut to size. If it can't replace the file, the save fails.
-- The steps come in this order, and each only starts if those before it reported no failure: checking
-  the listings and saving `--out`, saving `--ask`, and printing. The sheet and the report come from one
+  the table or one of the run's `--answers`. A save only succeeds if the system has said so again.
+- `--out` is only saved after any `--ask` file has passed the check for answers, and a save of `--ask`
+  only succeeds if it has passed again. What that check finds is only tested.
+- Each file is saved by the library's all-or-nothing save, or else through a hidden draft. A draft only
+  replaces your file once the listings have been accepted, no write or sync has failed, and it has been
+  cut to size. If it can't replace the file, the save fails.
+- The listings are checked and `--out` is saved, then `--ask` is saved, and then the report is printed.
+  Each step only starts if those before it reported no failure. The sheet and the report come from one
   check of the file.
 
-**Checked as it runs:**
+**These are checked on every run:**
 - The table permits each repaired cluster. If it doesn't, the cluster goes to review.
-- A second check of repaired clusters and their close neighbors would find only the doubts that were
-  left. If not, they're judged as one cluster. Only these first two checks are proved never to be skipped.
-- The table finds nothing in an answer's characters, and a phrase that's dropped is all marks. If
-  not, the answer is refused.
-- Each piece goes to the output straight after the one before it in the file, and on several cores,
-  the last piece that was cut is the last one written. If not, the run panics and keeps the old file.
+- Checking repaired clusters and their close neighbors again would find only the doubts that were left.
+  If not, they're judged as one cluster. Only these first two checks are proved never to be skipped.
+- An answer has no slip or doubt of its own, and a phrase that's dropped is all marks. If not, the
+  answer is refused.
+- Each part of the file is written straight after the one before it, and on several cores, the last
+  part isn't left out. If not, the run crashes and keeps the old file.
 
-**Only tested:**
-- That clear slips get a repair and not a review, and the other reasons. An independent model checks
-  the repairs, but only for the standard table ([src/model.tests](src/model.tests)).
-- That clusters are no longer than they have to be, and that a line of the table changes nothing in a
-  phrase that never has its sequence, with generated tables ([src/clusters.tests](src/clusters.tests)).
-- Reading the table, the sheets and the header row, where a cell's text starts and ends, which rows
-  `drop` empties, and the words and line of a refusal.
-- The sheet's rows, with their suggestions, counts and order. That a whole file's sheet asks about
-  exactly its report's reviews, that answering all of them leaves nothing to review, and that a second
-  run with the same answers changes nothing ([src/survey.tests](src/survey.tests)).
-- What each save writes: that `--out` gets the repaired listings, and `--ask` gets what `--questions`
-  prints. That `--ask` changes nothing else, and telling whether it's the same file as `--out`.
-- That `--ask` never replaces a sheet that holds an answer, even one that's saved during the run. One
-  that's saved between the last look and the moment that the new sheet takes its name is still lost.
-- The report's rows and the exit code. Which names are recorded as repaired, which cells the second
-  pass is given, and putting the listings that it finds into numbered groups.
-- That the pieces add up to the whole: a run on several cores gives the same file, report and
-  refusals as a plain run ([src/plain.tests](src/plain.tests)), wherever the pieces end. That a
-  second run over a *file* makes no repairs rests on this too.
-- That a link that changes during a run can't lead a save to an input.
+**These are only tested:**
+- Clear slips get a repair and not a review, and each gets the right reason. An independent model
+  checks the repairs, but only for the standard table.
+- Clusters are no longer than they have to be, and a line of the table changes nothing in a phrase that
+  never has its sequence. [NOTES.md](NOTES.md) gives the one rare exception.
+- The table, the sheets, the header and each cell's text are read correctly, `drop` empties the right
+  rows, and a refusal gives the right words and line.
+- The report's rows, the groups of identical names and the exit code are right, and so are the sheet's
+  suggestions, counts and order.
+- A whole file's sheet asks about exactly its report's reviews, and answering all of them leaves nothing
+  to review. A second run over the saved file, with the same answers, changes nothing.
+- The parts add up to the whole. A run on several cores gives the same file, report and refusals as a
+  plain run, wherever the parts end.
+- `--out` gets the repaired listings. `--ask` gets what `--questions` prints, changes nothing else, and
+  is refused if it's the same file as `--out`.
+- Within the limits above, `--ask` never replaces an answered sheet, a link that changes during a run
+  can't lead a save to an input, and listings that change give one version's file and report.
 - After a kill, a power cut or a failing disk, each output is the old file or the whole new one.
-- If the listings change during a run, the file and the report are those of one version. A change is
-  noticed by the file's size and time, so one that keeps both is missed.
-- The built program gives the known answers for a million listings, and for a round trip of two
-  million with 20,000 answers. Long tables cost it little time ([test/large.py](test/large.py)).
+- The built program gives the known results for a million listings, and for two million with 20,000
+  answers. Long tables cost it little time.
