@@ -12,9 +12,12 @@
 5. A repair never guesses: no character is lost or invented, except as my table's lookalikes or a
    person's answer say.
 6. Names are listed as identical exactly when the repairs and answers made different spellings the same.
+   So those that were identical already are listed only if another spelling joins them.
 7. A save never replaces one of my inputs, which include the answer sheets, and `--ask` never replaces
    a sheet that holds an answer. Whatever goes wrong, each of `--out` and `--ask` is as it was, or is
    the whole new file. `--out` is saved first, then `--ask`, and only then is anything printed.
+   So an `--ask` file that the system won't let the run read is refused, since it may hold answers. One
+   that gets answers during the run is refused too, though `--out` has been saved by then.
 8. An answer changes only its own phrase, exactly as the reviewer said, and is always reported. Every
    unanswered doubt stays untouched and in review.
 9. Once I've answered every question, nothing is left to review.
@@ -26,7 +29,6 @@
 
 ## Other rules that a user would notice
 - A table may call sara am a letter, and then a tone mark after it isn't the consonant's.
-- Names that were identical already are listed only if another spelling joins them.
 - A doubtful cluster is left whole, even its doubled marks. The rest of that name is still repaired.
 - Lookalikes that overlap, as in three sara e, go to review, as does one whose replacement is another.
 - Neighbors take each step of their repair together, so a sequence doesn't join them if it needs one
@@ -37,7 +39,6 @@
   order that lets a mark follow its own class or a later one. Its classes are checked first.
 - Listings that aren't UTF-8 or strict CSV, or have a row of the wrong length, are refused, and
   nothing is saved. Blank lines, CR LF and a byte-order mark are accepted and kept.
-- Listings that change during a run are read again, so the repaired file and the report agree.
 - A chosen heading has to match exactly one column. Headings are never repaired.
 - A row's `line` is the line of the file where its listing starts.
 - Names are compared exactly, with their spaces and case. Groups are numbered by their first lines.
@@ -45,22 +46,16 @@
   slip. For an identical name, it's the whole repaired name.
 - The report is safe to open: it starts with a byte-order mark for Excel, shows control characters
   as U+FFFD, and puts a ' before what a spreadsheet would run. The repaired file gets none of that.
-- `--out` and `--ask` can't be pipes, or be one file, even one that doesn't exist yet. A replaced file
-  keeps its permissions, and a new one gets the usual ones.
-- An `--ask` file that the system won't let the run read is refused, since it may hold answers. So is
-  one that gets answers during the run, though `--out` has been saved by then.
-- A run that's interrupted leaves a hidden `.saving~` file beside `--out` or `--ask`, which the next
-  save removes.
-- If the report is redirected to the same file as `--out` or `--ask`, that save replaces it unnoticed.
+- `--out` and `--ask` can't be pipes. A replaced file keeps its permissions, and a new one gets the
+  usual ones. An interrupted run leaves a hidden `.saving~` file beside it, which the next save removes.
 - A report that can't be written makes the exit code 2. If its reader closes the pipe, as `head` does,
   the run ends quietly with 141.
-- A sheet's phrases get their clear repairs too, before they're compared.
+- A sheet's phrases get their clear repairs too, before they're compared or their answers checked.
 - A sheet's cells aren't trimmed, and case matters, so `Keep`, `2.0` and a lone space are refused. So is
   an answer with an empty phrase, and a sheet that has `phrase`, `answer` or `suggestions` twice.
 - A number chooses what follows that number in `suggestions`, up to the next number. It has to be
   there just once.
-- A typed-out replacement needs a character from U+0E01 to U+0E2E if its phrase has one after its clear
-  repairs, whatever the table calls them. That holds even if it spells out one of the suggestions.
-- For `drop` and for suggestions, a mark is whatever the table calls one.
+- For `drop` and for suggestions, a mark is whatever the table calls one. But the table has no say in
+  what counts as an answer's consonant, and spelling out one of the suggestions doesn't excuse its lack.
 - An answer's `FILE` is the sheet's name as it was given, and its `LINE` is where its row starts.
 - A question's `count` includes each time that its phrase occurs in one cell.
