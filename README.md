@@ -202,6 +202,7 @@ crash, and they rely on what Stet's library claims of itself.
   endings and other ASCII stay the same, unless `drop` empties a row.
 - When it looks for identical names, it recognizes exactly the names that were recorded as repaired,
   and knows which were typed in more than one way. It never mistakes one name or spelling for another.
+  It's only tested that every repaired name is recorded, and that every listing's name is looked up.
 
 **These are proved of saving:**
 - Only `--out` and `--ask` are saved, and only after the system has said that neither is the listings,
